@@ -1,0 +1,35 @@
+fn texts_of(text: Str, kind: TokenKind) -> List<Text> {
+  scan(text).filter(token => token.kind == kind).map(token => token.text)
+}
+
+expect scan("").is_empty()
+expect texts_of("Bytt kjølevæske, på dekk.", :word) == ["Bytt", "kjølevæske", "på", "dekk"]
+expect texts_of("ESD-ventil, olje- og gass", :word) == ["ESD-ventil", "olje", "og", "gass"]
+expect texts_of("olje/vann–gass «rør»", :word) == ["olje", "vann", "gass", "rør"]
+expect texts_of("ma\u{30a}ler", :word) == ["ma\u{30a}ler"]
+
+test "a tag is one token, without the punctuation around it" {
+  text = "(21-PSV-1034A), P1. 20VA001/B =A.12.ESD ventil-7 21–XV–10 ESD_2: CO2-101"
+  expect texts_of(text, :tag)
+    == ["21-PSV-1034A", "P1", "20VA001/B", "A.12.ESD", "ventil-7", "21–XV–10", "ESD_2", "CO2-101"]
+  expect texts_of(text, :word).is_empty()
+}
+
+test "the formula of a gas is a word" {
+  expect texts_of("H2S alarm, CO2-flaske", :word) == ["H2S", "alarm", "CO2-flaske"]
+}
+
+test "only a space or two make a gap" {
+  expect texts_of("a b  c\u{a0}d", :gap) == [" ", "  ", "\u{a0}"]
+  expect texts_of("a   b\tc\nd\r\ne\u{2028}f", :gap).is_empty()
+}
+
+test "each token knows where it is in the text" (text: Text) {
+  var at = 0
+  for token in scan(text) {
+    expect token.start == at and text[at..token.end()] == token.text
+    at = token.end()
+  }
+
+  expect at == text.size
+}
