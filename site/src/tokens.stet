@@ -6,8 +6,8 @@ import unicode
 pub type TokenKind = word | gap | tag | other
 
 pub type Token { pub readonly kind: TokenKind, pub readonly text: Text, pub readonly start: Int }
-  claim (@kind == :tag) == is_tag(@text)
-  claim if @kind == :gap { is_gap(@text) }
+  claim if @kind == :word { not is_tag(@text) }
+  claim (@kind == :gap) == is_gap(@text)
   claim if @kind == :word { @text.bytes.all(is_word_byte) }
 
 // These have a digit but name a gas, as in "H2S-alarm", so they aren't taken for tags.
@@ -16,10 +16,10 @@ const formulas: List<Text> = ["H2S", "CO2", "CH4", "N2", "O2"]
 fn Token.new(text: Str, start: Int) -> Token {
   claim result.text == text and result.start == start
 
-  kind: TokenKind = if is_tag(text) {
-    :tag
-  } else if is_gap(text) {
+  kind: TokenKind = if is_gap(text) {
     :gap
+  } else if is_tag(text) {
+    :tag
   } else if is_word(text) {
     :word
   } else {
@@ -85,9 +85,7 @@ fn is_word(text: Str) -> Bool {
   text.bytes.all(is_word_byte) and text.first_chars(1).chars.any(is_letter_or_digit)
 }
 
-pub fn is_word_byte(byte: u8) -> Bool {
-  byte is 'a'..='z' | 'A'..='Z' | '0'..='9' | '-' | 128..=255
-}
+fn is_word_byte(byte: u8) -> Bool { byte is 'a'..='z' | 'A'..='Z' | '0'..='9' | '-' | 128..=255 }
 
 // Word processors turn a tag's hyphens into dashes, and those hold it together too.
 fn is_connector(c: Char) -> Bool {

@@ -1,0 +1,56 @@
+// The only code that rewrites someone's text. Whatever the word list and the grammar propose, it
+// keeps to the rules about punctuation, line ends and tags.
+import ./tokens { Token, is_gap, is_tag }
+
+// Replaces the tokens from `first` to `last`, both included.
+pub data Mend { first: Int, last: Int, replacement: Text }
+
+// Whether the tokens are words with nothing but gaps between them.
+pub fn is_phrase(tokens: [Token], first: Int, last: Int) -> Bool {
+  0 <= first <= last < tokens.size
+    and tokens[first].kind == :word
+    and tokens[last].kind == :word
+    and tokens[first..last + 1].all(token => token.kind is :word | :gap)
+}
+
+// Any ASCII character but a letter, a digit, a space or a hyphen, so line ends and tabs count too.
+spec fn is_punctuation(byte: u8) -> Bool {
+  byte < 128 and byte is not 'a'..='z' | 'A'..='Z' | '0'..='9' | ' ' | '-'
+}
+
+// Gives what each token becomes. A mend's first token becomes its replacement, and its others
+// vanish.
+pub fn rewrite(tokens: [Token], mends: [Mend]) -> List<Text> {
+  proved require every mend in mends { is_phrase(tokens, mend.first, mend.last) }
+  claim result.size == tokens.size
+
+  // A tag stays as it is, and so do the gaps that keep it apart from its neighbors.
+  claim every i, token in tokens {
+    if is_tag(token.text) { result[i] == token.text }
+  }
+
+  claim every i in 1..tokens.size {
+    (left, right) = (tokens[i - 1].text, tokens[i].text)
+    if (is_tag(left) and is_gap(right)) or (is_gap(left) and is_tag(right)) {
+      result[i - 1] == left and result[i] == right
+    }
+  }
+
+  // Punctuation and line ends stay as they are, and so does all else outside the mends.
+  claim every i, token in tokens {
+    if token.text.bytes.any(is_punctuation) { result[i] == token.text }
+  }
+
+  claim every i, token in tokens {
+    result[i] == token.text or mends.any(mend => mend.first <= i <= mend.last)
+  }
+
+  var texts = tokens.map(token => token.text)
+  for mend in mends {
+    for i in mend.first..=mend.last {
+      texts[i] = if i == mend.first { mend.replacement } else { "" }
+    }
+  }
+
+  texts
+}
