@@ -206,7 +206,7 @@ ventilasjon; noun; s; ventilation
 
 # Safety
 beredskap; noun; s; preparedness
-briller; noun; ; goggles
+brille; noun; ; goggle
 drakt; noun; ; suit
 eksplosjon; noun; s; explosion
 evakuering; noun; s; evacuation
@@ -240,7 +240,7 @@ frifall; noun; ; free fall
 havbunn; noun; s; seabed
 høyspenning; noun; s; high voltage
 høytrykk; noun; s; high pressure
-juletre; noun; ; Christmas tree (valve tree)
+juletre; noun; ; wellhead valve tree
 lavtrykk; noun; s; low pressure
 livbåt; noun; ; lifeboat
 momentnøkkel; noun; ; torque wrench

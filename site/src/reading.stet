@@ -1,0 +1,93 @@
+// Finds the likeliest way to read a word as a row of listed pieces.
+import ./entries { fold }
+import ./lexicon { Lexicon, Piece, Reading, ends_in_double_consonant }
+
+// The search takes time by the square of a word's size. No real word comes near this.
+const longest_word = 160
+
+// A guess is priced so that a listed stem has to have four letters to be picked out of an unknown
+// word's edge, and six from its middle. Shorter ones turn up by chance.
+const guess_cost = 10
+const guess_cost_per_byte = 4
+const shortest_guess = 3
+
+// `as_word` ends in a head, like "sikkerhetsventilen". `as_front` is ready for another piece, like
+// "sikkerhets". A plain noun is both.
+pub data Readings { as_word: Reading? = none, as_front: Reading? = none }
+
+// With `guesses`, letters that match nothing in the list become unknown pieces. With `must_split`,
+// the word isn't read as one stem, even if it's listed whole.
+pub fn read(
+  lexicon: Lexicon,
+  word: Str,
+  guesses: Bool = false,
+  must_split: Bool = false,
+) -> Readings {
+  if word.size > longest_word { return Readings {} }
+  letters = fold(word)
+
+  // fronts[n] is the likeliest reading of the first n bytes as front pieces.
+  var fronts: List<Reading?> = List.filled(letters.size + 1, none), as_word: Reading? = none
+  fronts[0] = Reading {}
+  for start in 0..letters.size {
+    so_far = copy fronts[start] else continue
+    rest = letters[start..]
+    for step in steps(lexicon, rest, guesses) {
+      end = start + step.pieces.sum(piece => piece.size)
+      if must_split and end - start == letters.size { continue }
+      improve(edit fronts[end], so_far, step)
+    }
+
+    if must_split and start == 0 { continue }
+    if lexicon.heads.get(rest) is some(head) { improve(edit as_word, so_far, head) }
+  }
+
+  Readings { as_word, as_front: fronts[letters.size] }
+}
+
+// The front pieces that the letters could start with.
+fn steps(lexicon: Lexicon, letters: Str, guesses: Bool) -> List<Reading> {
+  if letters.starts_with("-") {
+    return [Reading { pieces: [Piece { role: :hyphen, size: 1 }] }]
+  }
+
+  (reach, _) = letters.cut('-')
+  var found = List<Reading>()
+  for size in 1..=reach.size {
+    front = reach.slice(0, size) else continue
+    if lexicon.fronts.get(front) is some(form) {
+      found.push(form)
+      if form.pieces is [stem] and ends_in_double_consonant(front) {
+        found.push(shortened(stem, form))
+      }
+    }
+
+    if guesses and (size == reach.size or front.char_count() >= shortest_guess) {
+      found.push(guess(size))
+    }
+  }
+
+  found
+}
+
+// Norwegian never writes a consonant three times, so trykk and kammer share a k in trykkammer.
+fn shortened(stem: Piece, form: Reading) -> Reading {
+  Reading { pieces: [Piece { ..stem, size: stem.size - 1 }], cost: form.cost + 1 }
+}
+
+fn guess(size: Int) -> Reading {
+  Reading {
+    pieces: [Piece { role: :unknown, size }],
+    cost: guess_cost + size * guess_cost_per_byte,
+  }
+}
+
+fn improve(edit best: Reading?, so_far: Reading, step: Reading) {
+  cost = so_far.cost + step.cost
+  if best is some(rival) and rival.cost <= cost { return }
+  best = Reading { pieces: so_far.pieces + step.pieces, cost }
+}
+
+pub fn Readings.likeliest(self) -> Reading? {
+  if @as_front is some(front) and front.is_likelier_than(@as_word) { front } else { @as_word }
+}
