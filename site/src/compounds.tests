@@ -1,0 +1,59 @@
+import ./entries { read_list, starter }
+
+const starter_lexicon = Lexicon(starter)
+
+fn parts(word: Str) -> Text {
+  explain(starter_lexicon, word).parts.map(part => part.text).join("|")
+}
+
+fn meaning(word: Str) -> Text { explain(starter_lexicon, word).meaning }
+
+test "a compound is explained in its own letters" {
+  expect parts("Nødavstengningsventilene") == "Nød|avstengning|s|ventil|ene"
+  expect meaning("Nødavstengningsventilene") == "the emergency shutdown valves"
+  expect parts("H2S-alarm") == "H2S|-|alarm" and meaning("H2S-alarm") == "hydrogen sulfide alarm"
+}
+
+test "a compound that's listed whole has its own meaning, and still shows its pieces" {
+  expect parts("skiftenøkler") == "skifte|nøkl|er"
+    and meaning("skiftenøkler") == "adjustable wrenches"
+  expect parts("frifallivbåten") == "fri|fal|liv|båt|en"
+  expect meaning("frifallivbåten") == "the free fall lifeboat"
+  expect parts("tilbakeslagsventil") == "tilbake|slag|s|ventil"
+}
+
+test "of the starter list's entries, only the real compounds are split" {
+  split = starter.map(entry => parts(entry.spelling)).filter(shown => shown.has('|'))
+  expect split == [
+    "brann|vann", "brønn|hode", "dag|s|rapport", "fall|sikring", "fast|nøkkel", "fri|fall",
+    "hav|bunn", "høy|spenning", "høy|trykk", "jul|e|tre", "lav|trykk", "liv|båt", "moment|nøkkel",
+    "olje|industri", "reserve|del", "sjekk|liste", "sjø|vann", "skifte|nøkkel", "start|knapp",
+    "stige|rør", "tilbake|slag|s|ventil", "tom|gang", "trykk|avlastning", "trykk|måler",
+    "tryk|knapp", "vern|e|ombud", "brann|farlig", "gass|fri", "røyk|fritt", "vann|tett",
+  ]
+}
+
+test "a word that's only partly listed is a guess" {
+  expect parts("sikkerhetsgjerde") == "sikkerhet|s|gjerde"
+    and meaning("sikkerhetsgjerde") == "safety …"
+  expect explain(starter_lexicon, "sikkerhetsgjerde").has_unknown_parts()
+  expect not explain(starter_lexicon, "sikkerhetssele").has_unknown_parts()
+}
+
+expect parts("kontrollert") == "kontrollert" and meaning("kontrollert") == "checked"
+expect meaning("Kontroller") == "check"
+expect meaning("nødbatterier") == "emergency batteries"
+expect meaning("risikoanalyser") == "risk analyses"
+expect meaning("rømningsveiene") == "the escape routes"
+expect meaning("brannpumpens") == "the fire pump's"
+
+test "an ending's meaning needn't use the blank" {
+  lexicon = Lexicon(read_list("rør; noun; ; pipe\net; ending; ; definite\nene; ending; ; all ...s"))
+  expect explain(lexicon, "røret").meaning == "pipe (definite)"
+  expect explain(lexicon, "rørene").meaning == "all pipes"
+}
+
+test "any word can be explained" (picks: List<u16>, stray: Text) {
+  word = picks.map(pick => starter[pick % starter.size].spelling).join("") + stray
+  expect explain(starter_lexicon, word).parts.map(part => part.text).join("") == word
+}
