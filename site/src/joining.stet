@@ -1,0 +1,76 @@
+// Spells two words as one.
+import unicode
+import ./entries { Link, fold }
+import ./lexicon { Lexicon, ends_in_double_consonant }
+import ./words { Word }
+
+// A rule of spelling that went into a joined word, for the page to explain.
+pub type Rule =
+  | link(stem: Text, letter: Text)
+  | no_link(stem: Text)
+  | hyphen(abbreviation: Text)
+  | three_consonants(letter: Text)
+
+// It's listed if the word list has a compound that spans the joint, such as livbåt.
+pub data Joined { text: Text, rules: List<Rule> = [], is_listed: Bool = false }
+
+pub fn join(lexicon: Lexicon, left: Word, right: Word) -> Joined {
+  stem = left.front_stem() else return attach(left, "", right)
+  if stem.kind == :abbreviation {
+    tail = if is_capitals(right.text) { right.text } else { fold(right.text) }
+    return Joined { text: "{left.text}-{tail}", rules: [:hyphen(stem.spelling)] }
+  }
+
+  // A listed compound overrides its stem's usual link, as in dagsrapport beside dagskift.
+  for link in [stem.link] + Link.all.filter(other => other != stem.link) {
+    joined = attach(left, link.letter, right)
+    whole = Word(lexicon, joined.text)
+    if whole.readings.likeliest() is not none
+        and whole.stem_count() < left.stem_count() + right.stem_count() {
+      return Joined { ..joined, is_listed: true }
+    }
+  }
+
+  attach(left, stem.link.letter, right)
+}
+
+pub fn join_all(lexicon: Lexicon, words: [Word]) -> Joined {
+  require not words.is_empty()
+
+  var so_far = Joined { text: words[0].text }
+  for word in words[1..] {
+    next = join(lexicon, Word(lexicon, so_far.text), word)
+    so_far = Joined { ..next, rules: so_far.rules + next.rules }
+  }
+
+  so_far
+}
+
+// The word with this linking letter, in place of any that it was written with.
+pub fn linked(word: Word, letter: Str) -> Joined {
+  base = word.text[..word.text.size - word.link_size()]
+  stem = word.front_stem()?.spelling else word.folded
+  var rules = List<Rule>()
+  if letter != "" { rules.push(:link(stem, letter)) }
+  if letter == "" and word.link_size() > 0 { rules.push(:no_link(stem)) }
+  Joined { text: base + in_case_of(word.text, letter), rules }
+}
+
+fn attach(left: Word, letter: Str, right: Word) -> Joined {
+  var joined = linked(left, letter)
+  front = fold(joined.text)
+  if ends_in_double_consonant(front) and right.folded.starts_with(front.last_bytes(1)) {
+    joined.text.truncate(front.size - 1)
+    joined.rules.push(:three_consonants(front.last_bytes(1)))
+  }
+
+  joined.text.add(in_case_of(left.text, right.text))
+  joined
+}
+
+// A compound has a capital only at its start, unless it's all in capitals.
+fn in_case_of(start: Str, text: Str) -> Text {
+  if is_capitals(start) { unicode.upper(text) } else { fold(text) }
+}
+
+fn is_capitals(text: Str) -> Bool { not text.chars.any(unicode.is_lower) }

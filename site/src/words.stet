@@ -1,0 +1,43 @@
+// What the word list says about one word of the text.
+import ./entries { Entry, Kind, fold }
+import ./lexicon { Lexicon, Reading }
+import ./reading { Readings, read }
+
+pub data Word { text: Text, folded: Text, readings: Readings }
+
+pub fn Word.new(lexicon: Lexicon, text: Str) -> Word {
+  // A plain word only looks like a noun, as "testet" looks like test with an ending.
+  readings = if lexicon.find(text, :plain) is none { read(lexicon, text) } else { Readings {} }
+  Word { text, folded: fold(text), readings }
+}
+
+fn last_kind(reading: Reading?) -> Kind? { (try reading).stems().last()?.kind }
+
+pub fn Word.is_noun(self) -> Bool { last_kind(@readings.as_word) == :noun }
+
+pub fn Word.is_adjective(self) -> Bool { last_kind(@readings.as_word) == :adjective }
+
+// Whether another piece can follow it.
+pub fn Word.is_front(self) -> Bool {
+  last_kind(@readings.as_front) is some(:noun | :front | :abbreviation)
+}
+
+// Whether it's unfinished without another piece, like "sikkerhets" or "hoved".
+pub fn Word.is_bound(self) -> Bool {
+  @readings.as_word is none and last_kind(@readings.as_front) is some(:noun | :front)
+}
+
+pub fn Word.starts_with_abbreviation(self) -> Bool {
+  @readings.likeliest()?.stems().first()?.kind == :abbreviation
+}
+
+// The stem that a further piece would be joined to.
+pub fn Word.front_stem(self) -> Entry? { (try @readings.as_front).stems().last() }
+
+// The size of the linking letter that it's written with, which is 0 if it has none.
+pub fn Word.link_size(self) -> Int {
+  if @readings.as_front?.pieces.last() is some(piece) and piece.role == :link { piece.size } else { 0 }
+}
+
+// A word that isn't read in pieces counts as one.
+pub fn Word.stem_count(self) -> Int { @readings.likeliest()?.stems().size else 1 }
