@@ -33,3 +33,7 @@ fn plural(noun: Str) -> Text {
 }
 
 pub fn definite(noun: Str) -> Text { if noun.starts_with("the ") { noun } else { "the {noun}" } }
+
+pub fn described(noun: Str, adjective: Str) -> Text {
+  if noun.strip_prefix("the ") is some(bare) { "the {adjective} {bare}" } else { "{adjective} {noun}" }
+}

@@ -2,13 +2,14 @@
 import ./compounds { explain }
 import ./joining { Rule, join_all }
 import ./lexicon { Lexicon }
-import ./seams { Seam }
+import ./seams { Doubt, Seam }
 import ./words { Word }
 
 // A way to write some words, and what they then mean.
 pub data Choice { text: Text, meaning: Text }
 
-pub data Offer { joined: Choice, rules: List<Rule> }
+// An offer that has a way to write the words `apart` is a question, which only the writer answers.
+pub data Offer { joined: Choice, apart: Choice? = none, rules: List<Rule> }
 
 // The words from `from` to `to`, both included.
 pub data Run { from: Size, to: Size } where from <= to
@@ -17,8 +18,21 @@ pub data Proposal { run: Run, offer: Offer }
 
 // The proposals are in order, and don't overlap.
 pub fn propose(lexicon: Lexicon, words: [Word]) -> List<Proposal> {
-  runs = runs_of(seams.judge_all(words)).filter(run => run.from < run.to)
-  runs.map(run => Proposal { run, offer: offer_for(lexicon, words, run) })
+  judged = seams.judge_all(lexicon, words)
+  runs = runs_of(judged)
+  var proposals = List<Proposal>(), at = 0
+  while at < runs.size {
+    run = runs[at]
+    if judged[run.to] is :doubtful(doubt) {
+      proposals.push(question(lexicon, words, run, runs[at + 1], doubt))
+      at += 2
+    } else {
+      if run.from < run.to { proposals.push(Proposal { run, offer: offer_for(lexicon, words, run) }) }
+      at += 1
+    }
+  }
+
+  proposals
 }
 
 // Groups the words that certainly belong together. Any other word is a run by itself.
@@ -37,4 +51,15 @@ fn offer_for(lexicon: Lexicon, words: [Word], run: Run) -> Offer {
   joined = join_all(lexicon, words[run.from..run.to + 1])
   meaning = explain(lexicon, joined.text).meaning
   Offer { joined: Choice { text: joined.text, meaning }, rules: joined.rules }
+}
+
+// Asks whether two runs belong together. Each of them is joined in itself, whatever the answer.
+fn question(lexicon: Lexicon, words: [Word], left: Run, right: Run, doubt: Doubt) -> Proposal {
+  (front, back) = (offer_for(lexicon, words, left).joined, offer_for(lexicon, words, right).joined)
+  apart = Choice {
+    text: "{front.text} {back.text}",
+    meaning: doubt.meaning(front.meaning, back.meaning, words[right.to].is_noun()),
+  }
+  run = Run { from: left.from, to: right.to }
+  Proposal { run, offer: Offer { ..offer_for(lexicon, words, run), apart } }
 }

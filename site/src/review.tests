@@ -2,10 +2,20 @@ import ./entries { starter }
 
 const starter_lexicon = Lexicon(starter)
 
-// Each finding, as "written > joined".
+// Each finding, as "written > joined", or as "written ? joined" if it's a question.
 fn offers(text: Str) -> List<Text> {
   review = Review(starter_lexicon, text)
-  review.findings.map(finding => "{review.written(finding)} > {finding.offer.joined.text}")
+  review.findings.map(finding => {
+    sign = if finding.offer.apart is none { ">" } else { "?" }
+    "{review.written(finding)} {sign} {finding.offer.joined.text}"
+  })
+}
+
+// Both answers to the text's first question, each with its meaning.
+fn answers(text: Str) -> Text {
+  offer = Review(starter_lexicon, text).findings.first()?.offer else return "nothing found"
+  apart = offer.apart else return "no question"
+  "{apart.text}: {apart.meaning} / {offer.joined.text}: {offer.joined.meaning}"
 }
 
 test "neighboring nouns are offered as one word" {
@@ -53,4 +63,42 @@ test "nothing is offered that reaches into a tag" {
     )
   ).is_empty()
   expect offers("P-1 olje pumpe P-2") == ["olje pumpe > oljepumpe"]
+}
+
+test "words that make sense both ways get both meanings" {
+  expect answers("Test ventil") == "Test ventil: test the valve / Testventil: test valve"
+  expect answers("Trykk knapp") == "Trykk knapp: press the button / Trykknapp: push button"
+  expect answers("Sjekk liste") == "Sjekk liste: check the list / Sjekkliste: checklist"
+  expect answers("Røyk fritt") == "Røyk fritt: smoke freely / Røykfritt: smoke-free"
+  expect answers("på tom gang") == "tom gang: empty corridor / tomgang: idling"
+  expect answers("vann tett") == "vann tett: the water is tight / vanntett: waterproof"
+  expect answers("et fat olje") == "fat olje: drum of oil / fatolje: drum oil"
+  expect answers("se operatørs logg")
+    == "operatørs logg: the operator's log / operatørlogg: operator log"
+  expect answers("Brann pumpe starter ikke")
+    == "Brannpumpe starter: the fire pump starts / Brannpumpestarter: fire pump starter"
+}
+
+test "a word that may be a verb is asked about" {
+  expect offers("Sensor måler trykk") == ["Sensor måler ? Sensormåler"]
+  expect offers("Steng av og test pumpe") == ["test pumpe ? testpumpe"]
+  expect offers("Vi skal nå måle trykk") == ["måle trykk ? måletrykk"]
+  expect offers("Å pumpe olje er farlig") == ["pumpe olje ? pumpeolje"]
+  expect offers("Test ventil som er byttet") == ["Test ventil ? Testventil"]
+  expect offers("Sjekk at pumpe starter") == ["pumpe starter ? pumpestarter"]
+}
+
+test "there's no question where the sentence leaves no room for a verb" {
+  expect offers("Bytt trykk måler") == ["trykk måler > trykkmåler"]
+  expect offers("Fyll ut sjekk liste") == ["sjekk liste > sjekkliste"]
+  expect offers("Løfte utstyr skal kontrolleres") == ["Løfte utstyr > Løfteutstyr"]
+  expect offers("Se lekkasje test rapport") == ["lekkasje test rapport > lekkasjetestrapport"]
+  expect offers("Tanken er gass fri") == ["gass fri > gassfri"]
+  expect offers("høy trykks pumpe") == ["høy trykks pumpe > høytrykkspumpe"]
+}
+
+test "a verb isn't joined to its object" {
+  expect offers("Test brann pumpen") == ["brann pumpen > brannpumpen"]
+  expect offers("Sjekk olje nivå") == ["olje nivå > oljenivå"]
+  expect offers(each("Test sikkerhetsventilen", "Sensoren måler trykk", "Sjekk ventil")).is_empty()
 }

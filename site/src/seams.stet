@@ -1,29 +1,94 @@
-// Decides whether two neighboring words belong together.
+// Decides whether two neighboring words belong together, and when only the writer can say.
+import ./english
+import ./grammar { may_be_command, may_be_predicate }
+import ./joining { join }
+import ./lexicon { Lexicon }
 import ./words { Word }
 
-pub type Seam = apart | together
+pub type Seam = apart | together | doubtful(Doubt)
+
+// How two words can also be read apart. The text is what the word that decides it means then.
+pub type Doubt =
+  | verb_first(Text)  // test ventil
+  | verb_last(Text)  // pumpe starter
+  | adjective_first(Text)  // tom gang
+  | adjective_last(Text)  // vann tett
+  | amount(Text)  // fat olje
+  | owner  // operatørs rapport
 
 // Gives the seam after each word of a phrase, so the last is always `apart`.
-pub fn judge_all(words: [Word]) -> List<Seam> {
+pub fn judge_all(lexicon: Lexicon, words: [Word]) -> List<Seam> {
   var seams = List.filled(words.size, Seam.apart)
 
   // This goes backward, since an unfinished word only joins its left neighbor if it's finished by
   // its right one, as in "nød avstengnings ventil".
   for at in reverse 1..words.size {
-    seams[at - 1] = judge(words, at - 1, goes_on: seams[at] == :together)
+    seams[at - 1] = judge(lexicon, words, at - 1, goes_on: seams[at] == :together)
   }
 
   seams
 }
 
-fn judge(words: [Word], at: Int, goes_on: Bool = false) -> Seam {
+fn judge(lexicon: Lexicon, words: [Word], at: Int, goes_on: Bool = false) -> Seam {
   (left, right) = (words[at], words[at + 1])
   if left.front_stem() is none or right.starts_with_abbreviation() { return :apart }
-  if fits(left, right, goes_on) { :together } else { :apart }
+  is_listed = right.is_known(lexicon) and join(lexicon, left, right).is_listed
+  if not is_listed and not fits(left, right, goes_on) { return :apart }
+
+  if lexicon.find(left.text, :command) is some(verb) and may_be_command(lexicon, words, at) {
+    // Before a compound, as in "test brannpumpen", it's so surely a command that asking would nag.
+    if not is_listed and (goes_on or right.stem_count() > 1) { return :apart }
+    return :doubtful(:verb_first(verb.meaning))
+  }
+
+  if lexicon.find(left.text, :verb) is some(verb) and may_be_predicate(lexicon, words, at) {
+    // In "sensor måler trykk", the question to ask is the one about "sensor måler".
+    return if at > 0 { :apart } else { :doubtful(:verb_first(verb.meaning)) }
+  }
+
+  if other_doubt(lexicon, words, at, is_listed) is some(doubt) { :doubtful(doubt) } else { :together }
 }
 
 // Whether the two are the kinds of word that make a compound.
 fn fits(left: Word, right: Word, goes_on: Bool) -> Bool {
   if not left.is_front() { return false }
   right.is_noun() or (right.is_front() and goes_on) or (right.is_adjective() and left.is_bound())
+}
+
+fn other_doubt(lexicon: Lexicon, words: [Word], at: Int, is_listed: Bool) -> Doubt? {
+  (left, right) = (words[at], words[at + 1])
+  if left.has_stray_s() and not is_listed and not ends_listed(lexicon, words, at) { return :owner }
+  if lexicon.find(left.text, :amount) is some(amount) { return :amount(amount.meaning) }
+  if lexicon.find(left.text, :adjective) is some(adjective) {
+    return if means_the_same(lexicon, left, right) { none } else { :adjective_first(adjective.meaning) }
+  }
+
+  if left.starts_with_abbreviation() and left.stem_count() == 1 { return none }
+  verb = lexicon.find(right.text, :verb) else lexicon.find(right.text, :plain)
+  if verb is none and not right.is_adjective() { return none }
+  if not may_be_predicate(lexicon, words, at + 1) { return none }
+  if verb is some(entry) { :verb_last(entry.meaning) } else { :adjective_last(right.stem_meanings()) }
+}
+
+// Whether the word finishes a listed compound. In "brann vanns pumpe", the s is brannvann's link.
+fn ends_listed(lexicon: Lexicon, words: [Word], at: Int) -> Bool {
+  at > 0 and join(lexicon, words[at - 1], words[at]).is_listed
+}
+
+// "høy trykk" and høytrykk are both high pressure, which leaves nothing to ask.
+fn means_the_same(lexicon: Lexicon, left: Word, right: Word) -> Bool {
+  whole = Word(lexicon, join(lexicon, left, right).text)
+  whole.stem_meanings() == "{left.stem_meanings()} {right.stem_meanings()}"
+}
+
+// What the words mean apart, given what each side means as a noun.
+pub fn Doubt.meaning(self, left: Str, right: Str, right_is_noun: Bool) -> Text {
+  match self {
+    :verb_first(verb) => "{verb} {if right_is_noun { english.definite(right) } else { right }}"
+    :verb_last(verb) => "{english.definite(left)} {verb}"
+    :adjective_first(adjective) => english.described(right, adjective)
+    :adjective_last(adjective) => "{english.definite(left)} is {adjective}"
+    :amount(container) => "{container} of {right}"
+    :owner => "{english.definite(left)}'s {right.trim_prefix("the ")}"
+  }
 }

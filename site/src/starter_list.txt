@@ -66,6 +66,8 @@ skap; noun; ; cabinet
 skrue; noun; ; screw
 slange; noun; ; hose
 spjeld; noun; ; damper
+starter; noun; ; starter
+stopper; noun; ; stopper
 streng; noun; ; string
 stropp; noun; ; sling
 system; noun; ; system
@@ -369,6 +371,7 @@ sett; amount; ; set
 
 # Plain words
 feilet; plain; ; failed
+fritt; plain; ; freely
 kontrollert; plain; ; checked
 logget; plain; ; logged
 løftet; plain; ; lifted

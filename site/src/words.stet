@@ -41,3 +41,17 @@ pub fn Word.link_size(self) -> Int {
 
 // A word that isn't read in pieces counts as one.
 pub fn Word.stem_count(self) -> Int { @readings.likeliest()?.stems().size else 1 }
+
+// Whether it ends in an s that its stem doesn't take as a link, so that it may be a possessive.
+pub fn Word.has_stray_s(self) -> Bool {
+  @is_bound() and @link_size() > 0 and @folded.ends_with("s") and @front_stem()?.link != :s
+}
+
+pub fn Word.is_known(self, lexicon: Lexicon) -> Bool {
+  @readings.likeliest() is not none or lexicon.find(@text, :plain) is not none
+}
+
+pub fn Word.stem_meanings(self) -> Text {
+  reading = @readings.likeliest() else return ""
+  reading.stems().map(stem => stem.meaning).join(" ")
+}

@@ -1,0 +1,65 @@
+// Just enough grammar to tell when a word that's both a noun and a verb could be the verb. Where
+// these signs say nothing, it could, and so the page asks.
+import ./lexicon { Lexicon }
+import ./words { Word }
+
+// After a preposition, an article or the like, a noun is on its way.
+const before_nouns: List<Text> = [
+  "av", "bak", "etter", "for", "fra", "i", "inn", "med", "mot", "over", "på", "til", "under", "ut",
+  "uten", "ved", "en", "ei", "et", "den", "de", "denne", "alle", "begge", "hver", "to", "tre",
+  "ny", "nye", "nytt", "defekt", "er", "var", "har", "ble",
+]
+
+// A clause has only one of these, or one other finite verb.
+const finite_verbs: List<Text> = ["er", "var", "har", "ble", "blir", "må", "skal", "kan", "bør", "vil"]
+
+const clause_starters: List<Text> = [
+  "at", "da", "dersom", "fordi", "før", "hvis", "men", "mens", "når", "om", "som", "så",
+]
+
+// No clause in a work order is longer, and this keeps the search quick in a text with no stops.
+const longest_clause = 20
+
+// Whether the word could be a verb with its object after it, as in "test ventil".
+pub fn may_be_command(lexicon: Lexicon, words: [Word], at: Int) -> Bool {
+  if at > 0 {
+    before = words[at - 1]
+    if before.folded == "å" { return true }
+    if expects_noun(lexicon, before) or (before.is_front() and words[at].is_noun()) { return false }
+  }
+
+  not clause_after(words, at).any(word => finite_verbs.has(word.folded))
+}
+
+// Whether the word could be what its clause says about a subject, as in "pumpe starter".
+pub fn may_be_predicate(lexicon: Lexicon, words: [Word], at: Int) -> Bool {
+  if at > 0 and expects_noun(lexicon, words[at - 1]) { return false }
+  not clause_before(words, at).any(word => is_verb(lexicon, word))
+    and not clause_after(words, at).any(word => finite_verbs.has(word.folded))
+}
+
+fn expects_noun(lexicon: Lexicon, word: Word) -> Bool {
+  before_nouns.has(word.folded) or word.is_bound() or is_only_command(lexicon, word)
+}
+
+fn is_verb(lexicon: Lexicon, word: Word) -> Bool {
+  finite_verbs.has(word.folded) or is_only_command(lexicon, word)
+}
+
+fn is_only_command(lexicon: Lexicon, word: Word) -> Bool {
+  lexicon.find(word.text, :command) is not none and not word.is_front()
+}
+
+fn clause_before(words: [Word], at: Int) -> [Word] {
+  near = words[max(0, at - longest_clause)..at]
+  near[(near.find_last_where(word => clause_starters.has(word.folded)) else 0)..]
+}
+
+// A verb after "og" may have a subject of its own, so looking ahead stops there too.
+fn clause_after(words: [Word], at: Int) -> [Word] {
+  near = words[at + 1..min(words.size, at + 1 + longest_clause)]
+  end = near.find_where(word => clause_starters.has(word.folded) or is_conjunction(word))
+  near[..(end else near.size)]
+}
+
+pub fn is_conjunction(word: Word) -> Bool { word.folded is "og" | "eller" }
