@@ -10,6 +10,7 @@ pub type Rule =
   | no_link(stem: Text)
   | hyphen(abbreviation: Text)
   | three_consonants(letter: Text)
+  | shared_ending(head: Text)
 
 // It's listed if the word list has a compound that spans the joint, such as livbåt.
 pub data Joined { text: Text, rules: List<Rule> = [], is_listed: Bool = false }

@@ -1,18 +1,17 @@
 // Works out what to offer for one phrase, which is a row of words with only gaps between them.
 import ./compounds { explain }
-import ./joining { Rule, join_all }
+import ./grammar { is_conjunction }
+import ./joining { join_all }
 import ./lexicon { Lexicon }
+import ./offers { Choice, Offer }
 import ./seams { Doubt, Seam }
+import ./shared_endings
 import ./words { Word }
-
-// A way to write some words, and what they then mean.
-pub data Choice { text: Text, meaning: Text }
-
-// An offer that has a way to write the words `apart` is a question, which only the writer answers.
-pub data Offer { joined: Choice, apart: Choice? = none, rules: List<Rule> }
 
 // The words from `from` to `to`, both included.
 pub data Run { from: Size, to: Size } where from <= to
+
+fn Run.of(self, words: [Word]) -> [Word] { words[@from..@to + 1] }
 
 pub data Proposal { run: Run, offer: Offer }
 
@@ -23,7 +22,10 @@ pub fn propose(lexicon: Lexicon, words: [Word]) -> List<Proposal> {
   var proposals = List<Proposal>(), at = 0
   while at < runs.size {
     run = runs[at]
-    if judged[run.to] is :doubtful(doubt) {
+    if sharing(lexicon, words, runs[at..]) is some(proposal) {
+      proposals.push(proposal)
+      at += 3
+    } else if judged[run.to] is :doubtful(doubt) and sharing(lexicon, words, runs[at + 1..]) is none {
       proposals.push(question(lexicon, words, run, runs[at + 1], doubt))
       at += 2
     } else {
@@ -33,6 +35,14 @@ pub fn propose(lexicon: Lexicon, words: [Word]) -> List<Proposal> {
   }
 
   proposals
+}
+
+// Looks for a shared ending in the first three runs.
+fn sharing(lexicon: Lexicon, words: [Word], runs: [Run]) -> Proposal? {
+  [front, middle, back, ..] = runs else return none
+  if middle.from != middle.to or not is_conjunction(words[middle.from]) { return none }
+  offer = try shared_endings.offer(lexicon, front.of(words), words[middle.from], back.of(words))
+  Proposal { run: Run { from: front.from, to: back.to }, offer }
 }
 
 // Groups the words that certainly belong together. Any other word is a run by itself.
@@ -48,7 +58,7 @@ fn runs_of(judged: [Seam]) -> List<Run> {
 }
 
 fn offer_for(lexicon: Lexicon, words: [Word], run: Run) -> Offer {
-  joined = join_all(lexicon, words[run.from..run.to + 1])
+  joined = join_all(lexicon, run.of(words))
   meaning = explain(lexicon, joined.text).meaning
   Offer { joined: Choice { text: joined.text, meaning }, rules: joined.rules }
 }

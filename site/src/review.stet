@@ -1,7 +1,8 @@
 // Finds what's wrongly written apart in a whole text.
 import ./lexicon { Lexicon }
 import ./mending { is_phrase }
-import ./proposals { Offer, propose }
+import ./offers { Offer }
+import ./proposals { propose }
 import ./tokens { Token, scan }
 import ./words { Word }
 

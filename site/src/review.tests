@@ -102,3 +102,38 @@ test "a verb isn't joined to its object" {
   expect offers("Sjekk olje nivå") == ["olje nivå > oljenivå"]
   expect offers(each("Test sikkerhetsventilen", "Sensoren måler trykk", "Sjekk ventil")).is_empty()
 }
+
+test "a word that can't stand alone shares the next compound's ending" {
+  expect offers("drifts og vedlikeholds plan")
+    == ["drifts og vedlikeholds plan > drifts- og vedlikeholdsplan"]
+  expect offers("Test innløps eller utløpsventil")
+    == ["innløps eller utløpsventil > innløps- eller utløpsventil"]
+  expect offers("brann vanns og sjø vanns pumpe")
+    == ["brann vanns og sjø vanns pumpe > brannvanns- og sjøvannspumpe"]
+  expect offers("DRIFTS OG SIKKERHET PLAN")
+    == ["DRIFTS OG SIKKERHET PLAN > DRIFTS- OG SIKKERHETSPLAN"]
+}
+
+test "a word that can stand alone is asked about" {
+  expect answers("olje og gass industri")
+    == "olje og gassindustri: oil, and gas industry / olje- og gassindustri: oil industry and gas industry"
+  expect offers("drift og vedlikehold plan")
+    == ["drift og vedlikehold plan ? drifts- og vedlikeholdsplan"]
+  expect offers("HMS og kvalitets plan") == ["HMS og kvalitets plan ? HMS- og kvalitetsplan"]
+  expect offers("olje og gassindustrien") == ["olje og gassindustrien ? olje- og gassindustrien"]
+}
+
+test "an ending isn't shared where there's no sign of it" {
+  expect offers(
+    each(
+      "olje og gass",
+      "olje- og gassindustri",
+      "drifts- og vedlikeholdsplan",
+      "pumpe og sikkerhetsventil",
+      "drifts og\nvedlikeholdsplan",
+      "drifts, og vedlikeholdsplan",
+    )
+  ).is_empty()
+  expect offers("brann pumpe og olje filter")
+    == ["brann pumpe > brannpumpe", "olje filter > oljefilter"]
+}

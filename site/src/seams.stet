@@ -1,6 +1,6 @@
 // Decides whether two neighboring words belong together, and when only the writer can say.
 import ./english
-import ./grammar { may_be_command, may_be_predicate }
+import ./grammar { is_conjunction, may_be_command, may_be_predicate }
 import ./joining { join }
 import ./lexicon { Lexicon }
 import ./words { Word }
@@ -23,13 +23,20 @@ pub fn judge_all(lexicon: Lexicon, words: [Word]) -> List<Seam> {
   // This goes backward, since an unfinished word only joins its left neighbor if it's finished by
   // its right one, as in "nød avstengnings ventil".
   for at in reverse 1..words.size {
-    seams[at - 1] = judge(lexicon, words, at - 1, goes_on: seams[at] == :together)
+    goes_on = seams[at] == :together or is_left_hanging(words, at)
+    seams[at - 1] = judge(lexicon, words, at - 1, goes_on)
   }
 
   seams
 }
 
-fn judge(lexicon: Lexicon, words: [Word], at: Int, goes_on: Bool = false) -> Seam {
+// Whether the word waits for an ending that it shares, as "vanns" does in "brann vanns og …".
+fn is_left_hanging(words: [Word], at: Int) -> Bool {
+  has_no_noun_after = words.get(at + 1).map(next => is_conjunction(next)) else true
+  words[at].is_bound() and words[at].folded.ends_with("s") and has_no_noun_after
+}
+
+fn judge(lexicon: Lexicon, words: [Word], at: Int, goes_on: Bool) -> Seam {
   (left, right) = (words[at], words[at + 1])
   if left.front_stem() is none or right.starts_with_abbreviation() { return :apart }
   is_listed = right.is_known(lexicon) and join(lexicon, left, right).is_listed

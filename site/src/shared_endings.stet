@@ -1,0 +1,48 @@
+// Two compounds with the same last piece can share it, as in "drifts- og vedlikeholdsplan". The
+// hyphen stands for the piece that's left out.
+import ./compounds { explain }
+import ./entries { fold }
+import ./joining { Rule, join, join_all, linked }
+import ./lexicon { Lexicon }
+import ./offers { Choice, Offer }
+import ./words { Word }
+
+// `front` and `back` are the words on each side of "og" or "eller" that belong together.
+pub fn offer(lexicon: Lexicon, front: [Word], conjunction: Word, back: [Word]) -> Offer? {
+  (first, second) = (join_all(lexicon, front), join_all(lexicon, back))
+  (lone, compound) = (Word(lexicon, first.text), Word(lexicon, second.text))
+  if not lone.is_front() or not compound.is_noun() { return none }
+  head = try shared_head(lexicon, compound.text)
+  full = join(lexicon, lone, Word(lexicon, head))
+
+  // "drifts" can't stand alone, but "olje" can. That's only worth a question if the writer is seen
+  // to split compounds, or if the compound that it would start is a listed one.
+  is_certain = lone.is_bound() and not lone.has_stray_s() and lexicon.find(lone.text, :command) is none
+  if not is_certain and (lone.stem_count() > 1 or (back.size == 1 and not full.is_listed)) {
+    return none
+  }
+
+  hanging = linked(lone, (try lone.front_stem()).link.letter)
+  rest = "{conjunction.text} {second.text}"
+  and_or = if conjunction.folded == "og" { "and" } else { "or" }
+  rest_meaning = "{and_or} {explain(lexicon, second.text).meaning}"
+  apart = Choice { text: "{lone.text} {rest}", meaning: "{meaning_alone(lexicon, lone)}, {rest_meaning}" }
+  Offer {
+    joined: Choice {
+      text: "{hanging.text}- {rest}",
+      meaning: "{explain(lexicon, full.text).meaning} {rest_meaning}",
+    },
+    apart: if is_certain { none } else { apart },
+    rules: [Rule.shared_ending(fold(head))] + first.rules + hanging.rules + second.rules,
+  }
+}
+
+// A compound's last stem, with its ending. A simple word has nothing to share.
+fn shared_head(lexicon: Lexicon, word: Str) -> Text? {
+  compound = explain(lexicon, word)
+  if compound.stem_count() < 2 { return none }
+  start = try compound.parts.find_last_where(part => part.role is :stem(_))
+  compound.parts[start..].map(part => part.text).join("")
+}
+
+fn meaning_alone(lexicon: Lexicon, word: Word) -> Text { explain(lexicon, word.text).meaning }
