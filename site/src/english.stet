@@ -22,18 +22,31 @@ pub fn meaning_of(reading: Reading) -> Text {
 fn with_ending(noun: Str, pattern: Str) -> Text {
   typed = pattern.replace("...", blank)
   (before, some(after)) = typed.cut_text(blank) else return "{noun} ({pattern})"
-  if after.strip_prefix("s") is some(rest) { "{before}{plural(noun)}{rest}" } else { "{before}{noun}{after}" }
+  if after.strip_prefix("s") is some(rest) {
+    "{before}{plural(noun)}{rest}"
+  } else {
+    "{before}{noun}{after}"
+  }
 }
 
 fn plural(noun: Str) -> Text {
   if noun.strip_suffix("sis") is some(front) { return "{front}ses" }
   if ["s", "x", "ch", "sh"].any(end => noun.ends_with(end)) { return "{noun}es" }
-  if noun.bytes is [.., before, 'y'] and not "aeou".has(before) { return "{noun.trim_suffix("y")}ies" }
+  if noun.bytes is [.., before, 'y'] and not "aeou".has(before) {
+    return "{noun.trim_suffix("y")}ies"
+  }
+
   "{noun}s"
 }
 
-pub fn definite(noun: Str) -> Text { if noun.starts_with("the ") { noun } else { "the {noun}" } }
+pub fn definite(noun: Str) -> Text {
+  if noun.starts_with("the ") { noun } else { "the {noun}" }
+}
 
 pub fn described(noun: Str, adjective: Str) -> Text {
-  if noun.strip_prefix("the ") is some(bare) { "the {adjective} {bare}" } else { "{adjective} {noun}" }
+  if noun.strip_prefix("the ") is some(bare) {
+    "the {adjective} {bare}"
+  } else {
+    "{adjective} {noun}"
+  }
 }

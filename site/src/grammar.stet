@@ -11,7 +11,9 @@ const before_nouns: List<Text> = [
 ]
 
 // A clause has only one of these, or one other finite verb.
-const finite_verbs: List<Text> = ["er", "var", "har", "ble", "blir", "må", "skal", "kan", "bør", "vil"]
+const finite_verbs: List<Text> = [
+  "er", "var", "har", "ble", "blir", "må", "skal", "kan", "bør", "vil",
+]
 
 const clause_starters: List<Text> = [
   "at", "da", "dersom", "fordi", "før", "hvis", "men", "mens", "når", "om", "som", "så",

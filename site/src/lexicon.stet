@@ -114,6 +114,7 @@ fn keep_cheapest(edit forms: Map<Text, Reading>, entry: Entry, form: Form) {
     pieces: [Piece { role: :stem(entry), size: form.stem.size }],
     cost: stem_cost + form.extra_cost,
   }
+
   if form.tail != "" {
     reading.pieces.push(Piece { role: form.tail_role, size: form.tail.size })
     reading.cost += tail_cost

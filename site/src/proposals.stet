@@ -17,6 +17,10 @@ pub data Proposal { run: Run, offer: Offer }
 
 // The proposals are in order, and don't overlap.
 pub fn propose(lexicon: Lexicon, words: [Word]) -> List<Proposal> {
+  claim every j in 0..result.size {
+    every i in 0..j { result[i].run.to < result[j].run.from }
+  }
+
   judged = seams.judge_all(lexicon, words)
   runs = runs_of(judged)
   var proposals = List<Proposal>(), at = 0
@@ -25,11 +29,15 @@ pub fn propose(lexicon: Lexicon, words: [Word]) -> List<Proposal> {
     if sharing(lexicon, words, runs[at..]) is some(proposal) {
       proposals.push(proposal)
       at += 3
-    } else if judged[run.to] is :doubtful(doubt) and sharing(lexicon, words, runs[at + 1..]) is none {
+    } else if judged[run.to] is :doubtful(doubt)
+        and sharing(lexicon, words, runs[at + 1..]) is none {
       proposals.push(question(lexicon, words, run, runs[at + 1], doubt))
       at += 2
     } else {
-      if run.from < run.to { proposals.push(Proposal { run, offer: offer_for(lexicon, words, run) }) }
+      if run.from < run.to {
+        proposals.push(Proposal { run, offer: offer_for(lexicon, words, run) })
+      }
+
       at += 1
     }
   }
@@ -47,6 +55,10 @@ fn sharing(lexicon: Lexicon, words: [Word], runs: [Run]) -> Proposal? {
 
 // Groups the words that certainly belong together. Any other word is a run by itself.
 fn runs_of(judged: [Seam]) -> List<Run> {
+  claim every j in 0..result.size {
+    every i in 0..j { result[i].to < result[j].from }
+  }
+
   var runs = List<Run>(), from = 0
   for at, seam in judged {
     if seam == :together { continue }
@@ -70,6 +82,7 @@ fn question(lexicon: Lexicon, words: [Word], left: Run, right: Run, doubt: Doubt
     text: "{front.text} {back.text}",
     meaning: doubt.meaning(front.meaning, back.meaning, words[right.to].is_noun()),
   }
+
   run = Run { from: left.from, to: right.to }
   Proposal { run, offer: Offer { ..offer_for(lexicon, words, run), apart } }
 }

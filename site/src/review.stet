@@ -1,41 +1,60 @@
 // Finds what's wrongly written apart in a whole text.
 import ./lexicon { Lexicon }
-import ./mending { is_phrase }
+import ./mending { Mend, is_phrase }
 import ./offers { Offer }
-import ./proposals { propose }
+import ./proposals { Proposal, propose }
+import ./spans { Span }
 import ./tokens { Token, scan }
 import ./words { Word }
 
 // An offer for the tokens from `first` to `last`, both included.
 pub data Finding { first: Int, last: Int, offer: Offer }
 
+pub fn Finding.is_question(self) -> Bool { @offer.apart is not none }
+
 pub type Review { pub readonly tokens: List<Token>, pub readonly findings: List<Finding> }
   // Nothing is ever offered across punctuation, a line end or a tag.
   claim every finding in @findings { is_phrase(@tokens, finding.first, finding.last) }
+  claim are_in_order(@findings)
 
-pub fn Review.new(lexicon: Lexicon, text: Str) -> Review {
+spec fn are_in_order(findings: [Finding]) -> Bool {
+  every j in 0..findings.size {
+    every i in 0..j { findings[i].last < findings[j].first }
+  }
+}
+
+// Leaves out the words that the writer has `kept` apart.
+pub fn Review.new(lexicon: Lexicon, text: Str, kept: [Span] = []) -> Review {
   claim result.tokens.flat_map(token => token.text.bytes) == text.bytes
 
   tokens = scan(text)
-  Review { tokens, findings: find(lexicon, tokens) }
+  Review { tokens, findings: find(lexicon, tokens, kept) }
 }
 
-fn find(lexicon: Lexicon, tokens: [Token]) -> List<Finding> {
+fn find(lexicon: Lexicon, tokens: [Token], kept: [Span]) -> List<Finding> {
   claim every finding in result { is_phrase(tokens, finding.first, finding.last) }
+  claim are_in_order(result)
 
   var findings = List<Finding>(), known = Map<Text, Word>(), at = 0
   while at < tokens.size {
+    invariant are_in_order(findings) and findings.all(finding => finding.last < at)
+
     places = phrase_at(tokens, at)
     words = places.map(place => word_for(lexicon, tokens[place].text, edit known))
-    for proposal in propose(lexicon, words) {
-      (first, last) = (places[proposal.run.from], places[proposal.run.to])
-      findings.push(Finding { first, last, offer: proposal.offer })
-    }
-
+    findings.append(placed(propose(lexicon, words), places))
     at = (places.last() else at) + 1
   }
 
-  findings
+  findings.filter(finding => not kept.has(span_of(tokens, finding.first, finding.last)))
+}
+
+// Turns the positions of a phrase's words into those of their tokens.
+fn placed(proposals: [Proposal], places: [Int]) -> List<Finding> {
+  proposals.map(proposal => Finding {
+    first: places[proposal.run.from],
+    last: places[proposal.run.to],
+    offer: proposal.offer,
+  })
 }
 
 // Where the words are in the phrase that starts at this token. It's empty if that isn't a word.
@@ -45,16 +64,15 @@ fn phrase_at(tokens: [Token], start: Int) -> List<Int> {
     every i in 0..=j { is_phrase(tokens, result[i], result[j]) }
   }
 
+  claim every i in 0..result.size { result[i] == start + 2 * i }
+
   if tokens[start].kind != :word { return [] }
   var places: List<Int> = [start], last = start
   while last + 2 < tokens.size
       and tokens[last + 1].kind == :gap
       and tokens[last + 2].kind == :word {
-    invariant is_phrase(tokens, start, last)
-    invariant every place in places { start <= place <= last and tokens[place].kind == :word }
-    invariant every j in 0..places.size {
-      every i in 0..=j { places[i] <= places[j] }
-    }
+    invariant is_phrase(tokens, start, last) and last == start + 2 * (places.size - 1)
+    invariant every i, place in places { place == start + 2 * i and tokens[place].kind == :word }
 
     last += 2
     places.push(last)
@@ -74,4 +92,27 @@ fn word_for(lexicon: Lexicon, text: Str, edit known: Map<Text, Word>) -> Word {
 // The finding's words as they stand in the text.
 pub fn Review.written(self, finding: Finding) -> Text {
   @tokens[finding.first..finding.last + 1].map(token => token.text).join("")
+}
+
+pub fn Review.span(self, first: Int, last: Int) -> Span { span_of(@tokens, first, last) }
+
+fn span_of(tokens: [Token], first: Int, last: Int) -> Span {
+  Span { start: tokens[first].start, end: tokens[last].end() }
+}
+
+// What "Mend all" does. It takes every finding that's certain, and leaves each question's words.
+pub fn Review.certain_mends(self) -> List<Mend> {
+  claim result.size == @findings.count(finding => not finding.is_question())
+  claim every mend in result { is_phrase(@tokens, mend.first, mend.last) }
+  claim every mend in result {
+    every finding in @findings {
+      if finding.is_question() { mend.last < finding.first or finding.last < mend.first }
+    }
+  }
+
+  @findings.filter(finding => not finding.is_question()).map(finding => Mend {
+    first: finding.first,
+    last: finding.last,
+    replacement: finding.offer.joined.text,
+  })
 }

@@ -86,6 +86,7 @@ test "a word that may be a verb is asked about" {
   expect offers("Å pumpe olje er farlig") == ["pumpe olje ? pumpeolje"]
   expect offers("Test ventil som er byttet") == ["Test ventil ? Testventil"]
   expect offers("Sjekk at pumpe starter") == ["pumpe starter ? pumpestarter"]
+  expect offers("UPS starter ikke") == ["UPS starter ? UPS-starter"]
 }
 
 test "there's no question where the sentence leaves no room for a verb" {
@@ -94,6 +95,8 @@ test "there's no question where the sentence leaves no room for a verb" {
   expect offers("Løfte utstyr skal kontrolleres") == ["Løfte utstyr > Løfteutstyr"]
   expect offers("Se lekkasje test rapport") == ["lekkasje test rapport > lekkasjetestrapport"]
   expect offers("Tanken er gass fri") == ["gass fri > gassfri"]
+  expect offers("hoved høy trykk olje pumpe").first()
+    == "hoved høy trykk olje pumpe > hovedhøytrykksoljepumpe"
   expect offers("høy trykks pumpe") == ["høy trykks pumpe > høytrykkspumpe"]
 }
 

@@ -1,5 +1,6 @@
 // Decides whether two neighboring words belong together, and when only the writer can say.
 import ./english
+import ./entries { Entry }
 import ./grammar { is_conjunction, may_be_command, may_be_predicate }
 import ./joining { join }
 import ./lexicon { Lexicon }
@@ -9,12 +10,12 @@ pub type Seam = apart | together | doubtful(Doubt)
 
 // How two words can also be read apart. The text is what the word that decides it means then.
 pub type Doubt =
-  | verb_first(Text)  // test ventil
-  | verb_last(Text)  // pumpe starter
+  | verb_first(Text)       // test ventil
+  | verb_last(Text)        // pumpe starter
   | adjective_first(Text)  // tom gang
-  | adjective_last(Text)  // vann tett
-  | amount(Text)  // fat olje
-  | owner  // operatørs rapport
+  | adjective_last(Text)   // vann tett
+  | amount(Text)           // fat olje
+  | owner                  // operatørs rapport
 
 // Gives the seam after each word of a phrase, so the last is always `apart`.
 pub fn judge_all(lexicon: Lexicon, words: [Word]) -> List<Seam> {
@@ -32,17 +33,18 @@ pub fn judge_all(lexicon: Lexicon, words: [Word]) -> List<Seam> {
 
 // Whether the word waits for an ending that it shares, as "vanns" does in "brann vanns og …".
 fn is_left_hanging(words: [Word], at: Int) -> Bool {
-  has_no_noun_after = words.get(at + 1).map(next => is_conjunction(next)) else true
+  has_no_noun_after = at + 1 == words.size or is_conjunction(words[at + 1])
   words[at].is_bound() and words[at].folded.ends_with("s") and has_no_noun_after
 }
 
+// `goes_on` says that the right word is joined to whatever follows it.
 fn judge(lexicon: Lexicon, words: [Word], at: Int, goes_on: Bool) -> Seam {
   (left, right) = (words[at], words[at + 1])
   if left.front_stem() is none or right.starts_with_abbreviation() { return :apart }
   is_listed = right.is_known(lexicon) and join(lexicon, left, right).is_listed
   if not is_listed and not fits(left, right, goes_on) { return :apart }
 
-  if lexicon.find(left.text, :command) is some(verb) and may_be_command(lexicon, words, at) {
+  if command_at(lexicon, words, at) is some(verb) {
     // Before a compound, as in "test brannpumpen", it's so surely a command that asking would nag.
     if not is_listed and (goes_on or right.stem_count() > 1) { return :apart }
     return :doubtful(:verb_first(verb.meaning))
@@ -53,31 +55,55 @@ fn judge(lexicon: Lexicon, words: [Word], at: Int, goes_on: Bool) -> Seam {
     return if at > 0 { :apart } else { :doubtful(:verb_first(verb.meaning)) }
   }
 
-  if other_doubt(lexicon, words, at, is_listed) is some(doubt) { :doubtful(doubt) } else { :together }
+  if left_doubt(lexicon, words, at, is_listed) is some(doubt) { return :doubtful(doubt) }
+  if not goes_on and right_doubt(lexicon, words, at + 1) is some(doubt) { return :doubtful(doubt) }
+  :together
 }
 
 // Whether the two are the kinds of word that make a compound.
 fn fits(left: Word, right: Word, goes_on: Bool) -> Bool {
-  if not left.is_front() { return false }
-  right.is_noun() or (right.is_front() and goes_on) or (right.is_adjective() and left.is_bound())
+  left.is_front() and (right.is_noun() or goes_on or (right.is_adjective() and left.is_bound()))
 }
 
-fn other_doubt(lexicon: Lexicon, words: [Word], at: Int, is_listed: Bool) -> Doubt? {
-  (left, right) = (words[at], words[at + 1])
-  if left.has_stray_s() and not is_listed and not ends_listed(lexicon, words, at) { return :owner }
-  if lexicon.find(left.text, :amount) is some(amount) { return :amount(amount.meaning) }
-  if lexicon.find(left.text, :adjective) is some(adjective) {
-    return if means_the_same(lexicon, left, right) { none } else { :adjective_first(adjective.meaning) }
+fn command_at(lexicon: Lexicon, words: [Word], at: Int) -> Entry? {
+  verb = try lexicon.find(words[at].text, :command)
+  if may_be_command(lexicon, words, at) and not ends_listed(lexicon, words, at) {
+    verb
+  } else {
+    none
+  }
+}
+
+// How the word could stand by itself before the next one, other than as a verb.
+fn left_doubt(lexicon: Lexicon, words: [Word], at: Int, is_listed: Bool) -> Doubt? {
+  word = words[at]
+  if word.has_stray_s() and not is_listed and not ends_listed(lexicon, words, at) { return :owner }
+  if lexicon.find(word.text, :amount) is some(amount) { return :amount(amount.meaning) }
+  adjective = try lexicon.find(word.text, :adjective)
+  if means_the_same(lexicon, word, words[at + 1]) {
+    none
+  } else {
+    :adjective_first(adjective.meaning)
+  }
+}
+
+// How the word could say something about the one before it.
+fn right_doubt(lexicon: Lexicon, words: [Word], at: Int) -> Doubt? {
+  word = words[at]
+  verb = lexicon.find(word.text, :verb) else lexicon.find(word.text, :plain)
+  if (verb is none and not word.is_adjective()) or not may_be_predicate(lexicon, words, at) {
+    return none
   }
 
-  if left.starts_with_abbreviation() and left.stem_count() == 1 { return none }
-  verb = lexicon.find(right.text, :verb) else lexicon.find(right.text, :plain)
-  if verb is none and not right.is_adjective() { return none }
-  if not may_be_predicate(lexicon, words, at + 1) { return none }
-  if verb is some(entry) { :verb_last(entry.meaning) } else { :adjective_last(right.stem_meanings()) }
+  if verb is some(entry) {
+    :verb_last(entry.meaning)
+  } else {
+    :adjective_last(word.stem_meanings())
+  }
 }
 
-// Whether the word finishes a listed compound. In "brann vanns pumpe", the s is brannvann's link.
+// Whether the word finishes a listed compound, and so isn't what it would be by itself. In
+// "høy trykks pumpe", trykk is no command and its s is høytrykk's link.
 fn ends_listed(lexicon: Lexicon, words: [Word], at: Int) -> Bool {
   at > 0 and join(lexicon, words[at - 1], words[at]).is_listed
 }

@@ -17,7 +17,8 @@ pub fn offer(lexicon: Lexicon, front: [Word], conjunction: Word, back: [Word]) -
 
   // "drifts" can't stand alone, but "olje" can. That's only worth a question if the writer is seen
   // to split compounds, or if the compound that it would start is a listed one.
-  is_certain = lone.is_bound() and not lone.has_stray_s() and lexicon.find(lone.text, :command) is none
+  is_certain =
+    lone.is_bound() and not lone.has_stray_s() and lexicon.find(lone.text, :command) is none
   if not is_certain and (lone.stem_count() > 1 or (back.size == 1 and not full.is_listed)) {
     return none
   }
@@ -26,7 +27,11 @@ pub fn offer(lexicon: Lexicon, front: [Word], conjunction: Word, back: [Word]) -
   rest = "{conjunction.text} {second.text}"
   and_or = if conjunction.folded == "og" { "and" } else { "or" }
   rest_meaning = "{and_or} {explain(lexicon, second.text).meaning}"
-  apart = Choice { text: "{lone.text} {rest}", meaning: "{meaning_alone(lexicon, lone)}, {rest_meaning}" }
+  apart = Choice {
+    text: "{lone.text} {rest}",
+    meaning: "{meaning_alone(lexicon, lone)}, {rest_meaning}",
+  }
+
   Offer {
     joined: Choice {
       text: "{hanging.text}- {rest}",

@@ -36,7 +36,11 @@ pub fn Word.front_stem(self) -> Entry? { (try @readings.as_front).stems().last()
 
 // The size of the linking letter that it's written with, which is 0 if it has none.
 pub fn Word.link_size(self) -> Int {
-  if @readings.as_front?.pieces.last() is some(piece) and piece.role == :link { piece.size } else { 0 }
+  if @readings.as_front?.pieces.last() is some(piece) and piece.role == :link {
+    piece.size
+  } else {
+    0
+  }
 }
 
 // A word that isn't read in pieces counts as one.

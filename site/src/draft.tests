@@ -1,0 +1,103 @@
+import ./entries { starter }
+import ./lexicon { Lexicon }
+import ./tokens { scan }
+
+const starter_lexicon = Lexicon(starter)
+
+fn reviewed(draft: Draft) -> Review { Review(starter_lexicon, draft.text, kept: draft.kept) }
+
+fn open_words(draft: Draft) -> List<Text> {
+  review = reviewed(draft)
+  review.findings.map(finding => review.written(finding))
+}
+
+fn answer_at(edit draft: Draft, index: Int, answer: Answer) {
+  review = reviewed(draft)
+  draft.answer(review, review.findings[index], answer)
+}
+
+test "mending all leaves the questions" {
+  var draft = Draft { text: "Bytt olje filter på 21-PA-001.\nRøyk fritt. Se HMS plan." }
+  draft.mend_all(reviewed(draft))
+  expect draft.text == "Bytt oljefilter på 21-PA-001.\nRøyk fritt. Se HMS-plan."
+}
+
+test "an answer is for one place, and stays with it as the text changes" {
+  var draft = Draft { text: "På hoved dekk: røyk fritt. I lugar: røyk fritt." }
+  answer_at(edit draft, 1, :keep_apart)
+  draft.mend_all(reviewed(draft))
+  draft.retype("Nå! {draft.text}")
+  expect open_words(draft) == ["røyk fritt"]
+  answer_at(edit draft, 0, :join)
+  expect draft.text == "Nå! På hoveddekk: røyk fritt. I lugar: røykfritt."
+  expect open_words(draft).is_empty()
+}
+
+test "changing words that were kept apart opens them again" {
+  var draft = Draft { text: "Test ventil." }
+  answer_at(edit draft, 0, :keep_apart)
+  draft.retype("Test sensor.")
+  expect open_words(draft) == ["Test sensor"]
+}
+
+test "keeping a question apart still joins what's certain in it, and isn't asked again" {
+  var draft = Draft { text: "Brann pumpe starter ikke" }
+  answer_at(edit draft, 0, :keep_apart)
+  expect draft.text == "Brannpumpe starter ikke" and open_words(draft).is_empty()
+}
+
+test "a finding that has been answered does nothing a second time" {
+  var draft = Draft { text: "olje filter, gass tank" }
+  finding = reviewed(draft).findings[0]
+  for _ in 0..2 { draft.answer(reviewed(draft), finding, :join) }
+  expect draft.text == "oljefilter, gass tank"
+}
+
+const some_words: List<Text> = [
+  "sikkerhets", "sikkerhet", "Ventil", "trykk", "kammer", "olje", "og", "GASS", "ESD", "H2S",
+  "test", "måler", "hoved", "høy", "pumpen", "vanns", "brann", "på", "21-PSV-1034", "P1",
+  "tank-7/ESD",
+]
+
+const some_separators: List<Text> = [
+  " ", " ", " ", " ", " ", "  ", ", ", ".", "\n", "-", "- ", "/", " – ",
+]
+
+fn text_of(picks: [(u8, u8)]) -> Text {
+  picks
+    .map(((word, separator)) => {
+      some_words[word % some_words.size] + some_separators[separator % some_separators.size]
+    })
+    .join("")
+}
+
+// This doesn't use the scanner, so that it would notice a mistake there.
+fn marks_and_digits(text: Str) -> List<Char> {
+  text.char_list().filter(c => c.is_digit() or c is ',' | '.' | '\n' | '/' | '–')
+}
+
+fn tags_in(text: Str) -> List<Text> {
+  scan(text).filter(token => token.kind == :tag).map(token => token.text)
+}
+
+test "no answers change a tag, a mark or a line end" (
+  picks: List<(u8, u8)>,
+  answers: List<Answer>,
+) {
+  text = text_of(picks)
+  var draft = Draft { text }
+  for answer in answers {
+    if not open_words(draft).is_empty() { answer_at(edit draft, 0, answer) }
+  }
+
+  draft.mend_all(reviewed(draft))
+  expect tags_in(draft.text) == tags_in(text)
+  expect marks_and_digits(draft.text) == marks_and_digits(text)
+  for tag in ["21-PSV-1034", "P1", "tank-7/ESD"] { expect draft.text.count(tag) == text.count(tag) }
+}
+
+test "mending all leaves nothing but questions" (picks: List<(u8, u8)>) {
+  var draft = Draft { text: text_of(picks) }
+  draft.mend_all(reviewed(draft))
+  expect reviewed(draft).findings.all(finding => finding.is_question())
+}
