@@ -160,6 +160,7 @@ avvik; noun; s; deviation
 behandling; noun; s; treatment
 beskyttelse; noun; s; protection
 boring; noun; s; drilling
+deteksjon; noun; s; detection
 drift; noun; s; operation
 feil; noun; ; fault
 forsyning; noun; s; supply
