@@ -86,3 +86,11 @@
 .writing:has(textarea:focus) {
   border-color: var(--ring);
 }
+
+/* With room for two columns, the page fills the window and each panel scrolls by itself. */
+@media screen and (width >= 56rem) {
+  .workshop {
+    grid-template: minmax(0, 1fr) / minmax(0, 1fr) minmax(22rem, 35%);
+    height: max(34rem, 100dvh - 3.5rem);
+  }
+}

@@ -1,4 +1,5 @@
 import ./editor { Editor }
+import ./finding_list { FindingList }
 
 view Page() {
   <div class="app">
@@ -8,6 +9,7 @@ view Page() {
     </header>
     <main class="workshop">
       <section class="panel writing" aria-label="Your text"><Editor/></section>
+      <section class="panel findings" aria-label="Findings"><FindingList/></section>
     </main>
   </div>
 }

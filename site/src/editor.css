@@ -63,6 +63,14 @@ textarea {
   box-shadow: 0 2px var(--doubt);
 }
 
+.mark-split.lit {
+  box-shadow: 0 0 0 2px var(--weld);
+}
+
+.mark-question.lit {
+  box-shadow: 0 0 0 2px var(--doubt);
+}
+
 .mark-tag {
   background: var(--secondary);
   box-shadow: 0 0 0 1px var(--border);

@@ -10,7 +10,7 @@ pub view Editor() {
   <div class="paper">
     <div class="sheet">
       <div class="marks" aria-hidden="true">
-        for i, mark in @shown key i { <span class="mark-{mark.kind.name}">{mark.text}</span> }
+        for i, mark in @shown key i { <span class="mark-{mark.kind.name}" class.lit={desk.spotlight == mark.token}>{mark.text}</span> }
 
         // Without this, a last line that's empty would have no height.
         "\n"

@@ -116,3 +116,7 @@ pub fn Review.certain_mends(self) -> List<Mend> {
     replacement: finding.offer.joined.text,
   })
 }
+
+pub fn Review.line_of(self, finding: Finding) -> Int {
+  @tokens[..finding.first].count(token => token.text == "\n") + 1
+}

@@ -1,0 +1,113 @@
+import test_tabs { BrowserTab, css, open_tab }
+import ./helpers { field, open_with }
+
+with test_tabs
+
+fn status(tab: BrowserTab) -> List<Text> { tab.texts(css(".findings [role=status]")) }
+
+test "each card gives the joined word, its meaning, its line and the reason" {
+  tab = open_with(
+    "Se arbeid tillatelse.\n\nESD ventil, gass sensor\nolje filter; drifts og sikkerhets plan"
+  )
+  expect tab.texts(css("ins"))
+    == ["arbeidstillatelse", "ESD-ventil", "gassensor", "oljefilter", "drifts- og sikkerhetsplan"]
+  expect tab.texts(css(".finding .meaning")) == [
+    "work permit",
+    "emergency shutdown valve",
+    "gas sensor",
+    "oil filter",
+    "operation plan and safety plan",
+  ]
+  expect tab.texts(css(".line")) == ["Line 1", "Line 3", "Line 3", "Line 4", "Line 4"]
+  expect tab.texts(css(".why")) == [
+    "“arbeid” links with s.",
+    "ESD is an abbreviation, so it takes a hyphen.",
+    "Three s’s in a row become two.",
+    "One thing, so one word.",
+    "The hyphen stands for the shared “plan”. “drift” links with s. “sikkerhet” links with s.",
+  ]
+}
+
+test "Join mends just its own words" {
+  tab = open_with("olje filter, gass tank, hoved dekk")
+  tab.click("Join gass tank")
+  expect tab.value(field) == "olje filter, gasstank, hoved dekk"
+  expect status(tab) == ["2 to join"]
+}
+
+test "a double click doesn't also join the next finding" {
+  tab = open_with("olje filter, gass tank")
+  tab.double_click("Join olje filter")
+  expect tab.value(field) == "oljefilter, gass tank"
+}
+
+test "Enter works through the list" {
+  tab = open_with("olje filter, gass tank")
+  tab.press_in("Join olje filter", "enter")
+  tab.press("enter")
+  expect tab.value(field) == "oljefilter, gasstank"
+  expect tab.is_visible("No split compounds found.")
+}
+
+test "Mend all leaves the question and the tags" {
+  tab = open_tab("/")
+  expect status(tab) == ["7 to join, 1 question for you"]
+  tab.click("Mend all")
+  expect tab.value(field) == """
+    Arbeidsordre 48213, hoveddekk
+
+    Bytt sikkerhetsventil 21-PSV-1034 på høytrykksseparatoren.
+    Steng ESD-ventil 21-XV-2210 og kontroller trykkammer.
+    Test ventil før sjøvannsløftepumpen settes i drift.
+    Før resultatet inn i drifts- og vedlikeholdsplan.
+
+    Jobben krever arbeidstillatelse. Varsle kontrollrommet før
+    nødavstengningssystemet kobles ut.
+    """
+  expect status(tab) == ["1 question for you"] and tab.is_disabled("Mend all")
+}
+
+test "a question shows both meanings, and either can be chosen" {
+  tab = open_with("Røyk fritt. Test ventil.")
+  expect tab.texts(css(".choice span"))
+    == ["smoke freely", "smoke-free", "test the valve", "test valve"]
+  tab.click("Test ventil: test the valve")
+  tab.click("Røykfritt: smoke-free")
+  expect tab.value(field) == "Røykfritt. Test ventil." and status(tab) == ["Nothing left"]
+}
+
+test "words that were left apart stay so until the page is told to ask again" {
+  tab = open_with("olje filter, gass tank")
+  tab.click("Leave gass tank")
+  tab.reload()
+  tab.click("Mend all")
+  expect tab.value(field) == "oljefilter, gass tank"
+  tab.click("Ask again")
+  expect tab.texts(css("ins")) == ["gasstank"]
+}
+
+test "a card lights up its words in the text" {
+  tab = open_with("olje filter, gass tank")
+  tab.hover("Join gass tank")
+  expect tab.texts(css(".lit")) == ["gass tank"]
+}
+
+test "a long list is cut short, but all of it is counted and mended" {
+  tab = open_with("olje filter\n".repeat(53))
+  expect tab.count(css(".finding")) == 50 and tab.is_visible("And 3 more further down.")
+  expect status(tab) == ["53 to join"]
+  tab.click("Mend all")
+  expect tab.value(field) == "oljefilter\n".repeat(53)
+}
+
+test "an empty text says what will happen" {
+  expect open_with("").is_visible("Words that belong together will show up here as you write.")
+}
+
+test "the page still works when the browser can't save" {
+  tab = open_tab("/")
+  tab.set_storage_full(true)
+  tab.type(field, "olje filter")
+  tab.click("Mend all")
+  expect tab.value(field) == "oljefilter"
+}

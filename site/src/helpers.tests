@@ -1,0 +1,9 @@
+import test_tabs { BrowserTab, open_tab }
+
+pub const field = "Norwegian text"
+
+pub fn open_with(text: Str) -> BrowserTab {
+  tab = open_tab("/")
+  tab.type(field, text)
+  tab
+}
