@@ -87,10 +87,33 @@
   border-color: var(--ring);
 }
 
+/* The card lets the pointer through to the text, and waits so that it doesn't flash in passing. */
+.word-card {
+  width: max-content;
+  max-width: min(44rem, 100vw - 1rem);
+  padding: 0.75rem 1rem;
+  border: 1px solid var(--border);
+  border-radius: 12px;
+  background: var(--popover);
+  box-shadow: 0 12px 32px rgb(5 25 40 / 22%);
+  animation: appear 120ms 200ms backwards;
+  pointer-events: none;
+}
+
+@keyframes appear {
+  from {
+    opacity: 0;
+  }
+}
+
 /* With room for two columns, the page fills the window and each panel scrolls by itself. */
 @media screen and (width >= 56rem) {
   .workshop {
-    grid-template: minmax(0, 1fr) / minmax(0, 1fr) minmax(22rem, 35%);
+    grid-template: minmax(0, 1fr) fit-content(45%) / minmax(0, 1fr) minmax(22rem, 35%);
     height: max(34rem, 100dvh - 3.5rem);
+  }
+
+  .findings {
+    grid-area: 1 / 2 / span 2;
   }
 }

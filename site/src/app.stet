@@ -1,3 +1,4 @@
+import ./bench { Bench }
 import ./editor { Editor }
 import ./finding_list { FindingList }
 
@@ -9,6 +10,7 @@ view Page() {
     </header>
     <main class="workshop">
       <section class="panel writing" aria-label="Your text"><Editor/></section>
+      <section class="panel bench" aria-label="Piece by piece"><Bench/></section>
       <section class="panel findings" aria-label="Findings"><FindingList/></section>
     </main>
   </div>

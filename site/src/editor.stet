@@ -1,16 +1,28 @@
 // The text field. It's an ordinary textarea with a clear background, over a copy of its text that
 // carries the marks, so typing, selecting and screen readers are all the browser's own.
+import browser
+import widgets/floating
+import ./breakdown { Breakdown }
 import ./desk
-import ./marks { marks_of }
+import ./lookup { look_up }
 import ./word_list
 
 pub view Editor() {
-  live shown = marks_of(word_list.lexicon, desk.review)
+  // The first token of the mark that the pointer is on.
+  var pointed_at: Int? = none
 
   <div class="paper">
     <div class="sheet">
       <div class="marks" aria-hidden="true">
-        for i, mark in @shown key i { <span class="mark-{mark.kind.name}" class.lit={desk.spotlight == mark.token}>{mark.text}</span> }
+        for i, mark in desk.marks key i {
+          <span
+            class="mark-{mark.kind.name}"
+            class.lit={desk.spotlight == mark.token}
+            data-token={mark.token}
+          >
+            {mark.text}
+          </span>
+        }
 
         // Without this, a last line that's empty would have no height.
         "\n"
@@ -23,14 +35,51 @@ pub view Editor() {
         autocapitalize="off"
         placeholder="Write or paste Norwegian here. Try “sikkerhets ventil”."
         value={desk.draft.text}
-        on.input={desk.retype(value)}
+        on.input={
+          desk.retype(value)
+          note_caret()
+          @pointed_at = none
+        }
+        on.mouseup={note_caret()}
+        on.keyup={note_caret()}
+        on.keydown={@pointed_at = none}
+        on.pointermove={if not event.touch { @pointed_at = mark_under(event) }}
+        on.pointerleave={@pointed_at = none}
+        on.wheel={@pointed_at = none}
       ></textarea>
     </div>
   </div>
+  if @pointed_at is some(token) { <WordCard key={token} token={token}/> }
   <ul class="legend" aria-label="What the marks mean">
     <li><span class="mark-split">"wrongly apart"</span></li>
     <li><span class="mark-question">"two meanings"</span></li>
     <li><span class="mark-compound">"compound"</span></li>
     <li><span class="mark-tag">"tag, never changed"</span></li>
   </ul>
+}
+
+view WordCard(token: Int) {
+  live found = look_up(word_list.lexicon, desk.review, token)
+
+  if @found is some(words) {
+    <floating.Panel
+      id="word-card"
+      anchor={:element(".marks [data-token='{token}']")}
+      popup_class="word-card"
+    >
+      <Breakdown found={words}/>
+    </floating.Panel>
+  }
+}
+
+// The textarea covers the marks and gets all the pointer's events, so this looks through it.
+fn mark_under(pointer: PointerEvent) -> Int? {
+  stack = document.elements_from_point(pointer.client_x, pointer.client_y)
+  mark = try stack.first_where(element => element.matches("[data-token]:not(.mark-plain)"))
+  (try mark.get_attribute("data-token")).to_int()
+}
+
+fn note_caret() {
+  field = document.get_element_by_id("text")?.as<HTMLTextAreaElement>() else return
+  desk.put_caret(String.slice(field.value, 0, field.selection_start).size)
 }
