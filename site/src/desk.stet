@@ -1,12 +1,25 @@
 // The text that's being worked on. It's saved in the browser at every change.
+import extra/undo
 import storage
 import ./draft { Answer, Draft }
 import ./examples { Example }
 import ./marks { marks_of }
 import ./review { Finding, Review }
+import ./spans { Change }
 import ./word_list
 
-live saved = storage.slot("draft", Draft { text: Example.work_order.text })
+pub type Direction = back | forward
+
+// Typing is undone in bursts, and a pause this long ends one.
+const typing_pause = 1s
+
+live saved = storage.slot("draft", Draft { text: Example.work_order.text }, on.outside_change: start_over())
+
+var history = undo.History<Draft>.new(max_steps: 200)
+var typed_at: Moment? = none
+
+pub live can_undo = @history.can_undo()
+pub live can_redo = @history.can_redo()
 
 pub live draft = @saved.value
 pub live review = Review(word_list.lexicon, @draft.text, kept: @draft.kept)
@@ -22,7 +35,18 @@ pub fn put_caret(at: Int) { @caret = at }
 
 pub fn put_spotlight(token: Int?) { @spotlight = token }
 
-pub fn retype(text: Str) { change(it => it.retype(text)) }
+pub fn retype(text: Str) {
+  now = Clock.now()
+
+  // Pasting, or deleting a selection, is a step of its own however soon it comes.
+  edited = Change.between(@draft.text, text)
+  is_keystroke = edited.size + edited.span.end - edited.span.start <= 4
+  is_same_burst = is_keystroke and @typed_at is some(last) and now - last < typing_pause
+  change(it => it.retype(text), is_new_step: not is_same_burst)
+  if is_keystroke { @typed_at = now }
+}
+
+pub fn replace_text(text: Str) { change(it => it = Draft { text }) }
 
 pub fn answer(finding: Finding, given: Answer) {
   start = @review.tokens.get(finding.first)?.start
@@ -34,9 +58,35 @@ pub fn mend_all() { change(it => it.mend_all(@review)) }
 
 pub fn ask_again() { change(it => it.kept.clear()) }
 
-fn change(make: fn(edit Draft)) {
+// Returns the text up to the end of what was changed, which is where the caret belongs.
+pub fn step(direction: Direction) -> ignorable Text? {
+  var next = copy @draft
+  has_moved = match direction {
+    :back => @history.undo(edit next)
+    :forward => @history.redo(edit next)
+  }
+  if not has_moved { return none }
+
+  edited = Change.between(@draft.text, next.text)
+  save(next)
+  next.text[..edited.span.start + edited.size]
+}
+
+fn change(make: fn(edit Draft), is_new_step: Bool = true) {
   var next = copy @draft
   make(edit next)
+  if next == @draft { return }
+  if is_new_step { @history.record(@draft) }
+  save(next)
+}
+
+fn save(next: Draft) {
   @saved.set(next)
-  (@caret, @spotlight) = (none, none)
+  (@caret, @spotlight, @typed_at) = (none, none, none)
+}
+
+// Another tab has changed the text, and undoing here would erase its work.
+fn start_over() {
+  @history.clear()
+  (@caret, @spotlight, @typed_at) = (none, none, none)
 }

@@ -2,6 +2,7 @@
 // carries the marks, so typing, selecting and screen readers are all the browser's own.
 import browser
 import widgets/floating
+import widgets/shortcuts
 import ./breakdown { Breakdown }
 import ./desk
 import ./lookup { look_up }
@@ -42,7 +43,10 @@ pub view Editor() {
         }
         on.mouseup={note_caret()}
         on.keyup={note_caret()}
-        on.keydown={@pointed_at = none}
+        on.keydown={
+          @pointed_at = none
+          undo_by_key(event)
+        }
         on.pointermove={if not event.touch { @pointed_at = mark_under(event) }}
         on.pointerleave={@pointed_at = none}
         on.wheel={@pointed_at = none}
@@ -82,4 +86,16 @@ fn mark_under(pointer: PointerEvent) -> Int? {
 fn note_caret() {
   field = document.get_element_by_id("text")?.as<HTMLTextAreaElement>() else return
   desk.put_caret(String.slice(field.value, 0, field.selection_start).size)
+}
+
+// The browser's own history knows nothing of the mends, so the page's takes its keys.
+fn undo_by_key(press: KeyEvent) {
+  direction: desk.Direction = match shortcuts.keys_of(press) {
+    some("mod+z") => :back
+    some("mod+shift+z" | "mod+y") => :forward
+    else => return
+  }
+
+  press.prevent_default()
+  if desk.step(direction) is some(text_before) { Window.place_caret("text", text_before) }
 }

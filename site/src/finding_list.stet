@@ -19,7 +19,7 @@ pub view FindingList() {
       <h2>"To mend"</h2>
       <p role="status">{tally(@certain, @questions)}</p>
     </div>
-    <button class="primary" disabled={@certain == 0} on.click={desk.mend_all()}>
+    <button class="primary" data-tip="Joins all but the questions" data-tip-keys="Ctrl+Enter" disabled={@certain == 0} on.click={desk.mend_all()}>
       <Icon name={icons.combine}/>
       "Mend all"
     </button>

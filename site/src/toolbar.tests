@@ -1,0 +1,76 @@
+import test_tabs { css, open_tab, wait }
+import ./helpers { field, open_with }
+
+with test_tabs
+
+test "Mend all is one step to undo and redo" {
+  tab = open_with("olje filter, gass tank")
+  tab.press_in(field, "ctrl+enter")
+  expect tab.value(field) == "oljefilter, gasstank"
+  tab.click("Undo")
+  expect tab.value(field) == "olje filter, gass tank"
+  tab.click("Redo")
+  expect tab.value(field) == "oljefilter, gasstank" and tab.is_disabled("Redo")
+}
+
+test "the keys undo one step, in the text and outside it" {
+  tab = open_with("olje filter, gass tank")
+  tab.click("Join olje filter")
+  tab.click("Leave gass tank")
+  tab.press("ctrl+z")
+  expect tab.texts(css("ins")) == ["gasstank"]
+  tab.press_in(field, "ctrl+z")
+  expect tab.value(field) == "olje filter, gass tank"
+  tab.press_in(field, "ctrl+shift+z")
+  expect tab.value(field) == "oljefilter, gass tank" and tab.texts(css("ins")) == ["gasstank"]
+}
+
+test "typing is undone in bursts" {
+  tab = open_with("")
+  for text in ["r", "rø", "rør"] { tab.type(field, text) }
+  wait(2s)
+  for text in ["røre", "røret"] { tab.type(field, text) }
+  tab.click("Undo")
+  expect tab.value(field) == "rør"
+  tab.click("Undo")
+  expect tab.value(field) == ""
+}
+
+test "choosing an example or clearing can be undone" {
+  tab = open_with("Min egen tekst")
+  tab.click("Examples")
+  tab.click("A shift log in capitals")
+  expect tab.texts(css("ins")) == [
+    "NATTSKIFT",
+    "PROSESSOMRÅDE",
+    "H2S-ALARM",
+    "GASSENSOR",
+    "STARTBATTERI",
+    "INNLØPS- OG UTLØPSVENTIL",
+  ]
+  expect tab.texts(css(".choice b"))
+    == ["BRANNPUMPE STARTER", "BRANNPUMPESTARTER", "TOM GANG", "TOMGANG"]
+  tab.click("Clear")
+  expect tab.value(field) == "" and tab.is_focused(field) and tab.is_disabled("Copy")
+  tab.click("Undo")
+  tab.click("Undo")
+  expect tab.value(field) == "Min egen tekst"
+}
+
+test "Copy copies the text, and says if some of it is still open" {
+  tab = open_with("olje filter")
+  tab.click("Copy")
+  expect tab.copied() == "olje filter" and tab.is_visible("Copied, with 1 place still to look at.")
+  tab.click("Mend all")
+  tab.click("Copy")
+  expect tab.copied() == "oljefilter" and tab.is_visible("Copied.")
+}
+
+test "two tabs share the text, and neither can undo the other's work" {
+  first = open_with("olje filter")
+  second = open_tab("/")
+  second.click("Mend all")
+  expect first.value(field) == "oljefilter" and first.is_disabled("Undo")
+  first.type(field, "oljefilter, gass tank")
+  expect second.texts(css("ins")) == ["gasstank"] and second.is_disabled("Undo")
+}
