@@ -62,6 +62,32 @@
   color: #b5cddc;
 }
 
+.masthead [role="tablist"] {
+  gap: 0.25rem;
+  margin-inline-start: auto;
+  border: 0;
+  box-shadow: none;
+}
+
+.masthead [role="tab"] {
+  padding: 0.375rem 0.875rem;
+  border: 0;
+  border-radius: 99px;
+  box-shadow: none;
+  color: #b5cddc;
+}
+
+.masthead [role="tab"]:hover,
+.masthead [role="tab"][aria-selected="true"] {
+  background: rgb(255 255 255 / 14%);
+  color: #fff;
+}
+
+[role="tabpanel"] {
+  margin: 0;
+  padding: 0;
+}
+
 .workshop {
   display: grid;
   gap: 1rem;
@@ -81,6 +107,14 @@
   border: 1px solid var(--border);
   border-radius: 12px;
   background: var(--card);
+}
+
+.panel.library {
+  gap: 1rem;
+  box-sizing: border-box;
+  width: min(60rem, 100% - 2rem);
+  margin: 1rem auto;
+  padding: clamp(1rem, 3vw, 1.5rem);
 }
 
 .writing:has(textarea:focus) {

@@ -1,11 +1,16 @@
 import widgets/shortcuts
+import widgets/tabs
 import widgets/toasts
 import widgets/tooltips
 import ./bench { Bench }
 import ./desk
 import ./editor { Editor }
+import ./entry_dialog { EntryDialog }
 import ./finding_list { FindingList }
+import ./list_screen { ListScreen }
 import ./toolbar { Toolbar }
+
+table Screen | title: Str { editor | "Editor"; word_list | "Word list" }
 
 type Action = undo | redo | mend_all
 
@@ -25,19 +30,35 @@ fn run(chosen: Action) {
 }
 
 view Page() {
+  var screen = Screen.editor
   var listener = shortcuts.Listener()
 
-  <div class="app" on.keydown={if @listener.press(event, commands) is some(chosen) { run(chosen) }}>
+  <div class="app" on.keydown={if @screen == :editor and @listener.press(event, commands) is some(chosen) { run(chosen) }}>
     <header class="masthead">
       <h1 lang="nb">"ord"<span>"sveis"</span></h1>
-      <p>"Mends Norwegian compounds that were written apart"</p>
+      <p class="wide-only">"Mends Norwegian compounds that were written apart"</p>
+      <tabs.Tabs id="screens" aria-label="Screens" items={Screen.all} selected={@screen} on.select={@screen = value}>
+        view label(tab) { {tab.title} }
+      </tabs.Tabs>
     </header>
-    <main class="workshop">
-      <section class="panel writing" aria-label="Your text"><Toolbar/><Editor/></section>
-      <section class="panel bench" aria-label="Piece by piece"><Bench/></section>
-      <section class="panel findings" aria-label="Findings"><FindingList/></section>
+    <main>
+      <tabs.Panel id="screens">
+        match @screen {
+          :editor => <Workshop/>
+          :word_list => <div class="panel library"><ListScreen/></div>
+        }
+      </tabs.Panel>
     </main>
+    <EntryDialog/>
     <toasts.ToastList/>
     <tooltips.Tooltips/>
+  </div>
+}
+
+view Workshop() {
+  <div class="workshop">
+    <section class="panel writing" aria-label="Your text"><Toolbar/><Editor/></section>
+    <section class="panel bench" aria-label="Piece by piece"><Bench/></section>
+    <section class="panel findings" aria-label="Findings"><FindingList/></section>
   </div>
 }

@@ -22,6 +22,11 @@ p {
 .work {
   --pipe-size: 1.75rem;
 
+  display: flex;
+  flex-wrap: wrap;
+  align-items: start;
+  justify-content: space-between;
+  gap: 0.5rem 1rem;
   min-height: 9.5rem;
   padding: 0 1.5rem 0.75rem;
   overflow-y: auto;

@@ -1,7 +1,9 @@
 // Explains the word at the caret, which is how a keyboard or a finger gets what hovering gives.
 import ./breakdown { Breakdown }
 import ./desk
-import ./lookup { look_up, showpiece, word_at }
+import ./entries { fold }
+import ./entry_dialog { add_entry }
+import ./lookup { Lookup, look_up, showpiece, word_at }
 import ./word_list
 
 pub view Bench() {
@@ -15,8 +17,16 @@ pub view Bench() {
   <div class="work">
     if @found is some(words) {
       <Breakdown found={words}/>
+      if first_unknown(words) is some(letters) {
+        <button class="small" on.click={add_entry(spelling: letters)}>"Add “{letters}” to the word list"</button>
+      }
     } else {
       <p>"There’s no word to take apart yet."</p>
     }
   </div>
+}
+
+fn first_unknown(found: Lookup) -> Text? {
+  parts = found.compounds.flat_map(compound => compound.parts)
+  fold((try parts.first_where(part => part.role == :unknown)).text)
 }

@@ -1,5 +1,27 @@
-// The word list that's in use.
-import ./entries { starter }
+// The word list that's in use. It's the starter list until someone changes it, and is then saved
+// in the browser.
+import json { Json }
+import storage
+import ./entries { Entry, put, starter }
 import ./lexicon { Lexicon }
 
-pub live lexicon = Lexicon(starter)
+data SavedList { entries: List<Entry> }
+
+SavedList is Json
+
+live saved = storage.slot("word-list", SavedList { entries: starter })
+
+pub live all = @saved.value.entries
+pub live lexicon = Lexicon(@all)
+
+pub fn has(id: Str) -> Bool { @all.any(entry => entry.id() == id) }
+
+// `replaces` is the id that the entry had before it was edited.
+pub fn save(entry: Entry, replaces: Text? = none) {
+  @saved.change(it => {
+    if replaces is some(id) and id != entry.id() { it.entries.retain(other => other.id() != id) }
+    put(edit it.entries, entry)
+  })
+}
+
+pub fn remove(id: Str) { @saved.change(it => it.entries.retain(entry => entry.id() != id)) }
