@@ -1,3 +1,4 @@
+import widgets/dialog
 import widgets/shortcuts
 import widgets/tabs
 import widgets/toasts
@@ -9,6 +10,10 @@ import ./entry_dialog { EntryDialog }
 import ./finding_list { FindingList }
 import ./list_screen { ListScreen }
 import ./toolbar { Toolbar }
+import ./word_list
+
+// Someone's own words are only thrown away after they've said so.
+claim before word_list.restore_starter() { dialog.confirm returned true }
 
 table Screen | title: Str { editor | "Editor"; word_list | "Word list" }
 
@@ -50,6 +55,7 @@ view Page() {
       </tabs.Panel>
     </main>
     <EntryDialog/>
+    <dialog.ConfirmDialog/>
     <toasts.ToastList/>
     <tooltips.Tooltips/>
   </div>

@@ -5,6 +5,7 @@ import extra/data_table { DataTable }
 import widgets/toasts
 import ./entries { Entry }
 import ./entry_dialog { add_entry, change_entry }
+import ./list_files { ListFiles }
 import ./word_list
 
 // An entry in the words that the table shows, since those are what it searches and sorts.
@@ -60,6 +61,7 @@ pub view ListScreen() {
       }
     }
   </DataTable>
+  <ListFiles/>
 }
 
 view RowButtons(row: Row) {

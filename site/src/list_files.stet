@@ -1,0 +1,63 @@
+// Sharing the word list as a text file, and going back to the starter list.
+import browser
+import icons { Icon }
+import uploads
+import widgets/dialog
+import widgets/toasts
+import ./entries { read_list, starter, write_list }
+import ./word_list
+
+pub view ListFiles() {
+  <div class="row">
+    <button
+      class="ghost"
+      on.click={Files.download(File([write_list(word_list.all)], "ordsveis-words.txt"))}
+    >
+      <Icon name={icons.download}/>
+      "Download the list"
+    </button>
+    <uploads.FileButton
+      class="ghost"
+      accept=".txt,text/plain"
+      on.files={for file in value { add_from(file) }}
+    >
+      <Icon name={icons.upload}/>
+      "Add from a file"
+    </uploads.FileButton>
+    <button class="ghost end" disabled={word_list.all == starter} on.click={ask_to_restore()}>
+      "Restore the starter list"
+    </button>
+  </div>
+}
+
+action add_from(file: File) {
+  queue if running
+
+  text = await Files.read_text(file) else {
+    toasts.show("That file isn’t UTF-8 text, so nothing was added.", kind: :error)
+    return
+  }
+
+  added = read_list(text) catch bad {
+    toasts.show("Nothing was added. Line {bad.number}: {bad.message}", kind: :error, duration: 0s)
+    return
+  }
+
+  changed = added.filter(entry => not word_list.all.has(entry))
+  word_list.merge(changed)
+  toasts.show("Added or changed {changed.size.with_noun("word", "words")}.", kind: :success)
+}
+
+action ask_to_restore() {
+  skip if running
+
+  detail = "The words that you added or changed will be lost, unless you download the list first."
+  if await dialog.confirm(
+    "Restore the starter list?",
+    detail: detail,
+    accept: "Restore",
+    is_destructive: true,
+  ) {
+    word_list.restore_starter()
+  }
+}
