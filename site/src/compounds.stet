@@ -71,7 +71,8 @@ fn cut_up(word: Str, pieces: [Piece]) -> List<Part> {
 // Whether the word is made of two or more listed stems. It's quicker than explaining it.
 pub fn is_compound(lexicon: Lexicon, word: Str) -> Bool {
   reading = read(lexicon, word).likeliest() else return false
-  reading.pieces.flat_map(piece => finest(lexicon, piece)).count(piece => piece.role is :stem(_)) > 1
+  reading.pieces.flat_map(piece => finest(lexicon, piece)).count(piece => piece.role is :stem(_))
+    > 1
 }
 
 pub fn Compound.has_unknown_parts(self) -> Bool { @parts.any(part => part.role == :unknown) }

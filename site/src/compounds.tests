@@ -25,11 +25,12 @@ test "a compound that's listed whole has its own meaning, and still shows its pi
 test "of the starter list's entries, only the real compounds are split" {
   split = starter.map(entry => parts(entry.spelling)).filter(shown => shown.has('|'))
   expect split == [
-    "brann|vann", "brønn|hode", "dag|s|rapport", "fall|sikring", "fast|nøkkel", "fri|fall",
-    "hav|bunn", "høy|spenning", "høy|trykk", "jul|e|tre", "lav|trykk", "liv|båt", "moment|nøkkel",
-    "olje|industri", "reserve|del", "sjekk|liste", "sjø|vann", "skifte|nøkkel", "start|knapp",
-    "stige|rør", "tilbake|slag|s|ventil", "tom|gang", "trykk|avlastning", "trykk|måler",
-    "tryk|knapp", "vern|e|ombud", "brann|farlig", "gass|fri", "røyk|fritt", "vann|tett",
+    "arbeid|s|giver", "brann|vann", "brønn|hode", "dag|s|rapport", "fall|sikring", "fast|nøkkel",
+    "fri|fall", "hav|bunn", "høy|spenning", "høy|trykk", "jul|e|tre", "lav|trykk", "liv|båt",
+    "moment|nøkkel", "olje|industri", "reserve|del", "sjekk|liste", "sjø|vann", "skifte|nøkkel",
+    "start|knapp", "stige|rør", "tilbake|melding", "tilbake|slag", "tilbake|slag|s|ventil",
+    "tom|gang", "trykk|avlastning", "trykk|måler", "tryk|knapp", "vern|e|ombud", "brann|farlig",
+    "gass|fri", "røyk|fritt", "vann|tett",
   ]
 }
 

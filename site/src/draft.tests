@@ -55,8 +55,8 @@ test "a finding that has been answered does nothing a second time" {
 
 const some_words: List<Text> = [
   "sikkerhets", "sikkerhet", "Ventil", "trykk", "kammer", "olje", "og", "GASS", "ESD", "H2S",
-  "test", "måler", "hoved", "høy", "pumpen", "vanns", "brann", "på", "21-PSV-1034", "P1",
-  "tank-7/ESD",
+  "test", "måler", "hoved", "høy", "pumpen", "vanns", "brann", "på", "21-PSV-1034", "P1", "ved",
+  "er", "feil", "løfte", "fat", "tett", "tom", "gang", "tank-7/ESD",
 ]
 
 const some_separators: List<Text> = [

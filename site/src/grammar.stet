@@ -19,6 +19,15 @@ const clause_starters: List<Text> = [
   "at", "da", "dersom", "fordi", "før", "hvis", "men", "mens", "når", "om", "som", "så",
 ]
 
+// A sentence can open with one of these and a noun, and then give an order: "Ved brann start pumpe".
+const openers: List<Text> = ["etter", "før", "under", "ved"]
+
+// In these the noun is finished, and whatever follows it is something else.
+const set_phrases: List<Text> = [
+  "i dag", "i natt", "i gang", "hver dag", "hver natt", "hver gang", "neste dag", "neste gang",
+  "en gang", "første gang", "en slags", "hva slags", "alle slags",
+]
+
 // No clause in a work order is longer, and this keeps the search quick in a text with no stops.
 const longest_clause = 20
 
@@ -27,7 +36,8 @@ pub fn may_be_command(lexicon: Lexicon, words: [Word], at: Int) -> Bool {
   if at > 0 {
     before = words[at - 1]
     if before.folded == "å" { return true }
-    if expects_noun(lexicon, before) or (before.is_front() and words[at].is_noun()) { return false }
+    if expects_noun(lexicon, before) { return false }
+    if before.is_front() and words[at].is_noun() and not follows_opener(words, at) { return false }
   }
 
   not clause_after(words, at).any(word => finite_verbs.has(word.folded))
@@ -36,8 +46,23 @@ pub fn may_be_command(lexicon: Lexicon, words: [Word], at: Int) -> Bool {
 // Whether the word could be what its clause says about a subject, as in "pumpe starter".
 pub fn may_be_predicate(lexicon: Lexicon, words: [Word], at: Int) -> Bool {
   if at > 0 and expects_noun(lexicon, words[at - 1]) { return false }
-  not clause_before(words, at).any(word => is_verb(lexicon, word))
-    and not clause_after(words, at).any(word => finite_verbs.has(word.folded))
+  before = clause_before(words, at)
+  if before.any(word => is_verb(lexicon, word)) { return false }
+
+  // In "Når pumpe stopper skal leder varsles", the later verb is another clause's.
+  is_subordinate = before.first() is some(first) and clause_starters.has(first.folded)
+  is_subordinate or not clause_after(words, at).any(word => finite_verbs.has(word.folded))
+}
+
+// Whether the word has a job of its own here, though it's spelled like a stem, as "tre" is in
+// "tre pumper" and "dag" in "i dag".
+pub fn stands_alone(words: [Word], at: Int) -> Bool {
+  word = words[at].folded
+  before_nouns.has(word) or clause_starters.has(word) or (at > 0 and set_phrases.has("{words[at - 1].folded} {word}"))
+}
+
+fn follows_opener(words: [Word], at: Int) -> Bool {
+  openers.has(words[0].folded) and at <= longest_clause and words[1..at].all(word => word.is_front())
 }
 
 fn expects_noun(lexicon: Lexicon, word: Word) -> Bool {

@@ -140,3 +140,30 @@ test "an ending isn't shared where there's no sign of it" {
   expect offers("brann pumpe og olje filter")
     == ["brann pumpe > brannpumpe", "olje filter > oljefilter"]
 }
+
+test "a small word isn't taken for the stem that it's spelled like" {
+  expect offers(each("Bytt tre bolter", "på pumpe tre", "I dag starter arbeid", "en slags ventil"))
+    .is_empty()
+  expect offers("på jule treet, jule tre").size == 2
+  expect offers("tilbake slags ventil") == ["tilbake slags ventil > tilbakeslagsventil"]
+}
+
+test "a correct sentence gets a question at most, so that Mend all can't spoil it" {
+  text = each(
+    "Ved brann start pumpe",
+    "Ved alarm stopp arbeid",
+    "Feil ventil ble stengt",
+    "Når pumpe stopper skal leder varsles",
+    "Operatør lager rapport",
+    "Del rapport med laget",
+    "En del ventiler mangler merking",
+    "Kran løfter last over dekk",
+    "Sett plugg i rør",
+  )
+  expect Review(starter_lexicon, text).certain_mends().is_empty()
+}
+
+expect offers("Ved gass alarm stopp arbeid")
+  == ["gass alarm > gassalarm", "stopp arbeid ? stopparbeid"]
+
+expect offers("Etter lekkasje test av ventil") == ["lekkasje test > lekkasjetest"]

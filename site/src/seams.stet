@@ -1,7 +1,7 @@
 // Decides whether two neighboring words belong together, and when only the writer can say.
 import ./english
 import ./entries { Entry }
-import ./grammar { is_conjunction, may_be_command, may_be_predicate }
+import ./grammar { is_conjunction, may_be_command, may_be_predicate, stands_alone }
 import ./joining { join }
 import ./lexicon { Lexicon }
 import ./words { Word }
@@ -41,8 +41,9 @@ fn is_left_hanging(words: [Word], at: Int) -> Bool {
 fn judge(lexicon: Lexicon, words: [Word], at: Int, goes_on: Bool) -> Seam {
   (left, right) = (words[at], words[at + 1])
   if left.front_stem() is none or right.starts_with_abbreviation() { return :apart }
+  if stands_alone(words, at) or gives_order(lexicon, words, at + 1) { return :apart }
   is_listed = right.is_known(lexicon) and join(lexicon, left, right).is_listed
-  if not is_listed and not fits(left, right, goes_on) { return :apart }
+  if not is_listed and (stands_alone(words, at + 1) or not fits(left, right, goes_on)) { return :apart }
 
   if command_at(lexicon, words, at) is some(verb) {
     // Before a compound, as in "test brannpumpen", it's so surely a command that asking would nag.
@@ -74,13 +75,22 @@ fn command_at(lexicon: Lexicon, words: [Word], at: Int) -> Entry? {
   }
 }
 
+// Whether the word could be a command that has its object.
+fn gives_order(lexicon: Lexicon, words: [Word], at: Int) -> Bool {
+  has_object = at + 1 < words.size and words[at + 1].readings.likeliest() is not none
+  has_object and command_at(lexicon, words, at) is not none
+}
+
 // How the word could stand by itself before the next one, other than as a verb.
 fn left_doubt(lexicon: Lexicon, words: [Word], at: Int, is_listed: Bool) -> Doubt? {
   word = words[at]
   if word.has_stray_s() and not is_listed and not ends_listed(lexicon, words, at) { return :owner }
+
+  // After a front piece it's already part of a compound, as in "olje fat lager".
+  if at > 0 and (words[at - 1].is_bound() or (words[at - 1].is_front() and word.is_noun())) { return none }
   if lexicon.find(word.text, :amount) is some(amount) { return :amount(amount.meaning) }
   adjective = try lexicon.find(word.text, :adjective)
-  if means_the_same(lexicon, word, words[at + 1]) {
+  if (is_listed and words[at + 1].is_bound()) or means_the_same(lexicon, adjective, word, words[at + 1]) {
     none
   } else {
     :adjective_first(adjective.meaning)
@@ -109,9 +119,9 @@ fn ends_listed(lexicon: Lexicon, words: [Word], at: Int) -> Bool {
 }
 
 // "høy trykk" and høytrykk are both high pressure, which leaves nothing to ask.
-fn means_the_same(lexicon: Lexicon, left: Word, right: Word) -> Bool {
+fn means_the_same(lexicon: Lexicon, adjective: Entry, left: Word, right: Word) -> Bool {
   whole = Word(lexicon, join(lexicon, left, right).text)
-  whole.stem_meanings() == "{left.stem_meanings()} {right.stem_meanings()}"
+  whole.stem_meanings() == "{adjective.meaning} {right.stem_meanings()}"
 }
 
 // What the words mean apart, given what each side means as a noun.

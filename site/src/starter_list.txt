@@ -16,6 +16,7 @@ anker; noun; ; anchor
 anlegg; noun; s; plant
 apparat; noun; ; device
 batteri; noun; ; battery
+blokk; noun; ; block
 bolt; noun; ; bolt
 brems; noun; e; brake
 brenner; noun; ; burner
@@ -165,6 +166,7 @@ drift; noun; s; operation
 feil; noun; ; fault
 forsyning; noun; s; supply
 funksjon; noun; s; function
+havari; noun; ; breakdown
 injeksjon; noun; s; injection
 inspeksjon; noun; s; inspection
 isolering; noun; s; isolation
@@ -182,6 +184,7 @@ melding; noun; s; notice
 møte; noun; ; meeting
 måling; noun; s; measurement
 operasjon; noun; s; operation
+oppstart; noun; s; start-up
 ordre; noun; ; order
 overvåking; noun; s; monitoring
 plan; noun; ; plan
@@ -192,6 +195,8 @@ prosess; noun; ; process
 prøve; noun; ; sample
 rapport; noun; ; report
 regulering; noun; s; regulation
+resultat; noun; ; result
+retur; noun; ; return
 sertifikat; noun; ; certificate
 skjema; noun; ; form
 slag; noun; ; stroke
@@ -228,12 +233,14 @@ sele; noun; ; harness
 sikkerhet; noun; s; safety
 sko; noun; ; shoe
 slukker; noun; ; extinguisher
+slukning; noun; s; extinguishing
 vern; noun; e; protection
 vest; noun; ; vest
 vurdering; noun; s; assessment
 øvelse; noun; s; exercise
 
 # Compounds that mean more than their pieces, or link in a way of their own
+arbeidsgiver; noun; ; employer
 brannvann; noun; s; firewater
 brønnhode; noun; ; wellhead
 dagsrapport; noun; ; daily report
@@ -254,6 +261,8 @@ sjøvann; noun; s; seawater
 skiftenøkkel; noun; ; adjustable wrench
 startknapp; noun; ; start button
 stigerør; noun; s; riser
+tilbakemelding; noun; s; feedback
+tilbakeslag; noun; s; backflow
 tilbakeslagsventil; noun; ; check valve
 tomgang; noun; s; idling
 trykkavlastning; noun; s; pressure relief
@@ -265,6 +274,7 @@ verneombud; noun; ; safety representative
 bore; front; ; drilling
 hjelpe; front; ; auxiliary
 hoved; front; ; main
+høyspent; front; ; high-voltage
 kjøle; front; ; cooling
 løfte; front; ; lifting
 måle; front; ; measuring
@@ -295,6 +305,7 @@ UPS; abbreviation; ; backup power
 brannfarlig; adjective; ; flammable
 farlig; adjective; ; dangerous
 fast; adjective; ; stuck
+feil; adjective; ; wrong
 fri; adjective; ; free
 fritt; adjective; ; free
 gassfri; adjective; ; gas-free
@@ -312,6 +323,7 @@ vanntett; adjective; ; waterproof
 bore; command; ; drill
 bruk; command; ; use
 bytt; command; ; replace
+del; command; ; share
 demonter; command; ; remove
 fyll; command; ; fill
 hold; command; ; keep
@@ -355,6 +367,7 @@ varme; command; ; heat
 arbeider; verb; ; works
 brenner; verb; ; burns
 kjøler; verb; ; cools
+lager; verb; ; makes
 leder; verb; ; leads
 løfter; verb; ; lifts
 måler; verb; ; measures
@@ -365,6 +378,7 @@ stopper; verb; ; stops
 tester; verb; ; tests
 
 # Amounts
+del; amount; ; number
 fat; amount; ; drum
 flaske; amount; ; bottle
 kasse; amount; ; box
