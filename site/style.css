@@ -110,6 +110,8 @@
 }
 
 .panel.library {
+  --background: var(--card);
+
   gap: 1rem;
   box-sizing: border-box;
   width: min(60rem, 100% - 2rem);

@@ -15,7 +15,10 @@ import ./word_list
 // Someone's own words are only thrown away after they've said so.
 claim before word_list.restore_starter() { dialog.confirm returned true }
 
-table Screen | title: Str { editor | "Editor"; word_list | "Word list" }
+table Screen | title: Str {
+  editor     | "Editor"
+  word_list  | "Word list"
+}
 
 type Action = undo | redo | mend_all
 
@@ -38,11 +41,22 @@ view Page() {
   var screen = Screen.editor
   var listener = shortcuts.Listener()
 
-  <div class="app" on.keydown={if @screen == :editor and @listener.press(event, commands) is some(chosen) { run(chosen) }}>
+  <div
+    class="app"
+    on.keydown={
+      if @screen == :editor and @listener.press(event, commands) is some(chosen) { run(chosen) }
+    }
+  >
     <header class="masthead">
       <h1 lang="nb">"ord"<span>"sveis"</span></h1>
       <p class="wide-only">"Mends Norwegian compounds that were written apart"</p>
-      <tabs.Tabs id="screens" aria-label="Screens" items={Screen.all} selected={@screen} on.select={@screen = value}>
+      <tabs.Tabs
+        id="screens"
+        aria-label="Screens"
+        items={Screen.all}
+        selected={@screen}
+        on.select={@screen = value}
+      >
         view label(tab) { {tab.title} }
       </tabs.Tabs>
     </header>

@@ -7,7 +7,12 @@ import ./lookup { Lookup, look_up, showpiece, word_at }
 import ./word_list
 
 pub view Bench() {
-  live token = if desk.caret is some(caret) { word_at(desk.review, caret) } else { showpiece(desk.marks) }
+  live token = if desk.caret is some(caret) {
+    word_at(desk.review, caret)
+  } else {
+    showpiece(desk.marks)
+  }
+
   live found = if @token is some(at) { look_up(word_list.lexicon, desk.review, at) } else { none }
 
   <header>
@@ -18,7 +23,9 @@ pub view Bench() {
     if @found is some(words) {
       <Breakdown found={words}/>
       if first_unknown(words) is some(letters) {
-        <button class="small" on.click={add_entry(spelling: letters)}>"Add “{letters}” to the word list"</button>
+        <button class="small" on.click={add_entry(spelling: letters)}>
+          "Add “{letters}” to the word list"
+        </button>
       }
     } else {
       <p>"There’s no word to take apart yet."</p>

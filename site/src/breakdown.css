@@ -90,3 +90,14 @@ li {
 .unknown .gloss {
   color: var(--muted-foreground);
 }
+
+@media (width < 30rem) {
+  .letters {
+    padding-inline: 0.3em;
+  }
+
+  .gloss {
+    padding-inline: 2px;
+    font-size: 0.75rem;
+  }
+}

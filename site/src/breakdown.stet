@@ -5,7 +5,9 @@ import ./lookup { Lookup }
 
 pub view Breakdown(found: Lookup) {
   <div class="breakdown">
-    for i, compound in found.compounds key i { <Pipe compound={compound} is_still_apart={found.is_still_apart}/> }
+    for i, compound in found.compounds key i {
+      <Pipe compound={compound} is_still_apart={found.is_still_apart}/>
+    }
   </div>
 }
 
@@ -22,7 +24,9 @@ view Pipe(compound: Compound, is_still_apart: Bool) {
         <li class={class_of(part)}>
           <span class="letters" lang="nb">{part.text}</span>
           <span class="gloss">{gloss(part)}</span>
-          if listed_as(part) is some(spelling) { <small class="source">"from " <i lang="nb">{spelling}</i></small> }
+          if listed_as(part) is some(spelling) {
+            <small class="source">"from " <i lang="nb">{spelling}</i></small>
+          }
         </li>
       }
     </ol>
@@ -54,5 +58,9 @@ fn gloss(part: Part) -> Text {
 
 // A stem's own spelling, where the word has changed it, as trykkammer has changed trykk.
 fn listed_as(part: Part) -> Text? {
-  if part.role is :stem(entry) and fold(entry.spelling) != fold(part.text) { entry.spelling } else { none }
+  if part.role is :stem(entry) and fold(entry.spelling) != fold(part.text) {
+    entry.spelling
+  } else {
+    none
+  }
 }

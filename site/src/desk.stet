@@ -1,6 +1,6 @@
 // The text that's being worked on. It's saved in the browser at every change.
-import extra/undo
 import storage
+import extra/undo
 import ./draft { Answer, Draft }
 import ./examples { Example }
 import ./marks { marks_of }
@@ -13,7 +13,8 @@ pub type Direction = back | forward
 // Typing is undone in bursts, and a pause this long ends one.
 const typing_pause = 1s
 
-live saved = storage.slot("draft", Draft { text: Example.work_order.text }, on.outside_change: start_over())
+live saved =
+  storage.slot("draft", Draft { text: Example.work_order.text }, on.outside_change: start_over())
 
 var history = undo.History<Draft>.new(max_steps: 200)
 var typed_at: Moment? = none
@@ -27,6 +28,9 @@ pub live marks = marks_of(word_list.lexicon, @review)
 
 // Where the writer is in the text, in bytes. It's none until they've put the caret somewhere.
 pub var caret: Int? = none
+
+// The position in the list of the finding that the caret is in.
+pub live current_finding = if @caret is some(at) { @review.finding_at(at) } else { none }
 
 // The first token of the finding whose card the pointer or the focus is on.
 pub var spotlight: Int? = none
@@ -65,6 +69,7 @@ pub fn step(direction: Direction) -> ignorable Text? {
     :back => @history.undo(edit next)
     :forward => @history.redo(edit next)
   }
+
   if not has_moved { return none }
 
   edited = Change.between(@draft.text, next.text)
@@ -82,11 +87,13 @@ fn change(make: fn(edit Draft), is_new_step: Bool = true) {
 
 fn save(next: Draft) {
   @saved.set(next)
-  (@caret, @spotlight, @typed_at) = (none, none, none)
+  forget_places()
 }
 
 // Another tab has changed the text, and undoing here would erase its work.
 fn start_over() {
   @history.clear()
-  (@caret, @spotlight, @typed_at) = (none, none, none)
+  forget_places()
 }
+
+fn forget_places() { (@caret, @spotlight, @typed_at) = (none, none, none) }

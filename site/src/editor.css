@@ -63,11 +63,15 @@ textarea {
   box-shadow: 0 2px var(--doubt);
 }
 
-.mark-split.lit {
+#lit {
+  scroll-margin-block: 4rem;
+}
+
+.mark-split#lit {
   box-shadow: 0 0 0 2px var(--weld);
 }
 
-.mark-question.lit {
+.mark-question#lit {
   box-shadow: 0 0 0 2px var(--doubt);
 }
 

@@ -18,7 +18,7 @@ pub view Editor() {
         for i, mark in desk.marks key i {
           <span
             class="mark-{mark.kind.name}"
-            class.lit={desk.spotlight == mark.token}
+            id={if desk.spotlight == mark.token { "lit" } else { none }}
             data-token={mark.token}
           >
             {mark.text}
@@ -41,7 +41,10 @@ pub view Editor() {
           note_caret()
           @pointed_at = none
         }
-        on.mouseup={note_caret()}
+        on.mouseup={
+          note_caret()
+          reveal_card()
+        }
         on.keyup={note_caret()}
         on.keydown={
           @pointed_at = none
@@ -98,4 +101,10 @@ fn undo_by_key(press: KeyEvent) {
 
   press.prevent_default()
   if desk.step(direction) is some(text_before) { Window.place_caret("text", text_before) }
+}
+
+// On a narrow screen the list is below the text, and scrolling to it would take the text away.
+fn reveal_card() {
+  position = desk.current_finding else return
+  if Window.matches_media("(width >= 56rem)") { Window.reveal_row("cards", "{position}") }
 }

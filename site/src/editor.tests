@@ -1,4 +1,4 @@
-import test_tabs { BrowserTab, css, open_tab }
+import test_tabs { BrowserTab, css, open_tab, wait }
 import ./helpers { field, open_with }
 
 with test_tabs
@@ -69,4 +69,24 @@ test "the bench shows the word that was just joined" {
   tab = open_tab("/")
   tab.click("Join arbeid tillatelse")
   expect tab.texts(css(".bench .letters")) == ["arbeid", "s", "tillatelse"]
+}
+
+fn is_in_window(tab: BrowserTab, target: Str) -> Bool { 100.0 < tab.bounding_box(target).y < 780.0 }
+
+test "clicking split words brings their card into view" {
+  tab = open_with("{"olje filter, ".repeat(30)}gass tank")
+  point_at_mark(tab, "gass tank")
+  tab.pointer_down()
+  tab.pointer_up()
+  wait(1s)
+  expect tab.texts(css(".current ins")) == ["gasstank"] and is_in_window(tab, css(".current"))
+}
+
+test "a card's line brings its words into view" {
+  tab = open_with("{"linje\n".repeat(40)}gass tank{"\nlinje".repeat(40)}")
+  tab.scroll_by(css(".paper"), 0.0, -9000.0)
+  expect not is_in_window(tab, css(".marks .mark-split"))
+  tab.click("Line 41")
+  wait(1s)
+  expect is_in_window(tab, css(".marks .mark-split"))
 }

@@ -37,6 +37,7 @@ view EntryForm(start: Entry, replaces: Text?, on.done) {
       @problem = refused.message
       return
     }
+
     if replaces != entry.id() and word_list.has(entry.id()) {
       @problem = "The list already has “{entry.spelling}” as that kind of word."
       return
@@ -50,9 +51,17 @@ view EntryForm(start: Entry, replaces: Text?, on.done) {
   <form on.submit={submit()} on.input={@problem = ""}>
     <label>
       "Norwegian"
-      <input lang="nb" autocapitalize="off" autocomplete="off" autofocus={start.spelling == ""} value={edit @spelling}/>
+      <input
+        lang="nb"
+        autocapitalize="off"
+        autocomplete="off"
+        autofocus={start.spelling == ""}
+        value={edit @spelling}
+      />
     </label>
-    <label>"English" <input autocomplete="off" autofocus={start.spelling != ""} value={edit @meaning}/></label>
+    <label>
+      "English" <input autocomplete="off" autofocus={start.spelling != ""} value={edit @meaning}/>
+    </label>
     <label>
       "Kind"
       <select aria-label="Kind" aria-describedby="kind-hint" value={edit @kind}>
@@ -66,7 +75,9 @@ view EntryForm(start: Entry, replaces: Text?, on.done) {
         <select aria-label="Linking letter" aria-describedby="link-hint" value={edit @link}>
           for choice in Link.all { <option value={choice.name}>{choice.label}</option> }
         </select>
-        <small id="link-hint">"What it takes before the next piece, like the s in sikkerhetsventil."</small>
+        <small id="link-hint">
+          "What it takes before the next piece, like the s in sikkerhetsventil."
+        </small>
       </label>
     }
     if @problem != "" { <p class="alert danger" role="alert">{@problem}</p> }

@@ -30,8 +30,8 @@ const safety_notice_text = """
   Overlevelsesdraktene henger ved frifallivbåten.
   """
 
-pub table Example | title: Str | text: Str {
-  work_order | "A work order" | work_order_text
-  shift_log | "A shift log in capitals" | shift_log_text
-  safety_notice | "A safety notice" | safety_notice_text
+pub table Example | title: Str                | text: Str {
+  work_order      | "A work order"            | work_order_text
+  shift_log       | "A shift log in capitals" | shift_log_text
+  safety_notice   | "A safety notice"         | safety_notice_text
 }

@@ -18,18 +18,13 @@ p {
 
 header p,
 footer,
-.more,
 small {
   color: var(--muted-foreground);
   font-size: 0.8125rem;
 }
 
-footer,
-.more {
-  padding: 0.625rem 1rem;
-}
-
 footer {
+  padding: 0.625rem 1rem;
   border-top: 1px solid var(--border);
 }
 
@@ -51,6 +46,10 @@ footer {
 
 .finding:hover {
   background: var(--muted);
+}
+
+.finding.current {
+  background: var(--selected);
 }
 
 .finding.asks {
@@ -79,7 +78,10 @@ ins {
 }
 
 .line {
-  justify-self: end;
+  place-self: start end;
+  color: var(--muted-foreground);
+  font-size: 0.8125rem;
+  font-weight: 400;
 }
 
 .why {

@@ -6,9 +6,6 @@ import ./joining { Rule }
 import ./offers { Choice }
 import ./review { Finding }
 
-// A long text can have thousands of findings, and people work through them from the top.
-const most_cards = 50
-
 pub view FindingList() {
   live findings = desk.review.findings
   live questions = @findings.count(finding => finding.is_question())
@@ -19,18 +16,21 @@ pub view FindingList() {
       <h2>"To mend"</h2>
       <p role="status">{tally(@certain, @questions)}</p>
     </div>
-    <button class="primary" data-tip="Joins all but the questions" data-tip-keys="Ctrl+Enter" disabled={@certain == 0} on.click={desk.mend_all()}>
+    <button
+      class="primary"
+      data-tip="Joins all but the questions"
+      data-tip-keys="Ctrl+Enter"
+      disabled={@certain == 0}
+      on.click={desk.mend_all()}
+    >
       <Icon name={icons.combine}/>
       "Mend all"
     </button>
   </header>
-  <div class="cards" tabindex="-1">
+  <div id="cards" class="cards" tabindex="-1">
     // Keyed by position, the focus stays on "Join" while the findings move up one by one.
-    for i, finding in @findings[..min(@findings.size, most_cards)] key i {
-      <Card finding={finding}/>
-    }
-    if @findings.size > most_cards {
-      <p class="more">"And {@findings.size - most_cards} more further down."</p>
+    for i, finding in @findings key i row_height 90 {
+      <Card finding={finding} is_current={desk.current_finding == i}/>
     }
     if @findings.is_empty() { <NothingFound/> }
   </div>
@@ -64,9 +64,8 @@ view NothingFound() {
   </div>
 }
 
-view Card(finding: Finding) {
+view Card(finding: Finding, is_current: Bool) {
   live written = desk.review.written(finding)
-  live line = desk.review.line_of(finding)
 
   // The second click of a double click would land on the card that has taken this one's place.
   fn answer(given: Answer, click: PointerEvent) {
@@ -75,6 +74,7 @@ view Card(finding: Finding) {
 
   <article
     class="finding"
+    class.current={is_current}
     class.asks={finding.is_question()}
     on.pointerenter={desk.put_spotlight(finding.first)}
     on.pointerleave={desk.put_spotlight(none)}
@@ -84,14 +84,14 @@ view Card(finding: Finding) {
     joined = finding.offer.joined
     if finding.offer.apart is some(apart) {
       <h3>"Which do you mean by " <span lang="nb">"“{@written}”"</span> "?"</h3>
-      <small class="line">"Line {@line}"</small>
+      <LineLink finding={finding}/>
       <div class="choices">
         <ChoiceButton label="Apart" choice={apart} on.click={answer(:keep_apart, event)}/>
         <ChoiceButton label="Joined" choice={joined} on.click={answer(:join, event)}/>
       </div>
     } else {
       <h3 lang="nb"><del>{@written}</del> " " <ins>{joined.text}</ins></h3>
-      <small class="line">"Line {@line}"</small>
+      <LineLink finding={finding}/>
       <p>
         <span class="meaning">{joined.meaning}</span>
         <small class="why">{reasons(finding.offer.rules)}</small>
@@ -110,6 +110,15 @@ view Card(finding: Finding) {
       </div>
     }
   </article>
+}
+
+view LineLink(finding: Finding) {
+  fn show_in_text() {
+    desk.put_spotlight(finding.first)
+    Window.scroll_into_view("lit")
+  }
+
+  <button class="link line" on.click={show_in_text()}>"Line {desk.review.line_of(finding)}"</button>
 }
 
 view ChoiceButton(label: Str, choice: Choice, ...button) {

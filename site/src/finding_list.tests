@@ -89,15 +89,14 @@ test "words that were left apart stay so until the page is told to ask again" {
 test "a card lights up its words in the text" {
   tab = open_with("olje filter, gass tank")
   tab.hover("Join gass tank")
-  expect tab.texts(css(".lit")) == ["gass tank"]
+  expect tab.texts(css("#lit")) == ["gass tank"]
 }
 
-test "a long list is cut short, but all of it is counted and mended" {
-  tab = open_with("olje filter\n".repeat(53))
-  expect tab.count(css(".finding")) == 50 and tab.is_visible("And 3 more further down.")
-  expect status(tab) == ["53 to join"]
+test "a long list is all counted and mended" {
+  tab = open_with("olje filter\n".repeat(300))
+  expect status(tab) == ["300 to join"]
   tab.click("Mend all")
-  expect tab.value(field) == "oljefilter\n".repeat(53)
+  expect tab.value(field) == "oljefilter\n".repeat(300)
 }
 
 test "an empty text says what will happen" {

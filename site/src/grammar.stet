@@ -19,7 +19,8 @@ const clause_starters: List<Text> = [
   "at", "da", "dersom", "fordi", "før", "hvis", "men", "mens", "når", "om", "som", "så",
 ]
 
-// A sentence can open with one of these and a noun, and then give an order: "Ved brann start pumpe".
+// A sentence can open with one of these and a noun, and then give an order: "Ved brann start
+// pumpe".
 const openers: List<Text> = ["etter", "før", "under", "ved"]
 
 // In these the noun is finished, and whatever follows it is something else.
@@ -58,11 +59,15 @@ pub fn may_be_predicate(lexicon: Lexicon, words: [Word], at: Int) -> Bool {
 // "tre pumper" and "dag" in "i dag".
 pub fn stands_alone(words: [Word], at: Int) -> Bool {
   word = words[at].folded
-  before_nouns.has(word) or clause_starters.has(word) or (at > 0 and set_phrases.has("{words[at - 1].folded} {word}"))
+  before_nouns.has(word)
+    or clause_starters.has(word)
+    or (at > 0 and set_phrases.has("{words[at - 1].folded} {word}"))
 }
 
 fn follows_opener(words: [Word], at: Int) -> Bool {
-  openers.has(words[0].folded) and at <= longest_clause and words[1..at].all(word => word.is_front())
+  openers.has(words[0].folded)
+    and at <= longest_clause
+    and words[1..at].all(word => word.is_front())
 }
 
 fn expects_noun(lexicon: Lexicon, word: Word) -> Bool {

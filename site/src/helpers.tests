@@ -4,6 +4,7 @@ pub const field = "Norwegian text"
 
 pub fn open_with(text: Str) -> BrowserTab {
   tab = open_tab("/")
-  tab.type(field, text)
+  tab.type(field, "")
+  if text != "" { tab.paste(field, text) }
   tab
 }

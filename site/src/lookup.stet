@@ -12,10 +12,14 @@ import ./words { Word }
 pub data Lookup { compounds: List<Compound>, is_still_apart: Bool = false }
 
 pub fn look_up(lexicon: Lexicon, review: Review, token: Int) -> Lookup? {
-  if review.findings.first_where(finding => finding.first <= token <= finding.last) is some(finding) {
+  if review.findings.first_where(finding => finding.first <= token <= finding.last)
+      is some(finding) {
     joined = scan(finding.offer.joined.text)
       .filter(piece => piece.kind == :word and not is_conjunction(Word(lexicon, piece.text)))
-    return Lookup { compounds: joined.map(word => explain(lexicon, word.text)), is_still_apart: true }
+    return Lookup {
+      compounds: joined.map(word => explain(lexicon, word.text)),
+      is_still_apart: true,
+    }
   }
 
   word = try review.tokens.get(token)

@@ -120,3 +120,9 @@ pub fn Review.certain_mends(self) -> List<Mend> {
 pub fn Review.line_of(self, finding: Finding) -> Int {
   @tokens[..finding.first].count(token => token.text == "\n") + 1
 }
+
+pub fn Review.finding_at(self, caret: Int) -> Int? {
+  @findings.find_where(
+    finding => @tokens[finding.first].start <= caret <= @tokens[finding.last].end()
+  )
+}

@@ -43,7 +43,9 @@ fn judge(lexicon: Lexicon, words: [Word], at: Int, goes_on: Bool) -> Seam {
   if left.front_stem() is none or right.starts_with_abbreviation() { return :apart }
   if stands_alone(words, at) or gives_order(lexicon, words, at + 1) { return :apart }
   is_listed = right.is_known(lexicon) and join(lexicon, left, right).is_listed
-  if not is_listed and (stands_alone(words, at + 1) or not fits(left, right, goes_on)) { return :apart }
+  if not is_listed and (stands_alone(words, at + 1) or not fits(left, right, goes_on)) {
+    return :apart
+  }
 
   if command_at(lexicon, words, at) is some(verb) {
     // Before a compound, as in "test brannpumpen", it's so surely a command that asking would nag.
@@ -87,10 +89,14 @@ fn left_doubt(lexicon: Lexicon, words: [Word], at: Int, is_listed: Bool) -> Doub
   if word.has_stray_s() and not is_listed and not ends_listed(lexicon, words, at) { return :owner }
 
   // After a front piece it's already part of a compound, as in "olje fat lager".
-  if at > 0 and (words[at - 1].is_bound() or (words[at - 1].is_front() and word.is_noun())) { return none }
+  if at > 0 and (words[at - 1].is_bound() or (words[at - 1].is_front() and word.is_noun())) {
+    return none
+  }
+
   if lexicon.find(word.text, :amount) is some(amount) { return :amount(amount.meaning) }
   adjective = try lexicon.find(word.text, :adjective)
-  if (is_listed and words[at + 1].is_bound()) or means_the_same(lexicon, adjective, word, words[at + 1]) {
+  if (is_listed and words[at + 1].is_bound())
+      or means_the_same(lexicon, adjective, word, words[at + 1]) {
     none
   } else {
     :adjective_first(adjective.meaning)

@@ -24,7 +24,9 @@ pub fn save(entry: Entry, replaces: Text? = none) {
   })
 }
 
-pub fn remove(id: Str) { @saved.change(it => it.entries.retain(entry => entry.id() != id)) }
+pub fn remove(id: Str) {
+  @saved.change(it => it.entries.retain(entry => entry.id() != id))
+}
 
 // Each of these takes the place of any entry that has its id, and the rest of the list stays.
 pub fn merge(added: List<Entry>) {
