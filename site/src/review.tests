@@ -56,6 +56,7 @@ test "nothing is offered that reaches into a tag" {
       "21-XV-1034/ESD ventil",
       "sikkerhets ventil-21",
       "brann PUMPE-A",
+      "brann PUMPE_A",
       "olje 21-PSV-1034 ventil",
       "ventil PSV 1034",
       "21 ESD 1034 ventil",

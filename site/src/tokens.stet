@@ -72,11 +72,12 @@ fn first_run(text: Str, connects: fn(Char) -> Bool) -> Str {
   if size == 0 { text.first_chars(1) } else { text[..size] }
 }
 
-// Tags follow many schemes, so whatever has a digit is treated as one.
+// Tags follow many schemes, so whatever has a digit is treated as one, and so is a name that's
+// held together by an underscore.
 pub fn is_tag(text: Str) -> Bool {
   (front, rest) = text.cut('-')
   checked = if formulas.has(front.upper_ascii()) { rest else "" } else { text }
-  checked.bytes.any(byte => byte.is_digit())
+  checked.bytes.any(byte => byte.is_digit()) or (text.size > 1 and text.has('_'))
 }
 
 pub fn is_gap(text: Str) -> Bool { text == " " or text == "  " or text == "\u{a0}" }
