@@ -110,13 +110,12 @@
 }
 
 .panel.library {
-  --background: var(--card);
-
   gap: 1rem;
   box-sizing: border-box;
   width: min(60rem, 100% - 2rem);
   margin: 1rem auto;
   padding: clamp(1rem, 3vw, 1.5rem);
+  background: var(--background);
 }
 
 .writing:has(textarea:focus) {

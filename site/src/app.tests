@@ -19,3 +19,25 @@ test "the marks follow what's typed, and the text outlasts a reload" {
   tab.reload()
   expect tab.value("Norwegian text") == "Bytt olje filter"
 }
+
+test "both screens fit a phone, even with a very long word" {
+  tab = open_tab("/")
+  tab.resize(360, 740)
+  tab.paste("Norwegian text", " {"sikkerhets".repeat(12)} ventil")
+  expect not tab.overflows_horizontally(css("html"))
+  tab.click("Word list")
+  expect not tab.bounding_box("Change -a (ending)").overlaps(tab.bounding_box("Remove -a (ending)"))
+  expect not tab.overflows_horizontally(css("html"))
+}
+
+test "saved text that can't be read gives way to the example and the starter list" {
+  tab = open_tab("/")
+  for key in ["draft", "word-list"] { tab.store(:local, key, "not JSON") }
+  tab.reload()
+  expect tab.count(css(".marks .mark-split")) == 7
+}
+
+test "no run of clicks, typing and reloads breaks the page" {
+  set_time_limit(120s)
+  open_tab("/").run_random_steps(80)
+}

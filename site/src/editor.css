@@ -41,7 +41,6 @@ textarea {
   outline: none;
   background: transparent;
   box-shadow: none;
-  caret-color: var(--weld);
   resize: none;
   field-sizing: fixed;
 }

@@ -28,6 +28,8 @@ test "hovering over split words shows them joined, and where a stem lost a lette
   point_at_mark(tab, "trykk kammer")
   expect card(tab, "b") == ["trykkammer"] and card(tab, ".letters") == ["tryk", "kammer"]
   expect card(tab, ".source") == ["from trykk"]
+  point_at_mark(tab, "drifts og vedlikeholds plan")
+  expect card(tab, ".letters") == ["drift", "s", "-", "vedlikehold", "s", "plan"]
 }
 
 test "a long word that isn't all listed is shown as a guess" {

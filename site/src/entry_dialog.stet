@@ -52,12 +52,15 @@ view EntryForm(start: Entry, replaces: Text?, on.done) {
     <label>
       "Norwegian"
       <input
+        aria-label="Norwegian"
+        aria-describedby="spelling-hint"
         lang="nb"
         autocapitalize="off"
         autocomplete="off"
         autofocus={start.spelling == ""}
         value={edit @spelling}
       />
+      <small id="spelling-hint">"Write a noun without its ending: ventil, not ventilen."</small>
     </label>
     <label>
       "English" <input autocomplete="off" autofocus={start.spelling != ""} value={edit @meaning}/>

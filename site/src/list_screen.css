@@ -25,3 +25,14 @@ b {
   color: var(--weld-ink);
   font-weight: 700;
 }
+
+.buttons {
+  display: flex;
+  justify-content: end;
+  gap: 0.25rem;
+}
+
+.buttons button {
+  flex: none;
+  margin: 0;
+}

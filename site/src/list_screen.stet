@@ -67,22 +67,24 @@ pub view ListScreen() {
 view RowButtons(row: Row) {
   live name = "{row.word} ({row.entry.kind.name})"
 
-  <button
-    class="ghost icon small"
-    aria-label="Change {@name}"
-    data-tip="Change"
-    on.click={change_entry(row.entry)}
-  >
-    <Icon name={icons.pencil}/>
-  </button>
-  <button
-    class="ghost icon small"
-    aria-label="Remove {@name}"
-    data-tip="Remove"
-    on.click={if event.click_count < 2 { remove(row.entry) }}
-  >
-    <Icon name={icons.trash_2}/>
-  </button>
+  <span class="buttons">
+    <button
+      class="ghost icon small"
+      aria-label="Change {@name}"
+      data-tip="Change"
+      on.click={change_entry(row.entry)}
+    >
+      <Icon name={icons.pencil}/>
+    </button>
+    <button
+      class="ghost icon small"
+      aria-label="Remove {@name}"
+      data-tip="Remove"
+      on.click={if event.click_count < 2 { remove(row.entry) }}
+    >
+      <Icon name={icons.trash_2}/>
+    </button>
+  </span>
 }
 
 action remove(entry: Entry) {

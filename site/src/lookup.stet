@@ -4,7 +4,6 @@ import ./grammar { is_conjunction }
 import ./lexicon { Lexicon }
 import ./marks { Mark }
 import ./review { Review }
-import ./tokens { scan }
 import ./words { Word }
 
 // Words that are still apart are explained as they would be joined. That gives two compounds if
@@ -14,12 +13,10 @@ pub data Lookup { compounds: List<Compound>, is_still_apart: Bool = false }
 pub fn look_up(lexicon: Lexicon, review: Review, token: Int) -> Lookup? {
   if review.findings.first_where(finding => finding.first <= token <= finding.last)
       is some(finding) {
-    joined = scan(finding.offer.joined.text)
-      .filter(piece => piece.kind == :word and not is_conjunction(Word(lexicon, piece.text)))
-    return Lookup {
-      compounds: joined.map(word => explain(lexicon, word.text)),
-      is_still_apart: true,
-    }
+    joined = finding.offer.joined.text.words()
+      .list()
+      .filter(word => not is_conjunction(Word(lexicon, word)))
+    return Lookup { compounds: joined.map(word => explain(lexicon, word)), is_still_apart: true }
   }
 
   word = try review.tokens.get(token)
