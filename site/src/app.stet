@@ -22,7 +22,7 @@ table Screen | title: Str {
 
 type Action = undo | redo | mend_all
 
-const commands: List<shortcuts.Command<Action>> = [
+live commands: List<shortcuts.Command<Action>> = [
   shortcuts.Command { id: :undo, label: "Undo", keys: "mod+z" },
   shortcuts.Command { id: :redo, label: "Redo", keys: "mod+shift+z" },
   shortcuts.Command { id: :redo, label: "Redo", keys: "mod+y" },
@@ -44,7 +44,7 @@ view Page() {
   <div
     class="app"
     on.keydown={
-      if @screen == :editor and @listener.press(event, commands) is some(chosen) { run(chosen) }
+      if @screen == :editor and @listener.press(event, @commands) is some(chosen) { run(chosen) }
     }
   >
     <header class="masthead">

@@ -46,6 +46,13 @@ test "keeping a question apart still joins what's certain in it, and isn't asked
   expect draft.text == "Brannpumpe starter ikke" and open_words(draft).is_empty()
 }
 
+test "answering one question brings up the next about the same word" {
+  var draft = Draft { text: "Løfte fat olje" }
+  expect open_words(draft) == ["Løfte fat"]
+  answer_at(edit draft, 0, :keep_apart)
+  expect open_words(draft) == ["fat olje"]
+}
+
 test "a finding that has been answered does nothing a second time" {
   var draft = Draft { text: "olje filter, gass tank" }
   finding = reviewed(draft).findings[0]

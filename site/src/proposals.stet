@@ -15,8 +15,9 @@ fn Run.of(self, words: [Word]) -> [Word] { words[@from..@to + 1] }
 
 pub data Proposal { run: Run, offer: Offer }
 
-// The proposals are in order, and don't overlap.
-pub fn propose(lexicon: Lexicon, words: [Word]) -> List<Proposal> {
+// The proposals are in order, and don't overlap. Once a question's words have been kept apart, the
+// second of them is free to be in the next question.
+pub fn propose(lexicon: Lexicon, words: [Word], is_kept: fn(Run) -> Bool) -> List<Proposal> {
   claim every j in 0..result.size {
     every i in 0..j { result[i].run.to < result[j].run.from }
   }
@@ -25,11 +26,16 @@ pub fn propose(lexicon: Lexicon, words: [Word]) -> List<Proposal> {
   runs = runs_of(judged)
   var proposals = List<Proposal>(), at = 0
   while at < runs.size {
+    invariant every proposal in proposals {
+      every i in at..runs.size { proposal.run.to < runs[i].from }
+    }
+
     run = runs[at]
     if sharing(lexicon, words, runs[at..]) is some(proposal) {
       proposals.push(proposal)
       at += 3
     } else if judged[run.to] is :doubtful(doubt)
+        and not is_kept(Run { from: run.from, to: runs[at + 1].to })
         and sharing(lexicon, words, runs[at + 1..]) is none {
       proposals.push(question(lexicon, words, run, runs[at + 1], doubt))
       at += 2

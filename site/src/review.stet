@@ -41,7 +41,9 @@ fn find(lexicon: Lexicon, tokens: [Token], kept: [Span]) -> List<Finding> {
 
     places = phrase_at(tokens, at)
     words = places.map(place => word_for(lexicon, tokens[place].text, edit known))
-    findings.append(placed(propose(lexicon, words), places))
+    proposals =
+      propose(lexicon, words, run => kept.has(span_of(tokens, places[run.from], places[run.to])))
+    findings.append(placed(proposals, places))
     at = (places.last() else at) + 1
   }
 

@@ -104,7 +104,9 @@ test "there's no question where the sentence leaves no room for a verb" {
 test "a verb isn't joined to its object" {
   expect offers("Test brann pumpen") == ["brann pumpen > brannpumpen"]
   expect offers("Sjekk olje nivå") == ["olje nivå > oljenivå"]
-  expect offers(each("Test sikkerhetsventilen", "Sensoren måler trykk", "Sjekk ventil")).is_empty()
+  expect offers(
+    each("Test sikkerhetsventilen", "Sensoren måler trykk", "Sjekk ventil", "Løfte tom tank")
+  ).is_empty()
 }
 
 test "a word that can't stand alone shares the next compound's ending" {
@@ -160,6 +162,7 @@ test "a correct sentence gets a question at most, so that Mend all can't spoil i
     "En del ventiler mangler merking",
     "Kran løfter last over dekk",
     "Sett plugg i rør",
+    "Stopp feil pumpe",
   )
   expect Review(starter_lexicon, text).certain_mends().is_empty()
 }

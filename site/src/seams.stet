@@ -49,7 +49,10 @@ fn judge(lexicon: Lexicon, words: [Word], at: Int, goes_on: Bool) -> Seam {
 
   if command_at(lexicon, words, at) is some(verb) {
     // Before a compound, as in "test brannpumpen", it's so surely a command that asking would nag.
-    if not is_listed and (goes_on or right.stem_count() > 1) { return :apart }
+    if not is_listed and (goes_on or right.stem_count() > 1 or not right.is_noun()) {
+      return :apart
+    }
+
     return :doubtful(:verb_first(verb.meaning))
   }
 
@@ -87,20 +90,24 @@ fn gives_order(lexicon: Lexicon, words: [Word], at: Int) -> Bool {
 fn left_doubt(lexicon: Lexicon, words: [Word], at: Int, is_listed: Bool) -> Doubt? {
   word = words[at]
   if word.has_stray_s() and not is_listed and not ends_listed(lexicon, words, at) { return :owner }
-
-  // After a front piece it's already part of a compound, as in "olje fat lager".
-  if at > 0 and (words[at - 1].is_bound() or (words[at - 1].is_front() and word.is_noun())) {
-    return none
-  }
-
+  if continues_compound(lexicon, words, at) { return none }
   if lexicon.find(word.text, :amount) is some(amount) { return :amount(amount.meaning) }
   adjective = try lexicon.find(word.text, :adjective)
-  if (is_listed and words[at + 1].is_bound())
-      or means_the_same(lexicon, adjective, word, words[at + 1]) {
+
+  // The "slags" of "tilbake slags ventil" can't be what the adjective describes.
+  next = words[at + 1]
+  if is_listed and next.is_bound() and next.stem_count() == 1 { return none }
+  if means_the_same(lexicon, adjective, word, next) {
     none
   } else {
     :adjective_first(adjective.meaning)
   }
+}
+
+// After a front piece, a word is already part of a compound, as "fat" is in "olje fat lager".
+fn continues_compound(lexicon: Lexicon, words: [Word], at: Int) -> Bool {
+  if at == 0 or command_at(lexicon, words, at - 1) is not none { return false }
+  words[at - 1].is_bound() or (words[at - 1].is_front() and words[at].is_noun())
 }
 
 // How the word could say something about the one before it.
