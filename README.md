@@ -38,7 +38,7 @@ that those pieces spell the text. Where the cuts fall is only tested.
 | Words are never joined across punctuation or line ends. | Whatever is in the word list, an offer covers only words and the gaps between them. A mend leaves every ASCII punctuation mark, tab and line end as it was, apart from hyphens, and changes nothing outside its own words. | That a loose hyphen, or a mark such as – or «, is never taken for part of a word. |
 | Equipment tags are never altered. | A mend leaves each tag, and the gaps beside it, as they were. | Telling what's a tag, and where it ends. |
 | The parts shown for a compound spell it exactly. | For any word and any list, the parts are in order, none is empty, and together they are the word. | That they're the likeliest parts, their meanings, and that the page draws them all. |
-| When both forms make sense, the page shows both meanings and asks. | Mend all makes one mend for each certain offer, and none of them touches a question's words. | Noticing that both forms make sense, and showing the meanings. |
+| When both forms make sense, the page shows both meanings and asks. | Mend all makes as many mends as there are certain offers, and none of them touches a question's words. | Noticing that both forms make sense, and showing the meanings. |
 
 It's also proved that the starter list is only restored after a yes. Which words are offered, how
 they're spelled when joined, undo, saving and everything on the screen are only tested.
