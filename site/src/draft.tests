@@ -53,6 +53,12 @@ test "answering one question brings up the next about the same word" {
   expect open_words(draft) == ["fat olje"]
 }
 
+test "two questions about the same word can both be answered apart" {
+  var draft = Draft { text: "Løfte fat olje" }
+  for _ in 0..2 { answer_at(edit draft, 0, :keep_apart) }
+  expect draft.text == "Løfte fat olje" and open_words(draft).is_empty()
+}
+
 test "a finding that has been answered does nothing a second time" {
   var draft = Draft { text: "olje filter, gass tank" }
   finding = reviewed(draft).findings[0]
