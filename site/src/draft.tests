@@ -114,3 +114,25 @@ test "mending all leaves nothing but questions" (picks: List<(u8, u8)>) {
   draft.mend_all(reviewed(draft))
   expect reviewed(draft).findings.all(finding => finding.is_question())
 }
+
+// Each of these can be read in two ways, so a row of them has questions that share a word.
+const doubtful_words: List<Text> = [
+  "løfte", "fat", "olje", "test", "feil", "pumpe", "starter", "tom", "gang", "sikkerhets", "lag",
+  "del", "kasse", "på",
+]
+
+type Row = List<u8> where it.size <= 12
+
+test "answering apart, in any order, leaves nothing to ask" (picks: Row, order: u8) {
+  var draft = Draft {
+    text: picks.map(pick => doubtful_words[pick % doubtful_words.size]).join(" "),
+  }
+
+  // Each answer settles a space, and there are fewer spaces than words.
+  for _ in picks {
+    open = open_words(draft).size
+    if open > 0 { answer_at(edit draft, order % open, :keep_apart) }
+  }
+
+  expect open_words(draft).is_empty()
+}
