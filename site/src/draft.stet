@@ -25,10 +25,15 @@ pub fn Draft.answer(edit self, review: Review, finding: Finding, answer: Answer)
     :keep_apart => finding.offer.apart?.text else review.written(finding)
   }
 
-  @apply(review, [Mend { first: finding.first, last: finding.last, replacement }])
-  if answer == :keep_apart {
-    start = review.tokens[finding.first].start
-    @kept.push(Span { start, end: start + replacement.size })
+  mend = Mend { first: finding.first, last: finding.last, replacement }
+  match answer {
+    :join => @apply(review, [mend])
+    :keep_apart => {
+      // The next question may share a word with this one, so only letters that change are an edit.
+      @retype(rewrite(review.tokens, [mend]).join(""))
+      start = review.tokens[finding.first].start
+      @kept.push(Span { start, end: start + replacement.size })
+    }
   }
 }
 
