@@ -68,7 +68,7 @@ test "the bench shows the longest compound, and then the word at the caret" {
 }
 
 test "the bench shows the word that was just joined" {
-  tab = open_tab("/")
+  tab = open_with("Sjekk arbeid tillatelse for nødavstengningssystemet.")
   tab.click("Join arbeid tillatelse")
   expect tab.texts(css(".bench .letters")) == ["arbeid", "s", "tillatelse"]
 }
@@ -76,7 +76,7 @@ test "the bench shows the word that was just joined" {
 fn is_in_window(tab: BrowserTab, target: Str) -> Bool { 100.0 < tab.bounding_box(target).y < 780.0 }
 
 test "clicking split words brings their card into view" {
-  tab = open_with("{"olje filter, ".repeat(30)}gass tank")
+  tab = open_with("{"i olje filter, ".repeat(30)}i gass tank")
   point_at_mark(tab, "gass tank")
   tab.pointer_down()
   tab.pointer_up()
@@ -85,7 +85,7 @@ test "clicking split words brings their card into view" {
 }
 
 test "a card's line brings its words into view" {
-  tab = open_with("{"linje\n".repeat(40)}gass tank{"\nlinje".repeat(40)}")
+  tab = open_with("{"linje\n".repeat(40)}i gass tank{"\nlinje".repeat(40)}")
   tab.scroll_by(css(".paper"), 0.0, -9000.0)
   expect not is_in_window(tab, css(".marks .mark-split"))
   tab.click("Line 41")

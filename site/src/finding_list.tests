@@ -7,7 +7,7 @@ fn status(tab: BrowserTab) -> List<Text> { tab.texts(css(".findings [role=status
 
 test "each card gives the joined word, its meaning, its line and the reason" {
   tab = open_with(
-    "Se arbeid tillatelse.\n\nESD ventil, gass sensor\nolje filter; drifts og sikkerhets plan"
+    "Sjekk arbeid tillatelse.\n\nESD ventil, i gass sensor\ni olje filter; drifts og sikkerhets plan"
   )
   expect tab.texts(css("ins"))
     == ["arbeidstillatelse", "ESD-ventil", "gassensor", "oljefilter", "drifts- og sikkerhetsplan"]
@@ -29,23 +29,23 @@ test "each card gives the joined word, its meaning, its line and the reason" {
 }
 
 test "Join mends just its own words" {
-  tab = open_with("olje filter, gass tank, hoved dekk")
+  tab = open_with("i olje filter, i gass tank, hoved dekk")
   tab.click("Join gass tank")
-  expect tab.value(field) == "olje filter, gasstank, hoved dekk"
+  expect tab.value(field) == "i olje filter, i gasstank, hoved dekk"
   expect status(tab) == ["2 to join"]
 }
 
 test "a double click doesn't also join the next finding" {
-  tab = open_with("olje filter, gass tank")
+  tab = open_with("i olje filter, i gass tank")
   tab.double_click("Join olje filter")
-  expect tab.value(field) == "oljefilter, gass tank"
+  expect tab.value(field) == "i oljefilter, i gass tank"
 }
 
 test "Enter works through the list" {
-  tab = open_with("olje filter, gass tank")
+  tab = open_with("i olje filter, i gass tank")
   tab.press_in("Join olje filter", "enter")
   tab.press("enter")
-  expect tab.value(field) == "oljefilter, gasstank"
+  expect tab.value(field) == "i oljefilter, i gasstank"
   expect tab.is_visible("No split compounds found.")
 }
 
@@ -77,26 +77,26 @@ test "a question shows both meanings, and either can be chosen" {
 }
 
 test "words that were left apart stay so until the page is told to ask again" {
-  tab = open_with("olje filter, gass tank")
+  tab = open_with("i olje filter, i gass tank")
   tab.click("Leave gass tank")
   tab.reload()
   tab.click("Mend all")
-  expect tab.value(field) == "oljefilter, gass tank"
+  expect tab.value(field) == "i oljefilter, i gass tank"
   tab.click("Ask again")
   expect tab.texts(css("ins")) == ["gasstank"]
 }
 
 test "a card lights up its words in the text" {
-  tab = open_with("olje filter, gass tank")
+  tab = open_with("i olje filter, i gass tank")
   tab.hover("Join gass tank")
   expect tab.texts(css("#lit")) == ["gass tank"]
 }
 
 test "a long list is all counted and mended" {
-  tab = open_with("olje filter\n".repeat(300))
+  tab = open_with("i olje filter\n".repeat(300))
   expect status(tab) == ["300 to join"]
   tab.click("Mend all")
-  expect tab.value(field) == "oljefilter\n".repeat(300)
+  expect tab.value(field) == "i oljefilter\n".repeat(300)
 }
 
 test "an empty text says what will happen" {
@@ -106,7 +106,7 @@ test "an empty text says what will happen" {
 test "the page still works when the browser can't save" {
   tab = open_tab("/")
   tab.set_storage_full(true)
-  tab.type(field, "olje filter")
+  tab.type(field, "i olje filter")
   tab.click("Mend all")
-  expect tab.value(field) == "oljefilter"
+  expect tab.value(field) == "i oljefilter"
 }

@@ -15,7 +15,7 @@ fn meanings(tab: BrowserTab) -> List<Text> {
 }
 
 test "a file adds to the list, and the download has its words" {
-  tab = open_with("olje gjerde, olje filter")
+  tab = open_with("i olje gjerde, i olje filter")
   load(tab, "gjerde; noun; ; fence\nfilter; noun; ; strainer\nolje; noun; ; oil")
   expect tab.is_visible("Added or changed 2 words.")
   tab.click("Download the list")
@@ -25,14 +25,14 @@ test "a file adds to the list, and the download has its words" {
 }
 
 test "a file with a bad line adds nothing" {
-  tab = open_with("olje gjerde")
+  tab = open_with("i olje gjerde")
   load(tab, "gjerde; noun; ; fence\nport; noun; x; gate")
   expect tab.is_visible("Nothing was added. Line 2: The linking letter is s, e or nothing.")
   expect meanings(tab).is_empty()
 }
 
 test "the starter list comes back only after a yes" {
-  tab = open_with("olje filter")
+  tab = open_with("i olje filter")
   load(tab, "filter; noun; ; strainer")
   tab.click("Restore the starter list")
   tab.click("Cancel")

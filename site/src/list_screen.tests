@@ -25,7 +25,7 @@ test "the table shows an entry's meaning, kind and link" {
 }
 
 test "an added stem is used at once, and outlasts a reload" {
-  tab = open_with("fortøyning vinsj")
+  tab = open_with("på fortøyning vinsj")
   expect offers(tab).is_empty()
   tab.click(role(:tab, "Word list"))
   tab.click("Add a word")
@@ -67,7 +67,7 @@ test "the form says what's wrong, and forgets what was canceled" {
 }
 
 test "changing an entry's spelling leaves no trace of the old one" {
-  tab = open_with("olje vifte, olje viftehjul")
+  tab = open_with("i olje vifte, i olje viftehjul")
   search_list(tab, "vifte")
   tab.click("Change vifte (noun)")
   expect tab.value(role(:field, "English")) == "fan"
@@ -77,7 +77,7 @@ test "changing an entry's spelling leaves no trace of the old one" {
 }
 
 test "a removed ending is no longer read, until it's put back" {
-  tab = open_with("olje pumpa")
+  tab = open_with("i olje pumpa")
   search_list(tab, "-a")
   tab.click("Remove -a (ending)")
   expect offers(tab).is_empty()
@@ -86,8 +86,8 @@ test "a removed ending is no longer read, until it's put back" {
 }
 
 test "the editor's keys do nothing to a text that can't be seen" {
-  tab = open_with("olje filter")
+  tab = open_with("i olje filter")
   tab.click(role(:tab, "Word list"))
   tab.press("ctrl+enter")
-  expect offers(tab) == ["oljefilter"] and tab.value(field) == "olje filter"
+  expect offers(tab) == ["oljefilter"] and tab.value(field) == "i olje filter"
 }

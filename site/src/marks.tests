@@ -5,9 +5,9 @@ const starter_lexicon = Lexicon(starter)
 fn marked(text: Str) -> List<Mark> { marks_of(starter_lexicon, Review(starter_lexicon, text)) }
 
 test "findings, tags, compounds and other long words each get their own mark" {
-  marks = marked("Se olje filter på P-1, livbåt og oppstart. Test ventil")
+  marks = marked("Bytt olje filter på P-1, livbåt og oppstart. Test ventil")
   expect marks.map(mark => "{mark.kind.name} {mark.text}") == [
-    "plain Se ",
+    "plain Bytt ",
     "split olje filter",
     "plain  på ",
     "tag P-1",

@@ -4,25 +4,25 @@ import ./helpers { field, open_with }
 with test_tabs
 
 test "Mend all is one step to undo and redo" {
-  tab = open_with("olje filter, gass tank")
+  tab = open_with("i olje filter, i gass tank")
   tab.press_in(field, "ctrl+enter")
-  expect tab.value(field) == "oljefilter, gasstank"
+  expect tab.value(field) == "i oljefilter, i gasstank"
   tab.click("Undo")
-  expect tab.value(field) == "olje filter, gass tank"
+  expect tab.value(field) == "i olje filter, i gass tank"
   tab.click("Redo")
-  expect tab.value(field) == "oljefilter, gasstank" and tab.is_disabled("Redo")
+  expect tab.value(field) == "i oljefilter, i gasstank" and tab.is_disabled("Redo")
 }
 
 test "the keys undo one step, in the text and outside it" {
-  tab = open_with("olje filter, gass tank")
+  tab = open_with("i olje filter, i gass tank")
   tab.click("Join olje filter")
   tab.click("Leave gass tank")
   tab.press("ctrl+z")
   expect tab.texts(css("ins")) == ["gasstank"]
   tab.press_in(field, "ctrl+z")
-  expect tab.value(field) == "olje filter, gass tank"
+  expect tab.value(field) == "i olje filter, i gass tank"
   tab.press_in(field, "ctrl+shift+z")
-  expect tab.value(field) == "oljefilter, gass tank" and tab.texts(css("ins")) == ["gasstank"]
+  expect tab.value(field) == "i oljefilter, i gass tank" and tab.texts(css("ins")) == ["gasstank"]
 }
 
 test "typing is undone in bursts" {
@@ -58,19 +58,20 @@ test "choosing an example or clearing can be undone" {
 }
 
 test "Copy copies the text, and says if some of it is still open" {
-  tab = open_with("olje filter")
+  tab = open_with("i olje filter")
   tab.click("Copy")
-  expect tab.copied() == "olje filter" and tab.is_visible("Copied, with 1 place still to look at.")
+  expect tab.copied() == "i olje filter"
+    and tab.is_visible("Copied, with 1 place still to look at.")
   tab.click("Mend all")
   tab.click("Copy")
-  expect tab.copied() == "oljefilter" and tab.is_visible("Copied.")
+  expect tab.copied() == "i oljefilter" and tab.is_visible("Copied.")
 }
 
 test "two tabs share the text, and neither can undo the other's work" {
-  first = open_with("olje filter")
+  first = open_with("i olje filter")
   second = open_tab("/")
   second.click("Mend all")
-  expect first.value(field) == "oljefilter" and first.is_disabled("Undo")
-  first.type(field, "oljefilter, gass tank")
+  expect first.value(field) == "i oljefilter" and first.is_disabled("Undo")
+  first.type(field, "i oljefilter, i gass tank")
   expect second.texts(css("ins")) == ["gasstank"] and second.is_disabled("Undo")
 }
