@@ -22,6 +22,21 @@ test "mending all leaves the questions" {
   expect draft.text == "Bytt oljefilter på 21-PA-001.\nRøyk fritt. Se HMS-plan."
 }
 
+test "mending all leaves a correct sentence as it's written" {
+  text = each(
+    "Operatør låser ventilen.",
+    "Nivå i tank faller.",
+    "Lag rapport etter jobben.",
+    "Vann brukes for å kjøle motoren.",
+    "Har motor spenning?",
+    "UPS feiler ved test.",
+    "Ved høy temperatur stopp motoren.",
+  )
+  var draft = Draft { text }
+  draft.mend_all(reviewed(draft))
+  expect draft.text == text
+}
+
 test "an answer is for one place, and stays with it as the text changes" {
   var draft = Draft { text: "På hoved dekk: røyk fritt. I lugar: røyk fritt." }
   answer_at(edit draft, 1, :keep_apart)
