@@ -1,4 +1,5 @@
 // Works out what to offer for one phrase, which is a row of words with only gaps between them.
+import ./certainty { may_close }
 import ./compounds { explain }
 import ./grammar { is_conjunction }
 import ./joining { join_all }
@@ -15,12 +16,22 @@ fn Run.of(self, words: [Word]) -> [Word] { words[@from..@to + 1] }
 
 pub data Proposal { run: Run, offer: Offer }
 
+// Only a question or a shared ending may cover a space that the rule doesn't allow.
+spec fn keeps_to_rule(lexicon: Lexicon, words: [Word], proposal: Proposal) -> Bool {
+  run = proposal.run
+  proposal.offer.apart is not none
+    or proposal.offer.rules.first() is some(:shared_ending(_))
+    or every at in run.from..run.to { may_close(lexicon, words, run.from, at) }
+}
+
 // The proposals are in order, and don't overlap. Once a question's words have been kept apart, the
 // second of them is free to be in the next question.
 pub fn propose(lexicon: Lexicon, words: [Word], is_kept: fn(Run) -> Bool) -> List<Proposal> {
   claim every j in 0..result.size {
     every i in 0..j { result[i].run.to < result[j].run.from }
   }
+
+  claim every proposal in result { keeps_to_rule(lexicon, words, proposal) }
 
   judged = seams.judge_all(lexicon, words)
   runs = runs_of(judged)

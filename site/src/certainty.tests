@@ -1,0 +1,73 @@
+import ./draft { Draft }
+import ./entries { Kind, starter }
+import ./review { Review }
+
+const starter_lexicon = Lexicon(starter)
+
+fn mended(text: Str) -> Text {
+  var draft = Draft { text }
+  draft.mend_all(Review(starter_lexicon, text))
+  draft.text
+}
+
+fn listed(kind: Kind, pick: u16) -> Text {
+  spellings = starter.filter(entry => entry.kind == kind).map(entry => entry.spelling)
+  spellings[pick % spellings.size]
+}
+
+// Any noun stands in for a verb here, since the list can't tell which of them also make one.
+test "Mend all never takes a sentence's verb or its object" (first: u16, second: u16, third: u16) {
+  (subject, object) = (listed(:noun, first), listed(:noun, second))
+  verb = listed(:noun, third).trim_suffix("e") + "er"
+  infinitive = ["kjøle", "hjelpe", "låse", "bremse", "verne", "stige"][third % 6]
+  for sentence in [
+    "{subject} {verb} ikke.",
+    "{listed(:abbreviation, first)} {verb} ved test.",
+    "Nivået i {subject} {verb}.",
+    "Har {subject} {object}?",
+    "Lag {object} etter jobben.",
+    "Den brukes for å {infinitive} {object}.",
+  ] {
+    expect mended(sentence) == sentence
+  }
+}
+
+// What the rule makes of some words, marked by hand so that this shares nothing with the code.
+table Sample  | text: Str    | is_unfinished: Bool | is_command: Bool | has_er: Bool {
+  olje        | "olje"       | false               | false            | false
+  tank        | "Tank"       | false               | false            | false
+  filter      | "filter"     | false               | false            | false
+  gass        | "gass"       | false               | false            | false
+  motoren     | "motoren"    | false               | false            | false
+  sikkerhets  | "sikkerhets" | true                | false            | false
+  hoved       | "HOVED"      | true                | false            | false
+  cooling     | "kjøle"      | false               | false            | false
+  verne       | "verne"      | false               | false            | false
+  faller      | "faller"     | false               | false            | true
+  samples     | "prøver"     | false               | false            | true
+  lager       | "lager"      | false               | false            | true
+  bytt        | "Bytt"       | false               | true             | false
+  stopp       | "stopp"      | false               | true             | false
+  preposition | "På"         | false               | false            | false
+  abbreviated | "UPS"        | false               | false            | false
+  har         | "har"        | false               | false            | false
+  tag         | "P-101"      | false               | false            | false
+  colon       | ":"          | false               | false            | false
+}
+
+type Row = List<Sample> where it.size <= 12
+
+test "Mend all closes only the spaces that the rule allows" (row: Row) {
+  review = Review(starter_lexicon, row.map(sample => sample.text).join(" "))
+  for mend in review.certain_mends() {
+    // Every other token is a space.
+    from = mend.first / 2
+    lead = row[..from].last()
+    is_opened = lead == :preposition or row[from] == :abbreviated
+    for at in from..mend.last / 2 {
+      expect row[at].is_unfinished
+        or lead?.is_command == true
+        or (is_opened and not row[at + 1].has_er)
+    }
+  }
+}
