@@ -5,10 +5,14 @@ with test_tabs
 test "a new visitor sees a work order with its mistakes marked" {
   tab = open_tab("/")
   expect tab.texts(css(".marks .mark-split")) == [
-    "Arbeids ordre", "hoved dekk", "sikkerhets ventil", "ESD ventil", "trykk kammer",
-    "drifts og vedlikeholds plan", "arbeid tillatelse",
+    "Arbeids ordre",
+    "hoved dekk",
+    "sikkerhets ventil",
+    "ESD ventil",
+    "trykk kammer",
+    "drifts og vedlikeholds plan",
   ]
-  expect tab.texts(css(".marks .mark-question")) == ["Test ventil"]
+  expect tab.texts(css(".marks .mark-question")) == ["Test ventil", "arbeid tillatelse"]
   expect tab.texts(css(".marks .mark-tag")) == ["48213", "21-PSV-1034", "21-XV-2210"]
 }
 
@@ -34,7 +38,7 @@ test "saved text that can't be read gives way to the example and the starter lis
   tab = open_tab("/")
   for key in ["draft", "word-list"] { tab.store(:local, key, "not JSON") }
   tab.reload()
-  expect tab.count(css(".marks .mark-split")) == 7
+  expect tab.count(css(".marks .mark-split")) == 6 and tab.count(css(".marks .mark-question")) == 2
 }
 
 test "no run of clicks, typing and reloads breaks the page" {

@@ -71,3 +71,12 @@ test "Mend all closes only the spaces that the rule allows" (row: Row) {
     }
   }
 }
+
+type Picks = List<u16> where it.size <= 40
+
+test "a question's two meanings never read the same" (picks: Picks) {
+  text = picks.map(pick => starter[pick % starter.size].spelling).join(" ")
+  for finding in Review(starter_lexicon, text).findings {
+    expect finding.offer.apart?.meaning != finding.offer.joined.meaning
+  }
+}

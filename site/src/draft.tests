@@ -74,6 +74,50 @@ test "two questions about the same word can both be answered apart" {
   expect draft.text == "Løfte fat olje" and open_words(draft).is_empty()
 }
 
+test "a correct sentence gets one question, and answering apart leaves it as written" {
+  text = each(
+    "Operatør låser ventilen.",
+    "Nivå i tank faller.",
+    "Lag rapport etter jobben.",
+    "Vann brukes for å kjøle motoren.",
+    "Har motor spenning?",
+    "UPS feiler ved test.",
+  )
+  var draft = Draft { text }
+  expect reviewed(draft).findings.map(finding => finding.is_question()) == [true]
+  answer_at(edit draft, 0, :keep_apart)
+  expect draft.text == text and open_words(draft).is_empty()
+}
+
+test "each doubtful space in a row is asked about once" {
+  text = "Ved høy temperatur stopp motoren."
+  var draft = Draft { text }
+  for asked in ["temperatur stopp", "stopp motoren"] {
+    expect open_words(draft) == [asked]
+    answer_at(edit draft, 0, :keep_apart)
+  }
+
+  expect draft.text == text and open_words(draft).is_empty()
+}
+
+test "answering apart closes only the spaces that the rule allows" {
+  var draft = Draft { text: "Sikkerhets ventil feiler ved test." }
+  expect open_words(draft) == ["Sikkerhets ventil feiler"]
+  answer_at(edit draft, 0, :keep_apart)
+  expect draft.text == "Sikkerhetsventil feiler ved test." and open_words(draft).is_empty()
+}
+
+test "joining one space at a time spells the word as joining it whole does" {
+  var draft = Draft { text: "hoved høy trykk olje pumpe" }
+  while not open_words(draft).is_empty() { answer_at(edit draft, 0, :join) }
+  expect draft.text == "hovedhøytrykksoljepumpe"
+}
+
+test "words that were left apart as a whole aren't offered in parts" {
+  text = each("temperatur stopp motoren", "Sikkerhets ventil feiler")
+  expect open_words(Draft { text, kept: [Span { start: 0, end: text.size }] }).is_empty()
+}
+
 test "a finding that has been answered does nothing a second time" {
   var draft = Draft { text: "olje filter, gass tank" }
   finding = reviewed(draft).findings[0]

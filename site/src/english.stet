@@ -50,3 +50,5 @@ pub fn described(noun: Str, adjective: Str) -> Text {
     "{adjective} {noun}"
   }
 }
+
+pub fn separate(left: Str, right: Str) -> Text { "separate words: “{left}” and “{right}”" }

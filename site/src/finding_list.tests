@@ -49,9 +49,9 @@ test "Enter works through the list" {
   expect tab.is_visible("No split compounds found.")
 }
 
-test "Mend all leaves the question and the tags" {
+test "Mend all leaves the questions and the tags" {
   tab = open_tab("/")
-  expect status(tab) == ["7 to join, 1 question for you"]
+  expect status(tab) == ["6 to join, 2 questions for you"]
   tab.click("Mend all")
   expect tab.value(field) == """
     Arbeidsordre 48213, hoveddekk
@@ -61,10 +61,10 @@ test "Mend all leaves the question and the tags" {
     Test ventil før sjøvannsløftepumpen settes i drift.
     Før resultatet inn i drifts- og vedlikeholdsplan.
 
-    Jobben krever arbeidstillatelse. Varsle kontrollrommet før
+    Jobben krever arbeid tillatelse. Varsle kontrollrommet før
     nødavstengningssystemet kobles ut.
     """
-  expect status(tab) == ["1 question for you"] and tab.is_disabled("Mend all")
+  expect status(tab) == ["2 questions for you"] and tab.is_disabled("Mend all")
 }
 
 test "a question shows both meanings, and either can be chosen" {
@@ -74,6 +74,24 @@ test "a question shows both meanings, and either can be chosen" {
   tab.click("Test ventil: test the valve")
   tab.click("Røykfritt: smoke-free")
   expect tab.value(field) == "Røykfritt. Test ventil." and status(tab) == ["Nothing left"]
+}
+
+test "Mend all joins what the rule allows" {
+  tab = open_with("Bytt olje filter på brann pumpe. H2S alarm. Nød generator er testet.")
+  expect status(tab) == ["4 to join"]
+  tab.click("Mend all")
+  expect tab.value(field) == "Bytt oljefilter på brannpumpe. H2S-alarm. Nødgenerator er testet."
+}
+
+test "words that the page can't be sure of are a question, with the English for each" {
+  tab = open_with("Brann pumpe lekker. Har motor spenning?")
+  expect status(tab) == ["2 questions for you"] and tab.is_disabled("Mend all")
+  tab.click("motor spenning: separate words: “motor” and “voltage”")
+  expect tab.texts(css(".choice b")) == ["Brann pumpe", "Brannpumpe"]
+  expect tab.texts(css(".choice span")) == ["separate words: “fire” and “pump”", "fire pump"]
+  tab.click("Brannpumpe: fire pump")
+  expect tab.value(field) == "Brannpumpe lekker. Har motor spenning?"
+  expect status(tab) == ["Nothing left"]
 }
 
 test "words that were left apart stay so until the page is told to ask again" {

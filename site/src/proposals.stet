@@ -1,6 +1,7 @@
 // Works out what to offer for one phrase, which is a row of words with only gaps between them.
-import ./certainty { may_close }
+import ./certainty { cannot_stand_alone, may_close }
 import ./compounds { explain }
+import ./english
 import ./grammar { is_conjunction }
 import ./joining { join_all }
 import ./lexicon { Lexicon }
@@ -18,10 +19,13 @@ pub data Proposal { run: Run, offer: Offer }
 
 // Only a question or a shared ending may cover a space that the rule doesn't allow.
 spec fn keeps_to_rule(lexicon: Lexicon, words: [Word], proposal: Proposal) -> Bool {
-  run = proposal.run
   proposal.offer.apart is not none
     or proposal.offer.rules.first() is some(:shared_ending(_))
-    or every at in run.from..run.to { may_close(lexicon, words, run.from, at) }
+    or is_allowed(lexicon, words, proposal.run)
+}
+
+spec fn is_allowed(lexicon: Lexicon, words: [Word], run: Run) -> Bool {
+  every at in run.from..run.to { may_close(lexicon, words, run.from, at) }
 }
 
 // The proposals are in order, and don't overlap. Once a question's words have been kept apart, the
@@ -51,6 +55,47 @@ pub fn propose(lexicon: Lexicon, words: [Word], is_kept: fn(Run) -> Bool) -> Lis
       proposals.push(question(lexicon, words, run, runs[at + 1], doubt))
       at += 2
     } else {
+      if run.from < run.to and not is_kept(run) {
+        proposals.append(propose_within(lexicon, words, run, is_kept))
+      }
+
+      at += 1
+    }
+  }
+
+  proposals
+}
+
+// Offers a run whole if the rule allows all its spaces, and asks about each one that it doesn't.
+fn propose_within(
+  lexicon: Lexicon,
+  words: [Word],
+  whole: Run,
+  is_kept: fn(Run) -> Bool,
+) -> List<Proposal> {
+  claim every j in 0..result.size {
+    every i in 0..j { result[i].run.to < result[j].run.from }
+  }
+
+  claim every proposal in result {
+    whole.from <= proposal.run.from and proposal.run.to <= whole.to
+  }
+
+  claim every proposal in result { keeps_to_rule(lexicon, words, proposal) }
+
+  runs = certain_runs(lexicon, words, whole)
+  var proposals = List<Proposal>(), at = 0
+  while at < runs.size {
+    invariant every proposal in proposals {
+      every i in at..runs.size { proposal.run.to < runs[i].from }
+    }
+
+    run = runs[at]
+    if runs.get(at + 1) is some(next) and not is_kept(Run { from: run.from, to: next.to }) {
+      doubt = seams.reading_apart(lexicon, run.of(words), next.of(words))
+      proposals.push(question(lexicon, words, run, next, doubt))
+      at += 2
+    } else {
       if run.from < run.to {
         proposals.push(Proposal { run, offer: offer_for(lexicon, words, run) })
       }
@@ -62,6 +107,33 @@ pub fn propose(lexicon: Lexicon, words: [Word], is_kept: fn(Run) -> Bool) -> Lis
   proposals
 }
 
+// Cuts a run at each space that has to be asked about.
+fn certain_runs(lexicon: Lexicon, words: [Word], whole: Run) -> List<Run> {
+  claim every j in 0..result.size {
+    every i in 0..j { result[i].to < result[j].from }
+  }
+
+  claim every run in result { whole.from <= run.from and run.to <= whole.to }
+  claim every run in result { is_allowed(lexicon, words, run) }
+
+  var runs = List<Run>(), from = whole.from
+  for at in whole.from..whole.to {
+    // A word inside the run may be a noun, so it's no command: "Har pumpe motor spenning?"
+    is_certain = if from == whole.from {
+      may_close(lexicon, words, from, at)
+    } else {
+      cannot_stand_alone(lexicon, words[at])
+    }
+
+    if is_certain { continue }
+    runs.push(Run { from, to: at })
+    from = at + 1
+  }
+
+  runs.push(Run { from, to: whole.to })
+  runs
+}
+
 // Looks for a shared ending in the first three runs.
 fn sharing(lexicon: Lexicon, words: [Word], runs: [Run]) -> Proposal? {
   [front, middle, back, ..] = runs else return none
@@ -70,7 +142,7 @@ fn sharing(lexicon: Lexicon, words: [Word], runs: [Run]) -> Proposal? {
   Proposal { run: Run { from: front.from, to: back.to }, offer }
 }
 
-// Groups the words that certainly belong together. Any other word is a run by itself.
+// Groups the words that seem to belong together. Any other word is a run by itself.
 fn runs_of(judged: [Seam]) -> List<Run> {
   claim every j in 0..result.size {
     every i in 0..j { result[i].to < result[j].from }
@@ -95,11 +167,19 @@ fn offer_for(lexicon: Lexicon, words: [Word], run: Run) -> Offer {
 // Asks whether two runs belong together. Each of them is joined in itself, whatever the answer.
 fn question(lexicon: Lexicon, words: [Word], left: Run, right: Run, doubt: Doubt) -> Proposal {
   (front, back) = (offer_for(lexicon, words, left).joined, offer_for(lexicon, words, right).joined)
+  run = Run { from: left.from, to: right.to }
+  offer = offer_for(lexicon, words, run)
+
+  // A reading that comes out the same as the joined word's would leave nothing to choose by.
+  meaning = doubt.meaning(front.meaning, back.meaning, words[right.to].is_noun())
   apart = Choice {
     text: "{front.text} {back.text}",
-    meaning: doubt.meaning(front.meaning, back.meaning, words[right.to].is_noun()),
+    meaning: if meaning == offer.joined.meaning {
+      english.separate(front.meaning, back.meaning)
+    } else {
+      meaning
+    },
   }
 
-  run = Run { from: left.from, to: right.to }
-  Proposal { run, offer: Offer { ..offer_for(lexicon, words, run), apart } }
+  Proposal { run, offer: Offer { ..offer, apart } }
 }

@@ -1,4 +1,4 @@
-import ./entries { starter }
+import ./entries { read_list, starter }
 
 const starter_lexicon = Lexicon(starter)
 
@@ -63,7 +63,7 @@ test "nothing is offered that reaches into a tag" {
       "A.12.PSV ventil",
     )
   ).is_empty()
-  expect offers("P-1 olje pumpe P-2") == ["olje pumpe > oljepumpe"]
+  expect offers("P-1 olje pumpe P-2") == ["olje pumpe ? oljepumpe"]
 }
 
 test "words that make sense both ways get both meanings" {
@@ -90,15 +90,21 @@ test "a word that may be a verb is asked about" {
   expect offers("UPS starter ikke") == ["UPS starter ? UPS-starter"]
 }
 
-test "there's no question where the sentence leaves no room for a verb" {
+test "words are offered as a compound where the sentence leaves no room for a verb" {
   expect offers("Bytt trykk måler") == ["trykk måler > trykkmåler"]
-  expect offers("Fyll ut sjekk liste") == ["sjekk liste > sjekkliste"]
-  expect offers("Løfte utstyr skal kontrolleres") == ["Løfte utstyr > Løfteutstyr"]
-  expect offers("Se lekkasje test rapport") == ["lekkasje test rapport > lekkasjetestrapport"]
-  expect offers("Tanken er gass fri") == ["gass fri > gassfri"]
-  expect offers("hoved høy trykk olje pumpe").first()
-    == "hoved høy trykk olje pumpe > hovedhøytrykksoljepumpe"
-  expect offers("høy trykks pumpe") == ["høy trykks pumpe > høytrykkspumpe"]
+  expect offers("Fyll ut sjekk liste") == ["sjekk liste ? sjekkliste"]
+  expect offers("Se i sjekk liste") == ["sjekk liste > sjekkliste"]
+  expect offers("Løfte utstyr skal kontrolleres") == ["Løfte utstyr ? Løfteutstyr"]
+  expect offers("Løfte verneutstyr skal kontrolleres") == ["Løfte verneutstyr ? Løfteverneutstyr"]
+  expect offers("Se lekkasje test rapport") == ["lekkasje test ? lekkasjetest"]
+  expect offers("Se i lekkasje test rapport") == ["lekkasje test rapport > lekkasjetestrapport"]
+  expect offers("Tanken er gass fri") == ["gass fri ? gassfri"]
+  expect answers("Tanken er gass fri")
+    == "gass fri: separate words: “gas” and “free” / gassfri: gas-free"
+  expect offers("på hoved høy trykk olje pumpe")
+    == ["hoved høy trykk olje pumpe > hovedhøytrykksoljepumpe"]
+  expect offers("høy trykks pumpe") == ["høy trykks pumpe ? høytrykkspumpe"]
+  expect offers("på høy trykks pumpe") == ["høy trykks pumpe > høytrykkspumpe"]
 }
 
 test "a verb isn't joined to its object" {
@@ -141,14 +147,15 @@ test "an ending isn't shared where there's no sign of it" {
     )
   ).is_empty()
   expect offers("brann pumpe og olje filter")
-    == ["brann pumpe > brannpumpe", "olje filter > oljefilter"]
+    == ["brann pumpe ? brannpumpe", "olje filter ? oljefilter"]
 }
 
 test "a small word isn't taken for the stem that it's spelled like" {
   expect offers(each("Bytt tre bolter", "på pumpe tre", "I dag starter arbeid", "en slags ventil"))
     .is_empty()
   expect offers("på jule treet, jule tre").size == 2
-  expect offers("tilbake slags ventil") == ["tilbake slags ventil > tilbakeslagsventil"]
+  expect offers("tilbake slags ventil") == ["tilbake slags ventil ? tilbakeslagsventil"]
+  expect offers("på tilbake slags ventil") == ["tilbake slags ventil > tilbakeslagsventil"]
 }
 
 test "a correct sentence gets a question at most, so that Mend all can't spoil it" {
@@ -171,3 +178,99 @@ expect offers("Ved gass alarm stopp arbeid")
   == ["gass alarm > gassalarm", "stopp arbeid ? stopparbeid"]
 
 expect offers("Etter lekkasje test av ventil") == ["lekkasje test > lekkasjetest"]
+
+test "a word that can't stand alone is certain wherever it is" {
+  expect offers("Har sikkerhets ventiler") == ["sikkerhets ventiler > sikkerhetsventiler"]
+  expect offers("NØD GENERATOR") == ["NØD GENERATOR > NØDGENERATOR"]
+  expect offers("sikkerhet ventil") == ["sikkerhet ventil ? sikkerhetsventil"]
+  expect offers("gass ventil") == ["gass ventil ? gassventil"]
+  expect offers("reserve pumpe") == ["reserve pumpe ? reservepumpe"]
+  expect offers("verne briller") == ["verne briller ? vernebriller"]
+}
+
+test "words straight after a command are certain" {
+  expect offers("BYTT FLENS BOLTER.") == ["FLENS BOLTER > FLENSBOLTER"]
+  expect offers("Bytt  kjøle vann filter") == ["kjøle vann filter > kjølevannfilter"]
+  expect offers("Bytt{each(" P-101 ", ": ", "\n", "\t", "   ", " nytt ")}olje filter.")
+    == ["olje filter ? oljefilter"]
+}
+
+test "words straight after a preposition are certain, up to one that could be a verb" {
+  preposition = each(
+    "av",
+    "bak",
+    "etter",
+    "for",
+    "fra",
+    "i",
+    "med",
+    "mot",
+    "over",
+    "på",
+    "til",
+    "under",
+    "uten",
+    "ved",
+    "Ved",
+    "PÅ",
+  )
+  expect offers("{preposition} olje filter") == ["olje filter > oljefilter"]
+  expect offers("{preposition} olje tank faller") == ["olje tank faller ? oljetankfaller"]
+  expect offers("{preposition}, olje filter") == ["olje filter ? oljefilter"]
+}
+
+test "no other small word makes them certain" {
+  expect offers("{each("en", "ny", "inn", "ut", "før", "om", "er")} olje filter")
+    == ["olje filter ? oljefilter"]
+}
+
+test "a stem with the ending -er is asked about after a preposition or an abbreviation" {
+  lead = each("Den er på flens", "Den er UPS", "Den er ESD-ventil")
+  for word in ["bolter", "PRØVER", "kabler", "rommer", "starter"] {
+    expect offers("{lead} {word}").map(offer => offer.contains(" ? ")) == [true]
+  }
+
+  for word in ["filter", "boltene", "målere"] {
+    expect offers("{lead} {word}").map(offer => offer.contains(" > ")) == [true]
+  }
+}
+
+test "each space is judged by itself" {
+  expect offers("Rust på flens bolter.") == ["flens bolter ? flensbolter"]
+  expect answers("Sikkerhets ventil feiler ved test.")
+    == "Sikkerhetsventil feiler: separate words: “safety valve” and “faults” / Sikkerhetsventilfeiler: safety valve faults"
+  expect offers("Har pumpe motor hoved bryter")
+    == ["pumpe motor ? pumpemotor", "hoved bryter > hovedbryter"]
+}
+
+test "a noun that's spelled like a command doesn't make the rest of its run certain" {
+  expect offers("Har brann pumpe motor spenning?")
+    == ["brann pumpe ? brannpumpe", "motor spenning ? motorspenning"]
+}
+
+test "words apart are explained one by one, unless the list has one of them as a verb" {
+  expect answers("Brann pumpe lekker.")
+    == "Brann pumpe: separate words: “fire” and “pump” / Brannpumpe: fire pump"
+  expect answers("Høy trykk")
+    == "Høy trykk: separate words: “high” and “pressure” / Høytrykk: high pressure"
+  expect answers("Det er trykk knapp") == "trykk knapp: press the button / trykknapp: push button"
+  expect answers("Den er ny og vifte starter")
+    == "vifte starter: the fan starts / viftestarter: fan starter"
+}
+
+test "a question's two meanings differ even if the list makes its reading the same" {
+  list = read_list(
+    "fat; noun; ; drum\nfat; amount; ; drum\nolje; noun; ; oil\nfatolje; noun; ; drum of oil"
+  )
+  offer = Review(Lexicon(list), "fat olje").findings[0].offer
+  expect offer.joined.meaning == "drum of oil"
+  expect offer.apart?.meaning == "separate words: “drum” and “oil”"
+}
+
+expect offers("Se drifts og vedlikehold plan.")
+  == ["drifts og vedlikehold plan > drifts- og vedlikeholdsplan"]
+
+expect offers("Test brannpumpen.").is_empty()
+
+// README.md gives this as a sentence that the rule gets wrong.
+expect offers("Ved lekkasje lag rapport.") == ["lekkasje lag rapport > lekkasjelagrapport"]

@@ -16,6 +16,7 @@ pub type Doubt =
   | adjective_last(Text)   // vann tett
   | amount(Text)           // fat olje
   | owner                  // operatørs rapport
+  | separate               // motor spenning
 
 // Gives the seam after each word of a phrase, so the last is always `apart`.
 pub fn judge_all(lexicon: Lexicon, words: [Word]) -> List<Seam> {
@@ -131,10 +132,24 @@ fn ends_listed(lexicon: Lexicon, words: [Word], at: Int) -> Bool {
   at > 0 and join(lexicon, words[at - 1], words[at]).is_listed
 }
 
-// "høy trykk" and høytrykk are both high pressure, which leaves nothing to ask.
+// "høy trykk" and høytrykk are both high pressure, so that's no second reading.
 fn means_the_same(lexicon: Lexicon, adjective: Entry, left: Word, right: Word) -> Bool {
   whole = Word(lexicon, join(lexicon, left, right).text)
   whole.stem_meanings() == "{adjective.meaning} {right.stem_meanings()}"
+}
+
+// The best way to read words apart when nothing in the sentence points to one.
+pub fn reading_apart(lexicon: Lexicon, left: [Word], right: [Word]) -> Doubt {
+  if left is [word]
+      and (lexicon.find(word.text, :command) else lexicon.find(word.text, :verb)) is some(verb) {
+    return :verb_first(verb.meaning)
+  }
+
+  if right is [word] and lexicon.find(word.text, :verb) is some(verb) {
+    return :verb_last(verb.meaning)
+  }
+
+  :separate
 }
 
 // What the words mean apart, given what each side means as a noun.
@@ -146,5 +161,6 @@ pub fn Doubt.meaning(self, left: Str, right: Str, right_is_noun: Bool) -> Text {
     :adjective_last(adjective) => "{english.definite(left)} is {adjective}"
     :amount(container) => "{container} of {right}"
     :owner => "{english.definite(left)}'s {right.trim_prefix("the ")}"
+    :separate => english.separate(left, right)
   }
 }

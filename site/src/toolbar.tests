@@ -40,16 +40,11 @@ test "choosing an example or clearing can be undone" {
   tab = open_with("Min egen tekst")
   tab.click("Examples")
   tab.click("A shift log in capitals")
-  expect tab.texts(css("ins")) == [
-    "NATTSKIFT",
-    "PROSESSOMRÅDE",
-    "H2S-ALARM",
-    "GASSENSOR",
-    "STARTBATTERI",
-    "INNLØPS- OG UTLØPSVENTIL",
+  expect tab.texts(css("ins")) == ["H2S-ALARM", "STARTBATTERI", "INNLØPS- OG UTLØPSVENTIL"]
+  expect tab.texts(css(".choice b")) == [
+    "NATT SKIFT", "NATTSKIFT", "PROSESS OMRÅDE", "PROSESSOMRÅDE", "GASS SENSOR", "GASSENSOR",
+    "BRANNPUMPE STARTER", "BRANNPUMPESTARTER", "TOM GANG", "TOMGANG",
   ]
-  expect tab.texts(css(".choice b"))
-    == ["BRANNPUMPE STARTER", "BRANNPUMPESTARTER", "TOM GANG", "TOMGANG"]
   tab.click("Clear")
   expect tab.value(field) == "" and tab.is_focused(field) and tab.is_disabled("Copy")
   tab.click("Undo")
