@@ -13,7 +13,7 @@ It's written in Stet, whose pages are experimental. It has only been tried in Ch
 
 ## Using it
 
-- **Write or paste** Norwegian. Orange words belong together, and violet ones make sense both ways.
+- **Write or paste** Norwegian. Orange words belong together, and violet ones are questions.
 - **Join or leave** each one in the list, or press **Mend all** (Ctrl+Enter), which leaves the
   questions to you. Every change to the text can be undone.
 - **Point at a compound,** or at any word of eight letters or more, to see its parts and their
@@ -28,6 +28,37 @@ It's written in Stet, whose pages are experimental. It has only been tried in Ch
 | Three of a consonant | gass sensor | gassensor |
 | Two meanings | Røyk fritt | "smoke freely" or "smoke-free"? |
 
+## When it joins without asking
+
+The page can't understand a sentence, so it has one rule. Where two words seem to belong together,
+the space between them is closed without asking only if:
+
+- the word before it can't stand alone. It's written with a linking s ("sikkerhets"), or is a front
+  piece that doesn't end in e ("hoved"); or
+- the words being joined come straight after a listed command ("Bytt olje filter"); or
+- they come straight after a preposition ("på brann pumpe") or begin with an abbreviation
+  ("H2S alarm"), and the word after the space isn't a listed stem with the ending -er ("faller",
+  "prøver").
+
+"Straight after" allows only a space between. The prepositions are av, bak, etter, for, fra, i, med,
+mot, over, på, til, under, uten and ved, in any case.
+
+Any other such space is a question, with both forms and two different meanings. Apart, a word that's
+listed as a command or a verb is read as one. Otherwise the page says that they're separate words,
+and gives the English for each. Where questions share a word, they come one at a time.
+
+**The rule has a limit.** It only looks at the nearest words, and can't see where a phrase ends. So
+Mend all still turns the correct "Ved lekkasje lag rapport" (in case of a leak, write a report) into
+"Ved lekkasjelagrapport". Read the list before you press it.
+
+Two kinds of offer are made before the rule is applied, and take in all the neighbors that seem to
+belong to them:
+
+- A shared ending. "Innløps og utløps ventil feiler" is certain, and loses its verb.
+- A question about a word that the list gives two meanings. Both answers to "Brann pumpe starter"
+  have "Brannpumpe", which is right. Both answers to "Feil ventil låser" have "ventillåser", which
+  isn't.
+
 ## The rules that it keeps
 
 The proofs are about a text once it has been cut into words, gaps, tags and other marks. It's proved
@@ -38,7 +69,8 @@ that those pieces spell the text. Where the cuts fall is only tested.
 | Words are never joined across punctuation or line ends. | Whatever is in the word list, an offer covers only words and the gaps between them. A mend leaves every ASCII punctuation mark, tab and line end as it was, apart from hyphens, and changes nothing outside its own words. | That a loose hyphen, or a mark such as – or «, is never taken for part of a word. |
 | Equipment tags are never altered. | A mend leaves each tag, and the gaps beside it, as they were. | Telling what's a tag, and where it ends. |
 | The parts shown for a compound spell it exactly. | For any word and any list, the parts are in order, none is empty, and together they are the word. | That they're the likeliest parts, their meanings, and that the page draws them all. |
-| When both forms make sense, the page shows both meanings and asks. | Mend all makes as many mends as there are certain offers, and none of them touches a question's words. | Noticing that both forms make sense, and showing the meanings. |
+| Mend all closes only the spaces that the rule above, or a certain shared ending, allows. | For any row of words and any list, an offer that's neither a question nor a shared ending has only spaces that the code's test of the rule accepts. | That the test is the rule above, that it's given the text's own words, and that what it accepts is still joined. |
+| When both forms make sense, the page shows both meanings and asks. | Mend all makes as many mends as there are certain offers, and none of them touches a question's words. | Noticing that both forms make sense, showing the meanings, and that they differ. |
 
 It's also proved that the starter list is only restored after a yes. Which words are offered, how
 they're spelled when joined, undo, saving and everything on the screen are only tested.
@@ -53,15 +85,20 @@ they're spelled when joined, undo, saving and everything on the screen are only 
 - Two meanings come from the list. A word that's a noun and also a command, a verb, an adjective or
   an amount is asked about, unless the sentence rules one reading out. A command before a compound,
   as in "Test brannpumpen", is taken as a command.
+- In the rule, two spaces or a no-break space count as a space. "Starter" and "lager" count as stems
+  with -er, though they're also listed whole. "Filter" doesn't, and nor does a compound that isn't
+  listed, such as "flensbolter".
+- A command or a preposition counts only before the first of the words that seem to belong together,
+  and only up to the first question among them. So "pumpe" is no command in "Har brann pumpe motor
+  spenning?".
 - An answer is for one place in the text, and is forgotten when those words are edited.
 - Only listed stems and abbreviations are joined. Unknown letters in a long word are shown as
   unknown, and its meaning is called a guess.
 
 ## What it can't do
 
-It has a few hundred stems and a little grammar, and doesn't understand a sentence. Two nouns that
-only happen to meet, as in "Hver dag måler operatør trykk", are offered as a compound, so read the
-list before you press Mend all. No Norwegian speaker has checked the starter list.
+It has a few hundred stems and a little grammar, so it asks about many words that a reader would be
+sure of, such as "Brann pumpe lekker". No Norwegian speaker has checked the starter list.
 
 The whole text is checked at each keystroke. That took about 150 ms for 32 KB with 750 findings, so
 it suits a work order better than a manual.
@@ -75,7 +112,7 @@ It's all in site/src, with each file's tests beside it.
 | Cutting up and changing a text | tokens, mending, spans, draft |
 | The word list | starter_list.txt, entries, lexicon |
 | Explaining a word | reading, compounds, english, lookup |
-| Finding what to join | words, grammar, seams, joining, shared_endings, offers, proposals, review |
+| Finding what to join | words, grammar, seams, certainty, joining, shared_endings, offers, proposals, review |
 | State | desk, word_list |
 | Views | app, toolbar, editor (with marks), finding_list, bench, breakdown, list_screen, list_files, entry_dialog |
 
