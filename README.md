@@ -78,7 +78,9 @@ they're spelled when joined, undo, saving and everything on the screen are only 
 ## Choices where the brief is silent
 
 - A tag is any run of letters, digits and `- / . _ : +` that has a digit or an underscore, since tags
-  follow many schemes. H2S, CO2, CH4, N2 and O2 are words.
+  follow many schemes. It goes from the run's first letter or digit to its last, and the dashes that
+  a word processor makes of a hyphen (U+2010 to U+2013) count as one. H2S, CO2, CH4, N2 and O2 are
+  words.
 - A tab, or three spaces or more, separates columns, so nothing is joined across it.
 - "Shared endings" is read as the hanging hyphen of "olje- og gassindustri". It's only offered
   around "og" and "eller", and never across a comma. Inflected endings are in the word list.

@@ -1,6 +1,6 @@
 import ./entries { starter }
 import ./lexicon { Lexicon }
-import ./tokens { scan }
+import ./models { tags_in }
 
 const starter_lexicon = Lexicon(starter)
 
@@ -32,6 +32,13 @@ test "mending all leaves a correct sentence as it's written" {
     "UPS feiler ved test.",
     "Ved høy temperatur stopp motoren.",
   )
+  var draft = Draft { text }
+  draft.mend_all(reviewed(draft))
+  expect draft.text == text
+}
+
+test "mending all leaves a tag that has two marks in a row" {
+  text = each("=A1++ESD ventil", "21--ESD ventil", "Bytt sikkerhets ventil__A")
   var draft = Draft { text }
   draft.mend_all(reviewed(draft))
   expect draft.text == text
@@ -132,7 +139,8 @@ const some_words: List<Text> = [
 ]
 
 const some_separators: List<Text> = [
-  " ", " ", " ", " ", " ", "  ", ", ", ".", "\n", "-", "- ", "/", " – ",
+  " ", " ", " ", " ", " ", "  ", ", ", ".", "\n", "-", "- ", "/", " – ", "--", "++", "_", "–",
+  "\u{a0}", "\t", " «",
 ]
 
 fn text_of(picks: [(u8, u8)]) -> Text {
@@ -145,11 +153,7 @@ fn text_of(picks: [(u8, u8)]) -> Text {
 
 // This doesn't use the scanner, so that it would notice a mistake there.
 fn marks_and_digits(text: Str) -> List<Char> {
-  text.char_list().filter(c => c.is_digit() or c is ',' | '.' | '\n' | '/' | '–')
-}
-
-fn tags_in(text: Str) -> List<Text> {
-  scan(text).filter(token => token.kind == :tag).map(token => token.text)
+  text.char_list().filter(c => c.is_digit() or ",.\n\t/–+_«".char_list().has(c))
 }
 
 test "no answers change a tag, a mark or a line end" (

@@ -34,42 +34,71 @@ pub fn Token.end(self) -> Int { @start + @text.size }
 pub fn scan(text: Str) -> List<Token> {
   claim result.flat_map(token => token.text.bytes) == text.bytes
 
-  var tokens = List<Token>(), at = 0, run_end = 0
+  var tokens = List<Token>(), at = 0
   while at < text.size {
-    var size = 0
-    if at >= run_end {
-      run = first_run(text[at..], is_connector)
-      run_end = at + run.size
-      if is_tag(run) { size = run.size }
+    end = end_of_run(text, at)
+    if is_tag(text[at..end]) {
+      tokens.push(Token(text[at..end], at))
+      at = end
     }
 
     // A run that isn't a tag, such as "olje/vann", falls apart at everything but its hyphens.
-    if size == 0 { size = first_run(text[at..], c => c == '-').size }
-    tokens.push(Token(text[at..at + size], at))
-    at += size
+    while at < end {
+      piece = first_piece(text[at..end])
+      tokens.push(Token(piece, at))
+      at += piece.size
+    }
   }
 
   tokens
 }
 
-// The spaces, the single mark, or the letters and digits that the text starts with. Letters and
-// digits go on past a character that `connects` them.
-fn first_run(text: Str, connects: fn(Char) -> Bool) -> Str {
-  (spaces, _) = unicode.split_prefix_where(text, c => c == ' ')
-  if not spaces.is_empty() { return spaces }
+// What starts at a byte. `within` is for the later bytes of a character such as ø.
+type Class = letter_or_digit | connector | space | mark | within
+
+fn class_at(text: Str, at: Int) -> Class {
+  var rest = text.slice(at, text.size) else return :within
+  match rest.next_char() {
+    some(c) if is_letter_or_digit(c) => :letter_or_digit
+    some(c) if is_connector(c) => :connector
+    some(' ') => :space
+    else => :mark
+  }
+}
+
+// A run is some spaces, a single mark, or letters and digits with any connectors between them.
+fn end_of_run(text: Str, start: Int) -> Int {
+  first = class_at(text, start)
+  var end = start + 1
+  for at in start + 1..text.size {
+    match (first, class_at(text, at)) {
+      (_, :within) => if end == at { end = at + 1 }
+      (:letter_or_digit, :letter_or_digit) | (:space, :space) => end = at + 1
+      (:letter_or_digit, :connector) => {}
+      else => break
+    }
+  }
+
+  end
+}
+
+// The spaces, the single mark, or the word that a run starts with. A word goes on past a hyphen,
+// but not past two.
+fn first_piece(run: Str) -> Str {
+  if run.starts_with(" ") { return run }
 
   var size = 0, seen = 0
-  for c in text.chars {
+  for c in run.chars {
     if is_letter_or_digit(c) {
       size = seen + c.utf8_size()
-    } else if size == 0 or seen > size or not connects(c) {
+    } else if size == 0 or seen > size or c != '-' {
       break
     }
 
     seen += c.utf8_size()
   }
 
-  if size == 0 { text.first_chars(1) } else { text[..size] }
+  if size == 0 { run.first_chars(1) } else { run[..size] }
 }
 
 // Tags follow many schemes, so whatever has a digit is treated as one, and so is a name that's

@@ -1,3 +1,5 @@
+import ./models { tags_in }
+
 fn texts_of(text: Str, kind: TokenKind) -> List<Text> {
   scan(text).filter(token => token.kind == kind).map(token => token.text)
 }
@@ -13,6 +15,28 @@ test "a tag is one token, without the punctuation around it" {
   expect texts_of(text, :tag)
     == ["21-PSV-1034A", "P1", "20VA001/B", "A.12.ESD", "ventil-7", "21–XV–10", "ESD_2", "CO2-101"]
   expect texts_of(text, :word).is_empty()
+}
+
+test "marks in a row hold a tag together, and nothing else" {
+  tag = each("A1++ESD", "21--ESD", "ventil__A", "ventil-/21", "Ø1.–SJØ")
+  expect texts_of("=={tag}--.", :tag) == [tag] and texts_of("=={tag}--.", :word).is_empty()
+  expect texts_of("olje--filter...hus", :word) == ["olje", "filter", "hus"]
+}
+
+const scraps: List<Text> = ["ventil", "ESD", "Ø", "a\u{30a}", "21", "7", "H2S", "co2", "N2"]
+  + "--/._:+‐‑‒–—  \u{a0}\n,=«²🔥".char_list().map(c => "{c}")
+
+test "the tags are the runs that README.md describes" (picks: List<u8>) {
+  text = picks.map(pick => scraps[pick % scraps.size]).join("")
+  expect texts_of(text, :tag) == tags_in(text)
+}
+
+test "the tags are right in every text of four scraps" {
+  few = ["ESD", "ø", "21", "H2S", "-", "/", "_", "–", " ", "«"]
+  for n in 0..10_000 {
+    text = [n / 1000, n / 100 % 10, n / 10 % 10, n % 10].map(digit => few[digit]).join("")
+    expect (text, texts_of(text, :tag)) == (text, tags_in(text))
+  }
 }
 
 test "the formula of a gas is a word" {
