@@ -6,9 +6,16 @@ import unicode
 pub type TokenKind = word | gap | tag | other
 
 pub type Token { pub readonly kind: TokenKind, pub readonly text: Text, pub readonly start: Int }
-  claim if @kind == :word { not is_tag(@text) }
+  claim (@kind == :tag) == is_tag(@text)
   claim (@kind == :gap) == is_gap(@text)
   claim if @kind == :word { @text.bytes.all(is_word_byte) }
+  // A mark such as – or « is never part of a word, and nor is a loose hyphen.
+  claim if @kind == :word {
+    every c in @text.chars { is_letter(c) or c is '0'..='9' | '-' }
+  }
+  claim if @kind == :word {
+    @text.size > 0 and @text[0] != '-' and @text[@text.size - 1] != '-'
+  }
 
 // These have a digit but name a gas, as in "H2S-alarm", so they aren't taken for tags.
 const formulas: List<Text> = ["H2S", "CO2", "CH4", "N2", "O2"]
@@ -31,23 +38,95 @@ fn Token.new(text: Str, start: Int) -> Token {
 
 pub fn Token.end(self) -> Int { @start + @text.size }
 
+// Whether a letter or a digit comes next, once any connectors have been passed.
+spec fn has_letter_ahead(text: Str, at: Int) -> Bool {
+  decreases text.size - at
+
+  0 <= at < text.size and match class_at(text, at) {
+    :letter_or_digit => true
+    :connector | :within => has_letter_ahead(text, at + 1)
+    :space | :mark => false
+  }
+}
+
+spec fn has_letter_behind(text: Str, at: Int) -> Bool {
+  0 < at <= text.size and match class_at(text, at - 1) {
+    :letter_or_digit => true
+    :connector | :within => has_letter_behind(text, at - 1)
+    :space | :mark => false
+  }
+}
+
+// Whether a tag would be broken if it were cut at this place.
+spec fn is_tied(text: Str, at: Int) -> Bool {
+  class_at(text, at) == :within or (has_letter_behind(text, at) and has_letter_ahead(text, at))
+}
+
+// A tag as README.md describes one: it's tied all through, and to nothing on either side.
+spec fn is_whole_tag(text: Str, start: Int, end: Int) -> Bool {
+  0 <= start < end <= text.size
+    and class_at(text, start) == :letter_or_digit
+    and not is_tied(text, start)
+    and not is_tied(text, end)
+    and (every at in start + 1..end { is_tied(text, at) })
+    and is_tag(text[start..end])
+}
+
+spec fn has_tag(tokens: [Token], start: Int, end: Int) -> Bool {
+  any token in tokens {
+    token.kind == :tag and token.start == start and token.start + token.text.size == end
+  }
+}
+
+pub spec fn spelled_by(tokens: [Token]) -> [u8] { tokens.flat_map(token => token.text.bytes) }
+
+// Whether each token starts where those before it end.
+pub spec fn are_placed(tokens: [Token], start: Int) -> Bool {
+  every i, token in tokens { token.start == start + spelled_by(tokens[..i]).size }
+}
+
 pub fn scan(text: Str) -> List<Token> {
-  claim result.flat_map(token => token.text.bytes) == text.bytes
+  claim spelled_by(result) == text.bytes and are_placed(result, 0)
+
+  // Each tag is one token, so no word has any part of it.
+  claim every start in 0..text.size {
+    every end in 0..=text.size {
+      if is_whole_tag(text, start, end) { has_tag(result, start, end) }
+    }
+  }
 
   var tokens = List<Token>(), at = 0
   while at < text.size {
-    end = end_of_run(text, at)
-    if is_tag(text[at..end]) {
-      tokens.push(Token(text[at..end], at))
-      at = end
+    invariant 0 <= at <= text.size and not is_tied(text, at)
+    invariant spelled_by(tokens) == text.bytes[..at] and are_placed(tokens, 0)
+    invariant every start in 0..at {
+      every end in 0..=text.size {
+        if is_whole_tag(text, start, end) { has_tag(tokens, start, end) }
+      }
     }
 
-    // A run that isn't a tag, such as "olje/vann", falls apart at everything but its hyphens.
-    while at < end {
-      piece = first_piece(text[at..end])
-      tokens.push(Token(piece, at))
-      at += piece.size
-    }
+    end = end_of_run(text, at)
+    run = text[at..end]
+    tokens.append(if is_tag(run) { [Token(run, at)] } else { pieces_of(run, at) })
+    at = end
+  }
+
+  tokens
+}
+
+// A run that isn't a tag, such as "olje/vann", falls apart at everything but its hyphens.
+fn pieces_of(run: Str, start: Int) -> List<Token> {
+  claim spelled_by(result) == run.bytes and are_placed(result, start)
+
+  var tokens = List<Token>(), at = 0
+  while at < run.size {
+    invariant 0 <= at <= run.size
+      and spelled_by(tokens) == run.bytes[..at]
+      and are_placed(tokens, start)
+
+    piece = first_piece(run[at..])
+    tokens.push(Token(piece, start + at))
+    at += piece.size
   }
 
   tokens
@@ -57,6 +136,11 @@ pub fn scan(text: Str) -> List<Token> {
 type Class = letter_or_digit | connector | space | mark | within
 
 fn class_at(text: Str, at: Int) -> Class {
+  claim (result == :within) == not text.is_boundary(at)
+  claim if at == text.size { result == :mark }
+  claim if text.get(at) is some('a'..='z' | 'A'..='Z' | '0'..='9') { result == :letter_or_digit }
+  claim if text.get(at) is some('-' | '/' | '.' | '_' | ':' | '+') { result == :connector }
+
   var rest = text.slice(at, text.size) else return :within
   match rest.next_char() {
     some(c) if is_letter_or_digit(c) => :letter_or_digit
@@ -68,9 +152,28 @@ fn class_at(text: Str, at: Int) -> Class {
 
 // A run is some spaces, a single mark, or letters and digits with any connectors between them.
 fn end_of_run(text: Str, start: Int) -> Int {
+  proved require 0 <= start < text.size and not is_tied(text, start)
+  claim start < result <= text.size and not is_tied(text, result)
+  claim every at in start + 1..result {
+    is_tied(text, at) or (class_at(text, start) == :space and class_at(text, at) == :space)
+  }
+
   first = class_at(text, start)
   var end = start + 1
   for at in start + 1..text.size {
+    invariant start < end <= at and (end == at or class_at(text, end) == :connector)
+    invariant if first == :letter_or_digit { has_letter_behind(text, at) } else { end == at }
+    invariant first == :letter_or_digit
+      or not (has_letter_behind(text, at) and has_letter_ahead(text, at))
+    invariant every place in start + 1..end {
+      is_tied(text, place) or (first == :space and class_at(text, place) == :space)
+    }
+
+    // The connectors since `end` are part of the run if another letter comes.
+    invariant every place in end..at {
+      has_letter_behind(text, place) and has_letter_ahead(text, place) == has_letter_ahead(text, at)
+    }
+
     match (first, class_at(text, at)) {
       (_, :within) => if end == at { end = at + 1 }
       (:letter_or_digit, :letter_or_digit) | (:space, :space) => end = at + 1
@@ -104,6 +207,18 @@ fn first_piece(run: Str) -> Str {
 // Tags follow many schemes, so whatever has a digit is treated as one, and so is a name that's
 // held together by an underscore.
 pub fn is_tag(text: Str) -> Bool {
+  // The only digit that doesn't make a tag is the one in a formula at its front.
+  claim every at, byte in text.bytes {
+    if byte is '0'..='9' and not result {
+      any formula in formulas {
+        at < formula.size and text.upper_ascii().starts_with(formula)
+      }
+    }
+  }
+
+  claim if text.size > 1 and text.has('_') { result }
+  claim if result { text.bytes.any(byte => byte is '0'..='9' | '_') }
+
   (front, rest) = text.cut('-')
   checked = if formulas.has(front.upper_ascii()) { rest else "" } else { text }
   checked.bytes.any(byte => byte.is_digit()) or (text.size > 1 and text.has('_'))
@@ -112,7 +227,9 @@ pub fn is_tag(text: Str) -> Bool {
 pub fn is_gap(text: Str) -> Bool { text == " " or text == "  " or text == "\u{a0}" }
 
 fn is_word(text: Str) -> Bool {
-  text.bytes.all(is_word_byte) and text.first_chars(1).chars.any(is_letter_or_digit)
+  text.bytes.all(is_word_byte)
+    and text.chars.all(c => is_letter_or_digit(c) or c == '-')
+    and not (text.is_empty() or text.starts_with("-") or text.ends_with("-"))
 }
 
 fn is_word_byte(byte: u8) -> Bool { byte is 'a'..='z' | 'A'..='Z' | '0'..='9' | '-' | 128..=255 }
