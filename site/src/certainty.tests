@@ -72,11 +72,23 @@ test "Mend all closes only the spaces that the rule allows" (row: Row) {
   }
 }
 
-type Picks = List<u16> where it.size <= 40
+const tails: List<Text> =
+  ["", "", "s", "e"] + starter.filter(entry => entry.kind == :ending).map(entry => entry.spelling)
 
+const spaces: List<Text> = [" ", " ", " ", " ", " og ", " eller "]
+
+type Picks = List<(u16, u8, u8)> where it.size <= 40
+
+// That they differ at all is claimed. With the starter list, it mustn't take a label to do that.
 test "a question's two meanings never read the same" (picks: Picks) {
-  text = picks.map(pick => starter[pick % starter.size].spelling).join(" ")
+  text = picks
+    .map(((word, tail, space)) => {
+      starter[word % starter.size].spelling + tails[tail % tails.size] + spaces[space % spaces.size]
+    })
+    .join("")
   for finding in Review(starter_lexicon, text).findings {
-    expect finding.offer.apart?.meaning != finding.offer.joined.meaning
+    apart = finding.offer.apart else continue
+    expect not apart.meaning.starts_with("{finding.offer.joined.meaning} (")
+    expect apart.meaning != finding.offer.joined.meaning and apart.text != finding.offer.joined.text
   }
 }

@@ -161,7 +161,7 @@ fn runs_of(judged: [Seam]) -> List<Run> {
 fn offer_for(lexicon: Lexicon, words: [Word], run: Run) -> Offer {
   joined = join_all(lexicon, run.of(words))
   meaning = explain(lexicon, joined.text).meaning
-  Offer { joined: Choice { text: joined.text, meaning }, rules: joined.rules }
+  Offer(Choice { text: joined.text, meaning }, joined.rules)
 }
 
 // Asks whether two runs belong together. Each of them is joined in itself, whatever the answer.
@@ -181,5 +181,5 @@ fn question(lexicon: Lexicon, words: [Word], left: Run, right: Run, doubt: Doubt
     },
   }
 
-  Proposal { run, offer: Offer { ..offer, apart } }
+  Proposal { run, offer: Offer(offer.joined, offer.rules, apart: apart) }
 }

@@ -267,6 +267,18 @@ test "a question's two meanings differ even if the list makes its reading the sa
   expect offer.apart?.meaning == "separate words: “drum” and “oil”"
 }
 
+test "they differ for a shared ending too, and if the list copies the page's own wording" {
+  (text, meaning) = each(
+    ("olje og gassindustri", "oil,"),
+    ("olje industri", "separate words: “oil” and “industry”"),
+  )
+  list = read_list(
+    "olje; noun; ; oil\ngass; noun; ; gas\nindustri; noun; ; industry\noljeindustri; noun; ; {meaning}"
+  )
+  offer = Review(Lexicon(list), text).findings[0].offer
+  expect offer.apart?.meaning == "{offer.joined.meaning} (written apart)"
+}
+
 expect offers("Se drifts og vedlikehold plan.")
   == ["drifts og vedlikehold plan > drifts- og vedlikeholdsplan"]
 

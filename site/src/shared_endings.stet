@@ -32,14 +32,13 @@ pub fn offer(lexicon: Lexicon, front: [Word], conjunction: Word, back: [Word]) -
     meaning: "{meaning_alone(lexicon, lone)}, {rest_meaning}",
   }
 
-  Offer {
-    joined: Choice {
-      text: "{hanging.text}- {rest}",
-      meaning: "{explain(lexicon, full.text).meaning} {rest_meaning}",
-    },
-    apart: if is_certain { none } else { apart },
-    rules: [Rule.shared_ending(fold(head))] + first.rules + hanging.rules + second.rules,
+  joined = Choice {
+    text: "{hanging.text}- {rest}",
+    meaning: "{explain(lexicon, full.text).meaning} {rest_meaning}",
   }
+
+  rules = [Rule.shared_ending(fold(head))] + first.rules + hanging.rules + second.rules
+  Offer(joined, rules, apart: if is_certain { none } else { apart })
 }
 
 // A compound's last stem, with its ending. A simple word has nothing to share.
