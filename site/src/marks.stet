@@ -1,8 +1,8 @@
 // Divides a text into the stretches that the editor draws differently.
 import ./compounds { is_compound }
 import ./lexicon { Lexicon }
-import ./review { Review }
-import ./tokens { Token }
+import ./review { Finding, Review }
+import ./tokens { Token, spelled_by }
 
 // A word of this many letters is explained even if the list doesn't know it.
 const long_word = 8
@@ -12,10 +12,29 @@ pub type MarkKind = plain | tag | long | compound | split | question
 // `token` is the position of the first token in it.
 pub data Mark { kind: MarkKind, text: Text, token: Int }
 
-// The marks spell the text, so that they line up with it.
+spec fn text_of(marks: [Mark]) -> [u8] { marks.flat_map(mark => mark.text.bytes) }
+
+spec fn is_marked(review: Review, finding: Finding, marks: [Mark]) -> Bool {
+  any mark in marks {
+    mark.token == finding.first
+      and mark.text.bytes == spelled_by(review.tokens[finding.first..finding.last + 1])
+      and mark.kind == if finding.offer.apart is none { MarkKind.split } else { :question }
+  }
+}
+
 pub fn marks_of(lexicon: Lexicon, review: Review) -> List<Mark> {
+  // The marks spell the text, so that they line up with it.
+  claim text_of(result) == spelled_by(review.tokens)
+  claim every finding in review.findings { is_marked(review, finding, result) }
+
   var marks = List<Mark>(), kinds = Map<Text, MarkKind>(), next_finding = 0, at = 0
   while at < review.tokens.size {
+    invariant 0 <= at <= review.tokens.size and text_of(marks) == spelled_by(review.tokens[..at])
+    invariant 0 <= next_finding <= review.findings.size
+    invariant every i, finding in review.findings {
+      if i < next_finding { is_marked(review, finding, marks) } else { at <= finding.first }
+    }
+
     if review.findings.get(next_finding) is some(finding) and finding.first == at {
       kind: MarkKind = if finding.is_question() { :question } else { :split }
       marks.push(Mark { kind, text: review.written(finding), token: at })
@@ -43,6 +62,9 @@ fn kind_of(lexicon: Lexicon, token: Token) -> MarkKind {
 
 // Plain stretches run together, which leaves the browser far fewer elements to draw.
 fn add(edit marks: List<Mark>, take mark: Mark) {
+  claim text_of(marks) == text_of(old marks) + (old mark).text.bytes
+  claim every earlier in old marks { earlier.kind == :plain or marks.has(earlier) }
+
   if mark.kind == :plain and marks.last()?.kind == :plain {
     marks[marks.size - 1].text.add(mark.text)
   } else {

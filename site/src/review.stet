@@ -4,7 +4,7 @@ import ./mending { Mend, is_phrase }
 import ./offers { Offer }
 import ./proposals { Proposal, propose }
 import ./spans { Span }
-import ./tokens { Token, scan }
+import ./tokens { Token, scan, spelled_by }
 import ./words { Word }
 
 // An offer for the tokens from `first` to `last`, both included.
@@ -25,7 +25,7 @@ spec fn are_in_order(findings: [Finding]) -> Bool {
 
 // Leaves out the words that the writer has `kept` apart.
 pub fn Review.new(lexicon: Lexicon, text: Str, kept: [Span] = []) -> Review {
-  claim result.tokens.flat_map(token => token.text.bytes) == text.bytes
+  claim spelled_by(result.tokens) == text.bytes
 
   tokens = scan(text)
   Review { tokens, findings: find(lexicon, tokens, kept) }
@@ -93,6 +93,8 @@ fn word_for(lexicon: Lexicon, text: Str, edit known: Map<Text, Word>) -> Word {
 
 // The finding's words as they stand in the text.
 pub fn Review.written(self, finding: Finding) -> Text {
+  claim result.bytes == spelled_by(@tokens[finding.first..finding.last + 1])
+
   @tokens[finding.first..finding.last + 1].map(token => token.text).join("")
 }
 
