@@ -1,6 +1,7 @@
 // The word list: its stems and endings, and the plain text that it's kept and shared as.
 import json { Json }
 import unicode
+import ./casing { in_case }
 import ./tokens { is_tag, scan }
 
 // What an entry can do in a compound. A spelling can be listed under several kinds, and that's how
@@ -70,15 +71,7 @@ pub fn put(edit list: List<Entry>, take entry: Entry) {
 }
 
 // Lowers the case without changing any letter's size, so a position means the same in both texts.
-pub fn fold(text: Str) -> Text {
-  var folded = ""
-  for c in text.chars {
-    lower = unicode.lower_char(c)
-    folded.push_char(if lower.utf8_size() == c.utf8_size() { lower } else { c })
-  }
-
-  folded
-}
+pub fn fold(text: Str) -> Text { in_case(text, :lower) }
 
 pub data BadLine { number: Int, message: Text }
 

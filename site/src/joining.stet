@@ -1,8 +1,10 @@
 // Spells two words as one.
 import unicode
+import ./casing { in_case, is_recased }
 import ./entries { Link, fold }
 import ./lexicon { Lexicon, ends_in_double_consonant }
-import ./words { Word }
+import ./spelling { is_joined, is_joint, is_relinked, spares_a_letter }
+import ./words { Word, texts_of }
 
 // A rule of spelling that went into a joined word, for the page to explain.
 pub type Rule =
@@ -16,7 +18,9 @@ pub type Rule =
 pub data Joined { text: Text, rules: List<Rule> = [], is_listed: Bool = false }
 
 pub fn join(lexicon: Lexicon, left: Word, right: Word) -> Joined {
-  stem = left.front_stem() else return attach(left, "", right)
+  claim is_joint(left.text, right.text, result.text)
+
+  stem = left.front_stem() else return attach(left, :bare, right)
   if stem.kind == :abbreviation {
     tail = if is_capitals(right.text) { right.text } else { fold(right.text) }
     return Joined { text: "{left.text}-{tail}", rules: [:hyphen(stem.spelling)] }
@@ -24,7 +28,7 @@ pub fn join(lexicon: Lexicon, left: Word, right: Word) -> Joined {
 
   // A listed compound overrides its stem's usual link, as in dagsrapport beside dagskift.
   for link in [stem.link] + Link.all.filter(other => other != stem.link) {
-    joined = attach(left, link.letter, right)
+    joined = attach(left, link, right)
     whole = Word(lexicon, joined.text)
     if whole.readings.likeliest() is not none
         and whole.stem_count() < left.stem_count() + right.stem_count() {
@@ -32,15 +36,18 @@ pub fn join(lexicon: Lexicon, left: Word, right: Word) -> Joined {
     }
   }
 
-  attach(left, stem.link.letter, right)
+  attach(left, stem.link, right)
 }
 
 pub fn join_all(lexicon: Lexicon, words: [Word]) -> Joined {
   require not words.is_empty()
+  claim is_joined(texts_of(words), result.text)
 
   var so_far = Joined { text: words[0].text }
-  for word in words[1..] {
-    next = join(lexicon, Word(lexicon, so_far.text), word)
+  for at in 1..words.size {
+    invariant is_joined(texts_of(words)[..at], so_far.text)
+
+    next = join(lexicon, Word(lexicon, so_far.text), words[at])
     so_far = Joined { ..next, rules: so_far.rules + next.rules }
   }
 
@@ -48,7 +55,10 @@ pub fn join_all(lexicon: Lexicon, words: [Word]) -> Joined {
 }
 
 // The word with this linking letter, in place of any that it was written with.
-pub fn linked(word: Word, letter: Str) -> Joined {
+pub fn linked(word: Word, link: Link) -> Joined {
+  claim is_relinked(word.text, result.text)
+
+  letter = link.letter
   base = word.text[..word.text.size - word.link_size()]
   stem = word.front_stem()?.spelling else word.folded
   var rules = List<Rule>()
@@ -57,11 +67,22 @@ pub fn linked(word: Word, letter: Str) -> Joined {
   Joined { text: base + in_case_of(word.text, letter), rules }
 }
 
-fn attach(left: Word, letter: Str, right: Word) -> Joined {
-  var joined = linked(left, letter)
+fn attach(left: Word, link: Link, right: Word) -> Joined {
+  claim is_joint(left.text, right.text, result.text)
+
+  var joined = linked(left, link)
   front = fold(joined.text)
   if ends_in_double_consonant(front) and right.folded.starts_with(front.last_bytes(1)) {
+    spec spared = joined.text[front.size - 1]
+    spec letter = front[front.size - 1]
+    prove letter is 'a'..='z' and "bdfgklmnprst".has(letter)
+    prove spared.lower_ascii() == letter
+    prove joined.text[front.size - 2].lower_ascii() == letter
+    prove right.text.size > 0 and right.folded[0] == letter
+    prove right.text[0].lower_ascii() == letter
     joined.text.truncate(front.size - 1)
+    prove is_relinked(left.text, joined.text.bytes + [spared])
+    prove spares_a_letter(left.text, joined.text, right.text)
     joined.rules.push(:three_consonants(front.last_bytes(1)))
   }
 
@@ -71,7 +92,9 @@ fn attach(left: Word, letter: Str, right: Word) -> Joined {
 
 // A compound has a capital only at its start, unless it's all in capitals.
 fn in_case_of(start: Str, text: Str) -> Text {
-  if is_capitals(start) { unicode.upper(text) } else { fold(text) }
+  claim is_recased(text, result)
+
+  in_case(text, if is_capitals(start) { :upper } else { :lower })
 }
 
 fn is_capitals(text: Str) -> Bool { not text.chars.any(unicode.is_lower) }

@@ -21,6 +21,20 @@ pub type Lexicon {
   // What can end a word, such as "ventilene". That piece is the compound's head.
   pub readonly heads: Map<Text, Reading> = Map(),
 }
+  claim every spelling, reading in @fronts { is_front_reading(reading, spelling) }
+
+// A linking letter can be taken off a word, so nothing but a final s or e may be read as one.
+pub spec fn has_true_link(reading: Reading, word: [u8]) -> Bool {
+  if reading.pieces.last() is some(piece) and piece.role == :link {
+    piece.size == 1 and word.last() is some('s' | 'e' | 'S' | 'E')
+  }
+}
+
+pub spec fn is_front_reading(reading: Reading, letters: [u8]) -> Bool {
+  reading.pieces.size > 0
+    and reading.pieces.sum(piece => piece.size) == letters.size
+    and has_true_link(reading, letters)
+}
 
 pub fn Lexicon.new(list: [Entry]) -> Lexicon {
   endings = list.filter(entry => entry.kind == :ending)
@@ -44,6 +58,8 @@ pub fn Lexicon.find(self, word: Str, kind: Kind) -> Entry? {
 data Form { stem: Text, tail: Text = "", tail_role: Role = :link, extra_cost: Int = 0 }
 
 fn front_forms(entry: Entry) -> List<Form> {
+  claim every form in result { form.tail is "" | "s" | "e" }
+
   stem = fold(entry.spelling)
   match entry.kind {
     :noun => noun_front_forms(stem, entry.link.letter)

@@ -1,6 +1,8 @@
 // Finds the likeliest way to read a word as a row of listed pieces.
 import ./entries { fold }
-import ./lexicon { Lexicon, Piece, Reading, ends_in_double_consonant }
+import ./lexicon {
+  Lexicon, Piece, Reading, ends_in_double_consonant, has_true_link, is_front_reading,
+}
 
 // The search takes time by the square of a word's size. No real word comes near this.
 const longest_word = 160
@@ -23,6 +25,8 @@ pub fn read(
   guesses: Bool = false,
   must_split: Bool = false,
 ) -> Readings {
+  claim if result.as_front is some(front) { has_true_link(front, word) }
+
   if word.size > longest_word { return Readings {} }
   letters = fold(word)
 
@@ -30,9 +34,13 @@ pub fn read(
   var fronts: List<Reading?> = List.filled(letters.size + 1, none), as_word: Reading? = none
   fronts[0] = Reading {}
   for start in 0..letters.size {
+    invariant have_true_links(fronts, letters)
+
     so_far = copy fronts[start] else continue
     rest = letters[start..]
     for step in steps(lexicon, rest, guesses) {
+      invariant have_true_links(fronts, letters)
+
       end = start + step.pieces.sum(piece => piece.size)
       if must_split and end - start == letters.size { continue }
       improve(edit fronts[end], so_far, step)
@@ -45,8 +53,21 @@ pub fn read(
   Readings { as_word, as_front: fronts[letters.size] }
 }
 
+spec fn have_true_links(fronts: [Reading?], letters: [u8]) -> Bool {
+  fronts.size == letters.size + 1 and every size, front in fronts {
+    if front is some(reading) { has_true_link(reading, letters[..size]) }
+  }
+}
+
+spec fn is_step(step: Reading, letters: [u8]) -> Bool {
+  size = step.pieces.sum(piece => piece.size)
+  0 <= size <= letters.size and is_front_reading(step, letters[..size])
+}
+
 // The front pieces that the letters could start with.
 fn steps(lexicon: Lexicon, letters: Str, guesses: Bool) -> List<Reading> {
+  claim every step in result { is_step(step, letters) }
+
   if letters.starts_with("-") {
     return [Reading { pieces: [Piece { role: :hyphen, size: 1 }] }]
   }

@@ -23,7 +23,7 @@ pub fn offer(lexicon: Lexicon, front: [Word], conjunction: Word, back: [Word]) -
     return none
   }
 
-  hanging = linked(lone, (try lone.front_stem()).link.letter)
+  hanging = linked(lone, (try lone.front_stem()).link)
   rest = "{conjunction.text} {second.text}"
   and_or = if conjunction.folded == "og" { "and" } else { "or" }
   rest_meaning = "{and_or} {explain(lexicon, second.text).meaning}"

@@ -1,11 +1,22 @@
 // What the word list says about one word of the text.
+import ./casing { lines_up }
 import ./entries { Entry, Kind, fold }
-import ./lexicon { Lexicon, Reading }
+import ./lexicon { Lexicon, Reading, has_true_link }
 import ./reading { Readings, read }
 
-pub data Word { text: Text, folded: Text, readings: Readings }
+pub type Word {
+  pub readonly text: Text,
+  pub readonly folded: Text,
+  pub readonly readings: Readings,
+}
+  claim lines_up(@text, @folded)
+  claim if @readings.as_front is some(front) { has_true_link(front, @text) }
+
+pub spec fn texts_of(words: [Word]) -> [Text] { words.map(word => word.text) }
 
 pub fn Word.new(lexicon: Lexicon, text: Str) -> Word {
+  claim result.text == text
+
   // A plain word only looks like a noun, as "testet" looks like test with an ending.
   readings = if lexicon.find(text, :plain) is none { read(lexicon, text) } else { Readings {} }
   Word { text, folded: fold(text), readings }

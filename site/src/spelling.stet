@@ -1,0 +1,42 @@
+// What joining may do to the writer's words. None of this runs: it's what the code is claimed to
+// keep to, whatever is in the word list.
+import ./casing { is_recased }
+
+pub spec fn is_link(letter: [u8]) -> Bool {
+  letter.size == 0 or (letter.size == 1 and letter[0] is 's' | 'e' | 'S' | 'E')
+}
+
+// Whether the text is the word, but for an s or an e that's put on its end or taken off, or both.
+pub spec fn is_relinked(word: [u8], text: [u8]) -> Bool {
+  any stem in 0..=min(word.size, text.size) {
+    text[..stem] == word[..stem] and is_link(word[stem..]) and is_link(text[stem..])
+  }
+}
+
+// Whether the front has left out a letter that would have been the second of three in a row.
+pub spec fn spares_a_letter(left: [u8], front: [u8], right: [u8]) -> Bool {
+  front.size > 0 and right.size > 0 and any spared: u8 {
+    letter = spared.lower_ascii()
+    is_relinked(left, front + [spared])
+      and "bdfgklmnprst".has(letter)
+      and front[front.size - 1].lower_ascii() == letter
+      and right[0].lower_ascii() == letter
+  }
+}
+
+// Whether the text is two words written as one. The second can only change its case.
+pub spec fn is_joint(left: [u8], right: Str, text: [u8]) -> Bool {
+  if text.size < right.size { return false }
+  (front, back) = (text[..text.size - right.size], text[text.size - right.size..])
+  is_recased(right, back)
+    and (front == left + "-" or is_relinked(left, front) or spares_a_letter(left, front, right))
+}
+
+// Whether the text is all these words written as one.
+pub spec fn is_joined(words: [Text], text: [u8]) -> Bool {
+  last = words.last() else return false
+  if words.size == 1 { return text == last.bytes }
+  any front: Text {
+    is_joined(words[..words.size - 1], front) and is_joint(front, last, text)
+  }
+}
