@@ -1,5 +1,6 @@
 // What the page can offer for some words.
 import ./joining { Rule }
+import ./spelling { is_around, is_in_two, is_joined }
 
 // A way to write the words, and what they then mean.
 pub data Choice { text: Text, meaning: Text }
@@ -12,6 +13,21 @@ pub type Offer {
 }
   // A question's two answers never have the same meaning.
   claim if @apart is some(apart) { apart.meaning != @joined.meaning }
+
+// Whether each answer is these words and no others, changed only as spelling.stet allows.
+pub spec fn Offer.respells(self, words: [Text]) -> Bool {
+  @joins(words) or any at in 1..words.size { @shares_ending(words, at) }
+}
+
+pub spec fn Offer.joins(self, words: [Text]) -> Bool {
+  is_joined(words, @joined.text) and if @apart is some(apart) { is_in_two(words, apart.text) }
+}
+
+// The word `at` is the "og" or "eller".
+pub spec fn Offer.shares_ending(self, words: [Text], at: Int) -> Bool {
+  is_around(words, at, @joined.text, true)
+    and if @apart is some(apart) { is_around(words, at, apart.text, false) }
+}
 
 pub fn Offer.new(joined: Choice, rules: List<Rule>, apart: Choice? = none) -> Offer {
   claim result.joined == joined and result.rules == rules and result.apart?.text == apart?.text

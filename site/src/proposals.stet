@@ -8,14 +8,24 @@ import ./lexicon { Lexicon }
 import ./offers { Choice, Offer }
 import ./seams { Doubt, Seam }
 import ./shared_endings
-import ./words { Word }
+import ./spelling { is_in_two, is_joined }
+import ./words { Word, texts_of }
 
 // The words from `from` to `to`, both included.
 pub data Run { from: Size, to: Size } where from <= to
 
 fn Run.of(self, words: [Word]) -> [Word] { words[@from..@to + 1] }
 
+// Whether each run begins with the word after the one before it, so that no word is skipped.
+spec fn are_side_by_side(runs: [Run]) -> Bool {
+  every i in 1..runs.size { runs[i - 1].to + 1 == runs[i].from }
+}
+
 pub data Proposal { run: Run, offer: Offer }
+
+pub spec fn Proposal.respells(self, words: [Word]) -> Bool {
+  @run.to < words.size and @offer.respells(texts_of(words)[@run.from..@run.to + 1])
+}
 
 // Only a question or a shared ending may cover a space that the rule doesn't allow.
 spec fn keeps_to_rule(lexicon: Lexicon, words: [Word], proposal: Proposal) -> Bool {
@@ -35,6 +45,7 @@ pub fn propose(lexicon: Lexicon, words: [Word], is_kept: fn(Run) -> Bool) -> Lis
     every i in 0..j { result[i].run.to < result[j].run.from }
   }
 
+  claim every proposal in result { proposal.respells(words) }
   claim every proposal in result { keeps_to_rule(lexicon, words, proposal) }
 
   judged = seams.judge_all(lexicon, words)
@@ -81,6 +92,7 @@ fn propose_within(
     whole.from <= proposal.run.from and proposal.run.to <= whole.to
   }
 
+  claim every proposal in result { proposal.respells(words) }
   claim every proposal in result { keeps_to_rule(lexicon, words, proposal) }
 
   runs = certain_runs(lexicon, words, whole)
@@ -109,6 +121,7 @@ fn propose_within(
 
 // Cuts a run at each space that has to be asked about.
 fn certain_runs(lexicon: Lexicon, words: [Word], whole: Run) -> List<Run> {
+  claim are_side_by_side(result)
   claim every j in 0..result.size {
     every i in 0..j { result[i].to < result[j].from }
   }
@@ -136,14 +149,25 @@ fn certain_runs(lexicon: Lexicon, words: [Word], whole: Run) -> List<Run> {
 
 // Looks for a shared ending in the first three runs.
 fn sharing(lexicon: Lexicon, words: [Word], runs: [Run]) -> Proposal? {
+  proved require are_side_by_side(runs)
+  claim if result is some(proposal) {
+    runs.size >= 3
+      and proposal.run == Run { from: runs[0].from, to: runs[2].to }
+      and proposal.respells(words)
+      and keeps_to_rule(lexicon, words, proposal)
+  }
+
   [front, middle, back, ..] = runs else return none
   if middle.from != middle.to or not is_conjunction(words[middle.from]) { return none }
   offer = try shared_endings.offer(lexicon, front.of(words), words[middle.from], back.of(words))
+  prove texts_of(words)[front.from..back.to + 1]
+    == texts_of(front.of(words)) + [words[middle.from].text] + texts_of(back.of(words))
   Proposal { run: Run { from: front.from, to: back.to }, offer }
 }
 
 // Groups the words that seem to belong together. Any other word is a run by itself.
 fn runs_of(judged: [Seam]) -> List<Run> {
+  claim are_side_by_side(result)
   claim every j in 0..result.size {
     every i in 0..j { result[i].to < result[j].from }
   }
@@ -159,6 +183,9 @@ fn runs_of(judged: [Seam]) -> List<Run> {
 }
 
 fn offer_for(lexicon: Lexicon, words: [Word], run: Run) -> Offer {
+  claim run.to < words.size and result.apart is none
+  claim is_joined(texts_of(words)[run.from..run.to + 1], result.joined.text)
+
   joined = join_all(lexicon, run.of(words))
   meaning = explain(lexicon, joined.text).meaning
   Offer(Choice { text: joined.text, meaning }, joined.rules)
@@ -166,6 +193,10 @@ fn offer_for(lexicon: Lexicon, words: [Word], run: Run) -> Offer {
 
 // Asks whether two runs belong together. Each of them is joined in itself, whatever the answer.
 fn question(lexicon: Lexicon, words: [Word], left: Run, right: Run, doubt: Doubt) -> Proposal {
+  proved require left.to + 1 == right.from
+  claim result.run.from == left.from and result.run.to == right.to
+  claim result.offer.apart is not none and result.respells(words)
+
   (front, back) = (offer_for(lexicon, words, left).joined, offer_for(lexicon, words, right).joined)
   run = Run { from: left.from, to: right.to }
   offer = offer_for(lexicon, words, run)
@@ -181,5 +212,9 @@ fn question(lexicon: Lexicon, words: [Word], left: Run, right: Run, doubt: Doubt
     },
   }
 
+  spec texts = texts_of(words)[run.from..run.to + 1]
+  spec cut = right.from - left.from
+  prove is_joined(texts[..cut], front.text) and is_joined(texts[cut..], back.text)
+  prove is_in_two(texts, apart.text)
   Proposal { run, offer: Offer(offer.joined, offer.rules, apart: apart) }
 }

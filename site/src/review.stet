@@ -5,7 +5,7 @@ import ./offers { Offer }
 import ./proposals { Proposal, propose }
 import ./spans { Span }
 import ./tokens { Token, scan, spelled_by }
-import ./words { Word }
+import ./words { Word, texts_of }
 
 // An offer for the tokens from `first` to `last`, both included.
 pub data Finding { first: Int, last: Int, offer: Offer }
@@ -16,6 +16,17 @@ pub type Review { pub readonly tokens: List<Token>, pub readonly findings: List<
   // Nothing is ever offered across punctuation, a line end or a tag.
   claim every finding in @findings { is_phrase(@tokens, finding.first, finding.last) }
   claim are_in_order(@findings)
+  // Each answer is the text's own words, respelled.
+  claim every finding in @findings { respells(@tokens, finding) }
+
+pub spec fn words_in(tokens: [Token]) -> [Text] {
+  tokens.filter(token => token.kind == :word).map(token => token.text)
+}
+
+pub spec fn respells(tokens: [Token], finding: Finding) -> Bool {
+  is_phrase(tokens, finding.first, finding.last)
+    and finding.offer.respells(words_in(tokens[finding.first..finding.last + 1]))
+}
 
 spec fn are_in_order(findings: [Finding]) -> Bool {
   every j in 0..findings.size {
@@ -34,29 +45,82 @@ pub fn Review.new(lexicon: Lexicon, text: Str, kept: [Span] = []) -> Review {
 fn find(lexicon: Lexicon, tokens: [Token], kept: [Span]) -> List<Finding> {
   claim every finding in result { is_phrase(tokens, finding.first, finding.last) }
   claim are_in_order(result)
+  claim every finding in result { respells(tokens, finding) }
 
   var findings = List<Finding>(), known = Map<Text, Word>(), at = 0
   while at < tokens.size {
     invariant are_in_order(findings) and findings.all(finding => finding.last < at)
+    invariant every finding in findings { respells(tokens, finding) }
+    invariant is_true_to(lexicon, known)
 
     places = phrase_at(tokens, at)
-    words = places.map(place => word_for(lexicon, tokens[place].text, edit known))
-    proposals =
-      propose(lexicon, words, run => kept.has(span_of(tokens, places[run.from], places[run.to])))
-    findings.append(placed(proposals, places))
+    findings.append(find_in_phrase(lexicon, tokens, places, kept, edit known))
     at = (places.last() else at) + 1
   }
 
   findings.filter(finding => not kept.has(span_of(tokens, finding.first, finding.last)))
 }
 
+fn find_in_phrase(
+  lexicon: Lexicon,
+  tokens: [Token],
+  places: [Int],
+  kept: [Span],
+  edit known: Map<Text, Word>,
+) -> List<Finding> {
+  proved require is_row(tokens, places) and is_true_to(lexicon, known)
+  claim is_true_to(lexicon, known) and are_in_order(result)
+  claim every finding in result {
+    places.size > 0 and places[0] <= finding.first and finding.last <= places[places.size - 1]
+  }
+
+  claim every finding in result { respells(tokens, finding) }
+
+  var words = List<Word>()
+  for at, place in places {
+    invariant is_true_to(lexicon, known) and words.size == at
+    invariant every i, word in words {
+      word == Word(lexicon, tokens[places[i]].text) and word.text == tokens[places[i]].text
+    }
+
+    words.push(word_for(lexicon, tokens[place].text, edit known))
+  }
+
+  proposals =
+    propose(lexicon, words, run => kept.has(span_of(tokens, places[run.from], places[run.to])))
+  prove every proposal in proposals { respells(tokens, placed(proposal, places)) } by {
+    words_of_row(tokens, places, texts_of(words), proposal.run.from, proposal.run.to)
+  }
+
+  proposals.map(proposal => placed(proposal, places))
+}
+
+// Whether the places are of words that follow each other, with one gap between each and the next.
+spec fn is_row(tokens: [Token], places: [Int]) -> Bool {
+  every i, place in places {
+    0 <= place < tokens.size
+      and place == places[0] + 2 * i
+      and tokens[place].kind == :word
+      and (i == 0 or (place > 0 and tokens[place - 1].kind == :gap))
+  }
+}
+
+proof fn words_of_row(tokens: [Token], places: [Int], texts: [Text], from: Int, to: Int) {
+  require is_row(tokens, places) and 0 <= from <= to < places.size
+  require texts.size == places.size and every i, text in texts { text == tokens[places[i]].text }
+  claim is_phrase(tokens, places[from], places[to])
+  claim words_in(tokens[places[from]..places[to] + 1]) == texts[from..to + 1]
+
+  if from < to {
+    words_of_row(tokens, places, texts, from, to - 1)
+    prove tokens[places[from]..places[to] + 1]
+      == tokens[places[from]..places[to - 1] + 1] + [tokens[places[to] - 1]] + [tokens[places[to]]]
+  }
+}
+
 // Turns the positions of a phrase's words into those of their tokens.
-fn placed(proposals: [Proposal], places: [Int]) -> List<Finding> {
-  proposals.map(proposal => Finding {
-    first: places[proposal.run.from],
-    last: places[proposal.run.to],
-    offer: proposal.offer,
-  })
+fn placed(proposal: Proposal, places: [Int]) -> Finding {
+  Finding { first: places[proposal.run.from], last: places[proposal.run.to], offer: proposal.offer }
 }
 
 // Where the words are in the phrase that starts at this token. It's empty if that isn't a word.
@@ -67,6 +131,7 @@ fn phrase_at(tokens: [Token], start: Int) -> List<Int> {
   }
 
   claim every i in 0..result.size { result[i] == start + 2 * i }
+  claim is_row(tokens, result)
 
   if tokens[start].kind != :word { return [] }
   var places: List<Int> = [start], last = start
@@ -83,8 +148,15 @@ fn phrase_at(tokens: [Token], start: Int) -> List<Int> {
   places
 }
 
+spec fn is_true_to(lexicon: Lexicon, known: Map<Text, Word>) -> Bool {
+  every text, word in known { word == Word(lexicon, text) and word.text == text }
+}
+
 // Most words come up many times, and each is read only once.
 fn word_for(lexicon: Lexicon, text: Str, edit known: Map<Text, Word>) -> Word {
+  proved require is_true_to(lexicon, known)
+  claim is_true_to(lexicon, known) and result == Word(lexicon, text) and result.text == text
+
   if known.get(text) is some(word) { return word }
   word = Word(lexicon, text)
   known[text] = word

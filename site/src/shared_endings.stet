@@ -5,10 +5,15 @@ import ./entries { fold }
 import ./joining { Rule, join, join_all, linked }
 import ./lexicon { Lexicon }
 import ./offers { Choice, Offer }
-import ./words { Word }
+import ./spelling { is_around }
+import ./words { Word, texts_of }
 
 // `front` and `back` are the words on each side of "og" or "eller" that belong together.
 pub fn offer(lexicon: Lexicon, front: [Word], conjunction: Word, back: [Word]) -> Offer? {
+  claim if result is some(shared) {
+    shared.shares_ending(texts_of(front) + [conjunction.text] + texts_of(back), front.size)
+  }
+
   (first, second) = (join_all(lexicon, front), join_all(lexicon, back))
   (lone, compound) = (Word(lexicon, first.text), Word(lexicon, second.text))
   if not lone.is_front() or not compound.is_noun() { return none }
@@ -37,6 +42,10 @@ pub fn offer(lexicon: Lexicon, front: [Word], conjunction: Word, back: [Word]) -
     meaning: "{explain(lexicon, full.text).meaning} {rest_meaning}",
   }
 
+  spec texts = texts_of(front) + [conjunction.text] + texts_of(back)
+  prove texts[..front.size] == texts_of(front) and texts[front.size + 1..] == texts_of(back)
+  prove is_around(texts, front.size, joined.text, true)
+  prove is_around(texts, front.size, apart.text, false)
   rules = [Rule.shared_ending(fold(head))] + first.rules + hanging.rules + second.rules
   Offer(joined, rules, apart: if is_certain { none } else { apart })
 }

@@ -40,3 +40,34 @@ pub spec fn is_joined(words: [Text], text: [u8]) -> Bool {
     is_joined(words[..words.size - 1], front) and is_joint(front, last, text)
   }
 }
+
+// Whether the text is the words written as two, with a space between.
+pub spec fn is_in_two(words: [Text], text: [u8]) -> Bool {
+  any cut in 1..words.size {
+    any left: Text {
+      any right: Text {
+        is_joined(words[..cut], left)
+          and is_joined(words[cut..], right)
+          and text == "{left} {right}"
+      }
+    }
+  }
+}
+
+// Whether the text keeps the word `at` by itself, and joins the words on each side of it. If it
+// `hangs`, the first side ends in a hyphen, as in "drifts- og vedlikeholdsplan".
+pub spec fn is_around(words: [Text], at: Int, text: [u8], hangs: Bool) -> Bool {
+  0 < at < words.size - 1 and any left: Text {
+    any right: Text {
+      is_joined(words[..at], left)
+        and is_joined(words[at + 1..], right)
+        and if hangs {
+          any linked: Text {
+            is_relinked(left, linked) and text == "{linked}- {words[at]} {right}"
+          }
+        } else {
+          text == "{left} {words[at]} {right}"
+        }
+    }
+  }
+}
