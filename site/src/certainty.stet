@@ -1,12 +1,32 @@
 // The page can't understand a sentence, so this one rule says which spaces it may close without
 // asking. It only ever holds a join back: whether words are offered at all is decided in seams.
 import ./lexicon { Lexicon }
+import ./tokens { Token }
 import ./words { Word }
 
 const prepositions: List<Text> = [
   "av", "bak", "etter", "for", "fra", "i", "med", "mot", "over", "på", "til", "under", "uten",
   "ved",
 ]
+
+// The rule as README.md gives it, for the space at the token `gap` of words that begin at the token
+// `first`. It's written out apart from `may_close`, so that a slip in one can't change both.
+pub spec fn is_beyond_doubt(lexicon: Lexicon, tokens: [Token], first: Int, gap: Int) -> Bool {
+  if not 0 <= first < gap < tokens.size - 1 { return false }
+  has_lead = first >= 2 and tokens[first - 1].kind == :gap and tokens[first - 2].kind == :word
+  follows_command = has_lead and lexicon.find(tokens[first - 2].text, :command) is not none
+  follows_preposition = has_lead and is_preposition(Word(lexicon, tokens[first - 2].text))
+  is_abbreviated = Word(lexicon, tokens[first].text).starts_with_abbreviation()
+  may_be_verb = is_stem_with_er(lexicon, Word(lexicon, tokens[gap + 1].text).folded)
+  cannot_stand_alone(lexicon, Word(lexicon, tokens[gap - 1].text))
+    or follows_command
+    or ((follows_preposition or is_abbreviated) and not may_be_verb)
+}
+
+spec fn is_preposition(word: Word) -> Bool {
+  word.folded is "av" | "bak" | "etter" | "for" | "fra" | "i" | "med" | "mot" | "over" | "på"
+    | "til" | "under" | "uten" | "ved"
+}
 
 // Whether the space after the word `at` may be closed, when the words being joined begin at `from`.
 // The words are one phrase, so there's only a gap between each and the next.
@@ -20,6 +40,11 @@ pub fn may_close(lexicon: Lexicon, words: [Word], from: Int, at: Int) -> Bool {
 
 // A final e may make a verb, as in "å kjøle motoren", so it doesn't count.
 pub fn cannot_stand_alone(lexicon: Lexicon, word: Word) -> Bool {
+  // A word that the list can read as a finished one is never joined on its own account.
+  claim if result {
+    word.readings.as_word is none and not word.folded.ends_with("e")
+  }
+
   has_linking_s = word.link_size() > 0 and word.folded.ends_with("s")
   is_front_piece = lexicon.find(word.text, :front) is not none and not word.folded.ends_with("e")
   word.is_bound() and (has_linking_s or is_front_piece)

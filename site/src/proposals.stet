@@ -7,7 +7,7 @@ import ./joining { join_all }
 import ./lexicon { Lexicon }
 import ./offers { Choice, Offer }
 import ./seams { Doubt, Seam }
-import ./shared_endings
+import ./shared_endings { is_sure_to_share }
 import ./spelling { is_in_two, is_joined }
 import ./words { Word, texts_of }
 
@@ -28,13 +28,13 @@ pub spec fn Proposal.respells(self, words: [Word]) -> Bool {
 }
 
 // Only a question or a shared ending may cover a space that the rule doesn't allow.
-spec fn keeps_to_rule(lexicon: Lexicon, words: [Word], proposal: Proposal) -> Bool {
-  proposal.offer.apart is not none
-    or proposal.offer.rules.first() is some(:shared_ending(_))
-    or is_allowed(lexicon, words, proposal.run)
+pub spec fn Proposal.keeps_to_rule(self, lexicon: Lexicon, words: [Word]) -> Bool {
+  @offer.apart is not none
+    or is_allowed(lexicon, words, @run)
+    or (@run.to < words.size and is_sure_to_share(lexicon, words[@run.from..@run.to + 1], @offer))
 }
 
-spec fn is_allowed(lexicon: Lexicon, words: [Word], run: Run) -> Bool {
+pub spec fn is_allowed(lexicon: Lexicon, words: [Word], run: Run) -> Bool {
   every at in run.from..run.to { may_close(lexicon, words, run.from, at) }
 }
 
@@ -46,7 +46,7 @@ pub fn propose(lexicon: Lexicon, words: [Word], is_kept: fn(Run) -> Bool) -> Lis
   }
 
   claim every proposal in result { proposal.respells(words) }
-  claim every proposal in result { keeps_to_rule(lexicon, words, proposal) }
+  claim every proposal in result { proposal.keeps_to_rule(lexicon, words) }
 
   judged = seams.judge_all(lexicon, words)
   runs = runs_of(judged)
@@ -93,7 +93,7 @@ fn propose_within(
   }
 
   claim every proposal in result { proposal.respells(words) }
-  claim every proposal in result { keeps_to_rule(lexicon, words, proposal) }
+  claim every proposal in result { proposal.keeps_to_rule(lexicon, words) }
 
   runs = certain_runs(lexicon, words, whole)
   var proposals = List<Proposal>(), at = 0
@@ -154,7 +154,7 @@ fn sharing(lexicon: Lexicon, words: [Word], runs: [Run]) -> Proposal? {
     runs.size >= 3
       and proposal.run == Run { from: runs[0].from, to: runs[2].to }
       and proposal.respells(words)
-      and keeps_to_rule(lexicon, words, proposal)
+      and proposal.keeps_to_rule(lexicon, words)
   }
 
   [front, middle, back, ..] = runs else return none
@@ -162,6 +162,10 @@ fn sharing(lexicon: Lexicon, words: [Word], runs: [Run]) -> Proposal? {
   offer = try shared_endings.offer(lexicon, front.of(words), words[middle.from], back.of(words))
   prove texts_of(words)[front.from..back.to + 1]
     == texts_of(front.of(words)) + [words[middle.from].text] + texts_of(back.of(words))
+  spec covered = words[front.from..back.to + 1]
+  spec cut = middle.from - front.from
+  prove covered[..cut] == front.of(words) and covered[cut] == words[middle.from]
+  prove offer.shares_ending(texts_of(covered), cut)
   Proposal { run: Run { from: front.from, to: back.to }, offer }
 }
 

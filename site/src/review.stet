@@ -1,11 +1,15 @@
 // Finds what's wrongly written apart in a whole text.
+import ./certainty { is_beyond_doubt, may_close }
 import ./lexicon { Lexicon }
 import ./mending { Mend, is_phrase }
 import ./offers { Offer }
-import ./proposals { Proposal, propose }
+import ./proposals { Proposal, Run, is_allowed, propose }
+import ./shared_endings { is_sure_to_share }
 import ./spans { Span }
 import ./tokens { Token, scan, spelled_by }
 import ./words { Word, texts_of }
+
+part proofs/review
 
 // An offer for the tokens from `first` to `last`, both included.
 pub data Finding { first: Int, last: Int, offer: Offer }
@@ -34,9 +38,31 @@ spec fn are_in_order(findings: [Finding]) -> Bool {
   }
 }
 
+// Whether the finding is a question, closes only spaces that the rule allows, or has a shared
+// ending that's beyond doubt.
+spec fn keeps_to_rule(lexicon: Lexicon, tokens: [Token], finding: Finding) -> Bool {
+  if not is_phrase(tokens, finding.first, finding.last) { return false }
+  finding.offer.apart is not none
+    or closes_by_rule(lexicon, tokens, finding)
+    or any words: List<Word> {
+      texts_of(words) == words_in(tokens[finding.first..finding.last + 1])
+        and (every word in words { word == Word(lexicon, word.text) })
+        and is_sure_to_share(lexicon, words, finding.offer)
+    }
+}
+
+spec fn closes_by_rule(lexicon: Lexicon, tokens: [Token], finding: Finding) -> Bool {
+  every gap, token in tokens {
+    if finding.first <= gap <= finding.last and token.kind == :gap {
+      is_beyond_doubt(lexicon, tokens, finding.first, gap)
+    }
+  }
+}
+
 // Leaves out the words that the writer has `kept` apart.
 pub fn Review.new(lexicon: Lexicon, text: Str, kept: [Span] = []) -> Review {
   claim spelled_by(result.tokens) == text.bytes
+  claim every finding in result.findings { keeps_to_rule(lexicon, result.tokens, finding) }
 
   tokens = scan(text)
   Review { tokens, findings: find(lexicon, tokens, kept) }
@@ -46,11 +72,13 @@ fn find(lexicon: Lexicon, tokens: [Token], kept: [Span]) -> List<Finding> {
   claim every finding in result { is_phrase(tokens, finding.first, finding.last) }
   claim are_in_order(result)
   claim every finding in result { respells(tokens, finding) }
+  claim every finding in result { keeps_to_rule(lexicon, tokens, finding) }
 
   var findings = List<Finding>(), known = Map<Text, Word>(), at = 0
   while at < tokens.size {
     invariant are_in_order(findings) and findings.all(finding => finding.last < at)
     invariant every finding in findings { respells(tokens, finding) }
+    invariant every finding in findings { keeps_to_rule(lexicon, tokens, finding) }
     invariant is_true_to(lexicon, known)
 
     places = phrase_at(tokens, at)
@@ -75,47 +103,25 @@ fn find_in_phrase(
   }
 
   claim every finding in result { respells(tokens, finding) }
+  claim every finding in result { keeps_to_rule(lexicon, tokens, finding) }
 
   var words = List<Word>()
   for at, place in places {
-    invariant is_true_to(lexicon, known) and words.size == at
-    invariant every i, word in words {
-      word == Word(lexicon, tokens[places[i]].text) and word.text == tokens[places[i]].text
-    }
+    invariant is_true_to(lexicon, known) and are_read(lexicon, tokens, places[..at], words)
 
     words.push(word_for(lexicon, tokens[place].text, edit known))
   }
 
   proposals =
     propose(lexicon, words, run => kept.has(span_of(tokens, places[run.from], places[run.to])))
-  prove every proposal in proposals { respells(tokens, placed(proposal, places)) } by {
-    words_of_row(tokens, places, texts_of(words), proposal.run.from, proposal.run.to)
+  prove every proposal in proposals {
+    finding = placed(proposal, places)
+    respells(tokens, finding) and keeps_to_rule(lexicon, tokens, finding)
+  } by {
+    claims_carry_over(lexicon, tokens, places, words, proposal)
   }
 
   proposals.map(proposal => placed(proposal, places))
-}
-
-// Whether the places are of words that follow each other, with one gap between each and the next.
-spec fn is_row(tokens: [Token], places: [Int]) -> Bool {
-  every i, place in places {
-    0 <= place < tokens.size
-      and place == places[0] + 2 * i
-      and tokens[place].kind == :word
-      and (i == 0 or (place > 0 and tokens[place - 1].kind == :gap))
-  }
-}
-
-proof fn words_of_row(tokens: [Token], places: [Int], texts: [Text], from: Int, to: Int) {
-  require is_row(tokens, places) and 0 <= from <= to < places.size
-  require texts.size == places.size and every i, text in texts { text == tokens[places[i]].text }
-  claim is_phrase(tokens, places[from], places[to])
-  claim words_in(tokens[places[from]..places[to] + 1]) == texts[from..to + 1]
-
-  if from < to {
-    words_of_row(tokens, places, texts, from, to - 1)
-    prove tokens[places[from]..places[to] + 1]
-      == tokens[places[from]..places[to - 1] + 1] + [tokens[places[to] - 1]] + [tokens[places[to]]]
-  }
 }
 
 // Turns the positions of a phrase's words into those of their tokens.
@@ -146,10 +152,6 @@ fn phrase_at(tokens: [Token], start: Int) -> List<Int> {
   }
 
   places
-}
-
-spec fn is_true_to(lexicon: Lexicon, known: Map<Text, Word>) -> Bool {
-  every text, word in known { word == Word(lexicon, text) and word.text == text }
 }
 
 // Most words come up many times, and each is read only once.

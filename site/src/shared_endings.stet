@@ -8,11 +8,29 @@ import ./offers { Choice, Offer }
 import ./spelling { is_around }
 import ./words { Word, texts_of }
 
+// A shared ending is only made without asking if what comes before "og" or "eller" is unfinished.
+pub spec fn is_sure_to_share(lexicon: Lexicon, words: [Word], shared: Offer) -> Bool {
+  any at in 1..words.size {
+    words[at].folded is "og" | "eller"
+      and is_unfinished(lexicon, words[..at])
+      and shared.shares_ending(texts_of(words), at)
+  }
+}
+
+// Whether the words, once they're joined, make only the front of a compound, as "brann vanns" does.
+spec fn is_unfinished(lexicon: Lexicon, words: [Word]) -> Bool {
+  if words.is_empty() { return false }
+  readings = Word(lexicon, join_all(lexicon, words).text).readings
+  readings.as_word is none and readings.as_front is not none
+}
+
 // `front` and `back` are the words on each side of "og" or "eller" that belong together.
 pub fn offer(lexicon: Lexicon, front: [Word], conjunction: Word, back: [Word]) -> Offer? {
   claim if result is some(shared) {
     shared.shares_ending(texts_of(front) + [conjunction.text] + texts_of(back), front.size)
   }
+
+  claim if result is some(shared) and shared.apart is none { is_unfinished(lexicon, front) }
 
   (first, second) = (join_all(lexicon, front), join_all(lexicon, back))
   (lone, compound) = (Word(lexicon, first.text), Word(lexicon, second.text))

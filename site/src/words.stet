@@ -1,5 +1,5 @@
 // What the word list says about one word of the text.
-import ./casing { lines_up }
+import ./casing { cased, lines_up }
 import ./entries { Entry, Kind, fold }
 import ./lexicon { Lexicon, Reading, has_true_link }
 import ./reading { Readings, read }
@@ -9,7 +9,7 @@ pub type Word {
   pub readonly folded: Text,
   pub readonly readings: Readings,
 }
-  claim lines_up(@text, @folded)
+  claim lines_up(@text, @folded) and @folded.bytes == cased(@text, :lower)
   claim if @readings.as_front is some(front) { has_true_link(front, @text) }
 
 pub spec fn texts_of(words: [Word]) -> [Text] { words.map(word => word.text) }

@@ -1,0 +1,86 @@
+// Carries what's claimed of a phrase's words over to the tokens that they came from.
+part of review
+
+// Whether the places are of words that follow each other, with one gap between each and the next.
+spec fn is_row(tokens: [Token], places: [Int]) -> Bool {
+  every i, place in places {
+    0 <= place < tokens.size
+      and place == places[0] + 2 * i
+      and tokens[place].kind == :word
+      and (i == 0 or (place > 0 and tokens[place - 1].kind == :gap))
+  }
+}
+
+// Whether each word is what the list makes of the token at its place.
+spec fn are_read(lexicon: Lexicon, tokens: [Token], places: [Int], words: [Word]) -> Bool {
+  words.size == places.size and every i, place in places {
+    0 <= place < tokens.size
+      and words[i].text == tokens[place].text
+      and words[i] == Word(lexicon, tokens[place].text)
+  }
+}
+
+spec fn is_true_to(lexicon: Lexicon, known: Map<Text, Word>) -> Bool {
+  every text, word in known { word == Word(lexicon, text) and word.text == text }
+}
+
+proof fn claims_carry_over(
+  lexicon: Lexicon,
+  tokens: [Token],
+  places: [Int],
+  words: [Word],
+  proposal: Proposal,
+) {
+  require is_row(tokens, places) and are_read(lexicon, tokens, places, words)
+  require proposal.respells(words) and proposal.keeps_to_rule(lexicon, words)
+  claim respells(tokens, placed(proposal, places))
+  claim keeps_to_rule(lexicon, tokens, placed(proposal, places))
+
+  (from, to) = (proposal.run.from, proposal.run.to)
+  words_of_row(tokens, places, texts_of(words), from, to)
+  rule_carries_over(lexicon, tokens, places, words, proposal.run)
+  prove texts_of(words[from..to + 1]) == words_in(tokens[places[from]..places[to] + 1])
+  prove every word in words[from..to + 1] { word == Word(lexicon, word.text) }
+}
+
+proof fn words_of_row(tokens: [Token], places: [Int], texts: [Text], from: Int, to: Int) {
+  require is_row(tokens, places) and 0 <= from <= to < places.size
+  require texts.size == places.size and every i, text in texts { text == tokens[places[i]].text }
+  claim is_phrase(tokens, places[from], places[to])
+  claim words_in(tokens[places[from]..places[to] + 1]) == texts[from..to + 1]
+
+  if from < to {
+    words_of_row(tokens, places, texts, from, to - 1)
+    prove tokens[places[from]..places[to] + 1]
+      == tokens[places[from]..places[to - 1] + 1] + [tokens[places[to] - 1]] + [tokens[places[to]]]
+  }
+}
+
+proof fn rule_carries_over(
+  lexicon: Lexicon,
+  tokens: [Token],
+  places: [Int],
+  words: [Word],
+  run: Run,
+) {
+  require is_row(tokens, places) and run.to < places.size
+  require are_read(lexicon, tokens, places, words)
+  claim if is_allowed(lexicon, words, run) {
+    every gap, token in tokens {
+      if places[run.from] <= gap <= places[run.to] and token.kind == :gap {
+        is_beyond_doubt(lexicon, tokens, places[run.from], gap)
+      }
+    }
+  }
+
+  prove every at in run.from..run.to {
+    if may_close(lexicon, words, run.from, at) {
+      is_beyond_doubt(lexicon, tokens, places[run.from], places[at] + 1)
+    }
+  }
+
+  prove every gap in places[run.from]..=places[run.to] {
+    at = (gap - places[0]) / 2
+    run.from <= at <= run.to and (gap == places[at] or (at < run.to and gap == places[at] + 1))
+  }
+}
