@@ -1,8 +1,9 @@
 // The text that's being written, and all the ways that it can change.
 import json { Json }
-import ./mending { Mend, is_phrase, rewrite }
+import ./mending { Mend, are_in_order, mended, spliced }
 import ./review { Finding, Review }
 import ./spans { Change, Span }
+import ./tokens { cuts_at_tokens, spelled_by }
 
 // `kept` has the places where the writer chose to keep words apart. They're places and not words,
 // since "røyk fritt" can mean one thing on one line and the opposite on the next.
@@ -13,36 +14,71 @@ pub Draft is Json
 pub type Answer = join | keep_apart
 
 pub fn Draft.retype(edit self, text: Str) {
+  claim @text == text
+
   @follow(Change.between(@text, text))
   @text = text
 }
 
-// The review is of this draft. A finding that isn't in it any longer is ignored.
+// What the finding's words become. Leaving a certain one keeps them as they're written.
+spec fn chosen(review: Review, finding: Finding, answer: Answer) -> [u8] {
+  if answer == :join { return finding.offer.joined.text.bytes }
+  if finding.offer.apart is some(apart) { return apart.text.bytes }
+  if not 0 <= finding.first <= finding.last < review.tokens.size { return [] }
+  spelled_by(review.tokens[finding.first..finding.last + 1])
+}
+
 pub fn Draft.answer(edit self, review: Review, finding: Finding, answer: Answer) {
+  proved require review.is_of(@text, @kept)
+
+  // The chosen answer takes the place of the finding's words, and the rest of the text stays.
+  claim if review.findings.has(finding) {
+    span = review.span(finding.first, finding.last)
+    before = (old @text).bytes
+    @text.bytes == before[..span.start] + chosen(review, finding, answer) + before[span.end..]
+  }
+
+  claim if review.findings.has(finding) and answer == :keep_apart {
+    start = review.tokens[finding.first].start
+    any span in @kept {
+      span.start == start and span.end == start + chosen(review, finding, answer).size
+    }
+  }
+
+  // A finding that isn't in the review any longer is ignored.
+  claim review.findings.has(finding) or identical(self, old self)
+
   if not review.findings.has(finding) { return }
   replacement = match answer {
     :join => finding.offer.joined.text
     :keep_apart => finding.offer.apart?.text else review.written(finding)
   }
 
+  proof cuts_at_tokens(review.tokens, finding.first, finding.last)
   mend = Mend { first: finding.first, last: finding.last, replacement }
   match answer {
     :join => @apply(review, [mend])
     :keep_apart => {
       // The next question may share a word with this one, so only letters that change are an edit.
-      @retype(rewrite(review.tokens, [mend]).join(""))
+      @retype(mended(review.tokens, [mend]))
       start = review.tokens[finding.first].start
       @kept.push(Span { start, end: start + replacement.size })
     }
   }
 }
 
-pub fn Draft.mend_all(edit self, review: Review) { @apply(review, review.certain_mends()) }
+pub fn Draft.mend_all(edit self, review: Review) {
+  proved require review.is_of(@text, @kept)
+  claim @text.bytes == spliced(review.tokens, review.certain_joins())
+
+  @apply(review, review.certain_mends())
+}
 
 fn Draft.apply(edit self, review: Review, mends: [Mend]) {
-  proved require every mend in mends { is_phrase(review.tokens, mend.first, mend.last) }
+  proved require are_in_order(review.tokens, mends)
+  claim @text.bytes == spliced(review.tokens, mends)
 
-  @text = rewrite(review.tokens, mends).join("")
+  @text = mended(review.tokens, mends)
 
   // Going backward, each change still has the position that it had in the review.
   for mend in reverse mends {

@@ -1,6 +1,8 @@
 // The only code that rewrites someone's text. Whatever the word list and the grammar propose, it
 // keeps to the rules about punctuation, line ends and tags.
-import ./tokens { Token, is_gap, is_tag }
+import ./tokens { Token, is_gap, is_tag, spelled_by }
+
+part proofs/mending
 
 // Replaces the tokens from `first` to `last`, both included.
 pub data Mend { first: Int, last: Int, replacement: Text }
@@ -18,11 +20,36 @@ spec fn is_punctuation(byte: u8) -> Bool {
   byte < 128 and byte is not 'a'..='z' | 'A'..='Z' | '0'..='9' | ' ' | '-'
 }
 
+pub spec fn are_in_order(tokens: [Token], mends: [Mend]) -> Bool {
+  every j, mend in mends {
+    is_phrase(tokens, mend.first, mend.last) and every i in 0..j { mends[i].last < mend.first }
+  }
+}
+
+// The text with each mend's replacement in place of its words, and all the rest as it was.
+pub spec fn spliced(tokens: [Token], mends: [Mend]) -> [u8] {
+  mend = mends.last() else return spelled_by(tokens)
+  if not 0 <= mend.first <= mend.last < tokens.size { return [] }
+  spliced(tokens[..mend.first], mends[..mends.size - 1])
+    + mend.replacement.bytes
+    + spelled_by(tokens[mend.last + 1..])
+}
+
+pub fn mended(tokens: [Token], mends: [Mend]) -> Text {
+  proved require are_in_order(tokens, mends)
+  claim result.bytes == spliced(tokens, mends)
+
+  texts = rewrite(tokens, mends)
+  proof texts_are_spliced(tokens, mends, texts)
+  proof joining_spells(texts)
+  texts.join("")
+}
+
 // Gives what each token becomes. A mend's first token becomes its replacement, and its others
 // vanish.
-pub fn rewrite(tokens: [Token], mends: [Mend]) -> List<Text> {
-  proved require every mend in mends { is_phrase(tokens, mend.first, mend.last) }
-  claim result.size == tokens.size
+fn rewrite(tokens: [Token], mends: [Mend]) -> List<Text> {
+  proved require are_in_order(tokens, mends)
+  claim result.size == tokens.size and is_rewritten(tokens, mends, result)
 
   // A tag stays as it is, and so do the gaps that keep it apart from its neighbors.
   claim every i, token in tokens {
@@ -46,8 +73,22 @@ pub fn rewrite(tokens: [Token], mends: [Mend]) -> List<Text> {
   }
 
   var texts = tokens.map(token => token.text)
-  for mend in mends {
-    for i in mend.first..=mend.last {
+  for done, mend in mends {
+    invariant is_rewritten(tokens, mends[..done], texts)
+
+    spec before = texts
+    for i in mend.first..mend.last + 1 {
+      invariant texts.size == before.size and every at, text in texts {
+        text
+          == if not mend.first <= at < i {
+            before[at]
+          } else if at == mend.first {
+            mend.replacement
+          } else {
+            ""
+          }
+      }
+
       texts[i] = if i == mend.first { mend.replacement } else { "" }
     }
   }

@@ -6,7 +6,7 @@ test "each mend replaces its words, and the rest stays" {
     Mend { first: 0, last: 2, replacement: "ab" },
     Mend { first: 7, last: 9, replacement: "d-e" },
   ]
-  expect rewrite(tokens, mends).join("") == "ab, c d-e"
+  expect mended(tokens, mends) == "ab, c d-e"
 }
 
 expect is_phrase(scan("olje filter hus"), 0, 4)

@@ -6,7 +6,7 @@ import ./offers { Offer }
 import ./proposals { Proposal, Run, is_allowed, propose }
 import ./shared_endings { is_sure_to_share }
 import ./spans { Span }
-import ./tokens { Token, scan, spelled_by }
+import ./tokens { Token, are_placed, scan, spelled_by }
 import ./words { Word, texts_of }
 
 part proofs/review
@@ -17,6 +17,7 @@ pub data Finding { first: Int, last: Int, offer: Offer }
 pub fn Finding.is_question(self) -> Bool { @offer.apart is not none }
 
 pub type Review { pub readonly tokens: List<Token>, pub readonly findings: List<Finding> }
+  claim are_placed(@tokens, 0)
   // Nothing is ever offered across punctuation, a line end or a tag.
   claim every finding in @findings { is_phrase(@tokens, finding.first, finding.last) }
   claim are_in_order(@findings)
@@ -59,9 +60,21 @@ spec fn closes_by_rule(lexicon: Lexicon, tokens: [Token], finding: Finding) -> B
   }
 }
 
+// Whether it's a review of this text, and leaves out these places.
+pub spec fn Review.is_of(self, text: Str, kept: [Span]) -> Bool {
+  spelled_by(@tokens) == text.bytes and leaves_out(@tokens, @findings, kept)
+}
+
+spec fn leaves_out(tokens: [Token], findings: [Finding], kept: [Span]) -> Bool {
+  every finding in findings {
+    is_phrase(tokens, finding.first, finding.last)
+      and not kept.has(span_of(tokens, finding.first, finding.last))
+  }
+}
+
 // Leaves out the words that the writer has `kept` apart.
 pub fn Review.new(lexicon: Lexicon, text: Str, kept: [Span] = []) -> Review {
-  claim spelled_by(result.tokens) == text.bytes
+  claim result.is_of(text, kept)
   claim every finding in result.findings { keeps_to_rule(lexicon, result.tokens, finding) }
 
   tokens = scan(text)
@@ -70,7 +83,7 @@ pub fn Review.new(lexicon: Lexicon, text: Str, kept: [Span] = []) -> Review {
 
 fn find(lexicon: Lexicon, tokens: [Token], kept: [Span]) -> List<Finding> {
   claim every finding in result { is_phrase(tokens, finding.first, finding.last) }
-  claim are_in_order(result)
+  claim are_in_order(result) and leaves_out(tokens, result, kept)
   claim every finding in result { respells(tokens, finding) }
   claim every finding in result { keeps_to_rule(lexicon, tokens, finding) }
 
@@ -178,10 +191,17 @@ fn span_of(tokens: [Token], first: Int, last: Int) -> Span {
   Span { start: tokens[first].start, end: tokens[last].end() }
 }
 
+pub spec fn Review.certain_joins(self) -> [Mend] {
+  @findings.filter(finding => finding.offer.apart is none).map(finding => Mend {
+    first: finding.first,
+    last: finding.last,
+    replacement: finding.offer.joined.text,
+  })
+}
+
 // What "Mend all" does. It takes every finding that's certain, and leaves each question's words.
 pub fn Review.certain_mends(self) -> List<Mend> {
-  claim result.size == @findings.count(finding => not finding.is_question())
-  claim every mend in result { is_phrase(@tokens, mend.first, mend.last) }
+  claim result == @certain_joins() and mending.are_in_order(@tokens, result)
   claim every mend in result {
     every finding in @findings {
       if finding.is_question() { mend.last < finding.first or finding.last < mend.first }

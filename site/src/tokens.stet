@@ -85,6 +85,18 @@ pub spec fn are_placed(tokens: [Token], start: Int) -> Bool {
   every i, token in tokens { token.start == start + spelled_by(tokens[..i]).size }
 }
 
+pub proof fn cuts_at_tokens(tokens: [Token], first: Int, last: Int) {
+  require are_placed(tokens, 0) and 0 <= first <= last < tokens.size
+
+  spec text = spelled_by(tokens)
+  spec end = tokens[last].start + tokens[last].text.size
+  claim 0 <= tokens[first].start <= end <= text.size
+  claim text[..tokens[first].start] == spelled_by(tokens[..first])
+  claim text[end..] == spelled_by(tokens[last + 1..])
+
+  prove tokens == tokens[..first] + tokens[first..last] + [tokens[last]] + tokens[last + 1..]
+}
+
 pub fn scan(text: Str) -> List<Token> {
   claim spelled_by(result) == text.bytes and are_placed(result, 0)
 

@@ -1,0 +1,37 @@
+// Shows that rewriting token by token gives the spliced text.
+part of mending
+
+proof fn joining_spells(texts: [Text]) {
+  claim texts.join("").bytes == texts.flat_map(text => text.bytes)
+}
+
+spec fn is_rewritten(tokens: [Token], mends: [Mend], texts: [Text]) -> Bool {
+  texts.size == tokens.size
+    and (every mend in mends {
+      0 <= mend.first <= mend.last < texts.size
+        and texts[mend.first] == mend.replacement
+        and every i in mend.first + 1..=mend.last { texts[i] == "" }
+    })
+    and every i, token in tokens {
+      texts[i] == token.text or mends.any(mend => mend.first <= i <= mend.last)
+    }
+}
+
+proof fn texts_are_spliced(tokens: [Token], mends: [Mend], texts: [Text]) {
+  require is_rewritten(tokens, mends, texts)
+  require every j, mend in mends {
+    every i in 0..j { mends[i].last < mend.first }
+  }
+
+  claim texts.flat_map(text => text.bytes) == spliced(tokens, mends)
+
+  if mends.last() is some(mend) {
+    (first, after) = (mend.first, mend.last + 1)
+    texts_are_spliced(tokens[..first], mends[..mends.size - 1], texts[..first])
+    flat_map_same(texts[after..], text => text.bytes, tokens[after..], token => token.text.bytes)
+    prove texts[first + 1..after].flat_map(text => text.bytes).size == 0
+    prove texts == texts[..first] + [texts[first]] + texts[first + 1..after] + texts[after..]
+  } else {
+    flat_map_same(texts, text => text.bytes, tokens, token => token.text.bytes)
+  }
+}
