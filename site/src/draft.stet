@@ -1,8 +1,9 @@
 // The text that's being written, and all the ways that it can change.
 import json { Json }
 import ./mending { Mend, are_in_order, mended, spliced }
-import ./review { Finding, Review }
+import ./review { Finding, Review, answers_keep_signs }
 import ./spans { Change, Span }
+import ./spelling { signs_in }
 import ./tokens { cuts_at_tokens, spelled_by }
 
 // `kept` has the places where the writer chose to keep words apart. They're places and not words,
@@ -45,6 +46,9 @@ pub fn Draft.answer(edit self, review: Review, finding: Finding, answer: Answer)
     }
   }
 
+  // No digit, mark or line end is added, lost or moved past another.
+  claim signs_in(@text) == signs_in(old @text)
+
   // A finding that isn't in the review any longer is ignored.
   claim review.findings.has(finding) or identical(self, old self)
 
@@ -54,6 +58,7 @@ pub fn Draft.answer(edit self, review: Review, finding: Finding, answer: Answer)
     :keep_apart => finding.offer.apart?.text else review.written(finding)
   }
 
+  proof answers_keep_signs(review.tokens, finding)
   proof cuts_at_tokens(review.tokens, finding.first, finding.last)
   mend = Mend { first: finding.first, last: finding.last, replacement }
   match answer {
@@ -70,13 +75,16 @@ pub fn Draft.answer(edit self, review: Review, finding: Finding, answer: Answer)
 pub fn Draft.mend_all(edit self, review: Review) {
   proved require review.is_of(@text, @kept)
   claim @text.bytes == spliced(review.tokens, review.certain_joins())
+  claim signs_in(@text) == signs_in(old @text)
 
   @apply(review, review.certain_mends())
 }
 
 fn Draft.apply(edit self, review: Review, mends: [Mend]) {
   proved require are_in_order(review.tokens, mends)
+  proved require every mend in mends { mend.keeps_signs(review.tokens) }
   claim @text.bytes == spliced(review.tokens, mends)
+  claim signs_in(@text) == signs_in(spelled_by(review.tokens))
 
   @text = mended(review.tokens, mends)
 

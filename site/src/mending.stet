@@ -1,5 +1,6 @@
 // The only code that rewrites someone's text. Whatever the word list and the grammar propose, it
 // keeps to the rules about punctuation, line ends and tags.
+import ./spelling { signs_in }
 import ./tokens { Token, is_gap, is_tag, spelled_by }
 
 part proofs/mending
@@ -35,10 +36,17 @@ pub spec fn spliced(tokens: [Token], mends: [Mend]) -> [u8] {
     + spelled_by(tokens[mend.last + 1..])
 }
 
-pub fn mended(tokens: [Token], mends: [Mend]) -> Text {
-  proved require are_in_order(tokens, mends)
-  claim result.bytes == spliced(tokens, mends)
+pub spec fn Mend.keeps_signs(self, tokens: [Token]) -> Bool {
+  0 <= @first <= @last < tokens.size
+    and signs_in(@replacement) == signs_in(spelled_by(tokens[@first..@last + 1]))
+}
 
+pub fn mended(tokens: [Token], mends: [Mend]) -> Text {
+  proved require are_in_order(tokens, mends) and every mend in mends { mend.keeps_signs(tokens) }
+  claim result.bytes == spliced(tokens, mends)
+  claim signs_in(result) == signs_in(spelled_by(tokens))
+
+  proof splicing_keeps_signs(tokens, mends)
   texts = rewrite(tokens, mends)
   proof texts_are_spliced(tokens, mends, texts)
   proof joining_spells(texts)

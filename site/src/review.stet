@@ -6,6 +6,9 @@ import ./offers { Offer }
 import ./proposals { Proposal, Run, is_allowed, propose }
 import ./shared_endings { is_sure_to_share }
 import ./spans { Span }
+import ./spelling {
+  joining_keeps_signs, sharing_keeps_signs, signs_in, signs_of_all, two_keep_signs,
+}
 import ./tokens { Token, are_placed, scan, spelled_by }
 import ./words { Word, texts_of }
 
@@ -202,10 +205,18 @@ pub spec fn Review.certain_joins(self) -> [Mend] {
 // What "Mend all" does. It takes every finding that's certain, and leaves each question's words.
 pub fn Review.certain_mends(self) -> List<Mend> {
   claim result == @certain_joins() and mending.are_in_order(@tokens, result)
+  claim every mend in result { mend.keeps_signs(@tokens) }
   claim every mend in result {
     every finding in @findings {
       if finding.is_question() { mend.last < finding.first or finding.last < mend.first }
     }
+  }
+
+  prove every finding in @findings {
+    signs_in(finding.offer.joined.text)
+      == signs_in(spelled_by(@tokens[finding.first..finding.last + 1]))
+  } by {
+    answers_keep_signs(@tokens, finding)
   }
 
   @findings.filter(finding => not finding.is_question()).map(finding => Mend {

@@ -1,6 +1,15 @@
 // What joining may do to the writer's words. None of this runs: it's what the code is claimed to
 // keep to, whatever is in the word list.
-import ./casing { is_recased }
+import ./casing { is_recased, lines_up }
+
+part proofs/spelling
+
+// A text's digits, ASCII punctuation apart from hyphens, tabs and line ends, in order.
+pub spec fn signs_in(text: [u8]) -> [u8] { text.filter(is_sign) }
+
+spec fn is_sign(byte: u8) -> Bool { byte < 128 and byte is not 'a'..='z' | 'A'..='Z' | ' ' | '-' }
+
+pub spec fn signs_of_all(words: [Text]) -> [u8] { words.flat_map(word => signs_in(word)) }
 
 pub spec fn is_link(letter: [u8]) -> Bool {
   letter.size == 0 or (letter.size == 1 and letter[0] is 's' | 'e' | 'S' | 'E')

@@ -1,4 +1,4 @@
-// Shows that rewriting token by token gives the spliced text.
+// Shows that rewriting token by token gives the spliced text, with the same digits and marks.
 part of mending
 
 proof fn joining_spells(texts: [Text]) {
@@ -33,5 +33,20 @@ proof fn texts_are_spliced(tokens: [Token], mends: [Mend], texts: [Text]) {
     prove texts == texts[..first] + [texts[first]] + texts[first + 1..after] + texts[after..]
   } else {
     flat_map_same(texts, text => text.bytes, tokens, token => token.text.bytes)
+  }
+}
+
+proof fn splicing_keeps_signs(tokens: [Token], mends: [Mend]) {
+  require are_in_order(tokens, mends) and every mend in mends { mend.keeps_signs(tokens) }
+  claim signs_in(spliced(tokens, mends)) == signs_in(spelled_by(tokens))
+
+  if mends.last() is some(mend) {
+    (first, after) = (mend.first, mend.last + 1)
+    prove every earlier in mends[..mends.size - 1] {
+      tokens[..first][earlier.first..earlier.last + 1] == tokens[earlier.first..earlier.last + 1]
+    }
+
+    splicing_keeps_signs(tokens[..first], mends[..mends.size - 1])
+    prove tokens == tokens[..first] + tokens[first..after] + tokens[after..]
   }
 }

@@ -84,3 +84,47 @@ proof fn rule_carries_over(
     run.from <= at <= run.to and (gap == places[at] or (at < run.to and gap == places[at] + 1))
   }
 }
+
+pub proof fn answers_keep_signs(tokens: [Token], finding: Finding) {
+  require respells(tokens, finding)
+
+  spec signs = signs_in(spelled_by(tokens[finding.first..finding.last + 1]))
+  claim signs_in(finding.offer.joined.text) == signs
+  claim if finding.offer.apart is some(apart) { signs_in(apart.text) == signs }
+
+  covered = tokens[finding.first..finding.last + 1]
+  gaps_have_no_signs(covered)
+  offer_keeps_signs(finding.offer, words_in(covered))
+}
+
+proof fn offer_keeps_signs(offer: Offer, words: [Text]) {
+  require offer.respells(words)
+  claim signs_in(offer.joined.text) == signs_of_all(words)
+  claim if offer.apart is some(apart) { signs_in(apart.text) == signs_of_all(words) }
+
+  if offer.joins(words) {
+    joining_keeps_signs(words, offer.joined.text)
+    if offer.apart is some(apart) { two_keep_signs(words, apart.text) }
+  }
+
+  prove every at in 1..words.size {
+    if offer.shares_ending(words, at) {
+      signs_in(offer.joined.text) == signs_of_all(words)
+        and if offer.apart is some(apart) { signs_in(apart.text) == signs_of_all(words) }
+    }
+  } by {
+    sharing_keeps_signs(words, at, offer.joined.text, true)
+    if offer.apart is some(apart) { sharing_keeps_signs(words, at, apart.text, false) }
+  }
+}
+
+proof fn gaps_have_no_signs(tokens: [Token]) {
+  require every token in tokens { token.kind is :word | :gap }
+  claim signs_in(spelled_by(tokens)) == signs_of_all(words_in(tokens))
+
+  if tokens.last() is some(last) {
+    gaps_have_no_signs(tokens[..tokens.size - 1])
+    prove tokens == tokens[..tokens.size - 1] + [last]
+    prove if last.kind == :gap { signs_in(last.text).size == 0 }
+  }
+}

@@ -1,0 +1,73 @@
+// Shows that no respelling adds, drops or moves a digit or a mark.
+part of spelling
+
+proof fn case_keeps_signs(text: [u8], other: [u8]) {
+  require lines_up(text, other)
+  claim signs_in(other) == signs_in(text)
+}
+
+proof fn link_keeps_signs(word: [u8], text: [u8]) {
+  require is_relinked(word, text)
+
+  about is_relinked(word, text)
+  claim signs_in(text) == signs_in(word)
+
+  prove every stem in 0..=min(word.size, text.size) {
+    if text[..stem] == word[..stem] and is_link(word[stem..]) and is_link(text[stem..]) {
+      signs_in(text) == signs_in(word)
+    }
+  } by {
+    prove word == word[..stem] + word[stem..] and text == text[..stem] + text[stem..]
+    prove signs_in(word[stem..]).size == 0 and signs_in(text[stem..]).size == 0
+  }
+}
+
+proof fn joint_keeps_signs(left: [u8], right: Str, text: [u8]) {
+  require is_joint(left, right, text)
+  claim signs_in(text) == signs_in(left) + signs_in(right)
+
+  (front, back) = (text[..text.size - right.size], text[text.size - right.size..])
+  prove text == front + back
+  case_keeps_signs(right, back)
+  if is_relinked(left, front) { link_keeps_signs(left, front) }
+  prove every spared: u8 {
+    if is_relinked(left, front + [spared]) and not is_sign(spared) {
+      signs_in(front) == signs_in(left)
+    }
+  } by {
+    link_keeps_signs(left, front + [spared])
+  }
+
+  prove signs_in(front) == signs_in(left)
+}
+
+pub proof fn joining_keeps_signs(words: [Text], text: [u8]) {
+  require is_joined(words, text)
+
+  about is_joined(words, text)
+  claim signs_in(text) == signs_of_all(words)
+
+  if words.size > 1 {
+    (rest, last) = (words[..words.size - 1], words[words.size - 1])
+    prove every front: Text {
+      if is_joined(rest, front) and is_joint(front, last, text) {
+        signs_in(text) == signs_of_all(words)
+      }
+    } by {
+      joining_keeps_signs(rest, front)
+      joint_keeps_signs(front, last, text)
+    }
+  }
+}
+
+pub proof fn two_keep_signs(words: [Text], text: [u8]) {
+  require is_in_two(words, text)
+  claim signs_in(text) == signs_of_all(words)
+}
+
+pub proof fn sharing_keeps_signs(words: [Text], at: Int, text: [u8], hangs: Bool) {
+  require is_around(words, at, text, hangs)
+  claim signs_in(text) == signs_of_all(words)
+
+  prove words == words[..at] + [words[at]] + words[at + 1..]
+}
