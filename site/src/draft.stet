@@ -2,7 +2,7 @@
 import json { Json }
 import ./mending { Mend, are_in_order, mended, spliced }
 import ./review { Finding, Review, answers_keep_signs }
-import ./spans { Change, Span }
+import ./spans { Change, Span, keeps_its_words }
 import ./spelling { signs_in }
 import ./tokens { cuts_at_tokens, spelled_by }
 
@@ -17,7 +17,23 @@ pub type Answer = join | keep_apart
 pub fn Draft.retype(edit self, text: Str) {
   claim @text == text
 
-  @follow(Change.between(@text, text))
+  // An answer never slides onto other words. A saved draft may have places that aren't in its text.
+  claim if every span in old @kept { span.of(old @text) is not none } {
+    every span in @kept {
+      any earlier in old @kept { span.of(text) == earlier.of(old @text) }
+    }
+  }
+
+  change = Change.between(@text, text)
+  prove every span in @kept {
+    if span.of(@text) is not none and span.after(change) is some(moved) {
+      moved.of(text) == span.of(@text)
+    }
+  } by {
+    keeps_its_words(span, change, @text, text)
+  }
+
+  @follow(change)
   @text = text
 }
 

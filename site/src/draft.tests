@@ -199,3 +199,48 @@ test "answering apart, in any order, leaves nothing to ask" (picks: Row, order: 
 
   expect open_words(draft).is_empty()
 }
+
+// The spaces that were answered apart, and that Mend all would close even so.
+fn overruled(draft: Draft) -> List<Int> {
+  review = reviewed(draft)
+  spans = review.certain_mends().map(mend => review.span(mend.first, mend.last))
+  review.tokens.filter(token => token.kind == :gap).map(token => token.start).filter(at => {
+    [draft.kept, spans].all(places => places.any(span => span.start <= at < span.end))
+  })
+}
+
+const mixed_words: List<Text> =
+  doubtful_words + ["Bytt", "ESD", "hoved", "filter", "faller", "og", "drifts", "høy", "trykk"]
+
+test "Mend all closes no space that was answered apart" (picks: Row, orders: Row) {
+  var draft = Draft { text: picks.map(pick => mixed_words[pick % mixed_words.size]).join(" ") }
+  for order in orders {
+    open = open_words(draft).size
+    if open > 0 { answer_at(edit draft, order % open, :keep_apart) }
+    expect overruled(draft).is_empty()
+  }
+}
+
+test "a shared ending that reaches into words answered apart leaves their space" {
+  var draft = Draft { text: "sikkerhets og olje fat fat hoved tom" }
+  answer_at(edit draft, 1, :keep_apart)
+  draft.mend_all(reviewed(draft))
+  expect draft.text == "sikkerhets- og oljefatfat hovedtom"
+}
+
+test "answers stay with their words when many mends move them" (lines: List<Bool>) {
+  var draft = Draft {
+    text: lines
+      .map(is_asked => if is_asked { "Røyk fritt" } else { "på arbeid øvelse, i gass sensor" })
+      .join("\n"),
+  }
+
+  while reviewed(draft).findings.find_where(finding => finding.is_question()) is some(at) {
+    answer_at(edit draft, at, :keep_apart)
+  }
+
+  draft.mend_all(reviewed(draft))
+  expect draft.kept.map(span => draft.text[span.start..span.end])
+    == lines.filter(is_asked => is_asked).map(_ => "Røyk fritt")
+  expect open_words(draft).is_empty()
+}

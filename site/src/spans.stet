@@ -9,8 +9,24 @@ pub Span is Json
 // A span was replaced by `size` new bytes.
 pub data Change { span: Span, size: Int }
 
+// Whether the two texts are the same on each side of the change.
+pub spec fn Change.turns(self, before: [u8], after: [u8]) -> Bool {
+  0 <= @span.start <= @span.end <= before.size
+    and @size >= 0
+    and @span.start + @size <= after.size
+    and before[..@span.start] == after[..@span.start]
+    and before[@span.end..] == after[@span.start + @size..]
+}
+
+// What's in the span, or none if the text has no such place.
+pub spec fn Span.of(self, text: [u8]) -> [u8]? {
+  if 0 <= @start <= @end <= text.size { text[@start..@end] } else { none }
+}
+
 // The smallest change that turns one text into the other.
 pub fn Change.between(before: Str, after: Str) -> Change {
+  claim result.turns(before, after)
+
   start = before.common_prefix(after).size
   tail = before[start..].common_suffix(after[start..]).size
   Change { span: Span { start, end: before.size - tail }, size: after.size - tail - start }
@@ -22,4 +38,9 @@ pub fn Span.after(self, change: Change) -> Span? {
   if @start < change.span.end { return none }
   shift = change.size - (change.span.end - change.span.start)
   Span { start: @start + shift, end: @end + shift }
+}
+
+pub proof fn keeps_its_words(span: Span, change: Change, before: [u8], after: [u8]) {
+  require change.turns(before, after) and span.of(before) is not none
+  claim if span.after(change) is some(moved) { moved.of(after) == span.of(before) }
 }
