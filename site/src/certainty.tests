@@ -72,6 +72,23 @@ test "Mend all closes only the spaces that the rule allows" (row: Row) {
   }
 }
 
+// Any other word may have a second meaning, and "tre" is also a number.
+fn is_only_a_noun(word: Str) -> Bool {
+  word != "tre" and starter.count(entry => entry.spelling == word) == 1
+}
+
+// A page that asked about everything would pass the test above, and every claim.
+test "Mend all does close the spaces that the rule allows" (first: u16, second: u16) {
+  (front, back) = (listed(:noun, first), listed(:noun, second))
+  if not is_only_a_noun(front) or not is_only_a_noun(back) { return }
+  expect mended("Bytt {front} {back}").count(" ") == 1
+  expect mended("hoved {back}") == "hoved{back}"
+  if not back.ends_with("er") {
+    expect mended("På {front} {back}").count(" ") == 1
+    expect mended("ESD {back}") == "ESD-{back}"
+  }
+}
+
 const tails: List<Text> =
   ["", "", "s", "e"] + starter.filter(entry => entry.kind == :ending).map(entry => entry.spelling)
 

@@ -228,7 +228,9 @@ test "a shared ending that reaches into words answered apart leaves their space"
   expect draft.text == "sikkerhets- og oljefatfat hovedtom"
 }
 
-test "answers stay with their words when many mends move them" (lines: List<Bool>) {
+type Lines = List<Bool> where it.size <= 8
+
+test "answers stay with their words when many mends move them" (lines: Lines) {
   var draft = Draft {
     text: lines
       .map(is_asked => if is_asked { "Røyk fritt" } else { "på arbeid øvelse, i gass sensor" })

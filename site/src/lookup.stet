@@ -11,6 +11,13 @@ import ./words { Word }
 pub data Lookup { compounds: List<Compound>, is_still_apart: Bool = false }
 
 pub fn look_up(lexicon: Lexicon, review: Review, token: Int) -> Lookup? {
+  // Any word outside the findings is explained, and as it's written.
+  claim if review.tokens.get(token) is some(word)
+      and word.kind == :word
+      and not review.findings.any(finding => finding.first <= token <= finding.last) {
+    result is some(found) and found.compounds.size == 1 and found.compounds[0].word == word.text
+  }
+
   if review.findings.first_where(finding => finding.first <= token <= finding.last)
       is some(finding) {
     joined = finding.offer.joined.text.words()
