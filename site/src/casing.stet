@@ -28,7 +28,6 @@ pub fn in_case(text: Str, case: Case) -> Text {
     invariant lines_up(text.bytes[..changed.size], changed)
     invariant changed.bytes + cased(_rest, case) == cased(text, case)
 
-    prove text.bytes[..changed.size + c.utf8_size()] == text.bytes[..changed.size] + "{c}"
     proof next_lines_up(text.bytes[..changed.size], changed, c, char_in(case, c))
     changed.push_char(char_in(case, c))
   }
@@ -51,6 +50,4 @@ proof fn next_lines_up(text: [u8], other: [u8], c: Char, changed: Char) {
   require lines_up(text, other) and changed.utf8_size() == c.utf8_size()
   require if c < '\u{80}' { changed.lower_ascii() == c.lower_ascii() }
   claim lines_up(text + "{c}", other + "{changed}")
-
-  prove lines_up("{c}", "{changed}")
 }

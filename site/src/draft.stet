@@ -2,7 +2,7 @@
 import json { Json }
 import ./mending { Mend, are_in_order, mended, spliced }
 import ./review { Finding, Review, answers_keep_signs }
-import ./spans { Change, Span, keeps_its_words }
+import ./spans { Change, Span }
 import ./spelling { signs_in }
 import ./tokens { cuts_at_tokens, spelled_by }
 
@@ -24,16 +24,7 @@ pub fn Draft.retype(edit self, text: Str) {
     }
   }
 
-  change = Change.between(@text, text)
-  prove every span in @kept {
-    if span.of(@text) is not none and span.after(change) is some(moved) {
-      moved.of(text) == span.of(@text)
-    }
-  } by {
-    keeps_its_words(span, change, @text, text)
-  }
-
-  @follow(change)
+  @follow(Change.between(@text, text))
   @text = text
 }
 

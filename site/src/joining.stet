@@ -1,6 +1,6 @@
 // Spells two words as one.
 import unicode
-import ./casing { in_case, is_recased }
+import ./casing { in_case, is_recased, lines_up }
 import ./entries { Link, fold }
 import ./lexicon { Lexicon, ends_in_double_consonant }
 import ./spelling { is_joined, is_joint, is_relinked, spares_a_letter }
@@ -45,6 +45,7 @@ pub fn join_all(lexicon: Lexicon, words: [Word]) -> Joined {
 
   var so_far = Joined { text: words[0].text }
   for at in 1..words.size {
+    // Each joint is made on all that's been joined so far, which is how `is_joined` reads too.
     invariant is_joined(texts_of(words)[..at], so_far.text)
 
     next = join(lexicon, Word(lexicon, so_far.text), words[at])
@@ -73,21 +74,25 @@ fn attach(left: Word, link: Link, right: Word) -> Joined {
   var joined = linked(left, link)
   front = fold(joined.text)
   if ends_in_double_consonant(front) and right.folded.starts_with(front.last_bytes(1)) {
-    spec spared = joined.text[front.size - 1]
-    spec letter = front[front.size - 1]
-    prove letter is 'a'..='z' and "bdfgklmnprst".has(letter)
-    prove spared.lower_ascii() == letter
-    prove joined.text[front.size - 2].lower_ascii() == letter
-    prove right.text.size > 0 and right.folded[0] == letter
-    prove right.text[0].lower_ascii() == letter
+    proof may_spare_a_letter(left.text, joined.text, front, right)
     joined.text.truncate(front.size - 1)
-    prove is_relinked(left.text, joined.text.bytes + [spared])
-    prove spares_a_letter(left.text, joined.text, right.text)
     joined.rules.push(:three_consonants(front.last_bytes(1)))
   }
 
   joined.text.add(in_case_of(left.text, right.text))
   joined
+}
+
+proof fn may_spare_a_letter(left: [u8], linked: [u8], folded: [u8], right: Word) {
+  require is_relinked(left, linked) and lines_up(linked, folded)
+  require ends_in_double_consonant(folded) and right.folded.get(0) == folded.last()
+  claim spares_a_letter(left, linked[..linked.size - 1], right.text)
+
+  last = linked.size - 1
+  prove folded[last] is 'a'..='z' and linked[last].lower_ascii() == folded[last]
+  prove linked[last - 1].lower_ascii() == folded[last]
+  prove right.text[0].lower_ascii() == folded[last]
+  prove is_relinked(left, linked[..last] + [linked[last]])
 }
 
 // A compound has a capital only at its start, unless it's all in capitals.

@@ -81,22 +81,8 @@ fn rewrite(tokens: [Token], mends: [Mend]) -> List<Text> {
   }
 
   var texts = tokens.map(token => token.text)
-  for done, mend in mends {
-    invariant is_rewritten(tokens, mends[..done], texts)
-
-    spec before = texts
-    for i in mend.first..mend.last + 1 {
-      invariant texts.size == before.size and every at, text in texts {
-        text
-          == if not mend.first <= at < i {
-            before[at]
-          } else if at == mend.first {
-            mend.replacement
-          } else {
-            ""
-          }
-      }
-
+  for mend in mends {
+    for i in mend.first..=mend.last {
       texts[i] = if i == mend.first { mend.replacement } else { "" }
     }
   }

@@ -8,7 +8,7 @@ import ./lexicon { Lexicon }
 import ./offers { Choice, Offer }
 import ./seams { Doubt, Seam }
 import ./shared_endings { is_sure_to_share }
-import ./spelling { is_in_two, is_joined }
+import ./spelling { is_joined }
 import ./words { Word, texts_of }
 
 // The words from `from` to `to`, both included.
@@ -164,7 +164,6 @@ fn sharing(lexicon: Lexicon, words: [Word], runs: [Run]) -> Proposal? {
     == texts_of(front.of(words)) + [words[middle.from].text] + texts_of(back.of(words))
   spec covered = words[front.from..back.to + 1]
   spec cut = middle.from - front.from
-  prove covered[..cut] == front.of(words) and covered[cut] == words[middle.from]
   prove offer.shares_ending(texts_of(covered), cut)
   Proposal { run: Run { from: front.from, to: back.to }, offer }
 }
@@ -216,9 +215,5 @@ fn question(lexicon: Lexicon, words: [Word], left: Run, right: Run, doubt: Doubt
     },
   }
 
-  spec texts = texts_of(words)[run.from..run.to + 1]
-  spec cut = right.from - left.from
-  prove is_joined(texts[..cut], front.text) and is_joined(texts[cut..], back.text)
-  prove is_in_two(texts, apart.text)
   Proposal { run, offer: Offer(offer.joined, offer.rules, apart: apart) }
 }

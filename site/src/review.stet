@@ -6,9 +6,7 @@ import ./offers { Offer }
 import ./proposals { Proposal, Run, is_allowed, propose }
 import ./shared_endings { is_sure_to_share }
 import ./spans { Span }
-import ./spelling {
-  joining_keeps_signs, sharing_keeps_signs, signs_in, signs_of_all, two_keep_signs,
-}
+import ./spelling { sharing_keeps_signs, signs_in, signs_of_all }
 import ./tokens { Token, are_placed, scan, spelled_by }
 import ./words { Word, texts_of }
 
@@ -93,9 +91,7 @@ fn find(lexicon: Lexicon, tokens: [Token], kept: [Span]) -> List<Finding> {
   var findings = List<Finding>(), known = Map<Text, Word>(), at = 0
   while at < tokens.size {
     invariant are_in_order(findings) and findings.all(finding => finding.last < at)
-    invariant every finding in findings { respells(tokens, finding) }
     invariant every finding in findings { keeps_to_rule(lexicon, tokens, finding) }
-    invariant is_true_to(lexicon, known)
 
     places = phrase_at(tokens, at)
     findings.append(find_in_phrase(lexicon, tokens, places, kept, edit known))

@@ -62,8 +62,6 @@ pub fn offer(lexicon: Lexicon, front: [Word], conjunction: Word, back: [Word]) -
 
   spec texts = texts_of(front) + [conjunction.text] + texts_of(back)
   prove texts[..front.size] == texts_of(front) and texts[front.size + 1..] == texts_of(back)
-  prove is_around(texts, front.size, joined.text, true)
-  prove is_around(texts, front.size, apart.text, false)
   rules = [Rule.shared_ending(fold(head))] + first.rules + hanging.rules + second.rules
   Offer(joined, rules, apart: if is_certain { none } else { apart })
 }

@@ -39,8 +39,3 @@ pub fn Span.after(self, change: Change) -> Span? {
   shift = change.size - (change.span.end - change.span.start)
   Span { start: @start + shift, end: @end + shift }
 }
-
-pub proof fn keeps_its_words(span: Span, change: Change, before: [u8], after: [u8]) {
-  require change.turns(before, after) and span.of(before) is not none
-  claim if span.after(change) is some(moved) { moved.of(after) == span.of(before) }
-}

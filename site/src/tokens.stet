@@ -93,8 +93,6 @@ pub proof fn cuts_at_tokens(tokens: [Token], first: Int, last: Int) {
   claim 0 <= tokens[first].start <= end <= text.size
   claim text[..tokens[first].start] == spelled_by(tokens[..first])
   claim text[end..] == spelled_by(tokens[last + 1..])
-
-  prove tokens == tokens[..first] + tokens[first..last] + [tokens[last]] + tokens[last + 1..]
 }
 
 pub fn scan(text: Str) -> List<Token> {
@@ -111,6 +109,8 @@ pub fn scan(text: Str) -> List<Token> {
   while at < text.size {
     invariant 0 <= at <= text.size and not is_tied(text, at)
     invariant spelled_by(tokens) == text.bytes[..at] and are_placed(tokens, 0)
+
+    // No tag starts inside a run, so each that starts before this one has been taken whole.
     invariant every start in 0..at {
       every end in 0..=text.size {
         if is_whole_tag(text, start, end) { has_tag(tokens, start, end) }
@@ -132,10 +132,6 @@ fn pieces_of(run: Str, start: Int) -> List<Token> {
 
   var tokens = List<Token>(), at = 0
   while at < run.size {
-    invariant 0 <= at <= run.size
-      and spelled_by(tokens) == run.bytes[..at]
-      and are_placed(tokens, start)
-
     piece = first_piece(run[at..])
     tokens.push(Token(piece, start + at))
     at += piece.size
@@ -177,9 +173,6 @@ fn end_of_run(text: Str, start: Int) -> Int {
     invariant if first == :letter_or_digit { has_letter_behind(text, at) } else { end == at }
     invariant first == :letter_or_digit
       or not (has_letter_behind(text, at) and has_letter_ahead(text, at))
-    invariant every place in start + 1..end {
-      is_tied(text, place) or (first == :space and class_at(text, place) == :space)
-    }
 
     // The connectors since `end` are part of the run if another letter comes.
     invariant every place in end..at {

@@ -29,8 +29,6 @@ proof fn texts_are_spliced(tokens: [Token], mends: [Mend], texts: [Text]) {
     (first, after) = (mend.first, mend.last + 1)
     texts_are_spliced(tokens[..first], mends[..mends.size - 1], texts[..first])
     flat_map_same(texts[after..], text => text.bytes, tokens[after..], token => token.text.bytes)
-    prove texts[first + 1..after].flat_map(text => text.bytes).size == 0
-    prove texts == texts[..first] + [texts[first]] + texts[first + 1..after] + texts[after..]
   } else {
     flat_map_same(texts, text => text.bytes, tokens, token => token.text.bytes)
   }
@@ -41,12 +39,6 @@ proof fn splicing_keeps_signs(tokens: [Token], mends: [Mend]) {
   claim signs_in(spliced(tokens, mends)) == signs_in(spelled_by(tokens))
 
   if mends.last() is some(mend) {
-    (first, after) = (mend.first, mend.last + 1)
-    prove every earlier in mends[..mends.size - 1] {
-      tokens[..first][earlier.first..earlier.last + 1] == tokens[earlier.first..earlier.last + 1]
-    }
-
-    splicing_keeps_signs(tokens[..first], mends[..mends.size - 1])
-    prove tokens == tokens[..first] + tokens[first..after] + tokens[after..]
+    splicing_keeps_signs(tokens[..mend.first], mends[..mends.size - 1])
   }
 }

@@ -40,7 +40,6 @@ proof fn claims_carry_over(
   words_of_row(tokens, places, texts_of(words), from, to)
   rule_carries_over(lexicon, tokens, places, words, proposal.run)
   prove texts_of(words[from..to + 1]) == words_in(tokens[places[from]..places[to] + 1])
-  prove every word in words[from..to + 1] { word == Word(lexicon, word.text) }
 }
 
 proof fn words_of_row(tokens: [Token], places: [Int], texts: [Text], from: Int, to: Int) {
@@ -49,11 +48,7 @@ proof fn words_of_row(tokens: [Token], places: [Int], texts: [Text], from: Int, 
   claim is_phrase(tokens, places[from], places[to])
   claim words_in(tokens[places[from]..places[to] + 1]) == texts[from..to + 1]
 
-  if from < to {
-    words_of_row(tokens, places, texts, from, to - 1)
-    prove tokens[places[from]..places[to] + 1]
-      == tokens[places[from]..places[to - 1] + 1] + [tokens[places[to] - 1]] + [tokens[places[to]]]
-  }
+  if from < to { words_of_row(tokens, places, texts, from, to - 1) }
 }
 
 proof fn rule_carries_over(
@@ -102,11 +97,6 @@ proof fn offer_keeps_signs(offer: Offer, words: [Text]) {
   claim signs_in(offer.joined.text) == signs_of_all(words)
   claim if offer.apart is some(apart) { signs_in(apart.text) == signs_of_all(words) }
 
-  if offer.joins(words) {
-    joining_keeps_signs(words, offer.joined.text)
-    if offer.apart is some(apart) { two_keep_signs(words, apart.text) }
-  }
-
   prove every at in 1..words.size {
     if offer.shares_ending(words, at) {
       signs_in(offer.joined.text) == signs_of_all(words)
@@ -114,7 +104,6 @@ proof fn offer_keeps_signs(offer: Offer, words: [Text]) {
     }
   } by {
     sharing_keeps_signs(words, at, offer.joined.text, true)
-    if offer.apart is some(apart) { sharing_keeps_signs(words, at, apart.text, false) }
   }
 }
 

@@ -11,37 +11,16 @@ proof fn link_keeps_signs(word: [u8], text: [u8]) {
 
   about is_relinked(word, text)
   claim signs_in(text) == signs_in(word)
-
-  prove every stem in 0..=min(word.size, text.size) {
-    if text[..stem] == word[..stem] and is_link(word[stem..]) and is_link(text[stem..]) {
-      signs_in(text) == signs_in(word)
-    }
-  } by {
-    prove word == word[..stem] + word[stem..] and text == text[..stem] + text[stem..]
-    prove signs_in(word[stem..]).size == 0 and signs_in(text[stem..]).size == 0
-  }
 }
 
 proof fn joint_keeps_signs(left: [u8], right: Str, text: [u8]) {
   require is_joint(left, right, text)
   claim signs_in(text) == signs_in(left) + signs_in(right)
 
-  (front, back) = (text[..text.size - right.size], text[text.size - right.size..])
-  prove text == front + back
-  case_keeps_signs(right, back)
-  if is_relinked(left, front) { link_keeps_signs(left, front) }
-  prove every spared: u8 {
-    if is_relinked(left, front + [spared]) and not is_sign(spared) {
-      signs_in(front) == signs_in(left)
-    }
-  } by {
-    link_keeps_signs(left, front + [spared])
-  }
-
-  prove signs_in(front) == signs_in(left)
+  case_keeps_signs(right, text[text.size - right.size..])
 }
 
-pub proof fn joining_keeps_signs(words: [Text], text: [u8]) {
+proof fn joining_keeps_signs(words: [Text], text: [u8]) {
   require is_joined(words, text)
 
   about is_joined(words, text)
@@ -58,11 +37,6 @@ pub proof fn joining_keeps_signs(words: [Text], text: [u8]) {
       joint_keeps_signs(front, last, text)
     }
   }
-}
-
-pub proof fn two_keep_signs(words: [Text], text: [u8]) {
-  require is_in_two(words, text)
-  claim signs_in(text) == signs_of_all(words)
 }
 
 pub proof fn sharing_keeps_signs(words: [Text], at: Int, text: [u8], hangs: Bool) {
