@@ -53,7 +53,7 @@ pub fn Draft.answer(edit self, review: Review, finding: Finding, answer: Answer)
     }
   }
 
-  // No digit, mark or line end is added, lost or moved past another.
+  // No digit, line end or ASCII mark but a hyphen is added, lost or moved past another.
   claim signs_in(@text) == signs_in(old @text)
 
   // A finding that isn't in the review any longer is ignored.

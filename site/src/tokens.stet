@@ -8,10 +8,14 @@ pub type TokenKind = word | gap | tag | other
 pub type Token { pub readonly kind: TokenKind, pub readonly text: Text, pub readonly start: Int }
   claim (@kind == :tag) == is_tag(@text)
   claim (@kind == :gap) == is_gap(@text)
+  // Only gaps are ever closed, so they can't have anything but spaces.
+  claim if @kind == :gap { @text == "\u{a0}" or @text.bytes.all(byte => byte == ' ') }
   claim if @kind == :word { @text.bytes.all(is_word_byte) }
   // A mark such as – or « is never part of a word, and nor is a loose hyphen.
   claim if @kind == :word {
-    every c in @text.chars { is_letter(c) or c is '0'..='9' | '-' }
+    every c in @text.chars {
+      unicode.is_letter(c) or c is '\u{300}'..='\u{36f}' | '0'..='9' | '-'
+    }
   }
   claim if @kind == :word {
     @text.size > 0 and @text[0] != '-' and @text[@text.size - 1] != '-'
