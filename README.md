@@ -61,19 +61,24 @@ belong to them:
 
 ## The rules that it keeps
 
-The proofs are about a text once it has been cut into words, gaps, tags and other marks. It's proved
-that those pieces spell the text. Where the cuts fall is only tested.
+The proofs hold for any text and any word list. They're about calls that return, so that nothing
+panics is only tested. They don't say that anything is found: which words are offered, and whether
+that's good Norwegian, are only tested.
 
 | Rule | Proved | Only tested |
 |-|-|-|
-| Words are never joined across punctuation or line ends. | Whatever is in the word list, an offer covers only words and the gaps between them. A mend leaves every ASCII punctuation mark, tab and line end as it was, apart from hyphens, and changes nothing outside its own words. | That a loose hyphen, or a mark such as – or «, is never taken for part of a word. |
-| Equipment tags are never altered. | A mend leaves each tag, and the gaps beside it, as they were. | Telling what's a tag, and where it ends. |
-| The parts shown for a compound spell it exactly. | For any word and any list, the parts are in order, none is empty, and together they are the word. | That they're the likeliest parts, their meanings, and that the page draws them all. |
-| Mend all closes only the spaces that the rule above, or a certain shared ending, allows. | For any row of words and any list, an offer that's neither a question nor a shared ending has only spaces that the code's test of the rule accepts. | That the test is the rule above, that it's given the text's own words, and that what it accepts is still joined. |
-| When both forms make sense, the page shows both meanings and asks. | Mend all makes as many mends as there are certain offers, and none of them touches a question's words. | Noticing that both forms make sense, showing the meanings, and that they differ. |
+| Words are never joined across punctuation or line ends. | An offer covers only words and the spaces between them. A word has only letters, accents, digits and inner hyphens, so never a mark such as – or «. | That three spaces separate columns, and that two hyphens end a word. |
+| Equipment tags are never altered. | Each tag, as it's described below, is taken whole. No offer covers any of it, or a space beside it. | That letters and dashes outside ASCII, such as Ø and –, hold a tag together. That the mended text has just the same tags when it's read again. |
+| Joining keeps the writer's words. | Each answer is the words that it covers, in order. Where two meet, it may add or drop a final s or e, add a hyphen or drop one of three like consonants, and it may change the case of the second. The first half of a shared ending may change its s or e too, and gets a hyphen. | That it's the right letter, hyphen and case. |
+| An answer, or Mend all, changes only its own words. | The new text is the old one with the chosen answer, or every certain offer, in place of its words. It has the same digits, tabs, line ends and ASCII punctuation, apart from hyphens. The offers that are used are for that very text, and none is for a place that was left apart. | That each button gives its own answer, and that the new text is shown and saved. |
+| The parts shown for a compound spell it exactly. | For any word, the parts are in order, none is empty, and together they are the word. A word that's in no offer is explained as it's written. | That they're the likeliest parts, their meanings, which word the pointer is on, and that the page draws them all. |
+| Mend all closes only the spaces that the rule above, or a certain shared ending, allows. | Each space in a certain offer meets the rule above, judged by the text's own words. The one exception is an offer that keeps "og" or "eller" apart, after words that the list can only read as the front of a compound. The rule isn't claimed of the spaces inside that. | What the list makes of one word: whether it has a linking s, or is a front piece, a command, an abbreviation or a stem with -er. That what the rule allows is still joined. |
+| When both forms make sense, the page shows both meanings and asks. | Mend all touches no question's words. A question's two meanings are never the same text. | Noticing that both forms make sense, that the meanings are right, and showing them. |
+| The marks line up with the text. | The marks spell the text, and each offer has a mark of its own kind over just its words. | The other marks' kinds, and where they're drawn. |
+| An answer is for one place in the text. | Answering apart records its place. After typing, each answer that's still remembered is on the same letters as one before. | That answers outlast typing elsewhere, and follow their words through a join or Mend all. That Mend all closes no space that was just answered apart. |
 
-It's also proved that the starter list is only restored after a yes. Which words are offered, how
-they're spelled when joined, undo, saving and everything on the screen are only tested.
+It's also proved that the starter list is only restored after a yes. Undo, saving, editing the word
+list and everything on the screen are only tested.
 
 ## Choices where the brief is silent
 
@@ -87,6 +92,7 @@ they're spelled when joined, undo, saving and everything on the screen are only 
 - Two meanings come from the list. A word that's a noun and also a command, a verb, an adjective or
   an amount is asked about, unless the sentence rules one reading out. A command before a compound,
   as in "Test brannpumpen", is taken as a command.
+- If the list would give both answers the same meaning, the one apart is reworded or labeled.
 - In the rule, two spaces or a no-break space count as a space. "Starter" and "lager" count as stems
   with -er, though they're also listed whole. "Filter" doesn't, and nor does a compound that isn't
   listed, such as "flensbolter".
@@ -107,14 +113,16 @@ it suits a work order better than a manual.
 
 ## The code
 
-It's all in site/src, with each file's tests beside it.
+It's all in site/src, with each file's tests beside it. models.tests has a plain reading of the
+rule for tags, which the scanner is compared with.
 
 | For | Files |
 |-|-|
-| Cutting up and changing a text | tokens, mending, spans, draft |
+| Cutting up and changing a text | tokens, casing, mending, spans, draft |
 | The word list | starter_list.txt, entries, lexicon |
 | Explaining a word | reading, compounds, english, lookup |
 | Finding what to join | words, grammar, seams, certainty, joining, shared_endings, offers, proposals, review |
+| What joining may change, and the longer proofs | spelling, proofs/ |
 | State | desk, word_list |
 | Views | app, toolbar, editor (with marks), finding_list, bench, breakdown, list_screen, list_files, entry_dialog |
 

@@ -1,4 +1,4 @@
-// Slow, plain readings of README.md's rules. They share no code with the page, so that a slip there
+// A slow, plain reading of README.md's rule. It shares no code with the page, so that a slip there
 // shows as a difference.
 import unicode
 
