@@ -246,3 +246,17 @@ test "answers stay with their words when many mends move them" (lines: Lines) {
     == lines.filter(is_asked => is_asked).map(_ => "Røyk fritt")
   expect open_words(draft).is_empty()
 }
+
+test "words that were left apart stay so when another is typed beside them" {
+  (text, retyped, mended) = each(
+    ("Ved lekkasje lag", "Ved lekkasje lag rapport", "Ved lekkasje lag rapport"),
+    ("Ved lekkasje lag rapport", "Ved olje lekkasje lag rapport", "Ved oljelekkasje lag rapport"),
+  )
+  var draft = Draft { text }
+  answer_at(edit draft, 0, :keep_apart)
+  draft.retype(retyped)
+  for _ in 0..2 {
+    draft.mend_all(reviewed(draft))
+    expect draft.text == mended
+  }
+}
