@@ -221,6 +221,28 @@ test "Mend all closes no space that was answered apart" (picks: Row, orders: Row
   }
 }
 
+// Words that are added at either end may seem to belong with the ones that were answered.
+test "nor does it when words are added around them, or when it's pressed twice" (
+  picks: Row,
+  orders: Row,
+  added: (u8, u8),
+) {
+  var draft = Draft { text: picks.map(pick => mixed_words[pick % mixed_words.size]).join(" ") }
+  for order in orders {
+    open = open_words(draft).size
+    if open > 0 { answer_at(edit draft, order % open, :keep_apart) }
+  }
+
+  draft.retype("{draft.text} {mixed_words[added.0 % mixed_words.size]}")
+  draft.retype("Bytt {mixed_words[added.1 % mixed_words.size]} {draft.text}")
+  answered = draft.kept.size
+  for _ in 0..2 {
+    expect overruled(draft).is_empty()
+    draft.mend_all(reviewed(draft))
+    expect draft.kept.size == answered
+  }
+}
+
 test "a shared ending that reaches into words answered apart leaves their space" {
   var draft = Draft { text: "sikkerhets og olje fat fat hoved tom" }
   answer_at(edit draft, 1, :keep_apart)

@@ -68,8 +68,16 @@ pub spec fn Review.is_of(self, text: Str, kept: [Span]) -> Bool {
 
 spec fn leaves_out(tokens: [Token], findings: [Finding], kept: [Span]) -> Bool {
   every finding in findings {
-    is_phrase(tokens, finding.first, finding.last)
-      and not kept.has(span_of(tokens, finding.first, finding.last))
+    is_phrase(tokens, finding.first, finding.last) and spares(tokens, finding, kept)
+  }
+}
+
+// Whether the finding has none of the spaces that were kept, however much more or less it covers.
+spec fn spares(tokens: [Token], finding: Finding, kept: [Span]) -> Bool {
+  every gap, token in tokens {
+    if finding.first <= gap <= finding.last and token.kind == :gap {
+      every span in kept { not span.start <= token.start < span.end }
+    }
   }
 }
 
