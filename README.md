@@ -70,12 +70,12 @@ that's good Norwegian, are only tested.
 | Words are never joined across punctuation or line ends. | An offer covers only words and the spaces between them. A word has only letters, accents, digits and inner hyphens, so never a mark such as – or «. | That three spaces separate columns, and that two hyphens end a word. |
 | Equipment tags are never altered. | Each tag, as it's described below, is taken whole. No offer covers any of it, or a space beside it. | That letters and dashes outside ASCII, such as Ø and –, hold a tag together. That the mended text has just the same tags when it's read again. |
 | Joining keeps the writer's words. | Each answer is the words that it covers, in order. Where two meet, it may add or drop a final s or e, add a hyphen or drop one of three like consonants, and it may change the case of the second. The first half of a shared ending may change its s or e too, and gets a hyphen. A space that an offered answer keeps is a single, ordinary one. | That it's the right letter, hyphen and case. |
-| An answer, or Mend all, changes only its own words. | The new text is the old one with the chosen answer, or every certain offer, in place of its words. It has the same digits, tabs, line ends and ASCII punctuation, apart from hyphens. The offers that are used are for that very text, and none is for a place that was left apart. | That each button gives its own answer, and that the new text is shown and saved. |
+| An answer, or Mend all, changes only its own words. | The new text is the old one with the chosen answer, or every certain offer, in place of its words. It has the same digits, tabs, line ends and ASCII punctuation, apart from hyphens. The offers that are used are for that very text. | That each button gives its own answer, and that the new text is shown and saved. |
 | The parts shown for a compound spell it exactly. | For any word, the parts are in order, none is empty, and together they are the word. A word that's in no offer is explained as it's written. | That they're the likeliest parts, their meanings, which word the pointer is on, and that the page draws them all. |
 | Mend all closes only the spaces that the rule above, or a certain shared ending, allows. | Each space in a certain offer meets the rule above, judged by the text's own words. The one exception is an offer that keeps "og" or "eller" apart, after words that the list can only read as the front of a compound. The rule isn't claimed of the spaces inside that. | What the list makes of one word: whether it has a linking s, or is a front piece, a command, an abbreviation or a stem with -er. That what the rule allows is still joined. |
 | When both forms make sense, the page shows both meanings and asks. | Mend all touches no question's words. A question's two meanings are never the same text. | Noticing that both forms make sense, that the meanings are right, and showing them. |
 | The marks line up with the text. | The marks spell the text, and each offer has a mark of its own kind that holds just its words. | The other marks' kinds, and where they're drawn. |
-| An answer is for one place in the text. | Answering apart records its place. After typing, each answer that's still remembered is on the same letters as one before, if all their places were within the text. | That answers outlast typing elsewhere, and follow their words through a join or Mend all. That Mend all closes no space that was just answered apart. |
+| An answer is for one place in the text. | Answering apart records its place, and no offer covers a space in a place that's remembered. After typing, each answer that's still remembered is on the same letters as one before, if all their places were within the text. | That answers outlast typing elsewhere, and follow their words through a join or Mend all. |
 
 It's also proved that the starter list is only restored after a yes. Undo, saving, editing the word
 list and everything on the screen are only tested.
@@ -99,7 +99,8 @@ list and everything on the screen are only tested.
 - A command or a preposition counts only before the first of the words that seem to belong together,
   and only up to the first question among them. So "pumpe" is no command in "Har brann pumpe motor
   spenning?".
-- An answer is for one place in the text, and is forgotten when those words are edited.
+- An answer is for one place in the text, and is forgotten when you type inside those words. Until
+  then its spaces stay, even if more words are typed beside it or joined to its ends.
 - Only listed stems and abbreviations are joined. Unknown letters in a long word are shown as
   unknown, and its meaning is called a guess.
 

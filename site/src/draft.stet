@@ -24,7 +24,8 @@ pub fn Draft.retype(edit self, text: Str) {
     }
   }
 
-  @follow(Change.between(@text, text))
+  change = Change.between(@text, text)
+  @kept = @kept.filter_map(span => span.after(change))
   @text = text
 }
 
@@ -67,15 +68,13 @@ pub fn Draft.answer(edit self, review: Review, finding: Finding, answer: Answer)
 
   proof answers_keep_signs(review.tokens, finding)
   proof cuts_at_tokens(review.tokens, finding.first, finding.last)
-  mend = Mend { first: finding.first, last: finding.last, replacement }
-  match answer {
-    :join => @apply(review, [mend])
-    :keep_apart => {
-      // The next question may share a word with this one, so only letters that change are an edit.
-      @retype(mended(review.tokens, [mend]))
-      start = review.tokens[finding.first].start
-      @kept.push(Span { start, end: start + replacement.size })
-    }
+  if replacement != review.written(finding) {
+    @apply(review, [Mend { first: finding.first, last: finding.last, replacement }])
+  }
+
+  if answer == :keep_apart {
+    start = review.tokens[finding.first].start
+    @kept.push(Span { start, end: start + replacement.size })
   }
 }
 
@@ -95,10 +94,10 @@ fn Draft.apply(edit self, review: Review, mends: [Mend]) {
 
   @text = mended(review.tokens, mends)
 
-  // Going backward, each change still has the position that it had in the review.
+  // Going backward, each change still has the position that it had in the review. A mend may take
+  // in the first or last word of an answer, and the answer then holds for the longer word.
   for mend in reverse mends {
-    @follow(Change { span: review.span(mend.first, mend.last), size: mend.replacement.size })
+    change = Change { span: review.span(mend.first, mend.last), size: mend.replacement.size }
+    @kept = @kept.map(span => span.stretched(change))
   }
 }
-
-fn Draft.follow(edit self, change: Change) { @kept = @kept.filter_map(span => span.after(change)) }

@@ -38,18 +38,25 @@ pub spec fn is_allowed(lexicon: Lexicon, words: [Word], run: Run) -> Bool {
   every at in run.from..run.to { may_close(lexicon, words, run.from, at) }
 }
 
-// The proposals are in order, and don't overlap. Once a question's words have been kept apart, the
-// second of them is free to be in the next question.
-pub fn propose(lexicon: Lexicon, words: [Word], is_kept: fn(Run) -> Bool) -> List<Proposal> {
+// Whether none of the run's spaces was kept.
+pub spec fn Run.spares(self, kept: [Bool]) -> Bool {
+  @to < kept.size and every at in @from..@to { not kept[at] }
+}
+
+// The proposals are in order, and don't overlap. `kept` says of each word whether the writer has
+// kept the space after it. The words on each side of such a space are free to be in other offers.
+pub fn propose(lexicon: Lexicon, words: [Word], kept: [Bool]) -> List<Proposal> {
+  require kept.size == words.size
   claim every j in 0..result.size {
     every i in 0..j { result[i].run.to < result[j].run.from }
   }
 
   claim every proposal in result { proposal.respells(words) }
   claim every proposal in result { proposal.keeps_to_rule(lexicon, words) }
+  claim every proposal in result { proposal.run.spares(kept) }
 
   judged = seams.judge_all(lexicon, words)
-  runs = runs_of(judged)
+  runs = runs_of(judged, kept)
   var proposals = List<Proposal>(), at = 0
   while at < runs.size {
     invariant every proposal in proposals {
@@ -57,19 +64,17 @@ pub fn propose(lexicon: Lexicon, words: [Word], is_kept: fn(Run) -> Bool) -> Lis
     }
 
     run = runs[at]
-    if sharing(lexicon, words, runs[at..]) is some(proposal) {
+    if sharing(lexicon, words, runs[at..], kept) is some(proposal) {
       proposals.push(proposal)
       at += 3
     } else if judged[run.to] is :doubtful(doubt)
-        and not is_kept(Run { from: run.from, to: runs[at + 1].to })
-        and sharing(lexicon, words, runs[at + 1..]) is none {
+        and not kept[run.to]
+        and sharing(lexicon, words, runs[at + 1..], kept) is none {
       proposals.push(question(lexicon, words, run, runs[at + 1], doubt))
       at += 2
     } else {
-      if run.from < run.to and not is_kept(run) {
-        proposals.append(propose_within(lexicon, words, run, is_kept))
-      }
-
+      is_cut_off = run.from > 0 and judged[run.from - 1] == :together
+      proposals.append(propose_within(lexicon, words, run, is_cut_off))
       at += 1
     }
   }
@@ -78,12 +83,8 @@ pub fn propose(lexicon: Lexicon, words: [Word], is_kept: fn(Run) -> Bool) -> Lis
 }
 
 // Offers a run whole if the rule allows all its spaces, and asks about each one that it doesn't.
-fn propose_within(
-  lexicon: Lexicon,
-  words: [Word],
-  whole: Run,
-  is_kept: fn(Run) -> Bool,
-) -> List<Proposal> {
+// It's cut off if the word before it seems to belong with it too, but was kept apart.
+fn propose_within(lexicon: Lexicon, words: [Word], whole: Run, is_cut_off: Bool) -> List<Proposal> {
   claim every j in 0..result.size {
     every i in 0..j { result[i].run.to < result[j].run.from }
   }
@@ -95,7 +96,7 @@ fn propose_within(
   claim every proposal in result { proposal.respells(words) }
   claim every proposal in result { proposal.keeps_to_rule(lexicon, words) }
 
-  runs = certain_runs(lexicon, words, whole)
+  runs = certain_runs(lexicon, words, whole, is_cut_off)
   var proposals = List<Proposal>(), at = 0
   while at < runs.size {
     invariant every proposal in proposals {
@@ -103,7 +104,7 @@ fn propose_within(
     }
 
     run = runs[at]
-    if runs.get(at + 1) is some(next) and not is_kept(Run { from: run.from, to: next.to }) {
+    if runs.get(at + 1) is some(next) {
       doubt = seams.reading_apart(lexicon, run.of(words), next.of(words))
       proposals.push(question(lexicon, words, run, next, doubt))
       at += 2
@@ -120,7 +121,7 @@ fn propose_within(
 }
 
 // Cuts a run at each space that has to be asked about.
-fn certain_runs(lexicon: Lexicon, words: [Word], whole: Run) -> List<Run> {
+fn certain_runs(lexicon: Lexicon, words: [Word], whole: Run, is_cut_off: Bool) -> List<Run> {
   claim are_side_by_side(result)
   claim every j in 0..result.size {
     every i in 0..j { result[i].to < result[j].from }
@@ -132,7 +133,7 @@ fn certain_runs(lexicon: Lexicon, words: [Word], whole: Run) -> List<Run> {
   var runs = List<Run>(), from = whole.from
   for at in whole.from..whole.to {
     // A word inside the run may be a noun, so it's no command: "Har pumpe motor spenning?"
-    is_certain = if from == whole.from {
+    is_certain = if from == whole.from and not is_cut_off {
       may_close(lexicon, words, from, at)
     } else {
       cannot_stand_alone(lexicon, words[at])
@@ -148,17 +149,19 @@ fn certain_runs(lexicon: Lexicon, words: [Word], whole: Run) -> List<Run> {
 }
 
 // Looks for a shared ending in the first three runs.
-fn sharing(lexicon: Lexicon, words: [Word], runs: [Run]) -> Proposal? {
-  proved require are_side_by_side(runs)
+fn sharing(lexicon: Lexicon, words: [Word], runs: [Run], kept: [Bool]) -> Proposal? {
+  proved require are_side_by_side(runs) and every run in runs { run.spares(kept) }
   claim if result is some(proposal) {
     runs.size >= 3
       and proposal.run == Run { from: runs[0].from, to: runs[2].to }
       and proposal.respells(words)
       and proposal.keeps_to_rule(lexicon, words)
+      and proposal.run.spares(kept)
   }
 
   [front, middle, back, ..] = runs else return none
   if middle.from != middle.to or not is_conjunction(words[middle.from]) { return none }
+  if kept[front.to] or kept[middle.to] { return none }
   offer = try shared_endings.offer(lexicon, front.of(words), words[middle.from], back.of(words))
   prove texts_of(words)[front.from..back.to + 1]
     == texts_of(front.of(words)) + [words[middle.from].text] + texts_of(back.of(words))
@@ -168,16 +171,18 @@ fn sharing(lexicon: Lexicon, words: [Word], runs: [Run]) -> Proposal? {
   Proposal { run: Run { from: front.from, to: back.to }, offer }
 }
 
-// Groups the words that seem to belong together. Any other word is a run by itself.
-fn runs_of(judged: [Seam]) -> List<Run> {
-  claim are_side_by_side(result)
+// Groups the words that seem to belong together, up to any space that was kept. Any other word is a
+// run by itself.
+fn runs_of(judged: [Seam], kept: [Bool]) -> List<Run> {
+  require kept.size == judged.size
+  claim are_side_by_side(result) and every run in result { run.spares(kept) }
   claim every j in 0..result.size {
     every i in 0..j { result[i].to < result[j].from }
   }
 
   var runs = List<Run>(), from = 0
   for at, seam in judged {
-    if seam == :together { continue }
+    if seam == :together and not kept[at] { continue }
     runs.push(Run { from, to: at })
     from = at + 1
   }

@@ -100,13 +100,14 @@ fn find(lexicon: Lexicon, tokens: [Token], kept: [Span]) -> List<Finding> {
   while at < tokens.size {
     invariant are_in_order(findings) and findings.all(finding => finding.last < at)
     invariant every finding in findings { keeps_to_rule(lexicon, tokens, finding) }
+    invariant leaves_out(tokens, findings, kept)
 
     places = phrase_at(tokens, at)
     findings.append(find_in_phrase(lexicon, tokens, places, kept, edit known))
     at = (places.last() else at) + 1
   }
 
-  findings.filter(finding => not kept.has(span_of(tokens, finding.first, finding.last)))
+  findings
 }
 
 fn find_in_phrase(
@@ -117,7 +118,7 @@ fn find_in_phrase(
   edit known: Map<Text, Word>,
 ) -> List<Finding> {
   proved require is_row(tokens, places) and is_true_to(lexicon, known)
-  claim is_true_to(lexicon, known) and are_in_order(result)
+  claim is_true_to(lexicon, known) and are_in_order(result) and leaves_out(tokens, result, kept)
   claim every finding in result {
     places.size > 0 and places[0] <= finding.first and finding.last <= places[places.size - 1]
   }
@@ -132,8 +133,8 @@ fn find_in_phrase(
     words.push(word_for(lexicon, tokens[place].text, edit known))
   }
 
-  proposals =
-    propose(lexicon, words, run => kept.has(span_of(tokens, places[run.from], places[run.to])))
+  is_kept = places.map(place => is_kept_after(tokens, place, kept))
+  proposals = propose(lexicon, words, is_kept)
   prove every proposal in proposals {
     finding = placed(proposal, places)
     respells(tokens, finding) and keeps_to_rule(lexicon, tokens, finding)
@@ -141,7 +142,15 @@ fn find_in_phrase(
     claims_carry_over(lexicon, tokens, places, words, proposal)
   }
 
+  prove every proposal in proposals { spares(tokens, placed(proposal, places), kept) } by {
+    sparing_carries_over(tokens, places, kept, is_kept, proposal)
+  }
+
   proposals.map(proposal => placed(proposal, places))
+}
+
+fn is_kept_after(tokens: [Token], place: Int, kept: [Span]) -> Bool {
+  tokens.get(place + 1) is some(gap) and kept.any(span => span.start <= gap.start < span.end)
 }
 
 // Turns the positions of a phrase's words into those of their tokens.
@@ -192,10 +201,8 @@ pub fn Review.written(self, finding: Finding) -> Text {
   @tokens[finding.first..finding.last + 1].map(token => token.text).join("")
 }
 
-pub fn Review.span(self, first: Int, last: Int) -> Span { span_of(@tokens, first, last) }
-
-fn span_of(tokens: [Token], first: Int, last: Int) -> Span {
-  Span { start: tokens[first].start, end: tokens[last].end() }
+pub fn Review.span(self, first: Int, last: Int) -> Span {
+  Span { start: @tokens[first].start, end: @tokens[last].end() }
 }
 
 pub spec fn Review.certain_joins(self) -> [Mend] {

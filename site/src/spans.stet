@@ -36,6 +36,15 @@ pub fn Change.between(before: Str, after: Str) -> Change {
 pub fn Span.after(self, change: Change) -> Span? {
   if @end <= change.span.start { return self }
   if @start < change.span.end { return none }
-  shift = change.size - (change.span.end - change.span.start)
-  Span { start: @start + shift, end: @end + shift }
+  Span { start: @start + change.growth(), end: @end + change.growth() }
 }
+
+// Where the span is afterward, taking in the new bytes if the change reached into it.
+pub fn Span.stretched(self, change: Change) -> Span {
+  @after(change) else Span {
+    start: min(@start, change.span.start),
+    end: max(@end, change.span.end) + change.growth(),
+  }
+}
+
+fn Change.growth(self) -> Int { @size - (@span.end - @span.start) }

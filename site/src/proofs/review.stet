@@ -80,6 +80,25 @@ proof fn rule_carries_over(
   }
 }
 
+proof fn sparing_carries_over(
+  tokens: [Token],
+  places: [Int],
+  kept: [Span],
+  is_kept: [Bool],
+  proposal: Proposal,
+) {
+  require is_row(tokens, places) and proposal.run.spares(is_kept)
+  require is_kept == places.map(place => is_kept_after(tokens, place, kept))
+  claim spares(tokens, placed(proposal, places), kept)
+
+  run = proposal.run
+  prove every gap in places[run.from]..=places[run.to] {
+    at = (gap - places[0]) / 2
+    run.from <= at <= run.to
+      and (gap == places[at] or (at < run.to and gap == places[at] + 1 and not is_kept[at]))
+  }
+}
+
 pub proof fn answers_keep_signs(tokens: [Token], finding: Finding) {
   require respells(tokens, finding)
 
