@@ -92,3 +92,21 @@ test "a card's line brings its words into view" {
   wait(1s)
   expect is_in_window(tab, css(".marks .mark-split"))
 }
+
+test "an answer outlasts a line that's pasted above it and starts the same way" {
+  tab = open_with("Sikkerhets ventil")
+  tab.click("Leave Sikkerhets ventil")
+  tab.press_in(field, "ctrl+home")
+  tab.paste(field, "Se her.\n")
+  expect tab.value(field) == "Se her.\nSikkerhets ventil" and tab.texts(css("ins")).is_empty()
+}
+
+test "an answer goes with its line, and doesn't pass to the same words on the next" {
+  tab = open_with("Røyk fritt\nRøyk fritt")
+  tab.click(css(".finding:first-of-type .choice", showing: "smoke freely"))
+  tab.press_in(field, "ctrl+home")
+  tab.press("shift+down")
+  tab.press("delete")
+  expect tab.value(field) == "Røyk fritt"
+    and tab.texts(css(".mark-question[data-token]")) == ["Røyk fritt"]
+}
