@@ -14,7 +14,8 @@ pub Draft is Json
 
 pub type Answer = join | keep_apart
 
-pub fn Draft.retype(edit self, text: Str) {
+// `caret` is where the browser left it, which is at the end of what was typed or deleted.
+pub fn Draft.retype(edit self, text: Str, caret: Int? = none) {
   claim @text == text
 
   // An answer never slides onto other words. A saved draft may have places that aren't in its text.

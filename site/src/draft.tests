@@ -282,3 +282,43 @@ test "words that were left apart stay so when another is typed beside them" {
     expect draft.text == mended
   }
 }
+
+// The lines repeat, and begin and end alike, so comparing two texts can't tell which was edited.
+table Line | text: Str {
+  open     | "Røyk fritt\n"
+  answered | "Røyk fritt\n"
+  other    | "Rydd fritt\n"
+}
+
+type Page = List<Line> where 1 <= it.size <= 6
+
+fn text_on(lines: [Line]) -> Text { lines.map(line => line.text).join("") }
+
+fn draft_of(lines: [Line]) -> Draft {
+  var draft = Draft {}
+  for line in lines {
+    draft.text.add(line.text)
+    if line == :answered {
+      answer_at(edit draft, open_words(draft).size - 1, :keep_apart)
+    }
+  }
+
+  draft
+}
+
+test "each answer stays with its own line when one is pasted or deleted" (
+  lines: Page,
+  pick: u8,
+  pasted: Line,
+) {
+  at = pick % lines.size
+  (above, new) = (lines[..at], if pasted == :answered { Line.open } else { pasted })
+  for (after, caret) in [
+    (above + [new] + lines[at..], text_on(above).size + new.text.size),
+    (above + lines[at + 1..], text_on(above).size),
+  ] {
+    var draft = draft_of(lines)
+    draft.retype(text_on(after), caret: caret)
+    expect draft == draft_of(after)
+  }
+}
