@@ -75,7 +75,7 @@ that's good Norwegian, are only tested.
 | Mend all closes only the spaces that the rule above, or a certain shared ending, allows. | Each space in a certain offer meets the rule above, judged by the text's own words. The one exception is an offer that keeps "og" or "eller" apart, after words that the list can only read as the front of a compound. The rule isn't claimed of the spaces inside that. | What the list makes of one word: whether it has a linking s, or is a front piece, a command, an abbreviation or a stem with -er. That what the rule allows is still joined. |
 | When both forms make sense, the page shows both meanings and asks. | Mend all touches no question's words. A question's two meanings are never the same text. | Noticing that both forms make sense, that the meanings are right, and showing them. |
 | The marks line up with the text. | The marks spell the text, and each offer has a mark of its own kind that holds just its words. | The other marks' kinds, and where they're drawn. |
-| An answer is for one place in the text. | Answering apart records its place, and no offer covers a space in a place that's remembered. After typing, each answer that's still remembered is on the same letters as one before, if all their places were within the text. | That answers outlast typing elsewhere, and follow their words through a join or Mend all. |
+| An answer is for one place in the text. | Answering apart records its place, and no offer covers a space in a place that's remembered. After typing, each answer that's still remembered is on the same letters as one before, if all their places were within the text. | That answers outlast typing elsewhere, stay on their own line among lines that read the same, and follow their words through a join or Mend all. |
 
 It's also proved that the starter list is only restored after a yes. Undo, saving, editing the word
 list and everything on the screen are only tested.

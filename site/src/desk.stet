@@ -39,14 +39,14 @@ pub fn put_caret(at: Int) { @caret = at }
 
 pub fn put_spotlight(token: Int?) { @spotlight = token }
 
-pub fn retype(text: Str) {
+pub fn retype(text: Str, caret_after: Int?) {
   now = Clock.now()
 
   // Pasting, or deleting a selection, is a step of its own however soon it comes.
   edited = Change.between(@draft.text, text)
   is_keystroke = edited.size + edited.span.end - edited.span.start <= 4
   is_same_burst = is_keystroke and @typed_at is some(last) and now - last < typing_pause
-  change(it => it.retype(text), is_new_step: not is_same_burst)
+  change(it => it.retype(text, caret: caret_after), is_new_step: not is_same_burst)
   if is_keystroke { @typed_at = now }
 }
 

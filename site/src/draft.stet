@@ -25,7 +25,7 @@ pub fn Draft.retype(edit self, text: Str, caret: Int? = none) {
     }
   }
 
-  change = Change.between(@text, text)
+  change = Change.up_to(caret else text.size, @text, text)
   @kept = @kept.filter_map(span => span.after(change))
   @text = text
 }

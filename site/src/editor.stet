@@ -37,7 +37,7 @@ pub view Editor() {
         placeholder="Write or paste Norwegian here. Try “sikkerhets ventil”."
         value={desk.draft.text}
         on.input={
-          desk.retype(value)
+          desk.retype(value, event.selection.map(((_, end)) => end))
           note_caret()
           @pointed_at = none
         }

@@ -32,6 +32,18 @@ pub fn Change.between(before: Str, after: Str) -> Change {
   Change { span: Span { start, end: before.size - tail }, size: after.size - tail - start }
 }
 
+// The same, for a change that's known to end at the caret. Where letters repeat, there are several
+// places where it could otherwise have been.
+pub fn Change.up_to(caret: Int, before: Str, after: Str) -> Change {
+  claim result.turns(before, after)
+
+  if after.slice(caret, after.size) is some(rest) and before.strip_suffix(rest) is some(front) {
+    return Change.between(front, after[..caret])
+  }
+
+  Change.between(before, after)
+}
+
 // Where the span is afterward. It's none if the change reached into it.
 pub fn Span.after(self, change: Change) -> Span? {
   if @end <= change.span.start { return self }
