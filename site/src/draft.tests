@@ -44,6 +44,14 @@ test "mending all leaves a tag that has two marks in a row" {
   expect draft.text == text
 }
 
+test "mending all leaves a tag whose hyphen was pasted as another dash, or has an unseen mark" {
+  dash = each("—", "−", "\u{ad}", "\u{200b}-")
+  text = each("Steng 21{dash}ESD ventil", "Bytt olje PUMPE{dash}21")
+  var draft = Draft { text }
+  draft.mend_all(reviewed(draft))
+  expect draft.text == text
+}
+
 test "an answer is for one place, and stays with it as the text changes" {
   var draft = Draft { text: "På hoved dekk: røyk fritt. I lugar: røyk fritt." }
   answer_at(edit draft, 1, :keep_apart)
