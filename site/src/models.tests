@@ -2,7 +2,11 @@
 // shows as a difference.
 import unicode
 
-fn is_connecting(c: Char) -> Bool { "-/._:+‐‑‒–".char_list().has(c) }
+// What a hyphen may have become in pasted text, and marks that nobody can see there.
+pub const dashes = "‐‑‒–—―−⸺﹘﹣－"
+pub const unseen = "\u{ad}\u{200b}\u{200c}\u{200d}\u{200e}\u{200f}\u{202c}\u{2060}\u{feff}"
+
+fn is_connecting(c: Char) -> Bool { "-/._:+{dashes}{unseen}".char_list().has(c) }
 
 fn is_in_run(c: Char) -> Bool {
   unicode.is_letter(c) or c is '0'..='9' | '\u{300}'..='\u{36f}' or is_connecting(c)

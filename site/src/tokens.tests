@@ -1,4 +1,4 @@
-import ./models { tags_in }
+import ./models { dashes, tags_in, unseen }
 
 fn texts_of(text: Str, kind: TokenKind) -> List<Text> {
   scan(text).filter(token => token.kind == kind).map(token => token.text)
@@ -23,8 +23,17 @@ test "marks in a row hold a tag together, and nothing else" {
   expect texts_of("olje--filter...hus", :word) == ["olje", "filter", "hus"]
 }
 
+test "what looks like a tag is one, whatever its dashes are and whatever can't be seen in it" {
+  for dash in "-{dashes}\u{ad}".chars {
+    for hidden in [""] + unseen.char_list().map(c => "{c}") {
+      tag = "21{hidden}{dash}ES{hidden}D{dash}{hidden}A"
+      expect texts_of("Steng {tag} nå", :tag) == [tag]
+    }
+  }
+}
+
 const scraps: List<Text> = ["ventil", "ESD", "Ø", "a\u{30a}", "21", "7", "H2S", "co2", "N2"]
-  + "--/._:+‐‑‒–—  \u{a0}\n,=«²🔥".char_list().map(c => "{c}")
+  + "--/._:+‐‑‒–—−\u{ad}\u{200b}  \u{a0}\n,=«²🔥".char_list().map(c => "{c}")
 
 test "the tags are the runs that README.md describes" (picks: List<u8>) {
   text = picks.map(pick => scraps[pick % scraps.size]).join("")
