@@ -68,7 +68,7 @@ that's good Norwegian, are only tested.
 | Rule | Proved | Only tested |
 |-|-|-|
 | Words are never joined across punctuation or line ends. | An offer covers only words and the spaces between them. A word has only letters, accents, digits and inner hyphens, so never a mark such as – or «. | That three spaces separate columns, and that two hyphens end a word. |
-| Equipment tags are never altered. | Each tag, as it's described below, is taken whole. No offer covers any of it, or a space beside it. | That letters and dashes outside ASCII, such as Ø and –, hold a tag together. That the mended text has just the same tags when it's read again. |
+| Equipment tags are never altered. | Each tag, as it's described below, is taken whole. No offer covers any of it, or a space beside it. | That letters, dashes and invisible marks outside ASCII, such as Ø and –, hold a tag together. That the mended text has just the same tags when it's read again. |
 | Joining keeps the writer's words. | Each answer is the words that it covers, in order. Where two meet, it may add or drop a final s or e, add a hyphen or drop one of three like consonants, and it may change the case of the second. The first half of a shared ending may change its s or e too, and gets a hyphen. A space that an offered answer keeps is a single, ordinary one. | That it's the right letter, hyphen and case. |
 | An answer, or Mend all, changes only its own words. | The new text is the old one with the chosen answer, or every certain offer, in place of its words. It has the same digits, tabs, line ends and ASCII punctuation, apart from hyphens. The offers that are used are for that very text. | That each button gives its own answer, and that the new text is shown and saved. |
 | The parts shown for a compound spell it exactly. | For any word, the parts are in order, none is empty, and together they are the word. A word that's in no offer is explained as it's written. | That they're the likeliest parts, their meanings, which word the pointer is on, and that the page draws them all. |
@@ -83,9 +83,9 @@ list and everything on the screen are only tested.
 ## Choices where the brief is silent
 
 - A tag is any run of letters, digits and `- / . _ : +` that has a digit or an underscore, since tags
-  follow many schemes. It goes from the run's first letter or digit to its last, and the dashes that
-  a word processor makes of a hyphen (U+2010 to U+2013) count as one. H2S, CO2, CH4, N2 and O2 are
-  words.
+  follow many schemes. It goes from the run's first letter or digit to its last. Any dash, a minus
+  sign, and an invisible mark such as a soft hyphen hold it together too. H2S, CO2, CH4, N2 and O2
+  are words.
 - A tab, or three spaces or more, separates columns, so nothing is joined across it.
 - "Shared endings" is read as the hanging hyphen of "olje- og gassindustri". It's only offered
   around "og" and "eller", and never across a comma. Inflected endings are in the word list.

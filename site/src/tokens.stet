@@ -243,9 +243,10 @@ fn is_word(text: Str) -> Bool {
 
 fn is_word_byte(byte: u8) -> Bool { byte is 'a'..='z' | 'A'..='Z' | '0'..='9' | '-' | 128..=255 }
 
-// Word processors turn a tag's hyphens into dashes, and those hold it together too.
+// Pasted text may have any dash or a minus sign for a tag's hyphen, and marks that can't be seen.
 fn is_connector(c: Char) -> Bool {
-  c is '-' | '/' | '.' | '_' | ':' | '+' | '\u{2010}'..='\u{2013}'
+  if c < '\u{80}' { return c is '-' | '/' | '.' | '_' | ':' | '+' }
+  c == '−' or unicode.category(c) == :dash_punctuation or unicode.is_default_ignorable(c)
 }
 
 // The range is the accents that follow their letter, as the ring of "å" does in some pasted text.
