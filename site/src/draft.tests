@@ -37,6 +37,14 @@ test "mending all leaves a correct sentence as it's written" {
   expect draft.text == text
 }
 
+test "mending all puts no hyphen on a finished word before og or eller" {
+  text =
+    each("Pumpen står i reserve og brannpumpen går.", "Vi må kjøle eller sikkerhetsventilen åpner.")
+  var draft = Draft { text }
+  draft.mend_all(reviewed(draft))
+  expect draft.text == text
+}
+
 test "mending all leaves a tag that has two marks in a row" {
   text = each("=A1++ESD ventil", "21--ESD ventil", "Bytt sikkerhets ventil__A")
   var draft = Draft { text }
