@@ -27,6 +27,7 @@ test "Mend all never takes a sentence's verb or its object" (first: u16, second:
     "Har {subject} {object}?",
     "Lag {object} etter jobben.",
     "Den brukes for å {infinitive} {object}.",
+    "Vi må {infinitive} eller hoved{object} svikter.",
   ] {
     expect mended(sentence) == sentence
   }
