@@ -72,7 +72,7 @@ that's good Norwegian, are only tested.
 | Joining keeps the writer's words. | Each answer is the words that it covers, in order. Where two meet, it may add or drop a final s or e, add a hyphen or drop one of three like consonants, and it may change the case of the second. The first half of a shared ending may change its s or e too, and gets a hyphen. A space that an offered answer keeps is a single, ordinary one. | That it's the right letter, hyphen and case. |
 | An answer, or Mend all, changes only its own words. | The new text is the old one with the chosen answer, or every certain offer, in place of its words. It has the same digits, tabs, line ends and ASCII punctuation, apart from hyphens. The offers that are used are for that very text. | That each button gives its own answer, and that the new text is shown and saved. |
 | The parts shown for a compound spell it exactly. | For any word, the parts are in order, none is empty, and together they are the word. A word that's in no offer is explained as it's written. | That they're the likeliest parts, their meanings, which word the pointer is on, and that the page draws them all. |
-| Mend all closes only the spaces that the rule above, or a certain shared ending, allows. | Each space in a certain offer meets the rule above, judged by the text's own words. The one exception is an offer that keeps "og" or "eller" apart, after words that the list can only read as the front of a compound. The rule isn't claimed of the spaces inside that. | What the list makes of one word: whether it has a linking s, or is a front piece, a command, an abbreviation or a stem with -er. That what the rule allows is still joined. |
+| Mend all closes only the spaces that the rule above, or a certain shared ending, allows. | Each space in a certain offer meets the rule above, judged by the text's own words. The one exception is an offer that keeps "og" or "eller" apart, after words that the list can only read as the front of a compound, and that don't end in e. The rule isn't claimed of the spaces inside that. | What the list makes of one word: whether it has a linking s, or is a front piece, a command, an abbreviation or a stem with -er. That what the rule allows is still joined. |
 | When both forms make sense, the page shows both meanings and asks. | Mend all touches no question's words. A question's two meanings are never the same text. | Noticing that both forms make sense, that the meanings are right, and showing them. |
 | The marks line up with the text. | The marks spell the text, and each offer has a mark of its own kind that holds just its words. | The other marks' kinds, and where they're drawn. |
 | An answer is for one place in the text. | Answering apart records its place, and no offer covers a space in a place that's remembered. After typing, each answer that's still remembered is on the same letters as one before, if all their places were within the text. | That answers outlast typing elsewhere, stay on their own line among lines that read the same, and follow their words through a join or Mend all. |
@@ -88,7 +88,8 @@ list and everything on the screen are only tested.
   are words.
 - A tab, or three spaces or more, separates columns, so nothing is joined across it.
 - "Shared endings" is read as the hanging hyphen of "olje- og gassindustri". It's only offered
-  around "og" and "eller", and never across a comma. Inflected endings are in the word list.
+  around "og" and "eller", and never across a comma. After a word that ends in e it's a question,
+  as in "Pumpen står i reserve og brannpumpen går". Inflected endings are in the word list.
 - Two meanings come from the list. A word that's a noun and also a command, a verb, an adjective or
   an amount is asked about, unless the sentence rules one reading out. A command before a compound,
   as in "Test brannpumpen", is taken as a command.

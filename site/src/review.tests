@@ -132,6 +132,7 @@ test "a word that can stand alone is asked about" {
   expect offers("drift og vedlikehold plan")
     == ["drift og vedlikehold plan ? drifts- og vedlikeholdsplan"]
   expect offers("HMS og kvalitets plan") == ["HMS og kvalitets plan ? HMS- og kvalitetsplan"]
+  expect offers("kjøle og smøreolje") == ["kjøle og smøreolje ? kjøle- og smøreolje"]
   expect offers("olje og gassindustrien") == ["olje og gassindustrien ? olje- og gassindustrien"]
 }
 

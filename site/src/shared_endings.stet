@@ -43,12 +43,14 @@ pub fn offer(lexicon: Lexicon, front: [Word], conjunction: Word, back: [Word]) -
 
   // "drifts" can't stand alone, but "olje" can. That's only worth a question if the writer is seen
   // to split compounds, or if the compound that it would start is a listed one.
-  is_certain =
+  is_front_only =
     lone.is_bound() and not lone.has_stray_s() and lexicon.find(lone.text, :command) is none
-  if not is_certain and (lone.stem_count() > 1 or (back.size == 1 and not full.is_listed)) {
+  if not is_front_only and (lone.stem_count() > 1 or (back.size == 1 and not full.is_listed)) {
     return none
   }
 
+  // "reserve" is listed only as a front piece, but it's also a noun, and "kjøle" is a verb.
+  is_certain = is_front_only and not lone.folded.ends_with("e")
   hanging = linked(lone, (try lone.front_stem()).link)
   rest = "{conjunction.text} {second.text}"
   and_or = if conjunction.folded == "og" { "and" } else { "or" }
