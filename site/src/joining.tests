@@ -40,3 +40,8 @@ test "the first word sets the case" {
   expect joined("KONTROLL LISTE").text == "KONTROLLISTE"
   expect joined("HMS PLAN").text == "HMS-PLAN"
 }
+
+test "an abbreviation inside the second word keeps its capitals" {
+  expect joined("olje Brann-ESD-ventil").text == "oljebrann-ESD-ventil"
+  expect joined("HMS brann-PSV-test").text == "HMS-brann-PSV-test"
+}
