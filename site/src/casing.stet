@@ -3,9 +3,12 @@ import unicode
 
 pub type Case = lower | upper
 
-// Whether the text is the word, either as it stands or with every letter put in one case.
+// Whether the text is the word, either as it stands or put in one case up to its first hyphen.
 pub spec fn is_recased(word: Str, text: [u8]) -> Bool {
-  lines_up(word, text) and (text == word.bytes or any case: Case { text == cased(word, case) })
+  (front, _) = word.cut('-')
+  lines_up(word, text)
+    and (text == word.bytes
+      or any case: Case { text == cased(front, case) + word.bytes[front.size..] })
 }
 
 pub spec fn cased(text: Str, case: Case) -> [u8] {
