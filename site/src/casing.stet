@@ -38,6 +38,14 @@ pub fn in_case(text: Str, case: Case) -> Text {
   changed
 }
 
+// What follows a hyphen may be an abbreviation, as in "brann-ESD-ventil", so it keeps its case.
+pub fn recased(word: Str, case: Case) -> Text {
+  claim is_recased(word, result)
+
+  (front, _) = word.cut('-')
+  in_case(front, case) + word[front.size..]
+}
+
 fn char_in(case: Case, c: Char) -> Char {
   claim result == c or result == unicode.lower_char(c) or result == unicode.upper_char(c)
 

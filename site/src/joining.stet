@@ -1,6 +1,6 @@
 // Spells two words as one.
 import unicode
-import ./casing { in_case, is_recased, lines_up }
+import ./casing { is_recased, lines_up, recased }
 import ./entries { Link, fold }
 import ./lexicon { Lexicon, ends_in_double_consonant }
 import ./spelling { is_joined, is_joint, is_relinked, spares_a_letter }
@@ -22,7 +22,7 @@ pub fn join(lexicon: Lexicon, left: Word, right: Word) -> Joined {
 
   stem = left.front_stem() else return attach(left, :bare, right)
   if stem.kind == :abbreviation {
-    tail = if is_capitals(right.text) { right.text } else { fold(right.text) }
+    tail = if is_capitals(right.text) { right.text } else { recased(right.text, :lower) }
     return Joined { text: "{left.text}-{tail}", rules: [:hyphen(stem.spelling)] }
   }
 
@@ -99,7 +99,7 @@ proof fn may_spare_a_letter(left: [u8], linked: [u8], folded: [u8], right: Word)
 fn in_case_of(start: Str, text: Str) -> Text {
   claim is_recased(text, result)
 
-  in_case(text, if is_capitals(start) { :upper } else { :lower })
+  recased(text, if is_capitals(start) { :upper } else { :lower })
 }
 
 fn is_capitals(text: Str) -> Bool { not text.chars.any(unicode.is_lower) }
