@@ -42,3 +42,11 @@ test "the starter list comes back only after a yes" {
   tab.click("Restore")
   expect tab.is_disabled("Restore the starter list") and meanings(tab) == ["oil filter"]
 }
+
+test "a colleague's list doesn't silently undo someone's own changes" {
+  tab = open_with("i olje gjerde, i olje filter")
+  load(tab, "filter; noun; ; strainer")
+  load(tab, "filter; noun; ; filter\ngjerde; noun; ; fence")
+  tab.press("escape")
+  expect meanings(tab) == ["oil fence", "oil strainer"]
+}
