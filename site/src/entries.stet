@@ -70,6 +70,14 @@ pub fn put(edit list: List<Entry>, take entry: Entry) {
   }
 }
 
+// Adds the entries of a file to the list.
+pub fn merge(edit list: List<Entry>, added: [Entry]) {
+  // Whatever someone has added or changed stays.
+  claim every entry in old list { starter.has(entry) or list.has(entry) }
+
+  for entry in added { put(edit list, entry) }
+}
+
 // Lowers the case without changing any letter's size, so a position means the same in both texts.
 pub fn fold(text: Str) -> Text { in_case(text, :lower) }
 

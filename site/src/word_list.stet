@@ -29,8 +29,6 @@ pub fn remove(id: Str) {
 }
 
 // Each of these takes the place of any entry that has its id, and the rest of the list stays.
-pub fn merge(added: List<Entry>) {
-  @saved.change(it => for entry in added { put(edit it.entries, entry) })
-}
+pub fn merge(added: List<Entry>) { @saved.change(it => entries.merge(edit it.entries, added)) }
 
 pub fn restore_starter() { @saved.set(SavedList { entries: starter }) }
