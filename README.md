@@ -19,6 +19,7 @@ It's written in Stet, whose pages are experimental. It has only been tried in Ch
 - **Point at a compound,** or at any word of eight letters or more, to see its parts and their
   English meanings. The panel under the text does the same for the word at the cursor.
 - **Edit the word list** on its own tab. You can download it as a text file for a colleague to add.
+  If a file has its own version of a word that you added or changed, the page asks which to keep.
 
 | It handles | Written | Offered |
 |-|-|-|
@@ -77,8 +78,9 @@ that's good Norwegian, are only tested.
 | The marks line up with the text. | The marks spell the text, and each offer has a mark of its own kind that holds just its words. | The other marks' kinds, and where they're drawn. |
 | An answer is for one place in the text. | Answering apart records its place, and no offer covers a space in a place that's remembered. After typing, each answer that's still remembered is on the same letters as one before, if all their places were within the text. | That answers outlast typing elsewhere, stay on their own line among lines that read the same, and follow their words through a join or Mend all. |
 
-It's also proved that the starter list is only restored after a yes. Undo, saving, editing the word
-list and everything on the screen are only tested.
+It's also proved that the starter list is only restored after a yes, and that a file's words only
+replace yours after one. Undo, saving, the rest of editing the word list and everything on the screen
+are only tested.
 
 ## Choices where the brief is silent
 

@@ -14,6 +14,7 @@ import ./word_list
 
 // Someone's own words are only thrown away after they've said so.
 claim before word_list.restore_starter() { dialog.confirm returned true }
+claim before word_list.overwrite(_) { dialog.confirm returned true }
 
 table Screen | title: Str {
   editor     | "Editor"

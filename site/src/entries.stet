@@ -70,12 +70,20 @@ pub fn put(edit list: List<Entry>, take entry: Entry) {
   }
 }
 
+// Whether putting the entry would replace one that someone has added or changed.
+pub fn replaces_own(list: [Entry], entry: Entry) -> Bool {
+  id = entry.id()
+  list.any(other => other.id() == id and other != entry and not starter.has(other))
+}
+
 // Adds the entries of a file to the list.
 pub fn merge(edit list: List<Entry>, added: [Entry]) {
   // Whatever someone has added or changed stays.
   claim every entry in old list { starter.has(entry) or list.has(entry) }
 
-  for entry in added { put(edit list, entry) }
+  for entry in added {
+    if not replaces_own(list, entry) { put(edit list, entry) }
+  }
 }
 
 // Lowers the case without changing any letter's size, so a position means the same in both texts.

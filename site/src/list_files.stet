@@ -4,8 +4,11 @@ import icons { Icon }
 import uploads
 import widgets/dialog
 import widgets/toasts
-import ./entries { read_list, starter, write_list }
+import ./entries { Entry, read_list, replaces_own, starter, write_list }
 import ./word_list
+
+// A question names only this many words, so that it fits on the screen.
+const most_named = 8
 
 pub view ListFiles() {
   <div class="row">
@@ -44,8 +47,27 @@ action add_from(file: File) {
   }
 
   changed = added.filter(entry => not word_list.all.has(entry))
+  clashing = changed.filter(entry => replaces_own(word_list.all, entry))
+  var count = changed.size - clashing.size
+  if not clashing.is_empty() and await may_replace(clashing) {
+    word_list.overwrite(clashing)
+    count += clashing.size
+  }
+
   word_list.merge(changed)
-  toasts.show("Added or changed {changed.size.with_noun("word", "words")}.", kind: :success)
+  toasts.show("Added or changed {count.with_noun("word", "words")}.", kind: :success)
+}
+
+fn may_replace(clashing: [Entry]) -> Bool {
+  named = clashing[..min(clashing.size, most_named)].map(entry => "“{entry.spelling}”").join(", ")
+  more = if clashing.size > most_named { " and {clashing.size - most_named} more" } else { "" }
+  await dialog.confirm(
+    "Replace {clashing.size.with_noun("word", "words")} that you added or changed?",
+    detail: "The file has its own version of {named}{more}. Its other words are added either way.",
+    accept: "Replace",
+    decline: "Keep mine",
+    is_destructive: true,
+  )
 }
 
 action ask_to_restore() {

@@ -48,5 +48,18 @@ test "a colleague's list doesn't silently undo someone's own changes" {
   load(tab, "filter; noun; ; strainer")
   load(tab, "filter; noun; ; filter\ngjerde; noun; ; fence")
   tab.press("escape")
+  expect tab.is_visible("Added or changed 1 word.")
   expect meanings(tab) == ["oil fence", "oil strainer"]
+}
+
+test "a file replaces someone's own words once they've said so" {
+  tab = open_with("i olje filter")
+  load(tab, "filter; noun; ; strainer")
+  load(tab, "filter; noun; ; sieve\ngjerde; noun; ; fence")
+  expect tab.is_visible("Replace 1 word that you added or changed?")
+  expect tab.is_visible(
+    "The file has its own version of “filter”. Its other words are added either way."
+  )
+  tab.click("Replace")
+  expect tab.is_visible("Added or changed 2 words.") and meanings(tab) == ["oil sieve"]
 }

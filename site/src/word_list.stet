@@ -28,7 +28,11 @@ pub fn remove(id: Str) {
   @saved.change(it => it.entries.retain(entry => entry.id() != id))
 }
 
-// Each of these takes the place of any entry that has its id, and the rest of the list stays.
 pub fn merge(added: List<Entry>) { @saved.change(it => entries.merge(edit it.entries, added)) }
+
+// Unlike `merge`, this replaces someone's own entries too.
+pub fn overwrite(added: List<Entry>) {
+  @saved.change(it => for entry in added { put(edit it.entries, entry) })
+}
 
 pub fn restore_starter() { @saved.set(SavedList { entries: starter }) }
