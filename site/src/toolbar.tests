@@ -36,6 +36,16 @@ test "typing is undone in bursts" {
   expect tab.value(field) == ""
 }
 
+test "typing that starts by writing a letter over itself is still a step of its own" {
+  tab = open_with("i olje filter")
+  tab.click("Mend all")
+  tab.press_in(field, "end")
+  for key in ["shift+left", "r", "e"] { tab.press(key) }
+  expect tab.value(field) == "i oljefiltere"
+  tab.click("Undo")
+  expect tab.value(field) == "i oljefilter"
+}
+
 test "choosing an example or clearing can be undone" {
   tab = open_with("Min egen tekst")
   tab.click("Examples")
