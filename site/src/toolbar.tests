@@ -46,6 +46,26 @@ test "typing that starts by writing a letter over itself is still a step of its 
   expect tab.value(field) == "i oljefilter"
 }
 
+test "whatever came before, Undo takes back just the burst of typing that followed it" {
+  tab = open_with("i olje filter")
+  match each("Mend all", "Leave olje filter", "undo", "reload", "pause") {
+    "undo" => for button in ["Mend all", "Undo"] { tab.click(button) }
+    "reload" => tab.reload()
+    "pause" => {
+      tab.type(field, "i gass filter")
+      wait(2s)
+    }
+    button => tab.click(button)
+  }
+
+  before = tab.value(field)
+  tab.press_in(field, "end")
+  for key in each("e t", "shift+left r e t").words() { tab.press(key) }
+  expect tab.value(field) == "{before}et" and tab.is_disabled("Redo")
+  tab.press("ctrl+z")
+  expect tab.value(field) == before
+}
+
 test "choosing an example or clearing can be undone" {
   tab = open_with("Min egen tekst")
   tab.click("Examples")
