@@ -40,6 +40,8 @@ pub fn put_caret(at: Int) { @caret = at }
 pub fn put_spotlight(token: Int?) { @spotlight = token }
 
 pub fn retype(text: Str, caret_after: Int?) {
+  // A letter that's typed over itself records no step, so it can't begin a burst.
+  if text == @draft.text { return }
   now = Clock.now()
 
   // Pasting, or deleting a selection, is a step of its own however soon it comes.
