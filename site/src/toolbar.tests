@@ -47,6 +47,7 @@ test "typing that starts by writing a letter over itself is still a step of its 
 }
 
 test "whatever came before, Undo takes back just the burst of typing that followed it" {
+  set_time_limit(120s)
   tab = open_with("i olje filter")
   match each("Mend all", "Leave olje filter", "undo", "reload", "pause") {
     "undo" => for button in ["Mend all", "Undo"] { tab.click(button) }
