@@ -11,11 +11,35 @@ server, and keeps your text and word list there.
 
 It's written in Stet, whose pages are experimental. It has only been tried in Chromium.
 
+## Questions for the owner
+
+Each of these says what the page does today. The first three can spoil a text, so they should be
+settled before a release.
+
+1. **Should the rule for joining without asking also hold inside shared endings and questions?**
+   Mend all turns "Innløps og utløps ventil feiler" into "Innløps- og utløpsventilfeiler", and
+   neither answer leaves the correct "Feil ventil låser" as it is. If it did, "Brann pumpe starter"
+   would take two questions instead of one.
+2. **Should the rule trust fewer words?** A command that's also a noun counts, so Mend all turns
+   "Trykk sensor feiler" (pressure sensor fails) into "Trykk sensorfeiler". So does "nød", which can
+   stand alone: "Folk i nød og livbåten er ute" gets "nød- og". These could be questions.
+3. **Are your tags ever written with spaces, or without a digit?** Those aren't seen as tags, so
+   "Steng 21 ESD ventil" gets "21 ESD-ventil", and "Bytt olje PUMPE 21" gets "oljepumpe 21".
+   Protecting every word beside a number would also hide "Arbeids ordre 48213".
+4. **Should Clear and Examples ask first?** They replace the saved text at once, and after a reload
+   it can't be brought back.
+5. **Should pasted text be tidied?** A word isn't recognized if its å came as an a and a separate
+   ring, and a soft hyphen makes one word count as two. Tidying would change characters that nobody
+   asked to change.
+6. **Should a colleague's file bring back starter words that were removed?** It does, since the page
+   doesn't remember removals.
+7. **Should answering apart keep two spaces, or a no-break space?** It leaves one ordinary space.
+
 ## Using it
 
 - **Write or paste** Norwegian. Orange words belong together, and violet ones are questions.
 - **Join or leave** each one in the list, or press **Mend all** (Ctrl+Enter), which leaves the
-  questions to you. Every change to the text can be undone.
+  questions to you. The last 200 changes can be undone, until you reload or edit in another tab.
 - **Point at a compound,** or at any word of eight letters or more, to see its parts and their
   English meanings. The panel under the text does the same for the word at the cursor.
 - **Edit the word list** on its own tab. You can download it as a text file for a colleague to add.
