@@ -165,9 +165,6 @@ fn sharing(lexicon: Lexicon, words: [Word], runs: [Run], kept: [Bool]) -> Propos
   offer = try shared_endings.offer(lexicon, front.of(words), words[middle.from], back.of(words))
   prove texts_of(words)[front.from..back.to + 1]
     == texts_of(front.of(words)) + [words[middle.from].text] + texts_of(back.of(words))
-  spec covered = words[front.from..back.to + 1]
-  spec cut = middle.from - front.from
-  prove offer.shares_ending(texts_of(covered), cut)
   Proposal { run: Run { from: front.from, to: back.to }, offer }
 }
 

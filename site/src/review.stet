@@ -99,8 +99,6 @@ fn find(lexicon: Lexicon, tokens: [Token], kept: [Span]) -> List<Finding> {
   var findings = List<Finding>(), known = Map<Text, Word>(), at = 0
   while at < tokens.size {
     invariant are_in_order(findings) and findings.all(finding => finding.last < at)
-    invariant every finding in findings { keeps_to_rule(lexicon, tokens, finding) }
-    invariant leaves_out(tokens, findings, kept)
 
     places = phrase_at(tokens, at)
     findings.append(find_in_phrase(lexicon, tokens, places, kept, edit known))

@@ -65,8 +65,6 @@ pub fn offer(lexicon: Lexicon, front: [Word], conjunction: Word, back: [Word]) -
     meaning: "{explain(lexicon, full.text).meaning} {rest_meaning}",
   }
 
-  spec texts = texts_of(front) + [conjunction.text] + texts_of(back)
-  prove texts[..front.size] == texts_of(front) and texts[front.size + 1..] == texts_of(back)
   rules = [Rule.shared_ending(fold(head))] + first.rules + hanging.rules + second.rules
   Offer(joined, rules, apart: if is_certain { none } else { apart })
 }

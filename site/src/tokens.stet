@@ -111,6 +111,7 @@ pub fn scan(text: Str) -> List<Token> {
 
   var tokens = List<Token>(), at = 0
   while at < text.size {
+    // Each run starts at a place where no tag would be cut.
     invariant 0 <= at <= text.size and not is_tied(text, at)
     invariant spelled_by(tokens) == text.bytes[..at] and are_placed(tokens, 0)
 
