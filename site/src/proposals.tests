@@ -1,0 +1,87 @@
+import ./draft { Answer, Draft }
+import ./entries { starter }
+import ./review { Review }
+
+const starter_lexicon = Lexicon(starter)
+
+fn reviewed(draft: Draft) -> Review { Review(starter_lexicon, draft.text, kept: draft.kept) }
+
+fn mended(text: Str) -> Text {
+  var draft = Draft { text }
+  draft.mend_all(reviewed(draft))
+  draft.text
+}
+
+// Takes every certain offer, and gives every question this answer, until nothing is left.
+fn all_answered(text: Str, answer: Answer) -> Text {
+  var draft = Draft { text }
+  loop {
+    draft.mend_all(reviewed(draft))
+    review = reviewed(draft)
+    finding = review.findings.first() else return draft.text
+    if finding.is_question() { draft.answer(review, finding, answer) }
+  }
+}
+
+// Each text that has nothing left to offer after this many answers at most, given in any order.
+fn endings(draft: Draft, answers: Int) -> List<Text> {
+  review = reviewed(draft)
+  if review.findings.is_empty() { return [draft.text] }
+  if answers == 0 { return [] }
+  review.findings.flat_map(finding => Answer.all.flat_map(answer => {
+    var next = copy draft
+    next.answer(review, finding, answer)
+    endings(next, answers - 1)
+  }))
+}
+
+test "a certain shared ending leaves the verb after it to a question" {
+  text = each("Innløps og utløps ventil feiler.", "Innløps og utløpsventil feiler.")
+  expect mended(text) == "Innløps- og utløpsventil feiler."
+  expect all_answered(text, :keep_apart) == "Innløps- og utløpsventil feiler."
+  expect all_answered(text, :join) == "Innløps- og utløpsventilfeiler."
+}
+
+test "a correct sentence stays as it's written when every answer is apart" {
+  text = each(
+    "Feil ventil låser.",
+    "Olje og gass strømmer ut.",
+    "Pumpe og motor feiler.",
+    "En del utstyr feiler.",
+  )
+  expect mended(text) == text and all_answered(text, :keep_apart) == text
+}
+
+test "two answers lead to whichever sentence the writer meant" {
+  (text, meant) = each(
+    ("Brann pumpe starter.", "Brann pumpe starter."),
+    ("Brann pumpe starter.", "Brannpumpe starter."),
+    ("Brann pumpe starter.", "Brannpumpestarter."),
+    ("Trykk knapp feiler.", "Trykknapp feiler."),
+    ("Brann og gass detektor feiler.", "Brann- og gassdetektor feiler."),
+    ("ESD og PSD ventil feiler.", "ESD- og PSD-ventil feiler."),
+    ("Bytt brann og gass detektor.", "Bytt brann og gass detektor."),
+    ("Bytt brann og gass detektor.", "Bytt brann og gassdetektor."),
+    ("Bytt brann og gass detektor.", "Bytt brann- og gassdetektor."),
+  )
+  expect endings(Draft { text }, 2).has(meant)
+}
+
+expect reviewed(Draft { text: "Bytt brann og gassdetektor." }).findings.is_empty()
+
+expect all_answered("ESD og PSD ventil feiler.", :keep_apart) == "ESD og PSD-ventil feiler."
+
+test "each half of a shared ending is judged by the words around that half" {
+  (text, joined) = each(
+    ("Se drifts og vedlikehold plan.", "Se drifts- og vedlikeholdsplan."),
+    ("Bytt brann vanns og sjø vanns pumpe.", "Bytt brannvanns- og sjøvannspumpe."),
+    ("Se brann vanns og sjøvannspumpe.", "Se brannvanns- og sjøvannspumpe."),
+  )
+  expect mended(text) == text and all_answered(text, :join) == joined
+}
+
+test "a shared ending with no doubtful space is certain" {
+  text = "Se drifts og vedlikeholds plan. Bytt hoved og nød generator."
+  expect reviewed(Draft { text }).findings.map(finding => finding.is_question()) == [false, false]
+  expect mended(text) == "Se drifts- og vedlikeholdsplan. Bytt hoved- og nødgenerator."
+}
