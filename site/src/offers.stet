@@ -1,6 +1,6 @@
 // What the page can offer for some words.
 import ./joining { Rule }
-import ./spelling { is_around, is_in_two, is_joined }
+import ./spelling { is_apart_from, is_around, is_in_two, is_joined }
 
 // A way to write the words, and what they then mean.
 pub data Choice { text: Text, meaning: Text }
@@ -20,13 +20,26 @@ pub spec fn Offer.respells(self, words: [Text]) -> Bool {
 }
 
 pub spec fn Offer.joins(self, words: [Text]) -> Bool {
-  is_joined(words, @joined.text) and if @apart is some(apart) { is_in_two(words, apart.text) }
+  (@apart is none and is_joined(words, @joined.text))
+    or any cut in 1..words.size { @asks_about_space(words, cut) }
+}
+
+// Whether its answers differ in just the space before the word `cut`.
+pub spec fn Offer.asks_about_space(self, words: [Text], cut: Int) -> Bool {
+  is_joined(words, @joined.text) and @apart is some(apart) and is_in_two(words, cut, apart.text)
 }
 
 // The word `at` is the "og" or "eller".
 pub spec fn Offer.shares_ending(self, words: [Text], at: Int) -> Bool {
   is_around(words, at, @joined.text, true)
     and if @apart is some(apart) { is_around(words, at, apart.text, false) }
+}
+
+// The same, where only the joined answer makes a compound of the words after "og" or "eller".
+pub spec fn Offer.joins_to_share(self, words: [Text], at: Int) -> Bool {
+  is_around(words, at, @joined.text, true)
+    and @apart is some(apart)
+    and is_apart_from(words, at, apart.text)
 }
 
 pub fn Offer.new(joined: Choice, rules: List<Rule>, apart: Choice? = none) -> Offer {

@@ -85,3 +85,50 @@ test "a shared ending with no doubtful space is certain" {
   expect reviewed(Draft { text }).findings.map(finding => finding.is_question()) == [false, false]
   expect mended(text) == "Se drifts- og vedlikeholdsplan. Bytt hoved- og nødgenerator."
 }
+
+// What a writer can mean by the space before a word.
+table Intent | written: Str | meant: Str {
+  closed     | " "          | ""
+  open       | " "          | " "
+  listed     | " og "       | " og "
+  shared     | " eller "    | "- eller "
+}
+
+type Intents = List<Intent> where 1 <= it.size <= 8
+
+// None of these takes a linking letter, so a compound is just its words in a row. The first and
+// last words of a sentence may have a second meaning.
+const first_words: List<Text> = ["Feil", "Brann", "Kasse"]
+const middle_words: List<Text> = ["olje", "tank", "ventil", "motor", "gass", "filter", "kabel"]
+const last_words: List<Text> = ["feiler", "måler", "detektor"]
+
+test "a writer who picks what they meant gets it, in whatever order they answer" (
+  intents: Intents,
+  picks: (u8, u8),
+  order: u8,
+) {
+  var text = copy first_words[picks.0 % first_words.size]
+  var meant = copy text
+  words = middle_words[..intents.size - 1] + [last_words[picks.1 % last_words.size]]
+  for at, drawn in intents {
+    // The page offers a hyphen for a single word, before a compound with no second meaning.
+    may_share = intents[..at].last() is none | some(:listed)
+      and intents.get(at + 1) == Intent.closed
+      and words[at + 1] != "måler"
+    intent = if drawn == :shared and not may_share { Intent.listed } else { drawn }
+    text.add("{intent.written}{words[at]}")
+    meant.add("{intent.meant}{words[at]}")
+  }
+
+  var draft = Draft { text }
+  for _ in 0..text.count(" ") {
+    review = reviewed(draft)
+    if review.findings.is_empty() { break }
+    expect review.certain_mends().is_empty()
+    finding = review.findings[order % review.findings.size]
+    is_meant = meant.contains(finding.offer.joined.text)
+    draft.answer(review, finding, if is_meant { :join } else { :keep_apart })
+  }
+
+  expect draft.text == meant and reviewed(draft).findings.is_empty()
+}

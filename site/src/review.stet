@@ -1,5 +1,5 @@
 // Finds what's wrongly written apart in a whole text.
-import ./certainty { is_beyond_doubt, may_close }
+import ./certainty { cannot_stand_alone, is_beyond_doubt, may_close }
 import ./lexicon { Lexicon }
 import ./mending { Mend, is_phrase }
 import ./offers { Offer }
@@ -40,12 +40,31 @@ spec fn are_in_order(findings: [Finding]) -> Bool {
   }
 }
 
-// Whether the finding is a question, closes only spaces that the rule allows, or has a shared
-// ending that's beyond doubt.
 spec fn keeps_to_rule(lexicon: Lexicon, tokens: [Token], finding: Finding) -> Bool {
+  asks_before_closing(lexicon, tokens, finding) and asks_before_hanging(lexicon, tokens, finding)
+}
+
+// Whether the rule allows each space that an answer closes, apart from one that's asked about. The
+// finding's word `at` is the token `first + 2 * at`.
+spec fn asks_before_closing(lexicon: Lexicon, tokens: [Token], finding: Finding) -> Bool {
+  (first, last, offer) = (finding.first, finding.last, finding.offer)
+  if not is_phrase(tokens, first, last) { return false }
+  words = words_in(tokens[first..last + 1])
+  (offer.apart is none and closes_by_rule(lexicon, tokens, first, last))
+    or any at in 1..words.size {
+      middle = first + 2 * at
+      closes_by_rule(lexicon, tokens, first, middle - 2)
+        and ((offer.asks_about_space(words, at) and closes_anywhere(lexicon, tokens, middle, last))
+          or (offer.shares_ending(words, at) and closes_by_rule(lexicon, tokens, middle + 2, last))
+          or (offer.joins_to_share(words, at) and has_one_doubt(lexicon, tokens, middle + 2, last)))
+    }
+}
+
+// Whether a shared ending is either a question or beyond doubt.
+spec fn asks_before_hanging(lexicon: Lexicon, tokens: [Token], finding: Finding) -> Bool {
   if not is_phrase(tokens, finding.first, finding.last) { return false }
   finding.offer.apart is not none
-    or closes_by_rule(lexicon, tokens, finding)
+    or finding.offer.joins(words_in(tokens[finding.first..finding.last + 1]))
     or any words: List<Word> {
       texts_of(words) == words_in(tokens[finding.first..finding.last + 1])
         and (every word in words { word == Word(lexicon, word.text) })
@@ -53,11 +72,24 @@ spec fn keeps_to_rule(lexicon: Lexicon, tokens: [Token], finding: Finding) -> Bo
     }
 }
 
-spec fn closes_by_rule(lexicon: Lexicon, tokens: [Token], finding: Finding) -> Bool {
+spec fn closes_by_rule(lexicon: Lexicon, tokens: [Token], first: Int, last: Int) -> Bool {
   every gap, token in tokens {
-    if finding.first <= gap <= finding.last and token.kind == :gap {
-      is_beyond_doubt(lexicon, tokens, finding.first, gap)
+    if first <= gap <= last and token.kind == :gap { is_beyond_doubt(lexicon, tokens, first, gap) }
+  }
+}
+
+// Whether the rule allows each space whatever comes before these words, and so in either answer.
+spec fn closes_anywhere(lexicon: Lexicon, tokens: [Token], first: Int, last: Int) -> Bool {
+  every at, token in tokens {
+    if first <= at < last and token.kind == :word {
+      cannot_stand_alone(lexicon, Word(lexicon, token.text))
     }
+  }
+}
+
+spec fn has_one_doubt(lexicon: Lexicon, tokens: [Token], first: Int, last: Int) -> Bool {
+  any next in first + 2..=last {
+    closes_by_rule(lexicon, tokens, first, next - 2) and closes_anywhere(lexicon, tokens, next, last)
   }
 }
 

@@ -50,18 +50,24 @@ pub spec fn is_joined(words: [Text], text: [u8]) -> Bool {
   }
 }
 
-// Whether the text is the words written as two, with a space between.
-pub spec fn is_in_two(words: [Text], text: [u8]) -> Bool {
-  any cut in 1..words.size {
-    any left: Text {
-      any right: Text {
-        is_joined(words[..cut], left)
-          and is_joined(words[cut..], right)
-          and text == "{left} {right}"
-      }
+// Whether the text is the words written as two, with a space before the word `cut`.
+pub spec fn is_in_two(words: [Text], cut: Int, text: [u8]) -> Bool {
+  0 < cut < words.size and any left: Text {
+    any right: Text {
+      is_joined(words[..cut], left) and is_joined(words[cut..], right) and text == "{left} {right}"
     }
   }
 }
+
+// Whether the text joins the words before the word `at`, and no others.
+pub spec fn is_apart_from(words: [Text], at: Int, text: [u8]) -> Bool {
+  0 < at < words.size and any left: Text {
+    is_joined(words[..at], left) and text == left.bytes + spaced(words[at..])
+  }
+}
+
+// The words, each with a space before it.
+pub spec fn spaced(words: [Text]) -> [u8] { words.flat_map(word => " ".bytes + word.bytes) }
 
 // Whether the text keeps the word `at` by itself, and joins the words on each side of it. If it
 // `hangs`, the first side ends in a hyphen, as in "drifts- og vedlikeholdsplan".
