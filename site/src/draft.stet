@@ -51,7 +51,8 @@ pub fn Draft.answer(edit self, review: Review, finding: Finding, answer: Answer)
   claim if review.findings.has(finding) and answer == :keep_apart {
     start = review.tokens[finding.first].start
     any span in @kept {
-      span.start == start and span.end == start + chosen(review, finding, answer).size
+      span.start == start
+        and span.end == start + chosen(review, finding, answer).size - finding.offer.unsettled
     }
   }
 
@@ -75,7 +76,7 @@ pub fn Draft.answer(edit self, review: Review, finding: Finding, answer: Answer)
 
   if answer == :keep_apart {
     start = review.tokens[finding.first].start
-    @kept.push(Span { start, end: start + replacement.size })
+    @kept.push(Span { start, end: start + replacement.size - finding.offer.unsettled })
   }
 }
 
@@ -98,7 +99,7 @@ fn Draft.apply(edit self, review: Review, mends: [Mend]) {
   // Going backward, each change still has the position that it had in the review. A mend may take
   // in the first or last word of an answer, and the answer then holds for the longer word.
   for mend in reverse mends {
-    change = Change { span: review.span(mend.first, mend.last), size: mend.replacement.size }
-    @kept = @kept.map(span => span.stretched(change))
+    rewritten = review.span(mend.first, mend.last)
+    @kept = @kept.map(span => span.stretched(rewritten, mend.replacement))
   }
 }

@@ -79,9 +79,9 @@ test "changing words that were kept apart opens them again" {
 }
 
 test "keeping a question apart still joins what's certain in it, and isn't asked again" {
-  var draft = Draft { text: "Brann pumpe starter ikke" }
+  var draft = Draft { text: "Hoved pumpe starter ikke" }
   answer_at(edit draft, 0, :keep_apart)
-  expect draft.text == "Brannpumpe starter ikke" and open_words(draft).is_empty()
+  expect draft.text == "Hovedpumpe starter ikke" and open_words(draft).is_empty()
 }
 
 test "answering one question brings up the next about the same word" {
@@ -263,7 +263,29 @@ test "a shared ending that reaches into words answered apart leaves their space"
   var draft = Draft { text: "sikkerhets og olje fat fat hoved tom" }
   answer_at(edit draft, 1, :keep_apart)
   draft.mend_all(reviewed(draft))
+  expect draft.text == "sikkerhets og olje fat fat hovedtom"
+  while not open_words(draft).is_empty() { answer_at(edit draft, 0, :join) }
   expect draft.text == "sikkerhets- og oljefatfat hovedtom"
+}
+
+test "so does one that's certain" {
+  var draft = Draft { text: "ventil feiler" }
+  answer_at(edit draft, 0, :keep_apart)
+  draft.retype("Innløps og utløps {draft.text}")
+  draft.mend_all(reviewed(draft))
+  expect draft.text == "Innløps- og utløpsventil feiler" and open_words(draft).is_empty()
+}
+
+test "an earlier answer doesn't spread over the space that a hyphen's question leaves" {
+  (text, retyped) = each(
+    ("olje brann", "olje brann og  gass detektor"),
+    ("detektor feiler", "brann og  gass detektor feiler"),
+  )
+  var draft = Draft { text }
+  answer_at(edit draft, 0, :keep_apart)
+  draft.retype(retyped)
+  answer_at(edit draft, 0, :keep_apart)
+  expect draft.text == retyped.replace("  ", " ") and open_words(draft) == ["gass detektor"]
 }
 
 type Lines = List<Bool> where it.size <= 8

@@ -51,4 +51,7 @@ pub fn described(noun: Str, adjective: Str) -> Text {
   }
 }
 
-pub fn separate(left: Str, right: Str) -> Text { "separate words: “{left}” and “{right}”" }
+pub fn separate(meanings: [Text]) -> Text {
+  quoted = meanings.map(meaning => "“{meaning}”")
+  "separate words: {quoted[..quoted.size - 1].join(", ")} and {quoted[quoted.size - 1]}"
+}

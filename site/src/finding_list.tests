@@ -94,6 +94,16 @@ test "words that the page can't be sure of are a question, with the English for 
   expect status(tab) == ["Nothing left"]
 }
 
+test "no to a hyphen leaves the next space to its own question, even after a reload" {
+  tab = open_with("Bytt brann og gass detektor.")
+  expect tab.texts(css(".choice b")) == ["brann og gass detektor", "brann- og gassdetektor"]
+  tab.click("brann og gass detektor: fire, and separate words: “gas” and “detector”")
+  tab.reload()
+  expect tab.texts(css(".choice b")) == ["gass detektor", "gassdetektor"]
+  tab.click("gassdetektor: gas detector")
+  expect tab.value(field) == "Bytt brann og gassdetektor." and status(tab) == ["Nothing left"]
+}
+
 test "words that were left apart stay so until the page is told to ask again" {
   tab = open_with("i olje filter, i gass tank")
   tab.click("Leave gass tank")

@@ -1,6 +1,6 @@
 // What the page can offer for some words.
 import ./joining { Rule }
-import ./spelling { is_apart_from, is_around, is_in_two, is_joined }
+import ./spelling { is_apart_from, is_around, is_in_two, is_joined, spaced }
 
 // A way to write the words, and what they then mean.
 pub data Choice { text: Text, meaning: Text }
@@ -10,28 +10,35 @@ pub type Offer {
   pub readonly joined: Choice,
   pub readonly apart: Choice?,
   pub readonly rules: List<Rule>,
+  // How many bytes at the end of the apart answer it leaves to a later question.
+  pub readonly unsettled: Size,
 }
   // A question's two answers never have the same meaning.
   claim if @apart is some(apart) { apart.meaning != @joined.meaning }
 
 // Whether each answer is these words and no others, changed only as spelling.stet allows.
 pub spec fn Offer.respells(self, words: [Text]) -> Bool {
-  @joins(words) or any at in 1..words.size { @shares_ending(words, at) }
+  @joins(words)
+    or any at in 1..words.size { @shares_ending(words, at) or @joins_to_share(words, at) }
 }
 
 pub spec fn Offer.joins(self, words: [Text]) -> Bool {
-  (@apart is none and is_joined(words, @joined.text))
+  (@apart is none and @unsettled == 0 and is_joined(words, @joined.text))
     or any cut in 1..words.size { @asks_about_space(words, cut) }
 }
 
 // Whether its answers differ in just the space before the word `cut`.
 pub spec fn Offer.asks_about_space(self, words: [Text], cut: Int) -> Bool {
-  is_joined(words, @joined.text) and @apart is some(apart) and is_in_two(words, cut, apart.text)
+  is_joined(words, @joined.text)
+    and @apart is some(apart)
+    and is_in_two(words, cut, apart.text)
+    and @unsettled == 0
 }
 
 // The word `at` is the "og" or "eller".
 pub spec fn Offer.shares_ending(self, words: [Text], at: Int) -> Bool {
   is_around(words, at, @joined.text, true)
+    and @unsettled == 0
     and if @apart is some(apart) { is_around(words, at, apart.text, false) }
 }
 
@@ -40,17 +47,25 @@ pub spec fn Offer.joins_to_share(self, words: [Text], at: Int) -> Bool {
   is_around(words, at, @joined.text, true)
     and @apart is some(apart)
     and is_apart_from(words, at, apart.text)
+    and at + 2 < words.size
+    and @unsettled == spaced(words[at + 2..]).size
 }
 
-pub fn Offer.new(joined: Choice, rules: List<Rule>, apart: Choice? = none) -> Offer {
+pub fn Offer.new(
+  joined: Choice,
+  rules: List<Rule>,
+  apart: Choice? = none,
+  unsettled: Size = 0,
+) -> Offer {
   claim result.joined == joined and result.rules == rules and result.apart?.text == apart?.text
   claim apart?.meaning == joined.meaning or result.apart == apart
+  claim result.unsettled == unsettled
 
   // The list can give a compound any meaning, even the very words that the page has for it apart.
   if apart is some(same) and same.meaning == joined.meaning {
     labeled = Choice { ..same, meaning: "{same.meaning} (written apart)" }
-    return Offer { joined, apart: labeled, rules }
+    return Offer { joined, apart: labeled, rules, unsettled }
   }
 
-  Offer { joined, apart, rules }
+  Offer { joined, apart, rules, unsettled }
 }

@@ -1,25 +1,15 @@
 // Works out what to offer for one phrase, which is a row of words with only gaps between them.
-import ./certainty { cannot_stand_alone, may_close }
 import ./compounds { explain }
 import ./english
 import ./grammar { is_conjunction }
 import ./joining { join_all }
 import ./lexicon { Lexicon }
 import ./offers { Choice, Offer }
-import ./seams { Doubt, Seam }
-import ./shared_endings { is_sure_to_share }
+import ./runs { Run, Spaces, are_runs, is_allowed, is_allowed_anywhere, runs_of }
+import ./seams { Seam, reading_apart }
+import ./shared_endings { Back, has_ending_to_share, is_sure_to_share }
 import ./spelling { is_joined }
 import ./words { Word, texts_of }
-
-// The words from `from` to `to`, both included.
-pub data Run { from: Size, to: Size } where from <= to
-
-fn Run.of(self, words: [Word]) -> [Word] { words[@from..@to + 1] }
-
-// Whether each run begins with the word after the one before it, so that no word is skipped.
-spec fn are_side_by_side(runs: [Run]) -> Bool {
-  every i in 1..runs.size { runs[i - 1].to + 1 == runs[i].from }
-}
 
 pub data Proposal { run: Run, offer: Offer }
 
@@ -27,20 +17,43 @@ pub spec fn Proposal.respells(self, words: [Word]) -> Bool {
   @run.to < words.size and @offer.respells(texts_of(words)[@run.from..@run.to + 1])
 }
 
-// Only a question or a shared ending may cover a space that the rule doesn't allow.
 pub spec fn Proposal.keeps_to_rule(self, lexicon: Lexicon, words: [Word]) -> Bool {
-  @offer.apart is not none
-    or is_allowed(lexicon, words, @run)
-    or (@run.to < words.size and is_sure_to_share(lexicon, words[@run.from..@run.to + 1], @offer))
+  @asks_before_closing(lexicon, words) and @asks_before_hanging(lexicon, words)
 }
 
-pub spec fn is_allowed(lexicon: Lexicon, words: [Word], run: Run) -> Bool {
-  every at in run.from..run.to { may_close(lexicon, words, run.from, at) }
+// Whether the rule allows each space that an answer closes, apart from one that's asked about.
+pub spec fn Proposal.asks_before_closing(self, lexicon: Lexicon, words: [Word]) -> Bool {
+  (@offer.apart is none and is_allowed(lexicon, words, @run))
+    or any middle in @run.from + 1..=@run.to { @parts_at(lexicon, words, middle) }
 }
 
-// Whether none of the run's spaces was kept.
-pub spec fn Run.spares(self, kept: [Bool]) -> Bool {
-  @to < kept.size and every at in @from..@to { not kept[at] }
+// The word `middle` comes after the space that's asked about, or is the "og" or "eller".
+pub spec fn Proposal.parts_at(self, lexicon: Lexicon, words: [Word], middle: Int) -> Bool {
+  if not @run.from < middle <= @run.to < words.size { return false }
+  (texts, at, to) = (texts_of(words)[@run.from..@run.to + 1], middle - @run.from, @run.to)
+  is_allowed(lexicon, words, Run { from: @run.from, to: middle - 1 })
+    and ((@offer.asks_about_space(texts, at)
+        and is_allowed_anywhere(lexicon, words, Run { from: middle, to }))
+      or (middle < to
+        and @offer.shares_ending(texts, at)
+        and is_allowed(lexicon, words, Run { from: middle + 1, to }))
+      or (middle < to
+        and @offer.joins_to_share(texts, at)
+        and has_one_doubt(lexicon, words, Run { from: middle + 1, to })))
+}
+
+pub spec fn has_one_doubt(lexicon: Lexicon, words: [Word], run: Run) -> Bool {
+  any next in run.from + 1..=run.to {
+    is_allowed(lexicon, words, Run { from: run.from, to: next - 1 })
+      and is_allowed_anywhere(lexicon, words, Run { from: next, to: run.to })
+  }
+}
+
+pub spec fn Proposal.asks_before_hanging(self, lexicon: Lexicon, words: [Word]) -> Bool {
+  @run.to < words.size
+    and (@offer.apart is not none
+      or @offer.joins(texts_of(words)[@run.from..@run.to + 1])
+      or is_sure_to_share(lexicon, words[@run.from..@run.to + 1], @offer))
 }
 
 // The proposals are in order, and don't overlap. `kept` says of each word whether the writer has
@@ -56,135 +69,70 @@ pub fn propose(lexicon: Lexicon, words: [Word], kept: [Bool]) -> List<Proposal> 
   claim every proposal in result { proposal.run.spares(kept) }
 
   judged = seams.judge_all(lexicon, words)
-  runs = runs_of(judged, kept)
-  var proposals = List<Proposal>(), at = 0
-  while at < runs.size {
-    invariant every proposal in proposals {
-      every i in at..runs.size { proposal.run.to < runs[i].from }
-    }
-
-    run = runs[at]
-    if sharing(lexicon, words, runs[at..], kept) is some(proposal) {
-      proposals.push(proposal)
-      at += 3
-    } else if judged[run.to] is :doubtful(doubt)
-        and not kept[run.to]
-        and sharing(lexicon, words, runs[at + 1..], kept) is none {
-      proposals.push(question(lexicon, words, run, runs[at + 1], doubt))
-      at += 2
-    } else {
-      is_cut_off = run.from > 0 and judged[run.from - 1] == :together
-      proposals.append(propose_within(lexicon, words, run, is_cut_off))
-      at += 1
-    }
+  spaces = Spaces { seams: judged, kept }
+  runs = runs_of(lexicon, words, spaces)
+  var proposals = List<Proposal>()
+  for at, run in runs {
+    // Where offers would share a word, the later one has to wait.
+    if proposals.last() is some(last) and run.from <= last.run.to { continue }
+    if proposal_from(lexicon, words, spaces, runs[at..]) is some(next) { proposals.push(next) }
   }
 
   proposals
 }
 
-// Offers a run whole if the rule allows all its spaces, and asks about each one that it doesn't.
-// It's cut off if the word before it seems to belong with it too, but was kept apart.
-fn propose_within(lexicon: Lexicon, words: [Word], whole: Run, is_cut_off: Bool) -> List<Proposal> {
-  claim every j in 0..result.size {
-    every i in 0..j { result[i].run.to < result[j].run.from }
-  }
-
-  claim every proposal in result {
-    whole.from <= proposal.run.from and proposal.run.to <= whole.to
-  }
-
-  claim every proposal in result { proposal.respells(words) }
-  claim every proposal in result { proposal.keeps_to_rule(lexicon, words) }
-
-  runs = certain_runs(lexicon, words, whole, is_cut_off)
-  var proposals = List<Proposal>(), at = 0
-  while at < runs.size {
-    invariant every proposal in proposals {
-      every i in at..runs.size { proposal.run.to < runs[i].from }
-    }
-
-    run = runs[at]
-    if runs.get(at + 1) is some(next) {
-      doubt = seams.reading_apart(lexicon, run.of(words), next.of(words))
-      proposals.push(question(lexicon, words, run, next, doubt))
-      at += 2
-    } else {
-      if run.from < run.to {
-        proposals.push(Proposal { run, offer: offer_for(lexicon, words, run) })
-      }
-
-      at += 1
-    }
-  }
-
-  proposals
-}
-
-// Cuts a run at each space that has to be asked about.
-fn certain_runs(lexicon: Lexicon, words: [Word], whole: Run, is_cut_off: Bool) -> List<Run> {
-  claim are_side_by_side(result)
-  claim every j in 0..result.size {
-    every i in 0..j { result[i].to < result[j].from }
-  }
-
-  claim every run in result { whole.from <= run.from and run.to <= whole.to }
-  claim every run in result { is_allowed(lexicon, words, run) }
-
-  var runs = List<Run>(), from = whole.from
-  for at in whole.from..whole.to {
-    // A word inside the run may be a noun, so it's no command: "Har pumpe motor spenning?"
-    is_certain = if from == whole.from and not is_cut_off {
-      may_close(lexicon, words, from, at)
-    } else {
-      cannot_stand_alone(lexicon, words[at])
-    }
-
-    if is_certain { continue }
-    runs.push(Run { from, to: at })
-    from = at + 1
-  }
-
-  runs.push(Run { from, to: whole.to })
-  runs
-}
-
-// Looks for a shared ending in the first three runs.
-fn sharing(lexicon: Lexicon, words: [Word], runs: [Run], kept: [Bool]) -> Proposal? {
-  proved require are_side_by_side(runs) and every run in runs { run.spares(kept) }
+// The offer that begins with the first of these runs.
+fn proposal_from(lexicon: Lexicon, words: [Word], spaces: Spaces, runs: [Run]) -> Proposal? {
+  proved require runs.size > 0 and are_runs(lexicon, words, spaces, runs)
   claim if result is some(proposal) {
-    runs.size >= 3
-      and proposal.run == Run { from: runs[0].from, to: runs[2].to }
+    proposal.run.from == runs[0].from
       and proposal.respells(words)
       and proposal.keeps_to_rule(lexicon, words)
-      and proposal.run.spares(kept)
+      and proposal.run.spares(spaces.kept)
   }
 
-  [front, middle, back, ..] = runs else return none
+  run = runs[0]
+  if sharing(lexicon, words, spaces, runs) is some(proposal) { return proposal }
+  if spaces.may_join(run.to) and sharing(lexicon, words, spaces, runs[1..]) is none {
+    return question(lexicon, words, run, runs[1], spaces.seams[run.to])
+  }
+
+  if run.from == run.to { return none }
+  Proposal { run, offer: offer_for(lexicon, words, run) }
+}
+
+// Looks for a shared ending whose first half is the first run.
+fn sharing(lexicon: Lexicon, words: [Word], spaces: Spaces, runs: [Run]) -> Proposal? {
+  proved require are_runs(lexicon, words, spaces, runs)
+  claim if result is some(proposal) {
+    runs.size > 0
+      and proposal.run.from == runs[0].from
+      and proposal.respells(words)
+      and proposal.keeps_to_rule(lexicon, words)
+      and proposal.run.spares(spaces.kept)
+  }
+
+  [front, middle, next, ..] = runs else return none
   if middle.from != middle.to or not is_conjunction(words[middle.from]) { return none }
-  if kept[front.to] or kept[middle.to] { return none }
-  offer = try shared_endings.offer(lexicon, front.of(words), words[middle.from], back.of(words))
+  if spaces.kept[front.to] or spaces.kept[middle.to] { return none }
+
+  // Until a doubtful space in the first half is settled, there's no telling what the hyphen is for.
+  if front.from > 0 and spaces.seems_split(front.from - 1) { return none }
+
+  // The second half reaches over a doubtful space only if it would otherwise be no compound.
+  (back, written) = if not spaces.seems_split(next.to) {
+    (next, if next.from == next.to { Back.whole } else { :split })
+  } else if has_ending_to_share(lexicon, next.of(words)) {
+    (next, Back.split)
+  } else {
+    (Run { from: next.from, to: runs[3].to }, Back.in_doubt)
+  }
+
+  offer =
+    try shared_endings.offer(lexicon, front.of(words), words[middle.from], back.of(words), written)
   prove texts_of(words)[front.from..back.to + 1]
     == texts_of(front.of(words)) + [words[middle.from].text] + texts_of(back.of(words))
   Proposal { run: Run { from: front.from, to: back.to }, offer }
-}
-
-// Groups the words that seem to belong together, up to any space that was kept. Any other word is a
-// run by itself.
-fn runs_of(judged: [Seam], kept: [Bool]) -> List<Run> {
-  require kept.size == judged.size
-  claim are_side_by_side(result) and every run in result { run.spares(kept) }
-  claim every j in 0..result.size {
-    every i in 0..j { result[i].to < result[j].from }
-  }
-
-  var runs = List<Run>(), from = 0
-  for at, seam in judged {
-    if seam == :together and not kept[at] { continue }
-    runs.push(Run { from, to: at })
-    from = at + 1
-  }
-
-  runs
 }
 
 fn offer_for(lexicon: Lexicon, words: [Word], run: Run) -> Offer {
@@ -197,21 +145,30 @@ fn offer_for(lexicon: Lexicon, words: [Word], run: Run) -> Offer {
 }
 
 // Asks whether two runs belong together. Each of them is joined in itself, whatever the answer.
-fn question(lexicon: Lexicon, words: [Word], left: Run, right: Run, doubt: Doubt) -> Proposal {
+fn question(lexicon: Lexicon, words: [Word], left: Run, right: Run, seam: Seam) -> Proposal {
   proved require left.to + 1 == right.from
   claim result.run.from == left.from and result.run.to == right.to
-  claim result.offer.apart is not none and result.respells(words)
+  claim right.to < words.size
+  claim result.offer.asks_about_space(
+    texts_of(words)[left.from..right.to + 1],
+    right.from - left.from,
+  )
 
   (front, back) = (offer_for(lexicon, words, left).joined, offer_for(lexicon, words, right).joined)
   run = Run { from: left.from, to: right.to }
   offer = offer_for(lexicon, words, run)
+  doubt = if seam is :doubtful(listed) {
+    listed
+  } else {
+    reading_apart(lexicon, left.of(words), right.of(words))
+  }
 
   // A reading that comes out the same as the joined word's would leave nothing to choose by.
   meaning = doubt.meaning(front.meaning, back.meaning, words[right.to].is_noun())
   apart = Choice {
     text: "{front.text} {back.text}",
     meaning: if meaning == offer.joined.meaning {
-      english.separate(front.meaning, back.meaning)
+      english.separate([front.meaning, back.meaning])
     } else {
       meaning
     },

@@ -3,7 +3,8 @@ import ./certainty { cannot_stand_alone, is_beyond_doubt, may_close }
 import ./lexicon { Lexicon }
 import ./mending { Mend, is_phrase }
 import ./offers { Offer }
-import ./proposals { Proposal, Run, is_allowed, propose }
+import ./proposals { Proposal, propose }
+import ./runs { Run, is_allowed }
 import ./shared_endings { is_sure_to_share }
 import ./spans { Span }
 import ./spelling { sharing_keeps_signs, signs_in, signs_of_all }
@@ -89,7 +90,8 @@ spec fn closes_anywhere(lexicon: Lexicon, tokens: [Token], first: Int, last: Int
 
 spec fn has_one_doubt(lexicon: Lexicon, tokens: [Token], first: Int, last: Int) -> Bool {
   any next in first + 2..=last {
-    closes_by_rule(lexicon, tokens, first, next - 2) and closes_anywhere(lexicon, tokens, next, last)
+    closes_by_rule(lexicon, tokens, first, next - 2)
+      and closes_anywhere(lexicon, tokens, next, last)
   }
 }
 

@@ -77,6 +77,8 @@ test "words that make sense both ways get both meanings" {
   expect answers("se operatørs logg")
     == "operatørs logg: the operator's log / operatørlogg: operator log"
   expect answers("Brann pumpe starter ikke")
+    == "Brann pumpe: separate words: “fire” and “pump” / Brannpumpe: fire pump"
+  expect answers("Brannpumpe starter ikke")
     == "Brannpumpe starter: the fire pump starts / Brannpumpestarter: fire pump starter"
 }
 
@@ -121,19 +123,34 @@ test "a word that can't stand alone shares the next compound's ending" {
   expect offers("Test innløps eller utløpsventil")
     == ["innløps eller utløpsventil > innløps- eller utløpsventil"]
   expect offers("brann vanns og sjø vanns pumpe")
-    == ["brann vanns og sjø vanns pumpe > brannvanns- og sjøvannspumpe"]
+    == ["brann vanns ? brannvanns", "sjø vanns pumpe ? sjøvannspumpe"]
+  expect offers("på brann vanns og sjøvanns pumpe")
+    == ["brann vanns og sjøvanns pumpe > brannvanns- og sjøvannspumpe"]
   expect offers("DRIFTS OG SIKKERHET PLAN")
-    == ["DRIFTS OG SIKKERHET PLAN > DRIFTS- OG SIKKERHETSPLAN"]
+    == ["DRIFTS OG SIKKERHET PLAN ? DRIFTS- OG SIKKERHETSPLAN"]
+  expect offers("DRIFTS OG SIKKERHETS PLAN")
+    == ["DRIFTS OG SIKKERHETS PLAN > DRIFTS- OG SIKKERHETSPLAN"]
 }
 
 test "a word that can stand alone is asked about" {
   expect answers("olje og gass industri")
+    == "olje og gass industri: oil, and separate words: “gas” and “industry” / olje- og gassindustri: oil industry and gas industry"
+  expect answers("olje og gassindustri")
     == "olje og gassindustri: oil, and gas industry / olje- og gassindustri: oil industry and gas industry"
   expect offers("drift og vedlikehold plan")
     == ["drift og vedlikehold plan ? drifts- og vedlikeholdsplan"]
   expect offers("HMS og kvalitets plan") == ["HMS og kvalitets plan ? HMS- og kvalitetsplan"]
   expect offers("kjøle og smøreolje") == ["kjøle og smøreolje ? kjøle- og smøreolje"]
   expect offers("olje og gassindustrien") == ["olje og gassindustrien ? olje- og gassindustrien"]
+}
+
+test "a question about a hyphen takes in no more than it needs for a compound, and means just that" {
+  expect answers("Brann og gass detektor feiler")
+    == "Brann og gass detektor: fire, and separate words: “gas” and “detector” / Brann- og gassdetektor: fire detector and gas detector"
+  expect answers("Brann og gassdetektor feiler")
+    == "Brann og gassdetektor: fire, and gas detector / Brann- og gassdetektor: fire detector and gas detector"
+  expect answers("Bytt brann vanns eller sjø vanns pumpe motor")
+    == "brannvanns eller sjø vanns pumpe: firewater, or separate words: “sea”, “water” and “pump” / brannvanns- eller sjøvannspumpe: firewater pump or seawater pump"
 }
 
 test "an ending isn't shared where there's no sign of it" {
@@ -281,7 +298,7 @@ test "they differ for a shared ending too, and if the list copies the page's own
 }
 
 expect offers("Se drifts og vedlikehold plan.")
-  == ["drifts og vedlikehold plan > drifts- og vedlikeholdsplan"]
+  == ["drifts og vedlikehold plan ? drifts- og vedlikeholdsplan"]
 
 expect offers("Test brannpumpen.").is_empty()
 

@@ -161,6 +161,6 @@ pub fn Doubt.meaning(self, left: Str, right: Str, right_is_noun: Bool) -> Text {
     :adjective_last(adjective) => "{english.definite(left)} is {adjective}"
     :amount(container) => "{container} of {right}"
     :owner => "{english.definite(left)}'s {right.trim_prefix("the ")}"
-    :separate => english.separate(left, right)
+    :separate => english.separate([left, right])
   }
 }

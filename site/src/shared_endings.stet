@@ -1,11 +1,13 @@
 // Two compounds with the same last piece can share it, as in "drifts- og vedlikeholdsplan". The
 // hyphen stands for the piece that's left out.
 import ./compounds { explain }
+import ./english
 import ./entries { fold }
 import ./joining { Rule, join, join_all, linked }
 import ./lexicon { Lexicon }
 import ./offers { Choice, Offer }
-import ./spelling { is_around }
+import ./seams { reading_apart }
+import ./spelling { is_around, spaced }
 import ./words { Word, texts_of }
 
 // A shared ending is only made without asking if what comes before "og" or "eller" is unfinished.
@@ -27,50 +29,81 @@ spec fn is_unfinished(lexicon: Lexicon, words: [Word]) -> Bool {
     and not word.folded.ends_with("e")
 }
 
-// `front` and `back` are the words on each side of "og" or "eller" that belong together.
-pub fn offer(lexicon: Lexicon, front: [Word], conjunction: Word, back: [Word]) -> Offer? {
+// How the compound after "og" or "eller" is written: as one word, or split. It's in doubt if it
+// takes a doubtful space to make a compound at all.
+pub type Back = whole | split | in_doubt
+
+// `front` and `back` are the words on each side of "og" or "eller" that the joined answer joins.
+pub fn offer(
+  lexicon: Lexicon,
+  front: [Word],
+  conjunction: Word,
+  back: [Word],
+  written: Back,
+) -> Offer? {
   claim if result is some(shared) {
-    shared.shares_ending(texts_of(front) + [conjunction.text] + texts_of(back), front.size)
+    texts = texts_of(front) + [conjunction.text] + texts_of(back)
+    if written == :in_doubt {
+      shared.joins_to_share(texts, front.size)
+    } else {
+      shared.shares_ending(texts, front.size)
+    }
   }
 
   claim if result is some(shared) and shared.apart is none { is_unfinished(lexicon, front) }
 
   (first, second) = (join_all(lexicon, front), join_all(lexicon, back))
-  (lone, compound) = (Word(lexicon, first.text), Word(lexicon, second.text))
-  if not lone.is_front() or not compound.is_noun() { return none }
-  head = try shared_head(lexicon, compound.text)
+  lone = Word(lexicon, first.text)
+  if not lone.is_front() { return none }
+  head = try shared_head(lexicon, second.text)
   full = join(lexicon, lone, Word(lexicon, head))
 
   // "drifts" can't stand alone, but "olje" can. That's only worth a question if the writer is seen
   // to split compounds, or if the compound that it would start is a listed one.
   is_front_only =
     lone.is_bound() and not lone.has_stray_s() and lexicon.find(lone.text, :command) is none
-  if not is_front_only and (lone.stem_count() > 1 or (back.size == 1 and not full.is_listed)) {
+  if not is_front_only and (lone.stem_count() > 1 or (written == :whole and not full.is_listed)) {
     return none
+  }
+
+  hanging = linked(lone, (try lone.front_stem()).link)
+  rules = [Rule.shared_ending(fold(head))] + first.rules + hanging.rules + second.rules
+  and_or = if conjunction.folded == "og" { "and" } else { "or" }
+  back_meaning = explain(lexicon, second.text).meaning
+  joined = Choice {
+    text: "{hanging.text}- {conjunction.text} {second.text}",
+    meaning: "{explain(lexicon, full.text).meaning} {and_or} {back_meaning}",
+  }
+
+  lone_meaning = "{meaning_alone(lexicon, lone)}, {and_or}"
+  if written == :in_doubt {
+    // Saying no to the hyphen leaves the words after it to a question of their own.
+    rest = with_spaces(back[1..])
+    unjoined = Choice {
+      text: "{lone.text} {conjunction.text} {back[0].text}{rest}",
+      meaning: "{lone_meaning} {meaning_apart(lexicon, back)}",
+    }
+
+    return Offer(joined, rules, apart: unjoined, unsettled: rest.size)
+  }
+
+  apart = Choice {
+    text: "{lone.text} {conjunction.text} {second.text}",
+    meaning: "{lone_meaning} {back_meaning}",
   }
 
   // "reserve" is listed only as a front piece, but it's also a noun, and "kjøle" is a verb.
   is_certain = is_front_only and not lone.folded.ends_with("e")
-  hanging = linked(lone, (try lone.front_stem()).link)
-  rest = "{conjunction.text} {second.text}"
-  and_or = if conjunction.folded == "og" { "and" } else { "or" }
-  rest_meaning = "{and_or} {explain(lexicon, second.text).meaning}"
-  apart = Choice {
-    text: "{lone.text} {rest}",
-    meaning: "{meaning_alone(lexicon, lone)}, {rest_meaning}",
-  }
-
-  joined = Choice {
-    text: "{hanging.text}- {rest}",
-    meaning: "{explain(lexicon, full.text).meaning} {rest_meaning}",
-  }
-
-  rules = [Rule.shared_ending(fold(head))] + first.rules + hanging.rules + second.rules
   Offer(joined, rules, apart: if is_certain { none } else { apart })
 }
 
-// A compound's last stem, with its ending. A simple word has nothing to share.
+pub fn has_ending_to_share(lexicon: Lexicon, words: [Word]) -> Bool {
+  shared_head(lexicon, join_all(lexicon, words).text) is not none
+}
+
+// A compound noun's last stem, with its ending. A simple word has nothing to share.
 fn shared_head(lexicon: Lexicon, word: Str) -> Text? {
+  if not Word(lexicon, word).is_noun() { return none }
   compound = explain(lexicon, word)
   if compound.stem_count() < 2 { return none }
   start = try compound.parts.find_last_where(part => part.role is :stem(_))
@@ -78,3 +111,18 @@ fn shared_head(lexicon: Lexicon, word: Str) -> Text? {
 }
 
 fn meaning_alone(lexicon: Lexicon, word: Word) -> Text { explain(lexicon, word.text).meaning }
+
+fn meaning_apart(lexicon: Lexicon, words: [Word]) -> Text {
+  meanings = words.map(word => meaning_alone(lexicon, word))
+  [left, right] = meanings else return english.separate(meanings)
+  reading_apart(lexicon, words[..1], words[1..]).meaning(left, right, words[1].is_noun())
+}
+
+fn with_spaces(words: [Word]) -> Text {
+  claim result.bytes == spaced(texts_of(words))
+
+  var text = ""
+  for word in words { text.add(" {word.text}") }
+
+  text
+}

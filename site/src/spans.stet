@@ -51,11 +51,19 @@ pub fn Span.after(self, change: Change) -> Span? {
   Span { start: @start + change.growth(), end: @end + change.growth() }
 }
 
-// Where the span is afterward, taking in the new bytes if the change reached into it.
-pub fn Span.stretched(self, change: Change) -> Span {
-  @after(change) else Span {
-    start: min(@start, change.span.start),
-    end: max(@end, change.span.end) + change.growth(),
+// Where the span is once other words have been rewritten as `new`. If it shared their first or last
+// word, it takes in what that word has become, but none of the new spaces.
+pub fn Span.stretched(self, rewritten: Span, new: Str) -> Span {
+  change = Change { span: rewritten, size: new.size }
+  if @after(change) is some(moved) { return moved }
+  if @start < rewritten.start {
+    Span { start: @start, end: rewritten.start + new.cut(' ').0.size }
+  } else {
+    last_word = new.cut_last(' ').1 else new
+    Span {
+      start: rewritten.start + new.size - last_word.size,
+      end: max(@end, rewritten.end) + change.growth(),
+    }
   }
 }
 

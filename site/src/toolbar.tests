@@ -74,7 +74,7 @@ test "choosing an example or clearing can be undone" {
   expect tab.texts(css("ins")) == ["H2S-ALARM", "STARTBATTERI", "INNLØPS- OG UTLØPSVENTIL"]
   expect tab.texts(css(".choice b")) == [
     "NATT SKIFT", "NATTSKIFT", "PROSESS OMRÅDE", "PROSESSOMRÅDE", "GASS SENSOR", "GASSENSOR",
-    "BRANNPUMPE STARTER", "BRANNPUMPESTARTER", "TOM GANG", "TOMGANG",
+    "BRANN PUMPE", "BRANNPUMPE", "TOM GANG", "TOMGANG",
   ]
   tab.click("Clear")
   expect tab.value(field) == "" and tab.is_focused(field) and tab.is_disabled("Copy")
