@@ -132,3 +132,12 @@ test "a writer who picks what they meant gets it, in whatever order they answer"
 
   expect draft.text == meant and reviewed(draft).findings.is_empty()
 }
+
+test "a listed compound keeps its linking letter while a space before it is asked about" {
+  (text, joined) = each(
+    ("Reserve sjø vanns pumpe", "Reservesjøvannspumpe"),
+    ("Feil brann vanns pumpe", "Feilbrannvannspumpe"),
+    ("Hoved og nød brann vanns pumpe", "Hoved- og nødbrannvannspumpe"),
+  )
+  expect all_answered(text, :join) == joined
+}
