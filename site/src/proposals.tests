@@ -141,3 +141,23 @@ test "a listed compound keeps its linking letter while a space before it is aske
   )
   expect all_answered(text, :join) == joined
 }
+
+// Each pair is listed as one word, with a link that its last piece doesn't take alone.
+const split_compounds: List<Text> = [
+  "sjø vann", "brann vanns", "høy trykk", "lav trykks", "hav bunn", "stige rør", "olje", "motor",
+]
+
+type Picks = List<u8> where 1 <= it.size <= 4
+
+test "joining in any order spells a word as joining it at once does" (picks: Picks, order: u8) {
+  words = picks.map(pick => split_compounds[pick % split_compounds.size])
+  var draft = Draft { text: "tank {words.join(" ")} ventil" }
+  at_once = mended("Bytt {draft.text}")
+  loop {
+    review = reviewed(draft)
+    if review.findings.is_empty() { break }
+    draft.answer(review, review.findings[order % review.findings.size], :join)
+  }
+
+  expect "Bytt {draft.text}" == at_once and not draft.text.has(' ')
+}
