@@ -1,6 +1,7 @@
 // Works out what to offer for one phrase, which is a row of words with only gaps between them.
 import ./compounds { explain }
 import ./english
+import ./entries { fold }
 import ./grammar { is_conjunction }
 import ./joining { join_all }
 import ./lexicon { Lexicon }
@@ -93,12 +94,21 @@ fn proposal_from(lexicon: Lexicon, words: [Word], spaces: Spaces, runs: [Run]) -
 
   run = runs[0]
   if sharing(lexicon, words, spaces, runs) is some(proposal) { return proposal }
+  if waits_for_link(lexicon, words, spaces, run.from) { return none }
   if spaces.may_join(run.to) and sharing(lexicon, words, spaces, runs[1..]) is none {
     return question(lexicon, words, run, runs[1], spaces.seams[run.to])
   }
 
   if run.from == run.to { return none }
   Proposal { run, offer: offer_for(lexicon, words, run) }
+}
+
+// Whether the word's link with the next depends on a space before it that isn't settled. "vann"
+// takes an s only once "sjø vann" has become "sjøvann".
+fn waits_for_link(lexicon: Lexicon, words: [Word], spaces: Spaces, at: Int) -> Bool {
+  if at == 0 or not spaces.may_join(at - 1) or not spaces.may_join(at) { return false }
+  (pair, longer) = (join_all(lexicon, words[at..at + 2]), join_all(lexicon, words[at - 1..at + 2]))
+  not fold(longer.text).ends_with(fold(pair.text))
 }
 
 // Looks for a shared ending whose first half is the first run.
