@@ -76,6 +76,7 @@ pub fn propose(lexicon: Lexicon, words: [Word], kept: [Bool]) -> List<Proposal> 
   for at, run in runs {
     // Where offers would share a word, the later one has to wait.
     if proposals.last() is some(last) and run.from <= last.run.to { continue }
+    if waits_for_hyphen(lexicon, words, spaces, runs[..at + 1]) { continue }
     if proposal_from(lexicon, words, spaces, runs[at..]) is some(next) { proposals.push(next) }
   }
 
@@ -111,6 +112,32 @@ fn waits_for_link(lexicon: Lexicon, words: [Word], spaces: Spaces, at: Int) -> B
   not fold(longer.text).ends_with(fold(pair.text))
 }
 
+// Whether the last run begins the second half of a shared ending whose first half isn't settled. If
+// it were joined now, nothing would be left to suggest the hyphen in "sjø vann og olje pumpe".
+fn waits_for_hyphen(lexicon: Lexicon, words: [Word], spaces: Spaces, runs: [Run]) -> Bool {
+  [.., front, middle, back] = runs else return false
+  if not may_share(words, spaces, front, middle) or not follows_doubt(spaces, front) {
+    return false
+  }
+
+  (first, second) = (spaces.widened(front), spaces.widened(back))
+  written: Back = if second.from == second.to { :whole } else { :split }
+  shared_endings.offer(lexicon, first.of(words), words[middle.from], second.of(words), written)
+    is not none
+}
+
+// Whether the middle run is an "og" or "eller" that the writer hasn't answered for.
+fn may_share(words: [Word], spaces: Spaces, front: Run, middle: Run) -> Bool {
+  middle.from == middle.to
+    and is_conjunction(words[middle.from])
+    and not spaces.kept[front.to]
+    and not spaces.kept[middle.to]
+}
+
+fn follows_doubt(spaces: Spaces, run: Run) -> Bool {
+  run.from > 0 and spaces.seems_split(run.from - 1)
+}
+
 // Looks for a shared ending whose first half is the first run.
 fn sharing(lexicon: Lexicon, words: [Word], spaces: Spaces, runs: [Run]) -> Proposal? {
   proved require are_runs(lexicon, words, spaces, runs)
@@ -123,11 +150,10 @@ fn sharing(lexicon: Lexicon, words: [Word], spaces: Spaces, runs: [Run]) -> Prop
   }
 
   [front, middle, next, ..] = runs else return none
-  if middle.from != middle.to or not is_conjunction(words[middle.from]) { return none }
-  if spaces.kept[front.to] or spaces.kept[middle.to] { return none }
+  if not may_share(words, spaces, front, middle) { return none }
 
   // Until a doubtful space in the first half is settled, there's no telling what the hyphen is for.
-  if front.from > 0 and spaces.seems_split(front.from - 1) { return none }
+  if follows_doubt(spaces, front) { return none }
 
   // The second half reaches over a doubtful space only if it would otherwise be no compound.
   (back, written) = if not spaces.seems_split(next.to) {

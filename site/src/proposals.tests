@@ -80,6 +80,18 @@ test "each half of a shared ending is judged by the words around that half" {
   expect mended(text) == text and all_answered(text, :join) == joined
 }
 
+test "a doubtful first half is asked about first, so that its hyphen can still be offered" {
+  (text, joined) = each(
+    ("Sjø vann og olje pumpe", "Sjøvanns- og oljepumpe"),
+    ("Høy trykk og sikkerhets ventil", "Høytrykks- og sikkerhetsventil"),
+    ("Brann vanns og sjø vanns pumpe", "Brannvanns- og sjøvannspumpe"),
+  )
+  expect reviewed(Draft { text }).findings.size == 1 and all_answered(text, :join) == joined
+}
+
+expect all_answered("Høy trykk og sikkerhets ventil", :keep_apart)
+  == "Høy trykk og sikkerhetsventil"
+
 test "a shared ending with no doubtful space is certain" {
   text = "Se drifts og vedlikeholds plan. Bytt hoved og nød generator."
   expect reviewed(Draft { text }).findings.map(finding => finding.is_question()) == [false, false]

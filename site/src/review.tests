@@ -122,8 +122,7 @@ test "a word that can't stand alone shares the next compound's ending" {
     == ["drifts og vedlikeholds plan > drifts- og vedlikeholdsplan"]
   expect offers("Test innløps eller utløpsventil")
     == ["innløps eller utløpsventil > innløps- eller utløpsventil"]
-  expect offers("brann vanns og sjø vanns pumpe")
-    == ["brann vanns ? brannvanns", "sjø vanns pumpe ? sjøvannspumpe"]
+  expect offers("brann vanns og sjø vanns pumpe") == ["brann vanns ? brannvanns"]
   expect offers("på brann vanns og sjøvanns pumpe")
     == ["brann vanns og sjøvanns pumpe > brannvanns- og sjøvannspumpe"]
   expect offers("DRIFTS OG SIKKERHET PLAN")

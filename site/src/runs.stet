@@ -19,6 +19,14 @@ pub fn Spaces.may_join(self, at: Int) -> Bool { @seams[at] != :apart and not @ke
 // The same, if the list has no second meaning for them.
 pub fn Spaces.seems_split(self, at: Int) -> Bool { @seams[at] == :together and not @kept[at] }
 
+// The run, with all the words that seem to have been split from it.
+pub fn Spaces.widened(self, run: Run) -> Run {
+  var from = run.from, to = run.to
+  while from > 0 and @seems_split(from - 1) { from -= 1 }
+  while @seems_split(to) { to += 1 }
+  Run { from, to }
+}
+
 pub spec fn are_runs(lexicon: Lexicon, words: [Word], spaces: Spaces, runs: [Run]) -> Bool {
   (every i in 1..runs.size { runs[i - 1].to + 1 == runs[i].from }) and every run in runs {
     run.spares(spaces.kept)
