@@ -173,3 +173,12 @@ test "joining in any order spells a word as joining it at once does" (picks: Pic
 
   expect "Bytt {draft.text}" == at_once and not draft.text.has(' ')
 }
+
+test "a joined answer doesn't hand the next spaces to Mend all" {
+  var draft = Draft { text: "Ved feil melding lag rapport." }
+  review = reviewed(draft)
+  expect review.findings.map(finding => review.written(finding)) == ["feil melding", "lag rapport"]
+  draft.answer(review, review.findings[0], :join)
+  draft.mend_all(reviewed(draft))
+  expect draft.text == "Ved feilmelding lag rapport." and endings(draft, 2).has(draft.text)
+}
