@@ -110,7 +110,7 @@ type Intents = List<Intent> where 1 <= it.size <= 8
 
 // None of these takes a linking letter, so a compound is just its words in a row. The first and
 // last words of a sentence may have a second meaning.
-const first_words: List<Text> = ["Feil", "Brann", "Kasse"]
+const first_words: List<Text> = ["Feil", "Ved feil", "Brann", "Bytt kasse", "Kasse"]
 const middle_words: List<Text> = ["olje", "tank", "ventil", "motor", "gass", "filter", "kabel"]
 const last_words: List<Text> = ["feiler", "måler", "detektor"]
 
