@@ -4,7 +4,7 @@ import extra/undo
 import ./draft { Answer, Draft }
 import ./examples { Example }
 import ./marks { marks_of }
-import ./review { Finding, Review }
+import ./review { Finding }
 import ./spans { Change }
 import ./word_list
 
@@ -23,7 +23,7 @@ pub live can_undo = @history.can_undo()
 pub live can_redo = @history.can_redo()
 
 pub live draft = @saved.value
-pub live review = Review(word_list.lexicon, @draft.text, kept: @draft.kept)
+pub live review = @draft.review(word_list.lexicon)
 pub live marks = marks_of(word_list.lexicon, @review)
 
 // Where the writer is in the text, in bytes. It's none until they've put the caret somewhere.

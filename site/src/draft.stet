@@ -1,18 +1,24 @@
 // The text that's being written, and all the ways that it can change.
 import json { Json }
-import ./mending { Mend, are_in_order, mended, spliced }
+import ./lexicon { Lexicon }
+import ./mending { Mend, are_in_order, is_phrase, mended, spliced }
 import ./review { Finding, Review, answers_keep_signs }
 import ./spans { Change, Span }
 import ./spelling { signs_in }
 import ./tokens { cuts_at_tokens, spelled_by }
 
 // `kept` has the places where the writer chose to keep words apart. They're places and not words,
-// since "røyk fritt" can mean one thing on one line and the opposite on the next.
-pub data Draft { text: Text = "", kept: List<Span> = [] }
+// since "røyk fritt" can mean one thing on one line and the opposite on the next. `doubted` has the
+// space after each question that was joined, so that it doesn't become certain by that answer.
+pub data Draft { text: Text = "", kept: List<Span> = [], doubted: List<Span> = [] }
 
 pub Draft is Json
 
 pub type Answer = join | keep_apart
+
+pub fn Draft.review(self, lexicon: Lexicon) -> Review {
+  Review(lexicon, @text, kept: @kept, doubted: @doubted)
+}
 
 // `caret` is where the browser left it, which is at the end of what was typed or deleted.
 pub fn Draft.retype(edit self, text: Str, caret: Int? = none) {
@@ -27,6 +33,7 @@ pub fn Draft.retype(edit self, text: Str, caret: Int? = none) {
 
   change = Change.up_to(caret else text.size, @text, text)
   @kept = @kept.filter_map(span => span.after(change))
+  @doubted = @doubted.filter_map(span => span.after(change))
   @text = text
 }
 
@@ -68,6 +75,12 @@ pub fn Draft.answer(edit self, review: Review, finding: Finding, answer: Answer)
     :keep_apart => finding.offer.apart?.text else review.written(finding)
   }
 
+  if answer == :join
+      and finding.is_question()
+      and is_phrase(review.tokens, finding.last, finding.last + 2) {
+    @doubted.push(review.span(finding.last + 1, finding.last + 1))
+  }
+
   proof answers_keep_signs(review.tokens, finding)
   proof cuts_at_tokens(review.tokens, finding.first, finding.last)
   if replacement != review.written(finding) {
@@ -99,7 +112,8 @@ fn Draft.apply(edit self, review: Review, mends: [Mend]) {
   // Going backward, each change still has the position that it had in the review. A mend may take
   // in the first or last word of an answer, and the answer then holds for the longer word.
   for mend in reverse mends {
-    rewritten = review.span(mend.first, mend.last)
-    @kept = @kept.map(span => span.stretched(rewritten, mend.replacement))
+    change = Change { span: review.span(mend.first, mend.last), size: mend.replacement.size }
+    @kept = @kept.map(span => span.stretched(change.span, mend.replacement))
+    @doubted = @doubted.filter_map(span => span.after(change))
   }
 }

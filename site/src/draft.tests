@@ -4,7 +4,7 @@ import ./models { tags_in }
 
 const starter_lexicon = Lexicon(starter)
 
-fn reviewed(draft: Draft) -> Review { Review(starter_lexicon, draft.text, kept: draft.kept) }
+fn reviewed(draft: Draft) -> Review { draft.review(starter_lexicon) }
 
 fn open_words(draft: Draft) -> List<Text> {
   review = reviewed(draft)

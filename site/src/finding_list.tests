@@ -104,6 +104,24 @@ test "no to a hyphen leaves the next space to its own question, even after a rel
   expect tab.value(field) == "Bytt brann og gassdetektor." and status(tab) == ["Nothing left"]
 }
 
+test "a question outlasts a joined answer before it, Mend all, typing and a reload" {
+  tab = open_with("Hoved dekk. Ved feil melding lag rapport.")
+  tab.click("feilmelding: fault notice")
+  tab.click("Mend all")
+  tab.press_in(field, "ctrl+home")
+  tab.press("enter")
+  tab.reload()
+  expect tab.value(field) == "\nHoveddekk. Ved feilmelding lag rapport."
+  expect status(tab) == ["1 question for you"]
+}
+
+test "a draft that was saved with only its kept places still opens" {
+  tab = open_tab("/")
+  tab.store(:local, "draft", `{"text":"Røyk fritt","kept":[{"start":0,"end":11}]}`)
+  tab.reload()
+  expect tab.value(field) == "Røyk fritt" and status(tab) == ["Nothing left"]
+}
+
 test "words that were left apart stay so until the page is told to ask again" {
   tab = open_with("i olje filter, i gass tank")
   tab.click("Leave gass tank")

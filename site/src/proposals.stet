@@ -59,7 +59,7 @@ pub spec fn Proposal.asks_before_hanging(self, lexicon: Lexicon, words: [Word]) 
 
 // The proposals are in order, and don't overlap. `kept` says of each word whether the writer has
 // kept the space after it. The words on each side of such a space are free to be in other offers.
-pub fn propose(lexicon: Lexicon, words: [Word], kept: [Bool]) -> List<Proposal> {
+pub fn propose(lexicon: Lexicon, words: [Word], kept: [Bool], doubted: [Bool]) -> List<Proposal> {
   require kept.size == words.size
   claim every j in 0..result.size {
     every i in 0..j { result[i].run.to < result[j].run.from }
@@ -70,7 +70,7 @@ pub fn propose(lexicon: Lexicon, words: [Word], kept: [Bool]) -> List<Proposal> 
   claim every proposal in result { proposal.run.spares(kept) }
 
   judged = seams.judge_all(lexicon, words)
-  spaces = Spaces { seams: judged, kept }
+  spaces = Spaces { seams: judged, kept, doubted }
   runs = runs_of(lexicon, words, spaces)
   var proposals = List<Proposal>()
   for at, run in runs {

@@ -4,7 +4,7 @@ import ./review { Review }
 
 const starter_lexicon = Lexicon(starter)
 
-fn reviewed(draft: Draft) -> Review { Review(starter_lexicon, draft.text, kept: draft.kept) }
+fn reviewed(draft: Draft) -> Review { draft.review(starter_lexicon) }
 
 fn mended(text: Str) -> Text {
   var draft = Draft { text }

@@ -115,16 +115,17 @@ spec fn spares(tokens: [Token], finding: Finding, kept: [Span]) -> Bool {
   }
 }
 
-// Leaves out the words that the writer has `kept` apart.
-pub fn Review.new(lexicon: Lexicon, text: Str, kept: [Span] = []) -> Review {
+// Leaves out the words that the writer has `kept` apart. No command, preposition or abbreviation
+// makes a `doubted` space certain.
+pub fn Review.new(lexicon: Lexicon, text: Str, kept: [Span] = [], doubted: [Span] = []) -> Review {
   claim result.is_of(text, kept)
   claim every finding in result.findings { keeps_to_rule(lexicon, result.tokens, finding) }
 
   tokens = scan(text)
-  Review { tokens, findings: find(lexicon, tokens, kept) }
+  Review { tokens, findings: find(lexicon, tokens, kept, doubted) }
 }
 
-fn find(lexicon: Lexicon, tokens: [Token], kept: [Span]) -> List<Finding> {
+fn find(lexicon: Lexicon, tokens: [Token], kept: [Span], doubted: [Span]) -> List<Finding> {
   claim every finding in result { is_phrase(tokens, finding.first, finding.last) }
   claim are_in_order(result) and leaves_out(tokens, result, kept)
   claim every finding in result { respells(tokens, finding) }
@@ -135,7 +136,7 @@ fn find(lexicon: Lexicon, tokens: [Token], kept: [Span]) -> List<Finding> {
     invariant are_in_order(findings) and findings.all(finding => finding.last < at)
 
     places = phrase_at(tokens, at)
-    findings.append(find_in_phrase(lexicon, tokens, places, kept, edit known))
+    findings.append(find_in_phrase(lexicon, tokens, places, kept, doubted, edit known))
     at = (places.last() else at) + 1
   }
 
@@ -147,6 +148,7 @@ fn find_in_phrase(
   tokens: [Token],
   places: [Int],
   kept: [Span],
+  doubted: [Span],
   edit known: Map<Text, Word>,
 ) -> List<Finding> {
   proved require is_row(tokens, places) and is_true_to(lexicon, known)
@@ -165,8 +167,9 @@ fn find_in_phrase(
     words.push(word_for(lexicon, tokens[place].text, edit known))
   }
 
-  is_kept = places.map(place => is_kept_after(tokens, place, kept))
-  proposals = propose(lexicon, words, is_kept)
+  is_kept = places.map(place => has_space_after(tokens, place, kept))
+  is_doubted = places.map(place => has_space_after(tokens, place, doubted))
+  proposals = propose(lexicon, words, is_kept, is_doubted)
   prove every proposal in proposals {
     finding = placed(proposal, places)
     respells(tokens, finding) and keeps_to_rule(lexicon, tokens, finding)
@@ -181,8 +184,8 @@ fn find_in_phrase(
   proposals.map(proposal => placed(proposal, places))
 }
 
-fn is_kept_after(tokens: [Token], place: Int, kept: [Span]) -> Bool {
-  tokens.get(place + 1) is some(gap) and kept.any(span => span.start <= gap.start < span.end)
+fn has_space_after(tokens: [Token], place: Int, spans: [Span]) -> Bool {
+  tokens.get(place + 1) is some(gap) and spans.any(span => span.start <= gap.start < span.end)
 }
 
 // Turns the positions of a phrase's words into those of their tokens.

@@ -10,8 +10,9 @@ pub data Run { from: Size, to: Size } where from <= to
 
 pub fn Run.of(self, words: [Word]) -> [Word] { words[@from..@to + 1] }
 
-// What the page makes of the space after each word, and whether the writer has kept it.
-pub data Spaces { seams: [Seam], kept: [Bool] }
+// What the page makes of the space after each word, whether the writer has kept it, and whether
+// it came after a question that has since been answered.
+pub data Spaces { seams: [Seam], kept: [Bool], doubted: [Bool] }
 
 // Whether the words on each side of the space may yet be joined.
 pub fn Spaces.may_join(self, at: Int) -> Bool { @seams[at] != :apart and not @kept[at] }
@@ -65,7 +66,7 @@ pub fn runs_of(lexicon: Lexicon, words: [Word], spaces: Spaces) -> List<Run> {
     // motor spenning?"
     is_first = from == 0 or spaces.seams[from - 1] == :apart
     is_certain = spaces.seems_split(at)
-      and if is_first {
+      and if is_first and not spaces.doubted[at] {
         may_close(lexicon, words, from, at)
       } else {
         cannot_stand_alone(lexicon, words[at])
