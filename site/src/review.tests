@@ -275,6 +275,11 @@ test "words apart are explained one by one, unless the list has one of them as a
     == "vifte starter: the fan starts / viftestarter: fan starter"
 }
 
+test "a word that an answer joins to the one before it isn't explained as a verb" {
+  expect answers("Ved brann røyk fritt")
+    == "brannrøyk fritt: separate words: “fire smoke” and “freely” / brannrøykfritt: fire smoke-free"
+}
+
 test "a question's two meanings differ even if the list makes its reading the same" {
   list = read_list(
     "fat; noun; ; drum\nfat; amount; ; drum\nolje; noun; ; oil\nfatolje; noun; ; drum of oil"
