@@ -1,3 +1,4 @@
+import ./compounds { explain }
 import ./entries { read_list, starter }
 
 const starter_lexicon = Lexicon(starter)
@@ -278,6 +279,23 @@ test "words apart are explained one by one, unless the list has one of them as a
 test "a word that an answer joins to the one before it isn't explained as a verb" {
   expect answers("Ved brann røyk fritt")
     == "brannrøyk fritt: separate words: “fire smoke” and “freely” / brannrøykfritt: fire smoke-free"
+}
+
+test "an answer's meaning has that of each compound that it makes" {
+  set_time_limit(120s)
+  lead = each("Ved brann", "hoved", "Bytt gass", "drifts og")
+  last = each("fritt", "tett", "starter", "olje", "fall", "sikkerhets ventil", "olje filter")
+  for entry in starter.filter(entry => entry.kind is :command | :verb | :adjective | :amount) {
+    text = "{lead} {entry.spelling} {last}"
+    for finding in Review(starter_lexicon, text).findings {
+      for choice in [finding.offer.joined, finding.offer.apart else finding.offer.joined] {
+        for word in choice.text.words() {
+          if text.contains(word) or word.ends_with("-") { continue }
+          expect choice.meaning.contains(explain(starter_lexicon, word).meaning)
+        }
+      }
+    }
+  }
 }
 
 test "a question's two meanings differ even if the list makes its reading the same" {
