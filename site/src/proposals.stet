@@ -7,7 +7,7 @@ import ./joining { join_all }
 import ./lexicon { Lexicon }
 import ./offers { Choice, Offer }
 import ./runs { Run, Spaces, are_runs, is_allowed, is_allowed_anywhere, runs_of }
-import ./seams { Seam, reading_apart }
+import ./seams { Seam }
 import ./shared_endings { Back, has_ending_to_share, is_sure_to_share }
 import ./spelling { is_joined }
 import ./words { Word, texts_of }
@@ -193,11 +193,7 @@ fn question(lexicon: Lexicon, words: [Word], left: Run, right: Run, seam: Seam) 
   (front, back) = (offer_for(lexicon, words, left).joined, offer_for(lexicon, words, right).joined)
   run = Run { from: left.from, to: right.to }
   offer = offer_for(lexicon, words, run)
-  doubt = if seam is :doubtful(listed) {
-    listed
-  } else {
-    reading_apart(lexicon, left.of(words), right.of(words))
-  }
+  doubt = seam.reading_between(lexicon, left.of(words), right.of(words))
 
   // A reading that comes out the same as the joined word's would leave nothing to choose by.
   meaning = doubt.meaning(front.meaning, back.meaning, words[right.to].is_noun())

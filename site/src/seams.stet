@@ -138,6 +138,14 @@ fn means_the_same(lexicon: Lexicon, adjective: Entry, left: Word, right: Word) -
   whole.stem_meanings() == "{adjective.meaning} {right.stem_meanings()}"
 }
 
+// How to read the words on each side of the seam apart, once each side is joined in itself. A word
+// that has become the end of a compound is no longer a verb, an adjective or an amount.
+pub fn Seam.reading_between(self, lexicon: Lexicon, left: [Word], right: [Word]) -> Doubt {
+  :doubtful(doubt) = self else return reading_apart(lexicon, left, right)
+  is_of_one_word = doubt is :verb_first(_) | :adjective_first(_) | :amount(_)
+  if is_of_one_word and left.size > 1 { reading_apart(lexicon, left, right) } else { doubt }
+}
+
 // The best way to read words apart when nothing in the sentence points to one.
 pub fn reading_apart(lexicon: Lexicon, left: [Word], right: [Word]) -> Doubt {
   if left is [word]
