@@ -40,16 +40,10 @@ pub spec fn Proposal.parts_at(self, lexicon: Lexicon, words: [Word], middle: Int
         and is_allowed(lexicon, words, Run { from: middle + 1, to }))
       or (middle < to
         and @offer.joins_to_share(texts, at)
-        and has_one_doubt(lexicon, words, Run { from: middle + 1, to })))
+        and Run { from: middle + 1, to }.has_one_doubt(lexicon, words)))
 }
 
-pub spec fn has_one_doubt(lexicon: Lexicon, words: [Word], run: Run) -> Bool {
-  any next in run.from + 1..=run.to {
-    is_allowed(lexicon, words, Run { from: run.from, to: next - 1 })
-      and is_allowed_anywhere(lexicon, words, Run { from: next, to: run.to })
-  }
-}
-
+// Whether a shared ending is either a question or beyond doubt.
 pub spec fn Proposal.asks_before_hanging(self, lexicon: Lexicon, words: [Word]) -> Bool {
   @run.to < words.size
     and (@offer.apart is not none

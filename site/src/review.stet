@@ -4,10 +4,10 @@ import ./lexicon { Lexicon }
 import ./mending { Mend, is_phrase }
 import ./offers { Offer }
 import ./proposals { Proposal, propose }
-import ./runs { Run, is_allowed }
+import ./runs { Run, is_allowed, is_allowed_anywhere }
 import ./shared_endings { is_sure_to_share }
 import ./spans { Span }
-import ./spelling { sharing_keeps_signs, signs_in, signs_of_all }
+import ./spelling { parting_keeps_signs, sharing_keeps_signs, signs_in, signs_of_all }
 import ./tokens { Token, are_placed, scan, spelled_by }
 import ./words { Word, texts_of }
 
@@ -45,20 +45,21 @@ spec fn keeps_to_rule(lexicon: Lexicon, tokens: [Token], finding: Finding) -> Bo
   asks_before_closing(lexicon, tokens, finding) and asks_before_hanging(lexicon, tokens, finding)
 }
 
-// Whether the rule allows each space that an answer closes, apart from one that's asked about. The
-// finding's word `at` is the token `first + 2 * at`.
+// Whether the rule allows each space that an answer closes, apart from one that's asked about.
 spec fn asks_before_closing(lexicon: Lexicon, tokens: [Token], finding: Finding) -> Bool {
-  (first, last, offer) = (finding.first, finding.last, finding.offer)
+  (finding.offer.apart is none and closes_by_rule(lexicon, tokens, finding.first, finding.last))
+    or any at in 1..tokens.size { parts_at(lexicon, tokens, finding, at) }
+}
+
+// The finding's word `at` comes after the space that's asked about, or is the "og" or "eller".
+spec fn parts_at(lexicon: Lexicon, tokens: [Token], finding: Finding, at: Int) -> Bool {
+  (first, middle, last) = (finding.first, finding.first + 2 * at, finding.last)
   if not is_phrase(tokens, first, last) { return false }
-  words = words_in(tokens[first..last + 1])
-  (offer.apart is none and closes_by_rule(lexicon, tokens, first, last))
-    or any at in 1..words.size {
-      middle = first + 2 * at
-      closes_by_rule(lexicon, tokens, first, middle - 2)
-        and ((offer.asks_about_space(words, at) and closes_anywhere(lexicon, tokens, middle, last))
-          or (offer.shares_ending(words, at) and closes_by_rule(lexicon, tokens, middle + 2, last))
-          or (offer.joins_to_share(words, at) and has_one_doubt(lexicon, tokens, middle + 2, last)))
-    }
+  (words, offer) = (words_in(tokens[first..last + 1]), finding.offer)
+  closes_by_rule(lexicon, tokens, first, middle - 2)
+    and ((offer.asks_about_space(words, at) and closes_anywhere(lexicon, tokens, middle, last))
+      or (offer.shares_ending(words, at) and closes_by_rule(lexicon, tokens, middle + 2, last))
+      or (offer.joins_to_share(words, at) and has_one_doubt(lexicon, tokens, middle + 2, last)))
 }
 
 // Whether a shared ending is either a question or beyond doubt.
@@ -88,6 +89,7 @@ spec fn closes_anywhere(lexicon: Lexicon, tokens: [Token], first: Int, last: Int
   }
 }
 
+// Whether it allows every space but the one before some word.
 spec fn has_one_doubt(lexicon: Lexicon, tokens: [Token], first: Int, last: Int) -> Bool {
   any next in first + 2..=last {
     closes_by_rule(lexicon, tokens, first, next - 2)

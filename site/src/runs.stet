@@ -47,6 +47,14 @@ pub spec fn is_allowed_anywhere(lexicon: Lexicon, words: [Word], run: Run) -> Bo
   every at in run.from..run.to { at < words.size and cannot_stand_alone(lexicon, words[at]) }
 }
 
+// Whether it allows every space but the one before some word.
+pub spec fn Run.has_one_doubt(self, lexicon: Lexicon, words: [Word]) -> Bool {
+  any next in @from + 1..=@to {
+    is_allowed(lexicon, words, Run { from: @from, to: next - 1 })
+      and is_allowed_anywhere(lexicon, words, Run { from: next, to: @to })
+  }
+}
+
 // Whether none of the run's spaces was kept.
 pub spec fn Run.spares(self, kept: [Bool]) -> Bool {
   @to < kept.size and every at in @from..@to { not kept[at] }

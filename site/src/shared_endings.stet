@@ -41,6 +41,7 @@ pub fn offer(
   back: [Word],
   written: Back,
 ) -> Offer? {
+  require written != :in_doubt or back.size > 1
   claim if result is some(shared) {
     texts = texts_of(front) + [conjunction.text] + texts_of(back)
     if written == :in_doubt {
@@ -84,6 +85,10 @@ pub fn offer(
       meaning: "{lone_meaning} {meaning_apart(lexicon, back)}",
     }
 
+    spec all = texts_of(front) + [conjunction.text] + texts_of(back)
+    prove all[..front.size] == texts_of(front) and all[front.size + 2..] == texts_of(back[1..])
+    prove all[front.size..] == [conjunction.text, back[0].text] + texts_of(back[1..])
+    prove unjoined.text.bytes == lone.text.bytes + spaced(all[front.size..])
     return Offer(joined, rules, apart: unjoined, unsettled: rest.size)
   }
 

@@ -39,7 +39,63 @@ proof fn claims_carry_over(
   (from, to) = (proposal.run.from, proposal.run.to)
   words_of_row(tokens, places, texts_of(words), from, to)
   rule_carries_over(lexicon, tokens, places, words, proposal.run)
+  prove every middle in from + 1..=to {
+    if proposal.parts_at(lexicon, words, middle) {
+      asks_before_closing(lexicon, tokens, placed(proposal, places))
+    }
+  } by {
+    parting_carries_over(lexicon, tokens, places, words, proposal, middle)
+  }
+
   prove texts_of(words[from..to + 1]) == words_in(tokens[places[from]..places[to] + 1])
+}
+
+proof fn parting_carries_over(
+  lexicon: Lexicon,
+  tokens: [Token],
+  places: [Int],
+  words: [Word],
+  proposal: Proposal,
+  middle: Int,
+) {
+  require is_row(tokens, places) and are_read(lexicon, tokens, places, words)
+  require proposal.parts_at(lexicon, words, middle)
+  claim asks_before_closing(lexicon, tokens, placed(proposal, places))
+
+  (from, to) = (proposal.run.from, proposal.run.to)
+  words_of_row(tokens, places, texts_of(words), from, to)
+  rule_carries_over(lexicon, tokens, places, words, Run { from, to: middle - 1 })
+  anywhere_carries_over(lexicon, tokens, places, words, Run { from: middle, to })
+  if middle < to {
+    rule_carries_over(lexicon, tokens, places, words, Run { from: middle + 1, to })
+    doubt_carries_over(lexicon, tokens, places, words, Run { from: middle + 1, to })
+  }
+
+  prove parts_at(lexicon, tokens, placed(proposal, places), middle - from)
+}
+
+proof fn doubt_carries_over(
+  lexicon: Lexicon,
+  tokens: [Token],
+  places: [Int],
+  words: [Word],
+  run: Run,
+) {
+  require is_row(tokens, places) and run.to < places.size
+  require are_read(lexicon, tokens, places, words)
+  claim if run.has_one_doubt(lexicon, words) {
+    has_one_doubt(lexicon, tokens, places[run.from], places[run.to])
+  }
+
+  prove every next in run.from + 1..=run.to {
+    if is_allowed(lexicon, words, Run { from: run.from, to: next - 1 })
+        and is_allowed_anywhere(lexicon, words, Run { from: next, to: run.to }) {
+      has_one_doubt(lexicon, tokens, places[run.from], places[run.to])
+    }
+  } by {
+    rule_carries_over(lexicon, tokens, places, words, Run { from: run.from, to: next - 1 })
+    anywhere_carries_over(lexicon, tokens, places, words, Run { from: next, to: run.to })
+  }
 }
 
 proof fn words_of_row(tokens: [Token], places: [Int], texts: [Text], from: Int, to: Int) {
@@ -61,11 +117,7 @@ proof fn rule_carries_over(
   require is_row(tokens, places) and run.to < places.size
   require are_read(lexicon, tokens, places, words)
   claim if is_allowed(lexicon, words, run) {
-    every gap, token in tokens {
-      if places[run.from] <= gap <= places[run.to] and token.kind == :gap {
-        is_beyond_doubt(lexicon, tokens, places[run.from], gap)
-      }
-    }
+    closes_by_rule(lexicon, tokens, places[run.from], places[run.to])
   }
 
   prove every at in run.from..run.to {
@@ -77,6 +129,31 @@ proof fn rule_carries_over(
   prove every gap in places[run.from]..=places[run.to] {
     at = (gap - places[0]) / 2
     run.from <= at <= run.to and (gap == places[at] or (at < run.to and gap == places[at] + 1))
+  }
+}
+
+proof fn anywhere_carries_over(
+  lexicon: Lexicon,
+  tokens: [Token],
+  places: [Int],
+  words: [Word],
+  run: Run,
+) {
+  require is_row(tokens, places) and run.to < places.size
+  require are_read(lexicon, tokens, places, words)
+  claim if is_allowed_anywhere(lexicon, words, run) {
+    closes_anywhere(lexicon, tokens, places[run.from], places[run.to])
+  }
+
+  prove every at in run.from..run.to {
+    if cannot_stand_alone(lexicon, words[at]) {
+      cannot_stand_alone(lexicon, Word(lexicon, tokens[places[at]].text))
+    }
+  }
+
+  prove every place in places[run.from]..places[run.to] {
+    at = (place - places[0]) / 2
+    run.from <= at < run.to and (place == places[at] or place == places[at + 1] - 1)
   }
 }
 
@@ -123,6 +200,16 @@ proof fn offer_keeps_signs(offer: Offer, words: [Text]) {
     }
   } by {
     sharing_keeps_signs(words, at, offer.joined.text, true)
+  }
+
+  prove every at in 1..words.size {
+    if offer.joins_to_share(words, at) and offer.apart is some(apart) {
+      signs_in(offer.joined.text) == signs_of_all(words)
+        and signs_in(apart.text) == signs_of_all(words)
+    }
+  } by {
+    sharing_keeps_signs(words, at, offer.joined.text, true)
+    if offer.apart is some(unjoined) { parting_keeps_signs(words, at, unjoined.text) }
   }
 }
 

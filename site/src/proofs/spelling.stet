@@ -45,3 +45,17 @@ pub proof fn sharing_keeps_signs(words: [Text], at: Int, text: [u8], hangs: Bool
 
   prove words == words[..at] + [words[at]] + words[at + 1..]
 }
+
+proof fn spacing_keeps_signs(words: [Text]) {
+  claim signs_in(spaced(words)) == signs_of_all(words)
+
+  if words.size > 0 { spacing_keeps_signs(words[..words.size - 1]) }
+}
+
+pub proof fn parting_keeps_signs(words: [Text], at: Int, text: [u8]) {
+  require is_apart_from(words, at, text)
+  claim signs_in(text) == signs_of_all(words)
+
+  spacing_keeps_signs(words[at..])
+  prove words == words[..at] + words[at..]
+}
