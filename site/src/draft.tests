@@ -228,6 +228,31 @@ fn overruled(draft: Draft) -> List<Int> {
 const mixed_words: List<Text> =
   doubtful_words + ["Bytt", "ESD", "hoved", "filter", "faller", "og", "drifts", "høy", "trykk"]
 
+// The spaces between two words that haven't been answered apart.
+fn open_spaces(draft: Draft) -> Int {
+  tokens = reviewed(draft).tokens
+  var count = 0
+  for at, token in tokens {
+    is_kept = draft.kept.any(span => span.start <= token.start < span.end)
+    if is_phrase(tokens, at - 1, at + 1) and not is_kept { count += 1 }
+  }
+
+  count
+}
+
+type Answers = List<(u8, Answer)> where it.size <= 12
+
+test "every answer settles a space, so the questions run out" (picks: Row, answers: Answers) {
+  words = mixed_words + ["og", "eller", "sjø vann", "brann vanns"]
+  var draft = Draft { text: picks.map(pick => words[pick % words.size]).join(" ") }
+  for (order, answer) in answers {
+    (open, before) = (open_words(draft).size, open_spaces(draft))
+    if open == 0 { return }
+    answer_at(edit draft, order % open, answer)
+    expect open_spaces(draft) < before
+  }
+}
+
 test "Mend all closes no space that was answered apart" (picks: Row, orders: Row) {
   var draft = Draft { text: picks.map(pick => mixed_words[pick % mixed_words.size]).join(" ") }
   for order in orders {

@@ -324,5 +324,7 @@ expect offers("Se drifts og vedlikehold plan.")
 
 expect offers("Test brannpumpen.").is_empty()
 
-// README.md gives this as a sentence that the rule gets wrong.
+// README.md gives these as sentences that the rule gets wrong.
 expect offers("Ved lekkasje lag rapport.") == ["lekkasje lag rapport > lekkasjelagrapport"]
+expect offers("Trykk sensor feiler") == ["sensor feiler > sensorfeiler"]
+expect offers("Folk i nød og livbåten er ute") == ["nød og livbåten > nød- og livbåten"]
