@@ -11,30 +11,6 @@ server, and keeps your text and word list there.
 
 It's written in Stet, whose pages are experimental. It has only been tried in Chromium.
 
-## Questions for the owner
-
-Each of these says what the page does today. The first three can spoil a text, so they should be
-settled before a release.
-
-1. **Should the rule for joining without asking also hold inside shared endings and questions?**
-   Mend all turns "Innløps og utløps ventil feiler" into "Innløps- og utløpsventilfeiler", and
-   neither answer leaves the correct "Feil ventil låser" as it is. If it did, "Brann pumpe starter"
-   would take two questions instead of one.
-2. **Should the rule trust fewer words?** A command that's also a noun counts, so Mend all turns
-   "Trykk sensor feiler" (pressure sensor fails) into "Trykk sensorfeiler". So does "nød", which can
-   stand alone: "Folk i nød og livbåten er ute" gets "nød- og". These could be questions.
-3. **Are your tags ever written with spaces, or without a digit?** Those aren't seen as tags, so
-   "Steng 21 ESD ventil" gets "21 ESD-ventil", and "Bytt olje PUMPE 21" gets "oljepumpe 21".
-   Protecting every word beside a number would also hide "Arbeids ordre 48213".
-4. **Should Clear and Examples ask first?** They replace the saved text at once, and after a reload
-   it can't be brought back.
-5. **Should pasted text be tidied?** A word isn't recognized if its å came as an a and a separate
-   ring, and a soft hyphen makes one word count as two. Tidying would change characters that nobody
-   asked to change.
-6. **Should a colleague's file bring back starter words that were removed?** It does, since the page
-   doesn't remember removals.
-7. **Should answering apart keep two spaces, or a no-break space?** It leaves one ordinary space.
-
 ## Using it
 
 - **Write or paste** Norwegian. Orange words belong together, and violet ones are questions.
@@ -68,21 +44,31 @@ the space between them is closed without asking only if:
 "Straight after" allows only a space between. The prepositions are av, bak, etter, for, fra, i, med,
 mot, over, på, til, under, uten and ved, in any case.
 
-Any other such space is a question, with both forms and two different meanings. Apart, a word that's
-listed as a command or a verb is read as one. Otherwise the page says that they're separate words,
-and gives the English for each. Where questions share a word, they come one at a time.
+The rule holds for every space, also inside shared endings and questions. Each half of a shared
+ending is judged by the words around that half, so in "Bytt brann og gass detektor" the command
+doesn't count for "gass detektor".
 
-**The rule has a limit.** It only looks at the nearest words, and can't see where a phrase ends. So
-Mend all still turns the correct "Ved lekkasje lag rapport" (in case of a leak, write a report) into
-"Ved lekkasjelagrapport". Read the list before you press it.
+Any other such space is *doubtful*. It's a question, with both forms and two different meanings.
+Apart, a word that's listed as a command or a verb is read as one. Otherwise the page says that
+they're separate words, and gives the English for each.
 
-Two kinds of offer are made before the rule is applied, and take in all the neighbors that seem to
-belong to them:
+- A doubtful space is closed only by the joined answer to a question about it, and an answer closes
+  one at most. So "Brann pumpe starter" takes two questions.
+- A question about a hanging hyphen closes one only where there would otherwise be no compound after
+  "og" or "eller", as in "brann- og gassdetektor". Answering apart says no to the hyphen, and "gass
+  detektor" is asked about next.
+- An answer settles only what was asked, and the other doubtful spaces come in their turn. However
+  the questions are answered, they run out.
 
-- A shared ending. "Innløps og utløps ventil feiler" is certain, and loses its verb.
-- A question about a word that the list gives two meanings. Both answers to "Brann pumpe starter"
-  have "Brannpumpe", which is right. Both answers to "Feil ventil låser" have "ventillåser", which
-  isn't.
+**The rule has limits.** It only looks at the nearest words, so read the list before you press
+Mend all.
+
+- It can't see where a phrase ends. The correct "Ved lekkasje lag rapport" (in case of a leak, write
+  a report) becomes "Ved lekkasjelagrapport".
+- It trusts a command that's also a noun. "Trykk sensor feiler" (pressure sensor fails) becomes
+  "Trykk sensorfeiler".
+- It trusts "nød" as a front piece, though that can stand alone. "Folk i nød og livbåten er ute"
+  gets "nød- og".
 
 ## The rules that it keeps
 
@@ -97,10 +83,12 @@ that's good Norwegian, are only tested.
 | Joining keeps the writer's words. | Each answer is the words that it covers, in order. Where two meet, it may add or drop a final s or e, add a hyphen or drop one of three like consonants, and it may change the case of the second, up to any hyphen in it. The first half of a shared ending may change its s or e too, and gets a hyphen. A space that an offered answer keeps is a single, ordinary one. | That it's the right letter, hyphen and case. |
 | An answer, or Mend all, changes only its own words. | The new text is the old one with the chosen answer, or every certain offer, in place of its words. It has the same digits, tabs, line ends and ASCII punctuation, apart from hyphens. The offers that are used are for that very text. | That each button gives its own answer, and that the new text is shown and saved. |
 | The parts shown for a compound spell it exactly. | For any word, the parts are in order, none is empty, and together they are the word. A word that's in no offer is explained as it's written. | That they're the likeliest parts, their meanings, which word the pointer is on, and that the page draws them all. |
-| Mend all closes only the spaces that the rule above, or a certain shared ending, allows. | Each space in a certain offer meets the rule above, judged by the text's own words. The one exception is an offer that keeps "og" or "eller" apart, after words that the list can only read as the front of a compound, and that don't end in e. The rule isn't claimed of the spaces inside that. | What the list makes of one word: whether it has a linking s, or is a front piece, a command, an abbreviation or a stem with -er. That what the rule allows is still joined. |
+| A doubtful space is closed only by the joined answer to a question about it. | Each space that a certain offer or an apart answer closes meets the rule above, judged by the words of the text as it stands. So does each that a joined answer closes, but for one that the apart answer leaves open. Each half of a shared ending is judged by itself. | What the list makes of one word: whether it has a linking s, or is a front piece, a command, an abbreviation or a stem with -er. That what the rule allows is still joined. That a command counts only up to the first question, so that no answer makes another doubtful space certain. That a hyphen's question closes a doubtful space only to have a compound. |
+| A hanging hyphen is certain only after an unfinished word. | The list can only read the words before it as the front of a compound, and they don't end in e. | What the list makes of those words. |
+| However the questions are answered, they run out. | Nothing. | That each answer leaves fewer spaces to settle, and that a writer who picks what they meant gets it. |
 | When both forms make sense, the page shows both meanings and asks. | Mend all touches no question's words. A question's two meanings are never the same text. | Noticing that both forms make sense, that the meanings are right, and showing them. |
 | The marks line up with the text. | The marks spell the text, and each offer has a mark of its own kind that holds just its words. | The other marks' kinds, and where they're drawn. |
-| An answer is for one place in the text. | Answering apart records its place, and no offer covers a space in a place that's remembered. After typing, each answer that's still remembered is on the same letters as one before, if all their places were within the text. | That answers outlast typing elsewhere, stay on their own line among lines that read the same, and follow their words through a join or Mend all. |
+| An answer is for one place in the text. | Answering apart records its place, less any words that a hyphen's question leaves for later, and no offer covers a space in a place that's remembered. After typing, each answer that's still remembered is on the same letters as one before, if all their places were within the text. | That answers outlast typing elsewhere, stay on their own line among lines that read the same, and follow their words through a join or Mend all. |
 
 It's also proved that the starter list is only restored after a yes, and that a file's words only
 replace yours after one. Undo, saving, the rest of editing the word list and everything on the screen
@@ -111,7 +99,8 @@ are only tested.
 - A tag is any run of letters, digits and `- / . _ : +` that has a digit or an underscore, since tags
   follow many schemes. It goes from the run's first letter or digit to its last. Any dash, a minus
   sign, and an invisible mark such as a soft hyphen hold it together too. H2S, CO2, CH4, N2 and O2
-  are words.
+  are words. A tag has no spaces, so "Steng 21 ESD ventil" gets "21 ESD-ventil", and "Bytt olje
+  PUMPE 21" gets "oljepumpe 21".
 - A tab, or three spaces or more, separates columns, so nothing is joined across it.
 - "Shared endings" is read as the hanging hyphen of "olje- og gassindustri". It's only offered
   around "og" and "eller", and never across a comma. After a word that ends in e it's a question,
@@ -125,11 +114,23 @@ are only tested.
   listed, such as "flensbolter".
 - A command or a preposition counts only before the first of the words that seem to belong together,
   and only up to the first question among them. So "pumpe" is no command in "Har brann pumpe motor
-  spenning?".
+  spenning?". That holds once the question is answered too: after "Ved feil melding lag rapport" has
+  got its "feilmelding", the rest is still asked about, though it would be certain if pasted afresh.
+- Offers that share a word come one at a time. Words also wait if their linking letter depends on an
+  earlier question ("vanns pumpe" in "Reserve sjø vanns pumpe"), and so does the second half of a
+  shared ending while the first has a doubtful space. A space whose words no longer seem to belong
+  together after an answer stays open, and isn't asked about.
+- Answering apart leaves one ordinary space, even where there were two or a no-break space.
 - An answer is for one place in the text, and is forgotten when you type inside those words. Until
   then its spaces stay, even if more words are typed beside it or joined to its ends.
 - Only listed stems and abbreviations are joined. Unknown letters in a long word are shown as
   unknown, and its meaning is called a guess.
+- Clear and Examples don't ask first. They replace the saved text at once, and after a reload it
+  can't be brought back.
+- Pasted text isn't tidied. A word isn't recognized if its å came as an a and a separate ring, and a
+  soft hyphen makes one word count as two.
+- A colleague's file may bring back starter words that you removed, since the page doesn't remember
+  removals.
 
 ## What it can't do
 
@@ -149,7 +150,7 @@ rule for tags, which the scanner is compared with.
 | Cutting up and changing a text | tokens, casing, mending, spans, draft |
 | The word list | starter_list.txt, entries, lexicon |
 | Explaining a word | reading, compounds, english, lookup |
-| Finding what to join | words, grammar, seams, certainty, joining, shared_endings, offers, proposals, review |
+| Finding what to join | words, grammar, seams, certainty, runs, joining, shared_endings, offers, proposals, review |
 | What joining may change, and the longer proofs | spelling, proofs/ |
 | State | desk, word_list |
 | Views | app, toolbar, editor (with marks), finding_list, bench, breakdown, list_screen, list_files, entry_dialog |
