@@ -208,7 +208,6 @@ proof fn offer_keeps_signs(offer: Offer, words: [Text]) {
         and signs_in(apart.text) == signs_of_all(words)
     }
   } by {
-    sharing_keeps_signs(words, at, offer.joined.text, true)
     if offer.apart is some(unjoined) { parting_keeps_signs(words, at, unjoined.text) }
   }
 }

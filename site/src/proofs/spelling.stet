@@ -57,5 +57,4 @@ pub proof fn parting_keeps_signs(words: [Text], at: Int, text: [u8]) {
   claim signs_in(text) == signs_of_all(words)
 
   spacing_keeps_signs(words[at..])
-  prove words == words[..at] + words[at..]
 }
