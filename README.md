@@ -13,9 +13,11 @@ It's written in Stet, whose pages are experimental. It has only been tried in Ch
 
 ## Using it
 
-- **Write or paste** Norwegian. Orange words belong together, and violet ones are questions.
+- **Write or paste** Norwegian. Orange words belong together, violet ones are questions, and green
+  ones are hints, where a word isn't in the list.
 - **Join or leave** each one in the list, or press **Mend all** (Ctrl+Enter), which leaves the
-  questions to you. The last 200 changes can be undone, until you reload or edit in another tab.
+  questions and hints to you. The last 200 changes can be undone, until you reload or edit in
+  another tab.
 - **Point at a compound,** or at any word of eight letters or more, to see its parts and their
   English meanings. The panel under the text does the same for the word at the cursor.
 - **Edit the word list** on its own tab. You can download it as a text file for a colleague to add.
@@ -70,6 +72,56 @@ Mend all.
 - It trusts "nød" as a front piece, though that can stand alone. "Folk i nød og livbåten er ute"
   gets "nød- og".
 
+## Hints
+
+A word is *unlisted* if the list can't read the whole of it. Where one may be half of a compound, as
+in "Sjekk koblings boks", the page gives a hint. Hints are counted by themselves, and their cards
+come last. The page says "No split compounds found" only when there's no hint either.
+
+- *Small words* are single letters, and the prepositions, conjunctions, articles, pronouns, number
+  words, auxiliary verbs and common adjectives and adverbs in site/src/small_words.txt.
+- An unlisted word *takes s* if it has six letters or more and ends in -ing, -sjon, -het, -itet,
+  -skap, -else or -stand.
+- An unlisted word of two to five characters in capitals counts as an abbreviation, unless the other
+  word of the pair is in capitals too.
+
+Two neighboring words may get a hint if at least one is unlisted, and neither is small or ignored. A
+listed first word must be able to begin a compound. A listed second word must be a noun, with or
+without its linking letter. The second is never an abbreviation. One of these signs must hold:
+
+1. The first can't stand alone, by the rule above or because it takes s and is written with it
+   ("tilstands rapport").
+2. The first is an abbreviation, and the second is listed ("NDT rapport").
+3. They come straight after a listed command or one of the rule's prepositions, and one of them is
+   listed ("Bytt aksel tetning").
+
+Words that are in an offer get no hint until that's settled. Where two hints would share a word, the
+earlier comes first. A listed first word links as it does in an offer. An unlisted one keeps its
+letters, and gains an s if it takes s. Hyphens, three like consonants and case are as in an offer.
+
+| Pick | To |
+|-|-|
+| **Join** | close that one space. Nothing else takes a hint, not even Mend all. |
+| **Leave** | keep that place apart, until Ask again. Join and Leave are one Undo step each. |
+| **Add** | open the form for a new word, filled in with the page's guess. Saving changes no text, and the word is then listed like any other. |
+| **Ignore** | get no hint with that word again, in any text or case. It affects nothing but hints. |
+
+Ignored words are saved with the word list, and travel in its file. They can be seen and removed on
+the Word list tab, and restoring the starter list forgets them.
+
+**The signs have limits,** so a text with no hints may still have split compounds.
+
+- With no sign there's no hint: "Aksel tetning lekker", "Bytt ny aksel tetning", or "Fjern aksel
+  tetning", whose command isn't listed.
+- Two unlisted words need the first sign, so "Bytt gitter rist" is missed.
+- There are no hints for shared endings, so "tilstands og driftsrapport" gets no hyphen.
+- Any unlisted word that isn't small may be taken for a noun. The correct "Bytt sprukket slange" and
+  "Olje fra pumpe lekker" each get a hint.
+- An unlisted word's link is a guess from its ending, so "Bytt messing ventil" is offered as
+  "messingsventil", which should have no s.
+- In capitals an abbreviation looks like any word, so "LEGG VED NDT RAPPORT" is offered as
+  "NDTRAPPORT" until NDT is added as an abbreviation.
+
 ## The rules that it keeps
 
 The proofs hold for any text and any word list. They're about calls that return, so that nothing
@@ -123,8 +175,8 @@ are only tested.
 - Answering apart leaves one ordinary space, even where there were two or a no-break space.
 - An answer is for one place in the text, and is forgotten when you type inside those words. Until
   then its spaces stay, even if more words are typed beside it or joined to its ends.
-- Only listed stems and abbreviations are joined. Unknown letters in a long word are shown as
-  unknown, and its meaning is called a guess.
+- An unlisted word is joined only by its hint. Unknown letters in a long word are shown as unknown,
+  and its meaning is called a guess.
 - Clear and Examples don't ask first. They replace the saved text at once, and after a reload it
   can't be brought back.
 - Pasted text isn't tidied. A word isn't recognized if its å came as an a and a separate ring, and a
