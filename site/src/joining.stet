@@ -21,10 +21,7 @@ pub fn join(lexicon: Lexicon, left: Word, right: Word) -> Joined {
   claim is_joint(left.text, right.text, result.text)
 
   stem = left.front_stem() else return attach(left, :bare, right)
-  if stem.kind == :abbreviation {
-    tail = if is_capitals(right.text) { right.text } else { recased(right.text, :lower) }
-    return Joined { text: "{left.text}-{tail}", rules: [:hyphen(stem.spelling)] }
-  }
+  if stem.kind == :abbreviation { return hyphenate(left, stem.spelling, right) }
 
   // A listed compound overrides its stem's usual link, as in dagsrapport beside dagskift.
   for link in [stem.link] + Link.all.filter(other => other != stem.link) {
@@ -68,7 +65,14 @@ pub fn linked(word: Word, link: Link) -> Joined {
   Joined { text: base + in_case_of(word.text, letter), rules }
 }
 
-fn attach(left: Word, link: Link, right: Word) -> Joined {
+pub fn hyphenate(left: Word, abbreviation: Str, right: Word) -> Joined {
+  claim is_joint(left.text, right.text, result.text)
+
+  tail = if is_capitals(right.text) { right.text } else { recased(right.text, :lower) }
+  Joined { text: "{left.text}-{tail}", rules: [:hyphen(abbreviation)] }
+}
+
+pub fn attach(left: Word, link: Link, right: Word) -> Joined {
   claim is_joint(left.text, right.text, result.text)
 
   var joined = linked(left, link)
@@ -102,4 +106,4 @@ fn in_case_of(start: Str, text: Str) -> Text {
   recased(text, if is_capitals(start) { :upper } else { :lower })
 }
 
-fn is_capitals(text: Str) -> Bool { not text.chars.any(unicode.is_lower) }
+pub fn is_capitals(text: Str) -> Bool { not text.chars.any(unicode.is_lower) }

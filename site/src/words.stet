@@ -66,6 +66,13 @@ pub fn Word.is_known(self, lexicon: Lexicon) -> Bool {
   @readings.likeliest() is not none or lexicon.find(@text, :plain) is not none
 }
 
+// Whether the list can read the whole of it, if only as a word that's never part of a compound.
+pub fn Word.is_listed(self, lexicon: Lexicon) -> Bool {
+  @is_known(lexicon)
+    or lexicon.find(@text, :verb) is not none
+    or lexicon.find(@text, :amount) is not none
+}
+
 pub fn Word.stem_meanings(self) -> Text {
   reading = @readings.likeliest() else return ""
   reading.stems().map(stem => stem.meaning).join(" ")

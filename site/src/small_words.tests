@@ -1,0 +1,16 @@
+import unicode
+import ./entries { fold, starter }
+import ./lexicon { Lexicon }
+
+const starter_lexicon = Lexicon(starter)
+
+fn small(text: Str) -> Bool { is_small(Word(starter_lexicon, text)) }
+
+test "each kind of small word is known, in any case" {
+  expect small(each("A", "ø", "PÅ", "og", "Et", "denne", "tre", "må", "defekt", "riktig", "ikke"))
+}
+
+expect not small(each("aksel", "O2", "sprukket", "ventil", "Prepositions"))
+
+// One with a capital or a comma would never match.
+expect small_words.all(word => word == fold(word) and word.chars.all(unicode.is_letter))
