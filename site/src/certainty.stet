@@ -1,5 +1,6 @@
 // The page can't understand a sentence, so this one rule says which spaces it may close without
 // asking. It only ever holds a join back: whether words are offered at all is decided in seams.
+import ./entries { fold }
 import ./lexicon { Lexicon }
 import ./tokens { Token }
 import ./words { Word }
@@ -36,6 +37,11 @@ pub fn may_close(lexicon: Lexicon, words: [Word], from: Int, at: Int) -> Bool {
   follows_preposition = from > 0 and prepositions.has(words[from - 1].folded)
   (follows_preposition or words[from].starts_with_abbreviation())
     and not is_stem_with_er(lexicon, words[at + 1].folded)
+}
+
+// Whether it's a listed command or one of the rule's prepositions.
+pub fn is_lead(lexicon: Lexicon, word: Str) -> Bool {
+  lexicon.find(word, :command) is not none or prepositions.has(fold(word))
 }
 
 // A final e may make a verb, as in "å kjøle motoren", so it doesn't count.

@@ -1,5 +1,6 @@
 // Finds what's wrongly written apart in a whole text.
 import ./certainty { cannot_stand_alone, is_beyond_doubt, may_close }
+import ./hints { Hint, are_hintable, hint_for }
 import ./lexicon { Lexicon }
 import ./mending { Mend, is_phrase }
 import ./offers { Offer }
@@ -7,7 +8,7 @@ import ./proposals { Proposal, propose }
 import ./runs { Run, is_allowed, is_allowed_anywhere }
 import ./shared_endings { is_sure_to_share }
 import ./spans { Span }
-import ./spelling { parting_keeps_signs, sharing_keeps_signs, signs_in, signs_of_all }
+import ./spelling { is_joint, parting_keeps_signs, sharing_keeps_signs, signs_in, signs_of_all }
 import ./tokens { Token, are_placed, scan, spelled_by }
 import ./words { Word, texts_of }
 
@@ -18,13 +19,20 @@ pub data Finding { first: Int, last: Int, offer: Offer }
 
 pub fn Finding.is_question(self) -> Bool { @offer.apart is not none }
 
-pub type Review { pub readonly tokens: List<Token>, pub readonly findings: List<Finding> }
+pub type Review {
+  pub readonly tokens: List<Token>,
+  pub readonly findings: List<Finding>,
+  pub readonly hints: List<Hint>,
+}
   claim are_placed(@tokens, 0)
   // Nothing is ever offered across punctuation, a line end or a tag.
   claim every finding in @findings { is_phrase(@tokens, finding.first, finding.last) }
   claim are_in_order(@findings)
   // Each answer is the text's own words, respelled.
   claim every finding in @findings { respells(@tokens, finding) }
+  // A hint closes the one space between two words, and shares neither with an offer or another hint.
+  claim every hint in @hints { joins_pair(@tokens, hint) and is_clear_of(@findings, hint) }
+  claim are_apart(@hints)
 
 pub spec fn words_in(tokens: [Token]) -> [Text] {
   tokens.filter(token => token.kind == :word).map(token => token.text)
@@ -39,6 +47,28 @@ spec fn are_in_order(findings: [Finding]) -> Bool {
   every j in 0..findings.size {
     every i in 0..j { findings[i].last < findings[j].first }
   }
+}
+
+pub spec fn joins_pair(tokens: [Token], hint: Hint) -> Bool {
+  is_pair(tokens, hint.first)
+    and is_joint(tokens[hint.first].text, tokens[hint.first + 2].text, hint.joined)
+}
+
+spec fn is_clear_of(findings: [Finding], hint: Hint) -> Bool {
+  every finding in findings { finding.last < hint.first or hint.first + 2 < finding.first }
+}
+
+spec fn are_apart(hints: [Hint]) -> Bool {
+  every j in 0..hints.size {
+    every i in 0..j { hints[i].first + 2 < hints[j].first }
+  }
+}
+
+// Whether one of its words is unlisted, and neither is small.
+spec fn is_called_for(lexicon: Lexicon, tokens: [Token], hint: Hint) -> Bool {
+  if not is_pair(tokens, hint.first) { return false }
+  (left, right) = (tokens[hint.first].text, tokens[hint.first + 2].text)
+  are_hintable(lexicon, Word(lexicon, left), Word(lexicon, right))
 }
 
 spec fn keeps_to_rule(lexicon: Lexicon, tokens: [Token], finding: Finding) -> Bool {
@@ -99,7 +129,15 @@ spec fn has_one_doubt(lexicon: Lexicon, tokens: [Token], first: Int, last: Int) 
 
 // Whether it's a review of this text, and leaves out these places.
 pub spec fn Review.is_of(self, text: Str, kept: [Span]) -> Bool {
-  spelled_by(@tokens) == text.bytes and leaves_out(@tokens, @findings, kept)
+  spelled_by(@tokens) == text.bytes
+    and leaves_out(@tokens, @findings, kept)
+    and every hint in @hints { is_open(@tokens, hint, kept) }
+}
+
+// Whether the hint's space is in none of the places that were kept.
+spec fn is_open(tokens: [Token], hint: Hint, kept: [Span]) -> Bool {
+  is_pair(tokens, hint.first)
+    and every span in kept { not span.start <= tokens[hint.first + 1].start < span.end }
 }
 
 spec fn leaves_out(tokens: [Token], findings: [Finding], kept: [Span]) -> Bool {
@@ -122,9 +160,60 @@ spec fn spares(tokens: [Token], finding: Finding, kept: [Span]) -> Bool {
 pub fn Review.new(lexicon: Lexicon, text: Str, kept: [Span] = [], doubted: [Span] = []) -> Review {
   claim result.is_of(text, kept)
   claim every finding in result.findings { keeps_to_rule(lexicon, result.tokens, finding) }
+  claim every hint in result.hints { is_called_for(lexicon, result.tokens, hint) }
+
+  // The offers are just those that there would be without hints.
+  claim result.findings == find(lexicon, result.tokens, kept, doubted)
 
   tokens = scan(text)
-  Review { tokens, findings: find(lexicon, tokens, kept, doubted) }
+  findings = find(lexicon, tokens, kept, doubted)
+  Review { tokens, findings, hints: find_hints(lexicon, tokens, findings, kept) }
+}
+
+fn find_hints(lexicon: Lexicon, tokens: [Token], findings: [Finding], kept: [Span]) -> List<Hint> {
+  proved require are_in_order(findings)
+  claim are_apart(result)
+  claim every hint in result { joins_pair(tokens, hint) and is_clear_of(findings, hint) }
+  claim every hint in result { is_open(tokens, hint, kept) }
+  claim every hint in result { is_called_for(lexicon, tokens, hint) }
+
+  var hints = List<Hint>(), known = Map<Text, Word>(), next_finding = 0, at = 0
+  while at < tokens.size {
+    if findings.get(next_finding) is some(finding) and finding.first <= at + 2 {
+      next_finding += 1
+      at = finding.last + 1
+    } else if hint_at(lexicon, tokens, at, edit known) is some(hint)
+        and not has_space_after(tokens, at, kept) {
+      hints.push(hint)
+      at = hint.last() + 1
+    } else {
+      at += 1
+    }
+  }
+
+  hints
+}
+
+fn hint_at(lexicon: Lexicon, tokens: [Token], at: Int, edit known: Map<Text, Word>) -> Hint? {
+  proved require is_true_to(lexicon, known)
+  claim is_true_to(lexicon, known)
+  claim if result is some(hint) {
+    hint.first == at and joins_pair(tokens, hint) and is_called_for(lexicon, tokens, hint)
+  }
+
+  if not is_pair(tokens, at) { return none }
+  lead: Str? = if is_pair(tokens, at - 2) { tokens[at - 2].text } else { none }
+  left = word_for(lexicon, tokens[at].text, edit known)
+  right = word_for(lexicon, tokens[at + 2].text, edit known)
+  hint_for(lexicon, at, lead, left, right)
+}
+
+// Whether a word, a gap and another word begin at this token.
+fn is_pair(tokens: [Token], at: Int) -> Bool {
+  0 <= at < tokens.size - 2
+    and tokens[at].kind == :word
+    and tokens[at + 1].kind == :gap
+    and tokens[at + 2].kind == :word
 }
 
 fn find(lexicon: Lexicon, tokens: [Token], kept: [Span], doubted: [Span]) -> List<Finding> {
