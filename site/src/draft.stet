@@ -1,5 +1,6 @@
 // The text that's being written, and all the ways that it can change.
 import json { Json }
+import ./hints { Hint }
 import ./lexicon { Lexicon }
 import ./mending { Mend, are_in_order, is_phrase, mended, spliced }
 import ./review { Finding, Review, answers_keep_signs }
@@ -9,7 +10,7 @@ import ./tokens { cuts_at_tokens, spelled_by }
 
 // `kept` has the places where the writer chose to keep words apart. They're places and not words,
 // since "røyk fritt" can mean one thing on one line and the opposite on the next. `doubted` has the
-// space after each question that was joined, so that it doesn't become certain by that answer.
+// space after each question or hint that was joined, so that the answer doesn't make it certain.
 pub data Draft { text: Text = "", kept: List<Span> = [], doubted: List<Span> = [] }
 
 pub Draft is Json
@@ -75,11 +76,7 @@ pub fn Draft.answer(edit self, review: Review, finding: Finding, answer: Answer)
     :keep_apart => finding.offer.apart?.text else review.written(finding)
   }
 
-  if answer == :join
-      and finding.is_question()
-      and is_phrase(review.tokens, finding.last, finding.last + 2) {
-    @doubted.push(review.span(finding.last + 1, finding.last + 1))
-  }
+  if answer == :join and finding.is_question() { @doubt_space_after(review, finding.last) }
 
   proof answers_keep_signs(review.tokens, finding)
   proof cuts_at_tokens(review.tokens, finding.first, finding.last)
@@ -91,6 +88,38 @@ pub fn Draft.answer(edit self, review: Review, finding: Finding, answer: Answer)
     start = review.tokens[finding.first].start
     @kept.push(Span { start, end: start + replacement.size - finding.offer.unsettled })
   }
+}
+
+pub fn Draft.answer_hint(edit self, review: Review, hint: Hint, answer: Answer) {
+  proved require review.is_of(@text, @kept)
+
+  // Join puts the joined word in place of the hint's two, and the rest of the text stays.
+  claim if review.hints.has(hint) and answer == :join {
+    span = review.span(hint.first, hint.last())
+    before = (old @text).bytes
+    @text.bytes == before[..span.start] + hint.joined.bytes + before[span.end..]
+  }
+
+  // Leave records the place, and changes nothing in the text.
+  claim if review.hints.has(hint) and answer == :keep_apart {
+    @text == old @text and @kept == old @kept + [review.span(hint.first, hint.last())]
+  }
+
+  claim signs_in(@text) == signs_in(old @text)
+  claim review.hints.has(hint) or identical(self, old self)
+
+  if not review.hints.has(hint) { return }
+  match answer {
+    :join => {
+      @doubt_space_after(review, hint.last())
+      @apply(review, [Mend { first: hint.first, last: hint.last(), replacement: hint.joined }])
+    }
+    :keep_apart => @kept.push(review.span(hint.first, hint.last()))
+  }
+}
+
+fn Draft.doubt_space_after(edit self, review: Review, word: Int) {
+  if is_phrase(review.tokens, word, word + 2) { @doubted.push(review.span(word + 1, word + 1)) }
 }
 
 pub fn Draft.mend_all(edit self, review: Review) {

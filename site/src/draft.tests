@@ -16,6 +16,15 @@ fn answer_at(edit draft: Draft, index: Int, answer: Answer) {
   draft.answer(review, review.findings[index], answer)
 }
 
+fn open_hints(draft: Draft) -> List<Text> {
+  reviewed(draft).hints.map(hint => "{hint.left.text} {hint.right.text}")
+}
+
+fn answer_hint_at(edit draft: Draft, index: Int, answer: Answer) {
+  review = reviewed(draft)
+  draft.answer_hint(review, review.hints[index], answer)
+}
+
 test "mending all leaves the questions" {
   var draft = Draft { text: "Bytt olje filter på 21-PA-001.\nRøyk fritt. Se HMS plan." }
   draft.mend_all(reviewed(draft))
@@ -384,4 +393,125 @@ test "each answer stays with its own line when one is pasted or deleted" (
     draft.retype(text_on(after), caret: caret)
     expect draft == draft_of(after)
   }
+}
+
+test "joining a hint brings the next about the same word, and so does leaving it" {
+  var joined = Draft { text: "Kontroll av brann slukkings apparat." }
+  var left = copy joined
+  answer_hint_at(edit joined, 0, :join)
+  expect open_hints(joined) == ["brannslukkings apparat"]
+  answer_hint_at(edit joined, 0, :join)
+  expect joined.text == "Kontroll av brannslukkingsapparat." and open_hints(joined).is_empty()
+  answer_hint_at(edit left, 0, :keep_apart)
+  expect open_hints(left) == ["slukkings apparat"]
+}
+
+test "a hint waits for the question about its word" {
+  (answer, hint, joined) = each(
+    (Answer.join, "eksport oljepumpe", "Bytt eksportoljepumpe."),
+    (Answer.keep_apart, "eksport olje", "Bytt eksportolje pumpe."),
+  )
+  var draft = Draft { text: "Bytt eksport olje pumpe." }
+  expect open_words(draft) == ["olje pumpe"] and open_hints(draft).is_empty()
+  answer_at(edit draft, 0, answer)
+  expect open_hints(draft) == [hint]
+  answer_hint_at(edit draft, 0, :join)
+  expect draft.text == joined and open_hints(draft).is_empty()
+}
+
+test "leaving a hint keeps its spaces as they are, and holds as the text changes" {
+  var draft = Draft { text: "På hoved dekk: bytt aksel  tetning, sjekk aksel tetning" }
+  answer_hint_at(edit draft, 0, :keep_apart)
+  draft.mend_all(reviewed(draft))
+  draft.retype("Nå! {draft.text}")
+  answer_hint_at(edit draft, 0, :join)
+  expect draft.text == "Nå! På hoveddekk: bytt aksel  tetning, sjekk akseltetning"
+  expect open_hints(draft).is_empty()
+}
+
+test "a hint that has been answered does nothing a second time" {
+  var draft = Draft { text: "Bytt aksel tetning, bytt syre pumpe" }
+  (hint, answer) = (reviewed(draft).hints[0], each(Answer.join, Answer.keep_apart))
+  draft.answer_hint(reviewed(draft), hint, answer)
+  once = copy draft
+  draft.answer_hint(reviewed(draft), hint, answer)
+  expect draft == once
+}
+
+test "a hint that makes a listed word doesn't hand the next spaces to Mend all" {
+  var draft = Draft { text: "Ved hav ari lag rapport" }
+  answer_hint_at(edit draft, 0, :join)
+  draft.mend_all(reviewed(draft))
+  expect draft.text == "Ved havari lag rapport"
+}
+
+// These are drawn in pairs, so that most texts have several hints among their offers.
+const hint_fronts: List<Text> = [
+  "Bytt", "på", "tilstands", "koblings", "NDT", "ESD", "hoved", "på aksel", "test tetthet",
+  "BYTT AKSEL", "drifts og", "sjø vanns",
+]
+
+const hint_backs: List<Text> = [
+  "boks", "rapport", "tetnings", "slukkings", "olje pumpe", "test", "MÅLER", "pakk kasse", "NDT",
+  "21-PSV-1034", "fat olje",
+]
+
+type Pairs = List<(u8, u8, u8)> where it.size <= 6
+
+fn hinting_text(pairs: Pairs) -> Text {
+  separators = [" ", " ", " ", " ", "  ", ", ", "\n", "/", "-"]
+  pairs
+    .map(((front, back, separator)) => {
+      "{hint_fronts[front % hint_fronts.size]} {hint_backs[back % hint_backs.size]}"
+        + separators[separator % separators.size]
+    })
+    .join("")
+}
+
+// Answers one of the offers or hints, and returns false if there's none.
+fn answer_any(edit draft: Draft, order: u8, answer: Answer) -> Bool {
+  (offers, hints) = (open_words(draft).size, open_hints(draft).size)
+  if offers + hints == 0 { return false }
+  at = order % (offers + hints)
+  if at < offers {
+    answer_at(edit draft, at, answer)
+  } else {
+    answer_hint_at(edit draft, at - offers, answer)
+  }
+
+  true
+}
+
+test "hints and questions run out, and leave the tags, marks and line ends" (
+  pairs: Pairs,
+  answers: Answers,
+) {
+  text = hinting_text(pairs)
+  var draft = Draft { text }
+  for turn in 0..=open_spaces(draft) {
+    before = open_spaces(draft)
+    (order, answer) = if answers.is_empty() { (0, :join) } else { answers[turn % answers.size] }
+    if not answer_any(edit draft, order, answer) { break }
+    expect open_spaces(draft) < before
+  }
+
+  expect open_words(draft).is_empty() and open_hints(draft).is_empty()
+  expect tags_in(draft.text) == tags_in(text)
+  expect marks_and_digits(draft.text) == marks_and_digits(text)
+}
+
+test "leaving hints changes no offer, and Mend all does the same with them or without" (
+  pairs: Pairs,
+  order: u8,
+) {
+  var hinted = Draft { text: hinting_text(pairs) }
+  var left = copy hinted
+  while not open_hints(left).is_empty() {
+    answer_hint_at(edit left, order % open_hints(left).size, :keep_apart)
+    expect reviewed(left).findings == reviewed(hinted).findings
+  }
+
+  hinted.mend_all(reviewed(hinted))
+  left.mend_all(reviewed(left))
+  expect hinted.text == left.text
 }
