@@ -173,6 +173,9 @@ are only tested.
   shared ending while the first has a doubtful space. A space whose words no longer seem to belong
   together after an answer stays open, and isn't asked about.
 - Answering apart leaves one ordinary space, even where there were two or a no-break space.
+- In a hint, a formula such as O2 always takes a hyphen and is never the second word, even among
+  capitals or in lower case, since "O2MÅLER" would be read as a tag. As in an offer, the second word
+  doesn't begin with an abbreviation either ("NDT-rapport").
 - An answer is for one place in the text, and is forgotten when you type inside those words. Until
   then its spaces stay, even if more words are typed beside it or joined to its ends.
 - An unlisted word is joined only by its hint. Unknown letters in a long word are shown as unknown,

@@ -448,12 +448,12 @@ test "a hint that makes a listed word doesn't hand the next spaces to Mend all" 
 // These are drawn in pairs, so that most texts have several hints among their offers.
 const hint_fronts: List<Text> = [
   "Bytt", "på", "tilstands", "koblings", "NDT", "ESD", "hoved", "på aksel", "test tetthet",
-  "BYTT AKSEL", "drifts og", "sjø vanns",
+  "BYTT AKSEL", "drifts og", "sjø vanns", "MED O2", "med n2",
 ]
 
 const hint_backs: List<Text> = [
   "boks", "rapport", "tetnings", "slukkings", "olje pumpe", "test", "MÅLER", "pakk kasse", "NDT",
-  "21-PSV-1034", "fat olje",
+  "21-PSV-1034", "fat olje", "O2", "ch4-flaske",
 ]
 
 type Pairs = List<(u8, u8, u8)> where it.size <= 6

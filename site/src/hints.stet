@@ -7,7 +7,7 @@ import ./joining { join }
 import ./lexicon { Lexicon, Reading }
 import ./small_words { is_small }
 import ./spelling { is_joint }
-import ./unlisted { guess_entry, has_its_s, join_unlisted, looks_abbreviated }
+import ./unlisted { guess_entry, has_its_s, is_formula, join_unlisted, looks_abbreviated }
 import ./words { Word }
 
 // What a listed word means, or how an unlisted one would probably be listed.
@@ -70,6 +70,7 @@ fn starts_abbreviated(lexicon: Lexicon, word: Word, other: Word) -> Bool {
   (front, _) = word.text.cut('-')
   word.starts_with_abbreviation()
     or lexicon.find(front, :abbreviation) is not none
+    or is_formula(front)
     or (looks_abbreviated(front, other) and not word.is_listed(lexicon))
 }
 

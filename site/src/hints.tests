@@ -60,6 +60,13 @@ test "the second word is never an abbreviation, and doesn't begin with one" {
   expect hints("Oppdater tilstands {second}").is_empty()
 }
 
+test "a formula is never joined into what would be read as a tag" {
+  expect hints("TA MED O2 MÅLER") == ["O2 MÅLER > O2-MÅLER"]
+  expect hints("Ta med o2 måler") == ["o2 måler > o2-måler"]
+  expect hints("Ta med O2-måler slange") == ["O2-måler slange > O2-målerslange"]
+  expect hints(each("BYTT FLASKE O2", "Bytt flaske n2", "Bytt hoved ch4-flaske")).is_empty()
+}
+
 expect hints("Bytt aksel RØR") == ["aksel RØR > akselrør"]
 
 test "of two hints that would share a word, the earlier comes first" {

@@ -30,9 +30,15 @@ pub fn looks_abbreviated(text: Str, other: Word) -> Bool {
     and not is_capitals(other.text)
 }
 
+// A word can only have a digit in a formula such as O2. Without a hyphen after it, or with anything
+// before it, the joined word would be read as an equipment tag.
+pub fn is_formula(text: Str) -> Bool {
+  not text.has('-') and text.bytes.any(byte => byte.is_digit())
+}
+
 // The entry that the word would probably have, but for its meaning.
 pub fn guess_entry(word: Word, other: Word) -> Entry {
-  if looks_abbreviated(word.text, other) {
+  if looks_abbreviated(word.text, other) or is_formula(word.text) {
     return Entry { spelling: word.text, kind: :abbreviation, meaning: "" }
   }
 
