@@ -2,7 +2,7 @@
 
 @palette { color: #0e5a7a; gray: cool }
 
-/* Orange is for joints, violet for questions and sea blue for the pieces of a word. */
+/* Orange is for joints, violet for questions, green for hints and sea blue for a word's pieces. */
 :root {
   --radius: 8px;
   --font-text: Charter, "Iowan Old Style", Georgia, "Liberation Serif", serif;
@@ -13,6 +13,8 @@
   --weld-soft: #ffe6d2;
   --doubt: #7048e8;
   --doubt-soft: #ebe4ff;
+  --hint: #2b8a3e;
+  --hint-soft: #d9f5dc;
   --sea: #1280a8;
 }
 
@@ -24,6 +26,8 @@
     --weld-soft: #4b2a13;
     --doubt: #ab93ff;
     --doubt-soft: #332a5e;
+    --hint: #69db7c;
+    --hint-soft: #1b3f26;
     --sea: #5fc3e8;
   }
 }

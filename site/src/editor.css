@@ -47,6 +47,7 @@ textarea {
 
 .mark-split,
 .mark-question,
+.mark-hint,
 .mark-tag {
   border-radius: 3px;
   box-decoration-break: clone;
@@ -62,6 +63,11 @@ textarea {
   box-shadow: 0 2px var(--doubt);
 }
 
+.mark-hint {
+  background: var(--hint-soft);
+  box-shadow: 0 2px var(--hint);
+}
+
 #lit {
   scroll-margin-block: 4rem;
 }
@@ -72,6 +78,10 @@ textarea {
 
 .mark-question#lit {
   box-shadow: 0 0 0 2px var(--doubt);
+}
+
+.mark-hint#lit {
+  box-shadow: 0 0 0 2px var(--hint);
 }
 
 .mark-tag {

@@ -19,9 +19,12 @@ pub view Editor() {
           <span
             class="mark-{mark.kind.name}"
             id={if desk.spotlight == mark.token { "lit" } else { none }}
-            data-token={mark.token}
+            data-token={if mark.inner.is_empty() { mark.token } else { none }}
           >
-            {mark.text}
+            if mark.inner.is_empty() { {mark.text} }
+            for inner in mark.inner key inner.token {
+              <span class="mark-{inner.kind.name}" data-token={inner.token}>{inner.text}</span>
+            }
           </span>
         }
 
@@ -60,6 +63,7 @@ pub view Editor() {
   <ul class="legend" aria-label="What the marks mean">
     <li><span class="mark-split">"wrongly apart"</span></li>
     <li><span class="mark-question">"two meanings"</span></li>
+    <li><span class="mark-hint">"hint, has an unknown word"</span></li>
     <li><span class="mark-compound">"compound"</span></li>
     <li><span class="mark-tag">"tag, never changed"</span></li>
   </ul>

@@ -41,6 +41,18 @@ test "a long word that isn't all listed is shown as a guess" {
   expect card(tab, ".sense") == ["isn’t in the word list"]
 }
 
+test "a hint has its own mark, and its words are still explained as they're written" {
+  tab = open_with("Bytt eksport oljepumpe og hoved dekk")
+  expect tab.texts(css(".marks .mark-hint")) == ["eksport oljepumpe"]
+  expect tab.count(css(".legend .mark-hint")) == 1
+  word = tab.bounding_box(css(".mark-hint .mark-compound"))
+  area = tab.bounding_box(field)
+  tab.point_at(field, word.x + 9.0 - area.x, word.y + 9.0 - area.y)
+  expect card(tab, ".letters") == ["olje", "pumpe"]
+  tab.reload()
+  expect tab.texts(css(".bench b")) == ["oljepumpe"]
+}
+
 test "the card goes when the writer types or moves away" {
   tab = open_tab("/")
   point_at_mark(tab, "kontrollrommet")

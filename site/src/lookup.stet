@@ -38,6 +38,7 @@ pub fn word_at(review: Review, caret: Int) -> Int? {
 
 // What to show before a word has been chosen: the longest compound, or else the longest finding.
 pub fn showpiece(marks: [Mark]) -> Int? {
-  candidates = marks.filter(mark => mark.kind is :compound | :split)
+  candidates =
+    (marks + marks.flat_map(mark => mark.inner)).filter(mark => mark.kind is :compound | :split)
   candidates.max_by(mark => (mark.kind == :compound, mark.text.size))?.token
 }

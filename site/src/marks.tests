@@ -20,6 +20,13 @@ test "findings, tags, compounds and other long words each get their own mark" {
   ]
 }
 
+test "a hint has one mark, and its words keep their own inside it" {
+  marks = marked("Bytt eksport  oljepumpe, hoved dekk")
+  expect marks.map(mark => "{mark.kind.name} {mark.text}")
+    == ["plain Bytt ", "hint eksport  oljepumpe", "plain , ", "split hoved dekk"]
+  expect marks[1].inner.map(mark => mark.kind) == [:plain, :plain, :compound]
+}
+
 test "the marks spell the text" (before: Text, after: Text) {
   text = "{before} olje filter {after}"
   expect marked(text).map(mark => mark.text).join("") == text
