@@ -3,6 +3,7 @@ import storage
 import extra/undo
 import ./draft { Answer, Draft }
 import ./examples { Example }
+import ./hints { Hint }
 import ./marks { marks_of }
 import ./review { Finding }
 import ./spans { Change }
@@ -29,10 +30,10 @@ pub live marks = marks_of(word_list.lexicon, @review)
 // Where the writer is in the text, in bytes. It's none until they've put the caret somewhere.
 pub var caret: Int? = none
 
-// The position in the list of the finding that the caret is in.
-pub live current_finding = if @caret is some(at) { @review.finding_at(at) } else { none }
+// The position in the list of the finding or hint that the caret is in.
+pub live current_card = if @caret is some(at) { @review.card_at(at) } else { none }
 
-// The first token of the finding whose card the pointer or the focus is on.
+// The first token of the finding or hint whose card the pointer or the focus is on.
 pub var spotlight: Int? = none
 
 pub fn put_caret(at: Int) { @caret = at }
@@ -57,6 +58,12 @@ pub fn replace_text(text: Str) { change(it => it = Draft { text }) }
 pub fn answer(finding: Finding, given: Answer) {
   start = @review.tokens.get(finding.first)?.start
   change(it => it.answer(@review, finding, given))
+  @caret = start
+}
+
+pub fn answer_hint(hint: Hint, given: Answer) {
+  start = @review.tokens.get(hint.first)?.start
+  change(it => it.answer_hint(@review, hint, given))
   @caret = start
 }
 

@@ -109,6 +109,6 @@ fn undo_by_key(press: KeyEvent) {
 
 // On a narrow screen the list is below the text, and scrolling to it would take the text away.
 fn reveal_card() {
-  position = desk.current_finding else return
+  position = desk.current_card else return
   if Window.matches_media("(width >= 56rem)") { Window.reveal_row("cards", "{position}") }
 }

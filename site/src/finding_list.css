@@ -56,6 +56,10 @@ footer {
   border-left-color: var(--doubt);
 }
 
+.finding.hint {
+  border-left-color: var(--hint);
+}
+
 h3 {
   margin: 0;
   font: 1.0625rem / 1.35 var(--font-text);
@@ -72,6 +76,10 @@ del::after {
   color: var(--weld);
 }
 
+.hint del::after {
+  color: var(--hint);
+}
+
 ins {
   font-weight: 700;
   text-decoration: none;
@@ -86,6 +94,16 @@ ins {
 
 .why {
   display: block;
+}
+
+ul {
+  margin: 0;
+  padding: 0;
+  list-style: none;
+}
+
+li {
+  margin: 0;
 }
 
 .actions {

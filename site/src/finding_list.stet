@@ -1,24 +1,26 @@
-// The list of what was found, with a card for each finding.
+// The list of what was found, with a card for each finding and then each hint.
 import icons { Icon }
 import ./desk
 import ./draft { Answer }
+import ./hints { Hint, HintWord }
 import ./joining { Rule }
 import ./offers { Choice }
 import ./review { Finding }
 
 pub view FindingList() {
   live findings = desk.review.findings
+  live hints = desk.review.hints
   live questions = @findings.count(finding => finding.is_question())
   live certain = @findings.size - @questions
 
   <header>
     <div>
       <h2>"To mend"</h2>
-      <p role="status">{tally(@certain, @questions)}</p>
+      <p role="status">{tally(@certain, @questions, @hints.size)}</p>
     </div>
     <button
       class="primary"
-      data-tip="Joins all but the questions"
+      data-tip="Joins all but the questions and hints"
       data-tip-keys="Ctrl+Enter"
       disabled={@certain == 0}
       on.click={desk.mend_all()}
@@ -29,10 +31,14 @@ pub view FindingList() {
   </header>
   <div id="cards" class="cards" tabindex="-1">
     // Keyed by position, the focus stays on "Join" while the findings move up one by one.
-    for i, finding in @findings key i row_height 90 {
-      <Card finding={finding} is_current={desk.current_finding == i}/>
+    for i in 0..@findings.size + @hints.size key i row_height 90 {
+      if @findings.get(i) is some(finding) {
+        <Card finding={finding} is_current={desk.current_card == i}/>
+      } else if @hints.get(i - @findings.size) is some(hint) {
+        <HintCard hint={hint} is_current={desk.current_card == i}/>
+      }
     }
-    if @findings.is_empty() { <NothingFound/> }
+    if @findings.is_empty() and @hints.is_empty() { <NothingFound/> }
   </div>
   if not desk.draft.kept.is_empty() {
     <footer>
@@ -42,13 +48,15 @@ pub view FindingList() {
   }
 }
 
-fn tally(certain: Int, questions: Int) -> Text {
-  asked = "{questions.with_noun("question", "questions")} for you"
-  if questions == 0 {
-    return if certain == 0 { "Nothing left" } else { "{certain} to join" }
+fn tally(certain: Int, questions: Int, hints: Int) -> Text {
+  var counts = List<Text>()
+  if certain > 0 { counts.push("{certain} to join") }
+  if questions > 0 {
+    counts.push("{questions.with_noun("question", "questions")} for you")
   }
 
-  if certain == 0 { asked } else { "{certain} to join, {asked}" }
+  if hints > 0 { counts.push(hints.with_noun("hint", "hints")) }
+  if counts.is_empty() { "Nothing left" } else { counts.join(", ") }
 }
 
 view NothingFound() {
@@ -67,58 +75,94 @@ view NothingFound() {
 view Card(finding: Finding, is_current: Bool) {
   live written = desk.review.written(finding)
 
-  // The second click of a double click would land on the card that has taken this one's place.
   fn answer(given: Answer, click: PointerEvent) {
-    if click.click_count < 2 { desk.answer(finding, given) }
+    if is_first_click(click) { desk.answer(finding, given) }
   }
 
-  <article
-    class="finding"
-    class.current={is_current}
-    class.asks={finding.is_question()}
-    on.pointerenter={desk.put_spotlight(finding.first)}
-    on.pointerleave={desk.put_spotlight(none)}
-    on.focusin={desk.put_spotlight(finding.first)}
-    on.focusout={desk.put_spotlight(none)}
-  >
+  <Frame first={finding.first} class.current={is_current} class.asks={finding.is_question()}>
     joined = finding.offer.joined
     if finding.offer.apart is some(apart) {
       <h3>"Which do you mean by " <span lang="nb">"“{@written}”"</span> "?"</h3>
-      <LineLink finding={finding}/>
+      <LineLink first={finding.first}/>
       <div class="choices">
         <ChoiceButton label="Apart" choice={apart} on.click={answer(:keep_apart, event)}/>
         <ChoiceButton label="Joined" choice={joined} on.click={answer(:join, event)}/>
       </div>
     } else {
       <h3 lang="nb"><del>{@written}</del> " " <ins>{joined.text}</ins></h3>
-      <LineLink finding={finding}/>
+      <LineLink first={finding.first}/>
       <p>
         <span class="meaning">{joined.meaning}</span>
         <small class="why">{reasons(finding.offer.rules)}</small>
       </p>
-      <div class="actions">
-        <button
-          class="small ghost"
-          aria-label="Leave {@written}"
-          on.click={answer(:keep_apart, event)}
-        >
-          "Leave"
-        </button>
-        <button class="small" aria-label="Join {@written}" on.click={answer(:join, event)}>
-          "Join"
-        </button>
-      </div>
+      <JoinOrLeave written={@written} on.answer={desk.answer(finding, value)}/>
     }
+  </Frame>
+}
+
+view HintCard(hint: Hint, is_current: Bool) {
+  live written = "{hint.left.text} {hint.right.text}"
+
+  <Frame first={hint.first} class="hint" class.current={is_current}>
+    <h3 lang="nb"><del>{@written}</del> " " <b>{hint.joined}</b></h3>
+    <LineLink first={hint.first}/>
+    <ul><WordRow word={hint.left}/><WordRow word={hint.right}/></ul>
+    <JoinOrLeave written={@written} on.answer={desk.answer_hint(hint, value)}/>
+  </Frame>
+}
+
+view WordRow(word: HintWord) {
+  <li>
+    match word.sense {
+      :listed(meaning) => <span><i lang="nb">{word.text}</i> ": {meaning}"</span>
+      :unlisted(_) => <span><i lang="nb">{word.text}</i> " is unknown"</span>
+    }
+  </li>
+}
+
+// A card lights up the words that begin at the token `first`.
+view Frame(first: Int, children: view(), ...article) {
+  <article
+    class="finding"
+    on.pointerenter={desk.put_spotlight(first)}
+    on.pointerleave={desk.put_spotlight(none)}
+    on.focusin={desk.put_spotlight(first)}
+    on.focusout={desk.put_spotlight(none)}
+    ...
+  >
+    children()
   </article>
 }
 
-view LineLink(finding: Finding) {
+view JoinOrLeave(written: Str, on.answer: Answer) {
+  <div class="actions">
+    <button
+      class="small ghost"
+      aria-label="Leave {written}"
+      on.click={if is_first_click(event) { on.answer(:keep_apart) }}
+    >
+      "Leave"
+    </button>
+    <button
+      class="small"
+      aria-label="Join {written}"
+      on.click={if is_first_click(event) { on.answer(:join) }}
+    >
+      "Join"
+    </button>
+  </div>
+}
+
+// The second click of a double click would land on the card that has taken this one's place.
+fn is_first_click(click: PointerEvent) -> Bool { click.click_count < 2 }
+
+view LineLink(first: Int) {
   fn show_in_text() {
-    desk.put_spotlight(finding.first)
+    desk.put_spotlight(first)
     Window.scroll_into_view("lit")
   }
 
-  <button class="link line" on.click={show_in_text()}>"Line {desk.review.line_of(finding)}"</button>
+  <button class="link line" on.click={show_in_text()}>"Line {desk.review.line_of(first)}"</button>
 }
 
 view ChoiceButton(label: Str, choice: Choice, ...button) {

@@ -1,5 +1,5 @@
 import test_tabs { BrowserTab, css, open_tab }
-import ./helpers { field, open_with }
+import ./helpers { field, hinted, open_with }
 
 with test_tabs
 
@@ -155,4 +155,74 @@ test "the page still works when the browser can't save" {
   tab.type(field, "i olje filter")
   tab.click("Mend all")
   expect tab.value(field) == "i oljefilter"
+}
+
+test "an order full of unlisted words gets hints, which only their own Join takes" {
+  text = "Lekkasje fra aksel tetning på eksport kompressor. Sjekk koblings boks. Utfør tetthets test. Ta med O2 måler. Legg ved NDT rapport og oppdater tilstands rapport."
+  tab = open_with(text)
+  expect status(tab) == ["7 hints"] and tab.is_disabled("Mend all")
+  tab.press_in(field, "ctrl+enter")
+  expect tab.value(field) == text
+  for words in [
+    "aksel tetning", "eksport kompressor", "koblings boks", "tetthets test", "O2 måler",
+    "NDT rapport", "tilstands rapport",
+  ] {
+    expect not tab.is_visible("No split compounds found.")
+    tab.click("Join {words}")
+  }
+
+  expect tab.value(field)
+    == "Lekkasje fra akseltetning på eksportkompressor. Sjekk koblingsboks. Utfør tetthetstest. Ta med O2-måler. Legg ved NDT-rapport og oppdater tilstandsrapport."
+  expect status(tab) == ["Nothing left"] and tab.is_visible("No split compounds found.")
+}
+
+test "a hint's card comes last, with the joined form, the English and the unknown words" {
+  tab = open_with("Bytt aksel tetning.\nTilstands kart, hoved dekk. Røyk fritt.")
+  expect status(tab) == ["1 to join, 1 question for you, 2 hints"]
+  expect tab.texts(css(".finding b, .finding ins"))
+    == ["hoveddekk", "Røyk fritt", "Røykfritt", "akseltetning", "Tilstandskart"]
+  expect tab.texts(css(".hint li > span"))
+    == ["aksel is unknown", "tetning: seal", "Tilstands is unknown", "kart is unknown"]
+  expect tab.texts(css(".hint .line")) == ["Line 1", "Line 2"]
+  tab.hover("Join aksel tetning")
+  expect tab.texts(css("#lit")) == ["aksel tetning"]
+  tab.press_in(field, "ctrl+home")
+  tab.press("down")
+  expect tab.texts(css(".current del")) == ["Tilstands kart"]
+  tab.click("Mend all")
+  expect tab.value(field) == "Bytt aksel tetning.\nTilstands kart, hoveddekk. Røyk fritt."
+}
+
+test "a hint's Join and Leave are one step each to undo" {
+  text = "Kontroll av brann slukkings apparat."
+  tab = open_with(text)
+  expect hinted(tab) == ["brann slukkings"]
+  tab.click("Join brann slukkings")
+  tab.click("Join brannslukkings apparat")
+  expect tab.value(field) == "Kontroll av brannslukkingsapparat."
+  for _ in 0..2 { tab.click("Undo") }
+  expect tab.value(field) == text
+  tab.click("Leave brann slukkings")
+  expect hinted(tab) == ["slukkings apparat"]
+  tab.click("Undo")
+  expect tab.value(field) == text and hinted(tab) == ["brann slukkings"]
+}
+
+test "a hint is left in one place, until the page is told to ask again" {
+  tab = open_with("Bytt aksel tetning.\nSjekk aksel tetning.")
+  tab.click(css(".hint:first-of-type [aria-label^=Leave]"))
+  expect tab.texts(css(".hint .line")) == ["Line 2"]
+  tab.reload()
+  expect tab.texts(css(".hint .line")) == ["Line 2"]
+  tab.click("Ask again")
+  expect tab.texts(css(".hint .line")) == ["Line 1", "Line 2"]
+}
+
+test "neither a double click nor Enter on the last offer goes on to take a hint" {
+  tab = open_with("i olje filter, på aksel tetning, på syre pumpe")
+  tab.press_in("Join olje filter", "enter")
+  tab.press("enter")
+  expect hinted(tab) == ["aksel tetning", "syre pumpe"]
+  tab.double_click("Join aksel tetning")
+  expect tab.value(field) == "i oljefilter, på akseltetning, på syre pumpe"
 }

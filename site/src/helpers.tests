@@ -1,4 +1,4 @@
-import test_tabs { BrowserTab, open_tab }
+import test_tabs { BrowserTab, css, open_tab }
 
 pub const field = "Norwegian text"
 
@@ -8,3 +8,6 @@ pub fn open_with(text: Str) -> BrowserTab {
   if text != "" { tab.paste(field, text) }
   tab
 }
+
+// The words of each hint's card, as they stand in the text.
+pub fn hinted(tab: BrowserTab) -> List<Text> { tab.texts(css(".hint del")) }

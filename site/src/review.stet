@@ -30,7 +30,8 @@ pub type Review {
   claim are_in_order(@findings)
   // Each answer is the text's own words, respelled.
   claim every finding in @findings { respells(@tokens, finding) }
-  // A hint closes the one space between two words, and shares neither with an offer or another hint.
+  // A hint closes the one space between two words, and shares neither with an offer or another
+  // hint.
   claim every hint in @hints { joins_pair(@tokens, hint) and is_clear_of(@findings, hint) }
   claim are_apart(@hints)
 
@@ -363,12 +364,19 @@ pub fn Review.certain_mends(self) -> List<Mend> {
   })
 }
 
-pub fn Review.line_of(self, finding: Finding) -> Int {
-  @tokens[..finding.first].count(token => token.text == "\n") + 1
+pub fn Review.line_of(self, first: Int) -> Int {
+  @tokens[..first].count(token => token.text == "\n") + 1
 }
 
-pub fn Review.finding_at(self, caret: Int) -> Int? {
-  @findings.find_where(
-    finding => @tokens[finding.first].start <= caret <= @tokens[finding.last].end()
-  )
+// The position of the card for the words that the caret is in. The hints come after the findings.
+pub fn Review.card_at(self, caret: Int) -> Int? {
+  if @findings.find_where(finding => @has_caret(finding.first, finding.last, caret)) is some(at) {
+    return at
+  }
+
+  @findings.size + (try @hints.find_where(hint => @has_caret(hint.first, hint.last(), caret)))
+}
+
+fn Review.has_caret(self, first: Int, last: Int, caret: Int) -> Bool {
+  @tokens[first].start <= caret <= @tokens[last].end()
 }
