@@ -13,6 +13,8 @@ pub fn add_entry(spelling: Str = "") {
   @request = Request { start: Entry { spelling, kind: :noun, meaning: "" } }
 }
 
+pub fn add_guessed(guess: Entry) { @request = Request { start: guess } }
+
 pub fn change_entry(entry: Entry) { @request = Request { start: entry, replaces: entry.id() } }
 
 pub view EntryDialog() {

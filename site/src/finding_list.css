@@ -103,7 +103,15 @@ ul {
 }
 
 li {
+  display: flex;
+  flex-wrap: wrap;
+  align-items: baseline;
+  gap: 0 0.75rem;
   margin: 0;
+}
+
+li button {
+  font-size: 0.8125rem;
 }
 
 .actions {

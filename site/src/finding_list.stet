@@ -2,6 +2,7 @@
 import icons { Icon }
 import ./desk
 import ./draft { Answer }
+import ./entry_dialog { add_guessed }
 import ./hints { Hint, HintWord }
 import ./joining { Rule }
 import ./offers { Choice }
@@ -115,7 +116,17 @@ view WordRow(word: HintWord) {
   <li>
     match word.sense {
       :listed(meaning) => <span><i lang="nb">{word.text}</i> ": {meaning}"</span>
-      :unlisted(_) => <span><i lang="nb">{word.text}</i> " is unknown"</span>
+      :unlisted(guess) => {
+        <span><i lang="nb">{word.text}</i> " is unknown"</span>
+        <button
+          class="link"
+          aria-label="Add {word.text}"
+          data-tip="Add it to the word list"
+          on.click={add_guessed(guess)}
+        >
+          "Add"
+        </button>
+      }
     }
   </li>
 }

@@ -1,4 +1,4 @@
-import test_tabs { BrowserTab, css, open_tab }
+import test_tabs { BrowserTab, css, open_tab, role }
 import ./helpers { field, hinted, open_with }
 
 with test_tabs
@@ -225,4 +225,40 @@ test "neither a double click nor Enter on the last offer goes on to take a hint"
   expect hinted(tab) == ["aksel tetning", "syre pumpe"]
   tab.double_click("Join aksel tetning")
   expect tab.value(field) == "i oljefilter, på akseltetning, på syre pumpe"
+}
+
+fn form(tab: BrowserTab) -> List<Text> {
+  ["Norwegian", "Kind", "Linking letter"]
+    .map(label => css("dialog [aria-label='{label}']"))
+    .filter(target => tab.count(target) == 1)
+    .map(target => tab.value(target))
+}
+
+test "Add fills in the form, and the saved words then come under the rule" {
+  text = "Oppdater tilstands rapport. Legg ved NDT rapport."
+  tab = open_with(text)
+  tab.click("Add tilstands")
+  tab.click("Cancel")
+  expect tab.value(field) == text and status(tab) == ["2 hints"]
+  for (word, filled_in, english) in [
+    ("tilstands", "tilstand noun s", "condition"),
+    ("NDT", "NDT abbreviation", "non-destructive testing"),
+  ] {
+    tab.click("Add {word}")
+    expect form(tab).join(" ") == filled_in
+    tab.type(role(:field, "English"), english)
+    tab.click("Save")
+  }
+
+  expect tab.value(field) == text and status(tab) == ["2 to join"]
+  tab.click("Mend all")
+  expect tab.value(field) == "Oppdater tilstandsrapport. Legg ved NDT-rapport."
+}
+
+test "only an unlisted word can be added, and either half may be one" {
+  tab = open_with("Tilstands kart. BYTT AKSEL TETNING")
+  expect tab.count(css(".hint [aria-label^=Add]")) == 3
+  word = each("kart", "AKSEL")
+  tab.click("Add {word}")
+  expect form(tab) == [word.lower_ascii(), "noun", "bare"]
 }
