@@ -24,7 +24,7 @@ pub live can_undo = @history.can_undo()
 pub live can_redo = @history.can_redo()
 
 pub live draft = @saved.value
-pub live review = @draft.review(word_list.lexicon)
+pub live review = @draft.review(word_list.lexicon, ignored: word_list.ignored)
 pub live marks = marks_of(word_list.lexicon, @review)
 
 // Where the writer is in the text, in bytes. It's none until they've put the caret somewhere.

@@ -17,8 +17,8 @@ pub Draft is Json
 
 pub type Answer = join | keep_apart
 
-pub fn Draft.review(self, lexicon: Lexicon) -> Review {
-  Review(lexicon, @text, kept: @kept, doubted: @doubted)
+pub fn Draft.review(self, lexicon: Lexicon, ignored: [Text] = []) -> Review {
+  Review(lexicon, @text, kept: @kept, doubted: @doubted, ignored: ignored)
 }
 
 // `caret` is where the browser left it, which is at the end of what was typed or deleted.

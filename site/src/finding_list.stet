@@ -1,5 +1,6 @@
 // The list of what was found, with a card for each finding and then each hint.
 import icons { Icon }
+import widgets/toasts
 import ./desk
 import ./draft { Answer }
 import ./entry_dialog { add_guessed }
@@ -7,6 +8,7 @@ import ./hints { Hint, HintWord }
 import ./joining { Rule }
 import ./offers { Choice }
 import ./review { Finding }
+import ./word_list
 
 pub view FindingList() {
   live findings = desk.review.findings
@@ -126,9 +128,23 @@ view WordRow(word: HintWord) {
         >
           "Add"
         </button>
+        <button
+          class="link"
+          aria-label="Ignore {word.text}"
+          data-tip="Give no more hints with it"
+          on.click={if is_first_click(event) { ignore(word.text) }}
+        >
+          "Ignore"
+        </button>
       }
     }
   </li>
+}
+
+// This isn't a change to the text, so Undo doesn't take it back.
+fn ignore(word: Text) {
+  word_list.ignore([word])
+  toasts.show("Ignoring “{word}”. You can take that back on the Word list tab.")
 }
 
 // A card lights up the words that begin at the token `first`.

@@ -4,8 +4,8 @@ import ./review { Review }
 const starter_lexicon = Lexicon(starter)
 
 // Each hint, as "first second > joined".
-fn hints(text: Str) -> List<Text> {
-  Review(starter_lexicon, text).hints
+fn hints(text: Str, ignored: [Text] = []) -> List<Text> {
+  Review(starter_lexicon, text, ignored: ignored).hints
     .map(hint => "{hint.left.text} {hint.right.text} > {hint.joined}")
 }
 
@@ -77,6 +77,15 @@ test "of two hints that would share a word, the earlier comes first" {
 
 expect hints("Bytt eksport olje pumpe.").is_empty()
 expect hints("Bytt hoved sikkerhets og tilstands plan") == ["tilstands plan > tilstandsplan"]
+
+test "an ignored word leaves its neighbor free for another hint" {
+  expect hints("på syre tetnings ring", ignored: ["syre"]) == ["tetnings ring > tetningsring"]
+}
+
+test "a word is ignored as it's written, and stays so if it's listed later" {
+  expect hints("Tilstands kart, på tilstand rapport", ignored: ["tilstands"]).size == 1
+  expect hints("på syre pumpe", ignored: ["pumpe"]).is_empty()
+}
 
 test "a listed word has the meaning that it would have in the compound" {
   [first, second] = Review(starter_lexicon, "på styre boks, på syre tester").hints

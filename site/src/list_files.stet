@@ -4,7 +4,7 @@ import icons { Icon }
 import uploads
 import widgets/dialog
 import widgets/toasts
-import ./entries { Entry, read_list, replaces_own, starter, write_list }
+import ./entries { Entry, read_list, replaces_own, write_list }
 import ./word_list
 
 // A question names only this many words, so that it fits on the screen.
@@ -27,7 +27,7 @@ pub view ListFiles() {
       <Icon name={icons.upload}/>
       "Add from a file"
     </uploads.FileButton>
-    <button class="ghost end" disabled={word_list.all == starter} on.click={ask_to_restore()}>
+    <button class="ghost end" disabled={word_list.is_starter} on.click={ask_to_restore()}>
       "Restore the starter list"
     </button>
   </div>
@@ -73,7 +73,8 @@ fn may_replace(clashing: [Entry]) -> Bool {
 action ask_to_restore() {
   skip if running
 
-  detail = "The words that you added or changed will be lost, unless you download the list first."
+  detail =
+    "The words that you added, changed or ignored will be lost, unless you download the list first."
   if await dialog.confirm(
     "Restore the starter list?",
     detail: detail,

@@ -5,6 +5,7 @@ import extra/data_table { DataTable }
 import widgets/toasts
 import ./entries { Entry }
 import ./entry_dialog { add_entry, change_entry }
+import ./ignored_words { IgnoredWords }
 import ./list_files { ListFiles }
 import ./word_list
 
@@ -61,6 +62,7 @@ pub view ListScreen() {
       }
     }
   </DataTable>
+  <IgnoredWords/>
   <ListFiles/>
 }
 

@@ -65,11 +65,13 @@ spec fn are_apart(hints: [Hint]) -> Bool {
   }
 }
 
-// Whether one of its words is unlisted, and neither is small.
-spec fn is_called_for(lexicon: Lexicon, tokens: [Token], hint: Hint) -> Bool {
+// Whether one of its words is unlisted, and neither is small or ignored.
+spec fn is_called_for(lexicon: Lexicon, tokens: [Token], ignored: [Text], hint: Hint) -> Bool {
   if not is_pair(tokens, hint.first) { return false }
-  (left, right) = (tokens[hint.first].text, tokens[hint.first + 2].text)
-  are_hintable(lexicon, Word(lexicon, left), Word(lexicon, right))
+  left = Word(lexicon, tokens[hint.first].text)
+  right = Word(lexicon, tokens[hint.first + 2].text)
+  are_hintable(lexicon, left, right)
+    and every word in ignored { word != left.folded and word != right.folded }
 }
 
 spec fn keeps_to_rule(lexicon: Lexicon, tokens: [Token], finding: Finding) -> Bool {
@@ -157,33 +159,45 @@ spec fn spares(tokens: [Token], finding: Finding, kept: [Span]) -> Bool {
 }
 
 // Leaves out the words that the writer has `kept` apart. No command, preposition or abbreviation
-// makes a `doubted` space certain.
-pub fn Review.new(lexicon: Lexicon, text: Str, kept: [Span] = [], doubted: [Span] = []) -> Review {
+// makes a `doubted` space certain. The `ignored` words, which are in lower case, get no hints.
+pub fn Review.new(
+  lexicon: Lexicon,
+  text: Str,
+  kept: [Span] = [],
+  doubted: [Span] = [],
+  ignored: [Text] = [],
+) -> Review {
   claim result.is_of(text, kept)
   claim every finding in result.findings { keeps_to_rule(lexicon, result.tokens, finding) }
-  claim every hint in result.hints { is_called_for(lexicon, result.tokens, hint) }
+  claim every hint in result.hints { is_called_for(lexicon, result.tokens, ignored, hint) }
 
-  // The offers are just those that there would be without hints.
+  // The offers are just those that there would be without hints, whatever is ignored.
   claim result.findings == find(lexicon, result.tokens, kept, doubted)
 
   tokens = scan(text)
   findings = find(lexicon, tokens, kept, doubted)
-  Review { tokens, findings, hints: find_hints(lexicon, tokens, findings, kept) }
+  Review { tokens, findings, hints: find_hints(lexicon, tokens, findings, kept, ignored) }
 }
 
-fn find_hints(lexicon: Lexicon, tokens: [Token], findings: [Finding], kept: [Span]) -> List<Hint> {
+fn find_hints(
+  lexicon: Lexicon,
+  tokens: [Token],
+  findings: [Finding],
+  kept: [Span],
+  ignored: [Text],
+) -> List<Hint> {
   proved require are_in_order(findings)
   claim are_apart(result)
   claim every hint in result { joins_pair(tokens, hint) and is_clear_of(findings, hint) }
   claim every hint in result { is_open(tokens, hint, kept) }
-  claim every hint in result { is_called_for(lexicon, tokens, hint) }
+  claim every hint in result { is_called_for(lexicon, tokens, ignored, hint) }
 
   var hints = List<Hint>(), known = Map<Text, Word>(), next_finding = 0, at = 0
   while at < tokens.size {
     if findings.get(next_finding) is some(finding) and finding.first <= at + 2 {
       next_finding += 1
       at = finding.last + 1
-    } else if hint_at(lexicon, tokens, at, edit known) is some(hint)
+    } else if hint_at(lexicon, tokens, at, ignored, edit known) is some(hint)
         and not has_space_after(tokens, at, kept) {
       hints.push(hint)
       at = hint.last() + 1
@@ -195,18 +209,25 @@ fn find_hints(lexicon: Lexicon, tokens: [Token], findings: [Finding], kept: [Spa
   hints
 }
 
-fn hint_at(lexicon: Lexicon, tokens: [Token], at: Int, edit known: Map<Text, Word>) -> Hint? {
+fn hint_at(
+  lexicon: Lexicon,
+  tokens: [Token],
+  at: Int,
+  ignored: [Text],
+  edit known: Map<Text, Word>,
+) -> Hint? {
   proved require is_true_to(lexicon, known)
   claim is_true_to(lexicon, known)
   claim if result is some(hint) {
-    hint.first == at and joins_pair(tokens, hint) and is_called_for(lexicon, tokens, hint)
+    hint.first == at and joins_pair(tokens, hint) and is_called_for(lexicon, tokens, ignored, hint)
   }
 
   if not is_pair(tokens, at) { return none }
   lead: Str? = if is_pair(tokens, at - 2) { tokens[at - 2].text } else { none }
   left = word_for(lexicon, tokens[at].text, edit known)
   right = word_for(lexicon, tokens[at + 2].text, edit known)
-  hint_for(lexicon, at, lead, left, right)
+  hint = try hint_for(lexicon, at, lead, left, right)
+  if ignored.has(left.folded) or ignored.has(right.folded) { none } else { hint }
 }
 
 // Whether a word, a gap and another word begin at this token.

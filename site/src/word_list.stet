@@ -2,10 +2,11 @@
 // in the browser.
 import json { Json }
 import storage
-import ./entries { Entry, put, starter }
+import ./entries { Entry, fold, put, starter }
 import ./lexicon { Lexicon }
 
-data SavedList { entries: List<Entry> }
+// The ignored words get no hints. They're in lower case, and the lexicon knows nothing of them.
+data SavedList { entries: List<Entry>, ignored: List<Text> = [] }
 
 SavedList is Json
 
@@ -13,6 +14,8 @@ live saved = storage.slot("word-list", SavedList { entries: starter })
 
 pub live all = @saved.value.entries
 pub live lexicon = Lexicon(@all)
+pub live ignored = @saved.value.ignored
+pub live is_starter = @all == starter and @ignored.is_empty()
 
 pub fn has(id: Str) -> Bool { @all.any(entry => entry.id() == id) }
 
@@ -33,6 +36,18 @@ pub fn merge(added: List<Entry>) { @saved.change(it => entries.merge(edit it.ent
 // Unlike `merge`, this replaces someone's own entries too.
 pub fn overwrite(added: List<Entry>) {
   @saved.change(it => for entry in added { put(edit it.entries, entry) })
+}
+
+pub fn ignore(words: List<Text>) {
+  @saved.change(
+    it => for word in words.map(fold) {
+      if not it.ignored.has(word) { it.ignored.push(word) }
+    }
+  )
+}
+
+pub fn stop_ignoring(word: Str) {
+  @saved.change(it => it.ignored.retain(other => other != word))
 }
 
 pub fn restore_starter() { @saved.set(SavedList { entries: starter }) }
