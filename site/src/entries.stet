@@ -70,6 +70,11 @@ pub fn put(edit list: List<Entry>, take entry: Entry) {
   }
 }
 
+pub fn put_ignored(edit ignored: List<Text>, word: Str) {
+  folded = fold(word)
+  if not ignored.has(folded) { ignored.push(folded) }
+}
+
 // Whether putting the entry would replace one that someone has added or changed.
 pub fn replaces_own(list: [Entry], entry: Entry) -> Bool {
   id = entry.id()
@@ -91,16 +96,35 @@ pub fn fold(text: Str) -> Text { in_case(text, :lower) }
 
 pub data BadLine { number: Int, message: Text }
 
-// Reads lines such as "sikkerhet; noun; s; safety". Those that start with # are comments.
-pub fn read_list(text: Str) -> List<Entry> fails BadLine {
-  var by_id = Map<Text, Entry>()
+pub data ListFile { entries: List<Entry>, ignored: List<Text> = [] }
+
+// Reads lines such as "sikkerhet; noun; s; safety" and "sprukket; ignored". Those that start with #
+// are comments.
+pub fn read_file(text: Str) -> ListFile fails BadLine {
+  var by_id = Map<Text, Entry>(), ignored = List<Text>()
   for index, line in text.trim_prefix("\u{feff}").lines() {
     if line.is_blank() or line.starts_with("#") { continue }
-    entry = read_line(line, index + 1)
-    by_id[entry.id()] = entry
+    if line.split_n(';', 3) is [word, kind, ..] and kind.trim() == "ignored" {
+      put_ignored(edit ignored, read_ignored(word, index + 1))
+    } else {
+      entry = read_line(line, index + 1)
+      by_id[entry.id()] = entry
+    }
   }
 
-  by_id.values()
+  ListFile { entries: by_id.values(), ignored }
+}
+
+pub fn read_list(text: Str) -> List<Entry> fails BadLine { read_file(text).entries }
+
+// Any word of a text can be ignored, so unlike an entry it may have a hyphen.
+fn read_ignored(spelling: Str, number: Int) -> Text fails BadLine {
+  word = unicode.trim(spelling)
+  if scan(word).map(token => token.kind) != [:word] {
+    fail BadLine { number, message: "Only a single word can be ignored." }
+  }
+
+  word
 }
 
 fn read_line(line: Str, number: Int) -> Entry fails BadLine {
@@ -115,11 +139,13 @@ fn read_line(line: Str, number: Int) -> Entry fails BadLine {
   }
 }
 
-pub fn write_list(list: [Entry]) -> Text {
+pub fn write_list(list: [Entry], ignored: [Text] = []) -> Text {
   var text = "# word; kind; linking letter; meaning\n"
   for entry in list {
     text.add("{entry.spelling}; {entry.kind.name}; {entry.link.letter}; {entry.meaning}\n")
   }
+
+  for word in ignored { text.add("{word}; ignored\n") }
 
   text
 }

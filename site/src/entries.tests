@@ -26,7 +26,15 @@ test "putting an entry replaces only the one of the same spelling and kind" {
 }
 
 test "a bad line is reported by its number" {
-  line = each("rør", "rør; thing; ; pipe", "rør; noun; x; pipe", "P-1; noun; ; pump")
+  line = each(
+    "rør",
+    "rør; thing; ; pipe",
+    "rør; noun; x; pipe",
+    "P-1; noun; ; pump",
+    "; ignored",
+    "to ord; ignored",
+    "P-1; ignored",
+  )
   expect read_list("# A comment\n\n{line}") fails BadLine { number: 3, .. }
 }
 
@@ -36,6 +44,21 @@ expect read_list("\u{feff}# Saved by Notepad\r\nrør; noun; ; pipe; tube\r\n")[0
 test "the starter list has no entry twice, and reads back as it's written" {
   expect starter.size == starter_text.lines().count(line => line.has(';') and line[0] != '#')
   expect read_list(write_list(starter)) == starter
+}
+
+test "an ignored word is no entry, and is read once whatever its case" {
+  file = read_file("Rør; ignored\r\nrør; noun; ; ignored\n RØR ; ignored ; ;\nO-ring; ignored")
+  expect file.ignored == ["rør", "o-ring"] and file.entries.map(entry => entry.id()) == ["rør noun"]
+}
+
+test "any word of a text can be ignored, and reads back from the file" (text: Text) {
+  var ignored = List<Text>()
+  for token in scan("O2 NDT-rapport CH4-FLASKE İẞ ma\u{30a}ler {text}") {
+    if token.kind == :word { put_ignored(edit ignored, token.text) }
+  }
+
+  list = [noun("rør")]
+  expect read_file(write_list(list, ignored: ignored)) == ListFile { entries: list, ignored }
 }
 
 test "folding keeps every position" (text: Text) {

@@ -4,7 +4,7 @@ import icons { Icon }
 import uploads
 import widgets/dialog
 import widgets/toasts
-import ./entries { Entry, read_list, replaces_own, write_list }
+import ./entries { Entry, read_file, replaces_own, write_list }
 import ./word_list
 
 // A question names only this many words, so that it fits on the screen.
@@ -12,10 +12,7 @@ const most_named = 8
 
 pub view ListFiles() {
   <div class="row">
-    <button
-      class="ghost"
-      on.click={Files.download(File([write_list(word_list.all)], "ordsveis-words.txt"))}
-    >
+    <button class="ghost" on.click={download()}>
       <Icon name={icons.download}/>
       "Download the list"
     </button>
@@ -33,6 +30,11 @@ pub view ListFiles() {
   </div>
 }
 
+fn download() {
+  text = write_list(word_list.all, ignored: word_list.ignored)
+  Files.download(File([text], "ordsveis-words.txt"))
+}
+
 action add_from(file: File) {
   queue if running
 
@@ -41,12 +43,12 @@ action add_from(file: File) {
     return
   }
 
-  added = read_list(text) catch bad {
+  added = read_file(text) catch bad {
     toasts.show("Nothing was added. Line {bad.number}: {bad.message}", kind: :error, duration: 0s)
     return
   }
 
-  changed = added.filter(entry => not word_list.all.has(entry))
+  changed = added.entries.filter(entry => not word_list.all.has(entry))
   clashing = changed.filter(entry => replaces_own(word_list.all, entry))
   var count = changed.size - clashing.size
   if not clashing.is_empty() and await may_replace(clashing) {
@@ -55,7 +57,15 @@ action add_from(file: File) {
   }
 
   word_list.merge(changed)
-  toasts.show("Added or changed {count.with_noun("word", "words")}.", kind: :success)
+  ignored = added.ignored.filter(word => not word_list.ignored.has(word))
+  word_list.ignore(ignored)
+  also = if ignored.is_empty() {
+    ""
+  } else {
+    " Ignoring {ignored.size.with_noun("more word", "more words")}."
+  }
+
+  toasts.show("Added or changed {count.with_noun("word", "words")}.{also}", kind: :success)
 }
 
 fn may_replace(clashing: [Entry]) -> Bool {

@@ -1,5 +1,5 @@
-import test_tabs { BrowserTab, css, role }
-import ./helpers { open_with }
+import test_tabs { BrowserTab, css, open_tab, role }
+import ./helpers { field, hinted, open_with }
 
 with test_tabs
 
@@ -62,4 +62,29 @@ test "a file replaces someone's own words once they've said so" {
   )
   tab.click("Replace")
   expect tab.is_visible("Added or changed 2 words.") and meanings(tab) == ["oil sieve"]
+}
+
+test "ignored words travel in the file, and are added to a colleague's own" {
+  order = "Bytt sprukket slange. Fjern olje fra SPRUKKET RØR. Sjekk koblings boks."
+  tab = open_with(order)
+  tab.click("Ignore sprukket")
+  tab.click(role(:tab, "Word list"))
+  tab.click("Download the list")
+
+  fresh = open_tab("/", browser: "colleague")
+  fresh.type(field, "{order} Bytt rusten bolt.")
+  fresh.click("Ignore rusten")
+  expect hinted(fresh).size == 3
+  load(fresh, tab.downloads()[0].text())
+  expect fresh.is_visible("Added or changed 0 words. Ignoring 1 more word.")
+  fresh.click(role(:tab, "Editor"))
+  expect hinted(fresh) == ["koblings boks"]
+}
+
+test "a file with a bad line ignores nothing" {
+  tab = open_with("Bytt sprukket slange")
+  load(tab, "sprukket; ignored\nto ord; ignored")
+  expect tab.is_visible("Nothing was added. Line 2: Only a single word can be ignored.")
+  tab.click(role(:tab, "Editor"))
+  expect hinted(tab) == ["sprukket slange"]
 }

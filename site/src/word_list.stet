@@ -2,7 +2,7 @@
 // in the browser.
 import json { Json }
 import storage
-import ./entries { Entry, fold, put, starter }
+import ./entries { Entry, put, put_ignored, starter }
 import ./lexicon { Lexicon }
 
 // The ignored words get no hints. They're in lower case, and the lexicon knows nothing of them.
@@ -39,11 +39,7 @@ pub fn overwrite(added: List<Entry>) {
 }
 
 pub fn ignore(words: List<Text>) {
-  @saved.change(
-    it => for word in words.map(fold) {
-      if not it.ignored.has(word) { it.ignored.push(word) }
-    }
-  )
+  @saved.change(it => for word in words { put_ignored(edit it.ignored, word) })
 }
 
 pub fn stop_ignoring(word: Str) {
