@@ -28,7 +28,9 @@ test "both screens fit a phone, even with a very long word" {
   tab = open_tab("/")
   tab.resize(360, 740)
   tab.paste("Norwegian text", " {"sikkerhets".repeat(12)} ventil")
+  tab.paste("Norwegian text", ", på {"syre".repeat(20)} pumpe")
   expect not tab.overflows_horizontally(css("html"))
+  tab.click("Ignore {"syre".repeat(20)}")
   tab.click("Word list")
   expect not tab.bounding_box("Change -a (ending)").overlaps(tab.bounding_box("Remove -a (ending)"))
   expect not tab.overflows_horizontally(css("html"))

@@ -110,7 +110,12 @@ li {
   margin: 0;
 }
 
-li button {
+.learn {
+  display: flex;
+  gap: 0.75rem;
+}
+
+.learn button {
   font-size: 0.8125rem;
 }
 

@@ -1,6 +1,5 @@
 // The list of what was found, with a card for each finding and then each hint.
 import icons { Icon }
-import widgets/toasts
 import ./desk
 import ./draft { Answer }
 import ./entry_dialog { add_guessed }
@@ -120,31 +119,27 @@ view WordRow(word: HintWord) {
       :listed(meaning) => <span><i lang="nb">{word.text}</i> ": {meaning}"</span>
       :unlisted(guess) => {
         <span><i lang="nb">{word.text}</i> " is unknown"</span>
-        <button
-          class="link"
-          aria-label="Add {word.text}"
-          data-tip="Add it to the word list"
-          on.click={add_guessed(guess)}
-        >
-          "Add"
-        </button>
-        <button
-          class="link"
-          aria-label="Ignore {word.text}"
-          data-tip="Give no more hints with it"
-          on.click={if is_first_click(event) { ignore(word.text) }}
-        >
-          "Ignore"
-        </button>
+        <div class="learn">
+          <button
+            class="link"
+            aria-label="Add {word.text}"
+            data-tip="Add it to the word list"
+            on.click={add_guessed(guess)}
+          >
+            "Add"
+          </button>
+          <button
+            class="link"
+            aria-label="Ignore {word.text}"
+            data-tip="Give it no hints, until it’s removed on the Word list tab"
+            on.click={if is_first_click(event) { word_list.ignore([word.text]) }}
+          >
+            "Ignore"
+          </button>
+        </div>
       }
     }
   </li>
-}
-
-// This isn't a change to the text, so Undo doesn't take it back.
-fn ignore(word: Text) {
-  word_list.ignore([word])
-  toasts.show("Ignoring “{word}”. You can take that back on the Word list tab.")
 }
 
 // A card lights up the words that begin at the token `first`.
