@@ -3,7 +3,7 @@ import json { Json }
 import ./hints { Hint }
 import ./lexicon { Lexicon }
 import ./mending { Mend, are_in_order, is_phrase, mended, spliced }
-import ./review { Finding, Review, answers_keep_signs }
+import ./review { Finding, Review, answers_keep_signs, hint_keeps_signs }
 import ./spans { Change, Span }
 import ./spelling { signs_in }
 import ./tokens { cuts_at_tokens, spelled_by }
@@ -111,6 +111,8 @@ pub fn Draft.answer_hint(edit self, review: Review, hint: Hint, answer: Answer) 
   if not review.hints.has(hint) { return }
   match answer {
     :join => {
+      proof hint_keeps_signs(review.tokens, hint)
+      proof cuts_at_tokens(review.tokens, hint.first, hint.last())
       @doubt_space_after(review, hint.last())
       @apply(review, [Mend { first: hint.first, last: hint.last(), replacement: hint.joined }])
     }

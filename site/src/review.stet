@@ -8,7 +8,9 @@ import ./proposals { Proposal, propose }
 import ./runs { Run, is_allowed, is_allowed_anywhere }
 import ./shared_endings { is_sure_to_share }
 import ./spans { Span }
-import ./spelling { is_joint, parting_keeps_signs, sharing_keeps_signs, signs_in, signs_of_all }
+import ./spelling {
+  is_joint, joint_keeps_signs, parting_keeps_signs, sharing_keeps_signs, signs_in, signs_of_all,
+}
 import ./tokens { Token, are_placed, scan, spelled_by }
 import ./words { Word, texts_of }
 
@@ -187,6 +189,7 @@ fn find_hints(
   ignored: [Text],
 ) -> List<Hint> {
   proved require are_in_order(findings)
+  proved require every finding in findings { 0 <= finding.first <= finding.last }
   claim are_apart(result)
   claim every hint in result { joins_pair(tokens, hint) and is_clear_of(findings, hint) }
   claim every hint in result { is_open(tokens, hint, kept) }
@@ -194,6 +197,14 @@ fn find_hints(
 
   var hints = List<Hint>(), known = Map<Text, Word>(), next_finding = 0, at = 0
   while at < tokens.size {
+    invariant 0 <= next_finding <= findings.size and is_true_to(lexicon, known)
+    invariant every i, finding in findings {
+      if i < next_finding { finding.last < at } else { at <= finding.first }
+    }
+
+    invariant are_apart(hints) and every hint in hints { hint.first + 2 < at }
+    invariant every hint in hints { joins_pair(tokens, hint) and is_clear_of(findings, hint) }
+
     if findings.get(next_finding) is some(finding) and finding.first <= at + 2 {
       next_finding += 1
       at = finding.last + 1

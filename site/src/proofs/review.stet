@@ -188,6 +188,16 @@ pub proof fn answers_keep_signs(tokens: [Token], finding: Finding) {
   offer_keeps_signs(finding.offer, words_in(covered))
 }
 
+pub proof fn hint_keeps_signs(tokens: [Token], hint: Hint) {
+  require joins_pair(tokens, hint)
+  claim signs_in(hint.joined) == signs_in(spelled_by(tokens[hint.first..hint.first + 3]))
+
+  (left, gap, right) = (tokens[hint.first], tokens[hint.first + 1], tokens[hint.first + 2])
+  joint_keeps_signs(left.text, right.text, hint.joined)
+  prove tokens[hint.first..hint.first + 3] == [left, gap, right]
+  prove signs_in(gap.text).size == 0
+}
+
 proof fn offer_keeps_signs(offer: Offer, words: [Text]) {
   require offer.respells(words)
   claim signs_in(offer.joined.text) == signs_of_all(words)

@@ -13,7 +13,7 @@ proof fn link_keeps_signs(word: [u8], text: [u8]) {
   claim signs_in(text) == signs_in(word)
 }
 
-proof fn joint_keeps_signs(left: [u8], right: Str, text: [u8]) {
+pub proof fn joint_keeps_signs(left: [u8], right: Str, text: [u8]) {
   require is_joint(left, right, text)
   claim signs_in(text) == signs_in(left) + signs_in(right)
 
