@@ -63,7 +63,7 @@ pub fn answer(finding: Finding, given: Answer) {
 
 pub fn answer_hint(hint: Hint, given: Answer) {
   start = @review.tokens.get(hint.first)?.start
-  change(it => it.answer_hint(@review, hint, given))
+  change(it => it.answer_hint(word_list.lexicon, @review, hint, given))
   @caret = start
 }
 

@@ -10,7 +10,7 @@ import ./tokens { cuts_at_tokens, spelled_by }
 
 // `kept` has the places where the writer chose to keep words apart. They're places and not words,
 // since "røyk fritt" can mean one thing on one line and the opposite on the next. `doubted` has the
-// space after each question or hint that was joined, so that the answer doesn't make it certain.
+// spaces near each question or hint that was joined, so that the answer doesn't make them certain.
 pub data Draft { text: Text = "", kept: List<Span> = [], doubted: List<Span> = [] }
 
 pub Draft is Json
@@ -76,7 +76,11 @@ pub fn Draft.answer(edit self, review: Review, finding: Finding, answer: Answer)
     :keep_apart => finding.offer.apart?.text else review.written(finding)
   }
 
-  if answer == :join and finding.is_question() { @doubt_space_after(review, finding.last) }
+  if answer == :join
+      and finding.is_question()
+      and is_phrase(review.tokens, finding.last, finding.last + 2) {
+    @doubted.push(review.span(finding.last + 1, finding.last + 1))
+  }
 
   proof answers_keep_signs(review.tokens, finding)
   proof cuts_at_tokens(review.tokens, finding.first, finding.last)
@@ -90,7 +94,7 @@ pub fn Draft.answer(edit self, review: Review, finding: Finding, answer: Answer)
   }
 }
 
-pub fn Draft.answer_hint(edit self, review: Review, hint: Hint, answer: Answer) {
+pub fn Draft.answer_hint(edit self, lexicon: Lexicon, review: Review, hint: Hint, answer: Answer) {
   proved require review.is_of(@text, @kept)
 
   // Join puts the joined word in place of the hint's two, and the rest of the text stays.
@@ -113,15 +117,30 @@ pub fn Draft.answer_hint(edit self, review: Review, hint: Hint, answer: Answer) 
     :join => {
       proof hint_keeps_signs(review.tokens, hint)
       proof cuts_at_tokens(review.tokens, hint.first, hint.last())
-      @doubt_space_after(review, hint.last())
       @apply(review, [Mend { first: hint.first, last: hint.last(), replacement: hint.joined }])
+      @doubted.append(newly_offered(review, @review(lexicon), hint))
     }
     :keep_apart => @kept.push(review.span(hint.first, hint.last()))
   }
 }
 
-fn Draft.doubt_space_after(edit self, review: Review, word: Int) {
-  if is_phrase(review.tokens, word, word + 2) { @doubted.push(review.span(word + 1, word + 1)) }
+// The spaces of the offers that joining a hint has brought or changed, less those that were certain
+// already. The list can't read "NDT-rapport" as a noun, so a "test" after it looks like a command.
+fn newly_offered(before: Review, after: Review, joined: Hint) -> List<Span> {
+  var spaces = List<Span>()
+  for finding in after.findings {
+    for gap in finding.first + 1..finding.last by 2 {
+      // The hint's three tokens have become one.
+      was_at = if gap < joined.first { gap } else { gap + 2 }
+      next = before.findings.partition_point(earlier => earlier.last < was_at)
+      is_as_before = before.findings.get(next) is some(earlier)
+        and earlier.first < was_at
+        and (not earlier.is_question() or earlier.offer == finding.offer)
+      if not is_as_before { spaces.push(after.span(gap, gap)) }
+    }
+  }
+
+  spaces
 }
 
 pub fn Draft.mend_all(edit self, review: Review) {

@@ -22,7 +22,7 @@ fn open_hints(draft: Draft) -> List<Text> {
 
 fn answer_hint_at(edit draft: Draft, index: Int, answer: Answer) {
   review = reviewed(draft)
-  draft.answer_hint(review, review.hints[index], answer)
+  draft.answer_hint(starter_lexicon, review, review.hints[index], answer)
 }
 
 test "mending all leaves the questions" {
@@ -432,9 +432,9 @@ test "leaving a hint keeps its spaces as they are, and holds as the text changes
 test "a hint that has been answered does nothing a second time" {
   var draft = Draft { text: "Bytt aksel tetning, bytt syre pumpe" }
   (hint, answer) = (reviewed(draft).hints[0], each(Answer.join, Answer.keep_apart))
-  draft.answer_hint(reviewed(draft), hint, answer)
+  draft.answer_hint(starter_lexicon, reviewed(draft), hint, answer)
   once = copy draft
-  draft.answer_hint(reviewed(draft), hint, answer)
+  draft.answer_hint(starter_lexicon, reviewed(draft), hint, answer)
   expect draft == once
 }
 
@@ -443,6 +443,50 @@ test "a hint that makes a listed word doesn't hand the next spaces to Mend all" 
   answer_hint_at(edit draft, 0, :join)
   draft.mend_all(reviewed(draft))
   expect draft.text == "Ved havari lag rapport"
+}
+
+test "nor does one whose joined word makes its neighbor look like a command" {
+  var draft = Draft { text: "NDT rapport test olje filter" }
+  expect open_words(draft).first() == "rapport test"
+  answer_at(edit draft, 0, :keep_apart)
+  answer_hint_at(edit draft, 0, :join)
+  draft.mend_all(reviewed(draft))
+  expect draft.text == "NDT-rapport test olje filter" and open_words(draft) == ["olje filter"]
+}
+
+test "joining a hint leaves the other offers as they were" {
+  var draft = Draft { text: "På olje tank faller det fra aksel tetning på brann pumpe" }
+  offers = reviewed(draft).findings.map(finding => finding.offer)
+  answer_hint_at(edit draft, 0, :join)
+  expect offers.size == 2 and reviewed(draft).findings.map(finding => finding.offer) == offers
+}
+
+// For each space that Mend all would close, how many words come after it. A space after an
+// unfinished word is left out, since that's certain wherever it is.
+fn certain_spaces(draft: Draft) -> List<Int> {
+  review = reviewed(draft)
+  var spaces = List<Int>()
+  for mend in review.certain_mends() {
+    for word in mend.first..mend.last by 2 {
+      if review.tokens[word].text != "sikkerhets" { spaces.push((review.tokens.size - word) / 2) }
+    }
+  }
+
+  spaces
+}
+
+test "no hint's Join makes a space certain, whatever is around it" {
+  set_time_limit(120s)
+  hint = each("på aksel tetning", "tilstands pumpe", "NDT rapport", "på olje test motor aksel")
+  words = ["pumpe", "olje", "test", "feil", "sikkerhets", "og", "måler", "ESD"]
+  for n in 0..words.size.pow(3) {
+    rest = [n / 64, n / 8 % 8, n % 8].map(digit => words[digit]).join(" ")
+    var draft = Draft { text: "{hint} {rest} filter" }
+    while open_hints(draft).is_empty() { answer_at(edit draft, 0, :keep_apart) }
+    before = certain_spaces(draft)
+    answer_hint_at(edit draft, 0, :join)
+    expect (draft.text, certain_spaces(draft).all(space => before.has(space))) == (draft.text, true)
+  }
 }
 
 // These are drawn in pairs, so that most texts have several hints among their offers.

@@ -45,6 +45,11 @@ test "any list can review, mark, explain and mend its own words" (
   for answer in answers + [Answer.join] {
     review = Review(lexicon, draft.text, kept: draft.kept)
     for mark in marks_of(lexicon, review) { _ = look_up(lexicon, review, mark.token) }
+    if review.findings.is_empty() and review.hints.first() is some(hint) {
+      draft.answer_hint(lexicon, review, hint, answer)
+      continue
+    }
+
     finding = review.findings.first() else break
     draft.answer(review, finding, answer)
   }
