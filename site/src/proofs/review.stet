@@ -194,7 +194,6 @@ pub proof fn hint_keeps_signs(tokens: [Token], hint: Hint) {
 
   (left, gap, right) = (tokens[hint.first], tokens[hint.first + 1], tokens[hint.first + 2])
   joint_keeps_signs(left.text, right.text, hint.joined)
-  prove tokens[hint.first..hint.first + 3] == [left, gap, right]
   prove signs_in(gap.text).size == 0
 }
 
