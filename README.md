@@ -130,17 +130,20 @@ that's good Norwegian, are only tested.
 
 | Rule | Proved | Only tested |
 |-|-|-|
-| Words are never joined across punctuation or line ends. | An offer covers only words and the spaces between them. A word has only letters, accents, digits and inner hyphens, so never a mark such as – or «. | That three spaces separate columns, and that two hyphens end a word. |
-| Equipment tags are never altered. | Each tag, as it's described below, is taken whole. No offer covers any of it, or a space beside it. | That letters, dashes and invisible marks outside ASCII, such as Ø and –, hold a tag together. That the mended text has just the same tags when it's read again. |
-| Joining keeps the writer's words. | Each answer is the words that it covers, in order. Where two meet, it may add or drop a final s or e, add a hyphen or drop one of three like consonants, and it may change the case of the second, up to any hyphen in it. The first half of a shared ending may change its s or e too, and gets a hyphen. A space that an offered answer keeps is a single, ordinary one. | That it's the right letter, hyphen and case. |
+| Words are never joined across punctuation or line ends. | An offer or a hint covers only words and the spaces between them. A word has only letters, accents, digits and inner hyphens, so never a mark such as – or «. | That three spaces separate columns, and that two hyphens end a word. |
+| Equipment tags are never altered. | Each tag, as it's described below, is taken whole. No offer or hint covers any of it, or a space beside it. | That letters, dashes and invisible marks outside ASCII, such as Ø and –, hold a tag together. That the mended text has just the same tags when it's read again. |
+| Joining keeps the writer's words. | Each answer, and each hint's joined form, is the words that it covers, in order. Where two meet, it may add or drop a final s or e, add a hyphen or drop one of three like consonants, and it may change the case of the second, up to any hyphen in it. The first half of a shared ending may change its s or e too, and gets a hyphen. A space that an offered answer keeps is a single, ordinary one. | That it's the right letter, hyphen and case. |
 | An answer, or Mend all, changes only its own words. | The new text is the old one with the chosen answer, or every certain offer, in place of its words. It has the same digits, tabs, line ends and ASCII punctuation, apart from hyphens. The offers that are used are for that very text. | That each button gives its own answer, and that the new text is shown and saved. |
 | The parts shown for a compound spell it exactly. | For any word, the parts are in order, none is empty, and together they are the word. A word that's in no offer is explained as it's written. | That they're the likeliest parts, their meanings, which word the pointer is on, and that the page draws them all. |
 | A doubtful space is closed only by the joined answer to a question about it. | Each space that a certain offer or an apart answer closes meets the rule above, judged by the words of the text as it stands. So does each that a joined answer closes, but for one that the apart answer leaves open. Each half of a shared ending is judged by itself. | What the list makes of one word: whether it has a linking s, or is a front piece, a command, an abbreviation or a stem with -er. That what the rule allows is still joined. That a command counts only up to the first question, so that no answer makes another doubtful space certain. That a hyphen's question closes a doubtful space only to have a compound. |
 | A hanging hyphen is certain only after an unfinished word. | The list can only read the words before it as the front of a compound, and they don't end in e. | What the list makes of those words. |
-| However the questions are answered, they run out. | Nothing. | That each answer leaves fewer spaces to settle, and that a writer who picks what they meant gets it. |
+| A hint changes the text only when its Join is picked. | Join puts the joined form in place of the hint's two words, and the rest of the text stays. Leave records the place and changes no text. Mend all takes only offers, and no offer has a word of a hint. | That each button gives its own answer, and that Add and Ignore change no text. |
+| Hints never hide or change an offer. | For the same text and remembered places, the offers are the same whatever is hinted at or ignored. | That leaving a hint changes no offer, and that joining one makes no doubtful space certain. |
+| A hint has an unlisted word, and no small or ignored one. | Just that, given the ignored words in lower case. No two hints share a word. | Which words are listed or small, the signs, that each pair with a sign gets its hint, and keeping the ignored words. |
+| However the questions and hints are answered, they run out. | Nothing. | That each answer leaves fewer spaces to settle, and that a writer who picks what they meant gets it. |
 | When both forms make sense, the page shows both meanings and asks. | Mend all touches no question's words. A question's two meanings are never the same text. | Noticing that both forms make sense, that the meanings are right, and showing them. |
-| The marks line up with the text. | The marks spell the text, and each offer has a mark of its own kind that holds just its words. | The other marks' kinds, and where they're drawn. |
-| An answer is for one place in the text. | Answering apart records its place, less any words that a hyphen's question leaves for later, and no offer covers a space in a place that's remembered. After typing, each answer that's still remembered is on the same letters as one before, if all their places were within the text. | That answers outlast typing elsewhere, stay on their own line among lines that read the same, and follow their words through a join or Mend all. |
+| The marks line up with the text. | The marks spell the text, and each offer and hint has a mark of its own kind that holds just its words. | The other marks' kinds, and where they're drawn. |
+| An answer is for one place in the text. | Answering apart records its place, less any words that a hyphen's question leaves for later, and no offer or hint covers a space in a place that's remembered. After typing, each answer that's still remembered is on the same letters as one before, if all their places were within the text. | That answers outlast typing elsewhere, stay on their own line among lines that read the same, and follow their words through a join or Mend all. |
 
 It's also proved that the starter list is only restored after a yes, and that a file's words only
 replace yours after one. Undo, saving, the rest of editing the word list and everything on the screen
@@ -176,6 +179,13 @@ are only tested.
 - In a hint, a formula such as O2 always takes a hyphen and is never the second word, even among
   capitals or in lower case, since "O2MÅLER" would be read as a tag. As in an offer, the second word
   doesn't begin with an abbreviation either ("NDT-rapport").
+- A word is ignored as it's written, so "tilstands" and "tilstand" are two. It stays ignored if it's
+  added later. In the list's file it's a line such as `sprukket; ignored`. Undo doesn't take back
+  Ignore or Add.
+- Once a hint is joined, the text is read afresh. If the new word is unlisted, the offers beside it
+  may differ or go, but a space that wasn't certain is still asked about.
+- A word in a hint is explained as it's written, and Copy's message doesn't count hints.
+- A hint's second word may have only its own linking letter, so "Bytt aksel motors" gets none.
 - An answer is for one place in the text, and is forgotten when you type inside those words. Until
   then its spaces stay, even if more words are typed beside it or joined to its ends.
 - An unlisted word is joined only by its hint. Unknown letters in a long word are shown as unknown,
@@ -184,13 +194,14 @@ are only tested.
   can't be brought back.
 - Pasted text isn't tidied. A word isn't recognized if its å came as an a and a separate ring, and a
   soft hyphen makes one word count as two.
-- A colleague's file may bring back starter words that you removed, since the page doesn't remember
-  removals.
+- A colleague's file may bring back starter words or ignored words that you removed, since the page
+  doesn't remember removals.
 
 ## What it can't do
 
 It has a few hundred stems and a little grammar, so it asks about many words that a reader would be
-sure of, such as "Brann pumpe lekker". No Norwegian speaker has checked the starter list.
+sure of, such as "Brann pumpe lekker". No Norwegian speaker has checked the starter list or the
+small words.
 
 The whole text is checked at each keystroke. That took about 150 ms for 32 KB with 750 findings, so
 it suits a work order better than a manual.
@@ -198,7 +209,7 @@ it suits a work order better than a manual.
 ## The code
 
 It's all in site/src, with each file's tests beside it. models.tests has a plain reading of the
-rule for tags, which the scanner is compared with.
+rule for tags, which the scanner is compared with, and hints.tests has one of the signs.
 
 | For | Files |
 |-|-|
@@ -206,9 +217,10 @@ rule for tags, which the scanner is compared with.
 | The word list | starter_list.txt, entries, lexicon |
 | Explaining a word | reading, compounds, english, lookup |
 | Finding what to join | words, grammar, seams, certainty, runs, joining, shared_endings, offers, proposals, review |
+| Hints | small_words, unlisted, hints |
 | What joining may change, and the longer proofs | spelling, proofs/ |
 | State | desk, word_list |
-| Views | app, toolbar, editor (with marks), finding_list, bench, breakdown, list_screen, list_files, entry_dialog |
+| Views | app, toolbar, editor (with marks), finding_list, bench, breakdown, list_screen, ignored_words, list_files, entry_dialog |
 
 It uses Stet's look, icons, data table, undo, uploads, tabs, dialog, menus, toasts, tooltips,
 shortcuts and floating panel. These parts might have fitted, and were left:
@@ -218,4 +230,5 @@ shortcuts and floating panel. These parts might have fitted, and were left:
 - `HoverCard` has to get the pointer's events, which the textarea takes, so the card is a floating
   panel.
 - `diff_view` compares two whole texts, and here each change is shown on its card before it's made.
+- The ignored words have no columns, so they're a plain list below the data table.
 - `panes` has dividers to drag, and these panels size themselves and stack on a phone.
