@@ -28,6 +28,7 @@ It's written in Stet, whose pages are experimental. It has only been tried in Ch
 | Linking letters | arbeid tillatelse, sveis søm | arbeidstillatelse, sveisesøm |
 | Abbreviations | ESD ventil, H2S alarm | ESD-ventil, H2S-alarm |
 | Shared endings | drifts og vedlikeholds plan | drifts- og vedlikeholdsplan |
+| A series | drifts, vedlikeholds- og beredskapsplan | drifts-, vedlikeholds- og beredskapsplan |
 | Three of a consonant | gass sensor | gassensor |
 | Two meanings | Røyk fritt | "smoke freely" or "smoke-free"? |
 
@@ -71,6 +72,36 @@ Mend all.
   "Trykk sensorfeiler".
 - It trusts "nød" as a front piece, though that can stand alone. "Folk i nød og livbåten er ute"
   gets "nød- og".
+
+## A series
+
+More words may come before a shared ending, each followed by a comma and a space. They're offered
+the hanging hyphen too, just before the comma: "drifts-, vedlikeholds- og beredskapsplan".
+
+- The shared ending is one that the page offers, or one that's written already: a word, a hyphen,
+  "og" or "eller", and a compound. That compound may be split, if the page offers to join it.
+- Going backward from there, a word belongs to the series if the list reads it as the front of a
+  compound, which makes it a noun, a front piece or an abbreviation. Any word that has its hyphen
+  belongs too, and is left as it is. Any other word ends the series, and gets no hint for this.
+- Each word gets its linking letter and keeps its case. It has its own mark and its own card, with
+  the English for the compound that it stands for.
+- As before "og", the hyphen is certain only after an unfinished word that doesn't end in e
+  ("drifts", "hoved"). After any other ("olje", "drift", "HMS") it's a question, and so it is after
+  every word while the shared ending itself is one.
+- Leave holds for that one word, until Ask again, and the words before it keep their cards. If the
+  shared ending is left apart, there's no series.
+- Split words that are certain count as one, so "Bytt brann vanns, …" gets "brannvanns-,". A word
+  that's in another offer, or whose linking letter depends on a question, otherwise waits for that.
+
+**The rule has limits.**
+
+- It can't tell a comma in a series from one that ends a clause, so the correct "Steng ventil,
+  drifts- og vedlikeholdsplanen gjelder" gets a question about "ventil".
+- An unlisted word hides the words before it. In "sikkerhets, tilstands, drifts- og
+  vedlikeholdsplan", nothing is offered until "tilstand" is added or "tilstands" has its hyphen.
+- A line end, a dash in place of a hyphen, or a comma with no space after it ends a series too.
+- The page must see two pieces in the compound, of which one may be unknown. So there's a series
+  before "drifts- og tilstandsrapport", but not before "drifts- og tilstandskart".
 
 ## Hints
 
@@ -158,7 +189,7 @@ are only tested.
   PUMPE 21" gets "oljepumpe 21".
 - A tab, or three spaces or more, separates columns, so nothing is joined across it.
 - "Shared endings" is read as the hanging hyphen of "olje- og gassindustri". It's only offered
-  around "og" and "eller", and never across a comma. After a word that ends in e it's a question,
+  around "og" and "eller", and in a series before them. After a word that ends in e it's a question,
   as in "Pumpen står i reserve og brannpumpen går". Inflected endings are in the word list.
 - Two meanings come from the list. A word that's a noun and also a command, a verb, an adjective or
   an amount is asked about, unless the sentence rules one reading out. A command before a compound,
@@ -184,7 +215,8 @@ are only tested.
   Ignore or Add.
 - Once a hint is joined, the text is read afresh. If the new word is unlisted, the offers beside it
   may differ or go, but a space that wasn't certain is still asked about.
-- A word in a hint is explained as it's written, and Copy's message doesn't count hints.
+- A word in a hint is explained as it's written. Copy's "places still to look at" counts offers,
+  questions and hints.
 - A hint's second word may have only its own linking letter, so "Bytt aksel motors" gets none.
 - An answer is for one place in the text, and is forgotten when you type inside those words. Until
   then its spaces stay, even if more words are typed beside it or joined to its ends.
