@@ -48,7 +48,7 @@ fn clear_text() {
 action copy_text() {
   skip if running
 
-  open = desk.review.findings.size
+  open = desk.review.findings.size + desk.review.hints.size
   if not await Clipboard.write(desk.draft.text) {
     toasts.show(
       "This browser wouldn’t copy the text. Select it and copy it yourself.",

@@ -93,6 +93,18 @@ test "Copy copies the text, and says if some of it is still open" {
   expect tab.copied() == "i oljefilter" and tab.is_visible("Copied.")
 }
 
+test "Copy counts hints among the places to look at" {
+  tab = open_with("Bytt olje filter. Sjekk koblings boks.")
+  tab.click("Copy")
+  expect tab.is_visible("Copied, with 2 places still to look at.")
+  tab.click("Mend all")
+  tab.click("Copy")
+  expect tab.is_visible("Copied, with 1 place still to look at.")
+  tab.click("Join koblings boks")
+  tab.click("Copy")
+  expect tab.is_visible("Copied.")
+}
+
 test "two tabs share the text, and neither can undo the other's work" {
   first = open_with("i olje filter")
   second = open_tab("/")
