@@ -237,13 +237,14 @@ fn overruled(draft: Draft) -> List<Int> {
 const mixed_words: List<Text> =
   doubtful_words + ["Bytt", "ESD", "hoved", "filter", "faller", "og", "drifts", "høy", "trykk"]
 
-// The spaces between two words that haven't been answered apart.
-fn open_spaces(draft: Draft) -> Int {
+// What hasn't been answered of the spaces between two words, and the commas straight after one.
+fn open_places(draft: Draft) -> Int {
   tokens = reviewed(draft).tokens
   var count = 0
   for at, token in tokens {
     is_kept = draft.kept.any(span => span.start <= token.start < span.end)
-    if is_phrase(tokens, at - 1, at + 1) and not is_kept { count += 1 }
+    may_hang = token.text == "," and is_phrase(tokens, at - 1, at - 1)
+    if (is_phrase(tokens, at - 1, at + 1) or may_hang) and not is_kept { count += 1 }
   }
 
   count
@@ -255,10 +256,10 @@ test "every answer settles a space, so the questions run out" (picks: Row, answe
   words = mixed_words + ["og", "eller", "sjø vann", "brann vanns"]
   var draft = Draft { text: picks.map(pick => words[pick % words.size]).join(" ") }
   for (order, answer) in answers {
-    (open, before) = (open_words(draft).size, open_spaces(draft))
+    (open, before) = (open_words(draft).size, open_places(draft))
     if open == 0 { return }
     answer_at(edit draft, order % open, answer)
-    expect open_spaces(draft) < before
+    expect open_places(draft) < before
   }
 }
 
@@ -532,11 +533,11 @@ test "hints and questions run out, and leave the tags, marks and line ends" (
 ) {
   text = hinting_text(pairs)
   var draft = Draft { text }
-  for turn in 0..=open_spaces(draft) {
-    before = open_spaces(draft)
+  for turn in 0..=open_places(draft) {
+    before = open_places(draft)
     (order, answer) = if answers.is_empty() { (0, :join) } else { answers[turn % answers.size] }
     if not answer_any(edit draft, order, answer) { break }
-    expect open_spaces(draft) < before
+    expect open_places(draft) < before
   }
 
   expect open_words(draft).is_empty() and open_hints(draft).is_empty()

@@ -157,6 +157,43 @@ test "the page still works when the browser can't save" {
   expect tab.value(field) == "i oljefilter"
 }
 
+test "each word of a series has a mark and a card, and Mend all is one step for them all" {
+  text = "Oppdater drifts, vedlikeholds og beredskaps plan."
+  tab = open_with(text)
+  expect tab.texts(css(".marks .mark-split")) == ["drifts", "vedlikeholds og beredskaps plan"]
+  expect tab.texts(css("ins")) == ["drifts-", "vedlikeholds- og beredskapsplan"]
+  expect tab.texts(css(".finding .meaning"))
+    == ["operation plan", "maintenance plan and preparedness plan"]
+  expect tab.texts(css(".why"))[0]
+    == "The hyphen stands for the shared “plan”. “drift” links with s."
+  tab.click("Mend all")
+  expect tab.value(field) == "Oppdater drifts-, vedlikeholds- og beredskapsplan."
+  expect status(tab) == ["Nothing left"]
+  tab.click("Undo")
+  expect tab.value(field) == text
+}
+
+test "a word of a series is left until the page is told to ask again" {
+  text = "Oppdater drifts, vedlikeholds- og beredskapsplan."
+  tab = open_with(text)
+  expect status(tab) == ["1 to join"]
+  tab.click("Leave drifts")
+  expect tab.value(field) == text and status(tab) == ["Nothing left"]
+  tab.reload()
+  expect tab.value(field) == text and status(tab) == ["Nothing left"]
+  tab.click("Ask again")
+  tab.click("Join drifts")
+  expect tab.value(field) == "Oppdater drifts-, vedlikeholds- og beredskapsplan."
+}
+
+test "a word of a series that can stand alone is a question, with both meanings" {
+  tab = open_with("Se olje, gass- og vannrapporten.")
+  expect status(tab) == ["1 question for you"] and tab.is_disabled("Mend all")
+  expect tab.texts(css(".choice span")) == ["oil", "the oil report"]
+  tab.click("olje-: the oil report")
+  expect tab.value(field) == "Se olje-, gass- og vannrapporten." and status(tab) == ["Nothing left"]
+}
+
 test "an order full of unlisted words gets hints, which only their own Join takes" {
   text = "Lekkasje fra aksel tetning på eksport kompressor. Sjekk koblings boks. Utfør tetthets test. Ta med O2 måler. Legg ved NDT rapport og oppdater tilstands rapport."
   tab = open_with(text)

@@ -6,6 +6,7 @@ import ./mending { Mend, is_phrase }
 import ./offers { Offer }
 import ./proposals { Proposal, propose }
 import ./runs { Run, is_allowed, is_allowed_anywhere }
+import ./series { Ending, endings_at_commas }
 import ./shared_endings { is_sure_to_share }
 import ./spans { Span }
 import ./spelling {
@@ -16,8 +17,9 @@ import ./words { Word, texts_of }
 
 part proofs/review
 
-// An offer for the tokens from `first` to `last`, both included.
-pub data Finding { first: Int, last: Int, offer: Offer }
+// An offer for the tokens from `first` to `last`, both included. One that's in a series is for the
+// hyphen between them and the comma that comes next.
+pub data Finding { first: Int, last: Int, offer: Offer, is_in_series: Bool = false }
 
 pub fn Finding.is_question(self) -> Bool { @offer.apart is not none }
 
@@ -174,11 +176,48 @@ pub fn Review.new(
   claim every hint in result.hints { is_called_for(lexicon, result.tokens, ignored, hint) }
 
   // The offers are just those that there would be without hints, whatever is ignored.
-  claim result.findings == find(lexicon, result.tokens, kept, doubted)
+  claim result.findings
+    == with_series(lexicon, result.tokens, find(lexicon, result.tokens, kept, doubted), kept)
 
   tokens = scan(text)
-  findings = find(lexicon, tokens, kept, doubted)
+  findings = with_series(lexicon, tokens, find(lexicon, tokens, kept, doubted), kept)
   Review { tokens, findings, hints: find_hints(lexicon, tokens, findings, kept, ignored) }
+}
+
+// Adds the hyphens of each series to what was found in the phrases.
+fn with_series(lexicon: Lexicon, tokens: [Token], found: [Finding], kept: [Span]) -> List<Finding> {
+  endings = endings_at_commas(lexicon, tokens, found)
+  var findings = List<Finding>(), next = 0, at = 0
+  while at < tokens.size {
+    if found.get(next) is some(finding) and finding.first == at {
+      findings.push(finding)
+      next += 1
+      at = finding.last + 1
+    } else {
+      if hyphen_at(lexicon, tokens, endings, kept, at) is some(hyphen) { findings.push(hyphen) }
+      at += 1
+    }
+  }
+
+  findings
+}
+
+// The hyphen for a word that's in no other offer.
+fn hyphen_at(
+  lexicon: Lexicon,
+  tokens: [Token],
+  endings: Map<Int, Ending>,
+  kept: [Span],
+  at: Int,
+) -> Finding? {
+  if tokens[at].kind != :word or not has_open_comma(tokens, at, kept) { return none }
+  offer = try series.offer(lexicon, tokens[at].text, try endings.get(at + 1))
+  Finding { first: at, last: at, offer, is_in_series: true }
+}
+
+// Whether a comma comes straight after the token, and the writer hasn't said no to a hyphen there.
+fn has_open_comma(tokens: [Token], at: Int, kept: [Span]) -> Bool {
+  tokens.get(at + 1)?.text == "," and not is_next_in(tokens, at, kept)
 }
 
 fn find_hints(
@@ -209,7 +248,7 @@ fn find_hints(
       next_finding += 1
       at = finding.last + 1
     } else if hint_at(lexicon, tokens, at, ignored, edit known) is some(hint)
-        and not has_space_after(tokens, at, kept) {
+        and not is_next_in(tokens, at, kept) {
       hints.push(hint)
       at = hint.last() + 1
     } else {
@@ -291,8 +330,8 @@ fn find_in_phrase(
     words.push(word_for(lexicon, tokens[place].text, edit known))
   }
 
-  is_kept = places.map(place => has_space_after(tokens, place, kept))
-  is_doubted = places.map(place => has_space_after(tokens, place, doubted))
+  is_kept = places.map(place => is_next_in(tokens, place, kept))
+  is_doubted = places.map(place => is_next_in(tokens, place, doubted))
   proposals = propose(lexicon, words, is_kept, is_doubted)
   prove every proposal in proposals {
     finding = placed(proposal, places)
@@ -308,8 +347,9 @@ fn find_in_phrase(
   proposals.map(proposal => placed(proposal, places))
 }
 
-fn has_space_after(tokens: [Token], place: Int, spans: [Span]) -> Bool {
-  tokens.get(place + 1) is some(gap) and spans.any(span => span.start <= gap.start < span.end)
+// Whether the token after this one, such as a word's space or its comma, is in one of the spans.
+fn is_next_in(tokens: [Token], place: Int, spans: [Span]) -> Bool {
+  tokens.get(place + 1) is some(next) and spans.any(span => span.start <= next.start < span.end)
 }
 
 // Turns the positions of a phrase's words into those of their tokens.

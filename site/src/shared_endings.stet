@@ -61,9 +61,8 @@ pub fn offer(
 
   // "drifts" can't stand alone, but "olje" can. That's only worth a question if the writer is seen
   // to split compounds, or if the compound that it would start is a listed one.
-  is_front_only =
-    lone.is_bound() and not lone.has_stray_s() and lexicon.find(lone.text, :command) is none
-  if not is_front_only and (lone.stem_count() > 1 or (written == :whole and not full.is_listed)) {
+  if not is_front_only(lexicon, lone)
+      and (lone.stem_count() > 1 or (written == :whole and not full.is_listed)) {
     return none
   }
 
@@ -97,9 +96,16 @@ pub fn offer(
     meaning: "{lone_meaning} {back_meaning}",
   }
 
-  // "reserve" is listed only as a front piece, but it's also a noun, and "kjøle" is a verb.
-  is_certain = is_front_only and not lone.folded.ends_with("e")
-  Offer(joined, rules, apart: if is_certain { none } else { apart })
+  Offer(joined, rules, apart: if is_sure_to_hang(lexicon, lone) { none } else { apart })
+}
+
+fn is_front_only(lexicon: Lexicon, word: Word) -> Bool {
+  word.is_bound() and not word.has_stray_s() and lexicon.find(word.text, :command) is none
+}
+
+// "reserve" is listed only as a front piece, but it's also a noun, and "kjøle" is a verb.
+pub fn is_sure_to_hang(lexicon: Lexicon, word: Word) -> Bool {
+  is_front_only(lexicon, word) and not word.folded.ends_with("e")
 }
 
 pub fn has_ending_to_share(lexicon: Lexicon, words: [Word]) -> Bool {

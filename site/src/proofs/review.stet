@@ -165,7 +165,7 @@ proof fn sparing_carries_over(
   proposal: Proposal,
 ) {
   require is_row(tokens, places) and proposal.run.spares(is_kept)
-  require is_kept == places.map(place => has_space_after(tokens, place, kept))
+  require is_kept == places.map(place => is_next_in(tokens, place, kept))
   claim spares(tokens, placed(proposal, places), kept)
 
   run = proposal.run

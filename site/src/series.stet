@@ -1,0 +1,92 @@
+// More words can come before a shared ending, as in "drifts-, vedlikeholds- og beredskapsplan".
+// Each is in a phrase of its own, so they're looked for once the phrases have their offers.
+import ./compounds { explain }
+import ./entries { fold }
+import ./grammar { is_conjunction }
+import ./joining { Rule, join, linked }
+import ./lexicon { Lexicon }
+import ./offers { Choice, Offer }
+import ./review { Finding }
+import ./shared_endings { is_sure_to_hang }
+import ./tokens { Token, TokenKind }
+import ./words { Word }
+
+// `head` is the piece that the hyphens stand for. It isn't certain while it's a question's answer.
+pub data Ending { head: Text, is_certain: Bool }
+
+// The ending that's shared by the words after each comma of a series, by that comma's token.
+pub fn endings_at_commas(
+  lexicon: Lexicon,
+  tokens: [Token],
+  findings: [Finding],
+) -> Map<Int, Ending> {
+  var endings = Map<Int, Ending>()
+  for at, token in reverse tokens {
+    if token.text != "," or not has_kinds(tokens, at + 1, [:gap, :word]) { continue }
+    if ending_from(lexicon, tokens, findings, endings, at + 2) is some(ending) {
+      endings[at] = ending
+    }
+  }
+
+  endings
+}
+
+// The ending that the word at this token shares, given those at the `later` commas.
+fn ending_from(
+  lexicon: Lexicon,
+  tokens: [Token],
+  findings: [Finding],
+  later: Map<Int, Ending>,
+  at: Int,
+) -> Ending? {
+  if finding_from(findings, at) is some(finding) {
+    some(:shared_ending(head)) = finding.offer.rules.first() else return none
+    return Ending { head, is_certain: not finding.is_question() }
+  }
+
+  if tokens.get(at + 1)?.text == "-" {
+    return later.get(at + 2) else written_ending(lexicon, tokens, at + 2)
+  }
+
+  ending = try later.get(at + 1)
+  if Word(lexicon, tokens[at].text).is_front() { ending } else { none }
+}
+
+// Looks for "og" or "eller" and a compound, from the token after a hyphen.
+fn written_ending(lexicon: Lexicon, tokens: [Token], at: Int) -> Ending? {
+  if not has_kinds(tokens, at, [:gap, :word, :gap, :word]) { return none }
+  if not is_conjunction(Word(lexicon, tokens[at + 1].text)) { return none }
+  Ending { head: try head_of(lexicon, tokens[at + 3].text), is_certain: true }
+}
+
+// A compound's last piece, with its ending. The writer's hyphen shows that it's shared, so the list
+// needn't know all of the compound.
+fn head_of(lexicon: Lexicon, word: Str) -> Text? {
+  if Word(lexicon, word).is_bound() { return none }
+  parts = explain(lexicon, word).parts
+  start = try parts.find_last_where(part => part.role is :stem(_) | :unknown)
+  if start == 0 { none } else { fold(parts[start..].map(part => part.text).join("")) }
+}
+
+fn finding_from(findings: [Finding], first: Int) -> read Finding? {
+  finding = try findings.get(findings.partition_point(earlier => earlier.first < first))
+  if finding.first == first { finding } else { none }
+}
+
+fn has_kinds(tokens: [Token], from: Int, kinds: [TokenKind]) -> Bool {
+  tokens.size - from >= kinds.size
+    and tokens[from..from + kinds.size].map(token => token.kind) == kinds
+}
+
+// The hyphen for a word that comes just before one of a series' commas, if it belongs to the
+// series.
+pub fn offer(lexicon: Lexicon, text: Str, ending: Ending) -> Offer? {
+  word = Word(lexicon, text)
+  if not word.is_front() { return none }
+  hanging = linked(word, (try word.front_stem()).link)
+  full = join(lexicon, word, Word(lexicon, ending.head))
+  joined = Choice { text: "{hanging.text}-", meaning: explain(lexicon, full.text).meaning }
+  rules = [Rule.shared_ending(ending.head)] + hanging.rules
+  if ending.is_certain and is_sure_to_hang(lexicon, word) { return Offer(joined, rules) }
+  Offer(joined, rules, apart: Choice { text, meaning: explain(lexicon, text).meaning })
+}

@@ -1,0 +1,177 @@
+import ./draft { Answer, Draft }
+import ./entries { starter }
+import ./review { Review }
+
+const starter_lexicon = Lexicon(starter)
+
+fn reviewed(draft: Draft) -> Review { draft.review(starter_lexicon) }
+
+fn mended(text: Str) -> Text {
+  var draft = Draft { text }
+  draft.mend_all(reviewed(draft))
+  draft.text
+}
+
+fn has_nothing_left(draft: Draft) -> Bool {
+  reviewed(draft).findings.is_empty() and reviewed(draft).hints.is_empty()
+}
+
+// Each hyphen for a series, as "written > joined: meaning", with "?" if it's a question.
+fn hyphens(draft: Draft) -> List<Text> {
+  review = reviewed(draft)
+  review.findings.filter(finding => finding.is_in_series).map(finding => {
+    (sign, joined) = (if finding.is_question() { "?" } else { ">" }, finding.offer.joined)
+    "{review.written(finding)} {sign} {joined.text}: {joined.meaning}"
+  })
+}
+
+fn hyphens_in(text: Str) -> List<Text> { hyphens(Draft { text }) }
+
+fn answer_at(edit draft: Draft, index: Int, answer: Answer) {
+  review = reviewed(draft)
+  draft.answer(review, review.findings[index], answer)
+}
+
+// The text that each order of joining all the cards ends with.
+fn after_every_order(draft: Draft) -> List<Text> {
+  review = reviewed(draft)
+  if review.findings.is_empty() { return [draft.text] }
+  review.findings.flat_map(finding => {
+    var next = copy draft
+    next.answer(review, finding, :join)
+    after_every_order(next)
+  })
+}
+
+test "one Mend all finishes a series, and so does Join on each card in any order" {
+  (text, finished) = each(
+    (
+      "Oppdater drifts, vedlikeholds og beredskaps plan.",
+      "Oppdater drifts-, vedlikeholds- og beredskapsplan.",
+    ),
+    (
+      "Les sikkerhets, drifts, inspeksjons eller vedlikeholds rapporten.",
+      "Les sikkerhets-, drifts-, inspeksjons- eller vedlikeholdsrapporten.",
+    ),
+    ("DRIFTS, VEDLIKEHOLDS OG BEREDSKAPS PLAN", "DRIFTS-, VEDLIKEHOLDS- OG BEREDSKAPSPLAN"),
+    (
+      "Oppdater drifts, vedlikeholds- og beredskapsplan.",
+      "Oppdater drifts-, vedlikeholds- og beredskapsplan.",
+    ),
+    (
+      "Les sikkerhets, drifts-, inspeksjons og vedlikeholds rapporten.",
+      "Les sikkerhets-, drifts-, inspeksjons- og vedlikeholdsrapporten.",
+    ),
+    (
+      "Oppdater sikkerhets, tilstands, drifts, vedlikeholds og beredskaps plan.",
+      "Oppdater sikkerhets, tilstands, drifts-, vedlikeholds- og beredskapsplan.",
+    ),
+    (
+      "Sikkerhets, tilstands-,  hoved,\u{a0}nød og driftsplan",
+      "Sikkerhets-, tilstands-,  hoved-,\u{a0}nød- og driftsplan",
+    ),
+  )
+  expect mended(text) == finished and has_nothing_left(Draft { text: finished })
+  expect after_every_order(Draft { text }).all(joined => joined == finished)
+}
+
+test "with no shared ending, there's no hyphen" {
+  expect has_nothing_left(Draft { text: "Oppdater drifts, og ring vakten." })
+  expect mended("Oppdater drifts, vedlikeholds plan.") == "Oppdater drifts, vedlikeholdsplan."
+  rest = each(
+    "",
+    "vedlikeholds-",
+    "vedlikeholds- og",
+    "vedlikeholds- og plan",
+    "vedlikeholds- og brannvanns",
+    "vedlikeholds- og 21-PSV-1034",
+    "vedlikeholds- og\nberedskapsplan",
+    "vedlikeholds- i beredskapsplan",
+    "vedlikeholds-, og beredskapsplan",
+    "se vedlikeholds- og beredskapsplan",
+    "pumpe og sikkerhetsventil",
+  )
+  expect hyphens_in("drifts, {rest}").is_empty()
+}
+
+test "only a comma and a space go on with a series, and a tag is never in one" {
+  between =
+    each(",", " , ", ",\n", ", \n", ",\t", ",   ", "; ", ". ", ",, ", "–, ", "--, ", ", P-1, ")
+  expect hyphens_in("drifts{between}vedlikeholds- og beredskapsplan").is_empty()
+  expect hyphens_in("21-drifts, vedlikeholds- og beredskapsplan").is_empty()
+}
+
+test "a word that can stand alone is asked about, with its linking letter and its case" {
+  expect hyphens_in("Drift, SVEIS, motors, HMS, kjøle, nød, drifts- og sikkerhetsplanen") == [
+    "Drift ? Drifts-: the operation plan",
+    "SVEIS ? SVEISE-: the weld plan",
+    "motors ? motor-: the motor plan",
+    "HMS ? HMS-: the health, safety and environment plan",
+    "kjøle ? kjøle-: the cooling plan",
+    "nød > nød-: the emergency plan",
+  ]
+}
+
+test "a card has the meaning of a compound that's listed whole" {
+  expect hyphens_in("liv, arbeids- og redningsbåt") == ["liv ? liv-: lifeboat"]
+}
+
+test "each series has its own ending" {
+  expect hyphens_in("drifts, nød- og hovedplanen, sikkerhets, nød eller hoved ventil")
+    == ["drifts > drifts-: the operation plan", "sikkerhets > sikkerhets-: safety valve"]
+}
+
+test "a written ending needn't be a listed noun, so long as it has two pieces" {
+  (compound, meaning) = each(
+    ("tilstandsrapport", "operation report"),
+    ("beredskapsmatrise", "operation …"),
+    ("sikkerhetskritisk", "operation critical"),
+  )
+  expect hyphens_in("drifts, tilstands- og {compound}") == ["drifts > drifts-: {meaning}"]
+}
+
+test "while the shared ending is a question, so is every hyphen before it" {
+  text = "drifts, olje og gassindustri"
+  expect hyphens_in(text) == ["drifts ? drifts-: operation industry"] and mended(text) == text
+  var joined = Draft { text }, apart = Draft { text }
+  answer_at(edit joined, 1, :join)
+  expect hyphens(joined) == ["drifts > drifts-: operation industry"]
+  answer_at(edit apart, 1, :keep_apart)
+  expect has_nothing_left(apart)
+}
+
+test "Leave holds for its own word, through Mend all and typing elsewhere" {
+  var draft = Draft { text: "Se sikkerhets, drifts, vedlikeholds og beredskaps plan." }
+  answer_at(edit draft, 1, :keep_apart)
+  draft.mend_all(reviewed(draft))
+  draft.retype("Nå! {draft.text}")
+  expect draft.text == "Nå! Se sikkerhets-, drifts, vedlikeholds- og beredskapsplan."
+  expect has_nothing_left(draft)
+}
+
+test "an answer about the space before a word doesn't settle its hyphen" {
+  var draft = Draft { text: "Test ventil, drifts- og sikkerhetsplan" }
+  expect hyphens(draft).is_empty()
+  answer_at(edit draft, 0, :keep_apart)
+  expect hyphens(draft) == ["ventil ? ventil-: valve plan"]
+}
+
+test "a hint waits for the hyphen of its word" {
+  var draft = Draft { text: "Bytt aksel tetning, drifts- og sikkerhetsplan" }
+  expect reviewed(draft).hints.is_empty()
+  answer_at(edit draft, 0, each(Answer.join, Answer.keep_apart))
+  expect reviewed(draft).hints.size == 1
+}
+
+test "a series may have any length" {
+  expect mended("{"drifts, ".repeat(3000)}nød og hoved plan")
+    == "{"drifts-, ".repeat(3000)}nød- og hovedplan"
+}
+
+// README.md gives these as limits.
+expect hyphens_in("Steng ventil, drifts- og vedlikeholdsplanen gjelder")
+  == ["ventil ? ventil-: the valve plan"]
+
+expect hyphens_in(
+  each("sikkerhets, tilstands, drifts- og vedlikeholdsplan", "nød, drifts- og tilstandskart")
+).is_empty()
