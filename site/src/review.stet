@@ -1,6 +1,7 @@
 // Finds what's wrongly written apart in a whole text.
 import ./certainty { cannot_stand_alone, is_beyond_doubt, may_close }
 import ./hints { Hint, are_hintable, hint_for }
+import ./joining { join }
 import ./lexicon { Lexicon }
 import ./mending { Mend, is_phrase }
 import ./offers { Offer }
@@ -190,11 +191,15 @@ fn with_series(lexicon: Lexicon, tokens: [Token], found: [Finding], kept: [Span]
   var findings = List<Finding>(), next = 0, at = 0
   while at < tokens.size {
     if found.get(next) is some(finding) and finding.first == at {
-      findings.push(finding)
+      findings.push(joined_with_hyphen(lexicon, tokens, endings, kept, finding) else finding)
       next += 1
       at = finding.last + 1
     } else {
-      if hyphen_at(lexicon, tokens, endings, kept, at) is some(hyphen) { findings.push(hyphen) }
+      if hyphen_at(lexicon, tokens, endings, kept, at) is some(hyphen)
+          and not waits_for_link(lexicon, tokens, found[..next], at) {
+        findings.push(hyphen)
+      }
+
       at += 1
     }
   }
@@ -213,6 +218,33 @@ fn hyphen_at(
   if tokens[at].kind != :word or not has_open_comma(tokens, at, kept) { return none }
   offer = try series.offer(lexicon, tokens[at].text, try endings.get(at + 1))
   Finding { first: at, last: at, offer, is_in_series: true }
+}
+
+// A certain join takes in its word's hyphen, if that's certain too. A question comes after it.
+fn joined_with_hyphen(
+  lexicon: Lexicon,
+  tokens: [Token],
+  endings: Map<Int, Ending>,
+  kept: [Span],
+  finding: Finding,
+) -> Finding? {
+  word = finding.offer.joined.text
+  if finding.is_question() or word.has(' ') { return none }
+  if not has_open_comma(tokens, finding.last, kept) { return none }
+  hyphen = try series.offer(lexicon, word, try endings.get(finding.last + 1))
+  if hyphen.apart is not none { return none }
+  offer = Offer(hyphen.joined, hyphen.rules + finding.offer.rules)
+  Finding { ..finding, offer, is_in_series: true }
+}
+
+// Whether the word's linking letter depends on a question that ends just before it. "vann" takes an
+// s only once "Reserve sjø vann" has got its "sjøvann".
+fn waits_for_link(lexicon: Lexicon, tokens: [Token], earlier: [Finding], at: Int) -> Bool {
+  earlier.last() is some(finding)
+    and finding.is_question()
+    and finding.last == at - 2
+    and is_pair(tokens, at - 2)
+    and join(lexicon, Word(lexicon, tokens[at - 2].text), Word(lexicon, tokens[at].text)).is_listed
 }
 
 // Whether a comma comes straight after the token, and the writer hasn't said no to a hyphen there.

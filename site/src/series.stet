@@ -31,7 +31,8 @@ pub fn endings_at_commas(
   endings
 }
 
-// The ending that the word at this token shares, given those at the `later` commas.
+// The ending that the word at this token shares, given those at the `later` commas. Words that are
+// certain to be joined count as one, so that Mend all doesn't bring more of the series to light.
 fn ending_from(
   lexicon: Lexicon,
   tokens: [Token],
@@ -39,25 +40,44 @@ fn ending_from(
   later: Map<Int, Ending>,
   at: Int,
 ) -> Ending? {
-  if finding_from(findings, at) is some(finding) {
-    some(:shared_ending(head)) = finding.offer.rules.first() else return none
-    return Ending { head, is_certain: not finding.is_question() }
+  finding = finding_from(findings, at)
+  if finding is some(offered) {
+    if offered.offer.rules.first() is some(:shared_ending(head)) {
+      return Ending { head, is_certain: not offered.is_question() }
+    }
+
+    if offered.is_question() { return none }
   }
 
-  if tokens.get(at + 1)?.text == "-" {
-    return later.get(at + 2) else written_ending(lexicon, tokens, at + 2)
+  next = (finding?.last else at) + 1
+  if tokens.get(next)?.text == "-" {
+    return later.get(next + 1) else written_ending(lexicon, tokens, findings, next + 1)
   }
 
-  ending = try later.get(at + 1)
-  if Word(lexicon, tokens[at].text).is_front() { ending } else { none }
+  ending = try later.get(next)
+  word = Word(lexicon, finding?.offer.joined.text else tokens[at].text)
+  if word.is_front() { ending } else { none }
 }
 
 // Looks for "og" or "eller" and a compound, from the token after a hyphen.
-fn written_ending(lexicon: Lexicon, tokens: [Token], at: Int) -> Ending? {
+fn written_ending(lexicon: Lexicon, tokens: [Token], findings: [Finding], at: Int) -> Ending? {
   if not has_kinds(tokens, at, [:gap, :word, :gap, :word]) { return none }
   if not is_conjunction(Word(lexicon, tokens[at + 1].text)) { return none }
-  Ending { head: try head_of(lexicon, tokens[at + 3].text), is_certain: true }
+  split = finding_from(findings, at + 3)
+
+  // The ending is certain if there's a compound however a question about these words is answered.
+  at_least = split?.offer.apart?.text else split?.offer.joined.text else tokens[at + 3].text
+  if head_of(lexicon, first_word(at_least)) is some(head) {
+    return Ending { head, is_certain: true }
+  }
+
+  Ending {
+    head: try head_of(lexicon, first_word((try split).offer.joined.text)),
+    is_certain: false,
+  }
 }
+
+fn first_word(answer: Str) -> Str { answer.cut(' ').0.trim_suffix("-") }
 
 // A compound's last piece, with its ending. The writer's hyphen shows that it's shared, so the list
 // needn't know all of the compound.

@@ -156,6 +156,51 @@ test "an answer about the space before a word doesn't settle its hyphen" {
   expect hyphens(draft) == ["ventil ? ventil-: valve plan"]
 }
 
+test "split words that are certain count as one, wherever they are in the series" {
+  (text, finished) = each(
+    ("Bytt brann vanns, sjøvanns- og oljepumpe", "Bytt brannvanns-, sjøvanns- og oljepumpe"),
+    ("drifts, nød stasjons, hoved og nød plan", "drifts-, nødstasjons-, hoved- og nødplan"),
+    ("drifts, nød stasjons-, hoved og nød plan", "drifts-, nødstasjons-, hoved- og nødplan"),
+    ("drifts, nød stasjons- og hovedplan", "drifts-, nødstasjons- og hovedplan"),
+    ("drifts, vedlikeholds- og beredskaps plan", "drifts-, vedlikeholds- og beredskapsplan"),
+  )
+  expect mended(text) == finished and has_nothing_left(Draft { text: finished })
+  expect after_every_order(Draft { text }).all(joined => joined == finished)
+}
+
+test "a certain join stays certain when its word's hyphen is a question" {
+  text = mended("drifts, nød stasjon, hoved- og nødplan")
+  expect text == "drifts-, nødstasjon, hoved- og nødplan"
+  expect hyphens_in(text) == ["nødstasjon ? nødstasjons-: emergency station plan"]
+}
+
+test "leaving split words leaves their hyphen too" {
+  var draft = Draft { text: "nød stasjons, hoved- og nødplan" }
+  answer_at(edit draft, 0, :keep_apart)
+  expect draft.text == "nød stasjons, hoved- og nødplan" and has_nothing_left(draft)
+}
+
+test "a word that was left stays so when another is joined to its front" {
+  var draft = Draft { text: "stasjons, hoved- og nødplan" }
+  answer_at(edit draft, 0, :keep_apart)
+  draft.retype("nød {draft.text}")
+  draft.mend_all(reviewed(draft))
+  expect draft.text == "nødstasjons, hoved- og nødplan" and has_nothing_left(draft)
+}
+
+test "a question after a written hyphen holds the series back only if the compound depends on it" {
+  expect hyphens_in("nød, brann- og gass detektor") == ["nød ? nød-: emergency detector"]
+  expect hyphens_in("nød, brann- og gassdetektor feiler") == ["nød > nød-: emergency detector"]
+}
+
+test "a word is spelled the same in whatever order the questions before it are joined" {
+  (text, finished) = each(
+    ("Reserve sjø vann, olje- og gasspumpe", "Reservesjøvanns-, olje- og gasspumpe"),
+    ("drifts, brann vanns, olje- og gasspumpe", "drifts-, brannvanns-, olje- og gasspumpe"),
+  )
+  expect after_every_order(Draft { text }).all(joined => joined == finished)
+}
+
 test "a hint waits for the hyphen of its word" {
   var draft = Draft { text: "Bytt aksel tetning, drifts- og sikkerhetsplan" }
   expect reviewed(draft).hints.is_empty()
