@@ -527,11 +527,7 @@ fn answer_any(edit draft: Draft, order: u8, answer: Answer) -> Bool {
   true
 }
 
-test "hints and questions run out, and leave the tags, marks and line ends" (
-  pairs: Pairs,
-  answers: Answers,
-) {
-  text = hinting_text(pairs)
+fn expect_to_run_out(text: Str, answers: Answers) {
   var draft = Draft { text }
   for turn in 0..=open_places(draft) {
     before = open_places(draft)
@@ -543,6 +539,71 @@ test "hints and questions run out, and leave the tags, marks and line ends" (
   expect open_words(draft).is_empty() and open_hints(draft).is_empty()
   expect tags_in(draft.text) == tags_in(text)
   expect marks_and_digits(draft.text) == marks_and_digits(text)
+}
+
+test "hints and questions run out, and leave the tags, marks and line ends" (
+  pairs: Pairs,
+  answers: Answers,
+) {
+  expect_to_run_out(hinting_text(pairs), answers)
+}
+
+const series_items: List<Text> = [
+  "drifts", "HOVED", "olje", "arbeid", "H2S", "nød stasjons", "nød stasjon", "brann vanns",
+  "Bytt brann vanns", "Reserve sjø vann", "Test ventil", "på aksel tetning", "tilstands", "P-1",
+  "drifts og nød plan",
+]
+
+const series_tails: List<Text> = [
+  " og beredskaps plan", " eller hovedplan", " og gass detektor", " og gassindustri",
+  " og hoved ventil feiler", " og tilstands rapport", " og nød olje og hoved plan",
+]
+
+type Items = List<(u8, u8)> where 1 <= it.size <= 6
+
+fn series_text(items: Items, tail: u8) -> Text {
+  hyphens = ["", "", "-"]
+  items
+      .map(((item, hyphen)) => series_items[item % series_items.size] + hyphens[hyphen % 3])
+      .join(", ")
+    + series_tails[tail % series_tails.size]
+}
+
+test "so do the cards of a series" (items: Items, tail: u8, answers: Answers) {
+  expect_to_run_out(series_text(items, tail), answers)
+}
+
+test "however far a series is answered, Mend all leaves only questions, and no double hyphen" (
+  items: Items,
+  tail: u8,
+  answers: Answers,
+) {
+  var draft = Draft { text: series_text(items, tail) }
+  for (order, answer) in answers + [(0, Answer.join)] {
+    var mended = copy draft
+    mended.mend_all(reviewed(mended))
+    expect reviewed(mended).certain_mends().is_empty() and not mended.text.contains("--")
+    if not answer_any(edit draft, order, answer) { break }
+    expect not draft.text.contains("--")
+  }
+}
+
+test "Join on each certain card of a series, in any order, does what Mend all does" (
+  items: Items,
+  tail: u8,
+  order: u8,
+) {
+  var at_once = Draft { text: series_text(items, tail) }
+  var in_turn = copy at_once
+  at_once.mend_all(reviewed(at_once))
+  loop {
+    review = reviewed(in_turn)
+    certain = review.findings.filter(finding => not finding.is_question())
+    if certain.is_empty() { break }
+    in_turn.answer(review, certain[order % certain.size], :join)
+  }
+
+  expect in_turn.text == at_once.text
 }
 
 test "leaving hints changes no offer, and Mend all does the same with them or without" (

@@ -37,7 +37,7 @@ test "any list can review, mark, explain and mend its own words" (
   }
 
   lexicon = Lexicon(list)
-  tails = [" ", " ", " ", "s ", "e ", "er ", "", "-", " og ", " på "]
+  tails = [" ", " ", " ", "s ", "e ", "er ", "", "-", " og ", " på ", ", ", "s, ", "- og "]
   text = picks
     .map(((word, tail)) => spelled(entries[word % entries.size].0) + tails[tail % tails.size])
     .join("")

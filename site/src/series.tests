@@ -220,3 +220,54 @@ expect hyphens_in("Steng ventil, drifts- og vedlikeholdsplanen gjelder")
 expect hyphens_in(
   each("sikkerhets, tilstands, drifts- og vedlikeholdsplan", "nød, drifts- og tilstandskart")
 ).is_empty()
+
+// What the ticket makes of some words, marked by hand so that this shares nothing with the code. A
+// word that doesn't hang can't begin a compound, or has its hyphen already.
+table Sample       | text: Str    | hung: Str? | is_sure: Bool | belongs: Bool {
+  drifts           | "drifts"     | "drifts-"  | true          | true
+  hoved            | "HOVED"      | "HOVED-"   | true          | true
+  arbeid           | "Arbeid"     | "Arbeids-" | false         | true
+  olje             | "olje"       | "olje-"    | false         | true
+  verne            | "verne"      | "verne-"   | false         | true
+  formula          | "CO2"        | "CO2-"     | false         | true
+  hanging          | "drift-"     | none       | false         | true
+  unlisted_hanging | "tilstands-" | none       | false         | true
+  unlisted         | "tilstands"  | none       | false         | false
+  inflected        | "pumpen"     | none       | false         | false
+  command          | "Bytt"       | none       | false         | false
+  tag              | "P-101"      | none       | false         | false
+}
+
+table Tail | text: Str                            | is_shared: Bool | is_sure: Bool {
+  offered  | "vedlikeholds og beredskaps plan"    | true            | true
+  written  | "vedlikeholds- eller beredskapsplan" | true            | true
+  asked    | "olje og gassindustri"               | true            | false
+  unshared | "vedlikeholds plan"                  | false           | false
+  clause   | "og ring vakten"                     | false           | false
+}
+
+type Samples = List<(Sample, u8)> where it.size <= 8
+
+const marks: List<Text> = [", ", ", ", ", ", ", ", ", ", ", ", ",", ". ", ",\n"]
+
+test "the hyphens are just those that the rule gives, and the other offers stay" (
+  samples: Samples,
+  tail: Tail,
+) {
+  var text = "{tail.text}", expected = List<(Text, Bool)>(), goes_on = tail.is_shared
+  for (sample, pick) in reverse samples {
+    mark = marks[pick % marks.size]
+    text = "{sample.text}{mark}{text}"
+    goes_on = goes_on and mark == ", " and sample.belongs
+    if goes_on and sample.hung is some(hung) {
+      expected.insert(0, (hung, sample.is_sure and tail.is_sure))
+    }
+  }
+
+  review = reviewed(Draft { text })
+  added = review.findings.filter(finding => finding.is_in_series)
+  expect added.map(finding => (finding.offer.joined.text, not finding.is_question())) == expected
+  expect review.findings[added.size..].map(finding => finding.offer)
+    == reviewed(Draft { text: tail.text }).findings.map(finding => finding.offer)
+  expect review.hints.is_empty()
+}
