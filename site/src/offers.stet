@@ -1,6 +1,6 @@
 // What the page can offer for some words.
 import ./joining { Rule }
-import ./spelling { is_apart_from, is_around, is_in_two, is_joined, spaced }
+import ./spelling { is_apart_from, is_around, is_hung, is_in_two, is_joined, spaced }
 
 // A way to write the words, and what they then mean.
 pub data Choice { text: Text, meaning: Text }
@@ -49,6 +49,13 @@ pub spec fn Offer.joins_to_share(self, words: [Text], at: Int) -> Bool {
     and is_apart_from(words, at, apart.text)
     and at + 2 < words.size
     and @unsettled == spaced(words[at + 2..]).size
+}
+
+// Whether it gives this word of a series its hyphen. The apart answer is the word as it is.
+pub spec fn Offer.hangs(self, word: Text) -> Bool {
+  is_hung(word, @joined.text)
+    and @unsettled == 0
+    and if @apart is some(apart) { apart.text == word }
 }
 
 pub fn Offer.new(

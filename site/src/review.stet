@@ -8,10 +8,11 @@ import ./offers { Offer }
 import ./proposals { Proposal, propose }
 import ./runs { Run, is_allowed, is_allowed_anywhere }
 import ./series { Ending, endings_at_commas }
-import ./shared_endings { is_sure_to_share }
+import ./shared_endings { is_sure_to_share, is_unfinished_word }
 import ./spans { Span }
 import ./spelling {
-  is_joint, joint_keeps_signs, parting_keeps_signs, sharing_keeps_signs, signs_in, signs_of_all,
+  hanging_keeps_signs, is_joined, is_joint, joint_keeps_signs, parting_keeps_signs,
+  sharing_keeps_signs, signs_in, signs_of_all,
 }
 import ./tokens { Token, are_placed, scan, spelled_by }
 import ./words { Word, texts_of }
@@ -45,8 +46,21 @@ pub spec fn words_in(tokens: [Token]) -> [Text] {
 }
 
 pub spec fn respells(tokens: [Token], finding: Finding) -> Bool {
+  if not is_phrase(tokens, finding.first, finding.last) { return false }
+  if finding.is_in_series {
+    return any word: Text { hangs(tokens, finding, word) }
+  }
+
+  finding.offer.respells(words_in(tokens[finding.first..finding.last + 1]))
+}
+
+// Whether it writes its words as this one, with a hyphen. A comma comes straight after them, so
+// they have no hyphen already.
+spec fn hangs(tokens: [Token], finding: Finding, word: Text) -> Bool {
   is_phrase(tokens, finding.first, finding.last)
-    and finding.offer.respells(words_in(tokens[finding.first..finding.last + 1]))
+    and is_joined(words_in(tokens[finding.first..finding.last + 1]), word)
+    and finding.offer.hangs(word)
+    and tokens.get(finding.last + 1)?.text == ","
 }
 
 spec fn are_in_order(findings: [Finding]) -> Bool {
@@ -85,7 +99,9 @@ spec fn keeps_to_rule(lexicon: Lexicon, tokens: [Token], finding: Finding) -> Bo
 
 // Whether the rule allows each space that an answer closes, apart from one that's asked about.
 spec fn asks_before_closing(lexicon: Lexicon, tokens: [Token], finding: Finding) -> Bool {
-  (finding.offer.apart is none and closes_by_rule(lexicon, tokens, finding.first, finding.last))
+  finding.first == finding.last
+    or (finding.offer.apart is none
+      and closes_by_rule(lexicon, tokens, finding.first, finding.last))
     or any at in 1..tokens.size { parts_at(lexicon, tokens, finding, at) }
 }
 
@@ -100,16 +116,21 @@ spec fn parts_at(lexicon: Lexicon, tokens: [Token], finding: Finding, at: Int) -
       or (offer.joins_to_share(words, at) and has_one_doubt(lexicon, tokens, middle + 2, last)))
 }
 
-// Whether a shared ending is either a question or beyond doubt.
+// Whether a hanging hyphen is either a question or beyond doubt.
 spec fn asks_before_hanging(lexicon: Lexicon, tokens: [Token], finding: Finding) -> Bool {
   if not is_phrase(tokens, finding.first, finding.last) { return false }
-  finding.offer.apart is not none
-    or finding.offer.joins(words_in(tokens[finding.first..finding.last + 1]))
-    or any words: List<Word> {
-      texts_of(words) == words_in(tokens[finding.first..finding.last + 1])
-        and (every word in words { word == Word(lexicon, word.text) })
-        and is_sure_to_share(lexicon, words, finding.offer)
+  if finding.offer.apart is not none { return true }
+  if finding.is_in_series {
+    return any word: Text {
+      hangs(tokens, finding, word) and is_unfinished_word(Word(lexicon, word))
     }
+  }
+
+  finding.offer.joins(words_in(tokens[finding.first..finding.last + 1])) or any words: List<Word> {
+    texts_of(words) == words_in(tokens[finding.first..finding.last + 1])
+      and (every word in words { word == Word(lexicon, word.text) })
+      and is_sure_to_share(lexicon, words, finding.offer)
+  }
 }
 
 spec fn closes_by_rule(lexicon: Lexicon, tokens: [Token], first: Int, last: Int) -> Bool {
@@ -150,7 +171,9 @@ spec fn is_open(tokens: [Token], hint: Hint, kept: [Span]) -> Bool {
 
 spec fn leaves_out(tokens: [Token], findings: [Finding], kept: [Span]) -> Bool {
   every finding in findings {
-    is_phrase(tokens, finding.first, finding.last) and spares(tokens, finding, kept)
+    is_phrase(tokens, finding.first, finding.last)
+      and spares(tokens, finding, kept)
+      and if finding.is_in_series { spares_comma(tokens, finding, kept) }
   }
 }
 
@@ -161,6 +184,11 @@ spec fn spares(tokens: [Token], finding: Finding, kept: [Span]) -> Bool {
       every span in kept { not span.start <= token.start < span.end }
     }
   }
+}
+
+spec fn spares_comma(tokens: [Token], finding: Finding, kept: [Span]) -> Bool {
+  tokens.get(finding.last + 1) is some(comma)
+    and every span in kept { not span.start <= comma.start < span.end }
 }
 
 // Leaves out the words that the writer has `kept` apart. No command, preposition or abbreviation
@@ -185,23 +213,55 @@ pub fn Review.new(
   Review { tokens, findings, hints: find_hints(lexicon, tokens, findings, kept, ignored) }
 }
 
+// All that a review claims of each of its findings.
+spec fn is_sound(lexicon: Lexicon, tokens: [Token], finding: Finding, kept: [Span]) -> Bool {
+  respells(tokens, finding)
+    and keeps_to_rule(lexicon, tokens, finding)
+    and spares(tokens, finding, kept)
+    and if finding.is_in_series { spares_comma(tokens, finding, kept) }
+}
+
 // Adds the hyphens of each series to what was found in the phrases.
 fn with_series(lexicon: Lexicon, tokens: [Token], found: [Finding], kept: [Span]) -> List<Finding> {
+  proved require are_in_order(found) and every finding in found {
+    not finding.is_in_series and is_sound(lexicon, tokens, finding, kept)
+  }
+
+  claim are_in_order(result) and leaves_out(tokens, result, kept)
+  claim every finding in result { respells(tokens, finding) }
+  claim every finding in result { keeps_to_rule(lexicon, tokens, finding) }
+
+  // Where a text has no series, its offers are just those of its phrases.
+  claim if not result.any(finding => finding.is_in_series) { result == found }
+
   endings = endings_at_commas(lexicon, tokens, found)
   var findings = List<Finding>(), next = 0, at = 0
   while at < tokens.size {
-    if found.get(next) is some(finding) and finding.first == at {
-      findings.push(joined_with_hyphen(lexicon, tokens, endings, kept, finding) else finding)
-      next += 1
-      at = finding.last + 1
-    } else {
-      if hyphen_at(lexicon, tokens, endings, kept, at) is some(hyphen)
-          and not waits_for_link(lexicon, tokens, found[..next], at) {
-        findings.push(hyphen)
-      }
-
-      at += 1
+    invariant 0 <= next <= found.size and 0 <= at
+    invariant every i, finding in found {
+      if i < next { finding.last < at } else { at <= finding.first }
     }
+
+    invariant are_in_order(findings) and every finding in findings { finding.last < at }
+    invariant leaves_out(tokens, findings, kept)
+    invariant every finding in findings { respells(tokens, finding) }
+    invariant every finding in findings { asks_before_closing(lexicon, tokens, finding) }
+    invariant every finding in findings { asks_before_hanging(lexicon, tokens, finding) }
+    invariant if not findings.any(finding => finding.is_in_series) { findings == found[..next] }
+
+    finding = if found.get(next) is some(offered) and offered.first == at {
+      next += 1
+      with_hyphen(lexicon, tokens, endings, kept, offered)
+    } else if hyphen_at(lexicon, tokens, endings, kept, at) is some(hyphen)
+        and not waits_for_link(lexicon, tokens, found[..next], at) {
+      hyphen
+    } else {
+      at += 1
+      continue
+    }
+
+    at = finding.last + 1
+    findings.push(finding)
   }
 
   findings
@@ -215,24 +275,36 @@ fn hyphen_at(
   kept: [Span],
   at: Int,
 ) -> Finding? {
+  claim if result is some(hyphen) {
+    hyphen.first == at
+      and hyphen.last == at
+      and hyphen.is_in_series
+      and is_sound(lexicon, tokens, hyphen, kept)
+  }
+
   if tokens[at].kind != :word or not has_open_comma(tokens, at, kept) { return none }
   offer = try series.offer(lexicon, tokens[at].text, try endings.get(at + 1))
   Finding { first: at, last: at, offer, is_in_series: true }
 }
 
-// A certain join takes in its word's hyphen, if that's certain too. A question comes after it.
-fn joined_with_hyphen(
+// A certain join takes in its word's hyphen, if that's certain too. Otherwise the hyphen waits.
+fn with_hyphen(
   lexicon: Lexicon,
   tokens: [Token],
   endings: Map<Int, Ending>,
   kept: [Span],
   finding: Finding,
-) -> Finding? {
+) -> Finding {
+  proved require not finding.is_in_series and is_sound(lexicon, tokens, finding, kept)
+  claim result.first == finding.first and result.last == finding.last
+  claim is_sound(lexicon, tokens, result, kept) and (result.is_in_series or result == finding)
+
   word = finding.offer.joined.text
-  if finding.is_question() or word.has(' ') { return none }
-  if not has_open_comma(tokens, finding.last, kept) { return none }
-  hyphen = try series.offer(lexicon, word, try endings.get(finding.last + 1))
-  if hyphen.apart is not none { return none }
+  if finding.is_question() or word.has(' ') { return finding }
+  if not has_open_comma(tokens, finding.last, kept) { return finding }
+  ending = endings.get(finding.last + 1) else return finding
+  hyphen = series.offer(lexicon, word, ending) else return finding
+  if hyphen.apart is not none { return finding }
   offer = Offer(hyphen.joined, hyphen.rules + finding.offer.rules)
   Finding { ..finding, offer, is_in_series: true }
 }
@@ -322,6 +394,7 @@ fn is_pair(tokens: [Token], at: Int) -> Bool {
 
 fn find(lexicon: Lexicon, tokens: [Token], kept: [Span], doubted: [Span]) -> List<Finding> {
   claim every finding in result { is_phrase(tokens, finding.first, finding.last) }
+  claim every finding in result { not finding.is_in_series }
   claim are_in_order(result) and leaves_out(tokens, result, kept)
   claim every finding in result { respells(tokens, finding) }
   claim every finding in result { keeps_to_rule(lexicon, tokens, finding) }
@@ -348,6 +421,7 @@ fn find_in_phrase(
 ) -> List<Finding> {
   proved require is_row(tokens, places) and is_true_to(lexicon, known)
   claim is_true_to(lexicon, known) and are_in_order(result) and leaves_out(tokens, result, kept)
+  claim every finding in result { not finding.is_in_series }
   claim every finding in result {
     places.size > 0 and places[0] <= finding.first and finding.last <= places[places.size - 1]
   }

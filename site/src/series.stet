@@ -7,7 +7,7 @@ import ./joining { Rule, join, linked }
 import ./lexicon { Lexicon }
 import ./offers { Choice, Offer }
 import ./review { Finding }
-import ./shared_endings { is_sure_to_hang }
+import ./shared_endings { is_sure_to_hang, is_unfinished_word }
 import ./tokens { Token, TokenKind }
 import ./words { Word }
 
@@ -101,6 +101,11 @@ fn has_kinds(tokens: [Token], from: Int, kinds: [TokenKind]) -> Bool {
 // The hyphen for a word that comes just before one of a series' commas, if it belongs to the
 // series.
 pub fn offer(lexicon: Lexicon, text: Str, ending: Ending) -> Offer? {
+  claim if result is some(hyphen) { hyphen.hangs(text) }
+  claim if result is some(hyphen) and hyphen.apart is none {
+    ending.is_certain and is_unfinished_word(Word(lexicon, text))
+  }
+
   word = Word(lexicon, text)
   if not word.is_front() { return none }
   hanging = linked(word, (try word.front_stem()).link)

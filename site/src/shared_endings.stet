@@ -22,8 +22,10 @@ pub spec fn is_sure_to_share(lexicon: Lexicon, words: [Word], shared: Offer) -> 
 // Whether the words, once they're joined, make only the front of a compound, as "brann vanns" does.
 // One that ends in e may be a word that the list doesn't have, like the verb "kjøle".
 spec fn is_unfinished(lexicon: Lexicon, words: [Word]) -> Bool {
-  if words.is_empty() { return false }
-  word = Word(lexicon, join_all(lexicon, words).text)
+  not words.is_empty() and is_unfinished_word(Word(lexicon, join_all(lexicon, words).text))
+}
+
+pub spec fn is_unfinished_word(word: Word) -> Bool {
   word.readings.as_word is none
     and word.readings.as_front is not none
     and not word.folded.ends_with("e")

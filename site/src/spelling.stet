@@ -69,6 +69,11 @@ pub spec fn is_apart_from(words: [Text], at: Int, text: [u8]) -> Bool {
 // The words, each with a space before it.
 pub spec fn spaced(words: [Text]) -> [u8] { words.flat_map(word => " ".bytes + word.bytes) }
 
+// Whether the text is the word with one hyphen on its end, as in "drifts-".
+pub spec fn is_hung(word: [u8], text: [u8]) -> Bool {
+  text.last() == some('-') and is_relinked(word, text[..text.size - 1])
+}
+
 // Whether the text keeps the word `at` by itself, and joins the words on each side of it. If it
 // `hangs`, the first side ends in a hyphen, as in "drifts- og vedlikeholdsplan".
 pub spec fn is_around(words: [Text], at: Int, text: [u8], hangs: Bool) -> Bool {
