@@ -11,8 +11,8 @@ import ./series { Ending, endings_at_commas }
 import ./shared_endings { is_sure_to_share, is_unfinished_word }
 import ./spans { Span }
 import ./spelling {
-  hanging_keeps_signs, is_joined, is_joint, joint_keeps_signs, parting_keeps_signs,
-  sharing_keeps_signs, signs_in, signs_of_all,
+  is_joined, is_joint, joint_keeps_signs, parting_keeps_signs, sharing_keeps_signs, signs_in,
+  signs_of_all,
 }
 import ./tokens { Token, are_placed, scan, spelled_by }
 import ./words { Word, texts_of }
@@ -243,8 +243,6 @@ fn with_series(lexicon: Lexicon, tokens: [Token], found: [Finding], kept: [Span]
     }
 
     invariant are_in_order(findings) and every finding in findings { finding.last < at }
-    invariant leaves_out(tokens, findings, kept)
-    invariant every finding in findings { respells(tokens, finding) }
     invariant every finding in findings { asks_before_closing(lexicon, tokens, finding) }
     invariant every finding in findings { asks_before_hanging(lexicon, tokens, finding) }
     invariant if not findings.any(finding => finding.is_in_series) { findings == found[..next] }

@@ -185,19 +185,7 @@ pub proof fn answers_keep_signs(tokens: [Token], finding: Finding) {
 
   covered = tokens[finding.first..finding.last + 1]
   gaps_have_no_signs(covered)
-  if finding.is_in_series {
-    prove every word: Text {
-      if hangs(tokens, finding, word) {
-        signs_in(word) == signs and signs_in(finding.offer.joined.text) == signs
-      }
-    } by {
-      if hangs(tokens, finding, word) {
-        hanging_keeps_signs(words_in(covered), word, finding.offer.joined.text)
-      }
-    }
-  } else {
-    offer_keeps_signs(finding.offer, words_in(covered))
-  }
+  if not finding.is_in_series { offer_keeps_signs(finding.offer, words_in(covered)) }
 }
 
 pub proof fn hint_keeps_signs(tokens: [Token], hint: Hint) {

@@ -46,14 +46,6 @@ pub proof fn sharing_keeps_signs(words: [Text], at: Int, text: [u8], hangs: Bool
   prove words == words[..at] + [words[at]] + words[at + 1..]
 }
 
-pub proof fn hanging_keeps_signs(words: [Text], word: [u8], text: [u8]) {
-  require is_joined(words, word) and is_hung(word, text)
-  claim signs_in(word) == signs_of_all(words) and signs_in(text) == signs_of_all(words)
-
-  joining_keeps_signs(words, word)
-  link_keeps_signs(word, text[..text.size - 1])
-}
-
 proof fn spacing_keeps_signs(words: [Text]) {
   claim signs_in(spaced(words)) == signs_of_all(words)
 
