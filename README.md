@@ -90,8 +90,8 @@ the hanging hyphen too, just before the comma: "drifts-, vedlikeholds- og bereds
   every word while the shared ending itself is one.
 - Leave holds for that one word, until Ask again, and the words before it keep their cards. If the
   shared ending is left apart, there's no series.
-- Split words that are certain count as one, so "Bytt brann vanns, …" gets "brannvanns-,". A word
-  that's in another offer, or whose linking letter depends on a question, otherwise waits for that.
+- Split words that are certain count as one, so "Bytt brann vanns, …" gets "brannvanns-," from one
+  card. Otherwise a word waits for any other offer that it's in, or that decides its linking letter.
 
 **The rule has limits.**
 
@@ -163,18 +163,20 @@ that's good Norwegian, are only tested.
 |-|-|-|
 | Words are never joined across punctuation or line ends. | An offer or a hint covers only words and the spaces between them. A word has only letters, accents, digits and inner hyphens, so never a mark such as – or «. | That three spaces separate columns, and that two hyphens end a word. |
 | Equipment tags are never altered. | Each tag, as it's described below, is taken whole. No offer or hint covers any of it, or a space beside it. | That letters, dashes and invisible marks outside ASCII, such as Ø and –, hold a tag together. That the mended text has just the same tags when it's read again. |
-| Joining keeps the writer's words. | Each answer, and each hint's joined form, is the words that it covers, in order. Where two meet, it may add or drop a final s or e, add a hyphen or drop one of three like consonants, and it may change the case of the second, up to any hyphen in it. The first half of a shared ending may change its s or e too, and gets a hyphen. A space that an offered answer keeps is a single, ordinary one. | That it's the right letter, hyphen and case. |
+| Joining keeps the writer's words. | Each answer, and each hint's joined form, is the words that it covers, in order. Where two meet, it may add or drop a final s or e, add a hyphen or drop one of three like consonants, and it may change the case of the second, up to any hyphen in it. The first half of a shared ending, or a word of a series, may change its s or e too, and gets a hyphen. A space that an offered answer keeps is a single, ordinary one. | That it's the right letter, hyphen and case. |
 | An answer, or Mend all, changes only its own words. | The new text is the old one with the chosen answer, or every certain offer, in place of its words. It has the same digits, tabs, line ends and ASCII punctuation, apart from hyphens. The offers that are used are for that very text. | That each button gives its own answer, and that the new text is shown and saved. |
 | The parts shown for a compound spell it exactly. | For any word, the parts are in order, none is empty, and together they are the word. A word that's in no offer is explained as it's written. | That they're the likeliest parts, their meanings, which word the pointer is on, and that the page draws them all. |
 | A doubtful space is closed only by the joined answer to a question about it. | Each space that a certain offer or an apart answer closes meets the rule above, judged by the words of the text as it stands. So does each that a joined answer closes, but for one that the apart answer leaves open. Each half of a shared ending is judged by itself. | What the list makes of one word: whether it has a linking s, or is a front piece, a command, an abbreviation or a stem with -er. That what the rule allows is still joined. That a command counts only up to the first question, so that no answer makes another doubtful space certain. That a hyphen's question closes a doubtful space only to have a compound. |
-| A hanging hyphen is certain only after an unfinished word. | The list can only read the words before it as the front of a compound, and they don't end in e. | What the list makes of those words. |
+| A hanging hyphen is certain only after an unfinished word. | The list can only read the words before it as the front of a compound, and they don't end in e. That holds in a series too. | What the list makes of those words, and that a series has only questions while its shared ending is one. |
+| A word that has its hyphen never gets another. | A hyphen is only offered to a word that has a space or, in a series, a comma straight after it. No word ends in a hyphen of its own. | That no answers lead to two hyphens in a row. |
+| A text with no series gets the offers that its words would get anyway. | If no hyphen is offered for a series, looking for one changes no offer. | Which words make a series, their meanings, and that one Mend all takes all its certain hyphens. |
 | A hint changes the text only when its Join is picked. | Join puts the joined form in place of the hint's two words, and the rest of the text stays. Leave records the place and changes no text. Mend all takes only offers, and no offer has a word of a hint. | That each button gives its own answer, and that Add and Ignore change no text. |
 | Hints never hide or change an offer. | For the same text and remembered places, the offers are the same whatever is hinted at or ignored. | That leaving a hint changes no offer, and that joining one makes no doubtful space certain. |
 | A hint has an unlisted word, and no small or ignored one. | Just that, given the ignored words in lower case. No two hints share a word. | Which words are listed or small, the signs, that each pair with a sign gets its hint, and keeping the ignored words. |
-| However the questions and hints are answered, they run out. | Nothing. | That each answer leaves fewer spaces to settle, and that a writer who picks what they meant gets it. |
+| However the questions and hints are answered, they run out. | Nothing. | That each answer leaves fewer spaces and commas to settle, and that a writer who picks what they meant gets it. |
 | When both forms make sense, the page shows both meanings and asks. | Mend all touches no question's words. A question's two meanings are never the same text. | Noticing that both forms make sense, that the meanings are right, and showing them. |
 | The marks line up with the text. | The marks spell the text, and each offer and hint has a mark of its own kind that holds just its words. | The other marks' kinds, and where they're drawn. |
-| An answer is for one place in the text. | Answering apart records its place, less any words that a hyphen's question leaves for later, and no offer or hint covers a space in a place that's remembered. After typing, each answer that's still remembered is on the same letters as one before, if all their places were within the text. | That answers outlast typing elsewhere, stay on their own line among lines that read the same, and follow their words through a join or Mend all. |
+| An answer is for one place in the text. | Answering apart records its place, less any words that a hyphen's question leaves for later, and no offer or hint covers a space in a place that's remembered. In a series the place includes the comma, and no hyphen is offered before a remembered comma. After typing, each answer that's still remembered is on the same letters as one before, if all their places were within the text. | That answers outlast typing elsewhere, stay on their own line among lines that read the same, and follow their words through a join or Mend all. |
 
 It's also proved that the starter list is only restored after a yes, and that a file's words only
 replace yours after one. Undo, saving, the rest of editing the word list and everything on the screen
@@ -219,7 +221,8 @@ are only tested.
   questions and hints.
 - A hint's second word may have only its own linking letter, so "Bytt aksel motors" gets none.
 - An answer is for one place in the text, and is forgotten when you type inside those words. Until
-  then its spaces stay, even if more words are typed beside it or joined to its ends.
+  then its spaces stay, even if more words are typed beside it or joined to its ends. Keeping a
+  space doesn't settle the hyphen of the word after it, so "Test ventil, drifts- og …" asks twice.
 - An unlisted word is joined only by its hint. Unknown letters in a long word are shown as unknown,
   and its meaning is called a guess.
 - Clear and Examples don't ask first. They replace the saved text at once, and after a reload it
@@ -241,14 +244,15 @@ it suits a work order better than a manual.
 ## The code
 
 It's all in site/src, with each file's tests beside it. models.tests has a plain reading of the
-rule for tags, which the scanner is compared with, and hints.tests has one of the signs.
+rule for tags, which the scanner is compared with, hints.tests has one of the signs, and
+series.tests has one of a series.
 
 | For | Files |
 |-|-|
 | Cutting up and changing a text | tokens, casing, mending, spans, draft |
 | The word list | starter_list.txt, entries, lexicon |
 | Explaining a word | reading, compounds, english, lookup |
-| Finding what to join | words, grammar, seams, certainty, runs, joining, shared_endings, offers, proposals, review |
+| Finding what to join | words, grammar, seams, certainty, runs, joining, shared_endings, series, offers, proposals, review |
 | Hints | small_words, unlisted, hints |
 | What joining may change, and the longer proofs | spelling, proofs/ |
 | State | desk, word_list |
