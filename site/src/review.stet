@@ -448,7 +448,10 @@ fn find_in_phrase(
     sparing_carries_over(tokens, places, kept, is_kept, proposal)
   }
 
-  proposals.map(proposal => placed(proposal, places))
+  findings = proposals.map(proposal => placed(proposal, places))
+  prove every finding in findings { asks_before_closing(lexicon, tokens, finding) }
+  prove every finding in findings { asks_before_hanging(lexicon, tokens, finding) }
+  findings
 }
 
 // Whether the token after this one, such as a word's space or its comma, is in one of the spans.
