@@ -155,32 +155,39 @@ the Word list tab, and restoring the starter list forgets them.
 
 ## The rules that it keeps
 
-The proofs hold for any text and any word list. They're about calls that return, so that nothing
-panics is only tested. They don't say that anything is found: which words are offered, and whether
-that's good Norwegian, are only tested.
+An *offer* is an orange card, which is *certain*, or a violet one, which is a question. A hint is no
+offer. The proofs hold for any text and any word list, but they all leave these to the tests:
+
+- That anything is found. Which words get an offer or a hint, and whether the result is good
+  Norwegian, are only tested.
+- What the list makes of a word, such as whether it's listed, is a command or has a linking s.
+- That each button gives its own answer, and that the result is shown and saved.
+- That the page never crashes.
+
+REVIEWS.md has the known bugs, which are all in parts that aren't proved.
 
 | Rule | Proved | Only tested |
 |-|-|-|
 | Words are never joined across punctuation or line ends. | An offer or a hint covers only words and the spaces between them. A word has only letters, accents, digits and inner hyphens, so never a mark such as – or «. | That three spaces separate columns, and that two hyphens end a word. |
 | Equipment tags are never altered. | Each tag, as it's described below, is taken whole. No offer or hint covers any of it, or a space beside it. | That letters, dashes and invisible marks outside ASCII, such as Ø and –, hold a tag together. That the mended text has just the same tags when it's read again. |
 | Joining keeps the writer's words. | Each answer, and each hint's joined form, is the words that it covers, in order. Where two meet, it may add or drop a final s or e, add a hyphen or drop one of three like consonants, and it may change the case of the second, up to any hyphen in it. The first half of a shared ending, or a word of a series, may change its s or e too, and gets a hyphen. A space that an offered answer keeps is a single, ordinary one. | That it's the right letter, hyphen and case. |
-| An answer, or Mend all, changes only its own words. | The new text is the old one with the chosen answer, or every certain offer, in place of its words. It has the same digits, tabs, line ends and ASCII punctuation, apart from hyphens. The offers that are used are for that very text. | That each button gives its own answer, and that the new text is shown and saved. |
+| An answer, or Mend all, changes only its own words. | The new text is the old one with the chosen answer, or every certain offer, in place of its words. It has the same digits, tabs, line ends and ASCII punctuation, apart from hyphens. An offer for an older text is never used. | Undo. |
 | The parts shown for a compound spell it exactly. | For any word, the parts are in order, none is empty, and together they are the word. A word that's in no offer is explained as it's written. | That they're the likeliest parts, their meanings, which word the pointer is on, and that the page draws them all. |
-| A doubtful space is closed only by the joined answer to a question about it. | Each space that a certain offer or an apart answer closes meets the rule above, judged by the words of the text as it stands. So does each that a joined answer closes, but for one that the apart answer leaves open. Each half of a shared ending is judged by itself. | What the list makes of one word: whether it has a linking s, or is a front piece, a command, an abbreviation or a stem with -er. That what the rule allows is still joined. That a command counts only up to the first question, so that no answer makes another doubtful space certain. That a hyphen's question closes a doubtful space only to have a compound. |
-| A hanging hyphen is certain only after an unfinished word. | The list can only read the words before it as the front of a compound, and they don't end in e. That holds in a series too. | What the list makes of those words, and that a series has only questions while its shared ending is one. |
+| A doubtful space is closed only by the joined answer to a question about it. | A certain offer or an apart answer closes only spaces that the rule under "When it joins without asking" allows. A joined answer closes at most one more. In a question about a shared ending, each half is judged by itself. | That each half is judged by itself in a certain shared ending too, so that Mend all leaves "Bytt brann vanns og sjø vanns pumpe". That what the rule allows is still joined. That a command counts only up to the first question, so that no answer makes another doubtful space certain. That a hyphen's question closes a doubtful space only to have a compound. |
+| A hanging hyphen is certain only after an unfinished word. | The word that gets it doesn't end in e, and the list reads it as the front of a compound and never as a finished word. That holds in a series too. | That a series has only questions while its shared ending is one. |
 | A word that has its hyphen never gets another. | A hyphen is only offered to a word that has a space or, in a series, a comma straight after it. No word ends in a hyphen of its own. | That no answers lead to two hyphens in a row. |
-| A text with no series gets the offers that its words would get anyway. | If no hyphen is offered for a series, looking for one changes no offer. | Which words make a series, their meanings, and that one Mend all takes all its certain hyphens. |
-| A hint changes the text only when its Join is picked. | Join puts the joined form in place of the hint's two words, and the rest of the text stays. Leave records the place and changes no text. Mend all takes only offers, and no offer has a word of a hint. | That each button gives its own answer, and that Add and Ignore change no text. |
+| Looking for a series changes nothing in a text that has none. | Unless a word of a series is offered its hyphen, the offers are just what they'd be without looking. | Which words make a series, their meanings, and that one Mend all takes all its certain hyphens. |
+| A hint changes the text only when its Join is picked. | Join puts the joined form in place of the hint's two words, and the rest of the text stays. Leave records the place and changes no text. Mend all takes only offers, and no offer has a word of a hint. | That Add and Ignore change no text. |
 | Hints never hide or change an offer. | For the same text and remembered places, the offers are the same whatever is hinted at or ignored. | That leaving a hint changes no offer, and that joining one makes no doubtful space certain. |
-| A hint has an unlisted word, and no small or ignored one. | Just that, given the ignored words in lower case. No two hints share a word. | Which words are listed or small, the signs, that each pair with a sign gets its hint, and keeping the ignored words. |
+| A hint has an unlisted word, and no small or ignored one. | All of that, and that no two hints share a word. | Which words are small, the signs, that each pair with a sign gets its hint, and that an ignored word stays so in capitals too. |
 | However the questions and hints are answered, they run out. | Nothing. | That each answer leaves fewer spaces and commas to settle, and that a writer who picks what they meant gets it. |
 | When both forms make sense, the page shows both meanings and asks. | Mend all touches no question's words. A question's two meanings are never the same text. | Noticing that both forms make sense, that the meanings are right, and showing them. |
 | The marks line up with the text. | The marks spell the text, and each offer and hint has a mark of its own kind that holds just its words. | The other marks' kinds, and where they're drawn. |
-| An answer is for one place in the text. | Answering apart records its place, less any words that a hyphen's question leaves for later, and no offer or hint covers a space in a place that's remembered. In a series the place includes the comma, and no hyphen is offered before a remembered comma. After typing, each answer that's still remembered is on the same letters as one before, if all their places were within the text. | That answers outlast typing elsewhere, stay on their own line among lines that read the same, and follow their words through a join or Mend all. |
+| An answer is for one place in the text. | Leave, or answering apart, remembers the words that it settles. While they're remembered, no space in them gets an offer or a hint, and a word that was left in a series gets no hyphen. Typing never moves an answer onto different words, unless the saved text was damaged. It may pass to the same words in a new text that's pasted over the old (REVIEWS.md, bug 1). | That answers outlast typing elsewhere, stay on their own line among lines that read the same, and follow their words through a join or Mend all. |
 
-It's also proved that the starter list is only restored after a yes, and that a file's words only
-replace yours after one. Undo, saving, the rest of editing the word list and everything on the screen
-are only tested.
+It's also proved that restoring the starter list takes a yes, and so does the step that replaces your
+own words with a file's. The step that adds a file's other words is proved to keep yours. That a file
+is added by just those two steps, and the rest of editing the word list, are only tested.
 
 ## Choices where the brief is silent
 
