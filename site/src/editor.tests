@@ -1,5 +1,5 @@
 import test_tabs { BrowserTab, css, open_tab, wait }
-import ./helpers { field, open_with }
+import ./helpers { field, open_with, status }
 
 with test_tabs
 
@@ -121,4 +121,44 @@ test "an answer goes with its line, and doesn't pass to the same words on the ne
   tab.press("delete")
   expect tab.value(field) == "Røyk fritt"
     and tab.texts(css(".mark-question[data-token]")) == ["Røyk fritt"]
+}
+
+fn kept_places(tab: BrowserTab) -> List<Text> { tab.texts(css(".findings footer")) }
+
+const one_place = "You kept 1 place apart. Ask again"
+
+test "an answer doesn't pass to a text that's pasted over it, and Undo brings it back" {
+  (first, second) = ("Røyk fritt på dekk.", "Røyk fritt område rundt helikopterdekket.")
+  tab = open_with(first)
+  tab.click("Røyk fritt: smoke freely")
+  tab.press_in(field, "ctrl+a")
+  tab.paste(field, second)
+  expect tab.texts(css(".choice span")) == ["smoke freely", "smoke-free"]
+  expect kept_places(tab).is_empty()
+  tab.click("Undo")
+  expect tab.value(field) == first and status(tab) == ["Nothing left"]
+  tab.click("Redo")
+  expect tab.value(field) == second and status(tab) == ["1 question for you"]
+  tab.reload()
+  expect tab.value(field) == second and status(tab) == ["1 question for you"]
+}
+
+test "pasting over one line forgets its answer, and not the other line's" {
+  tab = open_with("Røyk fritt på dekk.\nSjekk liste over avvik.")
+  tab.click("Røyk fritt: smoke freely")
+  tab.click("Sjekk liste: check the list")
+  for key in ["ctrl+end", "shift+home"] { tab.press_in(field, key) }
+  tab.paste(field, "Sjekk liste for livbåtøvelsen ligger hos verneombudet.")
+  expect tab.texts(css(".choice b")) == ["Sjekk liste", "Sjekkliste"]
+  expect kept_places(tab) == [one_place]
+}
+
+test "so does pasting the very same text, as a step of its own" {
+  tab = open_with("Røyk fritt")
+  tab.click("Røyk fritt: smoke freely")
+  for key in ["ctrl+end", ".", "ctrl+a"] { tab.press_in(field, key) }
+  tab.paste(field, "Røyk fritt.")
+  expect status(tab) == ["1 question for you"]
+  tab.click("Undo")
+  expect tab.value(field) == "Røyk fritt." and kept_places(tab) == [one_place]
 }

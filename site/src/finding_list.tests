@@ -1,9 +1,7 @@
 import test_tabs { BrowserTab, css, open_tab, role }
-import ./helpers { field, hinted, open_with }
+import ./helpers { field, hinted, open_with, status }
 
 with test_tabs
-
-fn status(tab: BrowserTab) -> List<Text> { tab.texts(css(".findings [role=status]")) }
 
 test "each card gives the joined word, its meaning, its line and the reason" {
   tab = open_with(

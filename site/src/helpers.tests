@@ -11,3 +11,5 @@ pub fn open_with(text: Str) -> BrowserTab {
 
 // The words of each hint's card, as they stand in the text.
 pub fn hinted(tab: BrowserTab) -> List<Text> { tab.texts(css(".hint del")) }
+
+pub fn status(tab: BrowserTab) -> List<Text> { tab.texts(css(".findings [role=status]")) }
