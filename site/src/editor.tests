@@ -162,3 +162,31 @@ test "so does pasting the very same text, as a step of its own" {
   tab.click("Undo")
   expect tab.value(field) == "Røyk fritt." and kept_places(tab) == [one_place]
 }
+
+// The text is pasted over itself, so only the selection tells which answers are to go. Each line
+// has ten letters, and the selections begin and end before, inside and after them.
+test "whatever is pasted over, just the answers that it reached into are forgotten" {
+  set_time_limit(120s)
+  text = "Tank vifte\nTank vifte\nTank vifte"
+  tab = open_with(text)
+  for _ in 0..3 {
+    tab.click(css(".finding:first-of-type .choice", showing: "separate words"))
+  }
+
+  cuts = [0, 4, 10, 11, 20, 22]
+  for at, start in cuts {
+    for end in cuts[at + 1..] {
+      tab.press_in(field, "ctrl+home")
+      for step in 0..end {
+        tab.press(if step < start { "right" } else { "shift+right" })
+      }
+
+      tab.paste(field, text[start..end])
+      reached = [0, 1, 2].filter(line => start < 11 * line + 10 and 11 * line < end)
+      expect (start, end, tab.texts(css(".finding .line")))
+        == (start, end, reached.map(line => "Line {line + 1}"))
+      if not reached.is_empty() { tab.click("Undo") }
+      expect tab.value(field) == text and status(tab) == ["Nothing left"]
+    }
+  }
+}
