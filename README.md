@@ -183,7 +183,7 @@ REVIEWS.md has the known bugs, which are all in parts that aren't proved.
 | However the questions and hints are answered, they run out. | Nothing. | That each answer leaves fewer spaces and commas to settle, and that a writer who picks what they meant gets it. |
 | When both forms make sense, the page shows both meanings and asks. | Mend all touches no question's words. A question's two meanings are never the same text. | Noticing that both forms make sense, that the meanings are right, and showing them. |
 | The marks line up with the text. | The marks spell the text, and each offer and hint has a mark of its own kind that holds just its words. | The other marks' kinds, and where they're drawn. |
-| An answer is for one place in the text. | Leave, or answering apart, remembers the words that it settles. While they're remembered, no space in them gets an offer or a hint, and a word that was left in a series gets no hyphen. Typing never moves an answer onto different words, unless the saved text was damaged. It may pass to the same words in a new text that's pasted over the old (REVIEWS.md, bug 1). | That answers outlast typing elsewhere, stay on their own line among lines that read the same, and follow their words through a join or Mend all. |
+| An answer is for one place in the text. | Leave, or answering apart, remembers the words that it settles. While they're remembered, no space in them gets an offer or a hint, and a word that was left in a series gets no hyphen. Typing never moves an answer onto different words, unless the saved text was damaged. Given the selection that was replaced, as many answers stay as it didn't reach into. | That the browser's selection is the one that's given, and that Undo brings answers back. That answers outlast typing elsewhere, stay on their own line among lines that read the same, and follow their words through a join or Mend all. |
 
 It's also proved that restoring the starter list takes a yes, and so does the step that replaces your
 own words with a file's. The step that adds a file's other words is proved to keep yours. That a file
@@ -227,9 +227,10 @@ is added by just those two steps, and the rest of editing the word list, are onl
 - A word in a hint is explained as it's written. Copy's "places still to look at" counts offers,
   questions and hints.
 - A hint's second word may have only its own linking letter, so "Bytt aksel motors" gets none.
-- An answer is for one place in the text, and is forgotten when you type inside those words. Until
-  then its spaces stay, even if more words are typed beside it or joined to its ends. Keeping a
-  space doesn't settle the hyphen of the word after it, so "Test ventil, drifts- og …" asks twice.
+- An answer is for one place in the text. It's forgotten when you type inside those words, or replace
+  a selection that reaches into them, even with the same words, and Undo brings it back. Until then
+  its spaces stay, even if more words are typed beside it or joined to its ends. Keeping a space
+  doesn't settle the hyphen of the word after it, so "Test ventil, drifts- og …" asks twice.
 - An unlisted word is joined only by its hint. Unknown letters in a long word are shown as unknown,
   and its meaning is called a guess.
 - Clear and Examples don't ask first. They replace the saved text at once, and after a reload it

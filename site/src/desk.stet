@@ -6,7 +6,7 @@ import ./examples { Example }
 import ./hints { Hint }
 import ./marks { marks_of }
 import ./review { Finding }
-import ./spans { Change }
+import ./spans { Change, Span }
 import ./word_list
 
 pub type Direction = back | forward
@@ -40,16 +40,21 @@ pub fn put_caret(at: Int) { @caret = at }
 
 pub fn put_spotlight(token: Int?) { @spotlight = token }
 
-pub fn retype(text: Str, caret_after: Int?) {
-  // A letter that's typed over itself records no step, so it can't begin a burst.
-  if text == @draft.text { return }
+pub fn retype(text: Str, caret_after: Int?, selected: Span?) {
+  var next = copy @draft
+  next.retype(text, caret: caret_after, selected: selected)
+
+  // A letter that's typed over itself may record no step, and then it can't begin a burst.
+  if next == @draft { return }
   now = Clock.now()
 
   // Pasting, or deleting a selection, is a step of its own however soon it comes.
   edited = Change.between(@draft.text, text)
-  is_keystroke = edited.size + edited.span.end - edited.span.start <= 4
+  replaces_answer =
+    Change.over(selected, @draft.text, text) is not none and next.kept.size < @draft.kept.size
+  is_keystroke = edited.size + edited.span.end - edited.span.start <= 4 and not replaces_answer
   is_same_burst = is_keystroke and @typed_at is some(last) and now - last < typing_pause
-  change(it => it.retype(text, caret: caret_after), is_new_step: not is_same_burst)
+  change(it => it = copy next, is_new_step: not is_same_burst)
   if is_keystroke { @typed_at = now }
 }
 

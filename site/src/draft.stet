@@ -22,7 +22,8 @@ pub fn Draft.review(self, lexicon: Lexicon, ignored: [Text] = []) -> Review {
 }
 
 // `caret` is where the browser left it, which is at the end of what was typed or deleted.
-pub fn Draft.retype(edit self, text: Str, caret: Int? = none) {
+// `selected` is what was selected just before.
+pub fn Draft.retype(edit self, text: Str, caret: Int? = none, selected: Span? = none) {
   claim @text == text
 
   // An answer never slides onto other words. A saved draft may have places that aren't in its text.
@@ -32,7 +33,21 @@ pub fn Draft.retype(edit self, text: Str, caret: Int? = none) {
     }
   }
 
-  change = Change.up_to(caret else text.size, @text, text)
+  // Replacing a selection forgets the answers that it reached into, and no others. The answer for a
+  // word of a series takes in its comma, which is no part of the word.
+  claim if Change.over(selected, old @text, text) is some(replaced) {
+    (start, end) = (replaced.span.start, replaced.span.end)
+    comma = if replaced.size > 0 and (old @text)[start] == ',' and text[start] == ',' {
+      1
+    } else {
+      0
+    }
+
+    @kept.size == (old @kept).count(span => span.end <= start + comma or end <= span.start)
+  }
+
+  change = Change.over(selected, @text, text)?.past_comma(@text, text)
+    else Change.up_to(caret else text.size, @text, text)
   @kept = @kept.filter_map(span => span.after(change))
   @doubted = @doubted.filter_map(span => span.after(change))
   @text = text

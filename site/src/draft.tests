@@ -396,6 +396,13 @@ test "each answer stays with its own line when one is pasted or deleted" (
   }
 }
 
+test "a selection that the change didn't replace keeps its answer" {
+  var draft = Draft { text: "Røyk fritt. Nå." }
+  answer_at(edit draft, 0, :keep_apart)
+  draft.retype("Røyk fritt. Ikke nå.", selected: Span { start: 0, end: 11 })
+  expect draft.kept == [Span { start: 0, end: 11 }]
+}
+
 test "joining a hint brings the next about the same word, and so does leaving it" {
   var joined = Draft { text: "Kontroll av brann slukkings apparat." }
   var left = copy joined

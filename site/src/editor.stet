@@ -6,11 +6,16 @@ import widgets/shortcuts
 import ./breakdown { Breakdown }
 import ./desk
 import ./lookup { look_up }
+import ./spans { Span }
 import ./word_list
 
 pub view Editor() {
   // The first token of the mark that the pointer is on.
   var pointed_at: Int? = none
+
+  // What was selected as an edit began. Comparing the texts can't show that words replaced
+  // themselves.
+  var selected: Span? = none
 
   <div class="paper">
     <div class="sheet">
@@ -39,8 +44,11 @@ pub view Editor() {
         autocapitalize="off"
         placeholder="Write or paste Norwegian here. Try “sikkerhets ventil”."
         value={desk.draft.text}
+        on.paste={@selected = selection_in(event)}
+        on.beforeinput={@selected = selection_in(event)}
         on.input={
-          desk.retype(value, event.selection.map(((_, end)) => end))
+          desk.retype(value, selection_in(event)?.end, @selected)
+          @selected = none
           note_caret()
           @pointed_at = none
         }
@@ -88,6 +96,10 @@ fn mark_under(pointer: PointerEvent) -> Int? {
   stack = document.elements_from_point(pointer.client_x, pointer.client_y)
   mark = try stack.first_where(element => element.matches("[data-token]:not(.mark-plain)"))
   (try mark.get_attribute("data-token")).to_int()
+}
+
+fn selection_in(edit_event: TextEvent) -> Span? {
+  edit_event.selection.map(((start, end)) => Span { start, end })
 }
 
 fn note_caret() {

@@ -190,3 +190,10 @@ test "whatever is pasted over, just the answers that it reached into are forgott
     }
   }
 }
+
+test "a letter that's typed over itself forgets its answer too" {
+  tab = open_with("Røyk fritt")
+  tab.click("Røyk fritt: smoke freely")
+  for key in ["ctrl+end", "shift+left", "t"] { tab.press_in(field, key) }
+  expect tab.value(field) == "Røyk fritt" and status(tab) == ["1 question for you"]
+}

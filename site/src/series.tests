@@ -1,6 +1,7 @@
 import ./draft { Answer, Draft }
 import ./entries { starter }
 import ./review { Review }
+import ./spans { Span }
 
 const starter_lexicon = Lexicon(starter)
 
@@ -147,6 +148,14 @@ test "Leave holds for its own word, through Mend all and typing elsewhere" {
   draft.retype("Nå! {draft.text}")
   expect draft.text == "Nå! Se sikkerhets-, drifts, vedlikeholds- og beredskapsplan."
   expect has_nothing_left(draft)
+}
+
+test "Leave outlasts a paste that begins at the word's comma, but not one that begins in the word" {
+  (start, left) = each((6, 1), (5, 0))
+  var draft = Draft { text: "drifts, vedlikeholds- og beredskapsplan" }
+  answer_at(edit draft, 0, :keep_apart)
+  draft.retype("drifts, nød- og hovedplan", selected: Span { start, end: draft.text.size })
+  expect draft.kept.size == left and hyphens(draft).size == 1 - left
 }
 
 test "an answer about the space before a word doesn't settle its hyphen" {

@@ -44,6 +44,29 @@ pub fn Change.up_to(caret: Int, before: Str, after: Str) -> Change {
   Change.between(before, after)
 }
 
+// The change that wrote over all of a selection, however little the texts differ. It's none if
+// nothing was selected, or if the change was somewhere else, as it is when text is dropped.
+pub fn Change.over(selected: Span?, before: Str, after: Str) -> Change? {
+  claim if result is some(change) { change.turns(before, after) and selected == change.span }
+  claim if selected is some(replaced) and before.slice(replaced.start, replaced.end) is some(gone) {
+    gone.is_empty()
+      or result is not none
+      or every size in 0..=after.size { not Change { span: replaced, size }.turns(before, after) }
+  }
+
+  span = try selected
+  if span.end <= span.start { return none }
+  rest = try after.strip_prefix(try before.slice(0, span.start))
+  new = try rest.strip_suffix(try before.slice(span.end, before.size))
+  Change { span, size: new.size }
+}
+
+// The same change, less a comma that it begins by writing over itself.
+pub fn Change.past_comma(self, before: Str, after: Str) -> Change {
+  if @size == 0 or before[@span.start] != ',' or after[@span.start] != ',' { return self }
+  Change { span: Span { ..@span, start: @span.start + 1 }, size: @size - 1 }
+}
+
 // Where the span is afterward. It's none if the change reached into it.
 pub fn Span.after(self, change: Change) -> Span? {
   if @end <= change.span.start { return self }
