@@ -1,5 +1,6 @@
 import ./draft { Answer, Draft }
-import ./entries { starter }
+import ./compounds { explain }
+import ./entries { Entry, read_list, starter }
 
 const starter_lexicon = Lexicon(starter)
 
@@ -43,3 +44,88 @@ test "Mend all joins a split owner, and leaves the space after its s to a questi
 
 expect endings(Draft { text: "Verne ombuds vurdering er vedlagt." })
   .has("Verneombuds vurdering er vedlagt.")
+
+// Each of these links in another way than its last piece does.
+const own_words = """
+  nødavstengningsanlegg; noun; ; shutdown plant
+  gassdekk; noun; ; gas deck
+  hovedlast; noun; s; main load
+  nødvern; noun; e; emergency guard
+  """
+
+const own_list: List<Entry> = starter + (read_list(own_words) catch bad { panic("{bad.message}") })
+const own_lexicon = Lexicon(own_list)
+
+// The word with a space before each of its stems but the first.
+fn split(word: Str) -> Text {
+  parts = explain(own_lexicon, word).parts
+  parts.map(part => if part.role is :stem(_) { " {part.text}" } else { part.text }).join("").trim()
+}
+
+fn all_apart(take draft: Draft) -> Text {
+  loop {
+    review = draft.review(own_lexicon)
+    finding = review.findings.first() else return draft.text
+    draft.answer(review, finding, if finding.is_question() { :keep_apart } else { :join })
+  }
+}
+
+test "only a joined answer closes the space after an s that its owner doesn't link with" {
+  set_time_limit(120s)
+  lead = each("", "Bytt ", "på ", "hoved ", "ESD ", "Brann ", "drifts og ")
+  for owner in own_list.filter(entry => entry.kind == :noun and entry.link != :s) {
+    if owner.spelling.ends_with("s") { continue }
+    for written in [owner.spelling, split(owner.spelling)] {
+      for owned in ["vurdering", "sikkerhets plan", "starter"] {
+        text = all_apart(Draft { text: "{lead}{written}s {owned}" })
+        expect (text, text.contains("s {owned.replace(" ", "")}")) == (text, true)
+      }
+    }
+  }
+}
+
+test "nor is it closed once the pieces of a compound that does link with s are kept apart" {
+  for owner in ["sjø vanns", "høy trykks", "tom gangs", "Reserve hav bunns"] {
+    expect all_apart(Draft { text: "{owner} pumpe" }) == "{owner} pumpe"
+  }
+
+  var draft = Draft { text: "Bytt sjø vanns" }
+  review = draft.review(starter_lexicon)
+  draft.answer(review, review.findings[0], :keep_apart)
+  draft.retype("Bytt sjø vanns pumpe")
+  expect all_apart(draft) == "Bytt sjø vanns pumpe"
+}
+
+const splits: List<Text> =
+  own_list.filter(entry => entry.kind == :noun).map(entry => split(entry.spelling))
+
+// The pieces of a listed compound come up as often as all the other words together.
+const phrases: List<Text> =
+  splits + splits.filter(words => words.has(' ')).flat_map(words => List.filled(6, words))
+
+const after_phrase: List<Text> = ["s ", "s ", "s ", " ", "s og ", "s, ", "s på ", "- og "]
+
+type Picks = List<(u16, u8)> where it.size <= 5
+
+// This knows nothing of links. It only looks for the letters on each side of an s.
+test "Mend all drops no s, unless the compound is listed without it or three would meet" (
+  picks: Picks,
+  is_led: Bool,
+) {
+  text = picks
+    .map(
+      ((phrase, after)) => phrases[phrase % phrases.size] + after_phrase[after % after_phrase.size]
+    )
+    .join("")
+  result = mended(if is_led { "Bytt {text}" } else { text }, lexicon: own_lexicon).text
+  letters = result.replace(" ", "").replace("-", "")
+  words = text.replace("-", "").words().list()
+  for at, word in words {
+    bare = (word.strip_suffix("s") else word.strip_suffix("s,")) else continue
+    next = words.get(at + 1)?.first_chars(3) else ""
+    is_listed =
+      own_list.any(entry => ["", "e"].any(link => entry.spelling.contains("{bare}{link}{next}")))
+    would_meet = bare.ends_with("s") and next.starts_with("s")
+    expect (result, letters.contains("{word}{next}") or is_listed or would_meet) == (result, true)
+  }
+}
