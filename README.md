@@ -51,6 +51,11 @@ The rule holds for every space, also inside shared endings and questions. Each h
 ending is judged by the words around that half, so in "Bytt brann og gass detektor" the command
 doesn't count for "gass detektor".
 
+An s that the list doesn't have as the word's link may be a possessive, so the space after it is
+asked about even there, unless the compound is listed ("livs båt"). For a split word it's the whole
+that counts: sjøvann links with s, and arbeidsgiver doesn't. So "Arbeids givers vurdering" first
+becomes "Arbeidsgivers vurdering", and then gets its question. Apart keeps the s and the space.
+
 Any other such space is *doubtful*. It's a question, with both forms and two different meanings.
 Apart, a word that's listed as a command or a verb is read as one. Otherwise the page says that
 they're separate words, and gives the English for each.
@@ -215,6 +220,8 @@ is added by just those two steps, and the rest of editing the word list, are onl
   earlier question ("vanns pumpe" in "Reserve sjø vanns pumpe"), and so does the second half of a
   shared ending while the first has a doubtful space. A space whose words no longer seem to belong
   together after an answer stays open, and isn't asked about.
+- Answering apart for "sjø vanns pumpe" leaves both spaces, since the s is then no link, and "vanns
+  pumpe" is asked about next.
 - Answering apart leaves one ordinary space, even where there were two or a no-break space.
 - In a hint, a formula such as O2 always takes a hyphen and is never the second word, even among
   capitals or in lower case, since "O2MÅLER" would be read as a tag. As in an offer, the second word

@@ -14,8 +14,14 @@ pub type Rule =
   | three_consonants(letter: Text)
   | shared_ending(head: Text)
 
-// It's listed if the word list has a compound that spans the joint, such as livbåt.
-pub data Joined { text: Text, rules: List<Rule> = [], is_listed: Bool = false }
+// It's listed if the word list has a compound that spans the joint, such as livbåt. It has an owner
+// if it closes the space after an s that may be a possessive.
+pub data Joined {
+  text: Text,
+  rules: List<Rule> = [],
+  is_listed: Bool = false,
+  has_owner: Bool = false,
+}
 
 pub fn join(lexicon: Lexicon, left: Word, right: Word) -> Joined {
   claim is_joint(left.text, right.text, result.text)
@@ -33,7 +39,7 @@ pub fn join(lexicon: Lexicon, left: Word, right: Word) -> Joined {
     }
   }
 
-  attach(left, stem.link, right)
+  Joined { ..attach(left, stem.link, right), has_owner: left.has_stray_s() }
 }
 
 pub fn join_all(lexicon: Lexicon, words: [Word]) -> Joined {
@@ -46,7 +52,11 @@ pub fn join_all(lexicon: Lexicon, words: [Word]) -> Joined {
     invariant is_joined(texts_of(words)[..at], so_far.text)
 
     next = join(lexicon, Word(lexicon, so_far.text), words[at])
-    so_far = Joined { ..next, rules: so_far.rules + next.rules }
+    so_far = Joined {
+      ..next,
+      rules: so_far.rules + next.rules,
+      has_owner: so_far.has_owner or next.has_owner,
+    }
   }
 
   so_far

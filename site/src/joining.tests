@@ -12,7 +12,8 @@ test "the linking letter is kept, added or removed" {
   expect joined("sikkerhet system").text == "sikkerhetssystem"
   expect joined("sveis søm").text == "sveisesøm" and joined("sveise søm").text == "sveisesøm"
   expect joined("olje filter") == Joined { text: "oljefilter" }
-  expect joined("trykks ventil") == Joined { text: "trykkventil", rules: [:no_link("trykk")] }
+  expect joined("trykks ventil")
+    == Joined { text: "trykkventil", rules: [:no_link("trykk")], has_owner: true }
 }
 
 test "a listed compound decides its own link, and the one after it" {

@@ -27,12 +27,13 @@ pub spec fn Offer.joins(self, words: [Text]) -> Bool {
     or any cut in 1..words.size { @asks_about_space(words, cut) }
 }
 
-// Whether its answers differ in just the space before the word `cut`.
+// Whether its answers differ in just the space before the word `cut`, or the apart one also leaves
+// all the spaces after that to later questions.
 pub spec fn Offer.asks_about_space(self, words: [Text], cut: Int) -> Bool {
   is_joined(words, @joined.text)
     and @apart is some(apart)
-    and is_in_two(words, cut, apart.text)
-    and @unsettled == 0
+    and ((is_in_two(words, cut, apart.text) and @unsettled == 0)
+      or (is_apart_from(words, cut, apart.text) and @unsettled == spaced(words[cut + 1..]).size))
 }
 
 // The word `at` is the "og" or "eller".

@@ -8,8 +8,8 @@ import ./lexicon { Lexicon }
 import ./offers { Choice, Offer }
 import ./runs { Run, Spaces, are_runs, is_allowed, is_allowed_anywhere, runs_of }
 import ./seams { Seam }
-import ./shared_endings { Back, has_ending_to_share, is_sure_to_share }
-import ./spelling { is_joined }
+import ./shared_endings { Back, has_ending_to_share, is_sure_to_share, with_spaces }
+import ./spelling { is_joined, spaced }
 import ./words { Word, texts_of }
 
 pub data Proposal { run: Run, offer: Offer }
@@ -63,7 +63,7 @@ pub fn propose(lexicon: Lexicon, words: [Word], kept: [Bool], doubted: [Bool]) -
   claim every proposal in result { proposal.keeps_to_rule(lexicon, words) }
   claim every proposal in result { proposal.run.spares(kept) }
 
-  judged = seams.judge_all(lexicon, words)
+  judged = seams.judge_all(lexicon, words, kept)
   spaces = Spaces { seams: judged, kept, doubted }
   runs = runs_of(lexicon, words, spaces)
   var proposals = List<Proposal>()
@@ -90,7 +90,15 @@ fn proposal_from(lexicon: Lexicon, words: [Word], spaces: Spaces, runs: [Run]) -
   run = runs[0]
   if sharing(lexicon, words, spaces, runs) is some(proposal) { return proposal }
   if waits_for_link(lexicon, words, spaces, run.from) { return none }
-  if spaces.may_join(run.to) and sharing(lexicon, words, spaces, runs[1..]) is none {
+
+  // The s in "vanns pumpe" may be a possessive until "sjø" has been joined to it.
+  if follows_doubt(spaces, run) and join_all(lexicon, run.of(words)).has_owner { return none }
+
+  // A split owner is joined first, and the question comes once it's whole.
+  is_split_owner = run.from < run.to and spaces.seams[run.to] == :doubtful(:owner)
+  if spaces.may_join(run.to)
+      and not is_split_owner
+      and sharing(lexicon, words, spaces, runs[1..]) is none {
     return question(lexicon, words, run, runs[1], spaces.seams[run.to])
   }
 
@@ -174,7 +182,8 @@ fn offer_for(lexicon: Lexicon, words: [Word], run: Run) -> Offer {
   Offer(Choice { text: joined.text, meaning }, joined.rules)
 }
 
-// Asks whether two runs belong together. Each of them is joined in itself, whatever the answer.
+// Asks whether two runs belong together. Each of them is joined in itself whatever the answer,
+// unless that would close the space after an owner.
 fn question(lexicon: Lexicon, words: [Word], left: Run, right: Run, seam: Seam) -> Proposal {
   proved require left.to + 1 == right.from
   claim result.run.from == left.from and result.run.to == right.to
@@ -190,15 +199,29 @@ fn question(lexicon: Lexicon, words: [Word], left: Run, right: Run, seam: Seam) 
   doubt = seam.reading_between(lexicon, left.of(words), right.of(words))
 
   // A reading that comes out the same as the joined word's would leave nothing to choose by.
-  meaning = doubt.meaning(front.meaning, back.meaning, words[right.to].is_noun())
-  apart = Choice {
-    text: "{front.text} {back.text}",
-    meaning: if meaning == offer.joined.meaning {
-      english.separate([front.meaning, back.meaning])
-    } else {
-      meaning
-    },
+  reading = doubt.meaning(front.meaning, back.meaning, words[right.to].is_noun())
+  meaning = if reading == offer.joined.meaning {
+    english.separate([front.meaning, back.meaning])
+  } else {
+    reading
   }
 
+  // Apart from "sjø", the s in "vanns pumpe" is no link, so that space gets a question of its own.
+  if join_all(lexicon, right.of(words)).has_owner {
+    rest = with_spaces(right.of(words)[1..])
+    unjoined = Choice { text: "{front.text} {words[right.from].text}{rest}", meaning }
+    spec all = texts_of(words)[left.from..right.to + 1]
+    spec cut = right.from - left.from
+    prove all[..cut] == texts_of(words)[left.from..left.to + 1]
+    prove all[cut + 1..] == texts_of(right.of(words)[1..])
+    prove all[cut..] == [words[right.from].text] + texts_of(right.of(words)[1..])
+    prove unjoined.text.bytes == front.text.bytes + spaced(all[cut..])
+    return Proposal {
+      run,
+      offer: Offer(offer.joined, offer.rules, apart: unjoined, unsettled: rest.size),
+    }
+  }
+
+  apart = Choice { text: "{front.text} {back.text}", meaning }
   Proposal { run, offer: Offer(offer.joined, offer.rules, apart: apart) }
 }

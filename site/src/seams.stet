@@ -18,8 +18,9 @@ pub type Doubt =
   | owner                  // operatørs rapport
   | separate               // motor spenning
 
-// Gives the seam after each word of a phrase, so the last is always `apart`.
-pub fn judge_all(lexicon: Lexicon, words: [Word]) -> List<Seam> {
+// Gives the seam after each word of a phrase, so the last is always `apart`. `kept` says of each
+// word whether the writer has kept the space after it.
+pub fn judge_all(lexicon: Lexicon, words: [Word], kept: [Bool]) -> List<Seam> {
   var seams = List.filled(words.size, Seam.apart)
 
   // This goes backward, since an unfinished word only joins its left neighbor if it's finished by
@@ -29,7 +30,24 @@ pub fn judge_all(lexicon: Lexicon, words: [Word]) -> List<Seam> {
     seams[at - 1] = judge(lexicon, words, at - 1, goes_on)
   }
 
+  doubt_split_owners(lexicon, words, kept, edit seams)
   seams
+}
+
+// Only the whole of a split word tells whether the s on its end is a link. It's one in "sjø vanns
+// pumpe", since sjøvann takes it, but not in "arbeids givers vurdering".
+fn doubt_split_owners(lexicon: Lexicon, words: [Word], kept: [Bool], edit seams: List<Seam>) {
+  var front: Word? = none
+  for at, word in words {
+    before = front.take()
+    if seams[at] == :apart { continue }
+    whole = if before is some(left) { Word(lexicon, join(lexicon, left, word).text) } else { word }
+    if whole.has_stray_s() and join(lexicon, whole, words[at + 1]).has_owner {
+      seams[at] = :doubtful(:owner)
+    }
+
+    if seams[at] == :together and not kept[at] { front = whole }
+  }
 }
 
 // Whether the word waits for an ending that it shares, as "vanns" does in "brann vanns og …".
@@ -127,7 +145,7 @@ fn right_doubt(lexicon: Lexicon, words: [Word], at: Int) -> Doubt? {
 }
 
 // Whether the word finishes a listed compound, and so isn't what it would be by itself. In
-// "høy trykks pumpe", trykk is no command and its s is høytrykk's link.
+// "høy trykks pumpe", trykk is no command and its s is judged as høytrykk's.
 fn ends_listed(lexicon: Lexicon, words: [Word], at: Int) -> Bool {
   at > 0 and join(lexicon, words[at - 1], words[at]).is_listed
 }

@@ -72,16 +72,22 @@ fn all_apart(take draft: Draft) -> Text {
 
 test "only a joined answer closes the space after an s that its owner doesn't link with" {
   set_time_limit(120s)
-  lead = each("", "Bytt ", "på ", "hoved ", "ESD ", "Brann ", "drifts og ")
+  lead = each("", "Bytt ", "på ", "sikkerhets ", "ESD ", "Brann ", "drifts og ")
+  var closed = List<Text>()
   for owner in own_list.filter(entry => entry.kind == :noun and entry.link != :s) {
     if owner.spelling.ends_with("s") { continue }
     for written in [owner.spelling, split(owner.spelling)] {
       for owned in ["vurdering", "sikkerhets plan", "starter"] {
         text = all_apart(Draft { text: "{lead}{written}s {owned}" })
-        expect (text, text.contains("s {owned.replace(" ", "")}")) == (text, true)
+
+        // Kept apart from "gass", dekk does link with s.
+        if written == "gass dekk" and text.contains("gass dekks") { continue }
+        if not text.contains("s {owned.replace(" ", "")}") { closed.push(text) }
       }
     }
   }
+
+  expect closed == []
 }
 
 test "nor is it closed once the pieces of a compound that does link with s are kept apart" {
@@ -126,6 +132,6 @@ test "Mend all drops no s, unless the compound is listed without it or three wou
     is_listed =
       own_list.any(entry => ["", "e"].any(link => entry.spelling.contains("{bare}{link}{next}")))
     would_meet = bare.ends_with("s") and next.starts_with("s")
-    expect (result, letters.contains("{word}{next}") or is_listed or would_meet) == (result, true)
+    expect letters.contains("{word}{next}") or is_listed or would_meet
   }
 }

@@ -131,7 +131,7 @@ fn meaning_apart(lexicon: Lexicon, words: [Word]) -> Text {
   reading_apart(lexicon, words[..1], words[1..]).meaning(left, right, words[1].is_noun())
 }
 
-fn with_spaces(words: [Word]) -> Text {
+pub fn with_spaces(words: [Word]) -> Text {
   claim result.bytes == spaced(texts_of(words))
 
   var text = ""

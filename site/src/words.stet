@@ -59,7 +59,7 @@ pub fn Word.stem_count(self) -> Int { @readings.likeliest()?.stems().size else 1
 
 // Whether it ends in an s that its stem doesn't take as a link, so that it may be a possessive.
 pub fn Word.has_stray_s(self) -> Bool {
-  @is_bound() and @link_size() > 0 and @folded.ends_with("s") and @front_stem()?.link != :s
+  @link_size() > 0 and @folded.ends_with("s") and @front_stem()?.link != :s
 }
 
 pub fn Word.is_known(self, lexicon: Lexicon) -> Bool {
