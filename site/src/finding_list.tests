@@ -297,3 +297,14 @@ test "only an unlisted word can be added, and either half may be one" {
   tab.click("Add {word}")
   expect form(tab) == [word.lower_ascii(), "noun", "bare"]
 }
+
+test "a question, a hyphen and a hint each say when the list doesn't expect their s" {
+  tab = open_with(
+    "Livs fare. Røyk fritt. Motors, drifts- og nødplan. Leders instruks. Tilstands kart"
+  )
+  expect tab.texts(css(".choice:last-child b, .hint b"))
+    == ["Livsfare", "Røykfritt", "Motors-", "Ledersinstruks", "Tilstandskart"]
+  expect tab.texts(css(".why")) == ["liv", "motor", "leder"].map(
+    stem => "The list doesn’t expect an s after “{stem}”, but yours is kept."
+  )
+}

@@ -135,3 +135,19 @@ test "Mend all drops no s, unless the compound is listed without it or three wou
     expect letters.contains("{word}{next}") or is_listed or would_meet
   }
 }
+
+expect not endings(Draft { text: "Verne ombuds vurdering er vedlagt." })
+  .has("Verne ombudvurdering er vedlagt.")
+
+test "an s that the list doesn't expect is a question, whose joined answer keeps it" {
+  (text, joined) = each(
+    ("Arbeidet medfører livs fare.", "Arbeidet medfører livsfare."),
+    ("Bytt kjølevanns pumpe.", "Bytt kjølevannspumpe."),
+    ("Les dags, natt- og skiftrapport.", "Les dags-, natt- og skiftrapport."),
+    ("Les dags og inspeksjonsrapport.", "Les dags- og inspeksjonsrapport."),
+  )
+  expect mended(text).text == text and endings(Draft { text }) == [joined, text]
+}
+
+expect mended("Sjekk livs båt. Bytt sjø vanns pumpe. Bytt gass sensor.").text
+  == "Sjekk livbåt. Bytt sjøvannspumpe. Bytt gassensor."
