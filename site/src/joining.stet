@@ -26,6 +26,12 @@ pub data Joined {
 pub fn join(lexicon: Lexicon, left: Word, right: Word) -> Joined {
   claim is_joint(left.text, right.text, result.text)
 
+  // An s that ends the first word stays, unless the compound is listed or the stem links with e.
+  claim if left.front_stem() is some(front) and front.link != :e and not result.is_listed {
+    last = left.text.size - 1
+    if left.text.get(last) is some('s' | 'S') { result.text.get(last) is some('s' | 'S') }
+  }
+
   stem = left.front_stem() else return attach(left, :bare, right)
   if stem.kind == :abbreviation { return hyphenate(left, stem.spelling, right) }
 

@@ -151,3 +151,22 @@ test "an s that the list doesn't expect is a question, whose joined answer keeps
 
 expect mended("Sjekk livs båt. Bytt sjø vanns pumpe. Bytt gass sensor.").text
   == "Sjekk livbåt. Bytt sjøvannspumpe. Bytt gassensor."
+
+// "ventil" ends no listed compound but tilbakeslagsventil, and "gjerde" isn't listed at all.
+test "after any stem with no link, each kind of card keeps the writer's s, and none is certain" {
+  set_time_limit(120s)
+  (rest, kept) = each(
+    (" ventil", "ventil"),
+    (" sikkerhets ventil", "sikkerhetsventil"),
+    (" gjerde", "gjerde"),
+    (", drifts- og nødventil", "-"),
+    (" og nød ventil", "- og nødventil"),
+  )
+  for entry in starter.filter(entry => entry.kind == :noun and entry.link == :bare) {
+    if entry.spelling.bytes.last() is some('s' | 'e') or entry.spelling == "slag" { continue }
+    text = "{entry.spelling}s{rest}"
+    review = Draft { text }.review(starter_lexicon)
+    joined = review.hints.first()?.joined else review.findings[0].offer.joined.text
+    expect joined == "{entry.spelling}s{kept}" and mended(text).text.starts_with(text.cut(' ').0)
+  }
+}
