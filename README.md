@@ -56,6 +56,10 @@ asked about even there, unless the compound is listed ("livs båt"). For a split
 that counts: sjøvann links with s, and arbeidsgiver doesn't. So "Arbeids givers vurdering" first
 becomes "Arbeidsgivers vurdering", and then gets its question. Apart keeps the s and the space.
 
+The page can't know every link, so where the list gives a stem none, the joined answer keeps such an
+s ("livsfare"), and the card says that the list doesn't expect it. Hints and hanging hyphens keep it
+too. It goes only if the compound is listed without it ("livbåt").
+
 Any other such space is *doubtful*. It's a question, with both forms and two different meanings.
 Apart, a word that's listed as a command or a verb is read as one. Otherwise the page says that
 they're separate words, and gives the English for each.

@@ -96,6 +96,10 @@ ins {
   display: block;
 }
 
+.caution {
+  grid-column: 1 / -1;
+}
+
 ul {
   margin: 0;
   padding: 0;

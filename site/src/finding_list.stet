@@ -90,6 +90,7 @@ view Card(finding: Finding, is_current: Bool) {
         <ChoiceButton label="Apart" choice={apart} on.click={answer(:keep_apart, event)}/>
         <ChoiceButton label="Joined" choice={joined} on.click={answer(:join, event)}/>
       </div>
+      <Cautions rules={finding.offer.rules}/>
     } else {
       <h3 lang="nb"><del>{@written}</del> " " <ins>{joined.text}</ins></h3>
       <LineLink first={finding.first}/>
@@ -108,9 +109,17 @@ view HintCard(hint: Hint, is_current: Bool) {
   <Frame first={hint.first} class="hint" class.current={is_current}>
     <h3 lang="nb"><del>{@written}</del> " " <b>{hint.joined}</b></h3>
     <LineLink first={hint.first}/>
+    <Cautions rules={hint.rules}/>
     <ul><WordRow word={hint.left}/><WordRow word={hint.right}/></ul>
     <JoinOrLeave written={@written} on.answer={desk.answer_hint(hint, value)}/>
   </Frame>
+}
+
+// A question or a hint gives no reasons, but it says where the joined form goes against the list.
+view Cautions(rules: [Rule]) {
+  unexpected = rules.filter(rule => rule is :unexpected_s(_))
+
+  if not unexpected.is_empty() { <small class="why caution">{reasons(unexpected)}</small> }
 }
 
 view WordRow(word: HintWord) {
@@ -203,6 +212,7 @@ fn reason(rule: Rule) -> Text {
   match rule {
     :link(stem, letter) => "“{stem}” links with {letter}."
     :no_link(stem) => "“{stem}” takes no linking letter."
+    :unexpected_s(stem) => "The list doesn’t expect an s after “{stem}”, but yours is kept."
     :hyphen(abbreviation) => "{abbreviation} is an abbreviation, so it takes a hyphen."
     :three_consonants(letter) => "Three {letter}’s in a row become two."
     :shared_ending(head) => "The hyphen stands for the shared “{head}”."

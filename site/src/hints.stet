@@ -3,7 +3,7 @@
 import ./certainty { cannot_stand_alone, is_lead }
 import ./english
 import ./entries { Entry }
-import ./joining { join }
+import ./joining { Rule, join }
 import ./lexicon { Lexicon, Reading }
 import ./small_words { is_small }
 import ./spelling { is_joint }
@@ -16,7 +16,7 @@ pub type Sense = listed(meaning: Text) | unlisted(guess: Entry)
 pub data HintWord { text: Text, sense: Sense }
 
 // A hint for the word at the token `first`, and the one after it.
-pub data Hint { first: Int, left: HintWord, right: HintWord, joined: Text }
+pub data Hint { first: Int, left: HintWord, right: HintWord, joined: Text, rules: List<Rule> }
 
 pub fn Hint.last(self) -> Int { @first + 2 }
 
@@ -52,6 +52,7 @@ pub fn hint_for(lexicon: Lexicon, first: Int, lead: Str?, left: Word, right: Wor
     left: described(left, left.readings.as_front, right),
     right: described(right, noun_reading(right), left),
     joined: joined.text,
+    rules: joined.rules,
   }
 }
 

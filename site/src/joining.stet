@@ -3,13 +3,14 @@ import unicode
 import ./casing { is_recased, lines_up, recased }
 import ./entries { Link, fold }
 import ./lexicon { Lexicon, ends_in_double_consonant }
-import ./spelling { is_joined, is_joint, is_relinked, spares_a_letter }
+import ./spelling { is_joined, is_joint, is_relinked, keeps_s, spares_a_letter }
 import ./words { Word, texts_of }
 
 // A rule of spelling that went into a joined word, for the page to explain.
 pub type Rule =
   | link(stem: Text, letter: Text)
   | no_link(stem: Text)
+  | unexpected_s(stem: Text)
   | hyphen(abbreviation: Text)
   | three_consonants(letter: Text)
   | shared_ending(head: Text)
@@ -28,15 +29,18 @@ pub fn join(lexicon: Lexicon, left: Word, right: Word) -> Joined {
 
   // An s that ends the first word stays, unless the compound is listed or the stem links with e.
   claim if left.front_stem() is some(front) and front.link != :e and not result.is_listed {
-    last = left.text.size - 1
-    if left.text.get(last) is some('s' | 'S') { result.text.get(last) is some('s' | 'S') }
+    keeps_s(left.text, result.text)
   }
 
   stem = left.front_stem() else return attach(left, :bare, right)
   if stem.kind == :abbreviation { return hyphenate(left, stem.spelling, right) }
 
+  // The list can't know every link, so where it has none, the writer's s is trusted.
+  is_unexpected = stem.link == :bare and left.has_stray_s()
+  likeliest = if is_unexpected { Link.s } else { stem.link }
+
   // A listed compound overrides its stem's usual link, as in dagsrapport beside dagskift.
-  for link in [stem.link] + Link.all.filter(other => other != stem.link) {
+  for link in [likeliest] + Link.all.filter(other => other != likeliest) {
     joined = attach(left, link, right)
     whole = Word(lexicon, joined.text)
     if whole.readings.likeliest() is not none
@@ -45,7 +49,10 @@ pub fn join(lexicon: Lexicon, left: Word, right: Word) -> Joined {
     }
   }
 
-  Joined { ..attach(left, stem.link, right), has_owner: left.has_stray_s() }
+  var unlisted = attach(left, likeliest, right)
+  unlisted.has_owner = left.has_stray_s()
+  if is_unexpected { unlisted.rules = [:unexpected_s(stem.spelling)] }
+  unlisted
 }
 
 pub fn join_all(lexicon: Lexicon, words: [Word]) -> Joined {
@@ -68,9 +75,24 @@ pub fn join_all(lexicon: Lexicon, words: [Word]) -> Joined {
   so_far
 }
 
-// The word with this linking letter, in place of any that it was written with.
-pub fn linked(word: Word, link: Link) -> Joined {
+// The word as it goes before a hanging hyphen, where it stands for the compound `full`. It has its
+// stem's `link`, unless it's written with an s that the compound keeps.
+pub fn hung(word: Word, link: Link, full: Joined) -> Joined {
   claim is_relinked(word.text, result.text)
+
+  if word.has_stray_s()
+      and full.rules.first() is some(rule)
+      and rule is :unexpected_s(_) | :link(_, "s") {
+    return Joined { text: word.text, rules: [rule] }
+  }
+
+  linked(word, link)
+}
+
+// The word with this linking letter, in place of any that it was written with.
+fn linked(word: Word, link: Link) -> Joined {
+  claim is_relinked(word.text, result.text)
+  claim if link == :s or word.link_size() == 0 { keeps_s(word.text, result.text) }
 
   letter = link.letter
   base = word.text[..word.text.size - word.link_size()]
@@ -90,6 +112,7 @@ pub fn hyphenate(left: Word, abbreviation: Str, right: Word) -> Joined {
 
 pub fn attach(left: Word, link: Link, right: Word) -> Joined {
   claim is_joint(left.text, right.text, result.text)
+  claim if link == :s or left.link_size() == 0 { keeps_s(left.text, result.text) }
 
   var joined = linked(left, link)
   front = fold(joined.text)

@@ -13,7 +13,9 @@ test "the linking letter is kept, added or removed" {
   expect joined("sveis søm").text == "sveisesøm" and joined("sveise søm").text == "sveisesøm"
   expect joined("olje filter") == Joined { text: "oljefilter" }
   expect joined("trykks ventil")
-    == Joined { text: "trykkventil", rules: [:no_link("trykk")], has_owner: true }
+    == Joined { text: "trykksventil", rules: [:unexpected_s("trykk")], has_owner: true }
+  expect joined("livs båt") == Joined { text: "livbåt", rules: [:no_link("liv")], is_listed: true }
+  expect joined("verns briller").text == "vernebriller"
 }
 
 test "a listed compound decides its own link, and the one after it" {

@@ -76,7 +76,7 @@ test "words that make sense both ways get both meanings" {
   expect answers("vann tett") == "vann tett: the water is tight / vanntett: waterproof"
   expect answers("et fat olje") == "fat olje: drum of oil / fatolje: drum oil"
   expect answers("se operatørs logg")
-    == "operatørs logg: the operator's log / operatørlogg: operator log"
+    == "operatørs logg: the operator's log / operatørslogg: operator log"
   expect answers("Brann pumpe starter ikke")
     == "Brann pumpe: separate words: “fire” and “pump” / Brannpumpe: fire pump"
   expect answers("Brannpumpe starter ikke")

@@ -3,7 +3,7 @@
 import ./compounds { explain }
 import ./entries { fold }
 import ./grammar { is_conjunction }
-import ./joining { Rule, join, linked }
+import ./joining { Rule, hung, join }
 import ./lexicon { Lexicon }
 import ./offers { Choice, Offer }
 import ./review { Finding }
@@ -108,8 +108,8 @@ pub fn offer(lexicon: Lexicon, text: Str, ending: Ending) -> Offer? {
 
   word = Word(lexicon, text)
   if not word.is_front() { return none }
-  hanging = linked(word, (try word.front_stem()).link)
   full = join(lexicon, word, Word(lexicon, ending.head))
+  hanging = hung(word, (try word.front_stem()).link, full)
   joined = Choice { text: "{hanging.text}-", meaning: explain(lexicon, full.text).meaning }
   rules = [Rule.shared_ending(ending.head)] + hanging.rules
   if ending.is_certain and is_sure_to_hang(lexicon, word) { return Offer(joined, rules) }

@@ -106,7 +106,7 @@ test "a word that can stand alone is asked about, with its linking letter and it
   expect hyphens_in("Drift, SVEIS, motors, HMS, kjøle, nød, drifts- og sikkerhetsplanen") == [
     "Drift ? Drifts-: the operation plan",
     "SVEIS ? SVEISE-: the weld plan",
-    "motors ? motor-: the motor plan",
+    "motors ? motors-: the motor plan",
     "HMS ? HMS-: the health, safety and environment plan",
     "kjøle ? kjøle-: the cooling plan",
     "nød > nød-: the emergency plan",
@@ -115,6 +115,7 @@ test "a word that can stand alone is asked about, with its linking letter and it
 
 test "a card has the meaning of a compound that's listed whole" {
   expect hyphens_in("liv, arbeids- og redningsbåt") == ["liv ? liv-: lifeboat"]
+  expect hyphens_in("livs, arbeids- og redningsbåt") == ["livs ? liv-: lifeboat"]
 }
 
 test "each series has its own ending" {

@@ -3,7 +3,7 @@
 import ./compounds { explain }
 import ./english
 import ./entries { fold }
-import ./joining { Rule, join, join_all, linked }
+import ./joining { Rule, hung, join, join_all }
 import ./lexicon { Lexicon }
 import ./offers { Choice, Offer }
 import ./seams { reading_apart }
@@ -68,7 +68,7 @@ pub fn offer(
     return none
   }
 
-  hanging = linked(lone, (try lone.front_stem()).link)
+  hanging = hung(lone, (try lone.front_stem()).link, full)
   rules = [Rule.shared_ending(fold(head))] + first.rules + hanging.rules + second.rules
   and_or = if conjunction.folded == "og" { "and" } else { "or" }
   back_meaning = explain(lexicon, second.text).meaning

@@ -22,6 +22,11 @@ pub spec fn is_relinked(word: [u8], text: [u8]) -> Bool {
   }
 }
 
+// Whether the text, which begins with the word, has an s wherever the word ends in one.
+pub spec fn keeps_s(word: [u8], text: [u8]) -> Bool {
+  if word.last() is some('s' | 'S') { text.get(word.size - 1) is some('s' | 'S') }
+}
+
 // Whether the front has left out a letter that would have been the second of three in a row.
 pub spec fn spares_a_letter(left: [u8], front: [u8], right: [u8]) -> Bool {
   front.size > 0 and right.size > 0 and any spared: u8 {
