@@ -3,7 +3,7 @@ import ./words { Word }
 
 const small_text: Str = embed "small_words.txt"
 
-const small_words: Set<Text> =
+pub const small_words: Set<Text> =
   Set.of(small_text.lines().filter(line => not line.starts_with("#")).flat_map(words_on))
 
 fn words_on(line: Str) -> List<Text> { line.words().list().map(word => "{word}") }

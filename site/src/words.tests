@@ -1,7 +1,10 @@
+import unicode
 import ./compounds { explain }
 import ./draft { Draft }
 import ./entries { read_list, starter }
+import ./lookup { look_up }
 import ./review { Review }
+import ./small_words { small_words }
 
 const added_words = """
   AT; abbreviation; ; work permit
@@ -39,4 +42,80 @@ test "it doesn't take over an ordinary word" {
 test "one that isn't written as it's listed is a question" {
   expect mended("BYTT ESD VENTIL") == "BYTT ESD-VENTIL"
   expect cards("Bytt esd ventil.") is [("esd-ventil", some(_))]
+}
+
+const ordinary_words: List<Text> = starter
+    .filter(entry => entry.kind is not :abbreviation | :ending)
+    .map(entry => entry.spelling)
+  + small_words.keys()
+  + ["luka", "drifts", "sveise"]
+
+// XQ is spelled like nothing else, and so shows how an abbreviation should be treated.
+const twins: List<Entry> = (ordinary_words + ["xq"]).map(word => Entry {
+  spelling: unicode.upper(word),
+  kind: :abbreviation,
+  meaning: "thing",
+})
+
+const starter_lexicon = Lexicon(starter)
+const twins_last = Lexicon(starter + twins)
+const twins_first = Lexicon(twins + starter)
+
+// All that the page shows for the text.
+fn shown(lexicon: Lexicon, text: Str) -> Text {
+  review = Review(lexicon, text)
+  var lines =
+    cards(text, lexicon: lexicon).map(((joined, apart)) => "{joined}: {apart else "sure"}")
+  for finding in review.findings { lines.push(finding.offer.joined.meaning) }
+  for at in 0..review.tokens.size {
+    found = look_up(lexicon, review, at) else continue
+    lines.extend(found.compounds.map(compound => compound.meaning))
+  }
+
+  lines.join("\n")
+}
+
+test "before a word in lower case, an abbreviation is like any other, whatever else it spells" {
+  set_time_limit(120s)
+  frame = each(
+    "Bytt olje # skjema",
+    "# starter, # mappe, # aksel tetning",
+    "#, # og sikkerhets plan",
+    "#- og #-plan møte",
+    "drifts # vedlikeholds plan",
+    "pumpe starter # test ventil",
+  )
+  expected = shown(twins_last, frame.replace("#", "XQ"))
+  for twin in twins {
+    text = frame.replace("#", twin.spelling)
+    expect shown(twins_last, text).replace(twin.spelling, "XQ") == expected
+  }
+}
+
+const separators: List<Text> = [" ", " ", " ", " ", "s ", "", " og ", ", ", " aksel ", " på "]
+
+type Picks = List<(u16, u8)> where it.size <= 12
+
+test "anywhere else, adding it changes nothing for the word that it's spelled like" (picks: Picks) {
+  lower = picks
+    .map(
+      ((word, after)) => ordinary_words[word % ordinary_words.size]
+        + separators[after % separators.size]
+    )
+    .join("")
+  for text in [lower, unicode.upper(lower)] {
+    expected = shown(starter_lexicon, text)
+    expect shown(twins_last, text) == expected and shown(twins_first, text) == expected
+  }
+}
+
+test "Mend all joins no abbreviation that isn't written as it's listed" {
+  (lead, rest) = (each("", "Bytt ", "på ", "Bytt brann-", "drifts og "), each("ventil", "VENTIL"))
+  for entry in starter.filter(entry => entry.kind == :abbreviation) {
+    lower = entry.spelling.lower_ascii()
+    for written in [lower, entry.spelling[..1] + lower[1..]] {
+      text = "{lead}{written} {rest}"
+      expect mended(text) == text and (lead.ends_with("-") or not cards(text).is_empty())
+    }
+  }
 }
