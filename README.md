@@ -82,6 +82,16 @@ Mend all.
 - It trusts "nød" as a front piece, though that can stand alone. "Folk i nød og livbåten er ute"
   gets "nød- og".
 
+## Abbreviations
+
+An abbreviation may be spelled like another word, as FAT is like "fat" (drum) and AT like "at" (that).
+
+- Written as it's listed, before a word that isn't in capitals, it's always read as an abbreviation:
+  "FAT prosedyre", "FAT-prosedyre", and in a series "FAT, drifts- og …".
+- Anywhere else, a listed or small word with the same spelling wins.
+- One that isn't written as it's listed is joined only by a question, even after a command ("Bytt esd
+  ventil"), and it makes no later space certain.
+
 ## A series
 
 More words may come before a shared ending, each followed by a comma and a space. They're offered

@@ -46,6 +46,8 @@ pub fn recased(word: Str, case: Case) -> Text {
   in_case(front, case) + word[front.size..]
 }
 
+pub fn is_capitals(text: Str) -> Bool { not text.chars.any(unicode.is_lower) }
+
 fn char_in(case: Case, c: Char) -> Char {
   claim result == c or result == unicode.lower_char(c) or result == unicode.upper_char(c)
 

@@ -1,9 +1,8 @@
 // The page can't understand a sentence, so this one rule says which spaces it may close without
 // asking. It only ever holds a join back: whether words are offered at all is decided in seams.
-import ./entries { fold }
 import ./lexicon { Lexicon }
 import ./tokens { Token }
-import ./words { Word }
+import ./words { Word, read_token }
 
 const prepositions: List<Text> = [
   "av", "bak", "etter", "for", "fra", "i", "med", "mot", "over", "på", "til", "under", "uten",
@@ -15,17 +14,18 @@ const prepositions: List<Text> = [
 pub spec fn is_beyond_doubt(lexicon: Lexicon, tokens: [Token], first: Int, gap: Int) -> Bool {
   if not 0 <= first < gap < tokens.size - 1 { return false }
   has_lead = first >= 2 and tokens[first - 1].kind == :gap and tokens[first - 2].kind == :word
-  follows_command = has_lead and lexicon.find(tokens[first - 2].text, :command) is not none
-  follows_preposition = has_lead and is_preposition(Word(lexicon, tokens[first - 2].text))
-  is_abbreviated = Word(lexicon, tokens[first].text).starts_with_abbreviation()
-  may_be_verb = is_stem_with_er(lexicon, Word(lexicon, tokens[gap + 1].text).folded)
-  cannot_stand_alone(lexicon, Word(lexicon, tokens[gap - 1].text))
-    or follows_command
-    or ((follows_preposition or is_abbreviated) and not may_be_verb)
+  follows_command = has_lead
+    and lexicon.find(read_token(lexicon, tokens, first - 2).ordinary(), :command) is not none
+  follows_preposition = has_lead and is_preposition(read_token(lexicon, tokens, first - 2))
+  is_abbreviated = read_token(lexicon, tokens, first).starts_with_abbreviation_as_listed()
+  may_be_verb = is_stem_with_er(lexicon, read_token(lexicon, tokens, gap + 1).folded)
+  before = read_token(lexicon, tokens, gap - 1)
+  is_led = follows_command or ((follows_preposition or is_abbreviated) and not may_be_verb)
+  cannot_stand_alone(lexicon, before) or (is_led and not before.ends_in_recased_abbreviation())
 }
 
 spec fn is_preposition(word: Word) -> Bool {
-  word.folded is "av" | "bak" | "etter" | "for" | "fra" | "i" | "med" | "mot" | "over" | "på"
+  word.ordinary() is "av" | "bak" | "etter" | "for" | "fra" | "i" | "med" | "mot" | "over" | "på"
     | "til" | "under" | "uten" | "ved"
 }
 
@@ -33,15 +33,18 @@ spec fn is_preposition(word: Word) -> Bool {
 // The words are one phrase, so there's only a gap between each and the next.
 pub fn may_close(lexicon: Lexicon, words: [Word], from: Int, at: Int) -> Bool {
   if cannot_stand_alone(lexicon, words[at]) { return true }
-  if from > 0 and lexicon.find(words[from - 1].text, :command) is not none { return true }
-  follows_preposition = from > 0 and prepositions.has(words[from - 1].folded)
-  (follows_preposition or words[from].starts_with_abbreviation())
+
+  // It may be a word that the list doesn't have, like the "Ta" of "Ta prøve".
+  if words[at].ends_in_recased_abbreviation() { return false }
+  if from > 0 and lexicon.find(words[from - 1].ordinary(), :command) is not none { return true }
+  follows_preposition = from > 0 and prepositions.has(words[from - 1].ordinary())
+  (follows_preposition or words[from].starts_with_abbreviation_as_listed())
     and not is_stem_with_er(lexicon, words[at + 1].folded)
 }
 
 // Whether it's a listed command or one of the rule's prepositions.
-pub fn is_lead(lexicon: Lexicon, word: Str) -> Bool {
-  lexicon.find(word, :command) is not none or prepositions.has(fold(word))
+pub fn is_lead(lexicon: Lexicon, word: Word) -> Bool {
+  lexicon.find(word.ordinary(), :command) is not none or prepositions.has(word.ordinary())
 }
 
 // A final e may make a verb, as in "å kjøle motoren", so it doesn't count.

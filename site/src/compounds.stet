@@ -1,7 +1,7 @@
 // Explains a word piece by piece.
 import ./english
 import ./entries { Entry, Kind }
-import ./lexicon { Lexicon, Piece, Reading, Role }
+import ./lexicon { Lexicon, Piece, Reading, Role, Setting }
 import ./reading { read }
 
 pub data Part { text: Text, role: Role }
@@ -18,21 +18,23 @@ pub type Compound {
 // A word that's listed as it stands, like the command "kontroller", isn't a stem with an ending.
 const whole_word_kinds: List<Kind> = [:noun, :plain, :command, :verb]
 
-pub fn explain(lexicon: Lexicon, word: Str) -> Compound {
+pub fn explain(lexicon: Lexicon, word: Str, setting: Setting = :elsewhere) -> Compound {
   claim result.word == word
 
-  reading = likeliest_reading(lexicon, word)
+  reading = likeliest_reading(lexicon, word, setting)
   pieces = reading.pieces.flat_map(piece => finest(lexicon, piece))
   Compound { word, parts: cut_up(word, pieces), meaning: english.meaning_of(reading) }
 }
 
-fn likeliest_reading(lexicon: Lexicon, word: Str) -> Reading {
-  for kind in whole_word_kinds {
-    if lexicon.find(word, kind) is some(entry) { return whole(word, :stem(entry)) }
+fn likeliest_reading(lexicon: Lexicon, word: Str, setting: Setting) -> Reading {
+  if lexicon.clear_abbreviation(word, setting) is none {
+    for kind in whole_word_kinds {
+      if lexicon.find(word, kind) is some(entry) { return whole(word, :stem(entry)) }
+    }
   }
 
-  if read(lexicon, word).likeliest() is some(known) { return known }
-  read(lexicon, word, guesses: true).likeliest() else whole(word, :unknown)
+  if read(lexicon, word, setting: setting).likeliest() is some(known) { return known }
+  read(lexicon, word, setting: setting, guesses: true).likeliest() else whole(word, :unknown)
 }
 
 fn whole(word: Str, role: Role) -> Reading { Reading { pieces: [Piece { role, size: word.size }] } }

@@ -4,7 +4,7 @@ import ./certainty { cannot_stand_alone, is_lead }
 import ./english
 import ./entries { Entry }
 import ./joining { Rule, join }
-import ./lexicon { Lexicon, Reading }
+import ./lexicon { Lexicon, Reading, Setting }
 import ./small_words { is_small }
 import ./spelling { is_joint }
 import ./unlisted { guess_entry, has_its_s, is_formula, join_unlisted, looks_abbreviated }
@@ -28,7 +28,7 @@ pub spec fn are_hintable(lexicon: Lexicon, left: Word, right: Word) -> Bool {
 }
 
 // `lead` is the word that these come straight after, if there is one.
-pub fn hint_for(lexicon: Lexicon, first: Int, lead: Str?, left: Word, right: Word) -> Hint? {
+pub fn hint_for(lexicon: Lexicon, first: Int, lead: Word?, left: Word, right: Word) -> Hint? {
   claim if result is some(hint) {
     hint.first == first
       and is_joint(left.text, right.text, hint.joined)
@@ -68,9 +68,10 @@ fn noun_reading(word: Word) -> Reading? {
 
 // As in an offer, "NDT-rapport" is no second word either, since joining would lower its capitals.
 fn starts_abbreviated(lexicon: Lexicon, word: Word, other: Word) -> Bool {
-  (front, _) = word.text.cut('-')
+  (front, rest) = word.text.cut('-')
   word.starts_with_abbreviation()
-    or lexicon.find(front, :abbreviation) is not none
+    or (rest is some(next)
+      and Word(lexicon, front, setting: Setting.before(next)).starts_with_abbreviation())
     or is_formula(front)
     or (looks_abbreviated(front, other) and not word.is_listed(lexicon))
 }

@@ -1,6 +1,5 @@
 // Spells two words as one.
-import unicode
-import ./casing { is_recased, lines_up, recased }
+import ./casing { is_capitals, is_recased, lines_up, recased }
 import ./entries { Link, fold }
 import ./lexicon { Lexicon, ends_in_double_consonant }
 import ./spelling { is_joined, is_joint, is_relinked, keeps_s, spares_a_letter }
@@ -64,7 +63,7 @@ pub fn join_all(lexicon: Lexicon, words: [Word]) -> Joined {
     // Each joint is made on all that's been joined so far, which is how `is_joined` reads too.
     invariant is_joined(texts_of(words)[..at], so_far.text)
 
-    next = join(lexicon, Word(lexicon, so_far.text), words[at])
+    next = join(lexicon, Word(lexicon, so_far.text, setting: words[at - 1].setting), words[at])
     so_far = Joined {
       ..next,
       rules: so_far.rules + next.rules,
@@ -144,5 +143,3 @@ fn in_case_of(start: Str, text: Str) -> Text {
 
   recased(text, if is_capitals(start) { :upper } else { :lower })
 }
-
-pub fn is_capitals(text: Str) -> Bool { not text.chars.any(unicode.is_lower) }

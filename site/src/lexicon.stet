@@ -1,5 +1,7 @@
 // The word list, indexed by every way that its entries can be spelled inside a word.
+import ./casing { is_capitals }
 import ./entries { Entry, Kind, fold }
+import ./small_words { small_words }
 
 pub type Role = stem(Entry) | link | hyphen | ending(Entry) | unknown
 
@@ -9,8 +11,15 @@ pub data Piece { role: Role, size: Int }
 // One way to read some letters. The lower its cost, the likelier it is.
 pub data Reading { pieces: List<Piece> = [], cost: Int = 0 }
 
+// Where a word stands. Only before a word that isn't in capitals does an abbreviation stand out.
+pub type Setting = before_lower_case | elsewhere
+
+pub fn Setting.before(next: Str) -> Setting {
+  if is_capitals(next) { :elsewhere } else { :before_lower_case }
+}
+
 // Each stem costs the same, so the reading with the fewest wins. The smaller costs break ties.
-const stem_cost = 12
+pub const stem_cost = 12
 const tail_cost = 1
 const odd_cost = 3
 
@@ -45,7 +54,37 @@ pub fn Lexicon.new(list: [Entry]) -> Lexicon {
     for form in head_forms(entry, endings) { keep_cheapest(edit lexicon.heads, entry, form) }
   }
 
+  // An abbreviation that's spelled like another word is only read where it stands out.
+  for entry in list.filter(entry => entry.kind == :abbreviation) {
+    stem = fold(entry.spelling)
+    if not lexicon.has_ordinary_word(stem) {
+      keep_cheapest(edit lexicon.fronts, entry, Form { stem })
+    }
+  }
+
   lexicon
+}
+
+fn Lexicon.has_ordinary_word(self, folded: Str) -> Bool {
+  small_words.has(folded)
+    or @fronts.has(folded)
+    or @heads.has(folded)
+    or @by_spelling[folded].any(entry => entry.kind is not :abbreviation | :ending)
+}
+
+// The abbreviation that the word is, up to any hyphen, if it stands out: it's written as it's
+// listed, before a word that isn't in capitals. Then it can't be anything else.
+pub fn Lexicon.clear_abbreviation(self, word: Str, setting: Setting) -> Entry? {
+  (front, rest) = word.cut('-')
+  own_setting = if rest is some(next) and not next.is_empty() {
+    Setting.before(next)
+  } else {
+    setting
+  }
+
+  if own_setting == :elsewhere { return none }
+  entry = try @find(front, :abbreviation)
+  if entry.spelling == front { entry } else { none }
 }
 
 // The entry of this kind that's spelled exactly like the word, whatever its case.
@@ -63,7 +102,7 @@ fn front_forms(entry: Entry) -> List<Form> {
   stem = fold(entry.spelling)
   match entry.kind {
     :noun => noun_front_forms(stem, entry.link.letter)
-    :front | :abbreviation => [Form { stem }]
+    :front => [Form { stem }]
     :adjective | :command => [Form { stem, extra_cost: odd_cost }]
     else => []
   }

@@ -4,7 +4,7 @@ import ./grammar { is_conjunction }
 import ./lexicon { Lexicon }
 import ./marks { Mark }
 import ./review { Review }
-import ./words { Word }
+import ./words { Word, setting_at }
 
 // Words that are still apart are explained as they would be joined. That gives two compounds if
 // they share an ending.
@@ -23,12 +23,16 @@ pub fn look_up(lexicon: Lexicon, review: Review, token: Int) -> Lookup? {
     joined = finding.offer.joined.text.words()
       .list()
       .filter(word => not is_conjunction(Word(lexicon, word)))
-    return Lookup { compounds: joined.map(word => explain(lexicon, word)), is_still_apart: true }
+    setting = setting_at(review.tokens, finding.first)
+    return Lookup {
+      compounds: joined.map(word => explain(lexicon, word, setting: setting)),
+      is_still_apart: true,
+    }
   }
 
   word = try review.tokens.get(token)
   if word.kind != :word { return none }
-  Lookup { compounds: [explain(lexicon, word.text)] }
+  Lookup { compounds: [explain(lexicon, word.text, setting: setting_at(review.tokens, token))] }
 }
 
 // The word that the caret is in, or else the last one before it.

@@ -178,7 +178,7 @@ fn offer_for(lexicon: Lexicon, words: [Word], run: Run) -> Offer {
   claim is_joined(texts_of(words)[run.from..run.to + 1], result.joined.text)
 
   joined = join_all(lexicon, run.of(words))
-  meaning = explain(lexicon, joined.text).meaning
+  meaning = explain(lexicon, joined.text, setting: words[run.to].setting).meaning
   Offer(Choice { text: joined.text, meaning }, joined.rules)
 }
 

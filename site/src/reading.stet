@@ -1,7 +1,8 @@
 // Finds the likeliest way to read a word as a row of listed pieces.
 import ./entries { fold }
 import ./lexicon {
-  Lexicon, Piece, Reading, ends_in_double_consonant, has_true_link, is_front_reading,
+  Lexicon, Piece, Reading, Setting, ends_in_double_consonant, has_true_link, is_front_reading,
+  stem_cost,
 }
 
 // The search takes time by the square of a word's size. No real word comes near this.
@@ -22,6 +23,7 @@ pub data Readings { as_word: Reading? = none, as_front: Reading? = none }
 pub fn read(
   lexicon: Lexicon,
   word: Str,
+  setting: Setting = :elsewhere,
   guesses: Bool = false,
   must_split: Bool = false,
 ) -> Readings {
@@ -38,6 +40,13 @@ pub fn read(
 
     so_far = copy fronts[start] else continue
     rest = letters[start..]
+    if (start == 0 or word[start - 1] == '-')
+        and lexicon.clear_abbreviation(word[start..], setting) is some(entry) {
+      piece = Piece { role: :stem(entry), size: entry.spelling.size }
+      improve(edit fronts[start + piece.size], so_far, Reading { pieces: [piece], cost: stem_cost })
+      continue
+    }
+
     for step in steps(lexicon, rest, guesses) {
       invariant have_true_links(fronts, letters)
 

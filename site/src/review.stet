@@ -2,7 +2,7 @@
 import ./certainty { cannot_stand_alone, is_beyond_doubt, may_close }
 import ./hints { Hint, are_hintable, hint_for }
 import ./joining { join }
-import ./lexicon { Lexicon }
+import ./lexicon { Lexicon, Setting }
 import ./mending { Mend, is_phrase }
 import ./offers { Offer }
 import ./proposals { Proposal, propose }
@@ -15,7 +15,7 @@ import ./spelling {
   signs_of_all,
 }
 import ./tokens { Token, are_placed, scan, spelled_by }
-import ./words { Word, texts_of }
+import ./words { Word, read_token, setting_at, texts_of }
 
 part proofs/review
 
@@ -87,8 +87,8 @@ spec fn are_apart(hints: [Hint]) -> Bool {
 // Whether one of its words is unlisted, and neither is small or ignored.
 spec fn is_called_for(lexicon: Lexicon, tokens: [Token], ignored: [Text], hint: Hint) -> Bool {
   if not is_pair(tokens, hint.first) { return false }
-  left = Word(lexicon, tokens[hint.first].text)
-  right = Word(lexicon, tokens[hint.first + 2].text)
+  left = read_token(lexicon, tokens, hint.first)
+  right = read_token(lexicon, tokens, hint.first + 2)
   are_hintable(lexicon, left, right)
     and every word in ignored { word != left.folded and word != right.folded }
 }
@@ -122,13 +122,14 @@ spec fn asks_before_hanging(lexicon: Lexicon, tokens: [Token], finding: Finding)
   if finding.offer.apart is not none { return true }
   if finding.is_in_series {
     return any word: Text {
-      hangs(tokens, finding, word) and is_unfinished_word(Word(lexicon, word))
+      hangs(tokens, finding, word)
+        and is_unfinished_word(Word(lexicon, word, setting: setting_at(tokens, finding.last)))
     }
   }
 
   finding.offer.joins(words_in(tokens[finding.first..finding.last + 1])) or any words: List<Word> {
     texts_of(words) == words_in(tokens[finding.first..finding.last + 1])
-      and (every word in words { word == Word(lexicon, word.text) })
+      and (every word in words { word == Word(lexicon, word.text, setting: word.setting) })
       and is_sure_to_share(lexicon, words, finding.offer)
   }
 }
@@ -143,7 +144,7 @@ spec fn closes_by_rule(lexicon: Lexicon, tokens: [Token], first: Int, last: Int)
 spec fn closes_anywhere(lexicon: Lexicon, tokens: [Token], first: Int, last: Int) -> Bool {
   every at, token in tokens {
     if first <= at < last and token.kind == :word {
-      cannot_stand_alone(lexicon, Word(lexicon, token.text))
+      cannot_stand_alone(lexicon, read_token(lexicon, tokens, at))
     }
   }
 }
@@ -281,7 +282,8 @@ fn hyphen_at(
   }
 
   if tokens[at].kind != :word or not has_open_comma(tokens, at, kept) { return none }
-  offer = try series.offer(lexicon, tokens[at].text, try endings.get(at + 1))
+  offer =
+    try series.offer(lexicon, tokens[at].text, setting_at(tokens, at), try endings.get(at + 1))
   Finding { first: at, last: at, offer, is_in_series: true }
 }
 
@@ -301,7 +303,7 @@ fn with_hyphen(
   if finding.is_question() or word.has(' ') { return finding }
   if not has_open_comma(tokens, finding.last, kept) { return finding }
   ending = endings.get(finding.last + 1) else return finding
-  hyphen = series.offer(lexicon, word, ending) else return finding
+  hyphen = series.offer(lexicon, word, setting_at(tokens, finding.last), ending) else return finding
   if hyphen.apart is not none { return finding }
   offer = Offer(hyphen.joined, hyphen.rules + finding.offer.rules)
   Finding { ..finding, offer, is_in_series: true }
@@ -314,7 +316,11 @@ fn waits_for_link(lexicon: Lexicon, tokens: [Token], earlier: [Finding], at: Int
     and finding.is_question()
     and finding.last == at - 2
     and is_pair(tokens, at - 2)
-    and join(lexicon, Word(lexicon, tokens[at - 2].text), Word(lexicon, tokens[at].text)).is_listed
+    and join(
+      lexicon,
+      read_token(lexicon, tokens, at - 2),
+      read_token(lexicon, tokens, at),
+    ).is_listed
 }
 
 // Whether a comma comes straight after the token, and the writer hasn't said no to a hyphen there.
@@ -336,7 +342,7 @@ fn find_hints(
   claim every hint in result { is_open(tokens, hint, kept) }
   claim every hint in result { is_called_for(lexicon, tokens, ignored, hint) }
 
-  var hints = List<Hint>(), known = Map<Text, Word>(), next_finding = 0, at = 0
+  var hints = List<Hint>(), known = Known(), next_finding = 0, at = 0
   while at < tokens.size {
     invariant 0 <= next_finding <= findings.size and is_true_to(lexicon, known)
     invariant every i, finding in findings {
@@ -366,7 +372,7 @@ fn hint_at(
   tokens: [Token],
   at: Int,
   ignored: [Text],
-  edit known: Map<Text, Word>,
+  edit known: Known,
 ) -> Hint? {
   proved require is_true_to(lexicon, known)
   claim is_true_to(lexicon, known)
@@ -375,9 +381,14 @@ fn hint_at(
   }
 
   if not is_pair(tokens, at) { return none }
-  lead: Str? = if is_pair(tokens, at - 2) { tokens[at - 2].text } else { none }
-  left = word_for(lexicon, tokens[at].text, edit known)
-  right = word_for(lexicon, tokens[at + 2].text, edit known)
+  lead: Word? = if is_pair(tokens, at - 2) {
+    word_for(lexicon, tokens, at - 2, edit known)
+  } else {
+    none
+  }
+
+  left = word_for(lexicon, tokens, at, edit known)
+  right = word_for(lexicon, tokens, at + 2, edit known)
   hint = try hint_for(lexicon, at, lead, left, right)
   if ignored.has(left.folded) or ignored.has(right.folded) { none } else { hint }
 }
@@ -397,7 +408,7 @@ fn find(lexicon: Lexicon, tokens: [Token], kept: [Span], doubted: [Span]) -> Lis
   claim every finding in result { respells(tokens, finding) }
   claim every finding in result { keeps_to_rule(lexicon, tokens, finding) }
 
-  var findings = List<Finding>(), known = Map<Text, Word>(), at = 0
+  var findings = List<Finding>(), known = Known(), at = 0
   while at < tokens.size {
     invariant are_in_order(findings) and findings.all(finding => finding.last < at)
 
@@ -415,7 +426,7 @@ fn find_in_phrase(
   places: [Int],
   kept: [Span],
   doubted: [Span],
-  edit known: Map<Text, Word>,
+  edit known: Known,
 ) -> List<Finding> {
   proved require is_row(tokens, places) and is_true_to(lexicon, known)
   claim is_true_to(lexicon, known) and are_in_order(result) and leaves_out(tokens, result, kept)
@@ -431,7 +442,7 @@ fn find_in_phrase(
   for at, place in places {
     invariant is_true_to(lexicon, known) and are_read(lexicon, tokens, places[..at], words)
 
-    words.push(word_for(lexicon, tokens[place].text, edit known))
+    words.push(word_for(lexicon, tokens, place, edit known))
   }
 
   is_kept = places.map(place => is_next_in(tokens, place, kept))
@@ -489,14 +500,18 @@ fn phrase_at(tokens: [Token], start: Int) -> List<Int> {
   places
 }
 
-// Most words come up many times, and each is read only once.
-fn word_for(lexicon: Lexicon, text: Str, edit known: Map<Text, Word>) -> Word {
-  proved require is_true_to(lexicon, known)
-  claim is_true_to(lexicon, known) and result == Word(lexicon, text) and result.text == text
+// Most words come up many times, and each is read only once in each setting.
+type Known = Map<(Text, Setting), Word>
 
-  if known.get(text) is some(word) { return word }
-  word = Word(lexicon, text)
-  known[text] = word
+fn word_for(lexicon: Lexicon, tokens: [Token], at: Int, edit known: Known) -> Word {
+  proved require is_true_to(lexicon, known)
+  claim is_true_to(lexicon, known) and 0 <= at < tokens.size
+  claim result == read_token(lexicon, tokens, at) and result.text == tokens[at].text
+
+  key = (tokens[at].text, setting_at(tokens, at))
+  if known.get(key) is some(word) { return word }
+  word = read_token(lexicon, tokens, at)
+  known[key] = word
   word
 }
 

@@ -41,7 +41,12 @@ fn doubt_split_owners(lexicon: Lexicon, words: [Word], kept: [Bool], edit seams:
   for at, word in words {
     before = front.take()
     if seams[at] == :apart { continue }
-    whole = if before is some(left) { Word(lexicon, join(lexicon, left, word).text) } else { word }
+    whole = if before is some(left) {
+      Word(lexicon, join(lexicon, left, word).text, setting: word.setting)
+    } else {
+      word
+    }
+
     if whole.has_stray_s() and join(lexicon, whole, words[at + 1]).has_owner {
       seams[at] = :doubtful(:owner)
     }
@@ -75,7 +80,7 @@ fn judge(lexicon: Lexicon, words: [Word], at: Int, goes_on: Bool) -> Seam {
     return :doubtful(:verb_first(verb.meaning))
   }
 
-  if lexicon.find(left.text, :verb) is some(verb) and may_be_predicate(lexicon, words, at) {
+  if lexicon.find(left.ordinary(), :verb) is some(verb) and may_be_predicate(lexicon, words, at) {
     // In "sensor måler trykk", the question to ask is the one about "sensor måler".
     return if at > 0 { :apart } else { :doubtful(:verb_first(verb.meaning)) }
   }
@@ -91,7 +96,7 @@ fn fits(left: Word, right: Word, goes_on: Bool) -> Bool {
 }
 
 fn command_at(lexicon: Lexicon, words: [Word], at: Int) -> Entry? {
-  verb = try lexicon.find(words[at].text, :command)
+  verb = try lexicon.find(words[at].ordinary(), :command)
   if may_be_command(lexicon, words, at) and not ends_listed(lexicon, words, at) {
     verb
   } else {
@@ -110,8 +115,8 @@ fn left_doubt(lexicon: Lexicon, words: [Word], at: Int, is_listed: Bool) -> Doub
   word = words[at]
   if word.has_stray_s() and not is_listed and not ends_listed(lexicon, words, at) { return :owner }
   if continues_compound(lexicon, words, at) { return none }
-  if lexicon.find(word.text, :amount) is some(amount) { return :amount(amount.meaning) }
-  adjective = try lexicon.find(word.text, :adjective)
+  if lexicon.find(word.ordinary(), :amount) is some(amount) { return :amount(amount.meaning) }
+  adjective = try lexicon.find(word.ordinary(), :adjective)
 
   // The "slags" of "tilbake slags ventil" can't be what the adjective describes.
   next = words[at + 1]
@@ -132,7 +137,7 @@ fn continues_compound(lexicon: Lexicon, words: [Word], at: Int) -> Bool {
 // How the word could say something about the one before it.
 fn right_doubt(lexicon: Lexicon, words: [Word], at: Int) -> Doubt? {
   word = words[at]
-  verb = lexicon.find(word.text, :verb) else lexicon.find(word.text, :plain)
+  verb = lexicon.find(word.ordinary(), :verb) else lexicon.find(word.ordinary(), :plain)
   if (verb is none and not word.is_adjective()) or not may_be_predicate(lexicon, words, at) {
     return none
   }
@@ -167,11 +172,12 @@ pub fn Seam.reading_between(self, lexicon: Lexicon, left: [Word], right: [Word])
 // The best way to read words apart when nothing in the sentence points to one.
 pub fn reading_apart(lexicon: Lexicon, left: [Word], right: [Word]) -> Doubt {
   if left is [word]
-      and (lexicon.find(word.text, :command) else lexicon.find(word.text, :verb)) is some(verb) {
+      and (lexicon.find(word.ordinary(), :command) else lexicon.find(word.ordinary(), :verb))
+        is some(verb) {
     return :verb_first(verb.meaning)
   }
 
-  if right is [word] and lexicon.find(word.text, :verb) is some(verb) {
+  if right is [word] and lexicon.find(word.ordinary(), :verb) is some(verb) {
     return :verb_last(verb.meaning)
   }
 

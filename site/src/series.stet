@@ -4,12 +4,12 @@ import ./compounds { explain }
 import ./entries { fold }
 import ./grammar { is_conjunction }
 import ./joining { Rule, hung, join }
-import ./lexicon { Lexicon }
+import ./lexicon { Lexicon, Setting }
 import ./offers { Choice, Offer }
 import ./review { Finding }
 import ./shared_endings { is_sure_to_hang, is_unfinished_word }
 import ./tokens { Token, TokenKind }
-import ./words { Word }
+import ./words { Word, read_token, setting_at }
 
 // `head` is the piece that the hyphens stand for. It isn't certain while it's a question's answer.
 pub data Ending { head: Text, is_certain: Bool }
@@ -55,14 +55,18 @@ fn ending_from(
   }
 
   ending = try later.get(next)
-  word = Word(lexicon, finding?.offer.joined.text else tokens[at].text)
+  word = Word(
+    lexicon,
+    finding?.offer.joined.text else tokens[at].text,
+    setting: setting_at(tokens, next - 1),
+  )
   if word.is_front() { ending } else { none }
 }
 
 // Looks for "og" or "eller" and a compound, from the token after a hyphen.
 fn written_ending(lexicon: Lexicon, tokens: [Token], findings: [Finding], at: Int) -> Ending? {
   if not has_kinds(tokens, at, [:gap, :word, :gap, :word]) { return none }
-  if not is_conjunction(Word(lexicon, tokens[at + 1].text)) { return none }
+  if not is_conjunction(read_token(lexicon, tokens, at + 1)) { return none }
   split = finding_from(findings, at + 3)
 
   // The ending is certain if there's a compound however a question about these words is answered.
@@ -100,18 +104,21 @@ fn has_kinds(tokens: [Token], from: Int, kinds: [TokenKind]) -> Bool {
 
 // The hyphen for a word that comes just before one of a series' commas, if it belongs to the
 // series.
-pub fn offer(lexicon: Lexicon, text: Str, ending: Ending) -> Offer? {
+pub fn offer(lexicon: Lexicon, text: Str, setting: Setting, ending: Ending) -> Offer? {
   claim if result is some(hyphen) { hyphen.hangs(text) }
   claim if result is some(hyphen) and hyphen.apart is none {
-    ending.is_certain and is_unfinished_word(Word(lexicon, text))
+    ending.is_certain and is_unfinished_word(Word(lexicon, text, setting: setting))
   }
 
-  word = Word(lexicon, text)
+  word = Word(lexicon, text, setting: setting)
   if not word.is_front() { return none }
   full = join(lexicon, word, Word(lexicon, ending.head))
   hanging = hung(word, (try word.front_stem()).link, full)
   joined = Choice { text: "{hanging.text}-", meaning: explain(lexicon, full.text).meaning }
   rules = [Rule.shared_ending(ending.head)] + hanging.rules
   if ending.is_certain and is_sure_to_hang(lexicon, word) { return Offer(joined, rules) }
-  Offer(joined, rules, apart: Choice { text, meaning: explain(lexicon, text).meaning })
+  Offer(joined, rules, apart: Choice {
+    text,
+    meaning: explain(lexicon, text, setting: setting).meaning,
+  })
 }

@@ -22,7 +22,10 @@ pub spec fn is_sure_to_share(lexicon: Lexicon, words: [Word], shared: Offer) -> 
 // Whether the words, once they're joined, make only the front of a compound, as "brann vanns" does.
 // One that ends in e may be a word that the list doesn't have, like the verb "kjøle".
 spec fn is_unfinished(lexicon: Lexicon, words: [Word]) -> Bool {
-  not words.is_empty() and is_unfinished_word(Word(lexicon, join_all(lexicon, words).text))
+  not words.is_empty()
+    and is_unfinished_word(
+      Word(lexicon, join_all(lexicon, words).text, setting: words[words.size - 1].setting)
+    )
 }
 
 pub spec fn is_unfinished_word(word: Word) -> Bool {
@@ -56,7 +59,7 @@ pub fn offer(
   claim if result is some(shared) and shared.apart is none { is_unfinished(lexicon, front) }
 
   (first, second) = (join_all(lexicon, front), join_all(lexicon, back))
-  lone = Word(lexicon, first.text)
+  lone = Word(lexicon, first.text, setting: front[front.size - 1].setting)
   if not lone.is_front() { return none }
   head = try shared_head(lexicon, second.text)
   full = join(lexicon, lone, Word(lexicon, head))
@@ -123,7 +126,9 @@ fn shared_head(lexicon: Lexicon, word: Str) -> Text? {
   compound.parts[start..].map(part => part.text).join("")
 }
 
-fn meaning_alone(lexicon: Lexicon, word: Word) -> Text { explain(lexicon, word.text).meaning }
+fn meaning_alone(lexicon: Lexicon, word: Word) -> Text {
+  explain(lexicon, word.text, setting: word.setting).meaning
+}
 
 fn meaning_apart(lexicon: Lexicon, words: [Word]) -> Text {
   meanings = words.map(word => meaning_alone(lexicon, word))

@@ -1,7 +1,8 @@
 // What can be guessed about a word that the list can't read, from its letters alone.
 import unicode
+import ./casing { is_capitals }
 import ./entries { Entry }
-import ./joining { Joined, attach, hyphenate, is_capitals }
+import ./joining { Joined, attach, hyphenate }
 import ./spelling { is_joint }
 import ./words { Word }
 

@@ -1,25 +1,53 @@
 // What the word list says about one word of the text.
 import ./casing { cased, lines_up }
 import ./entries { Entry, Kind, fold }
-import ./lexicon { Lexicon, Reading, has_true_link }
+import ./lexicon { Lexicon, Reading, Setting, has_true_link }
 import ./reading { Readings, read }
+import ./tokens { Token }
 
 pub type Word {
   pub readonly text: Text,
   pub readonly folded: Text,
+  pub readonly setting: Setting,
   pub readonly readings: Readings,
+  is_clear_abbreviation: Bool,
 }
   claim lines_up(@text, @folded) and @folded.bytes == cased(@text, :lower)
   claim if @readings.as_front is some(front) { has_true_link(front, @text) }
 
 pub spec fn texts_of(words: [Word]) -> [Text] { words.map(word => word.text) }
 
-pub fn Word.new(lexicon: Lexicon, text: Str) -> Word {
-  claim result.text == text
+pub fn Word.new(lexicon: Lexicon, text: Str, setting: Setting = :elsewhere) -> Word {
+  claim result.text == text and result.setting == setting
 
   // A plain word only looks like a noun, as "testet" looks like test with an ending.
-  readings = if lexicon.find(text, :plain) is none { read(lexicon, text) } else { Readings {} }
-  Word { text, folded: fold(text), readings }
+  is_clear_abbreviation = lexicon.clear_abbreviation(text, setting) is not none
+  is_plain = not is_clear_abbreviation and lexicon.find(text, :plain) is not none
+  readings = if is_plain { Readings {} } else { read(lexicon, text, setting: setting) }
+  Word { text, folded: fold(text), setting, readings, is_clear_abbreviation }
+}
+
+pub fn read_token(lexicon: Lexicon, tokens: [Token], at: Int) -> Word {
+  Word(lexicon, tokens[at].text, setting: setting_at(tokens, at))
+}
+
+// The setting of the word at this token. In a series, a hyphen and a comma come before the next
+// one.
+pub fn setting_at(tokens: [Token], at: Int) -> Setting {
+  var gap = at + 1
+  if tokens.get(gap)?.text == "-" { gap += 1 }
+  if tokens.get(gap)?.text == "," { gap += 1 }
+  if tokens.get(gap)?.kind == :gap and tokens.get(gap + 1) is some(next) and next.kind == :word {
+    Setting.before(next.text)
+  } else {
+    :elsewhere
+  }
+}
+
+// What to look for among the commands, the small words and so on. It's empty for the "AT" of
+// "AT skjema", which is none of those.
+pub fn Word.ordinary(self) -> Str {
+  if @is_clear_abbreviation { "" } else { @folded }
 }
 
 fn last_kind(reading: Reading?) -> Kind? { (try reading).stems().last()?.kind }
@@ -40,6 +68,16 @@ pub fn Word.is_bound(self) -> Bool {
 
 pub fn Word.starts_with_abbreviation(self) -> Bool {
   @readings.likeliest()?.stems().first()?.kind == :abbreviation
+}
+
+pub fn Word.starts_with_abbreviation_as_listed(self) -> Bool {
+  @readings.likeliest()?.stems().first() is some(stem)
+    and stem.kind == :abbreviation
+    and @text.starts_with(stem.spelling)
+}
+
+pub fn Word.ends_in_recased_abbreviation(self) -> Bool {
+  @front_stem() is some(stem) and stem.kind == :abbreviation and not @text.ends_with(stem.spelling)
 }
 
 // The stem that a further piece would be joined to.

@@ -80,7 +80,7 @@ test "before a word in lower case, an abbreviation is like any other, whatever e
   frame = each(
     "Bytt olje # skjema",
     "# starter, # mappe, # aksel tetning",
-    "#, # og sikkerhets plan",
+    "#, drifts, # og sikkerhets plan",
     "#- og #-plan møte",
     "drifts # vedlikeholds plan",
     "pumpe starter # test ventil",
