@@ -170,3 +170,18 @@ test "after any stem with no link, each kind of card keeps the writer's s, and n
     expect joined == "{entry.spelling}s{kept}" and mended(text).text.starts_with(text.cut(' ').0)
   }
 }
+
+fn apart_meaning(text: Str) -> Text {
+  Draft { text }.review(starter_lexicon).findings.first()?.offer.apart?.meaning else "no question"
+}
+
+test apart_meaning {
+  "Pumpe starter ikke."     => "the pump starts, or pump the starter"
+  "Sjekk at pumpe stopper." => "the pump stops, or pump the stopper"
+  "Pumpe feiler."           => "the pump fails, or pump the faults"
+  "Trykk faller."           => "the pressure falls, or press the falls"
+  "Start kjøler."           => "the start cools, or start the cooler"
+  "Motor feiler."           => "the motor fails"
+  "Stenge kjøler."          => "close the cooler"
+  "Motors feiler."          => "the motor's faults"
+}
