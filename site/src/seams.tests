@@ -185,3 +185,23 @@ test apart_meaning {
   "Stenge kjøler."          => "close the cooler"
   "Motors feiler."          => "the motor's faults"
 }
+
+test "a question about any noun and any verb has the verb's reading, and the command's if it has one" {
+  set_time_limit(120s)
+  (lead, rest) = each(("", " ikke."), ("Sjekk at ", "."), ("Den er ny og ", "."))
+  verbs = starter.filter(entry => entry.kind == :verb)
+  var missed = List<Text>()
+  for noun in starter.filter(entry => entry.kind == :noun) {
+    for verb in verbs {
+      words = "{noun.spelling} {verb.spelling}"
+      review = Draft { text: "{lead}{words}{rest}" }.review(starter_lexicon)
+      apart = review.findings.first()?.offer.apart else continue
+      if not apart.meaning.contains("the {noun.meaning} {verb.meaning}") { missed.push(words) }
+      if starter_lexicon.find(noun.spelling, :command) is some(command) and lead == "" {
+        expect apart.meaning.contains("{command.meaning} the ")
+      }
+    }
+  }
+
+  expect missed == []
+}
