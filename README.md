@@ -61,8 +61,10 @@ s ("livsfare"), and the card says that the list doesn't expect it. Hints and han
 too. It goes only if the compound is listed without it ("livbåt").
 
 Any other such space is *doubtful*. It's a question, with both forms and two different meanings.
-Apart, a word that's listed as a command or a verb is read as one. Otherwise the page says that
-they're separate words, and gives the English for each.
+Apart, a word that's listed as a command or a verb is read as one. If the first is a noun with a
+second job, such as a command, and the second is a verb, Apart gives both readings: "the pump starts,
+or pump the starter". Otherwise the page says that they're separate words, and gives the English for
+each.
 
 - A doubtful space is closed only by the joined answer to a question about it, and an answer closes
   one at most. So "Brann pumpe starter" takes two questions.
@@ -77,8 +79,8 @@ Mend all.
 
 - It can't see where a phrase ends. The correct "Ved lekkasje lag rapport" (in case of a leak, write
   a report) becomes "Ved lekkasjelagrapport".
-- It trusts a command that's also a noun. "Trykk sensor feiler" (pressure sensor fails) becomes
-  "Trykk sensorfeiler".
+- It trusts a command that's also a noun. "Trykk sensor låser seg" (pressure sensor locks up)
+  becomes "Trykk sensorlåser seg".
 - It trusts "nød" as a front piece, though that can stand alone. "Folk i nød og livbåten er ute"
   gets "nød- og".
 

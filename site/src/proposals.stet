@@ -7,7 +7,7 @@ import ./joining { join_all }
 import ./lexicon { Lexicon }
 import ./offers { Choice, Offer }
 import ./runs { Run, Spaces, are_runs, is_allowed, is_allowed_anywhere, runs_of }
-import ./seams { Seam }
+import ./seams { Seam, Side }
 import ./shared_endings { Back, has_ending_to_share, is_sure_to_share, with_spaces }
 import ./spelling { is_joined, spaced }
 import ./words { Word, texts_of }
@@ -199,7 +199,11 @@ fn question(lexicon: Lexicon, words: [Word], left: Run, right: Run, seam: Seam) 
   doubt = seam.reading_between(lexicon, left.of(words), right.of(words))
 
   // A reading that comes out the same as the joined word's would leave nothing to choose by.
-  reading = doubt.meaning(front.meaning, back.meaning, words[right.to].is_noun())
+  reading = doubt.meaning(
+    lexicon,
+    Side { words: left.of(words), meaning: front.meaning },
+    Side { words: right.of(words), meaning: back.meaning },
+  )
   meaning = if reading == offer.joined.meaning {
     english.separate([front.meaning, back.meaning])
   } else {

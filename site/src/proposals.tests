@@ -112,7 +112,7 @@ type Intents = List<Intent> where 1 <= it.size <= 8
 // last words of a sentence may have a second meaning.
 const first_words: List<Text> = ["Feil", "Ved feil", "Brann", "Bytt kasse", "Kasse"]
 const middle_words: List<Text> = ["olje", "tank", "ventil", "motor", "gass", "filter", "kabel"]
-const last_words: List<Text> = ["feiler", "måler", "detektor"]
+const last_words: List<Text> = ["låser", "feiler", "måler", "detektor"]
 
 test "a writer who picks what they meant gets it, in whatever order they answer" (
   intents: Intents,
@@ -126,7 +126,7 @@ test "a writer who picks what they meant gets it, in whatever order they answer"
     // The page offers a hyphen for a single word, before a compound with no second meaning.
     may_share = intents[..at].last() is none | some(:listed)
       and intents.get(at + 1) == Intent.closed
-      and words[at + 1] != "måler"
+      and words[at + 1] is not "feiler" | "måler"
     intent = if drawn == :shared and not may_share { Intent.listed } else { drawn }
     text.add("{intent.written}{words[at]}")
     meant.add("{intent.meant}{words[at]}")

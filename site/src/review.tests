@@ -147,7 +147,7 @@ test "a word that can stand alone is asked about" {
 test "a question about a hyphen takes in no more than it needs for a compound, and means just that" {
   expect answers("Brann og gass detektor feiler")
     == "Brann og gass detektor: fire, and separate words: “gas” and “detector” / Brann- og gassdetektor: fire detector and gas detector"
-  expect answers("Brann og gassdetektor feiler")
+  expect answers("Brann og gassdetektor låser")
     == "Brann og gassdetektor: fire, and gas detector / Brann- og gassdetektor: fire detector and gas detector"
   expect answers("Bytt brann vanns eller sjø vanns pumpe motor")
     == "brannvanns eller sjø vanns pumpe: firewater, or separate words: “sea”, “water” and “pump” / brannvanns- eller sjøvannspumpe: firewater pump or seawater pump"
@@ -256,7 +256,7 @@ test "a stem with the ending -er is asked about after a preposition or an abbrev
 test "each space is judged by itself" {
   expect offers("Rust på flens bolter.") == ["flens bolter ? flensbolter"]
   expect answers("Sikkerhets ventil feiler ved test.")
-    == "Sikkerhetsventil feiler: separate words: “safety valve” and “faults” / Sikkerhetsventilfeiler: safety valve faults"
+    == "Sikkerhetsventil feiler: the safety valve fails / Sikkerhetsventilfeiler: safety valve faults"
   expect offers("Har pumpe motor hoved bryter")
     == ["pumpe motor ? pumpemotor", "hoved bryter > hovedbryter"]
 }
@@ -326,5 +326,5 @@ expect offers("Test brannpumpen.").is_empty()
 
 // README.md gives these as sentences that the rule gets wrong.
 expect offers("Ved lekkasje lag rapport.") == ["lekkasje lag rapport > lekkasjelagrapport"]
-expect offers("Trykk sensor feiler") == ["sensor feiler > sensorfeiler"]
+expect offers("Trykk sensor låser seg") == ["sensor låser > sensorlåser"]
 expect offers("Folk i nød og livbåten er ute") == ["nød og livbåten > nød- og livbåten"]

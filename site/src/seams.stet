@@ -165,8 +165,11 @@ fn means_the_same(lexicon: Lexicon, adjective: Entry, left: Word, right: Word) -
 // that has become the end of a compound is no longer a verb, an adjective or an amount.
 pub fn Seam.reading_between(self, lexicon: Lexicon, left: [Word], right: [Word]) -> Doubt {
   :doubtful(doubt) = self else return reading_apart(lexicon, left, right)
-  is_of_one_word = doubt is :verb_first(_) | :adjective_first(_) | :amount(_)
-  if is_of_one_word and left.size > 1 { reading_apart(lexicon, left, right) } else { doubt }
+  if doubt.is_of_first_word() and left.size > 1 {
+    reading_apart(lexicon, left, right)
+  } else {
+    doubt
+  }
 }
 
 // The best way to read words apart when nothing in the sentence points to one.
@@ -184,8 +187,32 @@ pub fn reading_apart(lexicon: Lexicon, left: [Word], right: [Word]) -> Doubt {
   :separate
 }
 
-// What the words mean apart, given what each side means as a noun.
-pub fn Doubt.meaning(self, left: Str, right: Str, right_is_noun: Bool) -> Text {
+// The words on one side of a seam, and what they mean by themselves.
+pub data Side { words: [Word], meaning: Str }
+
+// What the words mean apart. Where the second may be what the first does, that reading is given
+// too.
+pub fn Doubt.meaning(self, lexicon: Lexicon, left: Side, right: Side) -> Text {
+  last = right.words[right.words.size - 1]
+  verb = (if right.words.size == 1 { lexicon.find(last.ordinary(), :verb) } else { none })
+    else return @reading(left.meaning, right.meaning, last.is_noun())
+
+  // By itself "feiler" is explained as fails, but as the object of a command it's faults.
+  object = last.readings.as_word.map(english.meaning_of) else right.meaning
+  reading = @reading(left.meaning, object, last.is_noun())
+  if @is_of_first_word() and left.words[0].is_noun() {
+    "{english.definite(left.meaning)} {verb.meaning}, or {reading}"
+  } else {
+    reading
+  }
+}
+
+fn Doubt.is_of_first_word(self) -> Bool {
+  self is :verb_first(_) | :adjective_first(_) | :amount(_)
+}
+
+// The doubt in English, given what each side means as a noun.
+fn Doubt.reading(self, left: Str, right: Str, right_is_noun: Bool) -> Text {
   match self {
     :verb_first(verb) => "{verb} {if right_is_noun { english.definite(right) } else { right }}"
     :verb_last(verb) => "{english.definite(left)} {verb}"

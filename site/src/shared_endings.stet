@@ -6,7 +6,7 @@ import ./entries { fold }
 import ./joining { Rule, hung, join, join_all }
 import ./lexicon { Lexicon }
 import ./offers { Choice, Offer }
-import ./seams { reading_apart }
+import ./seams { Side, reading_apart }
 import ./spelling { is_around, spaced }
 import ./words { Word, texts_of }
 
@@ -132,8 +132,10 @@ fn meaning_alone(lexicon: Lexicon, word: Word) -> Text {
 
 fn meaning_apart(lexicon: Lexicon, words: [Word]) -> Text {
   meanings = words.map(word => meaning_alone(lexicon, word))
-  [left, right] = meanings else return english.separate(meanings)
-  reading_apart(lexicon, words[..1], words[1..]).meaning(left, right, words[1].is_noun())
+  [first, second] = meanings else return english.separate(meanings)
+  (left, right) =
+    (Side { words: words[..1], meaning: first }, Side { words: words[1..], meaning: second })
+  reading_apart(lexicon, left.words, right.words).meaning(lexicon, left, right)
 }
 
 pub fn with_spaces(words: [Word]) -> Text {

@@ -366,6 +366,8 @@ varme; command; ; heat
 # Verbs that look like nouns
 arbeider; verb; ; works
 brenner; verb; ; burns
+faller; verb; ; falls
+feiler; verb; ; fails
 kjøler; verb; ; cools
 lager; verb; ; makes
 leder; verb; ; leads
