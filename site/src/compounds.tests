@@ -34,6 +34,12 @@ test "of the starter list's entries, only the real compounds are split" {
   ]
 }
 
+test "an s that may be a link or begin the next stem is the link" {
+  expect parts("redningslag") == "redning|s|lag" and meaning("redningslag") == "rescue team"
+  expect parts("beredskapslaget") == "beredskap|s|lag|et"
+  expect meaning("tilbakeslagsventil") == "check valve"
+}
+
 test "a word that's only partly listed is a guess" {
   expect parts("sikkerhetsgjerde") == "sikkerhet|s|gjerde"
     and meaning("sikkerhetsgjerde") == "safety …"

@@ -1,5 +1,6 @@
 import ./compounds { explain }
 import ./entries { read_list, starter }
+import ./offers { Choice }
 
 const starter_lexicon = Lexicon(starter)
 
@@ -27,6 +28,9 @@ test "neighboring nouns are offered as one word" {
   expect offers("ESD ventil, H2S alarm") == ["ESD ventil > ESD-ventil", "H2S alarm > H2S-alarm"]
   expect offers("er sikkerhets kritisk") == ["sikkerhets kritisk > sikkerhetskritisk"]
 }
+
+expect Review(starter_lexicon, "Varsle rednings lag.").findings[0].offer.joined
+  == Choice { text: "redningslag", meaning: "rescue team" }
 
 test "words that are right apart are left alone" {
   expect offers(
