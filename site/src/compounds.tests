@@ -1,4 +1,5 @@
 import ./entries { read_list, starter }
+import ./words { Word }
 
 const starter_lexicon = Lexicon(starter)
 
@@ -38,6 +39,37 @@ test "an s that may be a link or begin the next stem is the link" {
   expect parts("redningslag") == "redning|s|lag" and meaning("redningslag") == "rescue team"
   expect parts("beredskapslaget") == "beredskap|s|lag|et"
   expect meaning("tilbakeslagsventil") == "check valve"
+}
+
+// With these, the reading that takes the s for the next stem can have fewer stems.
+const s_lexicon = Lexicon(
+  starter + ["slagverktøy", "stank", "sluke"].map(spelling => Entry {
+    spelling,
+    kind: :noun,
+    meaning: "thing",
+  })
+)
+
+test "after any stem that links with s, the s is its link if a word can follow it" {
+  set_time_limit(120s)
+  (before, after) =
+    each(("", ""), ("", "ene"), ("", "s"), ("", "sverktøy"), ("nød", "verktøy"), ("", "plangjerde"))
+  var misread = List<Text>()
+  for stem in starter.filter(entry => entry.link == :s) {
+    for next in ["lag", "lager", "vei", "tank", "luke", "ventil"] {
+      if not Word(s_lexicon, "{next}{after.trim_suffix("gjerde")}").is_known(s_lexicon) { continue }
+      word = "{before}{stem.spelling}s{next}{after}"
+      shown = explain(s_lexicon, word).parts.map(part => part.text).join("|")
+      if not shown.contains("|s|{next[..3]}") { misread.push(shown) }
+    }
+  }
+
+  expect misread == []
+}
+
+test "where it can't, the word is still read with its link left out" {
+  expect parts("driftstans") == "drift|stans" and meaning("sjøvannsystem") == "seawater system"
+  expect parts("sikkerhetsystemboks") == "sikkerhet|system|boks"
 }
 
 test "a word that's only partly listed is a guess" {
