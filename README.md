@@ -254,6 +254,8 @@ is added by just those two steps, and the rest of editing the word list, are onl
   a selection that reaches into them, even with the same words, and Undo brings it back. Until then
   its spaces stay, even if more words are typed beside it or joined to its ends. Keeping a space
   doesn't settle the hyphen of the word after it, so "Test ventil, drifts- og …" asks twice.
+- Where a stem that links with s is followed by an s, and the word can be read either way, that s is
+  the link. So "redningslag" is redning + s + lag (rescue team), and has no "slag" in it.
 - An unlisted word is joined only by its hint. Unknown letters in a long word are shown as unknown,
   and its meaning is called a guess.
 - Clear and Examples don't ask first. They replace the saved text at once, and after a reload it

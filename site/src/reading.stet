@@ -40,6 +40,7 @@ pub fn read(
 
     so_far = copy fronts[start] else continue
     rest = letters[start..]
+    if gives_up_link(lexicon, so_far, rest, guesses) { continue }
     if (start == 0 or word[start - 1] == '-')
         and lexicon.clear_abbreviation(word[start..], setting) is some(entry) {
       piece = Piece { role: :stem(entry), size: entry.spelling.size }
@@ -71,6 +72,30 @@ spec fn have_true_links(fronts: [Reading?], letters: [u8]) -> Bool {
 spec fn is_step(step: Reading, letters: [u8]) -> Bool {
   size = step.pieces.sum(piece => piece.size)
   0 <= size <= letters.size and is_front_reading(step, letters[..size])
+}
+
+// Whether reading on from here would take a stem's linking s for the start of the next piece,
+// though the word can be read with it as the link. So redningslag has no "slag" in it.
+fn gives_up_link(lexicon: Lexicon, so_far: Reading, rest: Str, guesses: Bool) -> Bool {
+  after = rest.strip_prefix("s") else return false
+  so_far.pieces.last()?.role is some(:stem(entry))
+    and entry.link == :s
+    and can_read(lexicon, after, guesses)
+}
+
+// Whether the letters are a row of listed pieces. With `guesses`, they need only begin with one.
+fn can_read(lexicon: Lexicon, letters: Str, guesses: Bool) -> Bool {
+  var is_reached = List.filled(letters.size + 1, false)
+  is_reached[0] = true
+  for start in 0..letters.size {
+    if not is_reached[start] { continue }
+    if (guesses and start > 0) or lexicon.heads.has(letters[start..]) { return true }
+    for step in steps(lexicon, letters[start..], false) {
+      is_reached[start + step.pieces.sum(piece => piece.size)] = true
+    }
+  }
+
+  is_reached[letters.size]
 }
 
 // The front pieces that the letters could start with.
