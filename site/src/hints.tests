@@ -60,6 +60,12 @@ test "the second word is never an abbreviation, and doesn't begin with one" {
   expect hints("Oppdater tilstands {second}").is_empty()
 }
 
+test "nor does it begin with one letter and a hyphen, though the first may" {
+  review = Review(starter_lexicon, each("Bytt ventil O-ring.", "Bytt ventil o-ring."))
+  expect review.hints.is_empty() and review.findings.is_empty()
+  expect hints("Bytt O-ring pakning.") == ["O-ring pakning > O-ringpakning"]
+}
+
 test "a formula is never joined into what would be read as a tag" {
   expect hints("TA MED O2 MÅLER") == ["O2 MÅLER > O2-MÅLER"]
   expect hints("Ta med o2 måler") == ["o2 måler > o2-måler"]
