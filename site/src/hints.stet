@@ -20,11 +20,13 @@ pub data Hint { first: Int, left: HintWord, right: HintWord, joined: Text, rules
 
 pub fn Hint.last(self) -> Int { @first + 2 }
 
-// Whether the words are of the kinds that a hint is for.
+// Whether the words are of the kinds that a hint is for. The second never begins with a lone
+// letter.
 pub spec fn are_hintable(lexicon: Lexicon, left: Word, right: Word) -> Bool {
   not (left.is_listed(lexicon) and right.is_listed(lexicon))
     and not is_small(left)
     and not is_small(right)
+    and right.text.cut('-').0.char_count() != 1
 }
 
 // `lead` is the word that these come straight after, if there is one.

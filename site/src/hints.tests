@@ -112,13 +112,14 @@ test "the signs miss some compounds, and see some that aren't there" {
 
 // What the ticket's terms make of some words, marked by hand so that this shares nothing with the
 // code. Each mark is a letter: Listed, can Begin a compound, Noun, Unfinished, Small, Command or
-// preposition, in Kapitals, and Abbreviation, which for an unlisted word depends on its neighbor.
+// preposition, in Kapitals, begins with One letter and a hyphen, and Abbreviation, which for an
+// unlisted word depends on its neighbor.
 const samples: List<(Text, Text)> = [
   ("ventil", "LBN"), ("RØR", "LBNK"), ("pumpen", "LN"), ("koblings", "LBNU"), ("hoved", "LBU"),
   ("kjøle", "LB"), ("test", "LBNC"), ("Bytt", "LC"), ("kritisk", "L"), ("testet", "L"),
   ("ESD", "LBKA"), ("tre", "LBNS"), ("på", "SC"), ("VED", "SCKA"), ("før", "S"), ("defekt", "S"),
   ("B", "SK"), ("aksel", ""), ("tetthet", ""), ("tilstands", "U"), ("svings", ""), ("NDT", "KA"),
-  ("SIGNAL", "K"),
+  ("SIGNAL", "K"), ("Ø-mål", "O"),
 ]
 
 fn has_sign(lead: Str, first: Str, second: Str) -> Bool {
@@ -129,6 +130,7 @@ fn has_sign(lead: Str, first: Str, second: Str) -> Bool {
     and (not first.has('L') or first.has('B'))
     and (not second.has('L') or second.has('N'))
     and not second_is_abbreviation
+    and not second.has('O')
   may_get_one
     and (first.has('U')
       or (first_is_abbreviation and second.has('L'))
