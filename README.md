@@ -139,7 +139,8 @@ come last. The page says "No split compounds found" only when there's no hint ei
 
 Two neighboring words may get a hint if at least one is unlisted, and neither is small or ignored. A
 listed first word must be able to begin a compound. A listed second word must be a noun, with or
-without its linking letter. The second is never an abbreviation. One of these signs must hold:
+without its linking letter. The second is never an abbreviation, and never begins with one letter and
+a hyphen ("O-ring"). One of these signs must hold:
 
 1. The first can't stand alone, by the rule above or because it takes s and is written with it
    ("tilstands rapport").

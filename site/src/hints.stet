@@ -43,6 +43,9 @@ pub fn hint_for(lexicon: Lexicon, first: Int, lead: Word?, left: Word, right: Wo
   if knows_right and noun_reading(right) is none { return none }
   if starts_abbreviated(lexicon, right, left) { return none }
 
+  // The letter of "O-ring" would be lost in the first word's end.
+  if right.text.cut('-').0.char_count() == 1 { return none }
+
   is_unfinished = if knows_left { cannot_stand_alone(lexicon, left) } else { has_its_s(left) }
   is_abbreviated = knows_right and looks_abbreviated(left.text, right)
   is_led = (knows_left or knows_right) and lead is some(word) and is_lead(lexicon, word)
