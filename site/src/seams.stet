@@ -2,7 +2,7 @@
 import ./english
 import ./entries { Entry }
 import ./grammar { is_conjunction, may_be_command, may_be_predicate, stands_alone }
-import ./joining { join }
+import ./joining { join, join_all }
 import ./lexicon { Lexicon }
 import ./words { Word }
 
@@ -37,21 +37,23 @@ pub fn judge_all(lexicon: Lexicon, words: [Word], kept: [Bool]) -> List<Seam> {
 // Only the whole of a split word tells whether the s on its end is a link. It's one in "sjø vanns
 // pumpe", since sjøvann takes it, but not in "arbeids givers vurdering".
 fn doubt_split_owners(lexicon: Lexicon, words: [Word], kept: [Bool], edit seams: List<Seam>) {
-  var front: Word? = none
+  // The words so far that seem to belong together. They're only joined where there's an s to judge.
+  var row = List<Word>()
   for at, word in words {
-    before = front.take()
-    if seams[at] == :apart { continue }
-    whole = if before is some(left) {
-      Word(lexicon, join(lexicon, left, word).text, setting: word.setting)
-    } else {
-      word
+    if seams[at] != :apart {
+      row.push(word)
+      if word.folded.ends_with("s") {
+        if row.size > 1 {
+          row = [Word(lexicon, join_all(lexicon, row).text, setting: word.setting)]
+        }
+
+        if row[0].has_stray_s() and join(lexicon, row[0], words[at + 1]).has_owner {
+          seams[at] = :doubtful(:owner)
+        }
+      }
     }
 
-    if whole.has_stray_s() and join(lexicon, whole, words[at + 1]).has_owner {
-      seams[at] = :doubtful(:owner)
-    }
-
-    if seams[at] == :together and not kept[at] { front = whole }
+    if seams[at] != :together or kept[at] { row.clear() }
   }
 }
 
