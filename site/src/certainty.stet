@@ -2,7 +2,7 @@
 // asking. It only ever holds a join back: whether words are offered at all is decided in seams.
 import ./lexicon { Lexicon }
 import ./tokens { Token }
-import ./words { Word, read_token }
+import ./words { Word, setting_at }
 
 const prepositions: List<Text> = [
   "av", "bak", "etter", "for", "fra", "i", "med", "mot", "over", "på", "til", "under", "uten",
@@ -13,19 +13,25 @@ const prepositions: List<Text> = [
 // `first`. It's written out apart from `may_close`, so that a slip in one can't change both.
 pub spec fn is_beyond_doubt(lexicon: Lexicon, tokens: [Token], first: Int, gap: Int) -> Bool {
   if not 0 <= first < gap < tokens.size - 1 { return false }
+  opening = Word(lexicon, tokens[first].text, setting: setting_at(tokens, first))
+  before = Word(lexicon, tokens[gap - 1].text, setting: setting_at(tokens, gap - 1))
+  after = Word(lexicon, tokens[gap + 1].text, setting: setting_at(tokens, gap + 1))
+  may_be_verb = is_stem_with_er(lexicon, after.folded)
   has_lead = first >= 2 and tokens[first - 1].kind == :gap and tokens[first - 2].kind == :word
-  follows_command = has_lead
-    and lexicon.find(read_token(lexicon, tokens, first - 2).ordinary(), :command) is not none
-  follows_preposition = has_lead and is_preposition(read_token(lexicon, tokens, first - 2))
-  is_abbreviated = read_token(lexicon, tokens, first).starts_with_abbreviation_as_listed()
-  may_be_verb = is_stem_with_er(lexicon, read_token(lexicon, tokens, gap + 1).folded)
-  before = read_token(lexicon, tokens, gap - 1)
-  is_led = follows_command or ((follows_preposition or is_abbreviated) and not may_be_verb)
-  cannot_stand_alone(lexicon, before) or (is_led and not before.ends_in_recased_abbreviation())
+  is_led = if has_lead {
+    lead = Word(lexicon, tokens[first - 2].text, setting: setting_at(tokens, first - 2))
+    lexicon.find(lead.ordinary, :command) is not none or (is_preposition(lead) and not may_be_verb)
+  } else {
+    false
+  }
+
+  is_abbreviated = opening.starts_with_abbreviation_as_listed() and not may_be_verb
+  cannot_stand_alone(lexicon, before)
+    or ((is_led or is_abbreviated) and not before.ends_in_recased_abbreviation())
 }
 
 spec fn is_preposition(word: Word) -> Bool {
-  word.ordinary() is "av" | "bak" | "etter" | "for" | "fra" | "i" | "med" | "mot" | "over" | "på"
+  word.ordinary is "av" | "bak" | "etter" | "for" | "fra" | "i" | "med" | "mot" | "over" | "på"
     | "til" | "under" | "uten" | "ved"
 }
 
@@ -36,15 +42,15 @@ pub fn may_close(lexicon: Lexicon, words: [Word], from: Int, at: Int) -> Bool {
 
   // It may be a word that the list doesn't have, like the "Ta" of "Ta prøve".
   if words[at].ends_in_recased_abbreviation() { return false }
-  if from > 0 and lexicon.find(words[from - 1].ordinary(), :command) is not none { return true }
-  follows_preposition = from > 0 and prepositions.has(words[from - 1].ordinary())
+  if from > 0 and lexicon.find(words[from - 1].ordinary, :command) is not none { return true }
+  follows_preposition = from > 0 and prepositions.has(words[from - 1].ordinary)
   (follows_preposition or words[from].starts_with_abbreviation_as_listed())
     and not is_stem_with_er(lexicon, words[at + 1].folded)
 }
 
 // Whether it's a listed command or one of the rule's prepositions.
 pub fn is_lead(lexicon: Lexicon, word: Word) -> Bool {
-  lexicon.find(word.ordinary(), :command) is not none or prepositions.has(word.ordinary())
+  lexicon.find(word.ordinary, :command) is not none or prepositions.has(word.ordinary)
 }
 
 // A final e may make a verb, as in "å kjøle motoren", so it doesn't count.

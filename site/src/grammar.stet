@@ -36,12 +36,12 @@ const longest_clause = 20
 pub fn may_be_command(lexicon: Lexicon, words: [Word], at: Int) -> Bool {
   if at > 0 {
     before = words[at - 1]
-    if before.ordinary() == "å" { return true }
+    if before.ordinary == "å" { return true }
     if expects_noun(lexicon, before) { return false }
     if before.is_front() and words[at].is_noun() and not follows_opener(words, at) { return false }
   }
 
-  not clause_after(words, at).any(word => finite_verbs.has(word.ordinary()))
+  not clause_after(words, at).any(word => finite_verbs.has(word.ordinary))
 }
 
 // Whether the word could be what its clause says about a subject, as in "pumpe starter".
@@ -51,47 +51,47 @@ pub fn may_be_predicate(lexicon: Lexicon, words: [Word], at: Int) -> Bool {
   if before.any(word => is_verb(lexicon, word)) { return false }
 
   // In "Når pumpe stopper skal leder varsles", the later verb is another clause's.
-  is_subordinate = before.first() is some(first) and clause_starters.has(first.ordinary())
-  is_subordinate or not clause_after(words, at).any(word => finite_verbs.has(word.ordinary()))
+  is_subordinate = before.first() is some(first) and clause_starters.has(first.ordinary)
+  is_subordinate or not clause_after(words, at).any(word => finite_verbs.has(word.ordinary))
 }
 
 // Whether the word has a job of its own here, though it's spelled like a stem, as "tre" is in
 // "tre pumper" and "dag" in "i dag".
 pub fn stands_alone(words: [Word], at: Int) -> Bool {
-  word = words[at].ordinary()
+  word = words[at].ordinary
   before_nouns.has(word)
     or clause_starters.has(word)
-    or (at > 0 and set_phrases.has("{words[at - 1].ordinary()} {word}"))
+    or (at > 0 and set_phrases.has("{words[at - 1].ordinary} {word}"))
 }
 
 fn follows_opener(words: [Word], at: Int) -> Bool {
-  openers.has(words[0].ordinary())
+  openers.has(words[0].ordinary)
     and at <= longest_clause
     and words[1..at].all(word => word.is_front())
 }
 
 fn expects_noun(lexicon: Lexicon, word: Word) -> Bool {
-  before_nouns.has(word.ordinary()) or word.is_bound() or is_only_command(lexicon, word)
+  before_nouns.has(word.ordinary) or word.is_bound() or is_only_command(lexicon, word)
 }
 
 fn is_verb(lexicon: Lexicon, word: Word) -> Bool {
-  finite_verbs.has(word.ordinary()) or is_only_command(lexicon, word)
+  finite_verbs.has(word.ordinary) or is_only_command(lexicon, word)
 }
 
 fn is_only_command(lexicon: Lexicon, word: Word) -> Bool {
-  lexicon.find(word.ordinary(), :command) is not none and not word.is_front()
+  lexicon.find(word.ordinary, :command) is not none and not word.is_front()
 }
 
 fn clause_before(words: [Word], at: Int) -> [Word] {
   near = words[max(0, at - longest_clause)..at]
-  near[(near.find_last_where(word => clause_starters.has(word.ordinary())) else 0)..]
+  near[(near.find_last_where(word => clause_starters.has(word.ordinary)) else 0)..]
 }
 
 // A verb after "og" may have a subject of its own, so looking ahead stops there too.
 fn clause_after(words: [Word], at: Int) -> [Word] {
   near = words[at + 1..min(words.size, at + 1 + longest_clause)]
-  end = near.find_where(word => clause_starters.has(word.ordinary()) or is_conjunction(word))
+  end = near.find_where(word => clause_starters.has(word.ordinary) or is_conjunction(word))
   near[..(end else near.size)]
 }
 
-pub fn is_conjunction(word: Word) -> Bool { word.ordinary() is "og" | "eller" }
+pub fn is_conjunction(word: Word) -> Bool { word.ordinary is "og" | "eller" }

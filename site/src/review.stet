@@ -15,7 +15,7 @@ import ./spelling {
   signs_of_all,
 }
 import ./tokens { Token, are_placed, scan, spelled_by }
-import ./words { Word, read_token, setting_at, texts_of }
+import ./words { Word, setting_at, texts_of }
 
 part proofs/review
 
@@ -87,8 +87,8 @@ spec fn are_apart(hints: [Hint]) -> Bool {
 // Whether one of its words is unlisted, and neither is small or ignored.
 spec fn is_called_for(lexicon: Lexicon, tokens: [Token], ignored: [Text], hint: Hint) -> Bool {
   if not is_pair(tokens, hint.first) { return false }
-  left = read_token(lexicon, tokens, hint.first)
-  right = read_token(lexicon, tokens, hint.first + 2)
+  left = Word(lexicon, tokens[hint.first].text, setting: setting_at(tokens, hint.first))
+  right = Word(lexicon, tokens[hint.first + 2].text, setting: setting_at(tokens, hint.first + 2))
   are_hintable(lexicon, left, right)
     and every word in ignored { word != left.folded and word != right.folded }
 }
@@ -144,7 +144,7 @@ spec fn closes_by_rule(lexicon: Lexicon, tokens: [Token], first: Int, last: Int)
 spec fn closes_anywhere(lexicon: Lexicon, tokens: [Token], first: Int, last: Int) -> Bool {
   every at, token in tokens {
     if first <= at < last and token.kind == :word {
-      cannot_stand_alone(lexicon, read_token(lexicon, tokens, at))
+      cannot_stand_alone(lexicon, Word(lexicon, tokens[at].text, setting: setting_at(tokens, at)))
     }
   }
 }
@@ -316,11 +316,7 @@ fn waits_for_link(lexicon: Lexicon, tokens: [Token], earlier: [Finding], at: Int
     and finding.is_question()
     and finding.last == at - 2
     and is_pair(tokens, at - 2)
-    and join(
-      lexicon,
-      read_token(lexicon, tokens, at - 2),
-      read_token(lexicon, tokens, at),
-    ).is_listed
+    and join(lexicon, Word(lexicon, tokens[at - 2].text), Word(lexicon, tokens[at].text)).is_listed
 }
 
 // Whether a comma comes straight after the token, and the writer hasn't said no to a hyphen there.
@@ -504,14 +500,15 @@ fn phrase_at(tokens: [Token], start: Int) -> List<Int> {
 type Known = Map<(Text, Setting), Word>
 
 fn word_for(lexicon: Lexicon, tokens: [Token], at: Int, edit known: Known) -> Word {
-  proved require is_true_to(lexicon, known)
-  claim is_true_to(lexicon, known) and 0 <= at < tokens.size
-  claim result == read_token(lexicon, tokens, at) and result.text == tokens[at].text
+  proved require 0 <= at < tokens.size and is_true_to(lexicon, known)
+  claim is_true_to(lexicon, known)
+  claim result == Word(lexicon, tokens[at].text, setting: setting_at(tokens, at))
+  claim result.text == tokens[at].text and result.setting == setting_at(tokens, at)
 
-  key = (tokens[at].text, setting_at(tokens, at))
-  if known.get(key) is some(word) { return word }
-  word = read_token(lexicon, tokens, at)
-  known[key] = word
+  (text, setting) = (tokens[at].text, setting_at(tokens, at))
+  if known.get((text, setting)) is some(word) { return word }
+  word = Word(lexicon, text, setting: setting)
+  known[(text, setting)] = word
   word
 }
 

@@ -9,7 +9,7 @@ import ./offers { Choice, Offer }
 import ./review { Finding }
 import ./shared_endings { is_sure_to_hang, is_unfinished_word }
 import ./tokens { Token, TokenKind }
-import ./words { Word, read_token, setting_at }
+import ./words { Word, setting_at }
 
 // `head` is the piece that the hyphens stand for. It isn't certain while it's a question's answer.
 pub data Ending { head: Text, is_certain: Bool }
@@ -66,7 +66,8 @@ fn ending_from(
 // Looks for "og" or "eller" and a compound, from the token after a hyphen.
 fn written_ending(lexicon: Lexicon, tokens: [Token], findings: [Finding], at: Int) -> Ending? {
   if not has_kinds(tokens, at, [:gap, :word, :gap, :word]) { return none }
-  if not is_conjunction(read_token(lexicon, tokens, at + 1)) { return none }
+  between = Word(lexicon, tokens[at + 1].text, setting: setting_at(tokens, at + 1))
+  if not is_conjunction(between) { return none }
   split = finding_from(findings, at + 3)
 
   // The ending is certain if there's a compound however a question about these words is answered.

@@ -9,5 +9,5 @@ pub const small_words: Set<Text> =
 fn words_on(line: Str) -> List<Text> { line.words().list().map(word => "{word}") }
 
 pub fn is_small(word: Word) -> Bool {
-  word.text.char_count() == 1 or small_words.has(word.ordinary())
+  word.text.char_count() == 1 or small_words.has(word.ordinary)
 }

@@ -8,11 +8,14 @@ import ./tokens { Token }
 pub type Word {
   pub readonly text: Text,
   pub readonly folded: Text,
+  // What to look for among the commands, the small words and so on. That's the folded word, except
+  // for a clear abbreviation, like the "AT" of "AT skjema", which is none of those.
+  pub readonly ordinary: Text,
   pub readonly setting: Setting,
   pub readonly readings: Readings,
-  is_clear_abbreviation: Bool,
 }
   claim lines_up(@text, @folded) and @folded.bytes == cased(@text, :lower)
+  claim @ordinary == @folded or @ordinary == ""
   claim if @readings.as_front is some(front) { has_true_link(front, @text) }
 
 pub spec fn texts_of(words: [Word]) -> [Text] { words.map(word => word.text) }
@@ -20,34 +23,31 @@ pub spec fn texts_of(words: [Word]) -> [Text] { words.map(word => word.text) }
 pub fn Word.new(lexicon: Lexicon, text: Str, setting: Setting = :elsewhere) -> Word {
   claim result.text == text and result.setting == setting
 
-  // A plain word only looks like a noun, as "testet" looks like test with an ending.
-  is_clear_abbreviation = lexicon.clear_abbreviation(text, setting) is not none
-  is_plain = not is_clear_abbreviation and lexicon.find(text, :plain) is not none
-  readings = if is_plain { Readings {} } else { read(lexicon, text, setting: setting) }
-  Word { text, folded: fold(text), setting, readings, is_clear_abbreviation }
-}
+  folded = fold(text)
+  ordinary = if lexicon.clear_abbreviation(text, setting) is none { folded } else { "" }
 
-pub fn read_token(lexicon: Lexicon, tokens: [Token], at: Int) -> Word {
-  Word(lexicon, tokens[at].text, setting: setting_at(tokens, at))
+  // A plain word only looks like a noun, as "testet" looks like test with an ending.
+  is_plain = lexicon.find(ordinary, :plain) is not none
+  readings = if is_plain { Readings {} } else { read(lexicon, text, setting: setting) }
+  Word { text, folded, ordinary, setting, readings }
 }
 
 // The setting of the word at this token. In a series, a hyphen and a comma come before the next
 // one.
 pub fn setting_at(tokens: [Token], at: Int) -> Setting {
+  require 0 <= at < tokens.size
+  claim never panics
+
   var gap = at + 1
-  if tokens.get(gap)?.text == "-" { gap += 1 }
-  if tokens.get(gap)?.text == "," { gap += 1 }
+  for mark in ["-", ","] {
+    if tokens.get(gap)?.text == mark { gap += 1 }
+  }
+
   if tokens.get(gap)?.kind == :gap and tokens.get(gap + 1) is some(next) and next.kind == :word {
     Setting.before(next.text)
   } else {
     :elsewhere
   }
-}
-
-// What to look for among the commands, the small words and so on. It's empty for the "AT" of
-// "AT skjema", which is none of those.
-pub fn Word.ordinary(self) -> Str {
-  if @is_clear_abbreviation { "" } else { @folded }
 }
 
 fn last_kind(reading: Reading?) -> Kind? { (try reading).stems().last()?.kind }
