@@ -129,10 +129,15 @@ test "Mend all drops no s, unless the compound is listed without it or three wou
   for at, word in words {
     bare = (word.strip_suffix("s") else word.strip_suffix("s,")) else continue
     next = words.get(at + 1)?.first_chars(3) else ""
-    is_listed =
-      own_list.any(entry => ["", "e"].any(link => entry.spelling.contains("{bare}{link}{next}")))
+
+    // The last is for trykknapp, whose stems share a k.
+    fronts: List<Text> = [bare, "{bare}e", bare.replace("kk", "k")]
+    is_listed = own_list.any(entry => fronts.any(front => entry.spelling.contains(front + next)))
     would_meet = bare.ends_with("s") and next.starts_with("s")
-    expect letters.contains("{word}{next}") or is_listed or would_meet
+
+    // The s of "brems" is its own, and gets a linking e after it.
+    is_kept = ["", "e"].any(link => letters.contains("{word}{link}{next}"))
+    expect is_kept or is_listed or would_meet
   }
 }
 
