@@ -555,6 +555,32 @@ test "hints and questions run out, and leave the tags, marks and line ends" (
   expect_to_run_out(hinting_text(pairs), answers)
 }
 
+const owner_words: List<Text> = [
+  "arbeids givers", "verne ombuds", "sjø vanns", "høy trykks", "livs", "motors", "verns", "båt",
+  "pumpe", "feiler", "sikkerhets", "Bytt", "på", "og", "esd", "aksel", "dags,", "natt- og",
+]
+
+fn owner_text(picks: Row) -> Text {
+  picks.map(pick => owner_words[pick % owner_words.size]).join(" ")
+}
+
+test "so do the cards for an s that may be a possessive" (picks: Row, answers: Answers) {
+  expect_to_run_out(owner_text(picks), answers)
+}
+
+test "and however far they're answered, Mend all leaves only questions" (
+  picks: Row,
+  answers: Answers,
+) {
+  var draft = Draft { text: owner_text(picks) }
+  for (order, answer) in answers + [(0, Answer.join)] {
+    var mended = copy draft
+    mended.mend_all(reviewed(mended))
+    expect reviewed(mended).certain_mends().is_empty()
+    if not answer_any(edit draft, order, answer) { break }
+  }
+}
+
 const series_items: List<Text> = [
   "drifts", "HOVED", "olje", "arbeid", "H2S", "nød stasjons", "nød stasjon", "brann vanns",
   "Bytt brann vanns", "Reserve sjø vann", "Test ventil", "på aksel tetning", "tilstands", "P-1",

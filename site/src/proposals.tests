@@ -42,6 +42,11 @@ test "a certain shared ending leaves the verb after it to a question" {
   expect all_answered(text, :join) == "Innløps- og utløpsventilfeiler."
 }
 
+test "nor does the word after it begin a question, which would hide an offer from Mend all" {
+  text = mended("Innløps og utløps ventil olje hoved bryter")
+  expect text == "Innløps- og utløpsventil olje hovedbryter" and mended(text) == text
+}
+
 test "a correct sentence stays as it's written when every answer is apart" {
   text = each(
     "Feil ventil låser.",

@@ -42,6 +42,11 @@ test "Mend all joins a split owner, and leaves the space after its s to a questi
   expect draft.text == expected and draft.review(starter_lexicon).findings.is_empty()
 }
 
+test "what a split owner owns begins no question, so a second Mend all has nothing to do" {
+  text = mended("arbeids givers båt arbeids givers").text
+  expect text == "arbeidsgivers båt arbeidsgivers" and mended(text).text == text
+}
+
 expect endings(Draft { text: "Verne ombuds vurdering er vedlagt." })
   .has("Verneombuds vurdering er vedlagt.")
 

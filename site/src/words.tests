@@ -1,6 +1,6 @@
 import unicode
 import ./compounds { explain }
-import ./draft { Draft }
+import ./draft { Answer, Draft }
 import ./entries { read_list, starter }
 import ./lookup { look_up }
 import ./review { Review }
@@ -118,4 +118,33 @@ test "Mend all joins no abbreviation that isn't written as it's listed" {
       expect mended(text) == text and (lead.ends_with("-") or not cards(text).is_empty())
     }
   }
+}
+
+const mixed_words: List<Text> = [
+  "AT", "at", "FAT", "fat", "TA", "Ta", "olje", "PLAN", "drifts", "og", "Bytt", "aksel", "FAT,",
+  "AT-",
+]
+
+type Turns = List<(u8, Answer)> where 1 <= it.size <= 8
+
+test "however the cards for added abbreviations are answered, they run out" (
+  picks: Picks,
+  turns: Turns,
+) {
+  var draft = Draft {
+    text: picks.map(((word, _)) => mixed_words[word % mixed_words.size]).join(" "),
+  }
+
+  // Each answer settles a space or a comma.
+  for turn in 0..draft.text.count(" ") + draft.text.count(",") {
+    (review, (order, answer)) = (draft.review(own_lexicon), turns[turn % turns.size])
+    if not review.findings.is_empty() {
+      draft.answer(review, review.findings[order % review.findings.size], answer)
+    } else if review.hints.first() is some(hint) {
+      draft.answer_hint(own_lexicon, review, hint, answer)
+    }
+  }
+
+  expect draft.review(own_lexicon).findings.is_empty()
+    and draft.review(own_lexicon).hints.is_empty()
 }
