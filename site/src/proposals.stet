@@ -71,14 +71,34 @@ pub fn propose(lexicon: Lexicon, words: [Word], kept: [Bool], doubted: [Bool]) -
     // Where offers would share a word, the later one has to wait.
     if proposals.last() is some(last) and run.from <= last.run.to { continue }
     if waits_for_hyphen(lexicon, words, spaces, runs[..at + 1]) { continue }
-    if proposal_from(lexicon, words, spaces, runs[at..]) is some(next) { proposals.push(next) }
+    may_ask = not (proposals.last() is some(last) and leaves_question(spaces, last, run))
+    if proposal_from(lexicon, words, spaces, runs[at..], may_ask) is some(next) {
+      proposals.push(next)
+    }
   }
 
   proposals
 }
 
+// Whether the offer is a certain shared ending or a split owner, with an open space between it and
+// the run. The question about that space will take in the run, so no other may begin with it.
+fn leaves_question(spaces: Spaces, earlier: Proposal, run: Run) -> Bool {
+  end = earlier.run.to
+  earlier.offer.apart is none
+    and end + 1 == run.from
+    and spaces.may_join(end)
+    and (spaces.seams[end] == :doubtful(:owner)
+      or earlier.offer.rules.first() is some(:shared_ending(_)))
+}
+
 // The offer that begins with the first of these runs.
-fn proposal_from(lexicon: Lexicon, words: [Word], spaces: Spaces, runs: [Run]) -> Proposal? {
+fn proposal_from(
+  lexicon: Lexicon,
+  words: [Word],
+  spaces: Spaces,
+  runs: [Run],
+  may_ask: Bool,
+) -> Proposal? {
   proved require runs.size > 0 and are_runs(lexicon, words, spaces, runs)
   claim if result is some(proposal) {
     proposal.run.from == runs[0].from
@@ -96,7 +116,8 @@ fn proposal_from(lexicon: Lexicon, words: [Word], spaces: Spaces, runs: [Run]) -
 
   // A split owner is joined first, and the question comes once it's whole.
   is_split_owner = run.from < run.to and spaces.seams[run.to] == :doubtful(:owner)
-  if spaces.may_join(run.to)
+  if may_ask
+      and spaces.may_join(run.to)
       and not is_split_owner
       and sharing(lexicon, words, spaces, runs[1..]) is none {
     return question(lexicon, words, run, runs[1], spaces.seams[run.to])
