@@ -43,7 +43,17 @@ pub fn Draft.retype(edit self, text: Str, caret: Int? = none, selected: Span? = 
       0
     }
 
+    growth = text.size - (old @text).size
     @kept.size == (old @kept).count(span => span.end <= start + comma or end <= span.start)
+      and every earlier in old @kept {
+        if earlier.end <= start + comma {
+          @kept.has(earlier)
+        } else if end <= earlier.start {
+          any span in @kept {
+            span.start == earlier.start + growth and span.end == earlier.end + growth
+          }
+        }
+      }
   }
 
   change = Change.over(selected, @text, text)?.past_comma(@text, text)
