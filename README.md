@@ -40,9 +40,9 @@ the space between them is closed without asking only if:
 - the word before it can't stand alone. It's written with a linking s ("sikkerhets"), or is a front
   piece that doesn't end in e ("hoved"); or
 - the words being joined come straight after a listed command ("Bytt olje filter"); or
-- they come straight after a preposition ("på brann pumpe") or begin with an abbreviation
-  ("H2S alarm"), and the word after the space isn't a listed stem with the ending -er ("faller",
-  "prøver").
+- they come straight after a preposition ("på brann pumpe") or begin with an abbreviation as it's
+  listed ("H2S alarm"), and the word after the space isn't a listed stem with the ending -er
+  ("faller", "prøver").
 
 "Straight after" allows only a space between. The prepositions are av, bak, etter, for, fra, i, med,
 mot, over, på, til, under, uten and ved, in any case.
@@ -51,20 +51,14 @@ The rule holds for every space, also inside shared endings and questions. Each h
 ending is judged by the words around that half, so in "Bytt brann og gass detektor" the command
 doesn't count for "gass detektor".
 
-An s that the list doesn't have as the word's link may be a possessive, so the space after it is
-asked about even there, unless the compound is listed ("livs båt"). For a split word it's the whole
-that counts: sjøvann links with s, and arbeidsgiver doesn't. So "Arbeids givers vurdering" first
-becomes "Arbeidsgivers vurdering", and then gets its question. Apart keeps the s and the space.
-
-The page can't know every link, so where the list gives a stem none, the joined answer keeps such an
-s ("livsfare"), and the card says that the list doesn't expect it. Hints and hanging hyphens keep it
-too. It goes only if the compound is listed without it ("livbåt").
+There are two exceptions, which are described below: the space after an s that may be a possessive,
+and the one after an abbreviation that isn't written as it's listed.
 
 Any other such space is *doubtful*. It's a question, with both forms and two different meanings.
 Apart, a word that's listed as a command or a verb is read as one. If the first is a noun with a
-second job, such as a command, and the second is a verb, Apart gives both readings: "the pump starts,
-or pump the starter". Otherwise the page says that they're separate words, and gives the English for
-each.
+second job, such as a command, and the second is a verb, Apart gives both readings: "the pump
+starts, or pump the starter". Otherwise the page says that they're separate words, and gives the
+English for each.
 
 - A doubtful space is closed only by the joined answer to a question about it, and an answer closes
   one at most. So "Brann pumpe starter" takes two questions.
@@ -81,18 +75,61 @@ Mend all.
   a report) becomes "Ved lekkasjelagrapport".
 - It trusts a command that's also a noun. "Trykk sensor låser seg" (pressure sensor locks up)
   becomes "Trykk sensorlåser seg".
-- It trusts "nød" as a front piece, though that can stand alone. "Folk i nød og livbåten er ute"
-  gets "nød- og".
+- It trusts "nød" and "høyspent" as front pieces, though they can stand alone. "Folk i nød og
+  livbåten er ute" gets "nød- og", "Fare for høyspent og gasslekkasje" gets "høyspent- og", and
+  "Hjelp folk i nød, brann- og redningslaget kommer" gets "nød-,".
+- It takes a participle in -et for a noun, so "Olje fra tank pumpet til separator" gets
+  "tankpumpet".
+- It takes "for" as a preposition where it means too, so "for høy spenning" gets "for høyspenning".
+- It joins a job title that's rightly two words: "Send til leder vedlikehold" gets
+  "ledervedlikehold".
+- It doesn't know an e-mail address, so "Send til drifts leder@firma.no" gets
+  "driftsleder@firma.no".
+
+## A possessive or a linking s
+
+An s that the list doesn't have as a word's link may be a possessive, so the space after it is
+always a question, unless the compound is listed ("livs båt"). Apart keeps the s and the space.
+
+For a split word it's the whole that counts: sjøvann links with s, and arbeidsgiver doesn't. So
+"Arbeids givers vurdering" first becomes "Arbeidsgivers vurdering", and then gets its question.
+
+The page can't know every link, so where the list gives a stem none, the joined answer keeps the s
+("livsfare"), and the card says that the list doesn't expect it. Hints and hanging hyphens keep it
+too. If the compound is listed, that decides, and the card has no such note: "livbåt", but "dags-,"
+before "skiftrapport".
+
+**These rules have limits.**
+
+- After a stem that links with s, an s is never taken for a possessive, so "anleggs leder" is
+  joined unasked. After a final e it isn't read at all, so "pumpes motor" can only get a hint.
+- A wrong s is kept too ("trykksventil"), and a missing one isn't added ("liv fare" gets "livfare").
+  A stem that links with e gets its e, so the joined answer for "verns briller" has no s.
+- A split owner is only offered if it's a listed compound. In "Følg drifts leders vurdering", only
+  "leders vurdering" is asked about, and after Apart, "drifts leders" stays split and unmarked.
+- A hanging hyphen doesn't gain the link of a listed compound. "Les dag, natt- og skiftrapport" gets
+  "dag-," for "dags-,", and "skift og fastnøkkel" gets "skift-" for "skifte-".
 
 ## Abbreviations
 
-An abbreviation may be spelled like another word, as FAT is like "fat" (drum) and AT like "at" (that).
+An abbreviation may be spelled like another word, as FAT is like "fat" (drum) and AT like "at"
+(that).
 
 - Written as it's listed, before a word that isn't in capitals, it's always read as an abbreviation:
   "FAT prosedyre", "FAT-prosedyre", and in a series "FAT, drifts- og …".
 - Anywhere else, a listed or small word with the same spelling wins.
-- One that isn't written as it's listed is joined only by a question, even after a command ("Bytt esd
-  ventil"), and it makes no later space certain.
+- One that isn't written as it's listed is joined only by a question, even after a command ("Bytt
+  esd ventil"), and it makes no later space certain.
+
+**These rules have limits.**
+
+- At the end of a sentence or before capitals, the ordinary word wins even where the abbreviation
+  was meant. With FAT and AT added, "Bytt olje FAT." gets "oljefat", "FAT PROSEDYRE" is offered as
+  "FATPROSEDYRE", and the AT of "AT-SKJEMA" is shown as unknown.
+- An ordinary word that's written in capitals for emphasis ("ett FAT olje") is taken for the
+  abbreviation.
+- A word that's neither listed nor small can't win. With TA added, "Ta prøve" is a question whose
+  Apart says "turnaround", and Mend all turns "TA PRØVE" into "TA-PRØVE".
 
 ## A series
 
@@ -139,8 +176,8 @@ come last. The page says "No split compounds found" only when there's no hint ei
 
 Two neighboring words may get a hint if at least one is unlisted, and neither is small or ignored. A
 listed first word must be able to begin a compound. A listed second word must be a noun, with or
-without its linking letter. The second is never an abbreviation, and never begins with one letter and
-a hyphen ("O-ring"). One of these signs must hold:
+without its linking letter. The second is never an abbreviation, and never begins with one letter
+and a hyphen ("O-ring"). One of these signs must hold:
 
 1. The first can't stand alone, by the rule above or because it takes s and is written with it
    ("tilstands rapport").
@@ -174,6 +211,7 @@ the Word list tab, and restoring the starter list forgets them.
   "messingsventil", which should have no s.
 - In capitals an abbreviation looks like any word, so "LEGG VED NDT RAPPORT" is offered as
   "NDTRAPPORT" until NDT is added as an abbreviation.
+- A compound whose last piece begins with a lone letter, such as "T-stykke", is always missed.
 
 ## The rules that it keeps
 
@@ -182,11 +220,12 @@ offer. The proofs hold for any text and any word list, but they all leave these 
 
 - That anything is found. Which words get an offer or a hint, and whether the result is good
   Norwegian, are only tested.
-- What the list makes of a word, such as whether it's listed, is a command or has a linking s.
+- What the list makes of a word, such as whether it's listed, is a command or an abbreviation, or
+  has a linking s.
 - That each button gives its own answer, and that the result is shown and saved.
 - That the page never crashes.
 
-REVIEWS.md has the known bugs, which are all in parts that aren't proved.
+REVIEWS.md has what the reviews found. Whatever of that remains is given as a limit here.
 
 | Rule | Proved | Only tested |
 |-|-|-|
@@ -195,29 +234,31 @@ REVIEWS.md has the known bugs, which are all in parts that aren't proved.
 | Joining keeps the writer's words. | Each answer, and each hint's joined form, is the words that it covers, in order. Where two meet, it may add or drop a final s or e, add a hyphen or drop one of three like consonants, and it may change the case of the second, up to any hyphen in it. The first half of a shared ending, or a word of a series, may change its s or e too, and gets a hyphen. A space that an offered answer keeps is a single, ordinary one. | That it's the right letter, hyphen and case. |
 | An answer, or Mend all, changes only its own words. | The new text is the old one with the chosen answer, or every certain offer, in place of its words. It has the same digits, tabs, line ends and ASCII punctuation, apart from hyphens. An offer for an older text is never used. | Undo. |
 | The parts shown for a compound spell it exactly. | For any word, the parts are in order, none is empty, and together they are the word. A word that's in no offer is explained as it's written. | That they're the likeliest parts, their meanings, which word the pointer is on, and that the page draws them all. |
-| A doubtful space is closed only by the joined answer to a question about it. | A certain offer or an apart answer closes only spaces that the rule under "When it joins without asking" allows. A joined answer closes at most one more. In a question about a shared ending, each half is judged by itself. | That each half is judged by itself in a certain shared ending too, so that Mend all leaves "Bytt brann vanns og sjø vanns pumpe". That what the rule allows is still joined. That a command counts only up to the first question, so that no answer makes another doubtful space certain. That a hyphen's question closes a doubtful space only to have a compound. |
+| Mend all never drops the writer's s, unless the compound is listed without it or three would meet. | The step that spells a listed word and the next as one keeps an s that ends the first, unless it finds the compound listed or the stem links with e. | The rule as a whole. That takes in which compounds count as listed, that the s after a stem with e is asked about, and hanging hyphens. |
+| An s that may be a possessive is asked about. | Nothing. | That only a joined answer closes the space after it, for every listed noun, whole and split. |
+| A doubtful space is closed only by the joined answer to a question about it. | A certain offer or an apart answer closes only spaces that the rule under "When it joins without asking" allows, and none after an abbreviation that isn't written as it's listed. A joined answer closes at most one more. In a question about a shared ending, each half is judged by itself. | That each half is judged by itself in a certain shared ending too, so that Mend all leaves "Bytt brann vanns og sjø vanns pumpe". That what the rule allows is still joined. That a command counts only up to the first question, so that no answer makes another doubtful space certain. That a hyphen's question closes a doubtful space only to have a compound. |
 | A hanging hyphen is certain only after an unfinished word. | The word that gets it doesn't end in e, and the list reads it as the front of a compound and never as a finished word. That holds in a series too. | That a series has only questions while its shared ending is one. |
 | A word that has its hyphen never gets another. | A hyphen is only offered to a word that has a space or, in a series, a comma straight after it. No word ends in a hyphen of its own. | That no answers lead to two hyphens in a row. |
 | Looking for a series changes nothing in a text that has none. | Unless a word of a series is offered its hyphen, the offers are just what they'd be without looking. | Which words make a series, their meanings, and that one Mend all takes all its certain hyphens. |
 | A hint changes the text only when its Join is picked. | Join puts the joined form in place of the hint's two words, and the rest of the text stays. Leave records the place and changes no text. Mend all takes only offers, and no offer has a word of a hint. | That Add and Ignore change no text. |
 | Hints never hide or change an offer. | For the same text and remembered places, the offers are the same whatever is hinted at or ignored. | That leaving a hint changes no offer, and that joining one makes no doubtful space certain. |
-| A hint has an unlisted word, and no small or ignored one. | All of that, and that no two hints share a word. | Which words are small, the signs, that each pair with a sign gets its hint, and that an ignored word stays so in capitals too. |
+| A hint has an unlisted word, and no small or ignored one. | All of that, that its second word doesn't begin with one letter and a hyphen, and that no two hints share a word. | Which words are small, the signs, that each pair with a sign gets its hint, and that an ignored word stays so in capitals too. |
 | However the questions and hints are answered, they run out. | Nothing. | That each answer leaves fewer spaces and commas to settle, and that a writer who picks what they meant gets it. |
 | When both forms make sense, the page shows both meanings and asks. | Mend all touches no question's words. A question's two meanings are never the same text. | Noticing that both forms make sense, that the meanings are right, and showing them. |
 | The marks line up with the text. | The marks spell the text, and each offer and hint has a mark of its own kind that holds just its words. | The other marks' kinds, and where they're drawn. |
-| An answer is for one place in the text. | Leave, or answering apart, remembers the words that it settles. While they're remembered, no space in them gets an offer or a hint, and a word that was left in a series gets no hyphen. Typing never moves an answer onto different words, unless the saved text was damaged. Given the selection that was replaced, as many answers stay as it didn't reach into. | That the browser's selection is the one that's given, and that Undo brings answers back. That answers outlast typing elsewhere, stay on their own line among lines that read the same, and follow their words through a join or Mend all. |
+| An answer is for one place in the text. | Leave, or answering apart, remembers the words that it settles. While they're remembered, no space in them gets an offer or a hint, and a word that was left in a series gets no hyphen. Typing never moves an answer onto different words, unless the saved text was damaged. Given the selection that was replaced, the answers that stay are just those that it didn't reach into. | That the browser's selection is the one that's given, and that Undo brings answers back. That answers outlast typing elsewhere, stay on their own line among lines that read the same, and follow their words through a join or Mend all. |
 
-It's also proved that restoring the starter list takes a yes, and so does the step that replaces your
-own words with a file's. The step that adds a file's other words is proved to keep yours. That a file
-is added by just those two steps, and the rest of editing the word list, are only tested.
+It's also proved that restoring the starter list takes a yes, and so does the step that replaces
+your own words with a file's. The step that adds a file's other words is proved to keep yours. That
+a file is added by just those two steps, and the rest of editing the word list, are only tested.
 
 ## Choices where the brief is silent
 
-- A tag is any run of letters, digits and `- / . _ : +` that has a digit or an underscore, since tags
-  follow many schemes. It goes from the run's first letter or digit to its last. Any dash, a minus
-  sign, and an invisible mark such as a soft hyphen hold it together too. H2S, CO2, CH4, N2 and O2
-  are words. A tag has no spaces, so "Steng 21 ESD ventil" gets "21 ESD-ventil", and "Bytt olje
-  PUMPE 21" gets "oljepumpe 21".
+- A tag is any run of letters, digits and `- / . _ : +` that has a digit or an underscore, since
+  tags follow many schemes. It goes from the run's first letter or digit to its last. Any dash, a
+  minus sign, and an invisible mark such as a soft hyphen hold it together too. H2S, CO2, CH4, N2
+  and O2 are words. A tag has no spaces, so "Steng 21 ESD ventil" gets "21 ESD-ventil", and "Bytt
+  olje PUMPE 21" gets "oljepumpe 21".
 - A tab, or three spaces or more, separates columns, so nothing is joined across it.
 - "Shared endings" is read as the hanging hyphen of "olje- og gassindustri". It's only offered
   around "og" and "eller", and in a series before them. After a word that ends in e it's a question,
@@ -235,8 +276,9 @@ is added by just those two steps, and the rest of editing the word list, are onl
   got its "feilmelding", the rest is still asked about, though it would be certain if pasted afresh.
 - Offers that share a word come one at a time. Words also wait if their linking letter depends on an
   earlier question ("vanns pumpe" in "Reserve sjø vanns pumpe"), and so does the second half of a
-  shared ending while the first has a doubtful space. A space whose words no longer seem to belong
-  together after an answer stays open, and isn't asked about.
+  shared ending while the first has a doubtful space. The word after a split owner or a certain
+  shared ending begins no question until that has been joined or left. A space whose words no longer
+  seem to belong together after an answer stays open, and isn't asked about.
 - Answering apart for "sjø vanns pumpe" leaves both spaces, since the s is then no link, and "vanns
   pumpe" is asked about next.
 - Answering apart leaves one ordinary space, even where there were two or a no-break space.
@@ -251,10 +293,13 @@ is added by just those two steps, and the rest of editing the word list, are onl
 - A word in a hint is explained as it's written. Copy's "places still to look at" counts offers,
   questions and hints.
 - A hint's second word may have only its own linking letter, so "Bytt aksel motors" gets none.
-- An answer is for one place in the text. It's forgotten when you type inside those words, or replace
-  a selection that reaches into them, even with the same words, and Undo brings it back. Until then
-  its spaces stay, even if more words are typed beside it or joined to its ends. Keeping a space
-  doesn't settle the hyphen of the word after it, so "Test ventil, drifts- og …" asks twice.
+- An answer is for one place in the text. It's forgotten when you type inside those words, or
+  replace a selection that reaches into them, even with the same words, and Undo brings it back.
+  Until then its spaces stay, even if more words are typed beside it or joined to its ends. Keeping
+  a space doesn't settle the hyphen of the word after it, so "Test ventil, drifts- og …" asks twice.
+- The answer for a word of a series outlasts a paste that only puts a comma in place of its comma.
+- The selection is only known for typing, pasting and deleting. If a browser extension rewrites the
+  text, the two texts are compared, and an answer stays on words that come out the same.
 - Where a stem that links with s is followed by an s, and the word can be read either way, that s is
   the link. So "redningslag" is redning + s + lag (rescue team), and has no "slag" in it.
 - An unlisted word is joined only by its hint. Unknown letters in a long word are shown as unknown,
@@ -272,6 +317,23 @@ It has a few hundred stems and a little grammar, so it asks about many words tha
 sure of, such as "Brann pumpe lekker". No Norwegian speaker has checked the starter list or the
 small words.
 
+Some split compounds get no mark, and the page then says "No split compounds found":
+
+- those that end in a plain word: "natt skiftet", "funksjons testet" and "vedlikeholds fritt";
+- a missing hyphen before an unlisted word, an adjective or "og/eller": "drifts og
+  tilstandsrapport", "drifts og sikkerhetskritisk utstyr" and "innløps og/eller utløpsventil";
+- "H₂S alarm", with a subscript.
+
+Some English is wrong, and isn't called a guess:
+
+- A word that the list reads by accident counts as known. "mannskap" (crew) is "man cabinet", and
+  Mend all turns "Oppdater mannskap liste" into "mannskapliste".
+- An s is only preferred as the link after a stem that's listed with one, so "vaktslag" is "watch
+  stroke". And it's preferred even where the writer left a link out, and meant redning + slag.
+- Both of Apart's readings are given even where one is nonsense ("the start cools"), and a verb is
+  only read as one if it's listed. A word list that was changed before "feiler" and "faller" came
+  into the starter list doesn't have them until they're added or the starter list is restored.
+
 The whole text is checked at each keystroke. That took about 150 ms for 32 KB with 750 findings, so
 it suits a work order better than a manual.
 
@@ -279,7 +341,8 @@ it suits a work order better than a manual.
 
 It's all in site/src, with each file's tests beside it. models.tests has a plain reading of the
 rule for tags, which the scanner is compared with, hints.tests has one of the signs, and
-series.tests has one of a series.
+series.tests has one of a series. seams.tests tries every noun as an owner, and words.tests adds an
+abbreviation for every word that the page knows.
 
 | For | Files |
 |-|-|

@@ -1,5 +1,8 @@
 # Reviews
 
+Bugs 1, 3, 4, 6 and 7 have since been fixed, and so has bug 2 where the writer wrote the s. README.md
+gives the other bugs and the questions as limits.
+
 ## 2027-01-09, at aed9900
 
 **Tried.** About 200 hand-written sentences and words: series, linking letters, abbreviations, tags,
