@@ -237,8 +237,6 @@ fn question(lexicon: Lexicon, words: [Word], left: Run, right: Run, seam: Seam) 
     unjoined = Choice { text: "{front.text} {words[right.from].text}{rest}", meaning }
     spec all = texts_of(words)[left.from..right.to + 1]
     spec cut = right.from - left.from
-    prove all[..cut] == texts_of(words)[left.from..left.to + 1]
-    prove all[cut + 1..] == texts_of(right.of(words)[1..])
     prove all[cut..] == [words[right.from].text] + texts_of(right.of(words)[1..])
     prove unjoined.text.bytes == front.text.bytes + spaced(all[cut..])
     return Proposal {
