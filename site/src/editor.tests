@@ -1,5 +1,5 @@
 import test_tabs { BrowserTab, css, open_tab, wait }
-import ./helpers { field, open_with, status }
+import ./helpers { choices, field, kept_places, open_with, status }
 
 with test_tabs
 
@@ -123,8 +123,6 @@ test "an answer goes with its line, and doesn't pass to the same words on the ne
     and tab.texts(css(".mark-question[data-token]")) == ["Røyk fritt"]
 }
 
-fn kept_places(tab: BrowserTab) -> List<Text> { tab.texts(css(".findings footer")) }
-
 const one_place = "You kept 1 place apart. Ask again"
 
 test "an answer doesn't pass to a text that's pasted over it, and Undo brings it back" {
@@ -149,7 +147,7 @@ test "pasting over one line forgets its answer, and not the other line's" {
   tab.click("Sjekk liste: check the list")
   for key in ["ctrl+end", "shift+home"] { tab.press_in(field, key) }
   tab.paste(field, "Sjekk liste for livbåtøvelsen ligger hos verneombudet.")
-  expect tab.texts(css(".choice b")) == ["Sjekk liste", "Sjekkliste"]
+  expect choices(tab) == ["Sjekk liste", "Sjekkliste"]
   expect kept_places(tab) == [one_place]
 }
 

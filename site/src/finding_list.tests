@@ -1,5 +1,5 @@
 import test_tabs { BrowserTab, css, open_tab, role }
-import ./helpers { field, hinted, open_with, status }
+import ./helpers { choices, field, hinted, kept_places, open_with, status }
 
 with test_tabs
 
@@ -85,7 +85,7 @@ test "words that the page can't be sure of are a question, with the English for 
   tab = open_with("Brann pumpe lekker. Har motor spenning?")
   expect status(tab) == ["2 questions for you"] and tab.is_disabled("Mend all")
   tab.click("motor spenning: separate words: “motor” and “voltage”")
-  expect tab.texts(css(".choice b")) == ["Brann pumpe", "Brannpumpe"]
+  expect choices(tab) == ["Brann pumpe", "Brannpumpe"]
   expect tab.texts(css(".choice span")) == ["separate words: “fire” and “pump”", "fire pump"]
   tab.click("Brannpumpe: fire pump")
   expect tab.value(field) == "Brannpumpe lekker. Har motor spenning?"
@@ -94,10 +94,10 @@ test "words that the page can't be sure of are a question, with the English for 
 
 test "no to a hyphen leaves the next space to its own question, even after a reload" {
   tab = open_with("Bytt brann og gass detektor.")
-  expect tab.texts(css(".choice b")) == ["brann og gass detektor", "brann- og gassdetektor"]
+  expect choices(tab) == ["brann og gass detektor", "brann- og gassdetektor"]
   tab.click("brann og gass detektor: fire, and separate words: “gas” and “detector”")
   tab.reload()
-  expect tab.texts(css(".choice b")) == ["gass detektor", "gassdetektor"]
+  expect choices(tab) == ["gass detektor", "gassdetektor"]
   tab.click("gassdetektor: gas detector")
   expect tab.value(field) == "Bytt brann og gassdetektor." and status(tab) == ["Nothing left"]
 }
@@ -307,4 +307,53 @@ test "a question, a hyphen and a hint each say when the list doesn't expect thei
   expect tab.texts(css(".why")) == ["liv", "motor", "leder"].map(
     stem => "The list doesn’t expect an s after “{stem}”, but yours is kept."
   )
+}
+
+test "a saved draft opens with the hyphen that was left and the space that was doubted" {
+  tab = open_tab("/")
+  text = "Les drifts, natt- og skiftrapport. Ved feilmelding lag rapport."
+  places = `"kept":[{"start":4,"end":11}],"doubted":[{"start":50,"end":51}]`
+  tab.store(:local, "draft", `{"text":"` + text + `",` + places + "}")
+  tab.reload()
+  expect tab.value(field) == text and status(tab) == ["1 question for you"]
+  expect choices(tab) == ["feilmelding lag", "feilmeldingslag"]
+  expect kept_places(tab) == ["You kept 1 place apart. Ask again"]
+  tab.click("Ask again")
+  expect status(tab) == ["1 to join, 1 question for you"] and tab.texts(css("ins")) == ["drifts-"]
+  expect choices(tab) == ["feilmelding lag", "feilmeldingslag"]
+}
+
+test "Apart for a split word that links with s leaves that s to a question of its own" {
+  text = "sjø vanns pumpe"
+  tab = open_with(text)
+  tab.click(css(".choice:first-child"))
+  for _ in 0..2 {
+    expect tab.value(field) == text and status(tab) == ["1 question for you"]
+    expect kept_places(tab) == ["You kept 1 place apart. Ask again"]
+    expect choices(tab) == ["vanns pumpe", "vannspumpe"]
+    expect tab.texts(css(".why"))
+      == ["The list doesn’t expect an s after “vann”, but yours is kept."]
+    tab.reload()
+  }
+
+  tab.click("vanns pumpe: the water's pump")
+  expect tab.value(field) == text and status(tab) == ["Nothing left"]
+  expect kept_places(tab) == ["You kept 2 places apart. Ask again"]
+}
+
+test "a listed compound decides whether an s stays, and its card has no note about it" {
+  tab = open_with("Sjekk livs båt. Les dags, natt- og skiftrapport.")
+  expect status(tab) == ["1 to join, 1 question for you"] and tab.texts(css("ins")) == ["livbåt"]
+  expect tab.texts(css(".why")) == ["“liv” takes no linking letter."]
+  expect choices(tab) == ["dags", "dags-"]
+  expect tab.texts(css(".choice span")) == ["day", "daily report"]
+}
+
+test "a verb and an owner are asked about, and an s that its stem links with is not" {
+  tab = open_with(
+    "Brann og gassdetektor feiler. Følg drifts leders vurdering. Varsle anleggs leder."
+  )
+  expect status(tab) == ["1 to join, 2 questions for you"]
+  expect tab.texts(css(".choice:first-child b")) == ["gassdetektor feiler", "leders vurdering"]
+  expect tab.texts(css("ins")) == ["anleggsleder"]
 }

@@ -13,3 +13,8 @@ pub fn open_with(text: Str) -> BrowserTab {
 pub fn hinted(tab: BrowserTab) -> List<Text> { tab.texts(css(".hint del")) }
 
 pub fn status(tab: BrowserTab) -> List<Text> { tab.texts(css(".findings [role=status]")) }
+
+// Both answers to each question, the one apart first.
+pub fn choices(tab: BrowserTab) -> List<Text> { tab.texts(css(".choice b")) }
+
+pub fn kept_places(tab: BrowserTab) -> List<Text> { tab.texts(css(".findings footer")) }

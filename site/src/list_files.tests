@@ -3,9 +3,9 @@ import ./helpers { field, hinted, open_with }
 
 with test_tabs
 
-fn load(tab: BrowserTab, contents: Str) {
+fn load(tab: BrowserTab, contents: [u8]) {
   tab.click(role(:tab, "Word list"))
-  tab.add_file("words.txt", "text/plain", contents.bytes)
+  tab.add_file("words.txt", "text/plain", contents)
   tab.type(css("input[type=file]"), "words.txt")
 }
 
@@ -87,4 +87,28 @@ test "a file with a bad line ignores nothing" {
   expect tab.is_visible("Nothing was added. Line 2: Only a single word can be ignored.")
   tab.click(role(:tab, "Editor"))
   expect hinted(tab) == ["sprukket slange"]
+}
+
+test "a file that isn't UTF-8 adds nothing" {
+  tab = open_tab("/")
+  latin_1_oe: List<u8> = [0xf8]
+  load(tab, concat(["gjerde; noun; ; fence\nr", latin_1_oe, "r; noun; ; tube"]))
+  expect tab.is_visible("That file isn’t UTF-8 text, so nothing was added.")
+  expect tab.is_disabled("Restore the starter list")
+}
+
+test "the question about replacing someone's own words names only the first eight" {
+  nouns = ["aksel", "boks", "gjerde", "hette", "kart", "lampe", "ring", "rist", "sil", "syre"]
+  tab = open_tab("/")
+  for meaning in ["mine", "theirs"] {
+    load(tab, nouns.map(noun => "{noun}; noun; ; {meaning}\n").join(""))
+  }
+
+  named = "“aksel”, “boks”, “gjerde”, “hette”, “kart”, “lampe”, “ring”, “rist” and 2 more"
+  expect tab.is_visible("Replace 10 words that you added or changed?")
+  expect tab.is_visible(
+    "The file has its own version of {named}. Its other words are added either way."
+  )
+  tab.click("Keep mine")
+  expect tab.is_visible("Added or changed 0 words.")
 }

@@ -1,5 +1,5 @@
 import test_tabs { BrowserTab, css, open_tab, role }
-import ./helpers { field, open_with }
+import ./helpers { field, open_with, status }
 
 with test_tabs
 
@@ -90,4 +90,18 @@ test "the editor's keys do nothing to a text that can't be seen" {
   tab.click(role(:tab, "Word list"))
   tab.press("ctrl+enter")
   expect offers(tab) == ["oljefilter"] and tab.value(field) == "i olje filter"
+}
+
+test "an added abbreviation is one in a series, and the ordinary word at the end of a sentence" {
+  tab = open_with("Les FAT, drifts og vedlikeholds plan. Bytt olje FAT.")
+  tab.click(role(:tab, "Word list"))
+  tab.click("Add a word")
+  fill_in(tab, "FAT", "factory acceptance test")
+  tab.type(css("dialog select[aria-label='Kind']"), "abbreviation")
+  tab.click("Save")
+  tab.click(role(:tab, "Editor"))
+  tab.click("Mend all")
+  expect tab.value(field) == "Les FAT, drifts- og vedlikeholdsplan. Bytt oljefat."
+  expect status(tab) == ["1 question for you"]
+  expect tab.is_visible("FAT-: factory acceptance test plan")
 }

@@ -1,5 +1,5 @@
 import test_tabs { css, open_tab, wait }
-import ./helpers { field, open_with }
+import ./helpers { choices, field, open_with }
 
 with test_tabs
 
@@ -72,7 +72,7 @@ test "choosing an example or clearing can be undone" {
   tab.click("Examples")
   tab.click("A shift log in capitals")
   expect tab.texts(css("ins")) == ["H2S-ALARM", "STARTBATTERI", "INNLØPS- OG UTLØPSVENTIL"]
-  expect tab.texts(css(".choice b")) == [
+  expect choices(tab) == [
     "NATT SKIFT", "NATTSKIFT", "PROSESS OMRÅDE", "PROSESSOMRÅDE", "GASS SENSOR", "GASSENSOR",
     "BRANN PUMPE", "BRANNPUMPE", "TOM GANG", "TOMGANG",
   ]
@@ -112,4 +112,14 @@ test "two tabs share the text, and neither can undo the other's work" {
   expect first.value(field) == "i oljefilter" and first.is_disabled("Undo")
   first.type(field, "i oljefilter, i gass tank")
   expect second.texts(css("ins")) == ["gasstank"] and second.is_disabled("Undo")
+}
+
+test "Ctrl+Y redoes Mend all, in the text and outside it" {
+  tab = open_with("Bytt olje filter")
+  for button in ["Mend all", "Undo"] { tab.click(button) }
+  expect tab.value(field) == "Bytt olje filter"
+  tab.press_in(each(field, "Undo"), "ctrl+y")
+  expect tab.value(field) == "Bytt oljefilter"
+  tab.click("Clear")
+  expect tab.is_visible("There’s no word to take apart yet.")
 }
