@@ -1,14 +1,6 @@
-import ./draft { Draft }
 import ./entries { Kind, starter }
+import ./helpers { mended, starter_lexicon }
 import ./review { Review }
-
-const starter_lexicon = Lexicon(starter)
-
-fn mended(text: Str) -> Text {
-  var draft = Draft { text }
-  draft.mend_all(Review(starter_lexicon, text))
-  draft.text
-}
 
 fn listed(kind: Kind, pick: u16) -> Text {
   spellings = starter.filter(entry => entry.kind == kind).map(entry => entry.spelling)

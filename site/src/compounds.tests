@@ -1,7 +1,6 @@
 import ./entries { read_list, starter }
+import ./helpers { starter_lexicon }
 import ./words { Word }
-
-const starter_lexicon = Lexicon(starter)
 
 fn parts(word: Str) -> Text {
   explain(starter_lexicon, word).parts.map(part => part.text).join("|")

@@ -1,19 +1,9 @@
-import ./entries { starter }
-import ./lexicon { Lexicon }
+import ./helpers { answer_at, reviewed, starter_lexicon }
 import ./models { tags_in }
-
-const starter_lexicon = Lexicon(starter)
-
-fn reviewed(draft: Draft) -> Review { draft.review(starter_lexicon) }
 
 fn open_words(draft: Draft) -> List<Text> {
   review = reviewed(draft)
   review.findings.map(finding => review.written(finding))
-}
-
-fn answer_at(edit draft: Draft, index: Int, answer: Answer) {
-  review = reviewed(draft)
-  draft.answer(review, review.findings[index], answer)
 }
 
 fn open_hints(draft: Draft) -> List<Text> {

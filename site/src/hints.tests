@@ -1,7 +1,5 @@
-import ./entries { starter }
+import ./helpers { starter_lexicon }
 import ./review { Review }
-
-const starter_lexicon = Lexicon(starter)
 
 // Each hint, as "first second > joined".
 fn hints(text: Str, ignored: [Text] = []) -> List<Text> {

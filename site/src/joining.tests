@@ -1,6 +1,4 @@
-import ./entries { starter }
-
-const starter_lexicon = Lexicon(starter)
+import ./helpers { starter_lexicon }
 
 fn joined(text: Str) -> Joined {
   join_all(starter_lexicon, text.words().list().map(word => Word(starter_lexicon, word)))

@@ -1,8 +1,7 @@
 import ./draft { Answer, Draft }
 import ./entries { Entry, Kind, Link, starter }
+import ./helpers { starter_lexicon }
 import ./marks { marks_of }
-
-const starter_lexicon = Lexicon(starter)
 
 fn explained(text: Str, token: Int) -> List<Text> {
   found = look_up(starter_lexicon, Review(starter_lexicon, text), token) else return []

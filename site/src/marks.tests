@@ -1,6 +1,4 @@
-import ./entries { starter }
-
-const starter_lexicon = Lexicon(starter)
+import ./helpers { starter_lexicon }
 
 fn marked(text: Str) -> List<Mark> { marks_of(starter_lexicon, Review(starter_lexicon, text)) }
 

@@ -1,16 +1,5 @@
 import ./draft { Answer, Draft }
-import ./entries { starter }
-import ./review { Review }
-
-const starter_lexicon = Lexicon(starter)
-
-fn reviewed(draft: Draft) -> Review { draft.review(starter_lexicon) }
-
-fn mended(text: Str) -> Text {
-  var draft = Draft { text }
-  draft.mend_all(reviewed(draft))
-  draft.text
-}
+import ./helpers { endings, mended, reviewed, starter_lexicon }
 
 // Takes every certain offer, and gives every question this answer, until nothing is left.
 fn all_answered(text: Str, answer: Answer) -> Text {
@@ -21,18 +10,6 @@ fn all_answered(text: Str, answer: Answer) -> Text {
     finding = review.findings.first() else return draft.text
     if finding.is_question() { draft.answer(review, finding, answer) }
   }
-}
-
-// Each text that has nothing left to offer after this many answers at most, given in any order.
-fn endings(draft: Draft, answers: Int) -> List<Text> {
-  review = reviewed(draft)
-  if review.findings.is_empty() { return [draft.text] }
-  if answers == 0 { return [] }
-  review.findings.flat_map(finding => Answer.all.flat_map(answer => {
-    var next = copy draft
-    next.answer(review, finding, answer)
-    endings(next, answers - 1)
-  }))
 }
 
 test "a certain shared ending leaves the verb after it to a question" {
@@ -69,7 +46,7 @@ test "two answers lead to whichever sentence the writer meant" {
     ("Bytt brann og gass detektor.", "Bytt brann og gassdetektor."),
     ("Bytt brann og gass detektor.", "Bytt brann- og gassdetektor."),
   )
-  expect endings(Draft { text }, 2).has(meant)
+  expect endings(Draft { text }, within: 2).has(meant)
 }
 
 expect reviewed(Draft { text: "Bytt brann og gassdetektor." }).findings.is_empty()
@@ -185,5 +162,5 @@ test "a joined answer doesn't hand the next spaces to Mend all" {
   expect review.findings.map(finding => review.written(finding)) == ["feil melding", "lag rapport"]
   draft.answer(review, review.findings[0], :join)
   draft.mend_all(reviewed(draft))
-  expect draft.text == "Ved feilmelding lag rapport." and endings(draft, 2).has(draft.text)
+  expect draft.text == "Ved feilmelding lag rapport." and endings(draft, within: 2).has(draft.text)
 }

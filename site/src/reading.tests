@@ -1,6 +1,4 @@
-import ./entries { starter }
-
-const starter_lexicon = Lexicon(starter)
+import ./helpers { starter_lexicon }
 
 // Writes a reading as its pieces, with a mark on those that aren't stems.
 fn cuts(word: Str, guesses: Bool = false) -> Text {

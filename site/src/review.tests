@@ -1,8 +1,7 @@
 import ./compounds { explain }
 import ./entries { read_list, starter }
+import ./helpers { starter_lexicon }
 import ./offers { Choice }
-
-const starter_lexicon = Lexicon(starter)
 
 // Each finding, as "written > joined", or as "written ? joined" if it's a question.
 fn offers(text: Str) -> List<Text> {

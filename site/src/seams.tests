@@ -1,25 +1,7 @@
 import ./draft { Answer, Draft }
 import ./compounds { explain }
 import ./entries { Entry, read_list, starter }
-
-const starter_lexicon = Lexicon(starter)
-
-fn mended(text: Str, lexicon: Lexicon = starter_lexicon) -> Draft {
-  var draft = Draft { text }
-  draft.mend_all(draft.review(lexicon))
-  draft
-}
-
-// Each text that some answers end with, given in any order.
-fn endings(draft: Draft) -> List<Text> {
-  review = draft.review(starter_lexicon)
-  if review.findings.is_empty() { return [draft.text] }
-  review.findings.flat_map(finding => Answer.all.flat_map(answer => {
-    var next = copy draft
-    next.answer(review, finding, answer)
-    endings(next)
-  }))
-}
+import ./helpers { endings, mended, starter_lexicon, starter_with }
 
 test "Mend all joins a split owner, and leaves the space after its s to a question" {
   (text, expected, meaning) = each(
@@ -34,7 +16,7 @@ test "Mend all joins a split owner, and leaves the space after its s to a questi
       "the safety representative's assessment",
     ),
   )
-  var draft = mended(text)
+  var draft = Draft { text: mended(text) }
   review = draft.review(starter_lexicon)
   expect draft.text == expected
   expect review.findings.map(finding => finding.offer.apart?.meaning) == [meaning]
@@ -43,8 +25,8 @@ test "Mend all joins a split owner, and leaves the space after its s to a questi
 }
 
 test "what a split owner owns begins no question, so a second Mend all has nothing to do" {
-  text = mended("arbeids givers båt arbeids givers").text
-  expect text == "arbeidsgivers båt arbeidsgivers" and mended(text).text == text
+  text = mended("arbeids givers båt arbeids givers")
+  expect text == "arbeidsgivers båt arbeidsgivers" and mended(text) == text
 }
 
 expect endings(Draft { text: "Verne ombuds vurdering er vedlagt." })
@@ -58,7 +40,7 @@ const own_words = """
   nødvern; noun; e; emergency guard
   """
 
-const own_list: List<Entry> = starter + (read_list(own_words) catch bad { panic("{bad.message}") })
+const own_list: List<Entry> = starter_with(own_words)
 const own_lexicon = Lexicon(own_list)
 
 // The word with a space before each of its stems but the first.
@@ -128,7 +110,7 @@ test "Mend all drops no s, unless the compound is listed without it or three wou
       ((phrase, after)) => phrases[phrase % phrases.size] + after_phrase[after % after_phrase.size]
     )
     .join("")
-  result = mended(if is_led { "Bytt {text}" } else { text }, lexicon: own_lexicon).text
+  result = mended(if is_led { "Bytt {text}" } else { text }, lexicon: own_lexicon)
   letters = result.replace(" ", "").replace("-", "")
   words = text.replace("-", "").words().list()
   for at, word in words {
@@ -156,10 +138,10 @@ test "an s that the list doesn't expect is a question, whose joined answer keeps
     ("Les dags, natt- og skiftrapport.", "Les dags-, natt- og skiftrapport."),
     ("Les dags og inspeksjonsrapport.", "Les dags- og inspeksjonsrapport."),
   )
-  expect mended(text).text == text and endings(Draft { text }) == [joined, text]
+  expect mended(text) == text and endings(Draft { text }) == [joined, text]
 }
 
-expect mended("Sjekk livs båt. Bytt sjø vanns pumpe. Bytt gass sensor.").text
+expect mended("Sjekk livs båt. Bytt sjø vanns pumpe. Bytt gass sensor.")
   == "Sjekk livbåt. Bytt sjøvannspumpe. Bytt gassensor."
 
 // "ventil" ends no listed compound but tilbakeslagsventil, and "gjerde" isn't listed at all.
@@ -177,7 +159,7 @@ test "after any stem with no link, each kind of card keeps the writer's s, and n
     text = "{entry.spelling}s{rest}"
     review = Draft { text }.review(starter_lexicon)
     joined = review.hints.first()?.joined else review.findings[0].offer.joined.text
-    expect joined == "{entry.spelling}s{kept}" and mended(text).text.starts_with(text.cut(' ').0)
+    expect joined == "{entry.spelling}s{kept}" and mended(text).starts_with(text.cut(' ').0)
   }
 }
 

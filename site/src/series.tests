@@ -1,17 +1,6 @@
 import ./draft { Answer, Draft }
-import ./entries { starter }
-import ./review { Review }
+import ./helpers { answer_at, endings, mended, reviewed, starter_lexicon }
 import ./spans { Span }
-
-const starter_lexicon = Lexicon(starter)
-
-fn reviewed(draft: Draft) -> Review { draft.review(starter_lexicon) }
-
-fn mended(text: Str) -> Text {
-  var draft = Draft { text }
-  draft.mend_all(reviewed(draft))
-  draft.text
-}
 
 fn has_nothing_left(draft: Draft) -> Bool {
   reviewed(draft).findings.is_empty() and reviewed(draft).hints.is_empty()
@@ -27,22 +16,6 @@ fn hyphens(draft: Draft) -> List<Text> {
 }
 
 fn hyphens_in(text: Str) -> List<Text> { hyphens(Draft { text }) }
-
-fn answer_at(edit draft: Draft, index: Int, answer: Answer) {
-  review = reviewed(draft)
-  draft.answer(review, review.findings[index], answer)
-}
-
-// The text that each order of joining all the cards ends with.
-fn after_every_order(draft: Draft) -> List<Text> {
-  review = reviewed(draft)
-  if review.findings.is_empty() { return [draft.text] }
-  review.findings.flat_map(finding => {
-    var next = copy draft
-    next.answer(review, finding, :join)
-    after_every_order(next)
-  })
-}
 
 test "one Mend all finishes a series, and so does Join on each card in any order" {
   (text, finished) = each(
@@ -73,7 +46,7 @@ test "one Mend all finishes a series, and so does Join on each card in any order
     ),
   )
   expect mended(text) == finished and has_nothing_left(Draft { text: finished })
-  expect after_every_order(Draft { text }).all(joined => joined == finished)
+  expect endings(Draft { text }, answers: [Answer.join]).all(joined => joined == finished)
 }
 
 test "with no shared ending, there's no hyphen" {
@@ -175,7 +148,7 @@ test "split words that are certain count as one, wherever they are in the series
     ("drifts, vedlikeholds- og beredskaps plan", "drifts-, vedlikeholds- og beredskapsplan"),
   )
   expect mended(text) == finished and has_nothing_left(Draft { text: finished })
-  expect after_every_order(Draft { text }).all(joined => joined == finished)
+  expect endings(Draft { text }, answers: [Answer.join]).all(joined => joined == finished)
 }
 
 test "a certain join stays certain when its word's hyphen is a question" {
@@ -208,7 +181,7 @@ test "a word is spelled the same in whatever order the questions before it are j
     ("Reserve sjø vann, olje- og gasspumpe", "Reservesjøvanns-, olje- og gasspumpe"),
     ("drifts, brann vanns, olje- og gasspumpe", "drifts-, brannvanns-, olje- og gasspumpe"),
   )
-  expect after_every_order(Draft { text }).all(joined => joined == finished)
+  expect endings(Draft { text }, answers: [Answer.join]).all(joined => joined == finished)
 }
 
 test "a hint waits for the hyphen of its word" {

@@ -1,8 +1,6 @@
 import unicode
 import ./entries { fold, starter }
-import ./lexicon { Lexicon }
-
-const starter_lexicon = Lexicon(starter)
+import ./helpers { starter_lexicon }
 
 fn small(text: Str) -> Bool { is_small(Word(starter_lexicon, text)) }
 

@@ -1,7 +1,6 @@
-import ./entries { read_list, starter }
+import ./entries { read_list }
+import ./helpers { starter_lexicon }
 import ./lexicon { Lexicon }
-
-const starter_lexicon = Lexicon(starter)
 
 fn word(text: Str) -> Word { Word(starter_lexicon, text) }
 

@@ -2,6 +2,7 @@ import unicode
 import ./compounds { explain }
 import ./draft { Answer, Draft }
 import ./entries { read_list, starter }
+import ./helpers { mended, starter_lexicon, starter_with }
 import ./lookup { look_up }
 import ./review { Review }
 import ./small_words { small_words }
@@ -12,13 +13,7 @@ const added_words = """
   TA; abbreviation; ; turnaround
   """
 
-const own_lexicon = Lexicon(starter + (read_list(added_words) catch bad { panic("{bad.message}") }))
-
-fn mended(text: Str, lexicon: Lexicon = own_lexicon) -> Text {
-  var draft = Draft { text }
-  draft.mend_all(Review(lexicon, text))
-  draft.text
-}
+const own_lexicon = Lexicon(starter_with(added_words))
 
 // Each card's joined form, and each question's apart meaning.
 fn cards(text: Str, lexicon: Lexicon = own_lexicon) -> List<(Text, Text?)> {
@@ -28,19 +23,21 @@ fn cards(text: Str, lexicon: Lexicon = own_lexicon) -> List<(Text, Text?)> {
 }
 
 test "an added abbreviation is read as one where it's written as it's listed" {
-  expect mended("Oppdater AT skjema. Oppdater FAT prosedyre. Oppdater TA plan.")
-    == "Oppdater AT-skjema. Oppdater FAT-prosedyre. Oppdater TA-plan."
+  expect mended(
+    "Oppdater AT skjema. Oppdater FAT prosedyre. Oppdater TA plan.",
+    lexicon: own_lexicon,
+  ) == "Oppdater AT-skjema. Oppdater FAT-prosedyre. Oppdater TA-plan."
   expect explain(own_lexicon, "FAT-prosedyre").meaning == "factory acceptance test procedure"
 }
 
 test "it doesn't take over an ordinary word" {
-  expect mended("Ta prøve av oljen.") == "Ta prøve av oljen."
+  expect mended("Ta prøve av oljen.", lexicon: own_lexicon) == "Ta prøve av oljen."
   expect cards(each("Sjekk at ventil er stengt.", "SJEKK AT VENTIL ER STENGT.")).is_empty()
   expect cards("Bestill ett fat olje.") == [("fatolje", "drum of oil")]
 }
 
 test "one that isn't written as it's listed is a question" {
-  expect mended("BYTT ESD VENTIL") == "BYTT ESD-VENTIL"
+  expect mended("BYTT ESD VENTIL", lexicon: own_lexicon) == "BYTT ESD-VENTIL"
   expect cards("Bytt esd ventil.") is [("esd-ventil", some(_))]
 }
 
@@ -57,7 +54,6 @@ const twins: List<Entry> = (ordinary_words + ["xq"]).map(word => Entry {
   meaning: "thing",
 })
 
-const starter_lexicon = Lexicon(starter)
 const twins_last = Lexicon(starter + twins)
 const twins_first = Lexicon(twins + starter)
 
@@ -115,7 +111,8 @@ test "Mend all joins no abbreviation that isn't written as it's listed" {
     lower = entry.spelling.lower_ascii()
     for written in [lower, entry.spelling[..1] + lower[1..]] {
       text = "{lead}{written} {rest}"
-      expect mended(text) == text and (lead.ends_with("-") or not cards(text).is_empty())
+      expect mended(text, lexicon: own_lexicon) == text
+        and (lead.ends_with("-") or not cards(text).is_empty())
     }
   }
 }
