@@ -23,3 +23,8 @@ pub fn tags_in(text: Str) -> List<Text> {
 
   tags
 }
+
+// This doesn't use the scanner, so that it would notice a mistake there.
+pub fn marks_and_digits(text: Str) -> List<Char> {
+  text.char_list().filter(c => c.is_digit() or ",.\n\t/–+_«".char_list().has(c))
+}

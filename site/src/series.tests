@@ -1,5 +1,7 @@
 import ./draft { Answer, Draft }
-import ./helpers { answer_at, endings, mended, reviewed, starter_lexicon }
+import ./helpers {
+  Answers, answer_any, answer_at, endings, expect_to_run_out, mended, reviewed, starter_lexicon,
+}
 import ./spans { Span }
 
 fn has_nothing_left(draft: Draft) -> Bool {
@@ -253,4 +255,62 @@ test "the hyphens are just those that the rule gives, and the other offers stay"
   expect review.findings[added.size..].map(finding => finding.offer)
     == reviewed(Draft { text: tail.text }).findings.map(finding => finding.offer)
   expect review.hints.is_empty()
+}
+
+const series_items: List<Text> = [
+  "drifts", "HOVED", "olje", "arbeid", "H2S", "nød stasjons", "nød stasjon", "brann vanns",
+  "Bytt brann vanns", "Reserve sjø vann", "Test ventil", "på aksel tetning", "tilstands", "P-1",
+  "drifts og nød plan",
+]
+
+const series_tails: List<Text> = [
+  " og beredskaps plan", " eller hovedplan", " og gass detektor", " og gassindustri",
+  " og hoved ventil feiler", " og tilstands rapport", " og nød olje og hoved plan",
+]
+
+type Items = List<(u8, u8)> where 1 <= it.size <= 6
+
+fn series_text(items: Items, tail: u8) -> Text {
+  hyphens = ["", "", "-"]
+  items
+      .map(((item, hyphen)) => series_items[item % series_items.size] + hyphens[hyphen % 3])
+      .join(", ")
+    + series_tails[tail % series_tails.size]
+}
+
+test "so do the cards of a series" (items: Items, tail: u8, answers: Answers) {
+  expect_to_run_out(series_text(items, tail), answers)
+}
+
+test "however far a series is answered, Mend all leaves only questions, and no double hyphen" (
+  items: Items,
+  tail: u8,
+  answers: Answers,
+) {
+  var draft = Draft { text: series_text(items, tail) }
+  for (order, answer) in answers + [(0, Answer.join)] {
+    var finished = copy draft
+    finished.mend_all(reviewed(finished))
+    expect reviewed(finished).certain_mends().is_empty() and not finished.text.contains("--")
+    if not answer_any(edit draft, order, answer) { break }
+    expect not draft.text.contains("--")
+  }
+}
+
+test "Join on each certain card of a series, in any order, does what Mend all does" (
+  items: Items,
+  tail: u8,
+  order: u8,
+) {
+  var at_once = Draft { text: series_text(items, tail) }
+  var in_turn = copy at_once
+  at_once.mend_all(reviewed(at_once))
+  loop {
+    review = reviewed(in_turn)
+    certain = review.findings.filter(finding => not finding.is_question())
+    if certain.is_empty() { break }
+    in_turn.answer(review, certain[order % certain.size], :join)
+  }
+
+  expect in_turn.text == at_once.text
 }

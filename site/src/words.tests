@@ -1,7 +1,7 @@
 import unicode
 import ./compounds { explain }
 import ./draft { Answer, Draft }
-import ./entries { read_list, starter }
+import ./entries { starter }
 import ./helpers { mended, starter_lexicon, starter_with }
 import ./lookup { look_up }
 import ./review { Review }
