@@ -66,7 +66,7 @@ test "after any stem that links with s, the s is its link if a word can follow i
   expect misread == []
 }
 
-test "where it can't, the word is still read with its link left out" {
+test "where an s can't be the link, the word is read with its link left out" {
   expect parts("driftstans") == "drift|stans" and meaning("sjøvannsystem") == "seawater system"
   expect parts("sikkerhetsystemboks") == "sikkerhet|system|boks"
 }

@@ -151,7 +151,7 @@ test "pasting over one line forgets its answer, and not the other line's" {
   expect kept_places(tab) == [one_place]
 }
 
-test "so does pasting the very same text, as a step of its own" {
+test "pasting the very same text forgets its answer, as a step of its own to undo" {
   tab = open_with("Røyk fritt")
   tab.click("Røyk fritt: smoke freely")
   for key in ["ctrl+end", ".", "ctrl+a"] { tab.press_in(field, key) }
@@ -189,7 +189,7 @@ test "whatever is pasted over, just the answers that it reached into are forgott
   }
 }
 
-test "a letter that's typed over itself forgets its answer too" {
+test "a letter that's typed over itself forgets its word's answer" {
   tab = open_with("Røyk fritt")
   tab.click("Røyk fritt: smoke freely")
   for key in ["ctrl+end", "shift+left", "t"] { tab.press_in(field, key) }

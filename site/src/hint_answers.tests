@@ -55,7 +55,7 @@ test "a hint that makes a listed word doesn't hand the next spaces to Mend all" 
   expect draft.text == "Ved havari lag rapport"
 }
 
-test "nor does one whose joined word makes its neighbor look like a command" {
+test "a joined hint that makes its neighbor look like a command hands no space to Mend all" {
   var draft = Draft { text: "NDT rapport test olje filter" }
   expect open_words(draft).first() == "rapport test"
   answer_at(edit draft, 0, :keep_apart)

@@ -47,18 +47,18 @@ test "there's no hint without a sign, or with the wrong kind of word" {
   ).is_empty()
 }
 
-test "there's none across punctuation, a line end or a column, or with a tag" {
+test "there's no hint across punctuation, a line end or a column, or with a tag" {
   between = each(", ", "\n", "\t", "   ", ". ", "/", " - ", "- ", " 21-PSV-1034 ")
   expect hints("Oppdater tilstands{between}rapport.").is_empty()
   expect hints("Oppdater tilstands {each("21-PSV-1034.", "rapport-21", "rapport_A")}").is_empty()
 }
 
-test "the second word is never an abbreviation, and doesn't begin with one" {
+test "a hint's second word is never an abbreviation, and doesn't begin with one" {
   second = each("NDT", "ESD", "esd", "NDT-rapport", "ESD-ventil", "esd-signal")
   expect hints("Oppdater tilstands {second}").is_empty()
 }
 
-test "nor does it begin with one letter and a hyphen, though the first may" {
+test "a hint's second word never begins with one letter and a hyphen, though its first may" {
   review = Review(starter_lexicon, each("Bytt ventil O-ring.", "Bytt ventil o-ring."))
   expect review.hints.is_empty() and review.findings.is_empty()
   expect hints("Bytt O-ring pakning.") == ["O-ring pakning > O-ringpakning"]
@@ -108,10 +108,10 @@ test "the signs miss some compounds, and see some that aren't there" {
   expect hints("LEGG VED NDT RAPPORT") == ["NDT RAPPORT > NDTRAPPORT"]
 }
 
-// What the ticket's terms make of some words, marked by hand so that this shares nothing with the
-// code. Each mark is a letter: Listed, can Begin a compound, Noun, Unfinished, Small, Command or
-// preposition, in Kapitals, begins with One letter and a hyphen, and Abbreviation, which for an
-// unlisted word depends on its neighbor.
+// What the terms under "Hints" in README.md make of some words, marked by hand so that this shares
+// nothing with the code. Each mark is a letter: Listed, can Begin a compound, Noun, Unfinished,
+// Small, Command or preposition, in Kapitals, begins with One letter and a hyphen, and
+// Abbreviation, which for an unlisted word depends on its neighbor.
 const samples: List<(Text, Text)> = [
   ("ventil", "LBN"), ("RØR", "LBNK"), ("pumpen", "LN"), ("koblings", "LBNU"), ("hoved", "LBU"),
   ("kjøle", "LB"), ("test", "LBNC"), ("Bytt", "LC"), ("kritisk", "L"), ("testet", "L"),
@@ -162,6 +162,6 @@ test "the hints are just those that the signs give, for any three of the samples
 
 type Row = List<u8> where 1 <= it.size <= 16
 
-test "and so they are in a longer row" (picks: Row) {
+test "the hints are just those that the signs give, in a longer row of the samples" (picks: Row) {
   expect_as_marked(picks.map(pick => samples[pick % samples.size]))
 }

@@ -45,7 +45,7 @@ test "Mend all closes no space that was answered apart" (picks: Row, orders: Row
 }
 
 // Words that are added at either end may seem to belong with the ones that were answered.
-test "nor does it when words are added around them, or when it's pressed twice" (
+test "Mend all leaves spaces answered apart when words are added around them, even pressed twice" (
   picks: Row,
   orders: Row,
   added: (u8, u8),
@@ -75,7 +75,7 @@ test "a shared ending that reaches into words answered apart leaves their space"
   expect draft.text == "sikkerhets- og oljefatfat hovedtom"
 }
 
-test "so does one that's certain" {
+test "a certain shared ending that reaches into words answered apart leaves their space" {
   var draft = Draft { text: "ventil feiler" }
   answer_at(edit draft, 0, :keep_apart)
   draft.retype("Innløps og utløps {draft.text}")

@@ -1,5 +1,5 @@
-// A slow, plain reading of README.md's rule. It shares no code with the page, so that a slip there
-// shows as a difference.
+// A slow, plain reading of the rule for equipment tags, under "Words, spaces and tags" in
+// README.md. It shares no code with the page, so that a slip there shows as a difference.
 import unicode
 
 // What a hyphen may have become in pasted text, and marks that nobody can see there.

@@ -82,7 +82,7 @@ test "only a joined answer closes the space after an s that its owner doesn't li
   expect closed == []
 }
 
-test "nor is it closed once the pieces of a compound that does link with s are kept apart" {
+test "the space after a compound's linking s stays open once its pieces are kept apart" {
   for owner in ["sjø vanns", "høy trykks", "tom gangs", "Reserve hav bunns"] {
     expect all_apart(Draft { text: "{owner} pumpe" }) == "{owner} pumpe"
   }
@@ -177,11 +177,11 @@ fn owner_text(picks: Row) -> Text {
   picks.map(pick => owner_words[pick % owner_words.size]).join(" ")
 }
 
-test "so do the cards for an s that may be a possessive" (picks: Row, answers: Answers) {
+test "the cards for an s that may be a possessive run out" (picks: Row, answers: Answers) {
   expect_to_run_out(owner_text(picks), answers)
 }
 
-test "and however far they're answered, Mend all leaves only questions" (
+test "however far the cards for owners are answered, Mend all leaves only questions" (
   picks: Row,
   answers: Answers,
 ) {

@@ -19,7 +19,7 @@ test "a certain shared ending leaves the verb after it to a question" {
   expect all_answered(text, :join) == "Innløps- og utløpsventilfeiler."
 }
 
-test "nor does the word after it begin a question, which would hide an offer from Mend all" {
+test "the word after a certain shared ending begins no question, which would hide an offer" {
   text = mended("Innløps og utløps ventil olje hoved bryter")
   expect text == "Innløps- og utløpsventil olje hovedbryter" and mended(text) == text
 }

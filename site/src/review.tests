@@ -240,7 +240,7 @@ test "words straight after a preposition are certain, up to one that could be a 
   expect offers("{preposition}, olje filter") == ["olje filter ? oljefilter"]
 }
 
-test "no other small word makes them certain" {
+test "no small word but the rule's prepositions makes the words after it certain" {
   expect offers("{each("en", "ny", "inn", "ut", "før", "om", "er")} olje filter")
     == ["olje filter ? oljefilter"]
 }
@@ -310,7 +310,7 @@ test "a question's two meanings differ even if the list makes its reading the sa
   expect offer.apart?.meaning == "separate words: “drum” and “oil”"
 }
 
-test "they differ for a shared ending too, and if the list copies the page's own wording" {
+test "two meanings differ for a shared ending, and if the list copies the page's own wording" {
   (text, meaning) = each(
     ("olje og gassindustri", "oil,"),
     ("olje industri", "separate words: “oil” and “industry”"),

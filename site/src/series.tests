@@ -206,8 +206,9 @@ expect hyphens_in(
   each("sikkerhets, tilstands, drifts- og vedlikeholdsplan", "nød, drifts- og tilstandskart")
 ).is_empty()
 
-// What the ticket makes of some words, marked by hand so that this shares nothing with the code. A
-// word that doesn't hang can't begin a compound, or has its hyphen already.
+// What the rule under "A series" in README.md makes of some words, marked by hand so that this
+// shares nothing with the code. A word that doesn't hang can't begin a compound, or has its hyphen
+// already.
 table Sample       | text: Str    | hung: Str? | is_sure: Bool | belongs: Bool {
   drifts           | "drifts"     | "drifts-"  | true          | true
   hoved            | "HOVED"      | "HOVED-"   | true          | true
@@ -278,7 +279,7 @@ fn series_text(items: Items, tail: u8) -> Text {
     + series_tails[tail % series_tails.size]
 }
 
-test "so do the cards of a series" (items: Items, tail: u8, answers: Answers) {
+test "the cards of a series run out" (items: Items, tail: u8, answers: Answers) {
   expect_to_run_out(series_text(items, tail), answers)
 }
 

@@ -29,7 +29,7 @@ test "each of the endings takes s, once" {
   expect has_its_s(word("{stem}s")) and not has_its_s(word(stem))
 }
 
-test "a word of five letters doesn't, however many bytes it has" {
+test "a word of five letters takes no s, however many bytes it has" {
   stem = each("ring", "sving", "åring", "O-ring", "helse")
   expect joined(stem, "test") == "{stem}test" and not has_its_s(word("{stem}s"))
 }

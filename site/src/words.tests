@@ -30,13 +30,13 @@ test "an added abbreviation is read as one where it's written as it's listed" {
   expect explain(own_lexicon, "FAT-prosedyre").meaning == "factory acceptance test procedure"
 }
 
-test "it doesn't take over an ordinary word" {
+test "an added abbreviation doesn't take over an ordinary word" {
   expect mended("Ta prøve av oljen.", lexicon: own_lexicon) == "Ta prøve av oljen."
   expect cards(each("Sjekk at ventil er stengt.", "SJEKK AT VENTIL ER STENGT.")).is_empty()
   expect cards("Bestill ett fat olje.") == [("fatolje", "drum of oil")]
 }
 
-test "one that isn't written as it's listed is a question" {
+test "an abbreviation that isn't written as it's listed is a question" {
   expect mended("BYTT ESD VENTIL", lexicon: own_lexicon) == "BYTT ESD-VENTIL"
   expect cards("Bytt esd ventil.") is [("esd-ventil", some(_))]
 }
@@ -92,7 +92,9 @@ const separators: List<Text> = [" ", " ", " ", " ", "s ", "", " og ", ", ", " ak
 
 type Picks = List<(u16, u8)> where it.size <= 12
 
-test "anywhere else, adding it changes nothing for the word that it's spelled like" (picks: Picks) {
+test "where an abbreviation doesn't stand out, adding it changes nothing for its ordinary twin" (
+  picks: Picks,
+) {
   lower = picks
     .map(
       ((word, after)) => ordinary_words[word % ordinary_words.size]
