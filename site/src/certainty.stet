@@ -20,7 +20,8 @@ pub spec fn is_beyond_doubt(lexicon: Lexicon, tokens: [Token], first: Int, gap: 
   has_lead = first >= 2 and tokens[first - 1].kind == :gap and tokens[first - 2].kind == :word
   is_led = if has_lead {
     lead = Word(lexicon, tokens[first - 2].text, setting: setting_at(tokens, first - 2))
-    lexicon.find(lead.ordinary, :command) is not none or (is_preposition(lead) and not may_be_verb)
+    is_command = lexicon.find(lead.folded, :command) is not none
+    not lead.is_clear_abbreviation and (is_command or (is_preposition(lead) and not may_be_verb))
   } else {
     false
   }
@@ -31,7 +32,7 @@ pub spec fn is_beyond_doubt(lexicon: Lexicon, tokens: [Token], first: Int, gap: 
 }
 
 spec fn is_preposition(word: Word) -> Bool {
-  word.ordinary is "av" | "bak" | "etter" | "for" | "fra" | "i" | "med" | "mot" | "over" | "på"
+  word.folded is "av" | "bak" | "etter" | "for" | "fra" | "i" | "med" | "mot" | "over" | "på"
     | "til" | "under" | "uten" | "ved"
 }
 
@@ -42,15 +43,15 @@ pub fn may_close(lexicon: Lexicon, words: [Word], from: Int, at: Int) -> Bool {
 
   // It may be a word that the list doesn't have, like the "Ta" of "Ta prøve".
   if words[at].ends_in_recased_abbreviation() { return false }
-  if from > 0 and lexicon.find(words[from - 1].ordinary, :command) is not none { return true }
-  follows_preposition = from > 0 and prepositions.has(words[from - 1].ordinary)
+  if from > 0 and words[from - 1].listed_as(lexicon, :command) is not none { return true }
+  follows_preposition = from > 0 and words[from - 1].is_among(prepositions)
   (follows_preposition or words[from].starts_with_abbreviation_as_listed())
     and not is_stem_with_er(lexicon, words[at + 1].folded)
 }
 
 // Whether it's a listed command or one of the rule's prepositions.
 pub fn is_lead(lexicon: Lexicon, word: Word) -> Bool {
-  lexicon.find(word.ordinary, :command) is not none or prepositions.has(word.ordinary)
+  word.listed_as(lexicon, :command) is not none or word.is_among(prepositions)
 }
 
 // A final e may make a verb, as in "å kjøle motoren", so it doesn't count.
@@ -61,7 +62,7 @@ pub fn cannot_stand_alone(lexicon: Lexicon, word: Word) -> Bool {
   }
 
   has_linking_s = word.link_size() > 0 and word.folded.ends_with("s")
-  is_front_piece = lexicon.find(word.text, :front) is not none and not word.folded.ends_with("e")
+  is_front_piece = word.listed_as(lexicon, :front) is not none and not word.folded.ends_with("e")
   word.is_bound() and (has_linking_s or is_front_piece)
 }
 

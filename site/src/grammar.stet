@@ -15,6 +15,10 @@ const finite_verbs: List<Text> = [
   "er", "var", "har", "ble", "blir", "må", "skal", "kan", "bør", "vil",
 ]
 
+const infinitive_markers: List<Text> = ["å"]
+
+const conjunctions: List<Text> = ["og", "eller"]
+
 const clause_starters: List<Text> = [
   "at", "da", "dersom", "fordi", "før", "hvis", "men", "mens", "når", "om", "som", "så",
 ]
@@ -36,12 +40,12 @@ const longest_clause = 20
 pub fn may_be_command(lexicon: Lexicon, words: [Word], at: Int) -> Bool {
   if at > 0 {
     before = words[at - 1]
-    if before.ordinary == "å" { return true }
+    if before.is_among(infinitive_markers) { return true }
     if expects_noun(lexicon, before) { return false }
     if before.is_front() and words[at].is_noun() and not follows_opener(words, at) { return false }
   }
 
-  not clause_after(words, at).any(word => finite_verbs.has(word.ordinary))
+  not clause_after(words, at).any(word => word.is_among(finite_verbs))
 }
 
 // Whether the word could be what its clause says about a subject, as in "pumpe starter".
@@ -51,47 +55,50 @@ pub fn may_be_predicate(lexicon: Lexicon, words: [Word], at: Int) -> Bool {
   if before.any(word => is_verb(lexicon, word)) { return false }
 
   // In "Når pumpe stopper skal leder varsles", the later verb is another clause's.
-  is_subordinate = before.first() is some(first) and clause_starters.has(first.ordinary)
-  is_subordinate or not clause_after(words, at).any(word => finite_verbs.has(word.ordinary))
+  is_subordinate = before.first() is some(first) and first.is_among(clause_starters)
+  is_subordinate or not clause_after(words, at).any(word => word.is_among(finite_verbs))
 }
 
 // Whether the word has a job of its own here, though it's spelled like a stem, as "tre" is in
 // "tre pumper" and "dag" in "i dag".
 pub fn stands_alone(words: [Word], at: Int) -> Bool {
-  word = words[at].ordinary
-  before_nouns.has(word)
-    or clause_starters.has(word)
-    or (at > 0 and set_phrases.has("{words[at - 1].ordinary} {word}"))
+  word = words[at]
+  word.is_among(before_nouns)
+    or word.is_among(clause_starters)
+    or (at > 0 and is_set_phrase(words[at - 1], word))
+}
+
+fn is_set_phrase(first: Word, second: Word) -> Bool {
+  not (first.is_clear_abbreviation or second.is_clear_abbreviation)
+    and set_phrases.has("{first.folded} {second.folded}")
 }
 
 fn follows_opener(words: [Word], at: Int) -> Bool {
-  openers.has(words[0].ordinary)
-    and at <= longest_clause
-    and words[1..at].all(word => word.is_front())
+  words[0].is_among(openers) and at <= longest_clause and words[1..at].all(word => word.is_front())
 }
 
 fn expects_noun(lexicon: Lexicon, word: Word) -> Bool {
-  before_nouns.has(word.ordinary) or word.is_bound() or is_only_command(lexicon, word)
+  word.is_among(before_nouns) or word.is_bound() or is_only_command(lexicon, word)
 }
 
 fn is_verb(lexicon: Lexicon, word: Word) -> Bool {
-  finite_verbs.has(word.ordinary) or is_only_command(lexicon, word)
+  word.is_among(finite_verbs) or is_only_command(lexicon, word)
 }
 
 fn is_only_command(lexicon: Lexicon, word: Word) -> Bool {
-  lexicon.find(word.ordinary, :command) is not none and not word.is_front()
+  word.listed_as(lexicon, :command) is not none and not word.is_front()
 }
 
 fn clause_before(words: [Word], at: Int) -> [Word] {
   near = words[max(0, at - longest_clause)..at]
-  near[(near.find_last_where(word => clause_starters.has(word.ordinary)) else 0)..]
+  near[(near.find_last_where(word => word.is_among(clause_starters)) else 0)..]
 }
 
 // A verb after "og" may have a subject of its own, so looking ahead stops there too.
 fn clause_after(words: [Word], at: Int) -> [Word] {
   near = words[at + 1..min(words.size, at + 1 + longest_clause)]
-  end = near.find_where(word => clause_starters.has(word.ordinary) or is_conjunction(word))
+  end = near.find_where(word => word.is_among(clause_starters) or is_conjunction(word))
   near[..(end else near.size)]
 }
 
-pub fn is_conjunction(word: Word) -> Bool { word.ordinary is "og" | "eller" }
+pub fn is_conjunction(word: Word) -> Bool { word.is_among(conjunctions) }

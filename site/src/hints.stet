@@ -5,7 +5,6 @@ import ./english
 import ./entries { Entry }
 import ./joining { Rule, join }
 import ./lexicon { Lexicon, Reading, Setting }
-import ./small_words { is_small }
 import ./spelling { is_joint }
 import ./unlisted { guess_entry, has_its_s, is_formula, join_unlisted, looks_abbreviated }
 import ./words { Word }
@@ -24,8 +23,8 @@ pub fn Hint.last(self) -> Int { @first + 2 }
 // letter.
 pub spec fn are_hintable(lexicon: Lexicon, left: Word, right: Word) -> Bool {
   not (left.is_listed(lexicon) and right.is_listed(lexicon))
-    and not is_small(left)
-    and not is_small(right)
+    and not left.is_small()
+    and not right.is_small()
     and right.text.cut('-').0.char_count() != 1
 }
 
@@ -37,7 +36,7 @@ pub fn hint_for(lexicon: Lexicon, first: Int, lead: Word?, left: Word, right: Wo
       and are_hintable(lexicon, left, right)
   }
 
-  if is_small(left) or is_small(right) { return none }
+  if left.is_small() or right.is_small() { return none }
   (knows_left, knows_right) = (left.is_listed(lexicon), right.is_listed(lexicon))
   if knows_left and (knows_right or not left.is_front()) { return none }
   if knows_right and noun_reading(right) is none { return none }

@@ -82,7 +82,7 @@ fn judge(lexicon: Lexicon, words: [Word], at: Int, goes_on: Bool) -> Seam {
     return :doubtful(:verb_first(verb.meaning))
   }
 
-  if lexicon.find(left.ordinary, :verb) is some(verb) and may_be_predicate(lexicon, words, at) {
+  if left.listed_as(lexicon, :verb) is some(verb) and may_be_predicate(lexicon, words, at) {
     // In "sensor måler trykk", the question to ask is the one about "sensor måler".
     return if at > 0 { :apart } else { :doubtful(:verb_first(verb.meaning)) }
   }
@@ -98,7 +98,7 @@ fn fits(left: Word, right: Word, goes_on: Bool) -> Bool {
 }
 
 fn command_at(lexicon: Lexicon, words: [Word], at: Int) -> Entry? {
-  verb = try lexicon.find(words[at].ordinary, :command)
+  verb = try words[at].listed_as(lexicon, :command)
   if may_be_command(lexicon, words, at) and not ends_listed(lexicon, words, at) {
     verb
   } else {
@@ -117,8 +117,8 @@ fn left_doubt(lexicon: Lexicon, words: [Word], at: Int, is_listed: Bool) -> Doub
   word = words[at]
   if word.has_stray_s() and not is_listed and not ends_listed(lexicon, words, at) { return :owner }
   if continues_compound(lexicon, words, at) { return none }
-  if lexicon.find(word.ordinary, :amount) is some(amount) { return :amount(amount.meaning) }
-  adjective = try lexicon.find(word.ordinary, :adjective)
+  if word.listed_as(lexicon, :amount) is some(amount) { return :amount(amount.meaning) }
+  adjective = try word.listed_as(lexicon, :adjective)
 
   // The "slags" of "tilbake slags ventil" can't be what the adjective describes.
   next = words[at + 1]
@@ -139,7 +139,7 @@ fn continues_compound(lexicon: Lexicon, words: [Word], at: Int) -> Bool {
 // How the word could say something about the one before it.
 fn right_doubt(lexicon: Lexicon, words: [Word], at: Int) -> Doubt? {
   word = words[at]
-  verb = lexicon.find(word.ordinary, :verb) else lexicon.find(word.ordinary, :plain)
+  verb = word.listed_as(lexicon, :verb) else word.listed_as(lexicon, :plain)
   if (verb is none and not word.is_adjective()) or not may_be_predicate(lexicon, words, at) {
     return none
   }
@@ -177,12 +177,11 @@ pub fn Seam.reading_between(self, lexicon: Lexicon, left: [Word], right: [Word])
 // The best way to read words apart when nothing in the sentence points to one.
 pub fn reading_apart(lexicon: Lexicon, left: [Word], right: [Word]) -> Doubt {
   if left is [word]
-      and (lexicon.find(word.ordinary, :command) else lexicon.find(word.ordinary, :verb))
-        is some(verb) {
+      and (word.listed_as(lexicon, :command) else word.listed_as(lexicon, :verb)) is some(verb) {
     return :verb_first(verb.meaning)
   }
 
-  if right is [word] and lexicon.find(word.ordinary, :verb) is some(verb) {
+  if right is [word] and word.listed_as(lexicon, :verb) is some(verb) {
     return :verb_last(verb.meaning)
   }
 
@@ -196,7 +195,7 @@ pub data Side { words: [Word], meaning: Str }
 // too.
 pub fn Doubt.meaning(self, lexicon: Lexicon, left: Side, right: Side) -> Text {
   last = right.words[right.words.size - 1]
-  verb = (if right.words.size == 1 { lexicon.find(last.ordinary, :verb) } else { none })
+  verb = (if right.words.size == 1 { last.listed_as(lexicon, :verb) } else { none })
     else return @reading(left.meaning, right.meaning, last.is_noun())
 
   // By itself "feiler" is explained as fails, but as the object of a command it's faults.

@@ -105,7 +105,7 @@ pub fn offer(
 }
 
 fn is_front_only(lexicon: Lexicon, word: Word) -> Bool {
-  word.is_bound() and not word.has_stray_s() and lexicon.find(word.text, :command) is none
+  word.is_bound() and not word.has_stray_s() and word.listed_as(lexicon, :command) is none
 }
 
 // "reserve" is listed only as a front piece, but it's also a noun, and "kjøle" is a verb.

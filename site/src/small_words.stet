@@ -1,5 +1,4 @@
 // The words that have a job of their own in a sentence, and so are never hinted at.
-import ./words { Word }
 
 const small_text: Str = embed "small_words.txt"
 
@@ -7,7 +6,3 @@ pub const small_words: Set<Text> =
   Set.of(small_text.lines().filter(line => not line.starts_with("#")).flat_map(words_on))
 
 fn words_on(line: Str) -> List<Text> { line.words().list().map(word => "{word}") }
-
-pub fn is_small(word: Word) -> Bool {
-  word.text.char_count() == 1 or small_words.has(word.ordinary)
-}

@@ -1,8 +1,9 @@
 import unicode
 import ./entries { fold, starter }
 import ./helpers { starter_lexicon }
+import ./words { Word }
 
-fn small(text: Str) -> Bool { is_small(Word(starter_lexicon, text)) }
+fn small(text: Str) -> Bool { Word(starter_lexicon, text).is_small() }
 
 test "each kind of small word is known, in any case" {
   expect small(each("A", "ø", "PÅ", "og", "Et", "denne", "tre", "må", "defekt", "riktig", "ikke"))

@@ -3,19 +3,19 @@ import ./casing { cased, lines_up }
 import ./entries { Entry, Kind, fold }
 import ./lexicon { Lexicon, Reading, Setting, has_true_link }
 import ./reading { Readings, read }
+import ./small_words { small_words }
 import ./tokens { Token }
 
 pub type Word {
   pub readonly text: Text,
   pub readonly folded: Text,
-  // What to look for among the commands, the small words and so on. That's the folded word, except
-  // for a clear abbreviation, like the "AT" of "AT skjema", which is none of those.
-  pub readonly ordinary: Text,
+  // A clear abbreviation, like the "AT" of "AT skjema", is none of the words that it's spelled
+  // like.
+  pub readonly is_clear_abbreviation: Bool,
   pub readonly setting: Setting,
   pub readonly readings: Readings,
 }
   claim lines_up(@text, @folded) and @folded.bytes == cased(@text, :lower)
-  claim @ordinary == @folded or @ordinary == ""
   claim if @readings.as_front is some(front) { has_true_link(front, @text) }
 
 pub spec fn texts_of(words: [Word]) -> [Text] { words.map(word => word.text) }
@@ -24,12 +24,12 @@ pub fn Word.new(lexicon: Lexicon, text: Str, setting: Setting = :elsewhere) -> W
   claim result.text == text and result.setting == setting
 
   folded = fold(text)
-  ordinary = if lexicon.clear_abbreviation(text, setting) is none { folded } else { "" }
+  is_clear_abbreviation = lexicon.clear_abbreviation(text, setting) is not none
 
   // A plain word only looks like a noun, as "testet" looks like test with an ending.
-  is_plain = lexicon.find(ordinary, :plain) is not none
+  is_plain = not is_clear_abbreviation and lexicon.find(folded, :plain) is not none
   readings = if is_plain { Readings {} } else { read(lexicon, text, setting: setting) }
-  Word { text, folded, ordinary, setting, readings }
+  Word { text, folded, is_clear_abbreviation, setting, readings }
 }
 
 // The setting of the word at this token. In a series, a hyphen and a comma come before the next
@@ -48,6 +48,21 @@ pub fn setting_at(tokens: [Token], at: Int) -> Setting {
   } else {
     :elsewhere
   }
+}
+
+// The word's entry of this kind. Use this and `is_among` to learn what job a word has in the text,
+// since they don't mistake an abbreviation for an ordinary word.
+pub fn Word.listed_as(self, lexicon: Lexicon, kind: Kind) -> Entry? {
+  if @is_clear_abbreviation { none } else { lexicon.find(@folded, kind) }
+}
+
+// Whether it's one of these ordinary words, which are in lower case.
+pub fn Word.is_among(self, words: [Text]) -> Bool {
+  not @is_clear_abbreviation and words.has(@folded)
+}
+
+pub fn Word.is_small(self) -> Bool {
+  @text.char_count() == 1 or (not @is_clear_abbreviation and small_words.has(@folded))
 }
 
 fn last_kind(reading: Reading?) -> Kind? { (try reading).stems().last()?.kind }
@@ -100,15 +115,16 @@ pub fn Word.has_stray_s(self) -> Bool {
   @link_size() > 0 and @folded.ends_with("s") and @front_stem()?.link != :s
 }
 
+// This and `is_listed` ask nothing about the word's job, so any entry with its spelling will do.
 pub fn Word.is_known(self, lexicon: Lexicon) -> Bool {
-  @readings.likeliest() is not none or lexicon.find(@text, :plain) is not none
+  @readings.likeliest() is not none or lexicon.find(@folded, :plain) is not none
 }
 
 // Whether the list can read the whole of it, if only as a word that's never part of a compound.
 pub fn Word.is_listed(self, lexicon: Lexicon) -> Bool {
   @is_known(lexicon)
-    or lexicon.find(@text, :verb) is not none
-    or lexicon.find(@text, :amount) is not none
+    or lexicon.find(@folded, :verb) is not none
+    or lexicon.find(@folded, :amount) is not none
 }
 
 pub fn Word.stem_meanings(self) -> Text {

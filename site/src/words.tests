@@ -5,7 +5,6 @@ import ./entries { starter }
 import ./helpers { mended, starter_lexicon, starter_with }
 import ./lookup { look_up }
 import ./review { Review }
-import ./small_words { small_words }
 
 const added_words = """
   AT; abbreviation; ; work permit
