@@ -56,7 +56,10 @@ test "after any stem that links with s, the s is its link if a word can follow i
   var misread = List<Text>()
   for stem in starter.filter(entry => entry.link == :s) {
     for next in ["lag", "lager", "vei", "tank", "luke", "ventil"] {
-      if not Word(s_lexicon, "{next}{after.trim_suffix("gjerde")}").is_known(s_lexicon) { continue }
+      if not Word.alone(s_lexicon, "{next}{after.trim_suffix("gjerde")}").is_known(s_lexicon) {
+        continue
+      }
+
       word = "{before}{stem.spelling}s{next}{after}"
       shown = explain(s_lexicon, word).parts.map(part => part.text).join("|")
       if not shown.contains("|s|{next[..3]}") { misread.push(shown) }

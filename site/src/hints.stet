@@ -75,7 +75,7 @@ fn starts_abbreviated(lexicon: Lexicon, word: Word, other: Word) -> Bool {
   (front, rest) = word.text.cut('-')
   word.starts_with_abbreviation()
     or (rest is some(next)
-      and Word(lexicon, front, setting: Setting.before(next)).starts_with_abbreviation())
+      and Word(lexicon, front, Setting.before(next)).starts_with_abbreviation())
     or is_formula(front)
     or (looks_abbreviated(front, other) and not word.is_listed(lexicon))
 }

@@ -41,7 +41,7 @@ pub fn join(lexicon: Lexicon, left: Word, right: Word) -> Joined {
   // A listed compound overrides its stem's usual link, as in dagsrapport beside dagskift.
   for link in [likeliest] + Link.all.filter(other => other != likeliest) {
     joined = attach(left, link, right)
-    whole = Word(lexicon, joined.text)
+    whole = Word.alone(lexicon, joined.text)
     if whole.readings.likeliest() is not none
         and whole.stem_count() < left.stem_count() + right.stem_count() {
       return Joined { ..joined, is_listed: true }
@@ -63,7 +63,7 @@ pub fn join_all(lexicon: Lexicon, words: [Word]) -> Joined {
     // Each joint is made on all that's been joined so far, which is how `is_joined` reads too.
     invariant is_joined(texts_of(words)[..at], so_far.text)
 
-    next = join(lexicon, Word(lexicon, so_far.text, setting: words[at - 1].setting), words[at])
+    next = join(lexicon, Word(lexicon, so_far.text, words[at - 1].setting), words[at])
     so_far = Joined {
       ..next,
       rules: so_far.rules + next.rules,

@@ -1,7 +1,7 @@
 import ./helpers { starter_lexicon }
 
 fn joined(text: Str) -> Joined {
-  join_all(starter_lexicon, text.words().list().map(word => Word(starter_lexicon, word)))
+  join_all(starter_lexicon, text.words().list().map(word => Word.alone(starter_lexicon, word)))
 }
 
 test "the linking letter is kept, added or removed" {

@@ -22,7 +22,7 @@ pub fn look_up(lexicon: Lexicon, review: Review, token: Int) -> Lookup? {
       is some(finding) {
     joined = finding.offer.joined.text.words()
       .list()
-      .filter(word => not is_conjunction(Word(lexicon, word)))
+      .filter(word => not is_conjunction(Word.alone(lexicon, word)))
     setting = setting_at(review.tokens, finding.first)
     return Lookup {
       compounds: joined.map(word => explain(lexicon, word, setting: setting)),

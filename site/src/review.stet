@@ -87,8 +87,8 @@ spec fn are_apart(hints: [Hint]) -> Bool {
 // Whether one of its words is unlisted, and neither is small or ignored.
 spec fn is_called_for(lexicon: Lexicon, tokens: [Token], ignored: [Text], hint: Hint) -> Bool {
   if not is_pair(tokens, hint.first) { return false }
-  left = Word(lexicon, tokens[hint.first].text, setting: setting_at(tokens, hint.first))
-  right = Word(lexicon, tokens[hint.first + 2].text, setting: setting_at(tokens, hint.first + 2))
+  left = Word.at(lexicon, tokens, hint.first)
+  right = Word.at(lexicon, tokens, hint.first + 2)
   are_hintable(lexicon, left, right)
     and every word in ignored { word != left.folded and word != right.folded }
 }
@@ -123,13 +123,13 @@ spec fn asks_before_hanging(lexicon: Lexicon, tokens: [Token], finding: Finding)
   if finding.is_in_series {
     return any word: Text {
       hangs(tokens, finding, word)
-        and is_unfinished_word(Word(lexicon, word, setting: setting_at(tokens, finding.last)))
+        and is_unfinished_word(Word(lexicon, word, setting_at(tokens, finding.last)))
     }
   }
 
   finding.offer.joins(words_in(tokens[finding.first..finding.last + 1])) or any words: List<Word> {
     texts_of(words) == words_in(tokens[finding.first..finding.last + 1])
-      and (every word in words { word == Word(lexicon, word.text, setting: word.setting) })
+      and (every word in words { word == Word(lexicon, word.text, word.setting) })
       and is_sure_to_share(lexicon, words, finding.offer)
   }
 }
@@ -144,7 +144,7 @@ spec fn closes_by_rule(lexicon: Lexicon, tokens: [Token], first: Int, last: Int)
 spec fn closes_anywhere(lexicon: Lexicon, tokens: [Token], first: Int, last: Int) -> Bool {
   every at, token in tokens {
     if first <= at < last and token.kind == :word {
-      cannot_stand_alone(lexicon, Word(lexicon, tokens[at].text, setting: setting_at(tokens, at)))
+      cannot_stand_alone(lexicon, Word.at(lexicon, tokens, at))
     }
   }
 }
@@ -282,8 +282,8 @@ fn hyphen_at(
   }
 
   if tokens[at].kind != :word or not has_open_comma(tokens, at, kept) { return none }
-  offer =
-    try series.offer(lexicon, tokens[at].text, setting_at(tokens, at), try endings.get(at + 1))
+  ending = try endings.get(at + 1)
+  offer = try series.offer(lexicon, Word.at(lexicon, tokens, at), ending)
   Finding { first: at, last: at, offer, is_in_series: true }
 }
 
@@ -299,24 +299,30 @@ fn with_hyphen(
   claim result.first == finding.first and result.last == finding.last
   claim is_sound(lexicon, tokens, result, kept) and (result.is_in_series or result == finding)
 
-  word = finding.offer.joined.text
-  if finding.is_question() or word.has(' ') { return finding }
+  text = finding.offer.joined.text
+  if finding.is_question() or text.has(' ') { return finding }
   if not has_open_comma(tokens, finding.last, kept) { return finding }
   ending = endings.get(finding.last + 1) else return finding
-  hyphen = series.offer(lexicon, word, setting_at(tokens, finding.last), ending) else return finding
+  word = Word(lexicon, text, setting_at(tokens, finding.last))
+  hyphen = series.offer(lexicon, word, ending) else return finding
   if hyphen.apart is not none { return finding }
   offer = Offer(hyphen.joined, hyphen.rules + finding.offer.rules)
   Finding { ..finding, offer, is_in_series: true }
 }
 
 // Whether the word's linking letter depends on a question that ends just before it. "vann" takes an
-// s only once "Reserve sjø vann" has got its "sjøvann".
+// s only once "Reserve sjø vann" has got its "sjøvann". The two are read alone, as pieces of
+// that compound and not as words of the sentence.
 fn waits_for_link(lexicon: Lexicon, tokens: [Token], earlier: [Finding], at: Int) -> Bool {
   earlier.last() is some(finding)
     and finding.is_question()
     and finding.last == at - 2
     and is_pair(tokens, at - 2)
-    and join(lexicon, Word(lexicon, tokens[at - 2].text), Word(lexicon, tokens[at].text)).is_listed
+    and join(
+      lexicon,
+      Word.alone(lexicon, tokens[at - 2].text),
+      Word.alone(lexicon, tokens[at].text),
+    ).is_listed
 }
 
 // Whether a comma comes straight after the token, and the writer hasn't said no to a hyphen there.
@@ -502,12 +508,12 @@ type Known = Map<(Text, Setting), Word>
 fn word_for(lexicon: Lexicon, tokens: [Token], at: Int, edit known: Known) -> Word {
   proved require 0 <= at < tokens.size and is_true_to(lexicon, known)
   claim is_true_to(lexicon, known)
-  claim result == Word(lexicon, tokens[at].text, setting: setting_at(tokens, at))
+  claim result == Word.at(lexicon, tokens, at)
   claim result.text == tokens[at].text and result.setting == setting_at(tokens, at)
 
   (text, setting) = (tokens[at].text, setting_at(tokens, at))
   if known.get((text, setting)) is some(word) { return word }
-  word = Word(lexicon, text, setting: setting)
+  word = Word(lexicon, text, setting)
   known[(text, setting)] = word
   word
 }

@@ -44,7 +44,7 @@ fn doubt_split_owners(lexicon: Lexicon, words: [Word], kept: [Bool], edit seams:
       row.push(word)
       if word.folded.ends_with("s") {
         if row.size > 1 {
-          row = [Word(lexicon, join_all(lexicon, row).text, setting: word.setting)]
+          row = [Word(lexicon, join_all(lexicon, row).text, word.setting)]
         }
 
         if row[0].has_stray_s() and join(lexicon, row[0], words[at + 1]).has_owner {
@@ -159,7 +159,7 @@ fn ends_listed(lexicon: Lexicon, words: [Word], at: Int) -> Bool {
 
 // "høy trykk" and høytrykk are both high pressure, so that's no second reading.
 fn means_the_same(lexicon: Lexicon, adjective: Entry, left: Word, right: Word) -> Bool {
-  whole = Word(lexicon, join(lexicon, left, right).text)
+  whole = Word.alone(lexicon, join(lexicon, left, right).text)
   whole.stem_meanings() == "{adjective.meaning} {right.stem_meanings()}"
 }
 

@@ -4,10 +4,10 @@ import ./compounds { explain }
 import ./entries { fold }
 import ./grammar { is_conjunction }
 import ./joining { Rule, hung, join }
-import ./lexicon { Lexicon, Setting }
+import ./lexicon { Lexicon }
 import ./offers { Choice, Offer }
 import ./review { Finding }
-import ./shared_endings { is_sure_to_hang, is_unfinished_word }
+import ./shared_endings { is_sure_to_hang, is_unfinished_word, meaning_alone }
 import ./tokens { Token, TokenKind }
 import ./words { Word, setting_at }
 
@@ -55,18 +55,15 @@ fn ending_from(
   }
 
   ending = try later.get(next)
-  word = Word(
-    lexicon,
-    finding?.offer.joined.text else tokens[at].text,
-    setting: setting_at(tokens, next - 1),
-  )
+  word =
+    Word(lexicon, finding?.offer.joined.text else tokens[at].text, setting_at(tokens, next - 1))
   if word.is_front() { ending } else { none }
 }
 
 // Looks for "og" or "eller" and a compound, from the token after a hyphen.
 fn written_ending(lexicon: Lexicon, tokens: [Token], findings: [Finding], at: Int) -> Ending? {
   if not has_kinds(tokens, at, [:gap, :word, :gap, :word]) { return none }
-  between = Word(lexicon, tokens[at + 1].text, setting: setting_at(tokens, at + 1))
+  between = Word.at(lexicon, tokens, at + 1)
   if not is_conjunction(between) { return none }
   split = finding_from(findings, at + 3)
 
@@ -87,7 +84,7 @@ fn first_word(answer: Str) -> Str { answer.cut(' ').0.trim_suffix("-") }
 // A compound's last piece, with its ending. The writer's hyphen shows that it's shared, so the list
 // needn't know all of the compound.
 fn head_of(lexicon: Lexicon, word: Str) -> Text? {
-  if Word(lexicon, word).is_bound() { return none }
+  if Word.alone(lexicon, word).is_bound() { return none }
   parts = explain(lexicon, word).parts
   start = try parts.find_last_where(part => part.role is :stem(_) | :unknown)
   if start == 0 { none } else { fold(parts[start..].map(part => part.text).join("")) }
@@ -105,21 +102,17 @@ fn has_kinds(tokens: [Token], from: Int, kinds: [TokenKind]) -> Bool {
 
 // The hyphen for a word that comes just before one of a series' commas, if it belongs to the
 // series.
-pub fn offer(lexicon: Lexicon, text: Str, setting: Setting, ending: Ending) -> Offer? {
-  claim if result is some(hyphen) { hyphen.hangs(text) }
+pub fn offer(lexicon: Lexicon, word: Word, ending: Ending) -> Offer? {
+  claim if result is some(hyphen) { hyphen.hangs(word.text) }
   claim if result is some(hyphen) and hyphen.apart is none {
-    ending.is_certain and is_unfinished_word(Word(lexicon, text, setting: setting))
+    ending.is_certain and is_unfinished_word(word)
   }
 
-  word = Word(lexicon, text, setting: setting)
   if not word.is_front() { return none }
-  full = join(lexicon, word, Word(lexicon, ending.head))
+  full = join(lexicon, word, Word.alone(lexicon, ending.head))
   hanging = hung(word, (try word.front_stem()).link, full)
   joined = Choice { text: "{hanging.text}-", meaning: explain(lexicon, full.text).meaning }
   rules = [Rule.shared_ending(ending.head)] + hanging.rules
   if ending.is_certain and is_sure_to_hang(lexicon, word) { return Offer(joined, rules) }
-  Offer(joined, rules, apart: Choice {
-    text,
-    meaning: explain(lexicon, text, setting: setting).meaning,
-  })
+  Offer(joined, rules, apart: Choice { text: word.text, meaning: meaning_alone(lexicon, word) })
 }

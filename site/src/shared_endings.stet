@@ -24,7 +24,7 @@ pub spec fn is_sure_to_share(lexicon: Lexicon, words: [Word], shared: Offer) -> 
 spec fn is_unfinished(lexicon: Lexicon, words: [Word]) -> Bool {
   not words.is_empty()
     and is_unfinished_word(
-      Word(lexicon, join_all(lexicon, words).text, setting: words[words.size - 1].setting)
+      Word(lexicon, join_all(lexicon, words).text, words[words.size - 1].setting)
     )
 }
 
@@ -59,10 +59,10 @@ pub fn offer(
   claim if result is some(shared) and shared.apart is none { is_unfinished(lexicon, front) }
 
   (first, second) = (join_all(lexicon, front), join_all(lexicon, back))
-  lone = Word(lexicon, first.text, setting: front[front.size - 1].setting)
+  lone = Word(lexicon, first.text, front[front.size - 1].setting)
   if not lone.is_front() { return none }
   head = try shared_head(lexicon, second.text)
-  full = join(lexicon, lone, Word(lexicon, head))
+  full = join(lexicon, lone, Word.alone(lexicon, head))
 
   // "drifts" can't stand alone, but "olje" can. That's only worth a question if the writer is seen
   // to split compounds, or if the compound that it would start is a listed one.
@@ -119,14 +119,14 @@ pub fn has_ending_to_share(lexicon: Lexicon, words: [Word]) -> Bool {
 
 // A compound noun's last stem, with its ending. A simple word has nothing to share.
 fn shared_head(lexicon: Lexicon, word: Str) -> Text? {
-  if not Word(lexicon, word).is_noun() { return none }
+  if not Word.alone(lexicon, word).is_noun() { return none }
   compound = explain(lexicon, word)
   if compound.stem_count() < 2 { return none }
   start = try compound.parts.find_last_where(part => part.role is :stem(_))
   compound.parts[start..].map(part => part.text).join("")
 }
 
-fn meaning_alone(lexicon: Lexicon, word: Word) -> Text {
+pub fn meaning_alone(lexicon: Lexicon, word: Word) -> Text {
   explain(lexicon, word.text, setting: word.setting).meaning
 }
 

@@ -3,7 +3,7 @@ import ./entries { fold, starter }
 import ./helpers { starter_lexicon }
 import ./words { Word }
 
-fn small(text: Str) -> Bool { Word(starter_lexicon, text).is_small() }
+fn small(text: Str) -> Bool { Word.alone(starter_lexicon, text).is_small() }
 
 test "each kind of small word is known, in any case" {
   expect small(each("A", "ø", "PÅ", "og", "Et", "denne", "tre", "må", "defekt", "riktig", "ikke"))

@@ -2,7 +2,7 @@ import ./entries { read_list }
 import ./helpers { starter_lexicon }
 import ./lexicon { Lexicon }
 
-fn word(text: Str) -> Word { Word(starter_lexicon, text) }
+fn word(text: Str) -> Word { Word.alone(starter_lexicon, text) }
 
 fn joined(left: Str, right: Str) -> Text { join_unlisted(word(left), word(right)).text }
 
@@ -19,7 +19,7 @@ test "a word is listed only if the list can read the whole of it" {
 
 test "a verb or an amount is listed, though it's no piece of a compound" {
   lexicon = Lexicon(read_list("lekker; verb; ; leaks\nspann; amount; ; pail"))
-  expect Word(lexicon, each("lekker", "Spann")).is_listed(lexicon)
+  expect Word.alone(lexicon, each("lekker", "Spann")).is_listed(lexicon)
 }
 
 test "each of the endings takes s, once" {

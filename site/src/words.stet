@@ -20,7 +20,19 @@ pub type Word {
 
 pub spec fn texts_of(words: [Word]) -> [Text] { words.map(word => word.text) }
 
-pub fn Word.new(lexicon: Lexicon, text: Str, setting: Setting = :elsewhere) -> Word {
+// The word at this token.
+pub fn Word.at(lexicon: Lexicon, tokens: [Token], at: Int) -> Word {
+  claim result == Word(lexicon, tokens[at].text, setting_at(tokens, at))
+
+  Word(lexicon, tokens[at].text, setting_at(tokens, at))
+}
+
+// Letters that have no place in the text, such as a spelling that's being tried or the last piece
+// of a compound. With no word after them, they can't stand out as an abbreviation.
+pub fn Word.alone(lexicon: Lexicon, text: Str) -> Word { Word(lexicon, text, :elsewhere) }
+
+// Words that have been joined take the setting of their last, since that depends on what follows.
+pub fn Word.new(lexicon: Lexicon, text: Str, setting: Setting) -> Word {
   claim result.text == text and result.setting == setting
 
   folded = fold(text)

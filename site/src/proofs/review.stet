@@ -17,13 +17,13 @@ spec fn are_read(lexicon: Lexicon, tokens: [Token], places: [Int], words: [Word]
     0 <= place < tokens.size
       and words[i].text == tokens[place].text
       and words[i].setting == setting_at(tokens, place)
-      and words[i] == Word(lexicon, tokens[place].text, setting: setting_at(tokens, place))
+      and words[i] == Word.at(lexicon, tokens, place)
   }
 }
 
 spec fn is_true_to(lexicon: Lexicon, known: Known) -> Bool {
   every key, word in known {
-    word == Word(lexicon, key.0, setting: key.1) and word.text == key.0 and word.setting == key.1
+    word == Word(lexicon, key.0, key.1) and word.text == key.0 and word.setting == key.1
   }
 }
 
@@ -150,10 +150,7 @@ proof fn anywhere_carries_over(
 
   prove every at in run.from..run.to {
     if cannot_stand_alone(lexicon, words[at]) {
-      cannot_stand_alone(
-        lexicon,
-        Word(lexicon, tokens[places[at]].text, setting: setting_at(tokens, places[at])),
-      )
+      cannot_stand_alone(lexicon, Word.at(lexicon, tokens, places[at]))
     }
   }
 
