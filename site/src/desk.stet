@@ -3,9 +3,9 @@ import storage
 import extra/undo
 import ./draft { Answer, Draft }
 import ./examples { Example }
+import ./findings { Finding }
 import ./hints { Hint }
 import ./marks { marks_of }
-import ./review { Finding }
 import ./spans { Change, Span }
 import ./word_list
 

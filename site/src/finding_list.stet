@@ -3,10 +3,10 @@ import icons { Icon }
 import ./desk
 import ./draft { Answer }
 import ./entry_dialog { add_guessed }
+import ./findings { Finding }
 import ./hints { Hint, HintWord }
 import ./joining { Rule }
 import ./offers { Choice }
-import ./review { Finding }
 import ./word_list
 
 pub view FindingList() {

@@ -1,8 +1,9 @@
 // Divides a text into the stretches that the editor draws differently.
 import ./compounds { is_compound }
+import ./findings { Finding }
 import ./hints { Hint }
 import ./lexicon { Lexicon }
-import ./review { Finding, Review }
+import ./review { Review }
 import ./tokens { Token, spelled_by }
 
 // A word of this many letters is explained even if the list doesn't know it.

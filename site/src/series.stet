@@ -2,11 +2,11 @@
 // Each is in a phrase of its own, so they're looked for once the phrases have their offers.
 import ./compounds { explain }
 import ./entries { fold }
+import ./findings { Finding }
 import ./grammar { is_conjunction }
 import ./joining { Rule, hung, join }
 import ./lexicon { Lexicon }
 import ./offers { Choice, Offer }
-import ./review { Finding }
 import ./shared_endings { is_sure_to_hang, is_unfinished_word, meaning_alone }
 import ./tokens { Token, TokenKind }
 import ./words { Word, setting_at }

@@ -1,5 +1,6 @@
 // Stretches of a text, and how they move when the text changes.
 import json { Json }
+import ./tokens { Token }
 
 // The positions are in bytes, and `end` isn't included.
 pub data Span { start: Int, end: Int }
@@ -91,3 +92,8 @@ pub fn Span.stretched(self, rewritten: Span, new: Str) -> Span {
 }
 
 fn Change.growth(self) -> Int { @size - (@span.end - @span.start) }
+
+// Whether the token after this one, such as a word's space or its comma, is in one of the spans.
+pub fn is_next_in(tokens: [Token], place: Int, spans: [Span]) -> Bool {
+  tokens.get(place + 1) is some(next) and spans.any(span => span.start <= next.start < span.end)
+}

@@ -1,5 +1,5 @@
 // Carries what's claimed of a phrase's words over to the tokens that they came from.
-part of review
+part of phrases
 
 // Whether the places are of words that follow each other, with one gap between each and the next.
 spec fn is_row(tokens: [Token], places: [Int]) -> Bool {
@@ -18,12 +18,6 @@ spec fn are_read(lexicon: Lexicon, tokens: [Token], places: [Int], words: [Word]
       and words[i].text == tokens[place].text
       and words[i].setting == setting_at(tokens, place)
       and words[i] == Word.at(lexicon, tokens, place)
-  }
-}
-
-spec fn is_true_to(lexicon: Lexicon, known: Known) -> Bool {
-  every key, word in known {
-    word == Word(lexicon, key.0, key.1) and word.text == key.0 and word.setting == key.1
   }
 }
 
@@ -176,61 +170,5 @@ proof fn sparing_carries_over(
     at = (gap - places[0]) / 2
     run.from <= at <= run.to
       and (gap == places[at] or (at < run.to and gap == places[at] + 1 and not is_kept[at]))
-  }
-}
-
-pub proof fn answers_keep_signs(tokens: [Token], finding: Finding) {
-  require respells(tokens, finding)
-
-  spec signs = signs_in(spelled_by(tokens[finding.first..finding.last + 1]))
-  claim signs_in(finding.offer.joined.text) == signs
-  claim if finding.offer.apart is some(apart) { signs_in(apart.text) == signs }
-
-  covered = tokens[finding.first..finding.last + 1]
-  gaps_have_no_signs(covered)
-  if not finding.is_in_series { offer_keeps_signs(finding.offer, words_in(covered)) }
-}
-
-pub proof fn hint_keeps_signs(tokens: [Token], hint: Hint) {
-  require joins_pair(tokens, hint)
-  claim signs_in(hint.joined) == signs_in(spelled_by(tokens[hint.first..hint.first + 3]))
-
-  (left, gap, right) = (tokens[hint.first], tokens[hint.first + 1], tokens[hint.first + 2])
-  joint_keeps_signs(left.text, right.text, hint.joined)
-  prove signs_in(gap.text).size == 0
-}
-
-proof fn offer_keeps_signs(offer: Offer, words: [Text]) {
-  require offer.respells(words)
-  claim signs_in(offer.joined.text) == signs_of_all(words)
-  claim if offer.apart is some(apart) { signs_in(apart.text) == signs_of_all(words) }
-
-  prove every at in 1..words.size {
-    if offer.shares_ending(words, at) {
-      signs_in(offer.joined.text) == signs_of_all(words)
-        and if offer.apart is some(apart) { signs_in(apart.text) == signs_of_all(words) }
-    }
-  } by {
-    sharing_keeps_signs(words, at, offer.joined.text, true)
-  }
-
-  prove every at in 1..words.size {
-    if offer.joins_to_share(words, at) and offer.apart is some(apart) {
-      signs_in(offer.joined.text) == signs_of_all(words)
-        and signs_in(apart.text) == signs_of_all(words)
-    }
-  } by {
-    if offer.apart is some(unjoined) { parting_keeps_signs(words, at, unjoined.text) }
-  }
-}
-
-proof fn gaps_have_no_signs(tokens: [Token]) {
-  require every token in tokens { token.kind is :word | :gap }
-  claim signs_in(spelled_by(tokens)) == signs_of_all(words_in(tokens))
-
-  if tokens.last() is some(last) {
-    gaps_have_no_signs(tokens[..tokens.size - 1])
-    prove tokens == tokens[..tokens.size - 1] + [last]
-    prove if last.kind == :gap { signs_in(last.text).size == 0 }
   }
 }
