@@ -1,10 +1,10 @@
 // The text that's being written, and all the ways that it can change.
 import json { Json }
 import ./findings { Finding, answers_keep_signs }
-import ./hints { Hint }
+import ./hints { Hint, hint_keeps_signs }
 import ./lexicon { Lexicon }
 import ./mending { Mend, are_in_order, is_phrase, mended, spliced }
-import ./review { Review, hint_keeps_signs }
+import ./review { Review }
 import ./spans { Change, Span }
 import ./spelling { signs_in }
 import ./tokens { cuts_at_tokens, spelled_by }

@@ -2,24 +2,137 @@
 // Each is in a phrase of its own, so they're looked for once the phrases have their offers.
 import ./compounds { explain }
 import ./entries { fold }
-import ./findings { Finding }
+import ./findings {
+  Finding, are_in_order, asks_before_closing, asks_before_hanging, is_sound, keeps_to_rule,
+  leaves_out, respells,
+}
 import ./grammar { is_conjunction }
 import ./joining { Rule, hung, join }
 import ./lexicon { Lexicon }
 import ./offers { Choice, Offer }
 import ./shared_endings { is_sure_to_hang, is_unfinished_word, meaning_alone }
-import ./tokens { Token, TokenKind }
+import ./spans { Span, is_next_in }
+import ./tokens { Token, TokenKind, is_pair }
 import ./words { Word, setting_at }
 
 // `head` is the piece that the hyphens stand for. It isn't certain while it's a question's answer.
-pub data Ending { head: Text, is_certain: Bool }
+data Ending { head: Text, is_certain: Bool }
 
-// The ending that's shared by the words after each comma of a series, by that comma's token.
-pub fn endings_at_commas(
+// Adds the hyphens of each series to what was found in the phrases.
+pub fn with_series(
   lexicon: Lexicon,
   tokens: [Token],
-  findings: [Finding],
-) -> Map<Int, Ending> {
+  found: [Finding],
+  kept: [Span],
+) -> List<Finding> {
+  proved require are_in_order(found) and every finding in found {
+    not finding.is_in_series and is_sound(lexicon, tokens, finding, kept)
+  }
+
+  claim are_in_order(result) and leaves_out(tokens, result, kept)
+  claim every finding in result { respells(tokens, finding) }
+  claim every finding in result { keeps_to_rule(lexicon, tokens, finding) }
+
+  // Where a text has no series, its offers are just those of its phrases.
+  claim if not result.any(finding => finding.is_in_series) { result == found }
+
+  endings = endings_at_commas(lexicon, tokens, found)
+  var findings = List<Finding>(), next = 0, at = 0
+  while at < tokens.size {
+    invariant 0 <= next <= found.size and 0 <= at
+    invariant every i, finding in found {
+      if i < next { finding.last < at } else { at <= finding.first }
+    }
+
+    invariant are_in_order(findings) and every finding in findings { finding.last < at }
+    invariant every finding in findings { asks_before_closing(lexicon, tokens, finding) }
+    invariant every finding in findings { asks_before_hanging(lexicon, tokens, finding) }
+    invariant if not findings.any(finding => finding.is_in_series) { findings == found[..next] }
+
+    finding = if found.get(next) is some(offered) and offered.first == at {
+      next += 1
+      with_hyphen(lexicon, tokens, endings, kept, offered)
+    } else if hyphen_at(lexicon, tokens, endings, kept, at) is some(hyphen)
+        and not may_end_listed(lexicon, tokens, found[..next], at) {
+      hyphen
+    } else {
+      at += 1
+      continue
+    }
+
+    at = finding.last + 1
+    findings.push(finding)
+  }
+
+  findings
+}
+
+// The hyphen for a word that's in no other offer.
+fn hyphen_at(
+  lexicon: Lexicon,
+  tokens: [Token],
+  endings: Map<Int, Ending>,
+  kept: [Span],
+  at: Int,
+) -> Finding? {
+  claim if result is some(hyphen) {
+    hyphen.first == at
+      and hyphen.last == at
+      and hyphen.is_in_series
+      and is_sound(lexicon, tokens, hyphen, kept)
+  }
+
+  if tokens[at].kind != :word or not has_open_comma(tokens, at, kept) { return none }
+  ending = try endings.get(at + 1)
+  offer = try offer_for(lexicon, Word.at(lexicon, tokens, at), ending)
+  Finding { first: at, last: at, offer, is_in_series: true }
+}
+
+// A certain join takes in its word's hyphen, if that's certain too. Otherwise the hyphen waits.
+fn with_hyphen(
+  lexicon: Lexicon,
+  tokens: [Token],
+  endings: Map<Int, Ending>,
+  kept: [Span],
+  finding: Finding,
+) -> Finding {
+  proved require not finding.is_in_series and is_sound(lexicon, tokens, finding, kept)
+  claim result.first == finding.first and result.last == finding.last
+  claim is_sound(lexicon, tokens, result, kept) and (result.is_in_series or result == finding)
+
+  text = finding.offer.joined.text
+  if finding.is_question() or text.has(' ') { return finding }
+  if not has_open_comma(tokens, finding.last, kept) { return finding }
+  ending = endings.get(finding.last + 1) else return finding
+  word = Word(lexicon, text, setting_at(tokens, finding.last))
+  hyphen = offer_for(lexicon, word, ending) else return finding
+  if hyphen.apart is not none { return finding }
+  offer = Offer(hyphen.joined, hyphen.rules + finding.offer.rules)
+  Finding { ..finding, offer, is_in_series: true }
+}
+
+// Whether the word may become the end of a listed compound, by a question that ends just before it.
+// Its hyphen then waits, since "vann" takes an s only once "Reserve sjø vann" has got its
+// "sjøvann". In a phrase, only a word whose link would really change waits. That's found by joining
+// it to the next word, and here a comma comes next, so any listed compound holds the hyphen back.
+fn may_end_listed(lexicon: Lexicon, tokens: [Token], earlier: [Finding], at: Int) -> Bool {
+  finding = earlier.last() else return false
+  if not (finding.is_question() and finding.last == at - 2 and is_pair(tokens, at - 2)) {
+    return false
+  }
+
+  // They're read as pieces of that compound, and not as words of the sentence.
+  (front, back) = (tokens[at - 2].text, tokens[at].text)
+  join(lexicon, Word.alone(lexicon, front), Word.alone(lexicon, back)).is_listed
+}
+
+// Whether a comma comes straight after the token, and the writer hasn't said no to a hyphen there.
+fn has_open_comma(tokens: [Token], at: Int, kept: [Span]) -> Bool {
+  tokens.get(at + 1)?.text == "," and not is_next_in(tokens, at, kept)
+}
+
+// The ending that's shared by the words after each comma of a series, by that comma's token.
+fn endings_at_commas(lexicon: Lexicon, tokens: [Token], findings: [Finding]) -> Map<Int, Ending> {
   var endings = Map<Int, Ending>()
   for at, token in reverse tokens {
     if token.text != "," or not has_kinds(tokens, at + 1, [:gap, :word]) { continue }
@@ -102,7 +215,7 @@ fn has_kinds(tokens: [Token], from: Int, kinds: [TokenKind]) -> Bool {
 
 // The hyphen for a word that comes just before one of a series' commas, if it belongs to the
 // series.
-pub fn offer(lexicon: Lexicon, word: Word, ending: Ending) -> Offer? {
+fn offer_for(lexicon: Lexicon, word: Word, ending: Ending) -> Offer? {
   claim if result is some(hyphen) { hyphen.hangs(word.text) }
   claim if result is some(hyphen) and hyphen.apart is none {
     ending.is_certain and is_unfinished_word(word)

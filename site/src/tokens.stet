@@ -42,6 +42,14 @@ fn Token.new(text: Str, start: Int) -> Token {
 
 pub fn Token.end(self) -> Int { @start + @text.size }
 
+// Whether a word, a gap and another word begin at this token.
+pub fn is_pair(tokens: [Token], at: Int) -> Bool {
+  0 <= at < tokens.size - 2
+    and tokens[at].kind == :word
+    and tokens[at + 1].kind == :gap
+    and tokens[at + 2].kind == :word
+}
+
 // Whether a letter or a digit comes next, once any connectors have been passed.
 spec fn has_letter_ahead(text: Str, at: Int) -> Bool {
   decreases text.size - at
