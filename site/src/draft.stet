@@ -84,7 +84,7 @@ pub fn Draft.answer(edit self, review: Review, finding: Finding, answer: Answer)
 
   claim if review.findings.has(finding) and answer == :keep_apart {
     start = review.tokens[finding.first].start
-    comma = if finding.is_in_series { 1 } else { 0 }
+    comma = if finding.is_in_series() { 1 } else { 0 }
     any span in @kept {
       span.start == start
         and span.end
@@ -119,7 +119,7 @@ pub fn Draft.answer(edit self, review: Review, finding: Finding, answer: Answer)
   if answer == :keep_apart {
     // The comma is what tells no to a hyphen from an answer about the space before the same word.
     start = review.tokens[finding.first].start
-    comma = if finding.is_in_series { 1 } else { 0 }
+    comma = if finding.is_in_series() { 1 } else { 0 }
     @kept.push(Span { start, end: start + replacement.size - finding.offer.unsettled + comma })
   }
 }

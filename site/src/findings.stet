@@ -11,9 +11,10 @@ import ./words { Word, setting_at, texts_of }
 
 part proofs/findings
 
-// An offer for the tokens from `first` to `last`, both included. One that's in a series is for the
-// hyphen between them and the comma that comes next.
-pub data Finding { first: Int, last: Int, offer: Offer, is_in_series: Bool = false }
+// An offer for the tokens from `first` to `last`, both included.
+pub data Finding { first: Int, last: Int, offer: Offer }
+
+pub fn Finding.is_in_series(self) -> Bool { @offer.kind == :series_hyphen }
 
 pub fn Finding.is_question(self) -> Bool { @offer.apart is not none }
 
@@ -22,7 +23,7 @@ pub spec fn is_sound(lexicon: Lexicon, tokens: [Token], finding: Finding, kept: 
   respells(tokens, finding)
     and keeps_to_rule(lexicon, tokens, finding)
     and spares(tokens, finding, kept)
-    and if finding.is_in_series { spares_comma(tokens, finding, kept) }
+    and if finding.is_in_series() { spares_comma(tokens, finding, kept) }
 }
 
 pub spec fn are_in_order(findings: [Finding]) -> Bool {
@@ -37,7 +38,7 @@ pub spec fn words_in(tokens: [Token]) -> [Text] {
 
 pub spec fn respells(tokens: [Token], finding: Finding) -> Bool {
   if not is_phrase(tokens, finding.first, finding.last) { return false }
-  if finding.is_in_series {
+  if finding.is_in_series() {
     return any word: Text { hangs(tokens, finding, word) }
   }
 
@@ -80,7 +81,7 @@ pub spec fn parts_at(lexicon: Lexicon, tokens: [Token], finding: Finding, at: In
 pub spec fn asks_before_hanging(lexicon: Lexicon, tokens: [Token], finding: Finding) -> Bool {
   if not is_phrase(tokens, finding.first, finding.last) { return false }
   if finding.offer.apart is not none { return true }
-  if finding.is_in_series {
+  if finding.is_in_series() {
     return any word: Text {
       hangs(tokens, finding, word)
         and is_unfinished_word(Word(lexicon, word, setting_at(tokens, finding.last)))
@@ -121,7 +122,7 @@ pub spec fn leaves_out(tokens: [Token], findings: [Finding], kept: [Span]) -> Bo
   every finding in findings {
     is_phrase(tokens, finding.first, finding.last)
       and spares(tokens, finding, kept)
-      and if finding.is_in_series { spares_comma(tokens, finding, kept) }
+      and if finding.is_in_series() { spares_comma(tokens, finding, kept) }
   }
 }
 

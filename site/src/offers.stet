@@ -5,10 +5,18 @@ import ./spelling { is_apart_from, is_around, is_hung, is_in_two, is_joined, spa
 // A way to write the words, and what they then mean.
 pub data Choice { text: Text, meaning: Text }
 
+// `head` is the piece that the hyphen stands for. A series' hyphen goes just before a comma.
+pub type OfferKind =
+  | one_word                   // sikkerhetsventil
+  | shared_ending(head: Text)  // drifts- og vedlikeholdsplan
+  | series_hyphen              // drifts-
+
 // An offer that has a way to write the words `apart` is a question, which only the writer answers.
 pub type Offer {
+  pub readonly kind: OfferKind,
   pub readonly joined: Choice,
   pub readonly apart: Choice?,
+  // What its card explains, in that order. Nothing is decided by them.
   pub readonly rules: List<Rule>,
   // How many bytes at the end of the apart answer it leaves to a later question.
   pub readonly unsettled: Size,
@@ -23,14 +31,15 @@ pub spec fn Offer.respells(self, words: [Text]) -> Bool {
 }
 
 pub spec fn Offer.joins(self, words: [Text]) -> Bool {
-  (@apart is none and @unsettled == 0 and is_joined(words, @joined.text))
+  (@kind == :one_word and @apart is none and @unsettled == 0 and is_joined(words, @joined.text))
     or any cut in 1..words.size { @asks_about_space(words, cut) }
 }
 
 // Whether its answers differ in just the space before the word `cut`, or the apart one also leaves
 // all the spaces after that to later questions.
 pub spec fn Offer.asks_about_space(self, words: [Text], cut: Int) -> Bool {
-  is_joined(words, @joined.text)
+  @kind == :one_word
+    and is_joined(words, @joined.text)
     and @apart is some(apart)
     and ((is_in_two(words, cut, apart.text) and @unsettled == 0)
       or (is_apart_from(words, cut, apart.text) and @unsettled == spaced(words[cut + 1..]).size))
@@ -38,14 +47,16 @@ pub spec fn Offer.asks_about_space(self, words: [Text], cut: Int) -> Bool {
 
 // The word `at` is the "og" or "eller".
 pub spec fn Offer.shares_ending(self, words: [Text], at: Int) -> Bool {
-  is_around(words, at, @joined.text, true)
+  @kind is :shared_ending(_)
+    and is_around(words, at, @joined.text, true)
     and @unsettled == 0
     and if @apart is some(apart) { is_around(words, at, apart.text, false) }
 }
 
 // The same, where only the joined answer makes a compound of the words after "og" or "eller".
 pub spec fn Offer.joins_to_share(self, words: [Text], at: Int) -> Bool {
-  is_around(words, at, @joined.text, true)
+  @kind is :shared_ending(_)
+    and is_around(words, at, @joined.text, true)
     and @apart is some(apart)
     and is_apart_from(words, at, apart.text)
     and at + 2 < words.size
@@ -54,12 +65,14 @@ pub spec fn Offer.joins_to_share(self, words: [Text], at: Int) -> Bool {
 
 // Whether it gives this word of a series its hyphen. The apart answer is the word as it is.
 pub spec fn Offer.hangs(self, word: Text) -> Bool {
-  is_hung(word, @joined.text)
+  @kind == :series_hyphen
+    and is_hung(word, @joined.text)
     and @unsettled == 0
     and if @apart is some(apart) { apart.text == word }
 }
 
 pub fn Offer.new(
+  kind: OfferKind,
   joined: Choice,
   rules: List<Rule>,
   apart: Choice? = none,
@@ -67,13 +80,13 @@ pub fn Offer.new(
 ) -> Offer {
   claim result.joined == joined and result.rules == rules and result.apart?.text == apart?.text
   claim apart?.meaning == joined.meaning or result.apart == apart
-  claim result.unsettled == unsettled
+  claim result.kind == kind and result.unsettled == unsettled
 
   // The list can give a compound any meaning, even the very words that the page has for it apart.
   if apart is some(same) and same.meaning == joined.meaning {
     labeled = Choice { ..same, meaning: "{same.meaning} (written apart)" }
-    return Offer { joined, apart: labeled, rules, unsettled }
+    return Offer { kind, joined, apart: labeled, rules, unsettled }
   }
 
-  Offer { joined, apart, rules, unsettled }
+  Offer { kind, joined, apart, rules, unsettled }
 }

@@ -22,7 +22,7 @@ pub fn find_in_phrases(
   doubted: [Span],
 ) -> List<Finding> {
   claim every finding in result { is_phrase(tokens, finding.first, finding.last) }
-  claim every finding in result { not finding.is_in_series }
+  claim every finding in result { not finding.is_in_series() }
   claim are_in_order(result) and leaves_out(tokens, result, kept)
   claim every finding in result { respells(tokens, finding) }
   claim every finding in result { keeps_to_rule(lexicon, tokens, finding) }
@@ -49,7 +49,7 @@ fn find_in_phrase(
 ) -> List<Finding> {
   proved require is_row(tokens, places) and cache.is_true_to(lexicon)
   claim cache.is_true_to(lexicon) and are_in_order(result) and leaves_out(tokens, result, kept)
-  claim every finding in result { not finding.is_in_series }
+  claim every finding in result { not finding.is_in_series() }
   claim every finding in result {
     places.size > 0 and places[0] <= finding.first and finding.last <= places[places.size - 1]
   }

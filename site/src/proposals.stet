@@ -87,8 +87,7 @@ fn leaves_question(spaces: Spaces, earlier: Proposal, run: Run) -> Bool {
   earlier.offer.apart is none
     and end + 1 == run.from
     and spaces.may_join(end)
-    and (spaces.seams[end] == :doubtful(:owner)
-      or earlier.offer.rules.first() is some(:shared_ending(_)))
+    and (spaces.seams[end] == :doubtful(:owner) or earlier.offer.kind is :shared_ending(_))
 }
 
 // The offer that begins with the first of these runs.
@@ -195,12 +194,12 @@ fn sharing(lexicon: Lexicon, words: [Word], spaces: Spaces, runs: [Run]) -> Prop
 }
 
 fn offer_for(lexicon: Lexicon, words: [Word], run: Run) -> Offer {
-  claim run.to < words.size and result.apart is none
+  claim run.to < words.size and result.apart is none and result.kind == :one_word
   claim is_joined(texts_of(words)[run.from..run.to + 1], result.joined.text)
 
   joined = join_all(lexicon, run.of(words))
   meaning = explain(lexicon, joined.text, setting: words[run.to].setting).meaning
-  Offer(Choice { text: joined.text, meaning }, joined.rules)
+  Offer(:one_word, Choice { text: joined.text, meaning }, joined.rules)
 }
 
 // Asks whether two runs belong together. Each of them is joined in itself whatever the answer,
@@ -241,10 +240,10 @@ fn question(lexicon: Lexicon, words: [Word], left: Run, right: Run, seam: Seam) 
     prove unjoined.text.bytes == front.text.bytes + spaced(all[cut..])
     return Proposal {
       run,
-      offer: Offer(offer.joined, offer.rules, apart: unjoined, unsettled: rest.size),
+      offer: Offer(:one_word, offer.joined, offer.rules, apart: unjoined, unsettled: rest.size),
     }
   }
 
   apart = Choice { text: "{front.text} {back.text}", meaning }
-  Proposal { run, offer: Offer(offer.joined, offer.rules, apart: apart) }
+  Proposal { run, offer: Offer(:one_word, offer.joined, offer.rules, apart: apart) }
 }

@@ -26,7 +26,7 @@ pub fn with_series(
   kept: [Span],
 ) -> List<Finding> {
   proved require are_in_order(found) and every finding in found {
-    not finding.is_in_series and is_sound(lexicon, tokens, finding, kept)
+    not finding.is_in_series() and is_sound(lexicon, tokens, finding, kept)
   }
 
   claim are_in_order(result) and leaves_out(tokens, result, kept)
@@ -34,7 +34,7 @@ pub fn with_series(
   claim every finding in result { keeps_to_rule(lexicon, tokens, finding) }
 
   // Where a text has no series, its offers are just those of its phrases.
-  claim if not result.any(finding => finding.is_in_series) { result == found }
+  claim if not result.any(finding => finding.is_in_series()) { result == found }
 
   endings = endings_at_commas(lexicon, tokens, found)
   var findings = List<Finding>(), next = 0, at = 0
@@ -47,7 +47,7 @@ pub fn with_series(
     invariant are_in_order(findings) and every finding in findings { finding.last < at }
     invariant every finding in findings { asks_before_closing(lexicon, tokens, finding) }
     invariant every finding in findings { asks_before_hanging(lexicon, tokens, finding) }
-    invariant if not findings.any(finding => finding.is_in_series) { findings == found[..next] }
+    invariant if not findings.any(finding => finding.is_in_series()) { findings == found[..next] }
 
     finding = if found.get(next) is some(offered) and offered.first == at {
       next += 1
@@ -78,14 +78,14 @@ fn hyphen_at(
   claim if result is some(hyphen) {
     hyphen.first == at
       and hyphen.last == at
-      and hyphen.is_in_series
+      and hyphen.is_in_series()
       and is_sound(lexicon, tokens, hyphen, kept)
   }
 
   if tokens[at].kind != :word or not has_open_comma(tokens, at, kept) { return none }
   ending = try endings.get(at + 1)
   offer = try offer_for(lexicon, Word.at(lexicon, tokens, at), ending)
-  Finding { first: at, last: at, offer, is_in_series: true }
+  Finding { first: at, last: at, offer }
 }
 
 // A certain join takes in its word's hyphen, if that's certain too. Otherwise the hyphen waits.
@@ -96,19 +96,18 @@ fn with_hyphen(
   kept: [Span],
   finding: Finding,
 ) -> Finding {
-  proved require not finding.is_in_series and is_sound(lexicon, tokens, finding, kept)
+  proved require not finding.is_in_series() and is_sound(lexicon, tokens, finding, kept)
   claim result.first == finding.first and result.last == finding.last
-  claim is_sound(lexicon, tokens, result, kept) and (result.is_in_series or result == finding)
+  claim is_sound(lexicon, tokens, result, kept) and (result.is_in_series() or result == finding)
 
-  text = finding.offer.joined.text
-  if finding.is_question() or text.has(' ') { return finding }
+  if finding.is_question() or finding.offer.kind != :one_word { return finding }
   if not has_open_comma(tokens, finding.last, kept) { return finding }
   ending = endings.get(finding.last + 1) else return finding
-  word = Word(lexicon, text, setting_at(tokens, finding.last))
+  word = joined_word(lexicon, tokens, finding)
   hyphen = offer_for(lexicon, word, ending) else return finding
   if hyphen.apart is not none { return finding }
-  offer = Offer(hyphen.joined, hyphen.rules + finding.offer.rules)
-  Finding { ..finding, offer, is_in_series: true }
+  offer = Offer(:series_hyphen, hyphen.joined, hyphen.rules + finding.offer.rules)
+  Finding { ..finding, offer }
 }
 
 // Whether the word may become the end of a listed compound, by a question that ends just before it.
@@ -155,7 +154,7 @@ fn ending_from(
 ) -> Ending? {
   finding = finding_from(findings, at)
   if finding is some(offered) {
-    if offered.offer.rules.first() is some(:shared_ending(head)) {
+    if offered.offer.kind is :shared_ending(head) {
       return Ending { head, is_certain: not offered.is_question() }
     }
 
@@ -168,9 +167,16 @@ fn ending_from(
   }
 
   ending = try later.get(next)
-  word =
-    Word(lexicon, finding?.offer.joined.text else tokens[at].text, setting_at(tokens, next - 1))
+  word = match finding {
+    some(offered) => joined_word(lexicon, tokens, offered)
+    none => Word.at(lexicon, tokens, at)
+  }
+
   if word.is_front() { ending } else { none }
+}
+
+fn joined_word(lexicon: Lexicon, tokens: [Token], finding: Finding) -> Word {
+  Word(lexicon, finding.offer.joined.text, setting_at(tokens, finding.last))
 }
 
 // Looks for "og" or "eller" and a compound, from the token after a hyphen.
@@ -226,6 +232,12 @@ fn offer_for(lexicon: Lexicon, word: Word, ending: Ending) -> Offer? {
   hanging = hung(word, (try word.front_stem()).link, full)
   joined = Choice { text: "{hanging.text}-", meaning: explain(lexicon, full.text).meaning }
   rules = [Rule.shared_ending(ending.head)] + hanging.rules
-  if ending.is_certain and is_sure_to_hang(lexicon, word) { return Offer(joined, rules) }
-  Offer(joined, rules, apart: Choice { text: word.text, meaning: meaning_alone(lexicon, word) })
+  if ending.is_certain and is_sure_to_hang(lexicon, word) {
+    return Offer(:series_hyphen, joined, rules)
+  }
+
+  Offer(:series_hyphen, joined, rules, apart: Choice {
+    text: word.text,
+    meaning: meaning_alone(lexicon, word),
+  })
 }

@@ -11,7 +11,7 @@ fn has_nothing_left(draft: Draft) -> Bool {
 // Each hyphen for a series, as "written > joined: meaning", with "?" if it's a question.
 fn hyphens(draft: Draft) -> List<Text> {
   review = reviewed(draft)
-  review.findings.filter(finding => finding.is_in_series).map(finding => {
+  review.findings.filter(finding => finding.is_in_series()).map(finding => {
     (sign, joined) = (if finding.is_question() { "?" } else { ">" }, finding.offer.joined)
     "{review.written(finding)} {sign} {joined.text}: {joined.meaning}"
   })
@@ -251,7 +251,7 @@ test "the hyphens are just those that the rule gives, and the other offers stay"
   }
 
   review = reviewed(Draft { text })
-  added = review.findings.filter(finding => finding.is_in_series)
+  added = review.findings.filter(finding => finding.is_in_series())
   expect added.map(finding => (finding.offer.joined.text, not finding.is_question())) == expected
   expect review.findings[added.size..].map(finding => finding.offer)
     == reviewed(Draft { text: tail.text }).findings.map(finding => finding.offer)

@@ -5,7 +5,7 @@ import ./english
 import ./entries { fold }
 import ./joining { Rule, hung, join, join_all }
 import ./lexicon { Lexicon }
-import ./offers { Choice, Offer }
+import ./offers { Choice, Offer, OfferKind }
 import ./seams { Side, reading_apart }
 import ./spelling { is_around, spaced }
 import ./words { Word, texts_of }
@@ -72,6 +72,7 @@ pub fn offer(
   }
 
   hanging = hung(lone, (try lone.front_stem()).link, full)
+  kind = OfferKind.shared_ending(fold(head))
   rules = [Rule.shared_ending(fold(head))] + first.rules + hanging.rules + second.rules
   and_or = if conjunction.folded == "og" { "and" } else { "or" }
   back_meaning = explain(lexicon, second.text).meaning
@@ -93,7 +94,7 @@ pub fn offer(
     prove all[..front.size] == texts_of(front) and all[front.size + 2..] == texts_of(back[1..])
     prove all[front.size..] == [conjunction.text, back[0].text] + texts_of(back[1..])
     prove unjoined.text.bytes == lone.text.bytes + spaced(all[front.size..])
-    return Offer(joined, rules, apart: unjoined, unsettled: rest.size)
+    return Offer(kind, joined, rules, apart: unjoined, unsettled: rest.size)
   }
 
   apart = Choice {
@@ -101,7 +102,7 @@ pub fn offer(
     meaning: "{lone_meaning} {back_meaning}",
   }
 
-  Offer(joined, rules, apart: if is_sure_to_hang(lexicon, lone) { none } else { apart })
+  Offer(kind, joined, rules, apart: if is_sure_to_hang(lexicon, lone) { none } else { apart })
 }
 
 fn is_front_only(lexicon: Lexicon, word: Word) -> Bool {

@@ -10,7 +10,7 @@ pub proof fn answers_keep_signs(tokens: [Token], finding: Finding) {
 
   covered = tokens[finding.first..finding.last + 1]
   gaps_have_no_signs(covered)
-  if not finding.is_in_series { offer_keeps_signs(finding.offer, words_in(covered)) }
+  if not finding.is_in_series() { offer_keeps_signs(finding.offer, words_in(covered)) }
 }
 
 proof fn offer_keeps_signs(offer: Offer, words: [Text]) {
