@@ -1,9 +1,10 @@
 // An offer at its place in a text, and all that's claimed of it. The spec functions never run.
 import ./certainty { cannot_stand_alone, is_beyond_doubt }
+import ./hanging { is_unfinished_word }
 import ./lexicon { Lexicon }
 import ./mending { is_phrase }
 import ./offers { Offer }
-import ./shared_endings { is_sure_to_share, is_unfinished_word }
+import ./shared_endings { is_sure_to_share }
 import ./spans { Span }
 import ./spelling { is_joined, parting_keeps_signs, sharing_keeps_signs, signs_in, signs_of_all }
 import ./tokens { Token, spelled_by }

@@ -1,6 +1,6 @@
 // Spells two words as one.
 import ./casing { is_capitals, is_recased, lines_up, recased }
-import ./entries { Link, fold }
+import ./entries { Entry, Link, fold }
 import ./lexicon { Lexicon, ends_in_double_consonant }
 import ./spelling { is_joined, is_joint, is_relinked, keeps_s, spares_a_letter }
 import ./words { Word, texts_of }
@@ -18,6 +18,8 @@ pub type Rule =
 // if it closes the space after an s that may be a possessive.
 pub data Joined {
   text: Text,
+  // The linking letter at the last joint.
+  link: Link = :bare,
   rules: List<Rule> = [],
   is_listed: Bool = false,
   has_owner: Bool = false,
@@ -74,18 +76,14 @@ pub fn join_all(lexicon: Lexicon, words: [Word]) -> Joined {
   so_far
 }
 
-// The word as it goes before a hanging hyphen, where it stands for the compound `full`. It has its
-// stem's `link`, unless it's written with an s that the compound keeps.
-pub fn hung(word: Word, link: Link, full: Joined) -> Joined {
+// The word as it goes before a hanging hyphen, where it stands for the compound `full`. It has the
+// link of its last `stem`, unless it's written with an s that the compound keeps.
+pub fn hung(word: Word, stem: Entry, full: Joined) -> Joined {
   claim is_relinked(word.text, result.text)
 
-  if word.has_stray_s()
-      and full.rules.first() is some(rule)
-      and rule is :unexpected_s(_) | :link(_, "s") {
-    return Joined { text: word.text, rules: [rule] }
-  }
-
-  linked(word, link)
+  if not (word.has_stray_s() and full.link == :s) { return linked(word, stem.link) }
+  rule: Rule = if full.is_listed { :link(stem.spelling, "s") } else { :unexpected_s(stem.spelling) }
+  Joined { text: word.text, link: :s, rules: [rule] }
 }
 
 // The word with this linking letter, in place of any that it was written with.
@@ -99,7 +97,7 @@ fn linked(word: Word, link: Link) -> Joined {
   var rules = List<Rule>()
   if letter != "" { rules.push(:link(stem, letter)) }
   if letter == "" and word.link_size() > 0 { rules.push(:no_link(stem)) }
-  Joined { text: base + in_case_of(word.text, letter), rules }
+  Joined { text: base + in_case_of(word.text, letter), link, rules }
 }
 
 pub fn hyphenate(left: Word, abbreviation: Str, right: Word) -> Joined {

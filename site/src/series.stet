@@ -1,21 +1,21 @@
 // More words can come before a shared ending, as in "drifts-, vedlikeholds- og beredskapsplan".
 // Each is in a phrase of its own, so they're looked for once the phrases have their offers.
-import ./compounds { explain }
 import ./entries { fold }
 import ./findings {
   Finding, are_in_order, asks_before_closing, asks_before_hanging, is_sound, keeps_to_rule,
   leaves_out, respells,
 }
 import ./grammar { is_conjunction }
-import ./joining { Rule, hung, join }
+import ./hanging { hang, head_after_hyphen, is_sure_to_hang, is_unfinished_word, meaning_alone }
+import ./joining { Rule, join }
 import ./lexicon { Lexicon }
 import ./offers { Choice, Offer }
-import ./shared_endings { is_sure_to_hang, is_unfinished_word, meaning_alone }
 import ./spans { Span, is_next_in }
 import ./tokens { Token, TokenKind, is_pair }
 import ./words { Word, setting_at }
 
-// `head` is the piece that the hyphens stand for. It isn't certain while it's a question's answer.
+// `head` is the piece that the hyphens stand for, in lower case. It isn't certain while it's a
+// question's answer.
 data Ending { head: Text, is_certain: Bool }
 
 // Adds the hyphens of each series to what was found in the phrases.
@@ -188,25 +188,14 @@ fn written_ending(lexicon: Lexicon, tokens: [Token], findings: [Finding], at: In
 
   // The ending is certain if there's a compound however a question about these words is answered.
   at_least = split?.offer.apart?.text else split?.offer.joined.text else tokens[at + 3].text
-  if head_of(lexicon, first_word(at_least)) is some(head) {
-    return Ending { head, is_certain: true }
-  }
+  if head_in(lexicon, at_least) is some(head) { return Ending { head, is_certain: true } }
 
-  Ending {
-    head: try head_of(lexicon, first_word((try split).offer.joined.text)),
-    is_certain: false,
-  }
+  Ending { head: try head_in(lexicon, (try split).offer.joined.text), is_certain: false }
 }
 
-fn first_word(answer: Str) -> Str { answer.cut(' ').0.trim_suffix("-") }
-
-// A compound's last piece, with its ending. The writer's hyphen shows that it's shared, so the list
-// needn't know all of the compound.
-fn head_of(lexicon: Lexicon, word: Str) -> Text? {
-  if Word.alone(lexicon, word).is_bound() { return none }
-  parts = explain(lexicon, word).parts
-  start = try parts.find_last_where(part => part.role is :stem(_) | :unknown)
-  if start == 0 { none } else { fold(parts[start..].map(part => part.text).join("")) }
+// The head of an answer's first word, which may have a hanging hyphen of its own.
+fn head_in(lexicon: Lexicon, answer: Str) -> Text? {
+  fold(try head_after_hyphen(lexicon, answer.cut(' ').0.trim_suffix("-")))
 }
 
 fn finding_from(findings: [Finding], first: Int) -> read Finding? {
@@ -227,10 +216,8 @@ fn offer_for(lexicon: Lexicon, word: Word, ending: Ending) -> Offer? {
     ending.is_certain and is_unfinished_word(word)
   }
 
-  if not word.is_front() { return none }
-  full = join(lexicon, word, Word.alone(lexicon, ending.head))
-  hanging = hung(word, (try word.front_stem()).link, full)
-  joined = Choice { text: "{hanging.text}-", meaning: explain(lexicon, full.text).meaning }
+  hanging = try hang(lexicon, word, ending.head)
+  joined = Choice { text: hanging.text, meaning: hanging.meaning(lexicon) }
   rules = [Rule.shared_ending(ending.head)] + hanging.rules
   if ending.is_certain and is_sure_to_hang(lexicon, word) {
     return Offer(:series_hyphen, joined, rules)

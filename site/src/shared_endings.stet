@@ -3,7 +3,10 @@
 import ./compounds { explain }
 import ./english
 import ./entries { fold }
-import ./joining { Rule, hung, join, join_all }
+import ./hanging {
+  hang, head_to_suggest, is_front_only, is_sure_to_hang, is_unfinished_word, meaning_alone,
+}
+import ./joining { Rule, join_all }
 import ./lexicon { Lexicon }
 import ./offers { Choice, Offer, OfferKind }
 import ./seams { Side, reading_apart }
@@ -26,12 +29,6 @@ spec fn is_unfinished(lexicon: Lexicon, words: [Word]) -> Bool {
     and is_unfinished_word(
       Word(lexicon, join_all(lexicon, words).text, words[words.size - 1].setting)
     )
-}
-
-pub spec fn is_unfinished_word(word: Word) -> Bool {
-  word.readings.as_word is none
-    and word.readings.as_front is not none
-    and not word.folded.ends_with("e")
 }
 
 // How the compound after "og" or "eller" is written: as one word, or split. It's in doubt if it
@@ -61,24 +58,23 @@ pub fn offer(
   (first, second) = (join_all(lexicon, front), join_all(lexicon, back))
   lone = Word(lexicon, first.text, front[front.size - 1].setting)
   if not lone.is_front() { return none }
-  head = try shared_head(lexicon, second.text)
-  full = join(lexicon, lone, Word.alone(lexicon, head))
+  head = try head_to_suggest(lexicon, second.text)
+  hanging = try hang(lexicon, lone, head)
 
   // "drifts" can't stand alone, but "olje" can. That's only worth a question if the writer is seen
   // to split compounds, or if the compound that it would start is a listed one.
   if not is_front_only(lexicon, lone)
-      and (lone.stem_count() > 1 or (written == :whole and not full.is_listed)) {
+      and (lone.stem_count() > 1 or (written == :whole and not hanging.full.is_listed)) {
     return none
   }
 
-  hanging = hung(lone, (try lone.front_stem()).link, full)
   kind = OfferKind.shared_ending(fold(head))
   rules = [Rule.shared_ending(fold(head))] + first.rules + hanging.rules + second.rules
   and_or = if conjunction.folded == "og" { "and" } else { "or" }
   back_meaning = explain(lexicon, second.text).meaning
   joined = Choice {
-    text: "{hanging.text}- {conjunction.text} {second.text}",
-    meaning: "{explain(lexicon, full.text).meaning} {and_or} {back_meaning}",
+    text: "{hanging.text} {conjunction.text} {second.text}",
+    meaning: "{hanging.meaning(lexicon)} {and_or} {back_meaning}",
   }
 
   lone_meaning = "{meaning_alone(lexicon, lone)}, {and_or}"
@@ -105,30 +101,8 @@ pub fn offer(
   Offer(kind, joined, rules, apart: if is_sure_to_hang(lexicon, lone) { none } else { apart })
 }
 
-fn is_front_only(lexicon: Lexicon, word: Word) -> Bool {
-  word.is_bound() and not word.has_stray_s() and word.listed_as(lexicon, :command) is none
-}
-
-// "reserve" is listed only as a front piece, but it's also a noun, and "kjøle" is a verb.
-pub fn is_sure_to_hang(lexicon: Lexicon, word: Word) -> Bool {
-  is_front_only(lexicon, word) and not word.folded.ends_with("e")
-}
-
 pub fn has_ending_to_share(lexicon: Lexicon, words: [Word]) -> Bool {
-  shared_head(lexicon, join_all(lexicon, words).text) is not none
-}
-
-// A compound noun's last stem, with its ending. A simple word has nothing to share.
-fn shared_head(lexicon: Lexicon, word: Str) -> Text? {
-  if not Word.alone(lexicon, word).is_noun() { return none }
-  compound = explain(lexicon, word)
-  if compound.stem_count() < 2 { return none }
-  start = try compound.parts.find_last_where(part => part.role is :stem(_))
-  compound.parts[start..].map(part => part.text).join("")
-}
-
-pub fn meaning_alone(lexicon: Lexicon, word: Word) -> Text {
-  explain(lexicon, word.text, setting: word.setting).meaning
+  head_to_suggest(lexicon, join_all(lexicon, words).text) is not none
 }
 
 fn meaning_apart(lexicon: Lexicon, words: [Word]) -> Text {
