@@ -14,15 +14,13 @@ pub type Rule =
   | three_consonants(letter: Text)
   | shared_ending(head: Text)
 
-// It's listed if the word list has a compound that spans the joint, such as livbåt. It has an owner
-// if it closes the space after an s that may be a possessive.
+// It's listed if the word list has a compound that spans the joint, such as livbåt.
 pub data Joined {
   text: Text,
   // The linking letter at the last joint.
   link: Link = :bare,
   rules: List<Rule> = [],
   is_listed: Bool = false,
-  has_owner: Bool = false,
 }
 
 pub fn join(lexicon: Lexicon, left: Word, right: Word) -> Joined {
@@ -51,7 +49,6 @@ pub fn join(lexicon: Lexicon, left: Word, right: Word) -> Joined {
   }
 
   var unlisted = attach(left, likeliest, right)
-  unlisted.has_owner = left.has_stray_s()
   if is_unexpected { unlisted.rules = [:unexpected_s(stem.spelling)] }
   unlisted
 }
@@ -66,11 +63,7 @@ pub fn join_all(lexicon: Lexicon, words: [Word]) -> Joined {
     invariant is_joined(texts_of(words)[..at], so_far.text)
 
     next = join(lexicon, Word(lexicon, so_far.text, words[at - 1].setting), words[at])
-    so_far = Joined {
-      ..next,
-      rules: so_far.rules + next.rules,
-      has_owner: so_far.has_owner or next.has_owner,
-    }
+    so_far = Joined { ..next, rules: so_far.rules + next.rules }
   }
 
   so_far

@@ -11,7 +11,7 @@ test "the linking letter is kept, added or removed" {
   expect joined("sveis søm").text == "sveisesøm" and joined("sveise søm").text == "sveisesøm"
   expect joined("olje filter") == Joined { text: "oljefilter" }
   expect joined("trykks ventil")
-    == Joined { text: "trykksventil", link: :s, rules: [:unexpected_s("trykk")], has_owner: true }
+    == Joined { text: "trykksventil", link: :s, rules: [:unexpected_s("trykk")] }
   expect joined("livs båt") == Joined { text: "livbåt", rules: [:no_link("liv")], is_listed: true }
   expect joined("verns briller").text == "vernebriller"
 }

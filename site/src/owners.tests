@@ -1,4 +1,3 @@
-// An s that may be a possessive is asked about, and is never dropped unasked.
 import ./compounds { explain }
 import ./draft { Answer, Draft }
 import ./entries { Entry, starter }
@@ -6,7 +5,23 @@ import ./helpers {
   Answers, Row, answer_any, endings, expect_to_run_out, mended, reviewed, starter_lexicon,
   starter_with,
 }
-import ./lexicon { Lexicon }
+
+fn owners(text: Str) -> List<Int> {
+  owners_in(starter_lexicon, text.words().list().map(word => Word.alone(starter_lexicon, word)))
+}
+
+test owners {
+  "trykks ventil"                 => [0]
+  "verns briller"                 => [0]
+  "olje filter"                   => []
+  "drifts plan"                   => []
+  "livs båt"                      => []
+  "vanns pumpe"                   => [0]
+  "sjø vanns pumpe"               => []
+  "arbeids givers vurdering"      => [1]
+  "arbeids givers motors pakning" => [1, 2]
+  "motors"                        => []
+}
 
 test "Mend all joins a split owner, and leaves the space after its s to a question" {
   (text, expected, meaning) = each(

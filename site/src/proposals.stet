@@ -6,6 +6,7 @@ import ./grammar { is_conjunction }
 import ./joining { join_all }
 import ./lexicon { Lexicon }
 import ./offers { Choice, Offer }
+import ./owners { has_owner }
 import ./runs { Run, Spaces, are_runs, is_allowed, is_allowed_anywhere, runs_of }
 import ./seams { Seam, Side }
 import ./shared_endings { Back, has_ending_to_share, is_sure_to_share, with_spaces }
@@ -111,7 +112,7 @@ fn proposal_from(
   if waits_for_link(lexicon, words, spaces, run.from) { return none }
 
   // The s in "vanns pumpe" may be a possessive until "sjø" has been joined to it.
-  if follows_doubt(spaces, run) and join_all(lexicon, run.of(words)).has_owner { return none }
+  if follows_doubt(spaces, run) and has_owner(lexicon, run.of(words)) { return none }
 
   // A split owner is joined first, and the question comes once it's whole.
   is_split_owner = run.from < run.to and spaces.seams[run.to] == :doubtful(:owner)
@@ -231,7 +232,7 @@ fn question(lexicon: Lexicon, words: [Word], left: Run, right: Run, seam: Seam) 
   }
 
   // Apart from "sjø", the s in "vanns pumpe" is no link, so that space gets a question of its own.
-  if join_all(lexicon, right.of(words)).has_owner {
+  if has_owner(lexicon, right.of(words)) {
     rest = with_spaces(right.of(words)[1..])
     unjoined = Choice { text: "{front.text} {words[right.from].text}{rest}", meaning }
     spec all = texts_of(words)[left.from..right.to + 1]

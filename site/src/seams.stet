@@ -2,8 +2,9 @@
 import ./english
 import ./entries { Entry }
 import ./grammar { is_conjunction, may_be_command, may_be_predicate, stands_alone }
-import ./joining { join, join_all }
+import ./joining { join }
 import ./lexicon { Lexicon }
+import ./owners { is_owner, owners_in }
 import ./words { Word }
 
 pub type Seam = apart | together | doubtful(Doubt)
@@ -34,26 +35,17 @@ pub fn judge_all(lexicon: Lexicon, words: [Word], kept: [Bool]) -> List<Seam> {
   seams
 }
 
-// Only the whole of a split word tells whether the s on its end is a link. It's one in "sjø vanns
-// pumpe", since sjøvann takes it, but not in "arbeids givers vurdering".
+// `judge` goes backward, and so takes each word by itself. Only now is it known which words are
+// pieces of one, and may be an owner together.
 fn doubt_split_owners(lexicon: Lexicon, words: [Word], kept: [Bool], edit seams: List<Seam>) {
-  // The words so far that seem to belong together. They're only joined where there's an s to judge.
-  var row = List<Word>()
-  for at, word in words {
-    if seams[at] != :apart {
-      row.push(word)
-      if word.folded.ends_with("s") {
-        if row.size > 1 {
-          row = [Word(lexicon, join_all(lexicon, row).text, word.setting)]
-        }
+  var from = 0
+  for to in 0..words.size {
+    if seams[to] == :together and not kept[to] { continue }
 
-        if row[0].has_stray_s() and join(lexicon, row[0], words[at + 1]).has_owner {
-          seams[at] = :doubtful(:owner)
-        }
-      }
-    }
-
-    if seams[at] != :together or kept[at] { row.clear() }
+    // The word after the pieces is what they may own, unless that seam is settled already.
+    end = if seams[to] is :apart | :doubtful(:owner) { to + 1 } else { to + 2 }
+    for at in owners_in(lexicon, words[from..end]) { seams[from + at] = :doubtful(:owner) }
+    from = to + 1
   }
 }
 
@@ -114,14 +106,13 @@ fn gives_order(lexicon: Lexicon, words: [Word], at: Int) -> Bool {
 
 // How the word could stand by itself before the next one, other than as a verb.
 fn left_doubt(lexicon: Lexicon, words: [Word], at: Int, is_listed: Bool) -> Doubt? {
-  word = words[at]
-  if word.has_stray_s() and not is_listed and not ends_listed(lexicon, words, at) { return :owner }
+  (word, next) = (words[at], words[at + 1])
+  if is_owner(lexicon, word, next) and not ends_listed(lexicon, words, at) { return :owner }
   if continues_compound(lexicon, words, at) { return none }
   if word.listed_as(lexicon, :amount) is some(amount) { return :amount(amount.meaning) }
   adjective = try word.listed_as(lexicon, :adjective)
 
   // The "slags" of "tilbake slags ventil" can't be what the adjective describes.
-  next = words[at + 1]
   if is_listed and next.is_bound() and next.stem_count() == 1 { return none }
   if means_the_same(lexicon, adjective, word, next) {
     none

@@ -122,7 +122,7 @@ pub fn Word.link_size(self) -> Int {
 // A word that isn't read in pieces counts as one.
 pub fn Word.stem_count(self) -> Int { @readings.likeliest()?.stems().size else 1 }
 
-// Whether it ends in an s that its stem doesn't take as a link, so that it may be a possessive.
+// Whether it ends in an s that its stem doesn't take as a link. owners.stet says what follows.
 pub fn Word.has_stray_s(self) -> Bool {
   @link_size() > 0 and @folded.ends_with("s") and @front_stem()?.link != :s
 }
