@@ -13,6 +13,8 @@ import ./shared_endings { Back, has_ending_to_share, is_sure_to_share, with_spac
 import ./spelling { is_joined, spaced }
 import ./words { Word, texts_of }
 
+part waiting
+
 pub data Proposal { run: Run, offer: Offer }
 
 pub spec fn Proposal.respells(self, words: [Word]) -> Bool {
@@ -68,27 +70,14 @@ pub fn propose(lexicon: Lexicon, words: [Word], kept: [Bool], doubted: [Bool]) -
   spaces = Spaces { seams: judged, kept, doubted }
   runs = runs_of(lexicon, words, spaces)
   var proposals = List<Proposal>()
-  for at, run in runs {
-    // Where offers would share a word, the later one has to wait.
-    if proposals.last() is some(last) and run.from <= last.run.to { continue }
-    if waits_for_hyphen(lexicon, words, spaces, runs[..at + 1]) { continue }
-    may_ask = not (proposals.last() is some(last) and leaves_question(spaces, last, run))
-    if proposal_from(lexicon, words, spaces, runs[at..], may_ask) is some(next) {
+  for at in 0..runs.size {
+    waiting = what_waits(lexicon, words, spaces, runs, at, proposals.last())
+    if proposal_from(lexicon, words, spaces, runs[at..], waiting) is some(next) {
       proposals.push(next)
     }
   }
 
   proposals
-}
-
-// Whether the offer is a certain shared ending or a split owner, with an open space between it and
-// the run. The question about that space will take in the run, so no other may begin with it.
-fn leaves_question(spaces: Spaces, earlier: Proposal, run: Run) -> Bool {
-  end = earlier.run.to
-  earlier.offer.apart is none
-    and end + 1 == run.from
-    and spaces.may_join(end)
-    and (spaces.seams[end] == :doubtful(:owner) or earlier.offer.kind is :shared_ending(_))
 }
 
 // The offer that begins with the first of these runs.
@@ -97,56 +86,27 @@ fn proposal_from(
   words: [Word],
   spaces: Spaces,
   runs: [Run],
-  may_ask: Bool,
+  waiting: Waiting,
 ) -> Proposal? {
   proved require runs.size > 0 and are_runs(lexicon, words, spaces, runs)
   claim if result is some(proposal) {
-    proposal.run.from == runs[0].from
+    waiting != :every_offer
+      and proposal.run.from == runs[0].from
       and proposal.respells(words)
       and proposal.keeps_to_rule(lexicon, words)
       and proposal.run.spares(spaces.kept)
   }
 
-  run = runs[0]
+  if waiting == :every_offer { return none }
   if sharing(lexicon, words, spaces, runs) is some(proposal) { return proposal }
-  if waits_for_link(lexicon, words, spaces, run.from) { return none }
-
-  // The s in "vanns pumpe" may be a possessive until "sjø" has been joined to it.
-  if follows_doubt(spaces, run) and has_owner(lexicon, run.of(words)) { return none }
-
-  // A split owner is joined first, and the question comes once it's whole.
-  is_split_owner = run.from < run.to and spaces.seams[run.to] == :doubtful(:owner)
-  if may_ask
-      and spaces.may_join(run.to)
-      and not is_split_owner
-      and sharing(lexicon, words, spaces, runs[1..]) is none {
+  if waiting == :joining { return none }
+  run = runs[0]
+  if waiting != :asking and spaces.may_join(run.to) {
     return question(lexicon, words, run, runs[1], spaces.seams[run.to])
   }
 
   if run.from == run.to { return none }
   Proposal { run, offer: offer_for(lexicon, words, run) }
-}
-
-// Whether the word's link with the next depends on a space before it that isn't settled. "vann"
-// takes an s only once "sjø vann" has become "sjøvann".
-fn waits_for_link(lexicon: Lexicon, words: [Word], spaces: Spaces, at: Int) -> Bool {
-  if at == 0 or not spaces.may_join(at - 1) or not spaces.may_join(at) { return false }
-  (pair, longer) = (join_all(lexicon, words[at..at + 2]), join_all(lexicon, words[at - 1..at + 2]))
-  not fold(longer.text).ends_with(fold(pair.text))
-}
-
-// Whether the last run begins the second half of a shared ending whose first half isn't settled. If
-// it were joined now, nothing would be left to suggest the hyphen in "sjø vann og olje pumpe".
-fn waits_for_hyphen(lexicon: Lexicon, words: [Word], spaces: Spaces, runs: [Run]) -> Bool {
-  [.., front, middle, back] = runs else return false
-  if not may_share(words, spaces, front, middle) or not follows_doubt(spaces, front) {
-    return false
-  }
-
-  (first, second) = (spaces.widened(front), spaces.widened(back))
-  written: Back = if second.from == second.to { :whole } else { :split }
-  shared_endings.offer(lexicon, first.of(words), words[middle.from], second.of(words), written)
-    is not none
 }
 
 // Whether the middle run is an "og" or "eller" that the writer hasn't answered for.
@@ -155,10 +115,6 @@ fn may_share(words: [Word], spaces: Spaces, front: Run, middle: Run) -> Bool {
     and is_conjunction(words[middle.from])
     and not spaces.kept[front.to]
     and not spaces.kept[middle.to]
-}
-
-fn follows_doubt(spaces: Spaces, run: Run) -> Bool {
-  run.from > 0 and spaces.seems_split(run.from - 1)
 }
 
 // Looks for a shared ending whose first half is the first run.
@@ -176,7 +132,7 @@ fn sharing(lexicon: Lexicon, words: [Word], spaces: Spaces, runs: [Run]) -> Prop
   if not may_share(words, spaces, front, middle) { return none }
 
   // Until a doubtful space in the first half is settled, there's no telling what the hyphen is for.
-  if follows_doubt(spaces, front) { return none }
+  if spaces.follows_doubt(front) { return none }
 
   // The second half reaches over a doubtful space only if it would otherwise be no compound.
   (back, written) = if not spaces.seems_split(next.to) {

@@ -20,6 +20,12 @@ pub fn Spaces.may_join(self, at: Int) -> Bool { @seams[at] != :apart and not @ke
 // The same, if the list has no second meaning for them.
 pub fn Spaces.seems_split(self, at: Int) -> Bool { @seams[at] == :together and not @kept[at] }
 
+// Whether the space comes after an owner, which may be split.
+pub fn Spaces.follows_owner(self, at: Int) -> Bool { @seams[at] == :doubtful(:owner) }
+
+// Whether the run seems to have been split from the word before it, though that isn't certain.
+pub fn Spaces.follows_doubt(self, run: Run) -> Bool { run.from > 0 and @seems_split(run.from - 1) }
+
 // The run, with all the words that seem to have been split from it.
 pub fn Spaces.widened(self, run: Run) -> Run {
   var from = run.from, to = run.to
