@@ -88,7 +88,9 @@ pub fn Draft.answer(edit self, review: Review, finding: Finding, answer: Answer)
     any span in @kept {
       span.start == start
         and span.end
-          == start + chosen(review, finding, answer).size - finding.offer.unsettled + comma
+          == start
+            + (finding.offer.settled_part?.size else chosen(review, finding, answer).size)
+            + comma
     }
   }
 
@@ -120,7 +122,8 @@ pub fn Draft.answer(edit self, review: Review, finding: Finding, answer: Answer)
     // The comma is what tells no to a hyphen from an answer about the space before the same word.
     start = review.tokens[finding.first].start
     comma = if finding.is_in_series() { 1 } else { 0 }
-    @kept.push(Span { start, end: start + replacement.size - finding.offer.unsettled + comma })
+    settled = finding.offer.settled_part else replacement
+    @kept.push(Span { start, end: start + settled.size + comma })
   }
 }
 

@@ -9,8 +9,8 @@ import ./offers { Choice, Offer }
 import ./owners { has_owner }
 import ./runs { Run, Spaces, are_runs, is_allowed, is_allowed_anywhere, runs_of }
 import ./seams { Seam, Side }
-import ./shared_endings { Back, has_ending_to_share, is_sure_to_share, with_spaces }
-import ./spelling { is_joined, spaced }
+import ./shared_endings { Back, has_ending_to_share, is_sure_to_share }
+import ./spelling { is_joined }
 import ./words { Word, texts_of }
 
 part waiting
@@ -187,17 +187,14 @@ fn question(lexicon: Lexicon, words: [Word], left: Run, right: Run, seam: Seam) 
     reading
   }
 
-  // Apart from "sjø", the s in "vanns pumpe" is no link, so that space gets a question of its own.
+  // Apart from "sjø", "vanns" is an owner in "vanns pumpe", so Apart can't join those two.
   if has_owner(lexicon, right.of(words)) {
-    rest = with_spaces(right.of(words)[1..])
-    unjoined = Choice { text: "{front.text} {words[right.from].text}{rest}", meaning }
-    spec all = texts_of(words)[left.from..right.to + 1]
-    spec cut = right.from - left.from
-    prove all[cut..] == [words[right.from].text] + texts_of(right.of(words)[1..])
-    prove unjoined.text.bytes == front.text.bytes + spaced(all[cut..])
+    apart = Choice { text: front.text, meaning }
+    prove texts_of(words)[left.from..right.to + 1][right.from - left.from..]
+      == texts_of(right.of(words))
     return Proposal {
       run,
-      offer: Offer(:one_word, offer.joined, offer.rules, apart: unjoined, unsettled: rest.size),
+      offer: Offer.settling_part(:one_word, offer.joined, offer.rules, apart, right.of(words)),
     }
   }
 

@@ -80,17 +80,16 @@ pub fn offer(
   lone_meaning = "{meaning_alone(lexicon, lone)}, {and_or}"
   if written == :in_doubt {
     // Saying no to the hyphen leaves the words after it to a question of their own.
-    rest = with_spaces(back[1..])
-    unjoined = Choice {
-      text: "{lone.text} {conjunction.text} {back[0].text}{rest}",
+    apart = Choice {
+      text: "{lone.text} {conjunction.text}",
       meaning: "{lone_meaning} {meaning_apart(lexicon, back)}",
     }
 
     spec all = texts_of(front) + [conjunction.text] + texts_of(back)
-    prove all[..front.size] == texts_of(front) and all[front.size + 2..] == texts_of(back[1..])
-    prove all[front.size..] == [conjunction.text, back[0].text] + texts_of(back[1..])
-    prove unjoined.text.bytes == lone.text.bytes + spaced(all[front.size..])
-    return Offer(kind, joined, rules, apart: unjoined, unsettled: rest.size)
+    prove all[..front.size] == texts_of(front) and all[front.size + 2..] == texts_of(back)[1..]
+    prove all[front.size..] == [conjunction.text] + texts_of(back)
+    prove apart.text.bytes + spaced(texts_of(back)) == lone.text.bytes + spaced(all[front.size..])
+    return Offer.settling_part(kind, joined, rules, apart, back)
   }
 
   apart = Choice {
@@ -111,13 +110,4 @@ fn meaning_apart(lexicon: Lexicon, words: [Word]) -> Text {
   (left, right) =
     (Side { words: words[..1], meaning: first }, Side { words: words[1..], meaning: second })
   reading_apart(lexicon, left.words, right.words).meaning(lexicon, left, right)
-}
-
-pub fn with_spaces(words: [Word]) -> Text {
-  claim result.bytes == spaced(texts_of(words))
-
-  var text = ""
-  for word in words { text.add(" {word.text}") }
-
-  text
 }
