@@ -6,6 +6,7 @@ import ./examples { Example }
 import ./findings { Finding }
 import ./hints { Hint }
 import ./marks { marks_of }
+import ./saved_draft { SavedDraft }
 import ./spans { Change, Span }
 import ./word_list
 
@@ -14,8 +15,11 @@ pub type Direction = back | forward
 // Typing is undone in bursts, and a pause this long ends one.
 const typing_pause = 1s
 
-live saved =
-  storage.slot("draft", Draft { text: Example.work_order.text }, on.outside_change: start_over())
+live saved = storage.slot(
+  "draft",
+  SavedDraft { text: Example.work_order.text },
+  on.outside_change: start_over(),
+)
 
 var history = undo.History<Draft>.new(max_steps: 200)
 var typed_at: Moment? = none
@@ -23,7 +27,7 @@ var typed_at: Moment? = none
 pub live can_undo = @history.can_undo()
 pub live can_redo = @history.can_redo()
 
-pub live draft = @saved.value
+pub live draft = @saved.value.opened()
 pub live review = @draft.review(word_list.lexicon, ignored: word_list.ignored)
 pub live marks = marks_of(word_list.lexicon, @review)
 
@@ -100,7 +104,7 @@ fn change(make: fn(edit Draft), is_new_step: Bool = true) {
 }
 
 fn save(next: Draft) {
-  @saved.set(next)
+  @saved.set(SavedDraft.of(next))
   forget_places()
 }
 

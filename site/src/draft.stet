@@ -1,7 +1,7 @@
 // The text that's being written, and all the ways that it can change.
-import json { Json }
 import ./findings { Finding, answers_keep_signs }
 import ./hints { Hint, hint_keeps_signs }
+import ./kept { Kept }
 import ./lexicon { Lexicon }
 import ./mending { Mend, are_in_order, is_phrase, mended, spliced }
 import ./review { Review }
@@ -9,12 +9,9 @@ import ./spans { Change, Span }
 import ./spelling { signs_in }
 import ./tokens { cuts_at_tokens, spelled_by }
 
-// `kept` has the places where the writer chose to keep words apart. They're places and not words,
-// since "røyk fritt" can mean one thing on one line and the opposite on the next. `doubted` has the
-// spaces near each question or hint that was joined, so that the answer doesn't make them certain.
-pub data Draft { text: Text = "", kept: List<Span> = [], doubted: List<Span> = [] }
-
-pub Draft is Json
+// `kept` has the places where the writer said no to a card. `doubted` has the spaces near each
+// question or hint that was joined, so that the answer doesn't make them certain.
+pub data Draft { text: Text = "", kept: List<Kept> = [], doubted: List<Span> = [] }
 
 pub type Answer = join | keep_apart
 
@@ -28,40 +25,55 @@ pub fn Draft.retype(edit self, text: Str, caret: Int? = none, selected: Span? = 
   claim @text == text
 
   // An answer never slides onto other words. A saved draft may have places that aren't in its text.
-  claim if every span in old @kept { span.of(old @text) is not none } {
-    every span in @kept {
-      any earlier in old @kept { span.of(text) == earlier.of(old @text) }
+  claim if every place in old @kept { place.words.of(old @text) is not none } {
+    every place in @kept {
+      any earlier in old @kept { is_same_answer(earlier, old @text, place, text) }
     }
   }
 
-  // Replacing a selection forgets the answers that it reached into, and no others. The answer for a
-  // word of a series takes in its comma, which is no part of the word.
+  // Replacing a selection forgets the answers that it reached into, and no others.
   claim if Change.over(selected, old @text, text) is some(replaced) {
-    (start, end) = (replaced.span.start, replaced.span.end)
-    comma = if replaced.size > 0 and (old @text)[start] == ',' and text[start] == ',' {
-      1
-    } else {
-      0
-    }
-
     growth = text.size - (old @text).size
-    @kept.size == (old @kept).count(span => span.end <= start + comma or end <= span.start)
+    @kept.size
+        == (old @kept).count(place => is_before(place, replaced, text) or is_after(place, replaced))
       and every earlier in old @kept {
-        if earlier.end <= start + comma {
+        if is_before(earlier, replaced, text) {
           @kept.has(earlier)
-        } else if end <= earlier.start {
-          any span in @kept {
-            span.start == earlier.start + growth and span.end == earlier.end + growth
+        } else if is_after(earlier, replaced) {
+          any place in @kept {
+            place.words.start == earlier.words.start + growth
+              and place.words.end == earlier.words.end + growth
+              and place.refuses_hyphen == earlier.refuses_hyphen
           }
         }
       }
   }
 
-  change = Change.over(selected, @text, text)?.past_comma(@text, text)
-    else Change.up_to(caret else text.size, @text, text)
-  @kept = @kept.filter_map(span => span.after(change))
+  change = Change.over(selected, @text, text) else Change.up_to(caret else text.size, @text, text)
+  @kept = @kept.filter_map(place => place.after(change, text))
   @doubted = @doubted.filter_map(span => span.after(change))
   @text = text
+}
+
+// Whether the two places have the same words, and a refused hyphen still has its comma.
+spec fn is_same_answer(earlier: Kept, before: [u8], place: Kept, after: [u8]) -> Bool {
+  place.words.of(after) == earlier.words.of(before)
+    and place.refuses_hyphen == earlier.refuses_hyphen
+    and if earlier.refuses_hyphen and before.get(earlier.words.end) == some(',') {
+      after.get(place.words.end) == some(',')
+    }
+}
+
+// Whether the place ends before the change. A refused hyphen needs its comma too, unless the change
+// begins by writing another there.
+spec fn is_before(place: Kept, change: Change, after: [u8]) -> Bool {
+  writes_comma = change.size > 0 and after.get(change.span.start) == some(',')
+  place.words.end < change.span.start
+    or (place.words.end == change.span.start and (not place.refuses_hyphen or writes_comma))
+}
+
+spec fn is_after(place: Kept, change: Change) -> Bool {
+  change.span.start < place.words.end and change.span.end <= place.words.start
 }
 
 // What the finding's words become. Leaving a certain one keeps them as they're written.
@@ -84,13 +96,11 @@ pub fn Draft.answer(edit self, review: Review, finding: Finding, answer: Answer)
 
   claim if review.findings.has(finding) and answer == :keep_apart {
     start = review.tokens[finding.first].start
-    comma = if finding.is_in_series() { 1 } else { 0 }
-    any span in @kept {
-      span.start == start
-        and span.end
-          == start
-            + (finding.offer.settled_part?.size else chosen(review, finding, answer).size)
-            + comma
+    size = finding.offer.settled_part?.size else chosen(review, finding, answer).size
+    any place in @kept {
+      place.words.start == start
+        and place.words.end == start + size
+        and place.refuses_hyphen == finding.is_in_series()
     }
   }
 
@@ -119,11 +129,10 @@ pub fn Draft.answer(edit self, review: Review, finding: Finding, answer: Answer)
   }
 
   if answer == :keep_apart {
-    // The comma is what tells no to a hyphen from an answer about the space before the same word.
     start = review.tokens[finding.first].start
-    comma = if finding.is_in_series() { 1 } else { 0 }
     settled = finding.offer.settled_part else replacement
-    @kept.push(Span { start, end: start + settled.size + comma })
+    words = Span { start, end: start + settled.size }
+    @kept.push(Kept { words, refuses_hyphen: finding.is_in_series() })
   }
 }
 
@@ -139,7 +148,8 @@ pub fn Draft.answer_hint(edit self, lexicon: Lexicon, review: Review, hint: Hint
 
   // Leave records the place, and changes nothing in the text.
   claim if review.hints.has(hint) and answer == :keep_apart {
-    @text == old @text and @kept == old @kept + [review.span(hint.first, hint.last())]
+    @text == old @text
+      and @kept == old @kept + [Kept { words: review.span(hint.first, hint.last()) }]
   }
 
   claim signs_in(@text) == signs_in(old @text)
@@ -153,7 +163,7 @@ pub fn Draft.answer_hint(edit self, lexicon: Lexicon, review: Review, hint: Hint
       @apply(review, [Mend { first: hint.first, last: hint.last(), replacement: hint.joined }])
       @doubted.append(newly_offered(review, @review(lexicon), hint))
     }
-    :keep_apart => @kept.push(review.span(hint.first, hint.last()))
+    :keep_apart => @kept.push(Kept { words: review.span(hint.first, hint.last()) })
   }
 }
 
@@ -196,7 +206,10 @@ fn Draft.apply(edit self, review: Review, mends: [Mend]) {
   // in the first or last word of an answer, and the answer then holds for the longer word.
   for mend in reverse mends {
     change = Change { span: review.span(mend.first, mend.last), size: mend.replacement.size }
-    @kept = @kept.map(span => span.stretched(change.span, mend.replacement))
+    for edit place in @kept {
+      place.words = place.words.stretched(change.span, mend.replacement)
+    }
+
     @doubted = @doubted.filter_map(span => span.after(change))
   }
 }

@@ -1,11 +1,11 @@
 // An offer at its place in a text, and all that's claimed of it. The spec functions never run.
 import ./certainty { cannot_stand_alone, is_beyond_doubt }
 import ./hanging { is_unfinished_word }
+import ./kept { Kept }
 import ./lexicon { Lexicon }
 import ./mending { is_phrase }
 import ./offers { Offer }
 import ./shared_endings { is_sure_to_share }
-import ./spans { Span }
 import ./spelling { is_joined, parting_keeps_signs, sharing_keeps_signs, signs_in, signs_of_all }
 import ./tokens { Token, spelled_by }
 import ./words { Word, setting_at, texts_of }
@@ -20,7 +20,7 @@ pub fn Finding.is_in_series(self) -> Bool { @offer.kind == :series_hyphen }
 pub fn Finding.is_question(self) -> Bool { @offer.apart is not none }
 
 // All that a review claims of each of its findings.
-pub spec fn is_sound(lexicon: Lexicon, tokens: [Token], finding: Finding, kept: [Span]) -> Bool {
+pub spec fn is_sound(lexicon: Lexicon, tokens: [Token], finding: Finding, kept: [Kept]) -> Bool {
   respells(tokens, finding)
     and keeps_to_rule(lexicon, tokens, finding)
     and spares(tokens, finding, kept)
@@ -119,7 +119,7 @@ pub spec fn has_one_doubt(lexicon: Lexicon, tokens: [Token], first: Int, last: I
   }
 }
 
-pub spec fn leaves_out(tokens: [Token], findings: [Finding], kept: [Span]) -> Bool {
+pub spec fn leaves_out(tokens: [Token], findings: [Finding], kept: [Kept]) -> Bool {
   every finding in findings {
     is_phrase(tokens, finding.first, finding.last)
       and spares(tokens, finding, kept)
@@ -128,15 +128,17 @@ pub spec fn leaves_out(tokens: [Token], findings: [Finding], kept: [Span]) -> Bo
 }
 
 // Whether the finding has none of the spaces that were kept, however much more or less it covers.
-pub spec fn spares(tokens: [Token], finding: Finding, kept: [Span]) -> Bool {
+pub spec fn spares(tokens: [Token], finding: Finding, kept: [Kept]) -> Bool {
   every gap, token in tokens {
     if finding.first <= gap <= finding.last and token.kind == :gap {
-      every span in kept { not span.start <= token.start < span.end }
+      every place in kept { not place.words.start <= token.start < place.words.end }
     }
   }
 }
 
-spec fn spares_comma(tokens: [Token], finding: Finding, kept: [Span]) -> Bool {
-  tokens.get(finding.last + 1) is some(comma)
-    and every span in kept { not span.start <= comma.start < span.end }
+// Whether the writer has refused no hyphen at the comma after the finding.
+spec fn spares_comma(tokens: [Token], finding: Finding, kept: [Kept]) -> Bool {
+  tokens.get(finding.last + 1) is some(comma) and every place in kept {
+    not (place.refuses_hyphen and place.words.end == comma.start)
+  }
 }

@@ -77,7 +77,10 @@ pub fn open_places(draft: Draft) -> Int {
   tokens = reviewed(draft).tokens
   var count = 0
   for at, token in tokens {
-    is_kept = draft.kept.any(span => span.start <= token.start < span.end)
+    is_kept = draft.kept.any(
+      place => place.words.has(token.start)
+        or (place.refuses_hyphen and place.words.end == token.start)
+    )
     may_hang = token.text == "," and is_phrase(tokens, at - 1, at - 1)
     if (is_phrase(tokens, at - 1, at + 1) or may_hang) and not is_kept { count += 1 }
   }

@@ -5,8 +5,8 @@ import ./english
 import ./entries { Entry }
 import ./findings { Finding, are_in_order }
 import ./joining { Rule, join }
+import ./kept { Kept, keeps_space_after }
 import ./lexicon { Lexicon, Reading, Setting }
-import ./spans { Span, is_next_in }
 import ./spelling { is_joint, joint_keeps_signs, signs_in }
 import ./tokens { Token, is_pair, spelled_by }
 import ./unlisted { guess_entry, has_its_s, is_formula, join_unlisted, looks_abbreviated }
@@ -39,9 +39,10 @@ pub spec fn are_apart(hints: [Hint]) -> Bool {
 }
 
 // Whether the hint's space is in none of the places that were kept.
-pub spec fn is_open(tokens: [Token], hint: Hint, kept: [Span]) -> Bool {
-  is_pair(tokens, hint.first)
-    and every span in kept { not span.start <= tokens[hint.first + 1].start < span.end }
+pub spec fn is_open(tokens: [Token], hint: Hint, kept: [Kept]) -> Bool {
+  is_pair(tokens, hint.first) and every place in kept {
+    not place.words.start <= tokens[hint.first + 1].start < place.words.end
+  }
 }
 
 // Whether one of its words is unlisted, and neither is small or ignored.
@@ -75,7 +76,7 @@ pub fn find_hints(
   lexicon: Lexicon,
   tokens: [Token],
   findings: [Finding],
-  kept: [Span],
+  kept: [Kept],
   ignored: [Text],
 ) -> List<Hint> {
   proved require are_in_order(findings)
@@ -99,7 +100,7 @@ pub fn find_hints(
       next_finding += 1
       at = finding.last + 1
     } else if hint_at(lexicon, tokens, at, ignored, edit cache) is some(hint)
-        and not is_next_in(tokens, at, kept) {
+        and not keeps_space_after(kept, tokens, at) {
       hints.push(hint)
       at = hint.last() + 1
     } else {

@@ -1,7 +1,5 @@
-// An answer apart holds for its own place, however the text around it changes.
 import ./draft { Draft }
 import ./helpers { Row, answer_at, mixed_words, open_words, reviewed }
-import ./spans { Span }
 
 test "an answer is for one place, and stays with it as the text changes" {
   var draft = Draft { text: "På hoved dekk: røyk fritt. I lugar: røyk fritt." }
@@ -23,7 +21,8 @@ test "changing words that were kept apart opens them again" {
 
 test "words that were left apart as a whole aren't offered in parts" {
   text = each("temperatur stopp motoren", "Sikkerhets ventil feiler")
-  expect open_words(Draft { text, kept: [Span { start: 0, end: text.size }] }).is_empty()
+  expect open_words(Draft { text, kept: [Kept { words: Span { start: 0, end: text.size } }] })
+    .is_empty()
 }
 
 // The spaces that were answered apart, and that Mend all would close even so.
@@ -31,7 +30,9 @@ fn overruled(draft: Draft) -> List<Int> {
   review = reviewed(draft)
   spans = review.certain_mends().map(mend => review.span(mend.first, mend.last))
   review.tokens.filter(token => token.kind == :gap).map(token => token.start).filter(at => {
-    [draft.kept, spans].all(places => places.any(span => span.start <= at < span.end))
+    [draft.kept.map(place => place.words), spans].all(
+      places => places.any(span => span.start <= at < span.end)
+    )
   })
 }
 
@@ -109,7 +110,7 @@ test "answers stay with their words when many mends move them" (lines: Lines) {
   }
 
   draft.mend_all(reviewed(draft))
-  expect draft.kept.map(span => draft.text[span.start..span.end])
+  expect draft.kept.map(place => draft.text[place.words.start..place.words.end])
     == lines.filter(is_asked => is_asked).map(_ => "Røyk fritt")
   expect open_words(draft).is_empty()
 }
@@ -172,5 +173,5 @@ test "a selection that the change didn't replace keeps its answer" {
   var draft = Draft { text: "Røyk fritt. Nå." }
   answer_at(edit draft, 0, :keep_apart)
   draft.retype("Røyk fritt. Ikke nå.", selected: Span { start: 0, end: 11 })
-  expect draft.kept == [Span { start: 0, end: 11 }]
+  expect draft.kept == [Kept { words: Span { start: 0, end: 11 } }]
 }

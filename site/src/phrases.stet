@@ -4,11 +4,12 @@ import ./findings {
   Finding, are_in_order, asks_before_closing, asks_before_hanging, closes_anywhere, closes_by_rule,
   has_one_doubt, keeps_to_rule, leaves_out, parts_at, respells, spares, words_in,
 }
+import ./kept { Kept, keeps_space_after }
 import ./lexicon { Lexicon }
 import ./mending { is_phrase }
 import ./proposals { Proposal, propose }
 import ./runs { Run, is_allowed, is_allowed_anywhere }
-import ./spans { Span, is_next_in }
+import ./spans { Span }
 import ./tokens { Token }
 import ./word_cache { WordCache }
 import ./words { Word, setting_at, texts_of }
@@ -18,7 +19,7 @@ part proofs/phrases
 pub fn find_in_phrases(
   lexicon: Lexicon,
   tokens: [Token],
-  kept: [Span],
+  kept: [Kept],
   doubted: [Span],
 ) -> List<Finding> {
   claim every finding in result { is_phrase(tokens, finding.first, finding.last) }
@@ -43,7 +44,7 @@ fn find_in_phrase(
   lexicon: Lexicon,
   tokens: [Token],
   places: [Int],
-  kept: [Span],
+  kept: [Kept],
   doubted: [Span],
   edit cache: WordCache,
 ) -> List<Finding> {
@@ -64,8 +65,10 @@ fn find_in_phrase(
     words.push(cache.word_at(lexicon, tokens, place))
   }
 
-  is_kept = places.map(place => is_next_in(tokens, place, kept))
-  is_doubted = places.map(place => is_next_in(tokens, place, doubted))
+  is_kept = places.map(place => keeps_space_after(kept, tokens, place))
+  is_doubted = places.map(
+    place => tokens.get(place + 1) is some(space) and doubted.any(span => span.has(space.start))
+  )
   proposals = propose(lexicon, words, is_kept, is_doubted)
   prove every proposal in proposals {
     finding = placed(proposal, places)

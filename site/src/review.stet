@@ -1,6 +1,7 @@
 // All that's found in a whole text: the offers of its phrases, then of its series, and then hints.
 import ./findings { Finding, answers_keep_signs, are_in_order, keeps_to_rule, leaves_out, respells }
 import ./hints { Hint, are_apart, find_hints, is_called_for, is_clear_of, is_open, joins_pair }
+import ./kept { Kept }
 import ./lexicon { Lexicon }
 import ./mending { Mend, is_phrase }
 import ./phrases { find_in_phrases }
@@ -26,7 +27,7 @@ pub type Review {
   claim are_apart(@hints)
 
 // Whether it's a review of this text, and leaves out these places.
-pub spec fn Review.is_of(self, text: Str, kept: [Span]) -> Bool {
+pub spec fn Review.is_of(self, text: Str, kept: [Kept]) -> Bool {
   spelled_by(@tokens) == text.bytes
     and leaves_out(@tokens, @findings, kept)
     and every hint in @hints { is_open(@tokens, hint, kept) }
@@ -37,7 +38,7 @@ pub spec fn Review.is_of(self, text: Str, kept: [Span]) -> Bool {
 pub fn Review.new(
   lexicon: Lexicon,
   text: Str,
-  kept: [Span] = [],
+  kept: [Kept] = [],
   doubted: [Span] = [],
   ignored: [Text] = [],
 ) -> Review {

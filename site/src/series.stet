@@ -8,9 +8,9 @@ import ./findings {
 import ./grammar { is_conjunction }
 import ./hanging { hang, head_after_hyphen, is_sure_to_hang, is_unfinished_word, meaning_alone }
 import ./joining { Rule, join }
+import ./kept { Kept, refuses_hyphen_at }
 import ./lexicon { Lexicon }
 import ./offers { Choice, Offer }
-import ./spans { Span, is_next_in }
 import ./tokens { Token, TokenKind, is_pair }
 import ./words { Word, setting_at }
 
@@ -23,7 +23,7 @@ pub fn with_series(
   lexicon: Lexicon,
   tokens: [Token],
   found: [Finding],
-  kept: [Span],
+  kept: [Kept],
 ) -> List<Finding> {
   proved require are_in_order(found) and every finding in found {
     not finding.is_in_series() and is_sound(lexicon, tokens, finding, kept)
@@ -72,7 +72,7 @@ fn hyphen_at(
   lexicon: Lexicon,
   tokens: [Token],
   endings: Map<Int, Ending>,
-  kept: [Span],
+  kept: [Kept],
   at: Int,
 ) -> Finding? {
   claim if result is some(hyphen) {
@@ -93,7 +93,7 @@ fn with_hyphen(
   lexicon: Lexicon,
   tokens: [Token],
   endings: Map<Int, Ending>,
-  kept: [Span],
+  kept: [Kept],
   finding: Finding,
 ) -> Finding {
   proved require not finding.is_in_series() and is_sound(lexicon, tokens, finding, kept)
@@ -126,8 +126,8 @@ fn may_end_listed(lexicon: Lexicon, tokens: [Token], earlier: [Finding], at: Int
 }
 
 // Whether a comma comes straight after the token, and the writer hasn't said no to a hyphen there.
-fn has_open_comma(tokens: [Token], at: Int, kept: [Span]) -> Bool {
-  tokens.get(at + 1)?.text == "," and not is_next_in(tokens, at, kept)
+fn has_open_comma(tokens: [Token], at: Int, kept: [Kept]) -> Bool {
+  tokens.get(at + 1) is some(next) and next.text == "," and not refuses_hyphen_at(kept, next)
 }
 
 // The ending that's shared by the words after each comma of a series, by that comma's token.

@@ -1,11 +1,12 @@
 // Stretches of a text, and how they move when the text changes.
 import json { Json }
-import ./tokens { Token }
 
 // The positions are in bytes, and `end` isn't included.
 pub data Span { start: Int, end: Int }
 
 pub Span is Json
+
+pub fn Span.has(self, at: Int) -> Bool { @start <= at < @end }
 
 // A span was replaced by `size` new bytes.
 pub data Change { span: Span, size: Int }
@@ -62,12 +63,6 @@ pub fn Change.over(selected: Span?, before: Str, after: Str) -> Change? {
   Change { span, size: new.size }
 }
 
-// The same change, less a comma that it begins by writing over itself.
-pub fn Change.past_comma(self, before: Str, after: Str) -> Change {
-  if @size == 0 or before[@span.start] != ',' or after[@span.start] != ',' { return self }
-  Change { span: Span { ..@span, start: @span.start + 1 }, size: @size - 1 }
-}
-
 // Where the span is afterward. It's none if the change reached into it.
 pub fn Span.after(self, change: Change) -> Span? {
   if @end <= change.span.start { return self }
@@ -92,8 +87,3 @@ pub fn Span.stretched(self, rewritten: Span, new: Str) -> Span {
 }
 
 fn Change.growth(self) -> Int { @size - (@span.end - @span.start) }
-
-// Whether the token after this one, such as a word's space or its comma, is in one of the spans.
-pub fn is_next_in(tokens: [Token], place: Int, spans: [Span]) -> Bool {
-  tokens.get(place + 1) is some(next) and spans.any(span => span.start <= next.start < span.end)
-}

@@ -157,12 +157,12 @@ proof fn anywhere_carries_over(
 proof fn sparing_carries_over(
   tokens: [Token],
   places: [Int],
-  kept: [Span],
+  kept: [Kept],
   is_kept: [Bool],
   proposal: Proposal,
 ) {
   require is_row(tokens, places) and proposal.run.spares(is_kept)
-  require is_kept == places.map(place => is_next_in(tokens, place, kept))
+  require is_kept == places.map(place => keeps_space_after(kept, tokens, place))
   claim spares(tokens, placed(proposal, places), kept)
 
   run = proposal.run
