@@ -46,17 +46,11 @@ pub fn put_spotlight(token: Int?) { @spotlight = token }
 
 pub fn retype(text: Str, caret_after: Int?, selected: Span?) {
   var next = copy @draft
-  next.retype(text, caret: caret_after, selected: selected)
+  is_keystroke = next.retype(text, caret: caret_after, selected: selected) == :keystroke
 
   // A letter that's typed over itself may record no step, and then it can't begin a burst.
   if next == @draft { return }
   now = Clock.now()
-
-  // Pasting, or deleting a selection, is a step of its own however soon it comes.
-  edited = Change.between(@draft.text, text)
-  replaces_answer =
-    Change.over(selected, @draft.text, text) is not none and next.kept.size < @draft.kept.size
-  is_keystroke = edited.size + edited.span.end - edited.span.start <= 4 and not replaces_answer
   is_same_burst = is_keystroke and @typed_at is some(last) and now - last < typing_pause
   change(it => it = copy next, is_new_step: not is_same_burst)
   if is_keystroke { @typed_at = now }

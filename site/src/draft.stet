@@ -15,13 +15,24 @@ pub data Draft { text: Text = "", kept: List<Kept> = [], doubted: List<Span> = [
 
 pub type Answer = join | keep_apart
 
+// Keystrokes are undone in bursts. A larger edit, such as a paste, is a step of its own.
+pub type Edit = keystroke | larger
+
+// A keystroke adds or removes one character, and none has more bytes than this.
+const longest_character = 4
+
 pub fn Draft.review(self, lexicon: Lexicon, ignored: [Text] = []) -> Review {
   Review(lexicon, @text, kept: @kept, doubted: @doubted, ignored: ignored)
 }
 
 // `caret` is where the browser left it, which is at the end of what was typed or deleted.
 // `selected` is what was selected just before.
-pub fn Draft.retype(edit self, text: Str, caret: Int? = none, selected: Span? = none) {
+pub fn Draft.retype(
+  edit self,
+  text: Str,
+  caret: Int? = none,
+  selected: Span? = none,
+) -> ignorable Edit {
   claim @text == text
 
   // An answer never slides onto other words. A saved draft may have places that aren't in its text.
@@ -49,10 +60,18 @@ pub fn Draft.retype(edit self, text: Str, caret: Int? = none, selected: Span? = 
       }
   }
 
-  change = Change.over(selected, @text, text) else Change.up_to(caret else text.size, @text, text)
+  over_selection = Change.over(selected, @text, text)
+  change = over_selection else Change.up_to(caret else text.size, @text, text)
+
+  // What's written over a selection may be much the same, so a keystroke is told by what differs.
+  is_small = Change.between(@text, text).bytes_touched() <= longest_character
+  replaces_answer =
+    over_selection is not none and @kept.any(place => place.after(change, text) is none)
+
   @kept = @kept.filter_map(place => place.after(change, text))
   @doubted = @doubted.filter_map(span => span.after(change))
   @text = text
+  if is_small and not replaces_answer { :keystroke } else { :larger }
 }
 
 // Whether the two places have the same words, and a refused hyphen still has its comma.

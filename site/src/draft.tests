@@ -127,3 +127,16 @@ test "every answer settles a space, so the questions run out" (picks: Row, answe
     expect open_places(draft) < before
   }
 }
+
+test "a keystroke changes one character at most, and replaces no selection that had an answer" {
+  (text, selected, expected) = each<(Text, Span?, Edit)>(
+    ("Røyk fritt🔥", none, :keystroke),
+    ("Røyk fritt🔥.", none, :larger),
+    ("Røyk frit", none, :keystroke),
+    ("Røyk frit", some(Span { start: 10, end: 11 }), :larger),
+  )
+  var draft = Draft { text: "Røyk fritt" }
+  answer_at(edit draft, 0, :keep_apart)
+  edit_made = draft.retype(text, selected: selected)
+  expect edit_made == expected
+}

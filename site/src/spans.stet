@@ -86,4 +86,7 @@ pub fn Span.stretched(self, rewritten: Span, new: Str) -> Span {
   }
 }
 
+// How many bytes it removes and adds, in all.
+pub fn Change.bytes_touched(self) -> Int { @size + (@span.end - @span.start) }
+
 fn Change.growth(self) -> Int { @size - (@span.end - @span.start) }

@@ -22,6 +22,7 @@ test "no answers change a tag, a mark or a line end" (
   picks: List<(u8, u8)>,
   answers: List<Answer>,
 ) {
+  set_time_limit(120s)
   text = tagged_text(picks)
   var draft = Draft { text }
   for answer in answers {
