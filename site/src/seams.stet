@@ -107,7 +107,12 @@ fn gives_order(lexicon: Lexicon, words: [Word], at: Int) -> Bool {
 // How the word could stand by itself before the next one, other than as a verb.
 fn left_doubt(lexicon: Lexicon, words: [Word], at: Int, is_listed: Bool) -> Doubt? {
   (word, next) = (words[at], words[at + 1])
-  if is_owner(lexicon, word, next) and not ends_listed(lexicon, words, at) { return :owner }
+
+  // A stray s on the end of a listed compound is left to `doubt_split_owners`.
+  if word.has_stray_s() and not ends_listed(lexicon, words, at) and is_owner(lexicon, word, next) {
+    return :owner
+  }
+
   if continues_compound(lexicon, words, at) { return none }
   if word.listed_as(lexicon, :amount) is some(amount) { return :amount(amount.meaning) }
   adjective = try word.listed_as(lexicon, :adjective)
