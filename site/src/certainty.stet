@@ -2,7 +2,7 @@
 // asking. It only ever holds a join back: whether words are offered at all is decided in seams.
 import ./lexicon { Lexicon }
 import ./tokens { Token }
-import ./words { Word }
+import ./words { Word, occurrence_at }
 
 const prepositions: List<Text> = [
   "av", "bak", "etter", "for", "fra", "i", "med", "mot", "over", "på", "til", "under", "uten",
@@ -13,13 +13,13 @@ const prepositions: List<Text> = [
 // `first`. It's written out apart from `may_close`, so that a slip in one can't change both.
 pub spec fn is_beyond_doubt(lexicon: Lexicon, tokens: [Token], first: Int, gap: Int) -> Bool {
   if not 0 <= first < gap < tokens.size - 1 { return false }
-  opening = Word.at(lexicon, tokens, first)
-  before = Word.at(lexicon, tokens, gap - 1)
-  after = Word.at(lexicon, tokens, gap + 1)
+  opening = Word(lexicon, occurrence_at(tokens, first))
+  before = Word(lexicon, occurrence_at(tokens, gap - 1))
+  after = Word(lexicon, occurrence_at(tokens, gap + 1))
   may_be_verb = is_stem_with_er(lexicon, after.folded)
   has_lead = first >= 2 and tokens[first - 1].kind == :gap and tokens[first - 2].kind == :word
   is_led = if has_lead {
-    lead = Word.at(lexicon, tokens, first - 2)
+    lead = Word(lexicon, occurrence_at(tokens, first - 2))
     is_command = lexicon.find(lead.folded, :command) is not none
     not lead.is_clear_abbreviation and (is_command or (is_preposition(lead) and not may_be_verb))
   } else {

@@ -8,7 +8,7 @@ import ./offers { Offer }
 import ./shared_endings { is_sure_to_share }
 import ./spelling { is_joined, parting_keeps_signs, sharing_keeps_signs, signs_in, signs_of_all }
 import ./tokens { Token, spelled_by }
-import ./words { Word, setting_at, texts_of }
+import ./words { Occurrence, Word, occurrence_at, setting_at, texts_of }
 
 part proofs/findings
 
@@ -84,14 +84,18 @@ pub spec fn asks_before_hanging(lexicon: Lexicon, tokens: [Token], finding: Find
   if finding.offer.apart is not none { return true }
   if finding.is_in_series() {
     return any word: Text {
-      hangs(tokens, finding, word)
-        and is_unfinished_word(Word(lexicon, word, setting_at(tokens, finding.last)))
+      hangs(tokens, finding, word) and is_unfinished_word(Word(lexicon, Occurrence {
+        text: word,
+        setting: setting_at(tokens, finding.last),
+      }))
     }
   }
 
   finding.offer.joins(words_in(tokens[finding.first..finding.last + 1])) or any words: List<Word> {
     texts_of(words) == words_in(tokens[finding.first..finding.last + 1])
-      and (every word in words { word == Word(lexicon, word.text, word.setting) })
+      and (every word in words {
+        word == Word(lexicon, Occurrence { text: word.text, setting: word.setting })
+      })
       and is_sure_to_share(lexicon, words, finding.offer)
   }
 }
@@ -106,7 +110,7 @@ pub spec fn closes_by_rule(lexicon: Lexicon, tokens: [Token], first: Int, last: 
 pub spec fn closes_anywhere(lexicon: Lexicon, tokens: [Token], first: Int, last: Int) -> Bool {
   every at, token in tokens {
     if first <= at < last and token.kind == :word {
-      cannot_stand_alone(lexicon, Word.at(lexicon, tokens, at))
+      cannot_stand_alone(lexicon, Word(lexicon, occurrence_at(tokens, at)))
     }
   }
 }

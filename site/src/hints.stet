@@ -11,7 +11,7 @@ import ./spelling { is_joint, joint_keeps_signs, signs_in }
 import ./tokens { Token, is_pair, spelled_by }
 import ./unlisted { guess_entry, has_its_s, is_formula, join_unlisted, looks_abbreviated }
 import ./word_cache { WordCache }
-import ./words { Word }
+import ./words { Occurrence, Word, occurrence_at }
 
 // What a listed word means, or how an unlisted one would probably be listed.
 pub type Sense = listed(meaning: Text) | unlisted(guess: Entry)
@@ -48,8 +48,8 @@ pub spec fn is_open(tokens: [Token], hint: Hint, kept: [Kept]) -> Bool {
 // Whether one of its words is unlisted, and neither is small or ignored.
 pub spec fn is_called_for(lexicon: Lexicon, tokens: [Token], ignored: [Text], hint: Hint) -> Bool {
   if not is_pair(tokens, hint.first) { return false }
-  left = Word.at(lexicon, tokens, hint.first)
-  right = Word.at(lexicon, tokens, hint.first + 2)
+  left = Word(lexicon, occurrence_at(tokens, hint.first))
+  right = Word(lexicon, occurrence_at(tokens, hint.first + 2))
   are_hintable(lexicon, left, right)
     and every word in ignored { word != left.folded and word != right.folded }
 }
@@ -180,7 +180,8 @@ fn starts_abbreviated(lexicon: Lexicon, word: Word, other: Word) -> Bool {
   (front, rest) = word.text.cut('-')
   word.starts_with_abbreviation()
     or (rest is some(next)
-      and Word(lexicon, front, Setting.before(next)).starts_with_abbreviation())
+      and Word(lexicon, Occurrence { text: front, setting: Setting.before(next) })
+        .starts_with_abbreviation())
     or is_formula(front)
     or (looks_abbreviated(front, other) and not word.is_listed(lexicon))
 }

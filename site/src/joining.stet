@@ -62,7 +62,7 @@ pub fn join_all(lexicon: Lexicon, words: [Word]) -> Joined {
     // Each joint is made on all that's been joined so far, which is how `is_joined` reads too.
     invariant is_joined(texts_of(words)[..at], so_far.text)
 
-    front = if at == 1 { words[0] } else { Word(lexicon, so_far.text, words[at - 1].setting) }
+    front = if at == 1 { words[0] } else { Word.joined(lexicon, so_far.text, words[at - 1]) }
     next = join(lexicon, front, words[at])
     so_far = Joined { ..next, rules: so_far.rules + next.rules }
   }

@@ -25,7 +25,7 @@ pub fn owners_in(lexicon: Lexicon, words: [Word]) -> List<Int> {
     pieces.push(words[at])
     if not words[at].folded.ends_with("s") { continue }
     if pieces.size > 1 {
-      pieces = [Word(lexicon, join_all(lexicon, pieces).text, words[at].setting)]
+      pieces = [Word.joined(lexicon, join_all(lexicon, pieces).text, words[at])]
     }
 
     if is_owner(lexicon, pieces[0], words[at + 1]) {

@@ -12,7 +12,7 @@ import ./runs { Run, is_allowed, is_allowed_anywhere }
 import ./spans { Span }
 import ./tokens { Token }
 import ./word_cache { WordCache }
-import ./words { Word, setting_at, texts_of }
+import ./words { Word, occurrence_at, setting_at, texts_of }
 
 part proofs/phrases
 

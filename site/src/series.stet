@@ -12,7 +12,7 @@ import ./kept { Kept, refuses_hyphen_at }
 import ./lexicon { Lexicon }
 import ./offers { Choice, Offer }
 import ./tokens { Token, TokenKind, is_pair }
-import ./words { Word, setting_at }
+import ./words { Occurrence, Word, occurrence_at, setting_at }
 
 // `head` is the piece that the hyphens stand for, in lower case. It isn't certain while it's a
 // question's answer.
@@ -84,7 +84,7 @@ fn hyphen_at(
 
   if tokens[at].kind != :word or not has_open_comma(tokens, at, kept) { return none }
   ending = try endings.get(at + 1)
-  offer = try offer_for(lexicon, Word.at(lexicon, tokens, at), ending)
+  offer = try offer_for(lexicon, Word(lexicon, occurrence_at(tokens, at)), ending)
   Finding { first: at, last: at, offer }
 }
 
@@ -169,20 +169,23 @@ fn ending_from(
   ending = try later.get(next)
   word = match finding {
     some(offered) => joined_word(lexicon, tokens, offered)
-    none => Word.at(lexicon, tokens, at)
+    none => Word(lexicon, occurrence_at(tokens, at))
   }
 
   if word.is_front() { ending } else { none }
 }
 
 fn joined_word(lexicon: Lexicon, tokens: [Token], finding: Finding) -> Word {
-  Word(lexicon, finding.offer.joined.text, setting_at(tokens, finding.last))
+  Word(lexicon, Occurrence {
+    text: finding.offer.joined.text,
+    setting: setting_at(tokens, finding.last),
+  })
 }
 
 // Looks for "og" or "eller" and a compound, from the token after a hyphen.
 fn written_ending(lexicon: Lexicon, tokens: [Token], findings: [Finding], at: Int) -> Ending? {
   if not has_kinds(tokens, at, [:gap, :word, :gap, :word]) { return none }
-  between = Word.at(lexicon, tokens, at + 1)
+  between = Word(lexicon, occurrence_at(tokens, at + 1))
   if not is_conjunction(between) { return none }
   split = finding_from(findings, at + 3)
 

@@ -27,7 +27,7 @@ pub spec fn is_sure_to_share(lexicon: Lexicon, words: [Word], shared: Offer) -> 
 spec fn is_unfinished(lexicon: Lexicon, words: [Word]) -> Bool {
   not words.is_empty()
     and is_unfinished_word(
-      Word(lexicon, join_all(lexicon, words).text, words[words.size - 1].setting)
+      Word.joined(lexicon, join_all(lexicon, words).text, words[words.size - 1])
     )
 }
 
@@ -56,7 +56,7 @@ pub fn offer(
   claim if result is some(shared) and shared.apart is none { is_unfinished(lexicon, front) }
 
   (first, second) = (join_all(lexicon, front), join_all(lexicon, back))
-  lone = Word(lexicon, first.text, front[front.size - 1].setting)
+  lone = Word.joined(lexicon, first.text, front[front.size - 1])
   if not lone.is_front() { return none }
   head = try head_to_suggest(lexicon, second.text)
   hanging = try hang(lexicon, lone, head)

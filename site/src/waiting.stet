@@ -17,6 +17,7 @@ fn what_waits(
   at: Int,
   earlier: read Proposal?,
 ) -> Waiting {
+  proved require 0 <= at < runs.size and are_runs(lexicon, words, spaces, runs)
   claim if earlier is some(last) and result != :every_offer { last.run.to < runs[at].from }
 
   run = runs[at]

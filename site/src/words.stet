@@ -20,21 +20,17 @@ pub type Word {
 
 pub spec fn texts_of(words: [Word]) -> [Text] { words.map(word => word.text) }
 
-// The word at this token.
-pub fn Word.at(lexicon: Lexicon, tokens: [Token], at: Int) -> Word {
-  claim result == Word(lexicon, tokens[at].text, setting_at(tokens, at))
+// All that the reading of a word depends on, besides the list.
+pub data Occurrence { text: Text, setting: Setting }
 
-  Word(lexicon, tokens[at].text, setting_at(tokens, at))
+pub fn occurrence_at(tokens: [Token], at: Int) -> Occurrence {
+  Occurrence { text: tokens[at].text, setting: setting_at(tokens, at) }
 }
 
-// Letters that have no place in the text, such as a spelling that's being tried or the last piece
-// of a compound. With no word after them, they can't stand out as an abbreviation.
-pub fn Word.alone(lexicon: Lexicon, text: Str) -> Word { Word(lexicon, text, :elsewhere) }
+pub fn Word.new(lexicon: Lexicon, take occurrence: Occurrence) -> Word {
+  claim result.text == (old occurrence).text and result.setting == (old occurrence).setting
 
-// Words that have been joined take the setting of their last, since that depends on what follows.
-pub fn Word.new(lexicon: Lexicon, text: Str, setting: Setting) -> Word {
-  claim result.text == text and result.setting == setting
-
+  Occurrence { text, setting } = take occurrence
   folded = fold(text)
   is_clear_abbreviation = lexicon.clear_abbreviation(text, setting) is not none
 
@@ -42,6 +38,17 @@ pub fn Word.new(lexicon: Lexicon, text: Str, setting: Setting) -> Word {
   is_plain = not is_clear_abbreviation and lexicon.find(folded, :plain) is not none
   readings = if is_plain { Readings {} } else { read(lexicon, text, setting: setting) }
   Word { text, folded, is_clear_abbreviation, setting, readings }
+}
+
+// Letters that have no place in the text, such as a spelling that's being tried or the last piece
+// of a compound. With no word after them, they can't stand out as an abbreviation.
+pub fn Word.alone(lexicon: Lexicon, take text: Text) -> Word {
+  Word(lexicon, Occurrence { text, setting: :elsewhere })
+}
+
+// Words that are joined have the setting of their `last`, since that depends on what follows.
+pub fn Word.joined(lexicon: Lexicon, take text: Text, last: Word) -> Word {
+  Word(lexicon, Occurrence { text, setting: last.setting })
 }
 
 // The setting of the word at this token. In a series, a hyphen and a comma come before the next

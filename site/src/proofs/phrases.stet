@@ -17,7 +17,7 @@ spec fn are_read(lexicon: Lexicon, tokens: [Token], places: [Int], words: [Word]
     0 <= place < tokens.size
       and words[i].text == tokens[place].text
       and words[i].setting == setting_at(tokens, place)
-      and words[i] == Word.at(lexicon, tokens, place)
+      and words[i] == Word(lexicon, occurrence_at(tokens, place))
   }
 }
 
@@ -144,7 +144,7 @@ proof fn anywhere_carries_over(
 
   prove every at in run.from..run.to {
     if cannot_stand_alone(lexicon, words[at]) {
-      cannot_stand_alone(lexicon, Word.at(lexicon, tokens, places[at]))
+      cannot_stand_alone(lexicon, Word(lexicon, occurrence_at(tokens, places[at])))
     }
   }
 
