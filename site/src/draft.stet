@@ -91,6 +91,7 @@ spec fn is_before(place: Kept, change: Change, after: [u8]) -> Bool {
     or (place.words.end == change.span.start and (not place.refuses_hyphen or writes_comma))
 }
 
+// Whether it begins after the change. In a damaged draft, a place may end before it begins.
 spec fn is_after(place: Kept, change: Change) -> Bool {
   change.span.start < place.words.end and change.span.end <= place.words.start
 }

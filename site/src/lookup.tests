@@ -1,5 +1,5 @@
 import ./draft { Answer, Draft }
-import ./entries { Entry, Kind, Link, starter }
+import ./entries { Entry, Kind, Link }
 import ./helpers { starter_lexicon }
 import ./marks { marks_of }
 

@@ -1,5 +1,5 @@
 import ./draft { Answer, Draft }
-import ./helpers { endings, mended, reviewed, starter_lexicon }
+import ./helpers { endings, mended, reviewed }
 
 // Takes every certain offer, and gives every question this answer, until nothing is left.
 fn all_answered(text: Str, answer: Answer) -> Text {

@@ -196,7 +196,8 @@ fn written_ending(lexicon: Lexicon, tokens: [Token], findings: [Finding], at: In
   Ending { head: try head_in(lexicon, (try split).offer.joined.text), is_certain: false }
 }
 
-// The head of an answer's first word, which may have a hanging hyphen of its own.
+// The head of an answer's first word, which may have a hanging hyphen of its own. It's put in lower
+// case, as a shared ending's is in its offer's kind, so that a series reads the same before both.
 fn head_in(lexicon: Lexicon, answer: Str) -> Text? {
   fold(try head_after_hyphen(lexicon, answer.cut(' ').0.trim_suffix("-")))
 }

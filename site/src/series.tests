@@ -1,7 +1,5 @@
 import ./draft { Answer, Draft }
-import ./helpers {
-  Answers, answer_any, answer_at, endings, expect_to_run_out, mended, reviewed, starter_lexicon,
-}
+import ./helpers { Answers, answer_any, answer_at, endings, expect_to_run_out, mended, reviewed }
 import ./spans { Span }
 
 fn has_nothing_left(draft: Draft) -> Bool {

@@ -10,8 +10,8 @@ import ./joining { Rule, join_all }
 import ./lexicon { Lexicon }
 import ./offers { Choice, Offer, OfferKind }
 import ./seams { Side, reading_apart }
-import ./spelling { is_around, spaced }
-import ./words { Word, texts_of }
+import ./spelling { spaced }
+import ./words { Occurrence, Word, texts_of }
 
 // A shared ending is only made without asking if what comes before "og" or "eller" is unfinished.
 pub spec fn is_sure_to_share(lexicon: Lexicon, words: [Word], shared: Offer) -> Bool {
@@ -25,10 +25,9 @@ pub spec fn is_sure_to_share(lexicon: Lexicon, words: [Word], shared: Offer) -> 
 // Whether the words, once they're joined, make only the front of a compound, as "brann vanns" does.
 // One that ends in e may be a word that the list doesn't have, like the verb "kjøle".
 spec fn is_unfinished(lexicon: Lexicon, words: [Word]) -> Bool {
-  not words.is_empty()
-    and is_unfinished_word(
-      Word.joined(lexicon, join_all(lexicon, words).text, words[words.size - 1])
-    )
+  last = words.last() else return false
+  joined = Occurrence { text: join_all(lexicon, words).text, setting: last.setting }
+  is_unfinished_word(Word(lexicon, joined))
 }
 
 // How the compound after "og" or "eller" is written: as one word, or split. It's in doubt if it

@@ -1,5 +1,5 @@
 import unicode
-import ./entries { fold, starter }
+import ./entries { fold }
 import ./helpers { starter_lexicon }
 import ./words { Word }
 

@@ -9,8 +9,7 @@ import ./tokens { Token }
 pub type Word {
   pub readonly text: Text,
   pub readonly folded: Text,
-  // A clear abbreviation, like the "AT" of "AT skjema", is none of the words that it's spelled
-  // like.
+  // The "AT" of "AT skjema" is one, and so is none of the ordinary words with its spelling.
   pub readonly is_clear_abbreviation: Bool,
   pub readonly setting: Setting,
   pub readonly readings: Readings,
