@@ -1,27 +1,73 @@
 # Ordsveis
 
 Norwegian writes a compound noun as one word, and people who are used to English often split it.
-Ordsveis ("word weld") is an editor for offshore work orders that finds "sikkerhets ventil", offers
-"sikkerhetsventil", and explains long compounds piece by piece. It runs in the browser with no
-server, and keeps your text and word list there.
+Ordsveis ("word weld") is an editor for offshore work orders that mends those mistakes. It finds
+"sikkerhets ventil" and offers "sikkerhetsventil", it asks when both forms make sense, and it
+explains long compounds piece by piece in English. It runs in the browser with no server, and keeps
+your text and your word list there.
 
-    stet run --watch    # serves it at http://127.0.0.1:8080
-    stet test           # most page tests need Chromium
-    stet release        # writes the site to site/dist
+It knows a few hundred stems and a little grammar, and it can't understand a sentence. So read what
+it offers before you accept it. No Norwegian speaker has checked its word lists.
 
-It's written in Stet, whose pages are experimental. It has only been tried in Chromium.
+## Mend a work order
 
-## Using it
+The page is written in Stet, whose pages are experimental, and it has only been tried in Chromium.
+Run this in the project's folder, and open http://127.0.0.1:8080.
 
-- **Write or paste** Norwegian. Orange words belong together, violet ones are questions, and green
-  ones are hints, where a word isn't in the list.
-- **Join or leave** each one in the list, or press **Mend all** (Ctrl+Enter), which leaves the
-  questions and hints to you. The last 200 changes can be undone, until you reload or edit in
-  another tab.
-- **Point at a compound,** or at any word of eight letters or more, to see its parts and their
-  English meanings. The panel under the text does the same for the word at the cursor.
-- **Edit the word list** on its own tab. You can download it as a text file for a colleague to add.
-  If a file has its own version of a word that you added or changed, the page asks which to keep.
+    stet run --watch
+
+Press **Clear**, and paste this text.
+
+    Bytt olje filter på 21-PA-001.
+    Steng ESD ventil og les drifts og vedlikeholds plan.
+    Test ventil før oppstart.
+    Sjekk koblings boks.
+
+The page marks the words, gives each place a card, and says "3 to join, 1 question for you, 1 hint".
+Orange words belong together. You can **Join** or **Leave** each of them, or press **Mend all**
+(Ctrl+Enter), which gives this text. The equipment tag stays as it is.
+
+    Bytt oljefilter på 21-PA-001.
+    Steng ESD-ventil og les drifts- og vedlikeholdsplan.
+    Test ventil før oppstart.
+    Sjekk koblings boks.
+
+Two cards are left, since Mend all leaves questions and hints to you.
+
+- The violet card is a **question**, because "Test ventil" makes sense both ways. Apart it means
+  "test the valve", and the joined "Testventil" means "test valve". Pick **Apart**, and the words
+  stay as they are.
+- The green card is a **hint**. The page doesn't know "boks", so it only suggests "koblingsboks".
+  Pick **Join**, and the last line becomes "Sjekk koblingsboks."
+
+The page now says "Nothing left", and **Copy** copies the text. **Undo** takes back these steps.
+
+Point at a compound, such as "vedlikeholdsplan", to see its parts and their English meanings. To
+teach the page a word, pick **Add** on a hint or open the **Word list** tab.
+
+## What is proved, and what is only tested
+
+Stet's prover has shown that these hold for any text and any word list.
+
+- Words are never joined across punctuation or a line end, and no card covers an equipment tag.
+- An answer, or Mend all, changes only its own words, and only as a compound is spelled: in their
+  spaces, linking letters, hyphens and case, and where three like consonants meet.
+- Mend all closes a space only after an unfinished word, or among words that follow a command or a
+  preposition or begin with an abbreviation. It touches no question and no hint.
+- The parts that are shown for a compound spell it exactly.
+- While your answer is remembered, the spaces that it kept apart get no card. Typing never moves it
+  onto other words, unless the saved text was damaged.
+
+The proofs don't show that the page finds anything, or that what it offers is good Norwegian. What
+kind of word each is, which words get a card, which linking letter they get and what they mean in
+English are only tested. So are tags with letters or dashes outside ASCII, the buttons, Undo and
+saving, and that the page never crashes. [The table](#the-proofs-rule-by-rule) near the end draws
+the line for each rule.
+
+## The rules
+
+An *offer* is an orange card, which is *certain*, or a violet one, which is a *question*. A hint is
+no offer. Each subject below ends with its limits.
 
 | It handles | Written | Offered |
 |-|-|-|
@@ -32,10 +78,29 @@ It's written in Stet, whose pages are experimental. It has only been tried in Ch
 | Three of a consonant | gass sensor | gassensor |
 | Two meanings | Røyk fritt | "smoke freely" or "smoke-free"? |
 
-## When it joins without asking
+### Words, spaces and tags
 
-The page can't understand a sentence, so it has one rule. Where two words seem to belong together,
-the space between them is closed without asking only if:
+- Only a space is ever closed. Two spaces or a no-break space count as one. A tab, or three spaces
+  or more, separates columns, so nothing is joined across it.
+- A tag is any run of letters, digits and `- / . _ : +` that has a digit or an underscore, since
+  tags follow many schemes. It goes from the run's first letter or digit to its last. Any dash, a
+  minus sign, and an invisible mark such as a soft hyphen hold it together too.
+- H2S, CO2, CH4, N2 and O2 are words, and not tags.
+
+**Limits**
+
+- A tag has no spaces, so "Steng 21 ESD ventil" gets "21 ESD-ventil", and "Bytt olje PUMPE 21" gets
+  "oljepumpe 21".
+- The page doesn't know an e-mail address, so "Send til drifts leder@firma.no" gets
+  "driftsleder@firma.no".
+- Pasted text isn't tidied. A word isn't recognized if its å came as an a and a separate ring, a
+  soft hyphen makes one word count as two, and "H₂S alarm", with a subscript, gets no mark.
+- The whole text is checked at each keystroke. That takes about 150 ms for 32 KB with 750 findings,
+  so the page suits a work order better than a manual.
+
+### Joining without asking
+
+Where two words seem to belong together, the space between them is closed without asking only if:
 
 - the word before it can't stand alone. It's written with a linking s ("sikkerhets"), or is a front
   piece that doesn't end in e ("hoved"); or
@@ -44,62 +109,83 @@ the space between them is closed without asking only if:
   listed ("H2S alarm"), and the word after the space isn't a listed stem with the ending -er
   ("faller", "prøver").
 
-"Straight after" allows only a space between. The prepositions are av, bak, etter, for, fra, i, med,
-mot, over, på, til, under, uten and ved, in any case.
+The rule holds for every space, also inside shared endings and questions. Even where it allows a
+space, the page asks after [an s that may be a possessive](#a-possessive-or-a-linking-s), and after
+[an abbreviation](#abbreviations) that isn't written as it's listed.
 
-The rule holds for every space, also inside shared endings and questions. Each half of a shared
-ending is judged by the words around that half, so in "Bytt brann og gass detektor" the command
-doesn't count for "gass detektor".
+- "Straight after" allows only a space between. The prepositions are av, bak, etter, for, fra, i,
+  med, mot, over, på, til, under, uten and ved, in any case.
+- "Starter" and "lager" count as stems with -er, though they're also listed whole. "Filter" doesn't,
+  and nor does a compound that isn't listed, such as "flensbolter".
+- A command or a preposition counts only before the first of the words that seem to belong together,
+  and only up to the first question among them. So "pumpe" is no command in "Har brann pumpe motor
+  spenning?". That holds once the question is answered too: after "Ved feil melding lag rapport" has
+  got its "feilmelding", the rest is still asked about, though it would be certain if pasted afresh.
 
-There are two exceptions, which are described below: the space after an s that may be a possessive,
-and the one after an abbreviation that isn't written as it's listed.
-
-Any other such space is *doubtful*. It's a question, with both forms and two different meanings.
-Apart, a word that's listed as a command or a verb is read as one. If the first is a noun with a
-second job, such as a command, and the second is a verb, Apart gives both readings: "the pump
-starts, or pump the starter". Otherwise the page says that they're separate words, and gives the
-English for each.
-
-- A doubtful space is closed only by the joined answer to a question about it, and an answer closes
-  one at most. So "Brann pumpe starter" takes two questions.
-- A question about a hanging hyphen closes one only where there would otherwise be no compound after
-  "og" or "eller", as in "brann- og gassdetektor". Answering apart says no to the hyphen, and "gass
-  detektor" is asked about next.
-- An answer settles only what was asked, and the other doubtful spaces come in their turn. However
-  the questions are answered, they run out.
-
-**The rule has limits.** It only looks at the nearest words, so read the list before you press
-Mend all.
+**Limits.** The rule only looks at the nearest words, so read the cards before you press Mend all.
 
 - It can't see where a phrase ends. The correct "Ved lekkasje lag rapport" (in case of a leak, write
-  a report) becomes "Ved lekkasjelagrapport".
+  a report) becomes "Ved lekkasjelagrapport", and the job title in "Send til leder vedlikehold"
+  becomes "ledervedlikehold".
 - It trusts a command that's also a noun. "Trykk sensor låser seg" (pressure sensor locks up)
   becomes "Trykk sensorlåser seg".
-- It trusts "nød" and "høyspent" as front pieces, though they can stand alone. "Folk i nød og
-  livbåten er ute" gets "nød- og", "Fare for høyspent og gasslekkasje" gets "høyspent- og", and
-  "Hjelp folk i nød, brann- og redningslaget kommer" gets "nød-,".
 - It takes a participle in -et for a noun, so "Olje fra tank pumpet til separator" gets
   "tankpumpet".
 - It takes "for" as a preposition where it means too, so "for høy spenning" gets "for høyspenning".
-- It joins a job title that's rightly two words: "Send til leder vedlikehold" gets
-  "ledervedlikehold".
-- It doesn't know an e-mail address, so "Send til drifts leder@firma.no" gets
-  "driftsleder@firma.no".
+- It asks about many words that a reader would be sure of, such as "Brann pumpe lekker".
+- A split compound that ends in a plain word gets no mark, and the page may then say "No split
+  compounds found": "natt skiftet", "funksjons testet" and "vedlikeholds fritt".
 
-## A possessive or a linking s
+### Questions
 
-An s that the list doesn't have as a word's link may be a possessive, so the space after it is
-always a question, unless the compound is listed ("livs båt"). Apart keeps the s and the space.
+Any other space between words that seem to belong together is *doubtful*. It gets a question, with
+both forms and two different meanings. So does a noun that the list also has as a command, a verb,
+an adjective or an amount, unless the sentence rules one reading out. A command before a compound,
+as in "Test brannpumpen", is taken as a command.
 
-For a split word it's the whole that counts: sjøvann links with s, and arbeidsgiver doesn't. So
-"Arbeids givers vurdering" first becomes "Arbeidsgivers vurdering", and then gets its question.
+- Apart, a word that's listed as a command or a verb is read as one. If the first is a noun with a
+  second job, such as a command, and the second is a verb, Apart gives both readings: "the pump
+  starts, or pump the starter". Otherwise the page says that they're separate words, and gives the
+  English for each. If the list would give both answers the same meaning, the one apart is reworded
+  or labeled.
+- A doubtful space is closed only by the joined answer to a question about it, and an answer closes
+  one at most. So "Brann pumpe starter" takes two questions. Answering apart leaves one ordinary
+  space, even where there were two or a no-break space.
+- An answer settles only what was asked, and the other doubtful spaces come in their turn. A space
+  whose words no longer seem to belong together stays open, and isn't asked about. However the
+  questions are answered, they run out.
 
-The page can't know every link, so where the list gives a stem none, the joined answer keeps the s
-("livsfare"), and the card says that the list doesn't expect it. Hints and hanging hyphens keep it
-too. If the compound is listed, that decides, and the card has no such note: "livbåt", but "dags-,"
-before "skiftrapport".
+Some cards wait for another to be answered.
 
-**These rules have limits.**
+- Offers that share a word come one at a time, in a series too.
+- Words wait if their linking letter depends on an earlier question, as "vanns pumpe" does in
+  "Reserve sjø vanns pumpe", and so does a word of a series.
+- The second half of a shared ending waits while the first has a doubtful space.
+- The word after a split owner or a certain shared ending begins no question until that has been
+  joined or left.
+
+**Limits**
+
+- A verb is only read as one if it's listed.
+- Both of Apart's readings are given even where one is nonsense ("the start cools").
+
+### A possessive or a linking s
+
+A word is an *owner* if it ends in an s that the list doesn't have as its link, and makes no listed
+compound with the next word. Its s may be a possessive, so the space after it is always a question.
+Apart keeps the s and the space.
+
+- The page can't know every link. So where the list gives a stem none, the joined answer keeps the s
+  ("livsfare"), and the card says that the list doesn't expect it. Hints and hanging hyphens keep it
+  too.
+- A listed compound decides its own link, and its card has no such note: "livs båt" gets "livbåt",
+  but "dags," gets "dags-," before "skiftrapport".
+- For a split word it's the whole that counts. Arbeidsgiver doesn't link with s, so "Arbeids givers
+  vurdering" first becomes "Arbeidsgivers vurdering", and then gets its question. Sjøvann does, but
+  vann doesn't, so answering apart for "sjø vanns pumpe" leaves both spaces, and "vanns pumpe" is
+  asked about next.
+
+**Limits**
 
 - After a stem that links with s, an s is never taken for a possessive, so "anleggs leder" is
   joined unasked. After a final e it isn't read at all, so "pumpes motor" can only get a hint.
@@ -107,21 +193,21 @@ before "skiftrapport".
   A stem that links with e gets its e, so the joined answer for "verns briller" has no s.
 - A split owner is only offered if it's a listed compound. In "Følg drifts leders vurdering", only
   "leders vurdering" is asked about, and after Apart, "drifts leders" stays split and unmarked.
-- A hanging hyphen doesn't gain the link of a listed compound. "Les dag, natt- og skiftrapport" gets
-  "dag-," for "dags-,", and "skift og fastnøkkel" gets "skift-" for "skifte-".
 
-## Abbreviations
+### Abbreviations
 
-An abbreviation may be spelled like another word, as FAT is like "fat" (drum) and AT like "at"
-(that).
+An abbreviation takes a hyphen. It may be spelled like another word, as FAT is like "fat" (drum) and
+AT like "at" (that).
 
 - Written as it's listed, before a word that isn't in capitals, it's always read as an abbreviation:
   "FAT prosedyre", "FAT-prosedyre", and in a series "FAT, drifts- og …".
 - Anywhere else, a listed or small word with the same spelling wins.
 - One that isn't written as it's listed is joined only by a question, even after a command ("Bytt
   esd ventil"), and it makes no later space certain.
+- A word that begins with an abbreviation is never joined to the word before it, by an offer or a
+  hint.
 
-**These rules have limits.**
+**Limits**
 
 - At the end of a sentence or before capitals, the ordinary word wins even where the abbreviation
   was meant. With FAT and AT added, "Bytt olje FAT." gets "oljefat", "FAT PROSEDYRE" is offered as
@@ -131,7 +217,43 @@ An abbreviation may be spelled like another word, as FAT is like "fat" (drum) an
 - A word that's neither listed nor small can't win. With TA added, "Ta prøve" is a question whose
   Apart says "turnaround", and Mend all turns "TA PRØVE" into "TA-PRØVE".
 
-## A series
+### Shared endings
+
+The brief's "shared endings" is read as the hanging hyphen of "olje- og gassindustri". It's only
+offered around "og" and "eller", and in a series before them. The words after "og" or "eller" must
+make a noun of two listed stems or more, and the word before decides what's offered.
+
+- **An unfinished word,** such as "drifts" or "hoved", gets a certain hyphen. It gets a question if
+  it ends in e ("Pumpen står i reserve og brannpumpen går"), or if it takes a doubtful space to make
+  the compound.
+- **A word that can stand alone** is a noun, an abbreviation, a word with an s that isn't its link,
+  or a word that's also a command ("løfte"). It gets a question at most. For that it must be listed
+  as one word ("olje" or "sjøvann", but not "oljetank"), and one of these must hold:
+  - The compound that the hyphen stands for is listed, as oljeindustri is for "olje og
+    gassindustri".
+  - The writer is seen to split the words after "og" or "eller", as in "brann og gass detektor" or
+    "Brann og gassdetektor alarm". A space doesn't count if the list gives the words a second
+    reading there, as it does before a verb.
+
+Each half is judged by the words around that half, so in "Bytt brann og gass detektor" the command
+doesn't count for "gass detektor". A question about the hyphen closes a doubtful space only where
+there would otherwise be no compound, as in "brann- og gassdetektor". Answering apart then says no
+to the hyphen, and "gass detektor" is asked about next.
+
+**Limits**
+
+- "Brann og gassdetektor feiler" gets no question about a hyphen. Branndetektor isn't listed, and
+  "feiler" is listed as a verb, so the only question is about "gassdetektor feiler".
+- "Nød" and "høyspent" are trusted as unfinished, though they can stand alone. "Folk i nød og
+  livbåten er ute" gets "nød- og", "Fare for høyspent og gasslekkasje" gets "høyspent- og", and
+  "Hjelp folk i nød, brann- og redningslaget kommer" gets "nød-,".
+- A hanging hyphen doesn't gain the link of a listed compound. "Les dag, natt- og skiftrapport" gets
+  "dag-," for "dags-,", and "skift og fastnøkkel" gets "skift-" for "skifte-".
+- A missing hyphen gets no mark, not even a hint, on an unlisted word ("tilstands og
+  driftsrapport"), or before an unlisted word, an adjective or "og/eller": "drifts og
+  tilstandsrapport", "drifts og sikkerhetskritisk utstyr" and "innløps og/eller utløpsventil".
+
+### A series
 
 More words may come before a shared ending, each followed by a comma and a space. They're offered
 the hanging hyphen too, just before the comma: "drifts-, vedlikeholds- og beredskapsplan".
@@ -142,18 +264,17 @@ the hanging hyphen too, just before the comma: "drifts-, vedlikeholds- og bereds
   compound, which makes it a noun, a front piece or an abbreviation. Any word that has its hyphen
   belongs too, and is left as it is. Any other word ends the series, and gets no hint for this.
 - Each word gets its linking letter and keeps its case. It has its own mark and its own card, with
-  the English for the compound that it stands for.
-- As before "og", the hyphen is certain only after an unfinished word that doesn't end in e
-  ("drifts", "hoved"). After any other ("olje", "drift", "HMS") it's a question, and so it is after
-  every word while the shared ending itself is one.
-- Leave holds for that one word, until Ask again, and the words before it keep their cards. If the
-  shared ending is left apart, there's no series.
-- Split words that are certain count as one, so "Bytt brann vanns, …" gets "brannvanns-," from one
-  card. Otherwise a word waits for any other offer that it's in, or that decides its linking letter.
+  the English for the compound that it stands for. Split words that are certain count as one, so
+  "Bytt brann vanns, …" gets "brannvanns-," from one card.
+- As before "og", the hyphen is certain only after an unfinished word that doesn't end in e. Every
+  other word of the series ("olje", "drift", "HMS") gets a question, and so do all of them while the
+  shared ending itself is one.
+- Leave holds for that one word, and the words before it keep their cards. If the shared ending is
+  left apart, there's no series.
 
-**The rule has limits.**
+**Limits**
 
-- It can't tell a comma in a series from one that ends a clause, so the correct "Steng ventil,
+- The page can't tell a comma in a series from one that ends a clause, so the correct "Steng ventil,
   drifts- og vedlikeholdsplanen gjelder" gets a question about "ventil".
 - An unlisted word hides the words before it. In "sikkerhets, tilstands, drifts- og
   vedlikeholdsplan", nothing is offered until "tilstand" is added or "tilstands" has its hyphen.
@@ -161,11 +282,12 @@ the hanging hyphen too, just before the comma: "drifts-, vedlikeholds- og bereds
 - The page must see two pieces in the compound, of which one may be unknown. So there's a series
   before "drifts- og tilstandsrapport", but not before "drifts- og tilstandskart".
 
-## Hints
+### Hints
 
-A word is *unlisted* if the list can't read the whole of it. Where one may be half of a compound, as
-in "Sjekk koblings boks", the page gives a hint. Hints are counted by themselves, and their cards
-come last. The page says "No split compounds found" only when there's no hint either.
+A word is *unlisted* if the list can't read the whole of it, and it's then joined only by a hint, as
+in "Sjekk koblings boks". Hints are counted by themselves, and their cards come last. The page says
+"No split compounds found" only when there's no hint either, and Copy counts hints among its "places
+still to look at", along with the offers and questions.
 
 - *Small words* are single letters, and the prepositions, conjunctions, articles, pronouns, number
   words, auxiliary verbs and common adjectives and adverbs in site/src/small_words.txt.
@@ -175,36 +297,38 @@ come last. The page says "No split compounds found" only when there's no hint ei
   word of the pair is in capitals too.
 
 Two neighboring words may get a hint if at least one is unlisted, and neither is small or ignored. A
-listed first word must be able to begin a compound. A listed second word must be a noun, with or
-without its linking letter. The second is never an abbreviation, and never begins with one letter
-and a hyphen ("O-ring"). One of these signs must hold:
+listed first word must be able to begin a compound. A listed second word must be a noun, with its
+own linking letter or none, so "Bytt aksel motors" gets no hint. The second is never an abbreviation,
+and never begins with one ("NDT-rapport") or with one letter and a hyphen ("O-ring"). One of these
+signs must hold:
 
-1. The first can't stand alone, by the rule above or because it takes s and is written with it
-   ("tilstands rapport").
+1. The first can't stand alone, by the rule for joining without asking or because it takes s and is
+   written with it ("tilstands rapport").
 2. The first is an abbreviation, and the second is listed ("NDT rapport").
-3. They come straight after a listed command or one of the rule's prepositions, and one of them is
+3. They come straight after a listed command or one of that rule's prepositions, and one of them is
    listed ("Bytt aksel tetning").
 
 Words that are in an offer get no hint until that's settled. Where two hints would share a word, the
 earlier comes first. A listed first word links as it does in an offer. An unlisted one keeps its
-letters, and gains an s if it takes s. Hyphens, three like consonants and case are as in an offer.
+letters, and gains an s if it takes s. Hyphens, three like consonants and case are as in an offer. A
+formula such as O2 always takes a hyphen and is never the second word, even among capitals or in
+lower case, since "O2MÅLER" would be read as a tag.
 
 | Pick | To |
 |-|-|
 | **Join** | close that one space. Nothing else takes a hint, not even Mend all. |
-| **Leave** | keep that place apart, until Ask again. Join and Leave are one Undo step each. |
+| **Leave** | keep that place apart. |
 | **Add** | open the form for a new word, filled in with the page's guess. Saving changes no text, and the word is then listed like any other. |
-| **Ignore** | get no hint with that word again, in any text or case. It affects nothing but hints. |
+| **Ignore** | get no hint with that word again, in any text or case, even if it's added later. It's ignored as it's written, so "tilstands" and "tilstand" are two. That affects nothing but hints. |
 
-Ignored words are saved with the word list, and travel in its file. They can be seen and removed on
-the Word list tab, and restoring the starter list forgets them.
+Once a hint is joined, the text is read afresh. If the new word is unlisted, the offers beside it
+may differ or go, but a space that wasn't certain is still asked about.
 
-**The signs have limits,** so a text with no hints may still have split compounds.
+**Limits.** A text with no hints may still have split compounds.
 
 - With no sign there's no hint: "Aksel tetning lekker", "Bytt ny aksel tetning", or "Fjern aksel
   tetning", whose command isn't listed.
 - Two unlisted words need the first sign, so "Bytt gitter rist" is missed.
-- There are no hints for shared endings, so "tilstands og driftsrapport" gets no hyphen.
 - Any unlisted word that isn't small may be taken for a noun. The correct "Bytt sprukket slange" and
   "Olje fra pumpe lekker" each get a hint.
 - An unlisted word's link is a guess from its ending, so "Bytt messing ventil" is offered as
@@ -213,19 +337,69 @@ the Word list tab, and restoring the starter list forgets them.
   "NDTRAPPORT" until NDT is added as an abbreviation.
 - A compound whose last piece begins with a lone letter, such as "T-stykke", is always missed.
 
-## The rules that it keeps
+### Kept places and Undo
 
-An *offer* is an orange card, which is *certain*, or a violet one, which is a question. A hint is no
-offer. The proofs hold for any text and any word list, but they all leave these to the tests:
+Leave, or answering apart, keeps one place in the text apart until you pick **Ask again**.
 
-- That anything is found. Which words get an offer or a hint, and whether the result is good
-  Norwegian, are only tested.
+- Its spaces stay, even if more words are typed beside it or joined to its ends. Keeping a space
+  doesn't settle the hyphen of the word after it, so "Test ventil, drifts- og …" asks twice.
+- It's forgotten when you type inside those words, or replace a selection that reaches into them,
+  even with the same words. Undo brings it back. The answer for a word of a series outlasts a paste
+  that only puts a comma in place of its comma.
+- The last 200 changes can be undone, until you reload or edit in another tab. Join and Leave are
+  one step each. Undo doesn't take back Ignore or Add.
+
+**Limits**
+
+- The selection is only known for typing, pasting and deleting. If a browser extension rewrites the
+  text, the two texts are compared, and an answer stays on words that come out the same.
+- Clear and Examples don't ask first. They replace the saved text at once, and after a reload it
+  can't be brought back.
+
+### Explaining a word
+
+Point at a compound, or at any word of eight letters or more, to see its parts and their English
+meanings. The panel under the text does the same for the word at the cursor.
+
+- A word in a hint is explained as it's written. Unknown letters in a long word are shown as
+  unknown, and its meaning is called a guess.
+- Where a stem that links with s is followed by an s, and the word can be read either way, that s is
+  the link. So "redningslag" is redning + s + lag (rescue team), and has no "slag" in it.
+
+**Limits.** Some English is wrong, and isn't called a guess.
+
+- A word that the list reads by accident counts as known. "mannskap" (crew) is "man cabinet", and
+  Mend all turns "Oppdater mannskap liste" into "mannskapliste".
+- An s is only preferred as the link after a stem that's listed with one, so "vaktslag" is "watch
+  stroke". And it's preferred even where the writer left a link out, and meant redning + slag.
+
+### The word list
+
+The list has the stems and their inflected endings, and you edit it on its own tab.
+
+- You can download it as a text file for a colleague to add. If a file has its own version of a word
+  that you added or changed, the page asks which to keep.
+- Ignored words are saved with the list, and travel in its file as lines such as
+  `sprukket; ignored`. They can be seen and removed on the Word list tab, and restoring the starter
+  list forgets them.
+
+**Limits**
+
+- A colleague's file may bring back starter words or ignored words that you removed, since the page
+  doesn't remember removals.
+- Once you've changed the list, it doesn't follow the starter list. If it lacks a starter word, such
+  as the verbs "feiler" and "faller", add that word or restore the starter list.
+
+## The proofs, rule by rule
+
+The proofs hold for any text and any word list, but they all leave these to the tests:
+
+- That anything is found, which words get an offer or a hint, and whether the result is good
+  Norwegian.
 - What the list makes of a word, such as whether it's listed, is a command or an abbreviation, or
   has a linking s.
 - That each button gives its own answer, and that the result is shown and saved.
 - That the page never crashes.
-
-REVIEWS.md has what the reviews found. Whatever of that remains is given as a limit here.
 
 | Rule | Proved | Only tested |
 |-|-|-|
@@ -236,7 +410,7 @@ REVIEWS.md has what the reviews found. Whatever of that remains is given as a li
 | The parts shown for a compound spell it exactly. | For any word, the parts are in order, none is empty, and together they are the word. A word that's in no offer is explained as it's written. | That they're the likeliest parts, their meanings, which word the pointer is on, and that the page draws them all. |
 | Mend all never drops the writer's s, unless the compound is listed without it or three would meet. | The step that spells a listed word and the next as one keeps an s that ends the first, unless it finds the compound listed or the stem links with e. | The rule as a whole. That takes in which compounds count as listed, that the s after a stem with e is asked about, and hanging hyphens. |
 | An s that may be a possessive is asked about. | Nothing. | That only a joined answer closes the space after it, for every listed noun, whole and split. |
-| A doubtful space is closed only by the joined answer to a question about it. | A certain offer or an apart answer closes only spaces that the rule under "When it joins without asking" allows, and none after an abbreviation that isn't written as it's listed. A joined answer closes at most one more. In a question about a shared ending, each half is judged by itself. | That each half is judged by itself in a certain shared ending too, so that Mend all leaves "Bytt brann vanns og sjø vanns pumpe". That what the rule allows is still joined. That a command counts only up to the first question, so that no answer makes another doubtful space certain. That a hyphen's question closes a doubtful space only to have a compound. |
+| A doubtful space is closed only by the joined answer to a question about it. | A certain offer or an apart answer closes only spaces that the rule under "Joining without asking" allows, and none after an abbreviation that isn't written as it's listed. A joined answer closes at most one more. In a question about a shared ending, each half is judged by itself. | That each half is judged by itself in a certain shared ending too, so that Mend all leaves "Bytt brann vanns og sjø vanns pumpe". That what the rule allows is still joined. That a command counts only up to the first question, so that no answer makes another doubtful space certain. That a hyphen's question closes a doubtful space only to have a compound. |
 | A hanging hyphen is certain only after an unfinished word. | The word that gets it doesn't end in e, and the list reads it as the front of a compound and never as a finished word. That holds in a series too. | That a series has only questions while its shared ending is one. |
 | A word that has its hyphen never gets another. | A hyphen is only offered to a word that has a space or, in a series, a comma straight after it. No word ends in a hyphen of its own. | That no answers lead to two hyphens in a row. |
 | Looking for a series changes nothing in a text that has none. | Unless a word of a series is offered its hyphen, the offers are just what they'd be without looking. | Which words make a series, their meanings, and that one Mend all takes all its certain hyphens. |
@@ -252,108 +426,34 @@ It's also proved that restoring the starter list takes a yes, and so does the st
 your own words with a file's. The step that adds a file's other words is proved to keep yours. That
 a file is added by just those two steps, and the rest of editing the word list, are only tested.
 
-## Choices where the brief is silent
-
-- A tag is any run of letters, digits and `- / . _ : +` that has a digit or an underscore, since
-  tags follow many schemes. It goes from the run's first letter or digit to its last. Any dash, a
-  minus sign, and an invisible mark such as a soft hyphen hold it together too. H2S, CO2, CH4, N2
-  and O2 are words. A tag has no spaces, so "Steng 21 ESD ventil" gets "21 ESD-ventil", and "Bytt
-  olje PUMPE 21" gets "oljepumpe 21".
-- A tab, or three spaces or more, separates columns, so nothing is joined across it.
-- "Shared endings" is read as the hanging hyphen of "olje- og gassindustri". It's only offered
-  around "og" and "eller", and in a series before them. After a word that ends in e it's a question,
-  as in "Pumpen står i reserve og brannpumpen går". Inflected endings are in the word list.
-- Two meanings come from the list. A word that's a noun and also a command, a verb, an adjective or
-  an amount is asked about, unless the sentence rules one reading out. A command before a compound,
-  as in "Test brannpumpen", is taken as a command.
-- If the list would give both answers the same meaning, the one apart is reworded or labeled.
-- In the rule, two spaces or a no-break space count as a space. "Starter" and "lager" count as stems
-  with -er, though they're also listed whole. "Filter" doesn't, and nor does a compound that isn't
-  listed, such as "flensbolter".
-- A command or a preposition counts only before the first of the words that seem to belong together,
-  and only up to the first question among them. So "pumpe" is no command in "Har brann pumpe motor
-  spenning?". That holds once the question is answered too: after "Ved feil melding lag rapport" has
-  got its "feilmelding", the rest is still asked about, though it would be certain if pasted afresh.
-- Offers that share a word come one at a time. Words also wait if their linking letter depends on an
-  earlier question ("vanns pumpe" in "Reserve sjø vanns pumpe"), and so does the second half of a
-  shared ending while the first has a doubtful space. The word after a split owner or a certain
-  shared ending begins no question until that has been joined or left. A space whose words no longer
-  seem to belong together after an answer stays open, and isn't asked about.
-- Answering apart for "sjø vanns pumpe" leaves both spaces, since the s is then no link, and "vanns
-  pumpe" is asked about next.
-- Answering apart leaves one ordinary space, even where there were two or a no-break space.
-- In a hint, a formula such as O2 always takes a hyphen and is never the second word, even among
-  capitals or in lower case, since "O2MÅLER" would be read as a tag. As in an offer, the second word
-  doesn't begin with an abbreviation either ("NDT-rapport").
-- A word is ignored as it's written, so "tilstands" and "tilstand" are two. It stays ignored if it's
-  added later. In the list's file it's a line such as `sprukket; ignored`. Undo doesn't take back
-  Ignore or Add.
-- Once a hint is joined, the text is read afresh. If the new word is unlisted, the offers beside it
-  may differ or go, but a space that wasn't certain is still asked about.
-- A word in a hint is explained as it's written. Copy's "places still to look at" counts offers,
-  questions and hints.
-- A hint's second word may have only its own linking letter, so "Bytt aksel motors" gets none.
-- An answer is for one place in the text. It's forgotten when you type inside those words, or
-  replace a selection that reaches into them, even with the same words, and Undo brings it back.
-  Until then its spaces stay, even if more words are typed beside it or joined to its ends. Keeping
-  a space doesn't settle the hyphen of the word after it, so "Test ventil, drifts- og …" asks twice.
-- The answer for a word of a series outlasts a paste that only puts a comma in place of its comma.
-- The selection is only known for typing, pasting and deleting. If a browser extension rewrites the
-  text, the two texts are compared, and an answer stays on words that come out the same.
-- Where a stem that links with s is followed by an s, and the word can be read either way, that s is
-  the link. So "redningslag" is redning + s + lag (rescue team), and has no "slag" in it.
-- An unlisted word is joined only by its hint. Unknown letters in a long word are shown as unknown,
-  and its meaning is called a guess.
-- Clear and Examples don't ask first. They replace the saved text at once, and after a reload it
-  can't be brought back.
-- Pasted text isn't tidied. A word isn't recognized if its å came as an a and a separate ring, and a
-  soft hyphen makes one word count as two.
-- A colleague's file may bring back starter words or ignored words that you removed, since the page
-  doesn't remember removals.
-
-## What it can't do
-
-It has a few hundred stems and a little grammar, so it asks about many words that a reader would be
-sure of, such as "Brann pumpe lekker". No Norwegian speaker has checked the starter list or the
-small words.
-
-Some split compounds get no mark, and the page then says "No split compounds found":
-
-- those that end in a plain word: "natt skiftet", "funksjons testet" and "vedlikeholds fritt";
-- a missing hyphen before an unlisted word, an adjective or "og/eller": "drifts og
-  tilstandsrapport", "drifts og sikkerhetskritisk utstyr" and "innløps og/eller utløpsventil";
-- "H₂S alarm", with a subscript.
-
-Some English is wrong, and isn't called a guess:
-
-- A word that the list reads by accident counts as known. "mannskap" (crew) is "man cabinet", and
-  Mend all turns "Oppdater mannskap liste" into "mannskapliste".
-- An s is only preferred as the link after a stem that's listed with one, so "vaktslag" is "watch
-  stroke". And it's preferred even where the writer left a link out, and meant redning + slag.
-- Both of Apart's readings are given even where one is nonsense ("the start cools"), and a verb is
-  only read as one if it's listed. A word list that was changed before "feiler" and "faller" came
-  into the starter list doesn't have them until they're added or the starter list is restored.
-
-The whole text is checked at each keystroke. That took about 150 ms for 32 KB with 750 findings, so
-it suits a work order better than a manual.
-
 ## The code
 
-It's all in site/src, with each file's tests beside it. models.tests has a plain reading of the
-rule for tags, which the scanner is compared with, hints.tests has one of the signs, and
-series.tests has one of a series. seams.tests tries every noun as an owner, and words.tests adds an
-abbreviation for every word that the page knows.
+    stet test       # most page tests need Chromium
+    stet prove      # proves the claims
+    stet release    # writes the site to site/dist
+
+It's all in site/src. A text is cut into tokens, and `Review` then finds the offers of each phrase,
+adds the hyphens of each series, and looks for hints among the words that are left.
 
 | For | Files |
 |-|-|
-| Cutting up and changing a text | tokens, casing, mending, spans, draft |
-| The word list | starter_list.txt, entries, lexicon |
-| Explaining a word | reading, compounds, english, lookup |
-| Finding what to join | words, grammar, seams, certainty, runs, joining, shared_endings, series, offers, proposals, review |
-| Hints | small_words, unlisted, hints |
+| Cutting up and changing a text | tokens, casing, mending, spans, kept, draft |
+| The word list | starter_list.txt, entries, lexicon, small_words (with its .txt) |
+| Reading and explaining a word | reading, words, word_cache, compounds, english, lookup |
+| Whether two words belong together | grammar, seams, owners, certainty, runs |
+| Spelling them as one | joining, hanging |
+| The offers of a phrase | offers, shared_endings, proposals (with waiting) |
+| The offers of a text | findings, phrases, series, review |
+| Hints | unlisted, hints |
 | What joining may change, and the longer proofs | spelling, proofs/ |
-| State | desk, word_list |
+| State, and how it's saved | desk, saved_draft, word_list, examples |
 | Views | app, toolbar, editor (with marks), finding_list, bench, breakdown, list_screen, ignored_words, list_files, entry_dialog |
+
+Each file's tests are beside it, and helpers.tests has what they share. tags.tests and
+hint_answers.tests try what answers do to tags and to hints. Three plain readings of a rule share no
+code with the page, and are compared with it: models.tests has the one of tags, hints.tests of the
+signs, and series.tests of a series. owners.tests tries every noun as an owner, and words.tests adds
+an abbreviation for every word that the page knows.
 
 It uses Stet's look, icons, data table, undo, uploads, tabs, dialog, menus, toasts, tooltips,
 shortcuts and floating panel. These parts might have fitted, and were left:

@@ -1,4 +1,5 @@
 import test_tabs { css, open_tab }
+import ./helpers { field, status }
 
 with test_tabs
 
@@ -46,4 +47,23 @@ test "saved text that can't be read gives way to the example and the starter lis
 test "no run of clicks, typing and reloads breaks the page" {
   set_time_limit(120s)
   open_tab("/").run_random_steps(80)
+}
+
+test "the work order in README.md is mended as it's shown there" {
+  rest = "Test ventil før oppstart.\nSjekk koblings boks."
+  tab = open_tab("/")
+  tab.click("Clear")
+  tab.paste(
+    field,
+    "Bytt olje filter på 21-PA-001.\nSteng ESD ventil og les drifts og vedlikeholds plan.\n{rest}",
+  )
+  expect status(tab) == ["3 to join, 1 question for you, 1 hint"]
+  tab.click("Mend all")
+  done = "Bytt oljefilter på 21-PA-001.\nSteng ESD-ventil og les drifts- og vedlikeholdsplan."
+  expect tab.value(field) == "{done}\n{rest}" and status(tab) == ["1 question for you, 1 hint"]
+  expect tab.is_visible("Testventil: test valve") and tab.is_visible("boks is unknown")
+  tab.click("Test ventil: test the valve")
+  tab.click("Join koblings boks")
+  expect tab.value(field) == "{done}\nTest ventil før oppstart.\nSjekk koblingsboks."
+  expect status(tab) == ["Nothing left"]
 }

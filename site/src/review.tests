@@ -1,6 +1,6 @@
 import ./compounds { explain }
 import ./entries { read_list, starter }
-import ./helpers { starter_lexicon }
+import ./helpers { mended, starter_lexicon }
 import ./offers { Choice }
 
 // Each finding, as "written > joined", or as "written ? joined" if it's a question.
@@ -145,6 +145,25 @@ test "a word that can stand alone is asked about" {
   expect offers("HMS og kvalitets plan") == ["HMS og kvalitets plan ? HMS- og kvalitetsplan"]
   expect offers("kjøle og smøreolje") == ["kjøle og smøreolje ? kjøle- og smøreolje"]
   expect offers("olje og gassindustrien") == ["olje og gassindustrien ? olje- og gassindustrien"]
+}
+
+test "a word that can stand alone gets a hyphen's question only where README.md says" {
+  (text, is_asked) = each(
+    ("brann og gass detektor", true),
+    ("sjøvann og olje pumpe", true),
+    ("oljetank og gass pumpe", false),
+    ("Brann og gassdetektor alarm", true),
+    ("Brann og gassdetektor feiler", false),
+    ("Brann og gassdetektor", false),
+    ("olje og gassindustri", true),
+    ("HMS og kvalitetsplan", false),
+    ("motors og nødventil", false),
+    ("motors og nød ventil", true),
+    ("løfte og nødutstyr", false),
+    ("løfte og nød utstyr", true),
+  )
+  expect offers(text).any(offer => offer.contains(" ? ") and offer.contains("- og ")) == is_asked
+  expect mended(text).count("-") == 0
 }
 
 test "a question about a hyphen takes in no more than it needs for a compound, and means just that" {
