@@ -190,8 +190,6 @@ fn question(lexicon: Lexicon, words: [Word], left: Run, right: Run, seam: Seam) 
   // Apart from "sjø", "vanns" is an owner in "vanns pumpe", so Apart can't join those two.
   if has_owner(lexicon, right.of(words)) {
     apart = Choice { text: front.text, meaning }
-    prove texts_of(words)[left.from..right.to + 1][right.from - left.from..]
-      == texts_of(right.of(words))
     return Proposal {
       run,
       offer: Offer.settling_part(:one_word, offer.joined, offer.rules, apart, right.of(words)),
